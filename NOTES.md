@@ -1,0 +1,37 @@
+# Notes
+
+## Open questions
+1. **Which round has to take whole repeats?** The brief gives only a chest measurement, so sizes are counted round the chest: a size is a whole number of repeats, at the knitter's gauge. Sleeves and length are for the customer and the knitter to agree. She keeps the yoke whole by adding whole repeats for the sleeves.
+2. **What if a knitter can't finish?** "Nothing can be changed once knitting starts" is taken at its word, so a started sweater can't be canceled or given to someone else, whose gauge would differ. It stays at its stage, and the customer orders again.
+3. **May a customer approve a size that's smaller than their chest?** With little looseness, the nearest size below can be. It's offered, as the brief asks, with a warning.
+
+## Rules that must always hold
+**Sizes**
+- Every size that I'm offered uses a whole number of pattern repeats.
+- I'm offered the nearest such size below my wish and the nearest above it, at my own knitter's gauge. My wish is my chest plus the looseness that I want.
+- I can only approve a size that's on offer, and only as I saw it.
+
+**Approval**
+- A change of gauge or pattern cancels my approval. So does a change of measurements or of knitter.
+- Nobody but me can approve my size, and knitting never starts without my approval.
+- Nothing can be changed once knitting starts. The sweater only moves forward, one stage at a time.
+
+**Privacy**
+- My measurements are seen only by me and by the knitter who is assigned to me now. That goes for the sizes too, which would give them away, and for what we write to each other.
+
+**Who may do what**
+
+| Who | Sees | Does |
+|-|-|-|
+| A visitor | The welcome screen | Joins, as a customer |
+| A customer, which is anyone with an account | The patterns, and all of their own commissions | Orders a sweater. Until knitting starts, changes or cancels it, and approves a size or takes that back. Writes to their knitter |
+| A knitter | All of each commission that's assigned to her | Enters her gauge, or hands the commission back, until knitting starts. Starts it and moves it on. Writes to her customer |
+| A coordinator | Every commission's customer, pattern, knitter and status, and everyone's name and email address | Assigns knitters, adds and retires patterns, and invites or disables customers and knitters |
+| An admin | The same as a coordinator | The same, and gives out roles |
+
+## Other rules
+- If a wish is exactly a whole number of repeats, that one size is offered.
+- Sizes are worked out exactly, and shown to the nearest millimeter.
+- Nobody knits their own commission.
+- A gauge belongs to one knitter and one commission. A new knitter enters her own.
+- A pattern's chart never changes. A retired pattern can't be chosen, but commissions that have it keep it.
