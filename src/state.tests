@@ -15,14 +15,18 @@ fn is_allowed(user_id: Str, role: Int = 0, make_edit: fn(edit State)) -> Bool {
 test "only staff can set someone else's name" {
   expect is_allowed("ann", current => current.names.put("ann", "Ann"))
   expect not is_allowed("bo", current => current.names.put("ann", "Ann"))
-  expect is_allowed("bo", Role.staff.rank(), current => current.names.put("ann", "Ann"))
+  expect is_allowed("bo", Role.coordinator.rank(), current => current.names.put("ann", "Ann"))
 }
 
 test "once there are patterns, only staff can add or retire one" {
   (added, retired) =
     (PatternRow { pattern: plaid() }, PatternRow { pattern: plaid(), is_retired: true })
-  expect is_allowed("bo", Role.staff.rank(), current => current.patterns.put("more", added))
-  expect is_allowed("bo", Role.staff.rank(), current => current.patterns.put("plaid", retired))
+  expect is_allowed("bo", Role.coordinator.rank(), current => current.patterns.put("more", added))
+  expect is_allowed(
+    "bo",
+    Role.coordinator.rank(),
+    current => current.patterns.put("plaid", retired),
+  )
   expect not is_allowed(each("bo", ""), current => current.patterns.put("more", added))
   expect not is_allowed(each("bo", ""), current => current.patterns.put("plaid", retired))
 }

@@ -1,4 +1,10 @@
 // What the screens share.
+import avatar { Avatar }
+import icons { Icon }
+import router
+import widgets/dialog
+import widgets/toasts
+import ../../src/account
 import ./sign_in { SignInAgain }
 
 // Goes around every screen.
@@ -6,13 +12,50 @@ pub view Layout(children: view()) {
   <title>"A Yoke That Fits"</title>
   if Server.session_ended { <SignInAgain/> }
 
-  // Put any header in here too. An invisible screen keeps its typing and its scroll position.
-  <div class.signed-out={Server.session_ended}>
-    <main class="flow narrow">children()</main>
-  </div>
+  // An invisible screen keeps its typing and its scroll position.
+  <div class.signed-out={Server.session_ended}>children()</div>
+  <dialog.ConfirmDialog/>
+  <toasts.ToastList/>
 
   // The last title wins, and the screen's may be private.
   if Server.session_ended { <title>"Sign in again"</title> }
+}
+
+// Goes around the screens that need an account.
+pub view Shell(children: view()) in Layout {
+  live name = await Server.account.my_name()
+  live is_staff = await Server.account.is_staff()
+
+  // Shows what other people have done meanwhile.
+  task live { await Server.follow_changes() }
+
+  <div class="shell">
+    <header>
+      <a class="brand" href="/"><Icon name={icons.volleyball}/>"A Yoke That Fits"</a>
+      <nav>
+        <a href="/" aria-current={current_if("")}><Icon name={icons.book_open}/>"Patterns"</a>
+        if @is_staff {
+          <a href="/people" aria-current={current_if("people")}>
+            <Icon name={icons.users}/>
+            "People"
+          </a>
+        }
+      </nav>
+      <div class="row">
+        <a class="account-link" href="/account" aria-label="Your account">
+          <Avatar name={@name}/>
+          <span class="wide-only">{@name}</span>
+        </a>
+        // This waits for unfinished saves itself, and holds even if the tab is closed meanwhile.
+        <button class="ghost small" on.click={Server.sign_out("/")}>"Sign out"</button>
+      </div>
+    </header>
+    children()
+  </div>
+}
+
+fn current_if(section: Str) -> Literal? {
+  if (router.segments().first() else "") == section { "page" } else { none }
 }
 
 // An input and its label. If what's typed is refused, Stet puts the reason after the label, inside

@@ -1,19 +1,20 @@
 // The pattern book.
 import ../../src/patterns
-import ./layout { Layout }
+import ./layout { Shell }
 
-view PatternsScreen() at "/" in Layout {
+view PatternsScreen() at "/" in Shell {
   live book = await Server.patterns.on_offer()
 
-  <h1>"Patterns"</h1>
-  <button on.click={Server.sign_out("/")}>"Sign out"</button>
-  <ul class="list">
-    for pattern in @book {
-      <li>
-        <h2>{pattern.name}</h2>
-        <span class="badge">"{pattern.chart.repeat}-stitch repeat"</span>
-        <p>{pattern.description}</p>
-      </li>
-    }
-  </ul>
+  <main class="flow">
+    <h1>"Patterns"</h1>
+    <ul class="list">
+      for pattern in @book {
+        <li>
+          <h2>{pattern.name}</h2>
+          <span class="badge">"{pattern.chart.repeat}-stitch repeat"</span>
+          <p>{pattern.description}</p>
+        </li>
+      }
+    </ul>
+  </main>
 }
