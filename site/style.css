@@ -11,10 +11,23 @@
 }
 
 h1 { font-size: 2.125rem; font-weight: 600 }
-h2 { font-size: 1.375rem; font-weight: 600 }
+h2 { font-family: var(--font-heading); font-size: 1.375rem; font-weight: 600 }
 
 .brand { font-family: var(--font-heading); font-size: 1.2rem }
 .account-link { display: flex; align-items: center; gap: 0.5rem; color: inherit; text-decoration: none }
+
+/* Cards that each have a drawing above a caption. */
+.gallery {
+  display: grid;
+  grid-template-columns: repeat(auto-fill, minmax(min(18rem, 100%), 1fr));
+  gap: 1.25rem;
+  padding: 0;
+  list-style: none;
+}
+.gallery > .card { position: relative; display: flex; flex-direction: column; margin: 0; padding: 0; overflow: hidden }
+.caption { display: flex; flex: 1; flex-direction: column; gap: 0.5rem; padding: 1rem 1.25rem 1.25rem }
+.picture { padding: 1.25rem; background: var(--linen) }
+.picture > svg { display: block; width: 100%; height: auto; max-height: 16rem }
 
 .sign-in { width: 100%; max-width: 24rem; margin-inline: auto }
 .signed-out { visibility: hidden }

@@ -28,3 +28,12 @@ test "the pattern book gives each pattern's name and repeat" with scenarios, tes
     expect tab.texts(css("li .badge"))[2] == "8-stitch repeat"
   })
 }
+
+test "the book's yokes are drawn in the colors that are chosen" with scenarios, test_tabs {
+  play(() => {
+    tab = joined("ann").open_tab("/")
+    tab.click("Moss green")
+    expect tab.count(css(".ring path[fill='#5b6b44']")) == 6
+    expect tab.count(css(".ring path[fill='#9b9a96']")) == 0
+  })
+}
