@@ -2,24 +2,24 @@
 
 // An Icelandic sweater is knitted from the hem up.
 pub table Stage | label: Str {
-  body | "Body"
-  sleeves | "Sleeves"
-  yoke | "Yoke"
-  blocking | "Washing and blocking"
-  finished | "Finished"
+  body          | "Body"
+  sleeves       | "Sleeves"
+  yoke          | "Yoke"
+  blocking      | "Washing and blocking"
+  finished      | "Finished"
 }
 
 pub fn Stage.next(self) -> Stage? { Stage.all.get(Int(self) + 1) }
 
 // Everything can still be changed in the first four.
 pub table Status | label: Str {
-  needs_knitter | "Needs a knitter"
-  needs_gauge | "Needs a gauge"
+  needs_knitter  | "Needs a knitter"
+  needs_gauge    | "Needs a gauge"
   needs_approval | "Needs approval"
-  approved | "Ready to knit"
-  knitting | "Being knitted"
-  finished | "Finished"
-  canceled | "Canceled"
+  approved       | "Ready to knit"
+  knitting       | "Being knitted"
+  finished       | "Finished"
+  canceled       | "Canceled"
 }
 
 pub fn Status.is_planning(self) -> Bool { Int(self) <= Int(Status.approved) }

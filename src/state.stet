@@ -1,9 +1,12 @@
 // What the server saves, and the rules that it follows. Rows are held in memory, and each change is
 // synced to a log on disk before the reply is sent.
 import server/members
+import server/private_rows { Private }
 import server/saved_state
 import server/store
 import ../share/pattern { Pattern }
+import ./commission { Commission }
+import ./commission_rules
 import ./roles { Role }
 
 // A form shows the message that follows each `where`.
@@ -13,10 +16,25 @@ pub type UserName = Text
 // A retired pattern can't be chosen for a commission.
 pub data PatternRow { pattern: Pattern, is_retired: Bool = false }
 
+// A commission has measurements in it, so it's private. Its owner is its customer, and only
+// access.stet looks inside it for a caller.
+pub type Commissions = store.Table<Text, Private<Commission>, store.InMemory, CommissionIndexes>
+
+pub data CommissionIndexes { customer: store.Index<Text>, knitter: store.Index<Text> }
+
+pub CommissionIndexes is store.Indexes<Text, Private<Commission>> {
+  fn add_keys(edit self, _id: Text, stored: Private<Commission>) {
+    @customer.add(stored.owner)
+    knitter_id = copy stored.read_for_index(@knitter).knitter_id
+    if knitter_id is some(id) { @knitter.add(id) }
+  }
+}
+
 pub type State {
   // By user id. Show these to others, and not email addresses.
   pub names: store.Table<Text, UserName> = store.Table(),
   pub patterns: store.Table<Text, PatternRow> = store.Table(),  // by id
+  pub commissions: Commissions = store.Table(),                 // by id
 }
 
 pub State is store.Tables
@@ -42,18 +60,16 @@ pub State is saved_state.Stored {
   // This runs after every change, whichever mutation, job or sign-up made it. If a rule is broken,
   // nothing is saved.
   fn rules(before: State, after: State, edit tx: saved_state.Tx) {
-    State { names, patterns } = after
+    State { names, patterns, commissions } = after
+    (user_id, is_staff) = (copy tx.user_id, tx.role >= Role.coordinator.rank())
 
-    only_own_name = names.all_changes(before.names, (member_id, _, _) => member_id == tx.user_id)
-    tx.guard_rule(
-      "only staff can set someone else's name",
-      only_own_name or tx.role >= Role.coordinator.rank(),
-    )
+    only_own_name = names.all_changes(before.names, (member_id, _, _) => member_id == user_id)
+    tx.guard_rule("only staff can set someone else's name", only_own_name or is_staff)
 
-    may_edit_patterns = tx.role >= Role.coordinator.rank() or before.patterns.size() == 0
+    is_book_same = patterns.all_changes(before.patterns, (_, _, _) => false)
     tx.guard_rule(
       "once there are patterns, only staff can add or retire one",
-      may_edit_patterns or patterns.all_changes(before.patterns, (_, _, _) => false),
+      is_book_same or is_staff or before.patterns.size() == 0,
     )
 
     patterns_stay = patterns.all_changes(before.patterns, (_, old_row, new_row) => {
@@ -61,5 +77,76 @@ pub State is saved_state.Stored {
     })
 
     tx.guard_rule("a pattern is never redrawn or removed", patterns_stay)
+
+    check_customers(before.commissions, commissions, edit tx)
+    check_steps(before.commissions, commissions, edit tx)
+    check_parts(before.commissions, commissions, edit tx)
   }
+}
+
+fn check_customers(before: Commissions, after: Commissions, edit tx: saved_state.Tx) {
+  is_own = after.all_changes(before, (_, old_row, new_row) => {
+    stored = new_row else return false
+    now = opened(stored)
+    if old_row is some(earlier) {
+      stored.owner == earlier.owner and now.customer_id == opened(earlier).customer_id
+    } else {
+      stored.owner == tx.user_id and commission_rules.is_fresh_order(now, tx.user_id)
+    }
+  })
+
+  tx.guard_rule("a commission is ordered in one's own name, and stays in it", is_own)
+}
+
+// What can happen to a commission, whoever asks.
+fn check_steps(before: Commissions, after: Commissions, edit tx: saved_state.Tx) {
+  cancels = all_edits(before, after, commission_rules.cancels_stale_approval)
+  tx.guard_rule("a change of gauge, pattern, measurements or knitter cancels the approval", cancels)
+
+  is_fixed = all_edits(before, after, commission_rules.is_fixed_once_started)
+  tx.guard_rule("nothing can be changed once knitting starts", is_fixed)
+
+  is_forward = all_edits(before, after, commission_rules.only_moves_forward)
+  tx.guard_rule("knitting only moves forward, one stage at a time", is_forward)
+
+  drops_gauge = all_edits(before, after, commission_rules.drops_last_knitters_gauge)
+  tx.guard_rule("a new knitter starts with no gauge", drops_gauge)
+}
+
+// Who can change each part of a commission.
+fn check_parts(before: Commissions, after: Commissions, edit tx: saved_state.Tx) {
+  by_customer = all_edits(before, after, (was, now) => {
+    was.customer_id == tx.user_id or commission_rules.leaves_customers_part(was, now)
+  })
+
+  tx.guard_rule("only its customer can change, approve or cancel a commission", by_customer)
+
+  by_knitter = all_edits(before, after, (was, now) => {
+    was.knitter_id == tx.user_id or commission_rules.leaves_knitters_part(was, now)
+  })
+
+  tx.guard_rule("only its knitter can enter a gauge or move the knitting on", by_knitter)
+
+  by_staff = all_edits(before, after, (was, now) => {
+    tx.role >= Role.coordinator.rank() or commission_rules.chooses_no_knitter(was, now, tx.user_id)
+  })
+
+  tx.guard_rule("only staff can choose a knitter", by_staff)
+}
+
+// Tests each commission that was there before a change, and has been edited.
+fn all_edits(
+  before: Commissions,
+  after: Commissions,
+  holds: fn(Commission, Commission) -> Bool,
+) -> Bool {
+  after.all_changes(before, (_, old_row, new_row) => {
+    (some(was), some(now)) = (old_row, new_row) else return true
+    holds(opened(was), opened(now))
+  })
+}
+
+// The claim in main.stet keeps this to the rules.
+fn opened(stored: Private<Commission>) -> Commission {
+  stored.read(private_rows.read_as(stored.owner)) else never
 }

@@ -1,5 +1,7 @@
 // These tests break each rule in `State.rules` on purpose. The mutations never do, so nothing else
 // would notice if a rule were weakened or removed.
+import ../share/progress { Stage }
+import ./commission { approved, gauged, ordered }
 import ./patterns { plaid }
 
 // Returns whether the rules let `user_id` make this edit, starting from a State with one pattern.
@@ -35,4 +37,95 @@ test "a pattern is never redrawn or removed" {
   redrawn = PatternRow { pattern: plaid(repeat: 9) }
   expect not is_allowed("bo", Role.admin.rank(), current => current.patterns.put("plaid", redrawn))
   expect not is_allowed("bo", Role.admin.rank(), current => current.patterns.remove("plaid"))
+}
+
+// ## Commissions
+// Ann is the customer, Sif is the knitter, and Kata is a coordinator.
+
+// Returns the name of the rule that stops `user_id` from turning one commission into the other.
+fn rule_against(user_id: Str, was: Commission?, now: Commission?) -> Text {
+  (before, after) = (state_with(was), state_with(now))
+  role = if user_id == "kata" { Role.coordinator.rank() } else { 0 }
+  var tx = saved_state.fake_tx(user_id, Moment.epoch(), role)
+  saved_state.run_rules(before, after, edit tx)
+  if tx.broken_rule is some(rule) { "{rule.text()}" } else { "none" }
+}
+
+fn state_with(commission: Commission?) -> State {
+  var sample = State {}
+  if commission is some(row) { sample.commissions.put("1", Private(row.customer_id, row)) }
+  sample
+}
+
+fn recolored(commission: Commission) -> Commission {
+  var changed = copy commission
+  changed.design.colorway = :moss
+  changed
+}
+
+fn at_stage(stage: Stage) -> Commission { Commission { ..approved(), phase: :started(stage) } }
+
+test "a commission is ordered in one's own name, and stays in it" {
+  expect rule_against("ann", none, ordered()) == "none"
+  expect rule_against("bo", none, ordered()).contains("own name")
+  expect rule_against("ann", none, gauged()).contains("own name")
+  expect rule_against("ann", ordered(), none).contains("own name")
+  expect rule_against("ann", ordered(), Commission { ..ordered(), customer_id: "bo" })
+    .contains("own name")
+}
+
+test "a change of gauge, pattern, measurements or knitter cancels the approval" {
+  var repatterned = approved().design, remeasured = approved().design
+  repatterned.pattern.id = "another"
+  remeasured.measurements.chest = 96.1
+  still_approved = each(
+    approved().with_gauge(18.1).with_approval(24),
+    Commission { ..approved(), design: repatterned },
+    Commission { ..approved(), design: remeasured },
+    Commission { ..approved(), knitter_id: "una" },
+  )
+
+  expect rule_against("ann", approved(), still_approved).contains("cancels the approval")
+}
+
+test "nothing can be changed once knitting starts" {
+  expect rule_against("ann", at_stage(:body), recolored(at_stage(:body))).contains("nothing can be")
+  smaller = gauged().with_approval(23).moved_on()
+  expect rule_against("ann", at_stage(:body), smaller).contains("nothing can be")
+  expect rule_against("sif", gauged(), at_stage(:body)).contains("nothing can be")
+}
+
+test "knitting only moves forward, one stage at a time" {
+  expect rule_against("sif", approved(), at_stage(:body)) == "none"
+  expect rule_against("sif", at_stage(:body), at_stage(:sleeves)) == "none"
+  expect rule_against("sif", approved(), at_stage(:sleeves)).contains("forward")
+  elsewhere = each(approved(), approved().canceled(), at_stage(:body), at_stage(:blocking))
+  expect rule_against("sif", at_stage(:sleeves), elsewhere).contains("forward")
+  expect rule_against("ann", approved().canceled(), approved()).contains("forward")
+}
+
+test "a new knitter starts with no gauge" {
+  passed_on = Commission { ..gauged(), knitter_id: "una" }
+  expect rule_against("kata", gauged(), passed_on).contains("no gauge")
+}
+
+test "only its customer can change, approve or cancel a commission" {
+  changed =
+    each(recolored(approved()), approved().with_approval(23), gauged(), approved().canceled())
+  expect rule_against("ann", approved(), changed) == "none"
+  expect rule_against(each("sif", "kata"), approved(), changed).contains("only its customer")
+}
+
+test "only its knitter can enter a gauge or move the knitting on" {
+  changed = each(approved().with_gauge(19), at_stage(:body))
+  expect rule_against("sif", approved(), changed) == "none"
+  expect rule_against(each("ann", "una", "kata"), approved(), changed).contains("only its knitter")
+}
+
+test "only staff can choose a knitter" {
+  (passed_on, handed_back) = (approved().with_knitter("una"), approved().with_knitter(none))
+  expect rule_against("kata", approved(), passed_on) == "none"
+  expect rule_against(each("ann", "sif", "una"), approved(), passed_on).contains("only staff")
+  expect rule_against("sif", approved(), handed_back) == "none"
+  expect rule_against(each("ann", "una"), approved(), handed_back).contains("only staff")
 }

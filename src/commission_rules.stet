@@ -1,0 +1,58 @@
+// How a saved commission may change. Each function compares it before a change and after, and
+// `State.rules` holds every mutation to them. They say what NOTES.md promises, and don't call the
+// steps in commission.stet, so that a slip there can't hide in both.
+import ./commission { Commission }
+
+pub fn is_fresh_order(added: Commission, user_id: Str) -> Bool {
+  added.customer_id == user_id and added.knitter_id is none and added.phase is :planning
+}
+
+pub fn cancels_stale_approval(was: Commission, now: Commission) -> Bool {
+  now.approved is none or has_same_terms(was, now)
+}
+
+fn has_same_terms(was: Commission, now: Commission) -> Bool {
+  now.gauge == was.gauge
+    and now.design.pattern == was.design.pattern
+    and now.design.measurements == was.design.measurements
+    and now.knitter_id == was.knitter_id
+}
+
+// This covers the change that starts the knitting too.
+pub fn is_fixed_once_started(was: Commission, now: Commission) -> Bool {
+  if was.phase is :planning and now.phase is not :started(_) { return true }
+  now.design == was.design
+    and now.knitter_id == was.knitter_id
+    and now.gauge == was.gauge
+    and now.approved == was.approved
+}
+
+pub fn only_moves_forward(was: Commission, now: Commission) -> Bool {
+  match (was.phase, now.phase) {
+    (:planning, :started(first)) => first is :body
+    (:planning, _) => true
+    (:started(from), :started(to)) => 0 <= Int(to) - Int(from) <= 1
+    (from, to) => from == to
+  }
+}
+
+// Anyone else's change can only take an approval away by changing what was approved.
+pub fn leaves_customers_part(was: Commission, now: Commission) -> Bool {
+  now.design == was.design
+    and (now.approved == was.approved or (now.approved is none and not has_same_terms(was, now)))
+    and (now.phase is :canceled) == (was.phase is :canceled)
+}
+
+// A gauge may go when its knitter does.
+pub fn leaves_knitters_part(was: Commission, now: Commission) -> Bool {
+  now.stage() == was.stage() and (now.gauge == was.gauge or now.knitter_id != was.knitter_id)
+}
+
+pub fn drops_last_knitters_gauge(was: Commission, now: Commission) -> Bool {
+  now.knitter_id == was.knitter_id or now.gauge is none
+}
+
+// A knitter may hand a commission back, but not pass it on.
+pub fn chooses_no_knitter(was: Commission, now: Commission, user_id: Str) -> Bool {
+  now.knitter_id == was.knitter_id or (now.knitter_id is none and was.knitter_id == user_id)
+}
