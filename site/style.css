@@ -16,7 +16,17 @@ h2 { font-family: var(--font-heading); font-size: 1.375rem; font-weight: 600 }
 .brand { font-family: var(--font-heading); font-size: 1.2rem }
 .account-link { display: flex; align-items: center; gap: 0.5rem; color: inherit; text-decoration: none }
 
-/* Cards that each have a drawing above a caption. */
+/* A main column, with a narrower one beside it if there's room. */
+.with-aside { display: grid; grid-template-columns: minmax(0, 1fr); gap: 1.25rem; align-items: start }
+.with-aside > .stack { --gap: 1.25rem }
+@media (min-width: 56rem) {
+  .with-aside { grid-template-columns: minmax(0, 1fr) 22rem }
+}
+form:has(> .with-aside) { max-width: none }
+
+.with-icon { display: flex; align-items: center; gap: 0.5rem }
+.with-icon > svg { flex: none; width: 1rem; height: 1rem }
+
 .gallery {
   display: grid;
   grid-template-columns: repeat(auto-fill, minmax(min(18rem, 100%), 1fr));
@@ -24,8 +34,12 @@ h2 { font-family: var(--font-heading); font-size: 1.375rem; font-weight: 600 }
   padding: 0;
   list-style: none;
 }
-.gallery > .card { position: relative; display: flex; flex-direction: column; margin: 0; padding: 0; overflow: hidden }
-.caption { display: flex; flex: 1; flex-direction: column; gap: 0.5rem; padding: 1rem 1.25rem 1.25rem }
+
+/* A card that has a drawing above a caption. */
+.illustrated { position: relative; display: flex; flex-direction: column; margin: 0; padding: 0; overflow: hidden }
+.caption { display: flex; flex: 1; flex-direction: column; gap: 0.75rem; padding: 1rem 1.25rem 1.25rem }
+.caption > * { margin-block: 0 }
+.caption > :is(.button, .row):last-child { margin-top: auto }
 .picture { padding: 1.25rem; background: var(--linen) }
 .picture > svg { display: block; width: 100%; height: auto; max-height: 16rem }
 

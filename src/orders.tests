@@ -1,3 +1,4 @@
+import test_tabs { css }
 import server/scenarios { TestClient, anonymous, kill, start }
 import ./account { joined, signed_in }
 import ./main { play }
@@ -43,5 +44,41 @@ test "no role lets anyone else open a commission" with scenarios {
       expect other.send(Server.sweaters.one(id)) fails e and e.kind is :not_found
       expect other.send(Server.sweaters.mine()).is_empty()
     }
+  })
+}
+
+// ## Through the page
+
+test "a customer orders from the pattern book" with scenarios, test_tabs {
+  play(() => {
+    ann = joined("ann")
+    tab = ann.open_tab("/")
+    tab.click("Moss green")
+    tab.click("Order Lauf")
+    expect tab.is_visible("Lauf in moss green")
+    tab.click("Tígull")
+    tab.type("Who is it for?", "Dad")
+    tab.type("Chest, in cm", each("96.5", "96,5"))
+    tab.click("Classic")
+    expect tab.texts(css(".wish")) == ["You're wishing for 106.5 cm round the chest."]
+    tab.click("Place the order")
+
+    sweater = copy ann.send(Server.sweaters.mine())[0]
+    expect tab.address() == "/sweaters/{sweater.id}"
+    expect sweater.design.pattern.name == "Tígull" and sweater.design.colorway is :moss
+    expect sweater.design.measurements == Measurements { chest: 96.5, looseness: 10 }
+  })
+}
+
+test "a chest in inches is explained, and what was typed stays" with scenarios, test_tabs {
+  play(() => {
+    ann = joined("ann")
+    tab = ann.open_tab("/order")
+    tab.type("Who is it for?", "Dad")
+    tab.type("Chest, in cm", "38")
+    tab.click("Close")
+    tab.click("Place the order")
+    expect tab.is_visible("Enter a chest from 40 to 200 cm, such as 96.5.")
+    expect tab.value("Who is it for?") == "Dad" and ann.send(Server.sweaters.mine()).is_empty()
   })
 }

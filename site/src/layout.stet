@@ -61,3 +61,17 @@ fn current_if(section: Str) -> Literal? {
 // An input and its label. If what's typed is refused, Stet puts the reason after the label, inside
 // the div.
 pub view Field(label: Str, ...input) {<div><label>{label} <input .../></label></div>}
+
+// A field for a measurement. Icelanders write 96,5, and their phones' keypads have no point, so a
+// comma is taken for one. It isn't kept on the device, where the next person could read it.
+pub view DecimalField(label: Str, on.retype: Text, ...input) {
+  <Field
+    label={label}
+    on.input={if value.has(',') { on.retype(value.replace(",", ".")) }}
+    inputmode="decimal"
+    autocomplete="off"
+    data-never-store=""
+    required
+    ...
+  />
+}

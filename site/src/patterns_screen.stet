@@ -25,7 +25,7 @@ view PatternsScreen(edit colors: Colorway = :ash) at "/" in Shell {
 }
 
 view PatternCard(pattern: Pattern, colorway: Colorway) {
-  <li class="card">
+  <li class="card illustrated">
     <div class="picture">
       <YokeRing
         chart={pattern.chart}
@@ -39,6 +39,9 @@ view PatternCard(pattern: Pattern, colorway: Colorway) {
         <span class="badge end">"{pattern.chart.repeat}-stitch repeat"</span>
       </div>
       <p class="muted">{pattern.description}</p>
+      <a class="button" href="/order?pattern={pattern.id}&colors={colorway.name}">
+        "Order {pattern.name}"
+      </a>
     </div>
   </li>
 }

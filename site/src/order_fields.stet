@@ -1,0 +1,113 @@
+// The fields of an order, with a picture of the sweater that they describe.
+import editing { Draft }
+import icons { Icon }
+import ../../share/colorway { Colorway }
+import ../../share/pattern { Pattern }
+import ../../share/sizing { Looseness, Measurements }
+import ../../src/orders { Order }
+import ./colorway_picker { ColorwayPicker }
+import ./layout { DecimalField, Field }
+import ./sweater_drawing { SweaterDrawing }
+import ./wording { cm }
+import ./yoke { YokeRing }
+
+table Ease | label: Str | looseness: Looseness {
+  close    | "Close"    | 4
+  classic  | "Classic"  | 10
+  roomy    | "Roomy"    | 18
+}
+
+// `children` go under the picture, and end with the form's buttons.
+pub view OrderFields(edit order: Draft<Order>, book: List<Pattern>, children: view()) {
+  live colorway = @order.colorway.value() else Colorway.ash
+  live chosen =
+    book.first_where(pattern => pattern.id == @order.pattern_id.text()).map(it => copy it)
+
+  <div class="with-aside">
+    <div class="stack">
+      <section class="card stack">
+        <h2>"Measurements"</h2>
+        <Field label="Who is it for?" value={edit @order.wearer} autocomplete="off" required/>
+        <MeasurementFields measurements={edit @order.measurements}/>
+        <p class="muted with-icon">
+          <Icon name={icons.lock}/>
+          "Only you and your knitter will see these."
+        </p>
+      </section>
+      <section class="card stack">
+        <h2>"Pattern and colors"</h2>
+        <div class="patterns" role="radiogroup" aria-label="Pattern">
+          for pattern in book {
+            <PatternChoice order={edit @order} pattern={pattern} colorway={@colorway}/>
+          }
+        </div>
+        <ColorwayPicker chosen={@colorway} on.choose={@order.colorway.set(value)}/>
+      </section>
+    </div>
+    <aside class="card illustrated">
+      if @chosen is some(pattern) {
+        <div class="picture"><SweaterDrawing chart={pattern.chart} colorway={@colorway}/></div>
+      }
+      <div class="caption">
+        <h2>"{@chosen?.name else "A sweater"} in {@colorway.label.lower_ascii()}"</h2>
+        if @order.measurements.value() is some(wanted) {
+          <p class="wish">
+            "You're wishing for " <strong>{cm(wanted.wish())}</strong> " round the chest."
+          </p>
+        }
+        children()
+      </div>
+    </aside>
+  </div>
+}
+
+view PatternChoice(edit order: Draft<Order>, pattern: Pattern, colorway: Colorway) {
+  <label class="pattern">
+    <input
+      type="radio"
+      class="sr-only"
+      aria-label={pattern.name}
+      value={pattern.id}
+      checked={edit @order.pattern_id}
+    />
+    <YokeRing
+      chart={pattern.chart}
+      colorway={colorway}
+      repeats={yoke.typical_repeats(pattern.chart)}
+    />
+    <strong>{pattern.name}</strong>
+    <small>"{pattern.chart.repeat}-stitch repeat"</small>
+  </label>
+}
+
+view MeasurementFields(edit measurements: Draft<Measurements>) {
+  <div class="columns">
+    <div class="stack">
+      <DecimalField
+        label="Chest, in cm"
+        value={edit @measurements.chest}
+        on.retype={editing.enter(edit @measurements.chest, value)}
+      />
+      <small class="muted">"Measure round the fullest part, over a thin shirt."</small>
+    </div>
+    <div class="stack">
+      <DecimalField
+        label="Looseness, in cm"
+        value={edit @measurements.looseness}
+        on.retype={editing.enter(edit @measurements.looseness, value)}
+      />
+      <div class="segmented" role="group" aria-label="Usual amounts of looseness">
+        for ease in Ease.all key ease {
+          <button
+            type="button"
+            class="small"
+            aria-pressed={@measurements.looseness.value() == ease.looseness}
+            on.click={@measurements.looseness.set(ease.looseness)}
+          >
+            {ease.label}
+          </button>
+        }
+      </div>
+    </div>
+  </div>
+}
