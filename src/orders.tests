@@ -52,7 +52,7 @@ test "no role lets anyone else open a commission" with scenarios {
 test "a customer orders from the pattern book" with scenarios, test_tabs {
   play(() => {
     ann = joined("ann")
-    tab = ann.open_tab("/")
+    tab = ann.open_tab("/patterns")
     tab.click("Moss green")
     tab.click("Order Lauf")
     expect tab.is_visible("Lauf in moss green")

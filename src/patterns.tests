@@ -23,7 +23,7 @@ test "a new server has the house patterns, and a restart doesn't add them again"
 
 test "the pattern book gives each pattern's name and repeat" with scenarios, test_tabs {
   play(() => {
-    tab = joined("ann").open_tab("/")
+    tab = joined("ann").open_tab("/patterns")
     expect tab.texts(css("li h2")) == ["Snjór", "Alda", "Fjöll", "Lauf", "Tígull", "Áttablaðarós"]
     expect tab.texts(css("li .badge"))[2] == "8-stitch repeat"
   })
@@ -31,7 +31,7 @@ test "the pattern book gives each pattern's name and repeat" with scenarios, tes
 
 test "the book's yokes are drawn in the colors that are chosen" with scenarios, test_tabs {
   play(() => {
-    tab = joined("ann").open_tab("/")
+    tab = joined("ann").open_tab("/patterns")
     tab.click("Moss green")
     expect tab.count(css(".ring path[fill='#5b6b44']")) == 6
     expect tab.count(css(".ring path[fill='#9b9a96']")) == 0

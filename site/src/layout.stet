@@ -33,11 +33,13 @@ pub view Shell(children: view()) in Layout {
     <header>
       <a class="brand" href="/"><Icon name={icons.volleyball}/>"A Yoke That Fits"</a>
       <nav>
-        <a href="/" aria-current={current_if("")}><Icon name={icons.book_open}/>"Patterns"</a>
+        <a href="/" aria-current={current_if("")}><Icon name={icons.shirt}/>"Sweaters"</a>
+        <a href="/patterns" aria-current={current_if("patterns")}>
+          <Icon name={icons.book_open}/>"Patterns"
+        </a>
         if @is_staff {
           <a href="/people" aria-current={current_if("people")}>
-            <Icon name={icons.users}/>
-            "People"
+            <Icon name={icons.users}/>"People"
           </a>
         }
       </nav>

@@ -6,7 +6,7 @@ import ./colorway_picker { ColorwayPicker }
 import ./layout { Shell }
 import ./yoke { YokeRing }
 
-view PatternsScreen(edit colors: Colorway = :ash) at "/" in Shell {
+view PatternsScreen(edit colors: Colorway = :ash) at "/patterns" in Shell {
   live book = await Server.patterns.on_offer()
 
   <title>"Patterns"</title>

@@ -1,0 +1,62 @@
+// Where a commission stands, in words for the person who is looking at it.
+import ../../share/progress { Stage, Status }
+import ../../src/sweaters { Party, Sweater }
+
+pub fn title_of(sweater: Sweater) -> Text {
+  whose = if sweater.party is :knitter { sweater.customer } else { sweater.design.wearer }
+  "{sweater.design.pattern.name} for {whose}"
+}
+
+pub table is_turn_of(party: Party, status: Status) -> Bool {
+  :customer | :needs_approval           => true
+  :knitter  | :needs_gauge or :approved => true
+  _         | _                         => false
+}
+
+pub fn whats_next(sweater: Sweater) -> Text {
+  if sweater.party is :knitter { for_knitter(sweater) } else { for_customer(sweater) }
+}
+
+fn for_customer(sweater: Sweater) -> Text {
+  knitter = sweater.knitter else "Your knitter"
+  match sweater.status {
+    :needs_knitter => "We're finding you a knitter."
+    :needs_gauge => "{knitter} is knitting a swatch to measure her gauge."
+    :needs_approval => "Your sizes are ready. Choose one."
+    :approved => "{knitter} can cast on now."
+    :knitting => "{knitter} is {work_at(sweater.stage)}."
+    :finished => "Your sweater is finished."
+    :canceled => "You canceled this commission."
+  }
+}
+
+fn for_knitter(sweater: Sweater) -> Text {
+  match sweater.status {
+    :needs_knitter | :needs_gauge => "Knit a swatch, and enter your gauge."
+    :needs_approval => "{sweater.customer} is choosing a size."
+    :approved => "The size is approved, so you can cast on."
+    :knitting => "You're {work_at(sweater.stage)}."
+    :finished => "You've finished this sweater."
+    :canceled => "{sweater.customer} canceled this commission."
+  }
+}
+
+table work_at(stage: Stage?) -> Str {
+  some(:body)    => "knitting the body"
+  some(:sleeves) => "knitting the sleeves"
+  some(:yoke)    => "knitting the yoke"
+  else           => "washing it and drying it to shape"
+}
+
+pub view StatusBadge(status: Status, stage: Stage?) {
+  <span class="badge {tone_of(status)}">
+    if status is :knitting and stage is some(current) { {current.label} } else { {status.label} }
+  </span>
+}
+
+table tone_of(status: Status) -> Literal {
+  :needs_knitter or :needs_gauge or :needs_approval => "warning"
+  :approved or :knitting                            => "hue-1"
+  :finished                                         => "success"
+  :canceled                                         => "muted"
+}

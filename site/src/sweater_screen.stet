@@ -1,0 +1,85 @@
+// One commission, as its customer or its knitter sees it.
+import icons { Icon }
+import locale
+import ../../src/sweaters { Sweater }
+import ./layout { Shell }
+import ./standing { StatusBadge }
+import ./sweater_drawing { SweaterDrawing }
+import ./tracker { Tracker }
+import ./wording { cm }
+
+view SweaterScreen(id: Text) at "/sweaters/{id}" in Shell {
+  live sweater = await Server.sweaters.one(id)
+
+  <title>{standing.title_of(@sweater)}</title>
+  <main class="flow">
+    <header>
+      <hgroup>
+        <h1>{standing.title_of(@sweater)}</h1>
+        <p role="status">{standing.whats_next(@sweater)}</p>
+      </hgroup>
+      <StatusBadge status={@sweater.status} stage={@sweater.stage}/>
+    </header>
+    if @sweater.status is not :canceled {
+      <Tracker status={@sweater.status} stage={@sweater.stage}/>
+    }
+    <div class="with-aside">
+      <div class="stack">
+        if @sweater.party is :customer and @sweater.status is :needs_knitter | :needs_gauge {
+          <NoSizesYet sweater={@sweater}/>
+        }
+      </div>
+      <Particulars sweater={@sweater}/>
+    </div>
+  </main>
+}
+
+view NoSizesYet(sweater: Sweater) {
+  live pattern = sweater.design.pattern
+
+  <section class="card stack">
+    <h2>"Your sizes will be here"</h2>
+    <p>
+      "{@pattern.name} repeats every {@pattern.chart.repeat} stitches, and has to meet itself round the yoke. How wide those stitches come out depends on the hands that knit them."
+    </p>
+    <p>
+      "Once your knitter has measured her gauge, you'll see the nearest sizes to {cm(sweater.design.measurements.wish())} that she can really knit."
+    </p>
+  </section>
+}
+
+view Particulars(sweater: Sweater) {
+  live design = sweater.design
+
+  <aside class="card illustrated">
+    <div class="picture">
+      <SweaterDrawing
+        chart={@design.pattern.chart}
+        colorway={@design.colorway}
+        stage={sweater.stage}
+      />
+    </div>
+    <div class="caption">
+      <dl class="facts">
+        <Fact name="For">{@design.wearer}</Fact>
+        <Fact name="Pattern">
+          "{@design.pattern.name}, {@design.pattern.chart.repeat} stitches"
+        </Fact>
+        <Fact name="Colors">{@design.colorway.label}</Fact>
+        <Fact name="Chest">{cm(@design.measurements.chest)}</Fact>
+        <Fact name="Looseness">{cm(@design.measurements.looseness)}</Fact>
+        <Fact name="Wish">{cm(@design.measurements.wish())}</Fact>
+        <Fact name="Knitter">{sweater.knitter else "None yet"}</Fact>
+        <Fact name="Ordered">
+          if locale.local_date(sweater.ordered_at) is some(day) { {locale.date(day)} }
+        </Fact>
+      </dl>
+      <small class="muted with-icon">
+        <Icon name={icons.lock}/>
+        "Only the customer and the knitter see this page."
+      </small>
+    </div>
+  </aside>
+}
+
+view Fact(name: Str, children: view()) { <div><dt>{name}</dt><dd>children()</dd></div> }
