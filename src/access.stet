@@ -1,10 +1,15 @@
 // Who may see and do what. Queries and mutations get their commissions from these functions, and
 // don't test the user themselves.
 import calls
-import server/backend { User }
+import server/backend { Staff, Tx, User }
 import server/private_rows { Private }
+import ../share/colorway { Colorway }
+import ../share/progress { Stage, Status }
+import ./changes
 import ./commission { Commission }
 import ./state { State }
+
+// ## Customers and knitters
 
 // The two people who may see all of a commission.
 pub type Party = customer | knitter
@@ -40,4 +45,52 @@ pub fn all(db: State, user: User) -> List<Opened> {
   ids = db.commissions.all_with_key(it => it.customer, user.id).keys()
     + db.commissions.all_with_key(it => it.knitter, user.id).keys()
   ids.filter_map(id => open(user, id, try db.commissions.get(id)))
+}
+
+// ## Staff
+// They're never handed a Commission, only a Summary.
+
+pub data Summary {
+  id: Text,
+  customer_id: Text,
+  knitter_id: Text?,
+  pattern: Text,
+  colorway: Colorway,
+  status: Status,
+  stage: Stage?,
+  ordered_at: Moment,
+  changed_at: Moment,
+}
+
+pub fn summarize(_staff: Staff, id: Str, stored: Private<Commission>) -> Summary {
+  summary_of(id, stored.read(private_rows.read_as(stored.owner)) else never)
+}
+
+fn summary_of(id: Str, commission: Commission) -> Summary {
+  Summary {
+    id,
+    customer_id: commission.customer_id,
+    knitter_id: commission.knitter_id,
+    pattern: commission.design.pattern.name,
+    colorway: commission.design.colorway,
+    status: commission.status(),
+    stage: commission.stage(),
+    ordered_at: commission.ordered_at,
+    changed_at: commission.changed_at,
+  }
+}
+
+pub fn summary(db: State, staff: Staff, id: Str) -> Summary {
+  summarize(staff, id, db.commissions.get(id) else fail calls.not_found())
+}
+
+pub fn summaries(db: State, staff: Staff) -> List<Summary> {
+  db.commissions.all().map(row => summarize(staff, row.key(), row.value()))
+}
+
+// This saves the change itself, so that its caller doesn't see inside the commission.
+pub fn assign(edit db: State, edit tx: Tx, _staff: Staff, id: Str, knitter_id: Text?) {
+  stored = db.commissions.get(id) else fail calls.not_found()
+  was = stored.read(private_rows.read_as(stored.owner)) else never
+  changes.save(edit db, edit tx, id, was, was.with_knitter(knitter_id))
 }

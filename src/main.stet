@@ -19,7 +19,12 @@ import ./routes
 import ./state { database }
 
 // No other code can look inside a saved commission.
-claim never uses private_rows.read_as except [access.open, state.State.rules]
+claim never uses private_rows.read_as except [
+  access.open,
+  access.summarize,
+  access.assign,
+  state.State.rules,
+]
 
 fn main() {
   system.private_file_modes()  // so that this machine's other users can't read what it saves

@@ -38,6 +38,9 @@ pub view Shell(children: view()) in Layout {
           <Icon name={icons.book_open}/>"Patterns"
         </a>
         if @is_staff {
+          <a href="/desk" aria-current={current_if("desk")}>
+            <Icon name={icons.clipboard_list}/>"Desk"
+          </a>
           <a href="/people" aria-current={current_if("people")}>
             <Icon name={icons.users}/>"People"
           </a>

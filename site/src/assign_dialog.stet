@@ -1,0 +1,49 @@
+// Where a coordinator chooses a commission's knitter.
+import avatar { Avatar }
+import calls
+import widgets/dialog
+import ../../src/desk { Knitter, Line }
+
+pub view AssignDialog(line: Line, knitters: List<Knitter>, on.close) {
+  live decision = calls.deciding_on(line.assignment)
+  live others = knitters.filter(knitter => knitter.id != line.assignment.knitter_id)
+
+  fn choose(knitter_id: Text?) {
+    await Server.desk.assign(@decision.seen, knitter_id)
+    await on.close()
+  }
+
+  <dialog.Dialog aria-label="Choose a knitter" on.close={on.close()}>
+    <div class="stack">
+      <h2>"Who will knit {line.customer}'s {line.pattern}?"</h2>
+      if line.knitter is some(current) {
+        <p class="alert warning">
+          "{current} has it now. If it's taken from her, her gauge and any approval are canceled."
+        </p>
+      }
+      if @others.is_empty() {
+        <p class="empty">"There's no knitter to give it to. Invite one under People."</p>
+      }
+      <ul class="list">
+        for knitter in @others {
+          <li>
+            <Avatar name={knitter.name}/>
+            <div>
+              {knitter.name}
+              <small>"{knitter.workload.with_noun("commission", "commissions")} in hand"</small>
+            </div>
+            <button aria-label="Give it to {knitter.name}" on.click={await choose(knitter.id)}>
+              "Give it to her"
+            </button>
+          </li>
+        }
+      </ul>
+      <div class="row">
+        if line.knitter is not none {
+          <button class="ghost" on.click={await choose(none)}>"Leave it with nobody"</button>
+        }
+        <button class="end" on.click={on.close()}>"Close"</button>
+      </div>
+    </div>
+  </dialog.Dialog>
+}

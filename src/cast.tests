@@ -1,0 +1,44 @@
+// The people in most scenes, and one commission that they share.
+import calls { Seen }
+import test_tabs { BrowserTab }
+import server/scenarios { TestClient }
+import ./account { joined, signed_in }
+import ./desk { Assignment }
+import ./orders { usual_order }
+import ./people { invited }
+import ./sweaters { Sweater }
+
+// Ann is the customer, and Sif is a knitter.
+pub data Cast { ann: TestClient, sif: TestClient, sif_id: Text, admin: TestClient, id: Text }
+
+pub fn ordered() -> Cast {
+  (ann, (sif, sif_id)) = (joined("Ann"), invited("Sif", :knitter))
+  Cast {
+    ann,
+    sif,
+    sif_id,
+    admin: signed_in("admin"),
+    id: ann.send(Server.orders.place(usual_order())),
+  }
+}
+
+pub fn assigned() -> Cast {
+  cast = ordered()
+  cast.give_to(cast.sif_id)
+  cast
+}
+
+pub fn Cast.give_to(self, knitter_id: Text?) {
+  @admin.send(Server.desk.assign(@assignment(), knitter_id))
+}
+
+pub fn Cast.assignment(self) -> Seen<Assignment> {
+  lines = @admin.send(Server.desk.overview()).lines
+  Seen.of(
+    (lines.first_where(line => line.assignment.id == @id) else panic("not listed")).assignment
+  )
+}
+
+pub fn Cast.sweater(self) -> Sweater { @ann.send(Server.sweaters.one(@id)) }
+
+pub fn Cast.tab_of(self, person: TestClient) -> BrowserTab { person.open_tab("/sweaters/{@id}") }

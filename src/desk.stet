@@ -1,0 +1,90 @@
+// The coordinators' desk, where commissions get their knitters. Nothing here has a measurement.
+import calls { Seen }
+import fields
+import server/backend { Staff, Tx }
+import server/members { Member }
+import ../share/progress { Stage, Status }
+import ./access { Summary }
+import ./account
+import ./roles
+import ./state { database, State }
+
+// What a coordinator saw when they chose a knitter.
+pub data Assignment { key id: Text, knitter_id: Text?, status: Status }
+
+// `has_lost_knitter` says that it isn't over, and its knitter is disabled or has another role now.
+pub data Line {
+  assignment: Assignment,
+  customer: Text,
+  pattern: Text,
+  colors: Text,
+  knitter: Text?,
+  has_lost_knitter: Bool,
+  stage: Stage?,
+  ordered_at: Moment,
+  changed_at: Moment,
+}
+
+pub Line is fields.Fields
+
+// `workload` counts her commissions that aren't over.
+pub data Knitter { key id: Text, name: Text, workload: Int }
+
+pub data Desk { lines: List<Line>, knitters: List<Knitter> }
+
+// The knitter with the least to do comes first.
+export query overview(staff: Staff) -> Desk {
+  db = database.state()
+  summaries = access.summaries(db, staff)
+  knitters = database.members().list().items.filter(can_take_work).map(member => Knitter {
+    id: member.id,
+    name: account.name_of(db, member.id),
+    workload: summaries.count(it => it.knitter_id == member.id and not it.status.is_over()),
+  })
+
+  Desk {
+    lines: summaries.map(summary => line_for(db, summary, knitters)),
+    knitters: knitters.sorted_by(knitter => (knitter.workload, knitter.name[..])),
+  }
+}
+
+fn can_take_work(member: Member) -> Bool {
+  roles.with_rank(member.role) is :knitter and not member.disabled and not member.invited
+}
+
+fn line_for(db: State, summary: Summary, knitters: [Knitter]) -> Line {
+  is_gone = summary.knitter_id is some(id) and not knitters.any(knitter => knitter.id == id)
+  Line {
+    assignment: assignment_of(summary),
+    customer: account.name_of(db, summary.customer_id),
+    pattern: summary.pattern,
+    colors: summary.colorway.label,
+    knitter: summary.knitter_id.map(id => account.name_of(db, id)),
+    has_lost_knitter: is_gone and not summary.status.is_over(),
+    stage: summary.stage,
+    ordered_at: summary.ordered_at,
+    changed_at: summary.changed_at,
+  }
+}
+
+fn assignment_of(summary: Summary) -> Assignment {
+  Assignment { id: summary.id, knitter_id: summary.knitter_id, status: summary.status }
+}
+
+// With no knitter, this takes the commission back from the one who has it.
+export mutation assign(
+  staff: Staff,
+  edit db: State,
+  edit tx: Tx,
+  seen: Seen<Assignment>,
+  knitter_id: Text?,
+) {
+  id = seen.value.id
+  seen.check_unchanged(assignment_of(access.summary(db, staff, id)))
+  if knitter_id is some(chosen)
+      and not (tx.members.get(chosen) is some(member) and can_take_work(member)) {
+    fail calls.invalid("That person isn't one of the association's knitters now.")
+  }
+
+  access.assign(edit db, edit tx, staff, id, knitter_id)
+}

@@ -1,0 +1,93 @@
+import test_tabs { css }
+import server/scenarios { becomes_true }
+import ./account { joined }
+import ./cast { assigned, ordered }
+import ./main { play }
+import ./orders { usual_order }
+import ./people { invited }
+import ./sweaters
+
+with scenarios
+
+test "a coordinator gives a commission to a knitter, who then sees its measurements"
+    with test_tabs {
+  play(() => {
+    scene = assigned()
+    (una, _) = invited("Una", :knitter)
+    _ = joined("Bo").send(Server.orders.place(usual_order()))
+    (desk, needles) = (invited("Kata", :coordinator).0.open_tab("/desk"), una.open_tab("/"))
+    expect desk.texts(css(".stats dd")) == ["1", "1", "0", "0"]
+    expect desk.texts(css("tbody .badge")) == ["Needs a knitter", "Needs a gauge"]
+
+    desk.click("Assign Bo's Fjöll")
+    expect desk.texts(css("dialog li small")) == ["0 commissions in hand", "1 commission in hand"]
+    desk.click("Give it to Una")
+    expect desk.texts(css(".stats dd")) == ["0", "2", "0", "0"]
+    expect becomes_true(15s, () => needles.is_visible("Your turn"))
+    needles.click("Fjöll for Bo")
+    expect needles.is_visible("96 cm")
+    expect scene.sif.send(Server.sweaters.mine()).size == 1
+  })
+}
+
+test "a knitter loses sight of a commission that's taken from her" with test_tabs {
+  play(() => {
+    scene = assigned()
+    tab = scene.tab_of(scene.sif)
+    expect tab.is_visible("96 cm")
+    scene.give_to(each(some(invited("Una", :knitter).1), none))
+    expect scene.sif.send(Server.sweaters.one(scene.id)) fails e and e.kind is :not_found
+    expect scene.sif.send(Server.sweaters.mine()).is_empty()
+    expect becomes_true(15s, () => not tab.is_visible("96 cm"))
+  })
+}
+
+test "only staff can see the desk or choose a knitter" {
+  play(() => {
+    scene = ordered()
+    for person in [copy scene.ann, copy scene.sif] {
+      expect person.send(Server.desk.overview()) fails e and e.kind is :forbidden
+      expect person.send(Server.desk.assign(scene.assignment(), scene.sif_id)) fails e
+        and e.kind is :forbidden
+    }
+  })
+}
+
+test "a commission only goes to a working knitter, so a coordinator can't take it themselves" {
+  play(() => {
+    scene = ordered()
+    scene.admin.send(Server.people.set_disabled(scene.sif_id, true))
+    for id in [invited("Kata", :coordinator).1, invited("Bo").1, copy scene.sif_id, "nobody"] {
+      expect scene.give_to(id) fails e
+        and e.message.contains("isn't one of the association's knitters")
+    }
+  })
+}
+
+test "a knitter isn't given her own order" {
+  play(() => {
+    var scene = ordered()
+    scene.id = scene.sif.send(Server.orders.place(usual_order()))
+    expect scene.give_to(scene.sif_id) fails e and e.message.contains("their own")
+  })
+}
+
+test "of two coordinators who saw it unassigned, the second is refused" {
+  play(() => {
+    scene = ordered()
+    (unassigned, (_, una_id)) = (scene.assignment(), invited("Una", :knitter))
+    scene.give_to(scene.sif_id)
+    expect scene.admin.send(Server.desk.assign(unassigned, una_id)) fails e
+      and e.code == "changed_elsewhere"
+    expect scene.sweater().knitter == "Sif"
+  })
+}
+
+test "the desk points out a commission whose knitter has left" with test_tabs {
+  play(() => {
+    scene = assigned()
+    expect not scene.admin.open_tab("/desk").is_visible("Has left")
+    scene.admin.send(Server.people.set_disabled(scene.sif_id, true))
+    expect scene.admin.open_tab("/desk").is_visible("Has left")
+  })
+}
