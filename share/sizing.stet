@@ -48,8 +48,12 @@ pub fn offered(measurements: Measurements, gauge: Gauge, repeat: Repeat) -> List
 
 fn fit_of(repeats: Int, repeat: Repeat, gauge: Gauge, side: Side) -> Fit {
   stitches = repeats * repeat
-  millimeters = (stitches * 2_000 + gauge.units) / (gauge.units * 2)
-  Fit { repeats, stitches, around: Cm.units(millimeters), side }
+  Fit { repeats, stitches, around: width_of(stitches, gauge), side }
+}
+
+// To the nearest millimeter.
+pub fn width_of(stitches: Int, gauge: Gauge) -> Cm {
+  Cm.units((stitches * 2_000 + gauge.units) / (gauge.units * 2))
 }
 
 // Above 0 if this many stitches come out wider than the chest and the looseness together.

@@ -40,6 +40,18 @@ pub fn one(db: State, user: User, id: Str) -> Opened {
   fail calls.not_found("You have no such commission. It may have gone to another knitter.")
 }
 
+pub fn as_customer(db: State, user: User, id: Str) -> Commission {
+  opened = one(db, user, id)
+  if opened.party is not :customer { fail calls.forbidden("Only its customer can do that.") }
+  opened.commission
+}
+
+pub fn as_knitter(db: State, user: User, id: Str) -> Commission {
+  opened = one(db, user, id)
+  if opened.party is not :knitter { fail calls.forbidden("Only its knitter can do that.") }
+  opened.commission
+}
+
 // Those that the user has ordered, and those that they knit.
 pub fn all(db: State, user: User) -> List<Opened> {
   ids = db.commissions.all_with_key(it => it.customer, user.id).keys()

@@ -1,9 +1,12 @@
 // The people in most scenes, and one commission that they share.
-import calls { Seen }
+import calls { Edit, Seen }
 import test_tabs { BrowserTab }
 import server/scenarios { TestClient }
+import ../share/sizing { Gauge }
 import ./account { joined, signed_in }
+import ./changes { Version }
 import ./desk { Assignment }
+import ./knitting
 import ./orders { usual_order }
 import ./people { invited }
 import ./sweaters { Sweater }
@@ -27,6 +30,25 @@ pub fn assigned() -> Cast {
   cast.give_to(cast.sif_id)
   cast
 }
+
+// At 18 stitches, Ann's wish of 104 cm is between 23 and 24 repeats.
+pub fn gauged() -> Cast {
+  cast = assigned()
+  cast.set_gauge(18)
+  cast
+}
+
+pub fn approved() -> Cast {
+  cast = gauged()
+  cast.ann.send(Server.orders.approve(cast.seen(), 24))
+  cast
+}
+
+pub fn Cast.set_gauge(self, gauge: Gauge) {
+  _ = @sif.send(Server.knitting.set_gauge(@id, Edit.of(@sweater().gauge, some(gauge))))
+}
+
+pub fn Cast.seen(self) -> Seen<Version> { Seen.of(@sweater().version) }
 
 pub fn Cast.give_to(self, knitter_id: Text?) {
   @admin.send(Server.desk.assign(@assignment(), knitter_id))

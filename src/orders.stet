@@ -1,11 +1,13 @@
 // What a customer does with a commission.
-import calls
+import calls { Seen }
 import server/backend { Tx, User }
 import server/private_rows { Private }
 import ../share/colorway { Colorway }
 import ../share/design { Design, Wearer }
 import ../share/pattern { Pattern }
 import ../share/sizing { Measurements }
+import ./access
+import ./changes { Version }
 import ./commission { Commission }
 import ./state { State }
 
@@ -28,4 +30,28 @@ export mutation place(user: User, edit db: State, edit tx: Tx, order: Order) -> 
   id = tx.new_id()
   db.commissions.insert(id, Private(user.id, commission))
   id
+}
+
+export mutation approve(
+  user: User,
+  edit db: State,
+  edit tx: Tx,
+  seen: Seen<Version>,
+  repeats: Int,
+) {
+  was = to_decide_on(db, user, seen)
+  changes.save(edit db, edit tx, seen.value.id, was, was.with_approval(repeats))
+}
+
+export mutation take_back_approval(user: User, edit db: State, edit tx: Tx, seen: Seen<Version>) {
+  was = to_decide_on(db, user, seen)
+  changes.save(edit db, edit tx, seen.value.id, was, was.without_approval())
+}
+
+// If knitting has started since they looked, that's more use to hear than that something changed.
+fn to_decide_on(db: State, user: User, seen: Seen<Version>) -> Commission {
+  saved = access.as_customer(db, user, seen.value.id)
+  saved.check_planning()
+  changes.check_seen(seen, saved)
+  saved
 }

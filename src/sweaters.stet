@@ -5,6 +5,7 @@ import ../share/progress { Lapse, Stage, Status }
 import ../share/sizing { Fit, Gauge }
 import ./access { Opened }
 import ./account
+import ./changes { Version }
 import ./state { State }
 
 pub type Party = access.Party
@@ -24,7 +25,7 @@ pub data Sweater {
   stage: Stage?,
   ordered_at: Moment,
   changed_at: Moment,
-  revision: Int,
+  version: Version,
 }
 
 fn shown(db: State, opened: Opened) -> Sweater {
@@ -43,7 +44,7 @@ fn shown(db: State, opened: Opened) -> Sweater {
     stage: saved.stage(),
     ordered_at: saved.ordered_at,
     changed_at: saved.changed_at,
-    revision: saved.revision,
+    version: Version { id: opened.id, revision: saved.revision },
   }
 }
 

@@ -2,7 +2,9 @@
 import icons { Icon }
 import locale
 import ../../src/sweaters { Sweater }
+import ./gauge_form { GaugeForm }
 import ./layout { Shell }
+import ./sizes { LapseNotice, Sizes }
 import ./standing { StatusBadge }
 import ./sweater_drawing { SweaterDrawing }
 import ./tracker { Tracker }
@@ -25,13 +27,21 @@ view SweaterScreen(id: Text) at "/sweaters/{id}" in Shell {
     }
     <div class="with-aside">
       <div class="stack">
-        if @sweater.party is :customer and @sweater.status is :needs_knitter | :needs_gauge {
-          <NoSizesYet sweater={@sweater}/>
-        }
+        if @sweater.status.is_planning() { <Planning sweater={@sweater}/> }
       </div>
       <Particulars sweater={@sweater}/>
     </div>
   </main>
+}
+
+view Planning(sweater: Sweater) {
+  if sweater.lapse is some(lapse) { <LapseNotice lapse={lapse}/> }
+  if sweater.party is :knitter { <GaugeForm sweater={sweater}/> }
+  if not sweater.sizes.is_empty() {
+    <Sizes sweater={sweater}/>
+  } else if sweater.party is :customer {
+    <NoSizesYet sweater={sweater}/>
+  }
 }
 
 view NoSizesYet(sweater: Sweater) {

@@ -1,0 +1,22 @@
+// What a knitter does with a commission.
+import calls { Edit }
+import server/backend { Tx, User }
+import ../share/sizing { Gauge }
+import ./access
+import ./changes
+import ./state { State }
+
+// The form begins from none until she has entered one.
+export mutation set_gauge(
+  user: User,
+  edit db: State,
+  edit tx: Tx,
+  id: Text,
+  change: Edit<Gauge?>,
+) -> Gauge? {
+  was = access.as_knitter(db, user, id)
+  was.check_planning()
+  gauge = change.over(was.gauge) else fail calls.invalid("Enter your gauge.")
+  changes.save(edit db, edit tx, id, was, was.with_gauge(gauge))
+  gauge
+}
