@@ -18,7 +18,7 @@ test "a knitter enters her gauge, and her customer approves one of the sizes" {
     (sif, ann) = (scene.tab_of(scene.sif), scene.tab_of(scene.ann))
     expect ann.is_visible("Your sizes will be here") and not ann.is_visible("Save gauge")
     sif.type("Stitches across 10 cm", "17,5")
-    expect sif.is_visible("Ann would be offered 100.6 cm or 105.1 cm.")
+    expect sif.is_visible("Ann would be offered 100.6 or 105.1 cm.")
     sif.type("Stitches across 10 cm", "18")
     sif.click("Save gauge")
     expect not sif.is_visible("Approve 106.7 cm")

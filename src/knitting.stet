@@ -1,9 +1,9 @@
 // What a knitter does with a commission.
-import calls { Edit }
+import calls { Edit, Seen }
 import server/backend { Tx, User }
 import ../share/sizing { Gauge }
 import ./access
-import ./changes
+import ./changes { Version }
 import ./state { State }
 
 // The form begins from none until she has entered one.
@@ -19,4 +19,11 @@ export mutation set_gauge(
   gauge = change.over(was.gauge) else fail calls.invalid("Enter your gauge.")
   changes.save(edit db, edit tx, id, was, was.with_gauge(gauge))
   gauge
+}
+
+export mutation hand_back(user: User, edit db: State, edit tx: Tx, seen: Seen<Version>) {
+  was = access.as_knitter(db, user, seen.value.id)
+  was.check_planning()
+  changes.check_seen(seen, was)
+  changes.save(edit db, edit tx, seen.value.id, was, was.with_knitter(none))
 }

@@ -1,11 +1,11 @@
 // What a customer does with a commission.
-import calls { Seen }
+import calls { Edit, Seen }
 import server/backend { Tx, User }
 import server/private_rows { Private }
 import ../share/colorway { Colorway }
 import ../share/design { Design, Wearer }
 import ../share/pattern { Pattern }
-import ../share/sizing { Measurements }
+import ../share/sizing { Gauge, Measurements }
 import ./access
 import ./changes { Version }
 import ./commission { Commission }
@@ -13,6 +13,11 @@ import ./state { State }
 
 // A design as the order form has it.
 pub data Order { wearer: Wearer, pattern_id: Text, colorway: Colorway, measurements: Measurements }
+
+fn Order.new(design: Design) -> Order {
+  Design { wearer, pattern, colorway, measurements } = design
+  Order { wearer, pattern_id: pattern.id, colorway, measurements }
+}
 
 fn Order.design(self, pattern: Pattern) -> Design {
   Design { wearer: @wearer, pattern, colorway: @colorway, measurements: @measurements }
@@ -32,6 +37,41 @@ export mutation place(user: User, edit db: State, edit tx: Tx, order: Order) -> 
   id
 }
 
+// What the form for changing an order needs. `pattern` may have been retired since it was chosen.
+pub data Changeable { order: Order, pattern: Pattern, gauge: Gauge?, is_approved: Bool }
+
+export query to_change(user: User, db: State, id: Text) -> Changeable {
+  saved = access.as_customer(db, user, id)
+  saved.check_planning()
+  Changeable {
+    order: Order(saved.design),
+    pattern: saved.design.pattern,
+    gauge: saved.gauge,
+    is_approved: saved.approved is not none,
+  }
+}
+
+export mutation change(
+  user: User,
+  edit db: State,
+  edit tx: Tx,
+  id: Text,
+  edited: Edit<Order>,
+) -> Order {
+  was = access.as_customer(db, user, id)
+  was.check_planning()
+  order = edited.over(Order(was.design))
+  keeps_pattern = order.pattern_id == was.design.pattern.id
+  pattern = if keeps_pattern {
+    copy was.design.pattern
+  } else {
+    offered_pattern(db, order.pattern_id)
+  }
+
+  changes.save(edit db, edit tx, id, was, was.with_design(order.design(pattern)))
+  order
+}
+
 export mutation approve(
   user: User,
   edit db: State,
@@ -46,6 +86,11 @@ export mutation approve(
 export mutation take_back_approval(user: User, edit db: State, edit tx: Tx, seen: Seen<Version>) {
   was = to_decide_on(db, user, seen)
   changes.save(edit db, edit tx, seen.value.id, was, was.without_approval())
+}
+
+export mutation cancel(user: User, edit db: State, edit tx: Tx, seen: Seen<Version>) {
+  was = to_decide_on(db, user, seen)
+  changes.save(edit db, edit tx, seen.value.id, was, was.canceled())
 }
 
 // If knitting has started since they looked, that's more use to hear than that something changed.

@@ -5,7 +5,7 @@ import ../../share/sizing { Gauge }
 import ../../src/knitting
 import ../../src/sweaters { Sweater }
 import ./layout { DecimalField }
-import ./wording { cm }
+import ./wording
 
 pub view GaugeForm(sweater: Sweater) {
   var draft = Draft.of(sweater.gauge)
@@ -42,7 +42,7 @@ view Outcome(sweater: Sweater, gauge: Gauge) {
   live sizes = sizing.offered(@design.measurements, gauge, @design.pattern.chart.repeat)
 
   <p class="alert" class.warning={sweater.approved is not none}>
-    "{sweater.customer} would be offered {@sizes.map(fit => cm(fit.around)).join(" or ")}."
+    "{sweater.customer} would be offered {wording.either(@sizes)}."
     if sweater.approved is not none { " Saving this cancels their approval." }
   </p>
 }

@@ -3,7 +3,7 @@ import editing { Draft }
 import icons { Icon }
 import ../../share/colorway { Colorway }
 import ../../share/pattern { Pattern }
-import ../../share/sizing { Looseness, Measurements }
+import ../../share/sizing { Gauge, Looseness, Measurements }
 import ../../src/orders { Order }
 import ./colorway_picker { ColorwayPicker }
 import ./layout { DecimalField, Field }
@@ -17,8 +17,14 @@ table Ease | label: Str | looseness: Looseness {
   roomy    | "Roomy"    | 18
 }
 
-// `children` go under the picture, and end with the form's buttons.
-pub view OrderFields(edit order: Draft<Order>, book: List<Pattern>, children: view()) {
+// `children` go under the picture, and end with the form's buttons. Once there's a gauge, each
+// pattern shows the sizes that it would offer.
+pub view OrderFields(
+  edit order: Draft<Order>,
+  book: List<Pattern>,
+  gauge: Gauge? = none,
+  children: view(),
+) {
   live colorway = @order.colorway.value() else Colorway.ash
   live chosen =
     book.first_where(pattern => pattern.id == @order.pattern_id.text()).map(it => copy it)
@@ -36,9 +42,19 @@ pub view OrderFields(edit order: Draft<Order>, book: List<Pattern>, children: vi
       </section>
       <section class="card stack">
         <h2>"Pattern and colors"</h2>
+        if gauge is not none {
+          <p class="muted">
+            "Under each pattern are the sizes that it comes to at your knitter's gauge."
+          </p>
+        }
         <div class="patterns" role="radiogroup" aria-label="Pattern">
           for pattern in book {
-            <PatternChoice order={edit @order} pattern={pattern} colorway={@colorway}/>
+            <PatternChoice
+              order={edit @order}
+              pattern={pattern}
+              colorway={@colorway}
+              gauge={gauge}
+            />
           }
         </div>
         <ColorwayPicker chosen={@colorway} on.choose={@order.colorway.set(value)}/>
@@ -61,7 +77,7 @@ pub view OrderFields(edit order: Draft<Order>, book: List<Pattern>, children: vi
   </div>
 }
 
-view PatternChoice(edit order: Draft<Order>, pattern: Pattern, colorway: Colorway) {
+view PatternChoice(edit order: Draft<Order>, pattern: Pattern, colorway: Colorway, gauge: Gauge?) {
   <label class="pattern">
     <input
       type="radio"
@@ -77,6 +93,11 @@ view PatternChoice(edit order: Draft<Order>, pattern: Pattern, colorway: Colorwa
     />
     <strong>{pattern.name}</strong>
     <small>"{pattern.chart.repeat}-stitch repeat"</small>
+    if gauge is some(known) and @order.measurements.value() is some(wanted) {
+      <span class="nearest badge">
+        {wording.either(sizing.offered(wanted, known, pattern.chart.repeat))}
+      </span>
+    }
   </label>
 }
 

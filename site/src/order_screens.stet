@@ -1,4 +1,4 @@
-// Ordering a sweater.
+// Ordering a sweater, and changing the order.
 import editing { Draft }
 import router
 import ../../share/colorway { Colorway }
@@ -37,6 +37,45 @@ view NewOrder(pattern: Text = "", colors: Colorway = :ash) at "/order" in Shell 
           "Once a knitter has measured her gauge, you'll choose from the sizes that come nearest."
         </p>
         <button class="primary">"Place the order"</button>
+      </OrderFields>
+    </form>
+  </main>
+}
+
+view ChangeOrder(id: Text) at "/sweaters/{id}/change" in Shell {
+  live saved = await Server.orders.to_change(id)
+  live offered = await Server.patterns.on_offer()
+  live book = if @offered.has(@saved.pattern) { @offered } else { [copy @saved.pattern] + @offered }
+  var draft = Draft.of(@saved.order)
+  live changes_size = @draft.pattern_id.text() != @saved.order.pattern_id
+    or @draft.measurements.value() != @saved.order.measurements
+
+  <title>"Change the order"</title>
+  <main class="flow">
+    <header>
+      <hgroup>
+        <h1>"Change the order"</h1>
+        <p>"You can change anything until the knitting starts."</p>
+      </hgroup>
+    </header>
+    <form
+      edits={edit @draft}
+      key={id}
+      on.submit={
+        await Server.orders.change(id, form)
+        router.push("/sweaters/{id}")
+      }
+    >
+      <OrderFields order={edit @draft} book={@book} gauge={@saved.gauge}>
+        if @saved.is_approved and @changes_size {
+          <p class="alert warning">
+            "Saving this cancels your approval, and you'll choose a size again."
+          </p>
+        }
+        <button class="primary">"Save changes"</button>
+        <button type="button" class="ghost" on.click={router.push("/sweaters/{id}")}>
+          "Leave it as it was"
+        </button>
       </OrderFields>
     </form>
   </main>

@@ -4,6 +4,7 @@ import locale
 import ../../src/sweaters { Sweater }
 import ./gauge_form { GaugeForm }
 import ./layout { Shell }
+import ./planning_buttons { PlanningButtons }
 import ./sizes { LapseNotice, Sizes }
 import ./standing { StatusBadge }
 import ./sweater_drawing { SweaterDrawing }
@@ -88,6 +89,7 @@ view Particulars(sweater: Sweater) {
         <Icon name={icons.lock}/>
         "Only the customer and the knitter see this page."
       </small>
+      if sweater.status.is_planning() { <PlanningButtons sweater={sweater}/> }
     </div>
   </aside>
 }

@@ -4,6 +4,10 @@ import ../../share/sizing { Cm, Fit, Gauge, Measurements }
 
 pub fn cm(length: Cm) -> Text { "{length.text().without_trailing_zeros()} cm" }
 
+pub fn either(sizes: [Fit]) -> Text {
+  "{sizes.map(fit => fit.around.text().without_trailing_zeros()).join(" or ")} cm"
+}
+
 pub fn gauge(stitches: Gauge) -> Text {
   "{stitches.text().without_trailing_zeros()} stitches to 10 cm"
 }

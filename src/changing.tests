@@ -1,0 +1,106 @@
+// Changing a commission before the knitting starts, or calling it off.
+import calls { Edit }
+import test_tabs { css }
+import server/scenarios
+import ../share/sizing { Measurements }
+import ./cast { approved, gauged }
+import ./knitting
+import ./main { play }
+import ./orders { Order, usual_order }
+import ./sweaters
+
+with scenarios, test_tabs
+
+test "a customer sees how near each pattern comes at their knitter's gauge" {
+  play(() => {
+    scene = gauged()
+    tab = scene.tab_of(scene.ann)
+    tab.click("Change the order")
+
+    // The wish is 187.2 stitches, and the repeats are 4, 6, 8, 10, 12 and 16.
+    expect tab.texts(css(".nearest")) == [
+      "102.2 or 104.4 cm", "103.3 or 106.7 cm", "102.2 or 106.7 cm",
+      "100 or 105.6 cm", "100 or 106.7 cm", "97.8 or 106.7 cm",
+    ]
+    tab.type("Looseness, in cm", "4")
+    expect tab.texts(css(".nearest"))[0] == "100 cm"
+  })
+}
+
+test "a new pattern cancels the approval, after a warning" {
+  play(() => {
+    scene = approved()
+    tab = scene.tab_of(scene.ann)
+    tab.click("Change the order")
+    expect tab.count(css(".alert")) == 0
+    tab.click("Lauf")
+    expect tab.has_text(css(".alert"), "Saving this cancels your approval")
+    tab.click("Save changes")
+    expect tab.is_visible("The approval was canceled, because the pattern changed.")
+    expect tab.texts(css(".around")) == ["100 cm", "105.6 cm"] and scene.sweater().approved is none
+  })
+}
+
+test "new measurements cancel the approval, but new colors don't" {
+  play(() => {
+    scene = approved()
+    tab = scene.tab_of(scene.ann)
+    tab.click("Change the order")
+    tab.click("Lava black")
+    expect tab.count(css(".alert")) == 0
+    tab.click("Save changes")
+    expect tab.is_visible("Lava black") and scene.sweater().status is :approved
+
+    tab.click("Change the order")
+    tab.type("Chest, in cm", "97")
+    expect tab.has_text(css(".alert"), "Saving this cancels your approval")
+    tab.click("Save changes")
+    expect tab.is_visible("The approval was canceled, because the measurements changed.")
+  })
+}
+
+test "a change from a screen that's out of date doesn't undo a newer one" {
+  play(() => {
+    scene = gauged()
+    wider = Order { ..usual_order(), measurements: Measurements { chest: 99, looseness: 8 } }
+    _ = scene.ann.send(Server.orders.change(scene.id, Edit.of(usual_order(), wider)))
+    late = Server.orders.change(scene.id, Edit.of(usual_order(), usual_order("Mom")))
+    expect scene.ann.send(late) fails e and e.code == "changed_elsewhere"
+    expect scene.sweater().design.measurements.chest == 99
+  })
+}
+
+test "a customer cancels, once they've said that they're sure" {
+  play(() => {
+    scene = approved()
+    tab = scene.tab_of(scene.ann)
+    tab.click("Cancel the commission")
+    tab.click("Keep it")
+    expect scene.sweater().status is :approved
+    tab.click("Cancel the commission")
+    tab.click("Cancel it")
+    expect scene.tab_of(scene.sif).is_visible("Ann canceled this commission.")
+    expect scene.set_gauge(19) fails e and e.message == "This commission has been canceled."
+  })
+}
+
+test "a knitter hands a commission back, and its measurements with it" {
+  play(() => {
+    scene = approved()
+    tab = scene.tab_of(scene.sif)
+    tab.click("Hand it back")
+    tab.click("Yes, hand it back")
+    expect tab.address() == "/" and scene.sif.send(Server.sweaters.one(scene.id)) fails _
+    expect scene.sweater().status is :needs_knitter and scene.sweater().approved is none
+  })
+}
+
+test "neither can do the other's part" {
+  play(() => {
+    scene = approved()
+    change = Server.orders.change(scene.id, Edit.of(usual_order(), usual_order("Sif")))
+    expect scene.sif.send(change) fails e and e.kind is :forbidden
+    expect scene.sif.send(Server.orders.cancel(scene.seen())) fails e and e.kind is :forbidden
+    expect scene.ann.send(Server.knitting.hand_back(scene.seen())) fails e and e.kind is :forbidden
+  })
+}
