@@ -44,6 +44,14 @@ pub fn approved() -> Cast {
   cast
 }
 
+pub fn started() -> Cast {
+  cast = approved()
+  cast.move_on()
+  cast
+}
+
+pub fn Cast.move_on(self) { @sif.send(Server.knitting.move_on(@seen())) }
+
 pub fn Cast.set_gauge(self, gauge: Gauge) {
   _ = @sif.send(Server.knitting.set_gauge(@id, Edit.of(@sweater().gauge, some(gauge))))
 }

@@ -27,3 +27,11 @@ export mutation hand_back(user: User, edit db: State, edit tx: Tx, seen: Seen<Ve
   changes.check_seen(seen, was)
   changes.save(edit db, edit tx, seen.value.id, was, was.with_knitter(none))
 }
+
+// Starts the knitting, or takes it to its next stage.
+export mutation move_on(user: User, edit db: State, edit tx: Tx, seen: Seen<Version>) {
+  was = access.as_knitter(db, user, seen.value.id)
+  now = was.moved_on()
+  changes.check_seen(seen, was)
+  changes.save(edit db, edit tx, seen.value.id, was, now)
+}

@@ -4,6 +4,7 @@ import locale
 import ../../src/sweaters { Sweater }
 import ./gauge_form { GaugeForm }
 import ./layout { Shell }
+import ./needles { FixedSize, MoveOn }
 import ./planning_buttons { PlanningButtons }
 import ./sizes { LapseNotice, Sizes }
 import ./standing { StatusBadge }
@@ -28,6 +29,12 @@ view SweaterScreen(id: Text) at "/sweaters/{id}" in Shell {
     }
     <div class="with-aside">
       <div class="stack">
+        if @sweater.approved is some(fit) and @sweater.status is not :canceled {
+          if @sweater.party is :knitter and @sweater.status is not :finished {
+            <MoveOn sweater={@sweater} fit={fit}/>
+          }
+          if @sweater.stage is not none { <FixedSize sweater={@sweater} fit={fit}/> }
+        }
         if @sweater.status.is_planning() { <Planning sweater={@sweater}/> }
       </div>
       <Particulars sweater={@sweater}/>

@@ -1,0 +1,61 @@
+// A sweater on the needles: the size that's now fixed, and the knitter's chart and buttons.
+import calls
+import icons { Icon }
+import widgets/dialog
+import ../../share/progress { Stage }
+import ../../share/sizing { Fit }
+import ../../src/knitting
+import ../../src/sweaters { Sweater }
+import ./chart_drawing { ChartDrawing }
+import ./sizes { SizeFacts }
+import ./wording
+
+pub view MoveOn(sweater: Sweater, fit: Fit) {
+  live decision = calls.deciding_on(sweater.version)
+  live step = step_after(sweater.stage)
+
+  // This asks first, since no step can be undone.
+  fn move_on() {
+    detail = if sweater.stage is none {
+      "After this, neither of you can change the size, the gauge or anything else."
+    } else {
+      "{sweater.customer} will be told. You can't go back a stage."
+    }
+
+    if await dialog.confirm("{@step}?", detail: detail, accept: "Yes", decline: "Not yet") {
+      await Server.knitting.move_on(@decision.seen)
+    }
+  }
+
+  <section class="card row move-on">
+    <div>
+      <h2>{sweater.stage?.label else "Ready to cast on"}</h2>
+      <p class="muted">"{fit.stitches} stitches round the chest, for {wording.cm(fit.around)}"</p>
+    </div>
+    <button class="primary end" on.click={await move_on()}>{@step}</button>
+  </section>
+}
+
+table step_after(stage: Stage?) -> Text {
+  none           => "Start knitting"
+  some(:body)    => "Move on to the sleeves"
+  some(:sleeves) => "Move on to the yoke"
+  some(:yoke)    => "Move on to washing"
+  else           => "Mark it finished"
+}
+
+pub view FixedSize(sweater: Sweater, fit: Fit) {
+  <section class="card stack">
+    <h2>"The approved size"</h2>
+    <div class="side-by-side">
+      <SizeFacts design={sweater.design} fit={fit}/>
+      if sweater.party is :knitter {
+        <ChartDrawing chart={sweater.design.pattern.chart} colorway={sweater.design.colorway}/>
+      }
+    </div>
+    <p class="muted with-icon">
+      <Icon name={icons.lock}/>
+      "Knitting has started, so nothing can be changed now."
+    </p>
+  </section>
+}
