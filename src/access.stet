@@ -7,7 +7,7 @@ import ../share/colorway { Colorway }
 import ../share/progress { Stage, Status }
 import ./changes
 import ./commission { Commission }
-import ./state { State }
+import ./state { JournalEntry, State }
 
 // ## Customers and knitters
 
@@ -57,6 +57,17 @@ pub fn all(db: State, user: User) -> List<Opened> {
   ids = db.commissions.all_with_key(it => it.customer, user.id).keys()
     + db.commissions.all_with_key(it => it.knitter, user.id).keys()
   ids.filter_map(id => open(user, id, try db.commissions.get(id)))
+}
+
+// Each entry with its id, from the oldest on.
+pub fn journal(db: State, user: User, id: Str) -> List<(Text, JournalEntry)> {
+  claim if succeeds { one(db, user, id) returned _ }
+
+  reader = private_rows.read_as(one(db, user, id).commission.customer_id)
+  db.journal.all().under(id).map(row => {
+    stored = row.value()
+    (row.key().1, copy (stored.read(reader) else panic("a journal is its customer's")))
+  })
 }
 
 // ## Staff

@@ -2,8 +2,9 @@
 import calls { Seen }
 import server/backend { Tx }
 import server/private_rows { Private }
+import ../share/news { News }
 import ./commission { Commission }
-import ./state { State }
+import ./state { JournalEntry, State }
 
 // Which commission someone was looking at when they decided, and how it then stood.
 pub data Version { key id: Text, revision: Int }
@@ -20,4 +21,32 @@ pub fn save(edit db: State, edit tx: Tx, id: Str, was: Commission, now: Commissi
   if now == was { return }
   revised = Commission { ..now, changed_at: tx.now, revision: was.revision + 1 }
   db.commissions.put(id, Private(was.customer_id, revised))
+  for news in news_between(was, now) { record(edit db, edit tx, id, now, news) }
+}
+
+pub fn record(edit db: State, edit tx: Tx, id: Str, commission: Commission, news: News) {
+  entry = JournalEntry { at: tx.now, author_id: tx.user_id, news }
+  db.journal.insert((id, tx.new_id()), Private(commission.customer_id, entry))
+}
+
+// A cause comes before what it did to the approval.
+fn news_between(was: Commission, now: Commission) -> List<News> {
+  var found = List<News>()
+  if now.design != was.design { found.push(:redesigned) }
+  if now.knitter_id != was.knitter_id {
+    found.push(if now.knitter_id is some(id) { :assigned(id) } else { :unassigned })
+  }
+
+  if now.gauge != was.gauge and now.gauge is some(gauge) { found.push(:gauged(gauge)) }
+  if now.approved != was.approved { found.push(news_of_approval(now)) }
+  if now.phase != was.phase {
+    found.push(if now.stage() is some(stage) { :moved_on(stage) } else { :canceled })
+  }
+
+  found
+}
+
+fn news_of_approval(now: Commission) -> News {
+  if now.approved is some(fit) { return :approved(fit.around) }
+  if now.lapse is some(cause) { :approval_lapsed(cause) } else { :approval_taken_back }
 }

@@ -18,9 +18,10 @@ import ./people
 import ./routes
 import ./state { database }
 
-// No other code can look inside a saved commission.
+// No other code can look inside a saved commission or its journal.
 claim never uses private_rows.read_as except [
   access.open,
+  access.journal,
   access.summarize,
   access.assign,
   state.State.rules,

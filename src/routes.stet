@@ -4,6 +4,7 @@ import server/http
 import ./account
 import ./account_mail
 import ./desk
+import ./journal
 import ./knitting
 import ./orders
 import ./patterns
@@ -23,6 +24,7 @@ pub fn config() -> http.Config {
 pub fn add(edit router: backend.Router) {
   account.add_routes(edit router)
   desk.add_routes(edit router)
+  journal.add_routes(edit router)
   knitting.add_routes(edit router)
   orders.add_routes(edit router)
   patterns.add_routes(edit router)

@@ -4,6 +4,7 @@ import server/members
 import server/private_rows { Private }
 import server/saved_state
 import server/store
+import ../share/news { News }
 import ../share/pattern { Pattern }
 import ./commission { Commission }
 import ./commission_rules
@@ -30,11 +31,17 @@ pub CommissionIndexes is store.Indexes<Text, Private<Commission>> {
   }
 }
 
+pub data JournalEntry { at: Moment, author_id: Text, news: News }
+
+// By commission and entry. These give sizes away, so they're private too.
+pub type Journal = store.Table<(Text, Text), Private<JournalEntry>>
+
 pub type State {
   // By user id. Show these to others, and not email addresses.
   pub names: store.Table<Text, UserName> = store.Table(),
   pub patterns: store.Table<Text, PatternRow> = store.Table(),  // by id
   pub commissions: Commissions = store.Table(),                 // by id
+  pub journal: Journal = store.Table(),
 }
 
 pub State is store.Tables
@@ -60,7 +67,7 @@ pub State is saved_state.Stored {
   // This runs after every change, whichever mutation, job or sign-up made it. If a rule is broken,
   // nothing is saved.
   fn rules(before: State, after: State, edit tx: saved_state.Tx) {
-    State { names, patterns, commissions } = after
+    State { names, patterns, commissions, journal } = after
     (user_id, is_staff) = (copy tx.user_id, tx.role >= Role.coordinator.rank())
 
     only_own_name = names.all_changes(before.names, (member_id, _, _) => member_id == user_id)
@@ -81,6 +88,7 @@ pub State is saved_state.Stored {
     check_customers(before.commissions, commissions, edit tx)
     check_steps(before.commissions, commissions, edit tx)
     check_parts(before.commissions, commissions, edit tx)
+    check_journal(before.journal, journal, edit tx)
   }
 }
 
@@ -134,6 +142,14 @@ fn check_parts(before: Commissions, after: Commissions, edit tx: saved_state.Tx)
   tx.guard_rule("only staff can choose a knitter", by_staff)
 }
 
+fn check_journal(before: Journal, after: Journal, edit tx: saved_state.Tx) {
+  only_grows = after.all_changes(before, (_, old_row, new_row) => {
+    old_row is none and new_row is some(added) and opened(added).author_id == tx.user_id
+  })
+
+  tx.guard_rule("the journal is only added to, and in one's own name", only_grows)
+}
+
 // Tests each commission that was there before a change, and has been edited.
 fn all_edits(
   before: Commissions,
@@ -147,6 +163,6 @@ fn all_edits(
 }
 
 // The claim in main.stet keeps this to the rules.
-fn opened(stored: Private<Commission>) -> Commission {
+fn opened<T: Copy>(stored: Private<T>) -> T {
   stored.read(private_rows.read_as(stored.owner)) else never
 }

@@ -4,10 +4,12 @@ import ../share/progress { Stage }
 import ./commission { approved, gauged, ordered }
 import ./patterns { plaid }
 
-// Returns whether the rules let `user_id` make this edit, starting from a State with one pattern.
+// Returns whether the rules let `user_id` make this edit, starting from a State with one pattern
+// and one entry by Sif.
 fn is_allowed(user_id: Str, role: Int = 0, make_edit: fn(edit State)) -> Bool {
   var before = State {}
   before.patterns.insert("plaid", PatternRow { pattern: plaid() })
+  before.journal.insert(("1", "1"), entry_by("sif"))
   var after = copy before, tx = saved_state.fake_tx(user_id, Moment.epoch(), role)
   make_edit(edit after)
   saved_state.run_rules(before, after, edit tx)
@@ -37,6 +39,17 @@ test "a pattern is never redrawn or removed" {
   redrawn = PatternRow { pattern: plaid(repeat: 9) }
   expect not is_allowed("bo", Role.admin.rank(), current => current.patterns.put("plaid", redrawn))
   expect not is_allowed("bo", Role.admin.rank(), current => current.patterns.remove("plaid"))
+}
+
+test "the journal is only added to, and in one's own name" {
+  expect is_allowed("ann", current => current.journal.put(("1", "2"), entry_by("ann")))
+  expect not is_allowed("sif", current => current.journal.put(("1", "2"), entry_by("ann")))
+  expect not is_allowed("ann", current => current.journal.put(("1", "1"), entry_by("ann")))
+  expect not is_allowed("sif", current => current.journal.remove(("1", "1")))
+}
+
+fn entry_by(author_id: Str) -> Private<JournalEntry> {
+  Private("ann", JournalEntry { at: Moment.epoch(), author_id, news: :message("Hello") })
 }
 
 // ## Commissions

@@ -1,8 +1,10 @@
 // One commission, as its customer or its knitter sees it.
 import icons { Icon }
 import locale
+import ../../src/journal
 import ../../src/sweaters { Sweater }
 import ./gauge_form { GaugeForm }
+import ./journal_view { Journal }
 import ./layout { Shell }
 import ./needles { FixedSize, MoveOn }
 import ./planning_buttons { PlanningButtons }
@@ -14,6 +16,7 @@ import ./wording { cm }
 
 view SweaterScreen(id: Text) at "/sweaters/{id}" in Shell {
   live sweater = await Server.sweaters.one(id)
+  live entries = await Server.journal.entries(id)
 
   <title>{standing.title_of(@sweater)}</title>
   <main class="flow">
@@ -36,6 +39,7 @@ view SweaterScreen(id: Text) at "/sweaters/{id}" in Shell {
           if @sweater.stage is not none { <FixedSize sweater={@sweater} fit={fit}/> }
         }
         if @sweater.status.is_planning() { <Planning sweater={@sweater}/> }
+        <Journal sweater={@sweater} entries={@entries}/>
       </div>
       <Particulars sweater={@sweater}/>
     </div>

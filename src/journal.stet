@@ -1,0 +1,27 @@
+// Each commission's journal has what has happened to it, and what its two people have written.
+import server/backend { Tx, User }
+import ../share/news { Message, News }
+import ./access
+import ./account
+import ./changes
+import ./state { State }
+
+// `knitter` is the name of the one who was assigned, if that's the news.
+pub data Entry { key id: Text, at: Moment, author: Text, is_mine: Bool, news: News, knitter: Text }
+
+// The newest comes first.
+export query entries(user: User, db: State, id: Text) -> List<Entry> {
+  access.journal(db, user, id).reversed().map(((entry_id, saved)) => Entry {
+    id: entry_id,
+    at: saved.at,
+    author: account.name_of(db, saved.author_id),
+    is_mine: saved.author_id == user.id,
+    news: saved.news,
+    knitter: if saved.news is :assigned(knitter_id) { account.name_of(db, knitter_id) } else { "" },
+  })
+}
+
+// A message changes nothing about the sweater, so one can be written at any stage.
+export mutation write(user: User, edit db: State, edit tx: Tx, id: Text, text: Message) {
+  changes.record(edit db, edit tx, id, access.one(db, user, id).commission, :message(text))
+}

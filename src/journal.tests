@@ -1,0 +1,69 @@
+import test_tabs { css }
+import server/scenarios { becomes_true, wait }
+import ./account { joined }
+import ./cast { approved, assigned }
+import ./main { play }
+import ./orders
+import ./people { invited }
+
+with scenarios, test_tabs
+
+test "the journal tells a commission's story, newest first" {
+  play(() => {
+    scene = approved()
+    scene.set_gauge(19)
+    scene.set_gauge(19)
+    scene.ann.send(Server.orders.approve(scene.seen(), 25))
+    scene.ann.send(Server.orders.take_back_approval(scene.seen()))
+    scene.ann.send(Server.orders.approve(scene.seen(), 24))
+    scene.move_on()
+    wait(72h)
+    scene.move_on()
+
+    tab = scene.tab_of(scene.ann)
+    expect tab.texts(css(".said")) == [
+      "Sif began the sleeves.",
+      "Sif cast on the body.",
+      "You approved 101.1 cm.",
+      "You took back the approval.",
+      "You approved 105.3 cm.",
+      "The approval was canceled, because the gauge changed.",
+      "Sif measured 19 stitches to 10 cm.",
+      "You approved 106.7 cm.",
+      "Sif measured 18 stitches to 10 cm.",
+      "Admin gave it to Sif to knit.",
+      "You placed the order.",
+    ]
+    expect tab.texts(css(".journal time"))[..2] == ["now", "3 days ago"]
+  })
+}
+
+test "a customer and their knitter write to each other, which leaves the approval alone" {
+  play(() => {
+    scene = approved()
+    (ann, sif, before) = (scene.tab_of(scene.ann), scene.tab_of(scene.sif), scene.sweater())
+    ann.type("Write to Sif", "His arms are long.")
+    ann.click("Send")
+    expect ann.value("Write to Sif") == ""
+    expect becomes_true(
+      15s,
+      () => sif.texts(css(".message p")) == ["Ann wrote:", "His arms are long."],
+    )
+    sif.type("Write to Ann", "  ")
+    sif.click("Send")
+    expect sif.is_visible("Write up to 2,000 characters.") and scene.sweater() == before
+  })
+}
+
+test "the journal goes to a new knitter, and nobody else can read it or write in it" {
+  play(() => {
+    (scene, (una, una_id)) = (assigned(), invited("Una", :knitter))
+    scene.ann.send(Server.journal.write(scene.id, "His waist is 88."))
+    scene.give_to(una_id)
+    expect scene.tab_of(una).is_visible("His waist is 88.")
+    for other in [copy scene.sif, copy scene.admin, joined("Bo")] {
+      expect other.send(Server.journal.entries(scene.id)) fails e and e.kind is :not_found
+      expect other.send(Server.journal.write(scene.id, "Hello")) fails e and e.kind is :not_found
+    }
+  })
+}
