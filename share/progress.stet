@@ -5,7 +5,7 @@ pub table Stage | label: Str {
   body          | "Body"
   sleeves       | "Sleeves"
   yoke          | "Yoke"
-  blocking      | "Washing and blocking"
+  washing       | "Washing"
   finished      | "Finished"
 }
 

@@ -21,7 +21,7 @@ test "a coordinator gives a commission to a knitter, who then sees its measureme
 
     desk.click("Assign Bo's Fjöll")
     expect desk.texts(css("dialog li small")) == ["0 commissions in hand", "1 commission in hand"]
-    desk.click("Give it to Una")
+    desk.click("Choose Una")
     expect desk.texts(css(".stats dd")) == ["0", "2", "0", "0"]
     expect becomes_true(15s, () => needles.is_visible("Your turn"))
     needles.click("Fjöll for Bo")

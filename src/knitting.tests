@@ -20,15 +20,14 @@ test "a customer follows the knitting stage by stage" {
       ("Start knitting", "Body", 0),
       ("Move on to the sleeves", "Sleeves", 1),
       ("Move on to the yoke", "Yoke", 2),
-      ("Move on to washing", "Washing and blocking", 3),
+      ("Move on to washing", "Washing", 3),
     ]
     for (button, stage, whole_parts) in steps {
       sif.click(button)
       sif.click("Yes")
       expect becomes_true(15s, () => ann.texts(css("[aria-current=step]")) == [Text(stage)])
       expect ann.count(css(".sweater > .whole")) == whole_parts
-      expect ann.count(css(".on-needles.{stage.lower_ascii().cut(' ').0}"))
-        == min(1, 3 - whole_parts)
+      expect ann.count(css(".on-needles.{stage.lower_ascii()}")) == min(1, 3 - whole_parts)
     }
 
     sif.click("Mark it finished")
@@ -39,10 +38,11 @@ test "a customer follows the knitting stage by stage" {
   })
 }
 
-test "the knitter gets the chart, in the customer's colors" {
+test "the knitter still has her gauge, and the chart in the customer's colors" {
   play(() => {
     scene = started()
     tab = scene.tab_of(scene.sif)
+    expect tab.is_visible("18 stitches to 10 cm")
     expect tab.count(css(".chart rect")) == 8 * 26 and tab.texts(css(".chart text"))[0] == "26"
 
     // The tip of Fjöll's highest peak is the fifth stitch of its fourth line.

@@ -112,7 +112,7 @@ test "knitting only moves forward, one stage at a time" {
   expect rule_against("sif", approved(), at_stage(:body)) == "none"
   expect rule_against("sif", at_stage(:body), at_stage(:sleeves)) == "none"
   expect rule_against("sif", approved(), at_stage(:sleeves)).contains("forward")
-  elsewhere = each(approved(), approved().canceled(), at_stage(:body), at_stage(:blocking))
+  elsewhere = each(approved(), approved().canceled(), at_stage(:body), at_stage(:washing))
   expect rule_against("sif", at_stage(:sleeves), elsewhere).contains("forward")
   expect rule_against("ann", approved().canceled(), approved()).contains("forward")
 }

@@ -32,8 +32,8 @@ pub view AssignDialog(line: Line, knitters: List<Knitter>, on.close) {
               {knitter.name}
               <small>"{knitter.workload.with_noun("commission", "commissions")} in hand"</small>
             </div>
-            <button aria-label="Give it to {knitter.name}" on.click={await choose(knitter.id)}>
-              "Give it to her"
+            <button aria-label="Choose {knitter.name}" on.click={await choose(knitter.id)}>
+              "Choose"
             </button>
           </li>
         }

@@ -4,6 +4,7 @@ import widgets/toasts
 import ../../share/sizing { Gauge }
 import ../../src/knitting
 import ../../src/sweaters { Sweater }
+import ./chart_drawing { ChartDrawing }
 import ./layout { DecimalField }
 import ./wording
 
@@ -11,29 +12,32 @@ pub view GaugeForm(sweater: Sweater) {
   var draft = Draft.of(sweater.gauge)
   live typed: Gauge? = @draft.value() else none
 
-  <section class="card stack">
-    <h2>"Your gauge"</h2>
-    <p class="muted">
-      "Knit a swatch of {sweater.design.pattern.name} in the round, and wash it. When it's dry, count the stitches across 10 cm."
-    </p>
-    <form
-      edits={edit @draft}
-      key={sweater.id}
-      on.submit={
-        await Server.knitting.set_gauge(sweater.id, form)
-        toasts.show("Your gauge is saved.", kind: :success)
-      }
-    >
-      <DecimalField
-        label="Stitches across 10 cm"
-        value={edit @draft}
-        on.retype={editing.enter(edit @draft, value)}
-      />
-      if @typed is some(gauge) and gauge != sweater.gauge {
-        <Outcome sweater={sweater} gauge={gauge}/>
-      }
-      <button class.primary={sweater.gauge is none}>"Save gauge"</button>
-    </form>
+  <section class="card gauge">
+    <div class="stack">
+      <h2>"Your gauge"</h2>
+      <p class="muted">
+        "Knit a swatch of {sweater.design.pattern.name} in the round, and wash it. When it's dry, count the stitches across 10 cm."
+      </p>
+      <form
+        edits={edit @draft}
+        key={sweater.id}
+        on.submit={
+          await Server.knitting.set_gauge(sweater.id, form)
+          toasts.show("Your gauge is saved.", kind: :success)
+        }
+      >
+        <DecimalField
+          label="Stitches across 10 cm"
+          value={edit @draft}
+          on.retype={editing.enter(edit @draft, value)}
+        />
+        if @typed is some(gauge) and gauge != sweater.gauge {
+          <Outcome sweater={sweater} gauge={gauge}/>
+        }
+        <button class.primary={sweater.gauge is none}>"Save gauge"</button>
+      </form>
+    </div>
+    <ChartDrawing chart={sweater.design.pattern.chart} colorway={sweater.design.colorway}/>
   </section>
 }
 

@@ -1,4 +1,4 @@
-form { display: grid; grid-template-columns: minmax(0, 1fr) auto; align-items: start; gap: 0.5rem; max-width: none }
+form { margin: 0; display: grid; grid-template-columns: minmax(0, 1fr) auto; align-items: start; gap: 0.5rem; max-width: none }
 textarea { width: 100%; min-height: 3.75rem }
 
 .journal { display: grid; gap: 0.75rem; padding: 0; list-style: none }

@@ -26,7 +26,7 @@ pub view Journal(sweater: Sweater, entries: List<Entry>) {
         <textarea
           name="text"
           aria-label="Write to {@other}"
-          placeholder="Write to {@other}, about the length or the sleeves, say"
+          placeholder="Write to {@other}…"
           required
         ></textarea>
       </div>
@@ -75,6 +75,6 @@ table deed_at(stage: Stage) -> Str {
   :body     => "cast on the body"
   :sleeves  => "began the sleeves"
   :yoke     => "began the yoke"
-  :blocking => "cast off, and began washing and blocking"
+  :washing  => "cast off, and washed the sweater"
   :finished => "finished the sweater"
 }

@@ -1,5 +1,5 @@
-.move-on { border-color: var(--primary-text) }
-.move-on :is(h2, p) { margin: 0 }
+.now { border-color: var(--primary-text) }
+.now :is(h2, p) { margin: 0 }
 
 .side-by-side { display: flex; flex-wrap: wrap; justify-content: space-evenly; align-items: center; gap: 2rem }
 .side-by-side > :global(svg) { max-width: 100%; height: auto }

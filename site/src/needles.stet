@@ -27,7 +27,7 @@ pub view MoveOn(sweater: Sweater, fit: Fit) {
     }
   }
 
-  <section class="card row move-on">
+  <section class="card row now">
     <div>
       <h2>{sweater.stage?.label else "Ready to cast on"}</h2>
       <p class="muted">"{fit.stitches} stitches round the chest, for {wording.cm(fit.around)}"</p>
@@ -42,6 +42,22 @@ table step_after(stage: Stage?) -> Text {
   some(:sleeves) => "Move on to the yoke"
   some(:yoke)    => "Move on to washing"
   else           => "Mark it finished"
+}
+
+// Tells a customer who doesn't knit what's going on.
+pub view AboutStage(stage: Stage) {
+  <section class="card now">
+    <h2>{stage.label}</h2>
+    <p class="muted">{about(stage)}</p>
+  </section>
+}
+
+table about(stage: Stage) -> Str {
+  :body     => "The body is knitted first, in one seamless tube from the hem to the underarms."
+  :sleeves  => "Each sleeve is another tube, which widens from the cuff to the underarm."
+  :yoke     => "The body and the sleeves are now on one long needle, and the pattern is growing toward the neck."
+  :washing  => "It's off the needles. A wash softens the wool, and it then dries flat, to its size."
+  :finished => "It's ready to wear. Write to your knitter below, to arrange how you'll get it."
 }
 
 pub view FixedSize(sweater: Sweater, fit: Fit) {

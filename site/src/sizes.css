@@ -22,3 +22,12 @@
 .yoke > :global(*) { grid-area: 1 / 1 }
 .yoke :global(svg) { width: 100%; height: auto }
 .yoke span { font-weight: 600 }
+
+/* The two sizes stay side by side on a phone, to be compared. */
+@media (max-width: 40rem) {
+  .sizes { grid-template-columns: repeat(auto-fit, minmax(8rem, 1fr)); gap: 0.5rem }
+  .sizes > li { padding: 0.75rem 0.375rem; font-size: 0.875rem }
+  .sizes .yoke { width: 7rem }
+  .sizes .around { font-size: 1.5rem }
+  .sizes button { padding-inline: 0.5rem; font-size: 0.875rem }
+}

@@ -5,9 +5,9 @@ import ../../share/progress { Stage }
 import ./yoke { Fan }
 
 // The origin is above the neck, at the point from which the yoke fans out.
-const body = "M-58 88 Q0 60 58 88 L60 212 Q0 217 -60 212Z"
+const body = "M-58 88 A105 105 0 0 0 58 88 L60 212 Q0 217 -60 212Z"
 const hem = "M-60 211 Q0 216 60 211 L57 225 Q0 229 -57 225Z"
-const sleeve = "M82 69 Q94 82 99 104 L120 200 L96 207 L60 116 L52 80Z"
+const sleeve = "M81 68 Q94 82 99 104 L120 200 L96 207 L58 112 L57 88 A105 105 0 0 0 81 68Z"
 const cuff = "M119 199 L120 214 L101 219 L97 206Z"
 const collar = "M-23 17 Q0 33 23 17 L29 24 A38 38 0 0 1 -29 24Z"
 const back_of_collar = "M-23 17 Q0 20 23 17 Q0 40 -23 17Z"

@@ -6,13 +6,14 @@ import ../../src/sweaters { Sweater }
 import ./gauge_form { GaugeForm }
 import ./journal_view { Journal }
 import ./layout { Shell }
-import ./needles { FixedSize, MoveOn }
+import ./needles { AboutStage, FixedSize, MoveOn }
 import ./planning_buttons { PlanningButtons }
 import ./sizes { LapseNotice, Sizes }
 import ./standing { StatusBadge }
 import ./sweater_drawing { SweaterDrawing }
 import ./tracker { Tracker }
 import ./wording { cm }
+import ../../share/sizing { Fit }
 
 view SweaterScreen(id: Text) at "/sweaters/{id}" in Shell {
   live sweater = await Server.sweaters.one(id)
@@ -33,17 +34,27 @@ view SweaterScreen(id: Text) at "/sweaters/{id}" in Shell {
     <div class="with-aside">
       <div class="stack">
         if @sweater.approved is some(fit) and @sweater.status is not :canceled {
-          if @sweater.party is :knitter and @sweater.status is not :finished {
-            <MoveOn sweater={@sweater} fit={fit}/>
-          }
-          if @sweater.stage is not none { <FixedSize sweater={@sweater} fit={fit}/> }
+          <Knitting sweater={@sweater} fit={fit}/>
+        }
+        if @sweater.status is :canceled {
+          <p class="alert">"This sweater won't be knitted."</p>
         }
         if @sweater.status.is_planning() { <Planning sweater={@sweater}/> }
-        <Journal sweater={@sweater} entries={@entries}/>
       </div>
       <Particulars sweater={@sweater}/>
+      <div class="under"><Journal sweater={@sweater} entries={@entries}/></div>
     </div>
   </main>
+}
+
+view Knitting(sweater: Sweater, fit: Fit) {
+  if sweater.party is :knitter and sweater.status is not :finished {
+    <MoveOn sweater={sweater} fit={fit}/>
+  }
+  if sweater.stage is some(stage) {
+    if sweater.party is :customer { <AboutStage stage={stage}/> }
+    <FixedSize sweater={sweater} fit={fit}/>
+  }
 }
 
 view Planning(sweater: Sweater) {
@@ -92,13 +103,14 @@ view Particulars(sweater: Sweater) {
         <Fact name="Looseness">{cm(@design.measurements.looseness)}</Fact>
         <Fact name="Wish">{cm(@design.measurements.wish())}</Fact>
         <Fact name="Knitter">{sweater.knitter else "None yet"}</Fact>
+        if sweater.gauge is some(gauge) { <Fact name="Gauge">{wording.gauge(gauge)}</Fact> }
         <Fact name="Ordered">
           if locale.local_date(sweater.ordered_at) is some(day) { {locale.date(day)} }
         </Fact>
       </dl>
       <small class="muted with-icon">
         <Icon name={icons.lock}/>
-        "Only the customer and the knitter see this page."
+        "Only its customer and knitter see this."
       </small>
       if sweater.status.is_planning() { <PlanningButtons sweater={sweater}/> }
     </div>
