@@ -26,7 +26,7 @@
 | A visitor | The welcome screen | Joins, as a customer |
 | A customer, which is anyone with an account | The patterns, and all of their own commissions | Orders a sweater. Until knitting starts, changes or cancels it, and approves a size or takes that back. Writes to their knitter |
 | A knitter | All of each commission that's assigned to her | Enters her gauge, or hands the commission back, until knitting starts. Starts it and moves it on. Writes to her customer |
-| A coordinator | Every commission's customer, pattern, knitter and status, and everyone's name and email address | Assigns knitters, adds and retires patterns, and invites or disables customers and knitters |
+| A coordinator | Every commission's customer, pattern, knitter and status, and everyone's name and email address | Assigns knitters, declines an order that has none, adds and retires patterns, and invites or disables customers and knitters |
 | An admin | The same as a coordinator | The same, and gives out roles |
 
 ## Other rules

@@ -111,9 +111,16 @@ pub fn summaries(db: State, staff: Staff) -> List<Summary> {
   db.commissions.all().map(row => summarize(staff, row.key(), row.value()))
 }
 
+pub type Decision = assign(knitter_id: Text?) | decline
+
 // This saves the change itself, so that its caller doesn't see inside the commission.
-pub fn assign(edit db: State, edit tx: Tx, _staff: Staff, id: Str, knitter_id: Text?) {
+pub fn decide(edit db: State, edit tx: Tx, _staff: Staff, id: Str, decision: Decision) {
   stored = db.commissions.get(id) else fail calls.not_found()
   was = stored.read(private_rows.read_as(stored.owner)) else never
-  changes.save(edit db, edit tx, id, was, was.with_knitter(knitter_id))
+  now = match decision {
+    :assign(knitter_id) => was.with_knitter(knitter_id)
+    :decline => was.declined()
+  }
+
+  changes.save(edit db, edit tx, id, was, now)
 }

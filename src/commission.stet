@@ -104,6 +104,15 @@ pub fn Commission.canceled(self) -> Commission {
   Commission { ..self, phase: :canceled }
 }
 
+// The association can turn down an order that no knitter has.
+pub fn Commission.declined(self) -> Commission {
+  if @knitter_id is not none {
+    fail calls.invalid("It has a knitter, so it can't be declined.")
+  }
+
+  @canceled()
+}
+
 fn Commission.unapproved(self, cause: Lapse) -> Commission {
   if @approved is none { self } else { Commission { ..self, approved: none, lapse: cause } }
 }

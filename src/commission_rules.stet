@@ -43,6 +43,13 @@ pub fn leaves_customers_part(was: Commission, now: Commission) -> Bool {
     and (now.phase is :canceled) == (was.phase is :canceled)
 }
 
+pub fn only_declines(was: Commission, now: Commission) -> Bool {
+  was.knitter_id is none
+    and now.knitter_id is none
+    and now.phase is :canceled
+    and now.design == was.design
+}
+
 // A gauge may go when its knitter does.
 pub fn leaves_knitters_part(was: Commission, now: Commission) -> Bool {
   now.stage() == was.stage() and (now.gauge == was.gauge or now.knitter_id != was.knitter_id)

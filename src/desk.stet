@@ -48,6 +48,10 @@ export query overview(staff: Staff) -> Desk {
   }
 }
 
+export query count_waiting(staff: Staff, db: State) -> Int {
+  access.summaries(db, staff).count(summary => summary.status is :needs_knitter)
+}
+
 fn can_take_work(member: Member) -> Bool {
   roles.with_rank(member.role) is :knitter and not member.disabled and not member.invited
 }
@@ -86,5 +90,11 @@ export mutation assign(
     fail calls.invalid("That person isn't one of the association's knitters now.")
   }
 
-  access.assign(edit db, edit tx, staff, id, knitter_id)
+  access.decide(edit db, edit tx, staff, id, :assign(knitter_id))
+}
+
+export mutation decline(staff: Staff, edit db: State, edit tx: Tx, seen: Seen<Assignment>) {
+  id = seen.value.id
+  seen.check_unchanged(assignment_of(access.summary(db, staff, id)))
+  access.decide(edit db, edit tx, staff, id, :decline)
 }

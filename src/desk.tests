@@ -91,3 +91,25 @@ test "the desk points out a commission whose knitter has left" with test_tabs {
     expect scene.admin.open_tab("/desk").is_visible("Has left")
   })
 }
+
+test "a coordinator is shown that an order is waiting, and declines it" with test_tabs {
+  play(() => {
+    scene = ordered()
+    tab = scene.admin.open_tab("/desk")
+    expect tab.texts(css(".waiting")) == ["1"]
+    tab.click("Assign Ann's Fjöll")
+    tab.click("Decline the order")
+    tab.click("Decline it")
+    expect tab.count(css(".waiting")) == 0 and tab.texts(css("tbody .badge")) == ["Canceled"]
+    expect scene.tab_of(scene.ann).is_visible("Admin canceled the commission.")
+  })
+}
+
+test "an order that has a knitter can't be declined" {
+  play(() => {
+    scene = assigned()
+    declining = Server.desk.decline(scene.assignment())
+    expect scene.admin.send(declining) fails e and e.message.contains("It has a knitter")
+    expect scene.sif.send(declining) fails e and e.kind is :forbidden
+  })
+}

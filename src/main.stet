@@ -23,7 +23,7 @@ claim never uses private_rows.read_as except [
   access.open,
   access.journal,
   access.summarize,
-  access.assign,
+  access.decide,
   state.State.rules,
 ]
 

@@ -123,11 +123,17 @@ fn check_steps(before: Commissions, after: Commissions, edit tx: saved_state.Tx)
 
 // Who can change each part of a commission.
 fn check_parts(before: Commissions, after: Commissions, edit tx: saved_state.Tx) {
+  is_staff = tx.role >= Role.coordinator.rank()
   by_customer = all_edits(before, after, (was, now) => {
-    was.customer_id == tx.user_id or commission_rules.leaves_customers_part(was, now)
+    was.customer_id == tx.user_id
+      or commission_rules.leaves_customers_part(was, now)
+      or (is_staff and commission_rules.only_declines(was, now))
   })
 
-  tx.guard_rule("only its customer can change, approve or cancel a commission", by_customer)
+  tx.guard_rule(
+    "only its customer can change or approve a commission, or cancel one that has a knitter",
+    by_customer,
+  )
 
   by_knitter = all_edits(before, after, (was, now) => {
     was.knitter_id == tx.user_id or commission_rules.leaves_knitters_part(was, now)
@@ -136,7 +142,7 @@ fn check_parts(before: Commissions, after: Commissions, edit tx: saved_state.Tx)
   tx.guard_rule("only its knitter can enter a gauge or move the knitting on", by_knitter)
 
   by_staff = all_edits(before, after, (was, now) => {
-    tx.role >= Role.coordinator.rank() or commission_rules.chooses_no_knitter(was, now, tx.user_id)
+    is_staff or commission_rules.chooses_no_knitter(was, now, tx.user_id)
   })
 
   tx.guard_rule("only staff can choose a knitter", by_staff)

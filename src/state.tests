@@ -122,11 +122,18 @@ test "a new knitter starts with no gauge" {
   expect rule_against("kata", gauged(), passed_on).contains("no gauge")
 }
 
-test "only its customer can change, approve or cancel a commission" {
+test "only its customer can change or approve a commission, or cancel one that has a knitter" {
   changed =
     each(recolored(approved()), approved().with_approval(23), gauged(), approved().canceled())
   expect rule_against("ann", approved(), changed) == "none"
   expect rule_against(each("sif", "kata"), approved(), changed).contains("only its customer")
+}
+
+test "only staff can decline someone's order" {
+  expect rule_against("kata", ordered(), ordered().canceled()) == "none"
+  expect rule_against("sif", ordered(), ordered().canceled()).contains("only its customer")
+  expect rule_against("kata", ordered(), recolored(ordered().canceled()))
+    .contains("only its customer")
 }
 
 test "only its knitter can enter a gauge or move the knitting on" {

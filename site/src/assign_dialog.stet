@@ -13,6 +13,19 @@ pub view AssignDialog(line: Line, knitters: List<Knitter>, on.close) {
     await on.close()
   }
 
+  fn decline() {
+    is_sure = await dialog.confirm(
+      "Decline {line.customer}'s order?",
+      detail: "It's canceled for good, and they'll be told.",
+      accept: "Decline it",
+      decline: "Keep it",
+      is_destructive: true,
+    )
+    if not is_sure { return }
+    await Server.desk.decline(@decision.seen)
+    await on.close()
+  }
+
   <dialog.Dialog aria-label="Choose a knitter" on.close={on.close()}>
     <div class="stack">
       <h2>"Who will knit {line.customer}'s {line.pattern}?"</h2>
@@ -41,6 +54,8 @@ pub view AssignDialog(line: Line, knitters: List<Knitter>, on.close) {
       <div class="row">
         if line.knitter is not none {
           <button class="ghost" on.click={await choose(none)}>"Leave it with nobody"</button>
+        } else {
+          <button class="ghost" on.click={await decline()}>"Decline the order"</button>
         }
         <button class="end" on.click={on.close()}>"Close"</button>
       </div>

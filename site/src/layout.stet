@@ -5,6 +5,7 @@ import router
 import widgets/dialog
 import widgets/toasts
 import ../../src/account
+import ../../src/desk
 import ./sign_in { SignInAgain }
 
 // Goes around every screen.
@@ -40,6 +41,7 @@ pub view Shell(children: view()) in Layout {
         if @is_staff {
           <a href="/desk" aria-current={current_if("desk")}>
             <Icon name={icons.clipboard_list}/>"Desk"
+            <WaitingCount/>
           </a>
           <a href="/people" aria-current={current_if("people")}>
             <Icon name={icons.users}/>"People"
@@ -57,6 +59,13 @@ pub view Shell(children: view()) in Layout {
     </header>
     children()
   </div>
+}
+
+// How many commissions need a knitter.
+view WaitingCount() {
+  live waiting = Server.desk.count_waiting()
+
+  if @waiting is some(count) and count > 0 { <span class="badge primary waiting">"{count}"</span> }
 }
 
 fn current_if(section: Str) -> Literal? {

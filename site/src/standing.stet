@@ -26,7 +26,7 @@ fn for_customer(sweater: Sweater) -> Text {
     :approved => "{knitter} can cast on now."
     :knitting => "{knitter} is {work_at(sweater.stage)}."
     :finished => "Your sweater is finished."
-    :canceled => "You canceled this commission."
+    :canceled => "This commission was canceled."
   }
 }
 
