@@ -4,6 +4,7 @@ import server/backend { Tx }
 import server/private_rows { Private }
 import ../share/news { News }
 import ./commission { Commission }
+import ./news_mail
 import ./state { JournalEntry, State }
 
 // Which commission someone was looking at when they decided, and how it then stood.
@@ -21,7 +22,13 @@ pub fn save(edit db: State, edit tx: Tx, id: Str, was: Commission, now: Commissi
   if now == was { return }
   revised = Commission { ..now, changed_at: tx.now, revision: was.revision + 1 }
   db.commissions.put(id, Private(was.customer_id, revised))
-  for news in news_between(was, now) { record(edit db, edit tx, id, now, news) }
+
+  all_news = news_between(was, now)
+  for news in all_news { record(edit db, edit tx, id, now, news) }
+  news_mail.tell(edit tx, id, now, all_news)
+  if was.knitter_id != now.knitter_id and was.knitter_id is some(last) {
+    news_mail.tell_last_knitter(edit tx, last)
+  }
 }
 
 pub fn record(edit db: State, edit tx: Tx, id: Str, commission: Commission, news: News) {

@@ -4,6 +4,7 @@ import ../share/news { Message, News }
 import ./access
 import ./account
 import ./changes
+import ./news_mail
 import ./state { State }
 
 // `knitter` is the name of the one who was assigned, if that's the news.
@@ -23,5 +24,14 @@ export query entries(user: User, db: State, id: Text) -> List<Entry> {
 
 // A message changes nothing about the sweater, so one can be written at any stage.
 export mutation write(user: User, edit db: State, edit tx: Tx, id: Text, text: Message) {
-  changes.record(edit db, edit tx, id, access.one(db, user, id).commission, :message(text))
+  commission = access.one(db, user, id).commission
+
+  // One mail is enough for a run of messages.
+  is_follow_up = access.journal(db, user, id).last() is some((_, last))
+    and last.news is :message(_)
+    and last.author_id == user.id
+    and tx.now - last.at < 1h
+
+  changes.record(edit db, edit tx, id, commission, :message(text))
+  if not is_follow_up { news_mail.tell(edit tx, id, commission, [:message(text)]) }
 }
