@@ -38,3 +38,4 @@
 - Each commission has a journal of what has happened and what its two people have written. They can write at any stage, and a new knitter can read all of it.
 - The customer and the knitter are mailed about each step that the other takes, or a coordinator does. A mail has no measurement, size or message in it. Messages that follow one another within an hour make one mail.
 - A knitter who is given another role keeps the commissions that she has, and gets no more. One who is disabled can't sign in. The desk points out both.
+- A new server starts with six patterns. No two on offer have the same name.

@@ -18,6 +18,20 @@ pub fn Chart.rounds(self) -> Int { @stitches.size / @repeat }
 
 pub fn Chart.yarn_at(self, round: Int, column: Int) -> Yarn { @stitches[round * @repeat + column] }
 
+pub fn Chart.blank(repeat: Repeat, rounds: Int) -> Chart {
+  Chart { repeat, stitches: List.filled(repeat * rounds, Yarn.main) }
+}
+
+// Keeps the stitches that still fit. New ones are in the main yarn.
+pub fn Chart.resized(self, repeat: Repeat, rounds: Int) -> Chart {
+  stitches = List.filled_by(repeat * rounds, place => {
+    (round, column) = (place / repeat, place % repeat)
+    if round < @rounds() and column < @repeat { @yarn_at(round, column) } else { Yarn.main }
+  })
+
+  Chart { repeat, stitches }
+}
+
 // Reads a chart that's written with a word for each round, and a sign for each stitch.
 pub fn Chart.from_picture(picture: Str) -> Chart {
   rounds = picture.words().list()
@@ -42,4 +56,10 @@ test "a picture is read round by round" {
   expect chart.repeat == 3 and chart.rounds() == 8
   expect chart.yarn_at(0, 2) is :first and chart.yarn_at(1, 0) is :second
   expect chart.yarn_at(7, 2) is :third and chart.yarn_at(7, 1) is :main
+}
+
+test "a resized chart keeps its stitches in their places" {
+  chart = Chart.from_picture("..o x#. ... ... ... ... ... ..#")
+  expect chart.resized(2, 9) == Chart.from_picture(".. x# .. .. .. .. .. .. ..")
+  expect chart.resized(4, 8) == Chart.from_picture("..o. x#.. .... .... .... .... .... ..#.")
 }

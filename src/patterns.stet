@@ -1,7 +1,10 @@
-// The pattern book, which everyone who is signed in may read.
-import server/backend { User }
+// The pattern book, which everyone who is signed in may read, and staff may add to.
+import calls
+import unicode
+import server/backend { Staff, Tx, User }
 import server/rules
-import ../share/pattern { Pattern }
+import ../share/chart { Chart }
+import ../share/pattern { Description, Pattern, PatternName }
 import ./house_patterns
 import ./state { database, PatternRow, State }
 
@@ -14,9 +17,45 @@ pub fn fill_empty_book() {
   })
 }
 
-// The patterns that can be chosen, from the narrowest repeat to the widest.
-export query on_offer(_user: User, db: State) -> List<Pattern> {
-  offered =
-    db.patterns.all().values().filter(row => not row.is_retired).map(row => copy row.pattern)
-  offered.sorted_by(pattern => pattern.chart.repeat)
+export query on_offer(_user: User, db: State) -> List<Pattern> { listed(db, is_retired: false) }
+
+export query retired(_staff: Staff, db: State) -> List<Pattern> { listed(db, is_retired: true) }
+
+// From the narrowest repeat to the widest.
+fn listed(db: State, is_retired: Bool) -> List<Pattern> {
+  rows = db.patterns.all().values().filter(row => row.is_retired == is_retired)
+  rows.map(row => copy row.pattern).sorted_by(pattern => pattern.chart.repeat)
+}
+
+export query chart_to_begin_from(_staff: Staff, db: State, copy_of: Text?) -> Chart {
+  id = copy_of else return Chart.blank(8, 24)
+  db.patterns.get(id)?.pattern.chart else fail calls.not_found()
+}
+
+export mutation add(
+  _staff: Staff,
+  edit db: State,
+  edit tx: Tx,
+  chart: Chart,
+  name: PatternName,
+  description: Description,
+) {
+  if chart.stitches.all(yarn => yarn is :main) { fail calls.invalid("Paint some stitches first.") }
+  check_name_is_free(db, name)
+  id = tx.new_id()
+  db.patterns.insert(id, PatternRow { pattern: Pattern { id, name, description, chart } })
+}
+
+export mutation set_retired(_staff: Staff, edit db: State, id: Text, is_retired: Bool) {
+  row = db.patterns.get(id) else fail calls.not_found()
+  if row.is_retired and not is_retired { check_name_is_free(db, row.pattern.name) }
+  db.patterns.put(id, PatternRow { ..row, is_retired })
+}
+
+// A retired pattern's name is free, so that a corrected copy can have it.
+fn check_name_is_free(db: State, name: Str) {
+  if listed(db, is_retired: false)
+      .any(other => unicode.name_key(other.name) == unicode.name_key(name)) {
+    fail calls.invalid("Another pattern on offer has that name.", field: "name")
+  }
 }
