@@ -43,6 +43,9 @@ form:has(> .with-aside) { max-width: none }
 .picture { padding: 1.25rem; background: var(--linen) }
 .picture > svg { display: block; width: 100%; height: auto; max-height: 16rem }
 
+.refusal { max-width: min(30rem, 100% - 2rem); margin: 20vh auto 0; justify-items: start }
+.refusal h1 { font-size: 1.5rem }
+
 .sign-in { width: 100%; max-width: 24rem; margin-inline: auto }
 .signed-out { visibility: hidden }
 .sign-in-again { width: 26rem; border: 0; background: none; box-shadow: none }

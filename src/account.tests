@@ -1,5 +1,5 @@
 // Scenes get their users from `joined`, `signed_in` and `join_by_form`, and from people.tests.
-import test_tabs { BrowserTab, open_tab }
+import test_tabs { BrowserTab, css, open_tab }
 import server/scenarios {
   Checkpoint, Reply, TestClient, anonymous, as_user, becomes_true, checkpoint, last_as_reply,
 }
@@ -79,5 +79,17 @@ test "nobody joins without the code that was mailed to their address" with scena
     refusal = if anyone_may_join { "That code is wrong" } else { "You need an invitation" }
     expect post_join("bo", code).contains(refusal)
     expect anonymous().send(Server.account.sign_in("bo@example.com", "a-password")) fails _
+  })
+}
+
+test "a visitor can try a gauge, and then join" with scenarios, test_tabs {
+  play(() => {
+    tab = open_tab("/order")
+    expect tab.has_text(css("figcaption"), "102.2 or 106.7 cm, with 23 or 24 repeats.")
+    tab.type("A knitter's gauge", "13")
+    expect tab.has_text(css("figcaption"), "98.5 or 104.6 cm, with 16 or 17 repeats.")
+    expect tab.count(css("figure use")) == 16
+    join_by_form(tab, "ann")
+    expect tab.texts(css("h1")) == ["Order a sweater"]
   })
 }
