@@ -1,24 +1,67 @@
+import calls { Edit }
 import server/access_test { Customer }
-import server/scenarios { anonymous }
+import server/request_search
+import server/scenarios { TestClient, anonymous }
 import server/two_worlds
+import ../share/sizing { Measurements }
 import ./account { joined, signed_in }
+import ./cast { Cast }
+import ./journal
+import ./knitting
 import ./main { play }
+import ./orders { Order, usual_order }
+import ./patterns { plaid }
 import ./people { invited }
 
 // This fails if a user can see or change what's another's, or use what's only for staff. It finds
-// each export by itself, so keep it when you replace the example. If the app is meant to share
-// something, list that here.
+// each export by itself.
 test "each route keeps users apart" with scenarios {
   set_time_limit(5m)
   access_test.run(play, set_up_users, [
     :shared("/_calls/account/join"),
     :shared("/_calls/reset/*"),
+    :shared_reply("/_calls/patterns/on_offer"),  // There's one pattern book for everyone.
   ])
 }
 
-// The test above lets a `:shared` route send anything. This one plays a scene twice, changing only
-// a secret, and fails if any route then sends an outsider something different. Copy it for each
-// thing that your app hides, such as a private title or a bid.
+// This sends thousands of generated requests, and fails if one breaks a rule or gets a 500.
+test "no request breaks a rule" (seed: request_search.Seed) with scenarios {
+  set_time_limit(5m)
+  request_search.run(play, seed, set_up_users, requests: 300)
+}
+
+// This plays a scene twice, changing only the secret, and fails if any route then sends an outsider
+// something different. Una was the knitter before Sif.
+test "only the customer and the knitter can tell what the measurements are" with scenarios {
+  set_time_limit(5m)
+  two_worlds.run(play, worlds => {
+    (scene, (una, una_id)) = (cast.ordered(), invited("Una", :knitter))
+    outsiders = [una, invited("Kata", :coordinator).0, copy scene.admin, joined("Bo"), anonymous()]
+    scene.give_to(una_id)
+    scene.give_to(scene.sif_id)
+    scene.set_gauge(18)
+    _ = worlds.secretly_either(
+      owner: scene.sif,
+      outsiders: outsiders,
+      () => measure_and_approve(scene, Measurements { chest: 80, looseness: 5 }),
+      () => measure_and_approve(scene, Measurements { chest: 120, looseness: 12.5 }),
+    )
+
+    regauge = Server.knitting.set_gauge(scene.id, Edit.of(some(18), some(19)))
+    for outsider in outsiders {
+      _ = outsider.post_call(regauge)
+      _ = outsider.post_call(Server.patterns.add(plaid().chart, "Plaid", ""))
+    }
+  })
+}
+
+fn measure_and_approve(scene: Cast, measurements: Measurements) -> scenarios.Reply {
+  order = Order { ..usual_order(), measurements }
+  _ = scene.ann.send(Server.orders.change(scene.id, Edit.of(usual_order(), order)))
+  scene.ann.send(Server.journal.write(scene.id, "His chest is {measurements.chest} now."))
+  scene.ann.post_call(Server.orders.approve(scene.seen(), scene.sweater().sizes[0].repeats))
+}
+
 test "only staff can tell what a member's email address is" with scenarios {
   set_time_limit(5m)
   two_worlds.run(play, worlds => {
@@ -38,16 +81,38 @@ const only_for_admins = """
   /_calls/people/set_disabled
   """
 
-// This is called for each of two users, on one server. If the test can't make an export work, it
-// prints a line to add here, and a release waits for that.
+// This is called for each of two customers, on one server. Each has a knitter of their own, and a
+// commission at each status from which something can be done.
 fn set_up_users(name: Str) -> Customer {
   (user, signed_out, admin) = (joined(name), joined("old-{name}"), signed_in("admin"))
   expect signed_out.post("/_calls/sign_out", "").status() == 204
-  ((clerk, _), (leaver, leaver_id)) =
-    (invited("clerk-{name}", :coordinator), invited("left-{name}", :coordinator))
+  ((knitter, knitter_id), (clerk, _), (leaver, leaver_id)) = (
+    invited("knitter-{name}", :knitter),
+    invited("clerk-{name}", :coordinator),
+    invited("left-{name}", :coordinator),
+  )
+
+  for steps in 0..=5 {
+    id = user.send(Server.orders.place(usual_order(name)))
+    scene = Cast { ann: copy user, sif: copy knitter, sif_id: knitter_id, admin: copy admin, id }
+    _ = user.send(
+      Server.orders.change(id, Edit.of(usual_order(name), usual_order("{name} {steps}")))
+    )
+    if steps >= 1 { scene.give_to(knitter_id) }
+    if steps >= 2 { scene.set_gauge(18) }
+    if steps >= 3 { user.send(Server.orders.approve(scene.seen(), 24)) }
+    if steps == 4 { scene.move_on() }
+    if steps == 5 {
+      user.send(Server.orders.take_back_approval(scene.seen()))
+      knitter.send(Server.knitting.hand_back(scene.seen()))
+    }
+  }
+
+  do_staff_work(admin, name)
+
   Customer {
-    people: [user],
-    staff: [copy admin, copy clerk],  // They may see every user's data.
+    people: [user, knitter],
+    staff: [copy admin, copy clerk],
     staff_only: [
       "/_calls/people/*",
       "/_calls/desk/*",
@@ -56,4 +121,11 @@ fn set_up_users(name: Str) -> Customer {
     refused: [(signed_out, "/_calls/account/my_name"), (clerk, only_for_admins)],
     leavers: [(leaver, admin.new_call(Server.people.set_disabled(leaver_id, true)))],
   }
+}
+
+// The tests can't make up these requests by themselves.
+fn do_staff_work(admin: TestClient, name: Str) {
+  chart = admin.send(Server.patterns.chart_to_begin_from("snjor"))
+  admin.send(Server.patterns.add(chart, name, ""))
+  admin.send(Server.people.set_role(invited("new-{name}").1, :knitter))
 }
