@@ -23,6 +23,7 @@ pub data Fit { key repeats: Int, stitches: Int, around: Cm, side: Side }
 
 // The nearest size below the wish and then the nearest above it, or just one if that is the wish.
 pub fn offered(measurements: Measurements, gauge: Gauge, repeat: Repeat) -> List<Fit> {
+  claim never panics
   claim every fit in result { fit.repeats >= 1 and fit.stitches == fit.repeats * repeat }
   claim every fit in result { is_true_to_gauge(fit, gauge) }
   claim result.size == 1 or result.size == 2

@@ -103,6 +103,17 @@ fn summary_of(id: Str, commission: Commission) -> Summary {
   }
 }
 
+// A summary is the same whatever the measurements are, and whichever size has been approved.
+pub proof fn summary_hides_measurements(id: Str, first: Commission, second: Commission) {
+  require second.customer_id == first.customer_id and second.knitter_id == first.knitter_id
+  require second.design.pattern == first.design.pattern
+    and second.design.colorway == first.design.colorway
+  require (second.gauge is none) == (first.gauge is none)
+  require (second.approved is none) == (first.approved is none) and second.phase == first.phase
+  require second.ordered_at == first.ordered_at and second.changed_at == first.changed_at
+  claim summary_of(id, second) == summary_of(id, first)
+}
+
 pub fn summary(db: State, staff: Staff, id: Str) -> Summary {
   summarize(staff, id, db.commissions.get(id) else fail calls.not_found())
 }

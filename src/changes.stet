@@ -5,7 +5,7 @@ import server/private_rows { Private }
 import ../share/news { News }
 import ./commission { Commission }
 import ./news_mail
-import ./state { JournalEntry, State }
+import ./state { Journal, JournalEntry, State }
 
 // Which commission someone was looking at when they decided, and how it then stood.
 pub data Version { key id: Text, revision: Int }
@@ -22,18 +22,22 @@ pub fn save(edit db: State, edit tx: Tx, id: Str, was: Commission, now: Commissi
   if now == was { return }
   revised = Commission { ..now, changed_at: tx.now, revision: was.revision + 1 }
   db.commissions.put(id, Private(was.customer_id, revised))
+  report(edit db.journal, edit tx, id, was, now)
+}
 
+// Writes what happened in the journal, and mails it.
+fn report(edit journal: Journal, edit tx: Tx, id: Str, was: Commission, now: Commission) {
   all_news = news_between(was, now)
-  for news in all_news { record(edit db, edit tx, id, now, news) }
+  for news in all_news { record(edit journal, edit tx, id, now, news) }
   news_mail.tell(edit tx, id, now, all_news)
   if was.knitter_id != now.knitter_id and was.knitter_id is some(last) {
     news_mail.tell_last_knitter(edit tx, last)
   }
 }
 
-pub fn record(edit db: State, edit tx: Tx, id: Str, commission: Commission, news: News) {
+pub fn record(edit journal: Journal, edit tx: Tx, id: Str, commission: Commission, news: News) {
   entry = JournalEntry { at: tx.now, author_id: tx.user_id, news }
-  db.journal.insert((id, tx.new_id()), Private(commission.customer_id, entry))
+  journal.insert((id, tx.new_id()), Private(commission.customer_id, entry))
 }
 
 // A cause comes before what it did to the approval.

@@ -24,20 +24,14 @@ pub data Commission {
 }
   where knitter_id != customer_id
     and (gauge is none or knitter_id is not none)
-    and (approved is none or is_on_offer(approved, design, gauge))
+    and (approved is none or gauge is not none)
     and (phase is not :started(_) or approved is not none)
 
-fn is_on_offer(size: Fit?, design: Design, gauge: Gauge?) -> Bool {
-  size is some(fit) and sizes_for(design, gauge).has(fit)
-}
-
-fn sizes_for(design: Design, gauge: Gauge?) -> List<Fit> {
-  known = gauge else return []
-  sizing.offered(design.measurements, known, design.pattern.chart.repeat)
-}
-
 // There are none until the knitter has entered her gauge.
-pub fn Commission.sizes(self) -> List<Fit> { sizes_for(@design, @gauge) }
+pub fn Commission.sizes(self) -> List<Fit> {
+  gauge = @gauge else return []
+  sizing.offered(@design.measurements, gauge, @design.pattern.chart.repeat)
+}
 
 pub fn Commission.stage(self) -> Stage? {
   if @phase is :started(stage) { stage } else { none }

@@ -1,10 +1,18 @@
 // How a saved commission may change. Each function compares it before a change and after, and
 // `State.rules` holds every mutation to them. They say what NOTES.md promises, and don't call the
 // steps in commission.stet, so that a slip there can't hide in both.
+import ../share/sizing
 import ./commission { Commission }
 
 pub fn is_fresh_order(added: Commission, user_id: Str) -> Bool {
   added.customer_id == user_id and added.knitter_id is none and added.phase is :planning
+}
+
+pub fn approves_only_whats_offered(was: Commission, now: Commission) -> Bool {
+  fit = now.approved else return true
+  gauge = now.gauge else return false
+  now.approved == was.approved
+    or sizing.offered(now.design.measurements, gauge, now.design.pattern.chart.repeat).has(fit)
 }
 
 pub fn cancels_stale_approval(was: Commission, now: Commission) -> Bool {

@@ -32,6 +32,6 @@ export mutation write(user: User, edit db: State, edit tx: Tx, id: Text, text: M
     and last.author_id == user.id
     and tx.now - last.at < 1h
 
-  changes.record(edit db, edit tx, id, commission, :message(text))
+  changes.record(edit db.journal, edit tx, id, commission, :message(text))
   if not is_follow_up { news_mail.tell(edit tx, id, commission, [:message(text)]) }
 }

@@ -34,7 +34,7 @@ export mutation place(user: User, edit db: State, edit tx: Tx, order: Order) -> 
   commission = Commission { customer_id: user.id, design, ordered_at: tx.now, changed_at: tx.now }
   id = tx.new_id()
   db.commissions.insert(id, Private(user.id, commission))
-  changes.record(edit db, edit tx, id, commission, :ordered)
+  changes.record(edit db.journal, edit tx, id, commission, :ordered)
   id
 }
 

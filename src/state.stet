@@ -54,7 +54,7 @@ pub const store_options: saved_state.Options = saved_state.Options {
     token_transport: :cookie,
     names: :confirmed_emails,
     // So that an admin who leaves can be removed by another. Any admin can then demote or disable
-    // the rest, so say that in your README.
+    // the rest, as README.md says.
     top_role: Role.admin.rank(),
   },
 }
@@ -71,19 +71,22 @@ pub State is saved_state.Stored {
     (user_id, is_staff) = (copy tx.user_id, tx.role >= Role.coordinator.rank())
 
     only_own_name = names.all_changes(before.names, (member_id, _, _) => member_id == user_id)
-    tx.guard_rule("only staff can set someone else's name", only_own_name or is_staff)
+    kept_names = tx.keeps_rule("only staff can set someone else's name", only_own_name or is_staff)
+    proved require kept_names
 
     is_book_same = patterns.all_changes(before.patterns, (_, _, _) => false)
-    tx.guard_rule(
+    kept_book = tx.keeps_rule(
       "once there are patterns, only staff can add or retire one",
       is_book_same or is_staff or before.patterns.size() == 0,
     )
+    proved require kept_book
 
     patterns_stay = patterns.all_changes(before.patterns, (_, old_row, new_row) => {
       old_row is none or new_row?.pattern == old_row?.pattern
     })
 
-    tx.guard_rule("a pattern is never redrawn or removed", patterns_stay)
+    kept_patterns_stay = tx.keeps_rule("a pattern is never redrawn or removed", patterns_stay)
+    proved require kept_patterns_stay
 
     check_customers(before.commissions, commissions, edit tx)
     check_steps(before.commissions, commissions, edit tx)
@@ -96,29 +99,42 @@ fn check_customers(before: Commissions, after: Commissions, edit tx: saved_state
   is_own = after.all_changes(before, (_, old_row, new_row) => {
     stored = new_row else return false
     now = opened(stored)
-    if old_row is some(earlier) {
-      stored.owner == earlier.owner and now.customer_id == opened(earlier).customer_id
-    } else {
-      stored.owner == tx.user_id and commission_rules.is_fresh_order(now, tx.user_id)
-    }
+    stored.owner == now.customer_id
+      and if old_row is some(earlier) {
+        now.customer_id == opened(earlier).customer_id
+      } else {
+        commission_rules.is_fresh_order(now, tx.user_id)
+      }
   })
 
-  tx.guard_rule("a commission is ordered in one's own name, and stays in it", is_own)
+  kept_is_own = tx.keeps_rule("a commission is ordered in one's own name, and stays in it", is_own)
+  proved require kept_is_own
 }
 
 // What can happen to a commission, whoever asks.
 fn check_steps(before: Commissions, after: Commissions, edit tx: saved_state.Tx) {
+  is_offered = all_edits(before, after, commission_rules.approves_only_whats_offered)
+  kept_is_offered = tx.keeps_rule("only a size that's on offer can be approved", is_offered)
+  proved require kept_is_offered
+
   cancels = all_edits(before, after, commission_rules.cancels_stale_approval)
-  tx.guard_rule("a change of gauge, pattern, measurements or knitter cancels the approval", cancels)
+  kept_cancels = tx.keeps_rule(
+    "a change of gauge, pattern, measurements or knitter cancels the approval",
+    cancels,
+  )
+  proved require kept_cancels
 
   is_fixed = all_edits(before, after, commission_rules.is_fixed_once_started)
-  tx.guard_rule("nothing can be changed once knitting starts", is_fixed)
+  kept_is_fixed = tx.keeps_rule("nothing can be changed once knitting starts", is_fixed)
+  proved require kept_is_fixed
 
   is_forward = all_edits(before, after, commission_rules.only_moves_forward)
-  tx.guard_rule("knitting only moves forward, one stage at a time", is_forward)
+  kept_is_forward = tx.keeps_rule("knitting only moves forward, one stage at a time", is_forward)
+  proved require kept_is_forward
 
   drops_gauge = all_edits(before, after, commission_rules.drops_last_knitters_gauge)
-  tx.guard_rule("a new knitter starts with no gauge", drops_gauge)
+  kept_drops_gauge = tx.keeps_rule("a new knitter starts with no gauge", drops_gauge)
+  proved require kept_drops_gauge
 }
 
 // Who can change each part of a commission.
@@ -130,22 +146,26 @@ fn check_parts(before: Commissions, after: Commissions, edit tx: saved_state.Tx)
       or (is_staff and commission_rules.only_declines(was, now))
   })
 
-  tx.guard_rule(
+  kept_by_customer = tx.keeps_rule(
     "only its customer can change or approve a commission, or cancel one that has a knitter",
     by_customer,
   )
+  proved require kept_by_customer
 
   by_knitter = all_edits(before, after, (was, now) => {
     was.knitter_id == tx.user_id or commission_rules.leaves_knitters_part(was, now)
   })
 
-  tx.guard_rule("only its knitter can enter a gauge or move the knitting on", by_knitter)
+  kept_by_knitter =
+    tx.keeps_rule("only its knitter can enter a gauge or move the knitting on", by_knitter)
+  proved require kept_by_knitter
 
   by_staff = all_edits(before, after, (was, now) => {
     is_staff or commission_rules.chooses_no_knitter(was, now, tx.user_id)
   })
 
-  tx.guard_rule("only staff can choose a knitter", by_staff)
+  kept_by_staff = tx.keeps_rule("only staff can choose a knitter", by_staff)
+  proved require kept_by_staff
 }
 
 fn check_journal(before: Journal, after: Journal, edit tx: saved_state.Tx) {

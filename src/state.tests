@@ -1,6 +1,7 @@
 // These tests break each rule in `State.rules` on purpose. The mutations never do, so nothing else
 // would notice if a rule were weakened or removed.
 import ../share/progress { Stage }
+import ../share/sizing { Fit }
 import ./commission { approved, gauged, ordered }
 import ./patterns { plaid }
 
@@ -85,6 +86,14 @@ test "a commission is ordered in one's own name, and stays in it" {
   expect rule_against("ann", ordered(), none).contains("own name")
   expect rule_against("ann", ordered(), Commission { ..ordered(), customer_id: "bo" })
     .contains("own name")
+}
+
+test "only a size that's on offer can be approved" {
+  expect rule_against("ann", gauged(), approved()) == "none"
+  fit = approved().approved else panic("it's approved")
+  made_up = each(Fit { ..fit, stitches: 187 }, Fit { ..fit, repeats: 25, stitches: 200 })
+  expect rule_against("ann", gauged(), Commission { ..gauged(), approved: made_up })
+    .contains("on offer")
 }
 
 test "a change of gauge, pattern, measurements or knitter cancels the approval" {
