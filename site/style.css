@@ -8,12 +8,14 @@
   --font-size: 15px;
   --radius: 10px;
   --linen: light-dark(#f3eee5, #38322d);
+  --behind-wool: light-dark(#f3eee5, #5c544c);  /* Black wool and white both show on this. */
 }
 
 h1 { font-size: 2.125rem; font-weight: 600 }
 h2 { font-family: var(--font-heading); font-size: 1.375rem; font-weight: 600 }
 
 .brand { font-family: var(--font-heading); font-size: 1.2rem }
+.waiting { border-radius: 1rem; background: var(--primary); color: var(--primary-foreground) }
 .account-link { display: flex; align-items: center; gap: 0.5rem; color: inherit; text-decoration: none }
 
 /* A main column, with a narrower one beside it if there's room. */
@@ -40,10 +42,10 @@ form:has(> .with-aside) { max-width: none }
 .caption { display: flex; flex: 1; flex-direction: column; gap: 0.75rem; padding: 1rem 1.25rem 1.25rem }
 .caption > * { margin-block: 0 }
 .caption > :is(.button, .row):last-child { margin-top: auto }
-.picture { padding: 1.25rem; background: var(--linen) }
+.picture { padding: 1.25rem; background: var(--behind-wool) }
 .picture > svg { display: block; width: 100%; height: auto; max-height: 16rem }
 
-.refusal { max-width: min(30rem, 100% - 2rem); margin: 20vh auto 0; justify-items: start }
+.refusal { max-width: min(30rem, 100% - 2rem); margin: 20vh auto 0 }
 .refusal h1 { font-size: 1.5rem }
 
 .sign-in { width: 100%; max-width: 24rem; margin-inline: auto }

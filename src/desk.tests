@@ -1,7 +1,7 @@
 import test_tabs { css }
 import server/scenarios { becomes_true }
 import ./account { joined }
-import ./cast { assigned, ordered }
+import ./cast { assigned, ordered, started }
 import ./main { play }
 import ./orders { usual_order }
 import ./people { invited }
@@ -24,7 +24,7 @@ test "a coordinator gives a commission to a knitter, who then sees its measureme
     desk.click("Choose Una")
     expect desk.texts(css(".stats dd")) == ["0", "2", "0", "0"]
     expect becomes_true(15s, () => needles.is_visible("Your turn"))
-    needles.click("Fjöll for Bo")
+    needles.click("Bo's Fjöll for Dad")
     expect needles.is_visible("96 cm")
     expect scene.sif.send(Server.sweaters.mine()).size == 1
   })
@@ -111,5 +111,21 @@ test "an order that has a knitter can't be declined" {
     declining = Server.desk.decline(scene.assignment())
     expect scene.admin.send(declining) fails e and e.message.contains("It has a knitter")
     expect scene.sif.send(declining) fails e and e.kind is :forbidden
+  })
+}
+
+test "the desk counts a sweater until it's finished, in its totals and its knitter's load"
+    with test_tabs {
+  play(() => {
+    scene = started()
+    tab = scene.admin.open_tab("/desk")
+    expect tab.texts(css(".stats dd")) == ["0", "0", "1", "0"]
+    expect tab.texts(css("tbody td"))[..4] == ["Ann", "Fjöll, ash gray", "Body", "Sif"]
+    expect scene.admin.send(Server.desk.overview()).knitters[0].workload == 1
+
+    for _ in 0..4 { scene.move_on() }
+    tab.reload()
+    expect tab.texts(css(".stats dd")) == ["0", "0", "0", "1"]
+    expect scene.admin.send(Server.desk.overview()).knitters[0].workload == 0
   })
 }

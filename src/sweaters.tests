@@ -1,6 +1,7 @@
 import test_tabs { css }
 import server/scenarios
 import ./account { joined }
+import ./cast
 import ./main { play }
 import ./orders { usual_order }
 import ./people { invited }
@@ -39,5 +40,26 @@ test "a sweater's screen shows what was ordered, but not to a stranger" {
     expect joined("bo")
       .open_tab("/sweaters/{id}")
       .has_text(css("h1"), "You have no such commission.")
+  })
+}
+
+test "what's waiting for a knitter comes first, and what's over comes last" {
+  play(() => {
+    var scene = cast.assigned()
+    for wearer in ["Mom", "Jón"] {
+      scene.id = scene.ann.send(Server.orders.place(usual_order(wearer)))
+      scene.give_to(scene.sif_id)
+      scene.set_gauge(18)
+    }
+
+    scene.ann.send(Server.orders.cancel(scene.seen()))
+    _ = scene.sif.send(Server.orders.place(usual_order("Sif")))
+    tab = scene.sif.open_tab("/")
+    expect tab.texts(css("h1")) == ["On your needles", "Your sweaters"]
+    expect tab.texts(css("li h2"))
+      == ["Ann's Fjöll for Dad", "Ann's Fjöll for Mom", "Ann's Fjöll for Jón", "Fjöll for Sif"]
+    expect tab.texts(css("li .badge"))
+      == ["Needs a gauge", "Needs approval", "Canceled", "Needs a knitter"]
+    expect tab.count(css("li .status")) == 1
   })
 }

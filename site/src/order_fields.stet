@@ -33,7 +33,13 @@ pub view OrderFields(
     <div class="stack">
       <section class="card stack">
         <h2>"Measurements"</h2>
-        <Field label="Who is it for?" value={edit @order.wearer} autocomplete="off" required/>
+        <Field
+          label="Who is it for?"
+          value={edit @order.wearer}
+          placeholder="Your own name, or theirs"
+          autocomplete="off"
+          required
+        />
         <MeasurementFields measurements={edit @order.measurements}/>
         <p class="muted with-icon">
           <Icon name={icons.lock}/>
@@ -94,7 +100,7 @@ view PatternChoice(edit order: Draft<Order>, pattern: Pattern, colorway: Colorwa
     <strong>{pattern.name}</strong>
     <small>"{pattern.chart.repeat}-stitch repeat"</small>
     if gauge is some(known) and @order.measurements.value() is some(wanted) {
-      <span class="nearest badge">
+      <span class="nearest">
         {wording.either(sizing.offered(wanted, known, pattern.chart.repeat))}
       </span>
     }
@@ -117,6 +123,7 @@ view MeasurementFields(edit measurements: Draft<Measurements>) {
         value={edit @measurements.looseness}
         on.retype={editing.enter(edit @measurements.looseness, value)}
       />
+      <small class="muted">"How much wider than the chest you'd like it."</small>
       <div class="segmented" role="group" aria-label="Usual amounts of looseness">
         for ease in Ease.all key ease {
           <button

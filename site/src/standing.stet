@@ -3,8 +3,8 @@ import ../../share/progress { Stage, Status }
 import ../../src/sweaters { Party, Sweater }
 
 pub fn title_of(sweater: Sweater) -> Text {
-  whose = if sweater.party is :knitter { sweater.customer } else { sweater.design.wearer }
-  "{sweater.design.pattern.name} for {whose}"
+  title = "{sweater.design.pattern.name} for {sweater.design.wearer}"
+  if sweater.party is :knitter { "{sweater.customer}'s {title}" } else { title }
 }
 
 pub table is_turn_of(party: Party, status: Status) -> Bool {
