@@ -46,6 +46,14 @@ test "each size's yoke is drawn with its own repeats, and the tape is to scale" 
     expect tab.count(css(".sizes > li:first-child use")) == 23
     expect tab.count(css(".sizes > li:last-child use")) == 24
 
+    // 24 repeats are 15 degrees apart, so the ring closes.
+    turns = [1, 2, 24].map(
+      n => tab.attribute(css(".sizes > li:last-child use:nth-of-type({n})"), "transform") else ""
+    )
+    expect turns == ["rotate(-172.5)", "rotate(-157.5)", "rotate(172.5)"]
+
+    expect tab.texts(css(".tick.long")) == ["90", "95", "100", "105", "110"]
+
     // The marks span 107 mm, and have 71 mm to spare at each end.
     places = [".over.before", ".wish", ".under.before", ".under:last-child"].map(
       mark => tab.attribute(css(".tape {mark}"), "style") else ""

@@ -59,7 +59,11 @@ test "a customer orders from the pattern book" with scenarios, test_tabs {
     tab.click("Tígull")
     tab.type("Who is it for?", "Dad")
     tab.type("Chest, in cm", each("96.5", "96,5"))
-    tab.click("Classic")
+    for (ease, looseness) in [("Close", "4.0"), ("Roomy", "18.0"), ("Classic", "10.0")] {
+      tab.click(ease)
+      expect tab.value("Looseness, in cm") == looseness
+    }
+
     expect tab.texts(css(".wish")) == ["You're wishing for 106.5 cm round the chest."]
     tab.click("Place the order")
 

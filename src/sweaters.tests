@@ -63,3 +63,13 @@ test "what's waiting for a knitter comes first, and what's over comes last" {
     expect tab.count(css("li .status")) == 1
   })
 }
+
+test "a sweater's card shows how much of it has been knitted" {
+  play(() => {
+    scene = cast.started()
+    scene.move_on()
+    tab = scene.ann.open_tab("/")
+    expect tab.is_visible("Sif is knitting the sleeves.")
+    expect tab.count(css(".body.whole, .sleeves.on-needles, .yoke.to-come")) == 3
+  })
+}
