@@ -26,16 +26,19 @@
 | A visitor | The welcome screen | Joins, as a customer |
 | A customer, which is anyone with an account | The patterns, and all of their own commissions | Orders a sweater. Until knitting starts, changes or cancels it, and approves a size or takes that back. Writes to their knitter |
 | A knitter | All of each commission that's assigned to her | Enters her gauge, or hands the commission back, until knitting starts. Starts it and moves it on. Writes to her customer |
-| A coordinator | Every commission's customer, pattern, knitter and status, and everyone's name and email address | Assigns knitters, declines an order that has none, adds and retires patterns, and invites or disables customers and knitters |
+| A coordinator | Every commission's customer, pattern, colors, knitter, status and dates, and everyone's name and email address | Assigns knitters, declines an order that has none, adds and retires patterns, and invites or disables customers and knitters |
 | An admin | The same as a coordinator | The same, and gives out roles |
 
 ## Other rules
 - If a wish is exactly a whole number of repeats, that one size is offered.
 - Sizes are worked out exactly, and shown to the nearest millimeter.
+- A chest is from 40 to 200 cm, a looseness from 0 to 40 cm, and a gauge from 8 to 40 stitches, each to one decimal place, written with a point or a comma. A repeat is from 2 to 24 stitches.
+- A change of colors, or of who it's for, leaves the approval alone. A change of pattern keeps the gauge, until the knitter enters another.
+- The stages are body, sleeves, yoke, washing and finished.
 - Nobody knits their own commission.
 - A gauge belongs to one knitter and one commission. A new knitter enters her own.
 - A pattern's chart never changes. A retired pattern can't be chosen, but commissions that have it keep it.
 - Each commission has a journal of what has happened and what its two people have written. They can write at any stage, and a new knitter can read all of it.
-- The customer and the knitter are mailed about each step that the other takes, or a coordinator does. A mail has no measurement, size or message in it. Messages that follow one another within an hour make one mail.
+- The customer and the knitter are mailed about each step that someone else takes. A mail has no measurement, size or message in it. Messages that follow one another within an hour make one mail.
 - A knitter who is given another role keeps the commissions that she has, and gets no more. One who is disabled can't sign in. The desk points out both.
 - A new server starts with six patterns. No two on offer have the same name.
