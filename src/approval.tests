@@ -132,8 +132,8 @@ test "an approval that a new gauge overtakes is refused, though 24 repeats are s
 
 test "an approval and a new gauge at the same time never leave an approval standing" {
   play(() => {
+    scene = gauged()
     simulate(only: [], () => {
-      scene = gauged()
       approval = Server.orders.approve(scene.seen(), 24)
       regauge = Server.knitting.set_gauge(scene.id, Edit.of(some(18), some(19)))
       _ = tasks.map_index(2, i => if i == 0 {

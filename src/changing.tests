@@ -104,3 +104,15 @@ test "neither can do the other's part" {
     expect scene.ann.send(Server.knitting.hand_back(scene.seen())) fails e and e.kind is :forbidden
   })
 }
+
+test "a form that was open when the knitting started says why it can't be saved" {
+  play(() => {
+    scene = approved()
+    tab = scene.ann.open_tab("/sweaters/{scene.id}/change")
+    tab.click("Lauf")
+    scene.move_on()
+    tab.click("Save changes")
+    expect tab.has_text(css("body"), "Knitting has started, so nothing can be changed now.")
+    expect scene.sweater().design.pattern.name == "Fjöll"
+  })
+}

@@ -104,8 +104,8 @@ test "a knitter doesn't start on a size that she hasn't seen" {
 
 test "of a start and a change of pattern at the same time, exactly one is saved" {
   play(() => {
+    scene = approved()
     simulate(only: [], () => {
-      scene = approved()
       change = Server.orders.change(scene.id, Edit.of(usual_order(), Order {
         ..usual_order(),
         pattern_id: "lauf",

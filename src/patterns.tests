@@ -53,7 +53,7 @@ test "a coordinator draws a pattern, and customers are offered it" with scenario
     tab.type("Rounds", "8")
     tab.click("Line 1, stitch 3")
     tab.click("Paint with the third yarn")
-    tab.click("Line 2, stitch 1")
+    tab.drag("Line 2, stitch 1", "Line 2, stitch 2")
     tab.click("Line 8, stitch 2")
     tab.click("Undo")
     tab.click("Desk")  // It asks before the drawing is lost, and a test's tab says no.
@@ -61,7 +61,7 @@ test "a coordinator draws a pattern, and customers are offered it" with scenario
     tab.click("Add it to the book")
     added = copy joined("ann").send(Server.patterns.on_offer())[0]
     expect added.name == "Dropar" and tab.texts(css("li h2"))[0] == "Dropar"
-    expect added.chart == Chart.from_picture("..o #.. ... ... ... ... ... ...")
+    expect added.chart == Chart.from_picture("..o ##. ... ... ... ... ... ...")
   })
 }
 
