@@ -6,7 +6,7 @@ A commission portal for an Icelandic sweater association. A yoke's pattern has t
     stet test                                                        # checks the code and runs its tests
     stet prove                                                       # proves its claims
 
-Those need Node 22.15 or later. Sign in as the admin, and invite a knitter under People. Then create an account in another browser, and order a sweater. `stet run` prints each mail, with its code or link. The server also starts with no settings, but then has no admin.
+Those need Node 22.15 or later, and one test needs Chromium. Sign in as the admin, and invite a knitter under People. Then create an account in another browser, and order a sweater. `stet run` prints each mail, with its code or link. The server also starts with no settings, but then has no admin.
 
 ## What's proved, and what's tested
 | Rule | How it's held |
