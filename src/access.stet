@@ -7,6 +7,7 @@ import ../share/colorway { Colorway }
 import ../share/progress { Stage, Status }
 import ./changes
 import ./commission { Commission }
+import ./facts
 import ./state { JournalEntry, State }
 
 // ## Customers and knitters
@@ -16,8 +17,19 @@ pub type Party = customer | knitter
 
 pub data Opened { id: Text, commission: Commission, party: Party }
 
+// It's the commission that's saved under its id, and the user is that party to it.
+pub spec fn Opened.is_saved_for(self, db: State, user_id: Str) -> Bool {
+  facts.commission(db, @id) == @commission and match @party {
+    :customer => @commission.customer_id == user_id
+    :knitter => @commission.knitter_id == user_id
+  }
+}
+
 // Returns none unless the user is its customer or its knitter. No role makes a difference.
 pub fn open(user: User, id: Str, stored: Private<Commission>) -> Opened? {
+  spec kept = facts.inside(stored)
+  claim (result is not none) == (kept.customer_id == user.id or kept.knitter_id == user.id)
+  claim if result is some(opened) { opened.id == id and opened.commission == kept }
   claim if result is some(opened) {
     match opened.party {
       :customer => opened.commission.customer_id == user.id
@@ -33,6 +45,9 @@ pub fn open(user: User, id: Str, stored: Private<Commission>) -> Opened? {
 
 // A stranger is told the same whether or not it exists.
 pub fn one(db: State, user: User, id: Str) -> Opened {
+  claim succeeds == facts.may_see(db, user.id, id)
+  claim if succeeds { result.id == id and result.is_saved_for(db, user.id) }
+
   if db.commissions.get(id) is some(stored) and open(user, id, stored) is some(opened) {
     return opened
   }
@@ -41,12 +56,18 @@ pub fn one(db: State, user: User, id: Str) -> Opened {
 }
 
 pub fn as_customer(db: State, user: User, id: Str) -> Commission {
+  claim succeeds == facts.is_customer(db, user.id, id)
+  claim if succeeds { facts.commission(db, id) == result }
+
   opened = one(db, user, id)
   if opened.party is not :customer { fail calls.forbidden("Only its customer can do that.") }
   opened.commission
 }
 
 pub fn as_knitter(db: State, user: User, id: Str) -> Commission {
+  claim succeeds == facts.is_knitter(db, user.id, id)
+  claim if succeeds { facts.commission(db, id) == result }
+
   opened = one(db, user, id)
   if opened.party is not :knitter { fail calls.forbidden("Only its knitter can do that.") }
   opened.commission
@@ -54,19 +75,42 @@ pub fn as_knitter(db: State, user: User, id: Str) -> Commission {
 
 // Those that the user has ordered, and those that they knit.
 pub fn all(db: State, user: User) -> List<Opened> {
+  claim every opened in result { opened.is_saved_for(db, user.id) }
+  claim every id: Text {
+    if facts.is_listed_for(db, user.id, id) {
+      any opened in result { opened.id == id }
+    }
+  }
+
   ids = db.commissions.all_with_key(it => it.customer, user.id).keys()
     + db.commissions.all_with_key(it => it.knitter, user.id).keys()
+  prove every id: Text {
+    if facts.is_listed_for(db, user.id, id) { ids.has(id) }
+  }
+
   ids.filter_map(id => open(user, id, try db.commissions.get(id)))
 }
 
 // Each entry with its id, from the oldest on.
 pub fn journal(db: State, user: User, id: Str) -> List<(Text, JournalEntry)> {
   claim if succeeds { one(db, user, id) returned _ }
+  claim succeeds == facts.may_see(db, user.id, id)
+  claim if succeeds {
+    every (entry_id, entry) in result { facts.entry(db, id, entry_id) == entry }
+  }
+
+  claim if succeeds {
+    every entry_id: Text {
+      if facts.entry(db, id, entry_id) is not none {
+        any found in result { found.0 == entry_id }
+      }
+    }
+  }
 
   reader = private_rows.read_as(one(db, user, id).commission.customer_id)
-  db.journal.all().under(id).map(row => {
-    stored = row.value()
-    (row.key().1, copy (stored.read(reader) else panic("a journal is its customer's")))
+  rows = db.journal.all().under(id).to_list()
+  rows.map(((key, stored)) => {
+    (key.1, copy (stored.read(reader) else panic("a journal is its customer's")))
   })
 }
 

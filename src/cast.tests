@@ -2,6 +2,7 @@
 import calls { Edit, Seen }
 import test_tabs { BrowserTab }
 import server/scenarios { TestClient }
+import ../share/design { Wearer }
 import ../share/sizing { Gauge }
 import ./account { joined, signed_in }
 import ./changes { Version }
@@ -48,6 +49,12 @@ pub fn started() -> Cast {
   cast = approved()
   cast.move_on()
   cast
+}
+
+// Ann orders another sweater. In that one's cast, `knitter` has Sif's part, once it's given to her.
+pub fn Cast.another(self, wearer: Wearer, knitter: TestClient, knitter_id: Str) -> Cast {
+  id = @ann.send(Server.orders.place(usual_order(wearer)))
+  Cast { ..self, sif: knitter, sif_id: knitter_id, id }
 }
 
 pub fn Cast.move_on(self) { @sif.send(Server.knitting.move_on(@seen())) }

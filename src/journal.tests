@@ -3,8 +3,9 @@ import server/scenarios { becomes_true, wait }
 import ./account { joined }
 import ./cast { approved, assigned }
 import ./main { play }
-import ./orders
+import ./orders { usual_order }
 import ./people { invited }
+import ./sweaters
 
 with scenarios, test_tabs
 
@@ -65,5 +66,25 @@ test "the journal goes to a new knitter, and nobody else can read it or write in
       expect other.send(Server.journal.entries(scene.id)) fails e and e.kind is :not_found
       expect other.send(Server.journal.write(scene.id, "Hello")) fails e and e.kind is :not_found
     }
+  })
+}
+
+test "a knitter reads only the journal of the sweater that's hers, though its customer has another" {
+  play(() => {
+    (for_dad, (una, una_id)) = (assigned(), invited("Una", :knitter))
+    for_mom = for_dad.another("Mom", una, una_id)
+    for_mom.give_to(una_id)
+    for_dad.ann.send(Server.journal.write(for_dad.id, "His chest is 96."))
+    for_mom.ann.send(Server.journal.write(for_mom.id, "Her chest is 88."))
+
+    for (scene, text) in [(copy for_dad, "His chest is 96."), (copy for_mom, "Her chest is 88.")] {
+      for person in [copy scene.ann, copy scene.sif] {
+        news = person.send(Server.journal.entries(scene.id)).map(entry => copy entry.news)
+        expect news == [:message(text), :assigned(scene.sif_id), :ordered]
+      }
+    }
+
+    expect for_dad.sif.send(Server.journal.entries(for_mom.id)) fails e and e.kind is :not_found
+    expect una.send(Server.sweaters.mine()).map(sweater => copy sweater.id) == [copy for_mom.id]
   })
 }

@@ -1,0 +1,32 @@
+// What's saved, and who may see it, in the words that claims use. None of this is ever built, and
+// it doesn't call access.stet, so that a slip there can't hide in both.
+import server/private_rows { Private }
+import ./commission { Commission }
+import ./state { JournalEntry, State }
+
+pub spec fn inside<T: Copy>(stored: Private<T>) -> T {
+  stored.read(private_rows.read_as(stored.owner)) else never
+}
+
+pub spec fn commission(db: State, id: Str) -> Commission? { inside(try db.commissions.row(id)) }
+
+pub spec fn entry(db: State, id: Str, entry_id: Str) -> JournalEntry? {
+  inside(try db.journal.row((id, entry_id)))
+}
+
+pub spec fn is_customer(db: State, user_id: Str, id: Str) -> Bool {
+  commission(db, id) is some(found) and found.customer_id == user_id
+}
+
+pub spec fn is_knitter(db: State, user_id: Str, id: Str) -> Bool {
+  commission(db, id) is some(found) and found.knitter_id == user_id
+}
+
+pub spec fn may_see(db: State, user_id: Str, id: Str) -> Bool {
+  is_customer(db, user_id, id) or is_knitter(db, user_id, id)
+}
+
+// A customer's are found by their rows' owner, which `State.rules` keeps equal to the customer.
+pub spec fn is_listed_for(db: State, user_id: Str, id: Str) -> Bool {
+  may_see(db, user_id, id) and db.commissions.row(id)?.owner == commission(db, id)?.customer_id
+}
