@@ -4,6 +4,7 @@ import ../share/news { Message, News }
 import ./access
 import ./account
 import ./changes
+import ./facts
 import ./news_mail
 import ./state { State }
 
@@ -12,6 +13,19 @@ pub data Entry { key id: Text, at: Moment, author: Text, is_mine: Bool, news: Ne
 
 // The newest comes first.
 export query entries(user: User, db: State, id: Text) -> List<Entry> {
+  claim succeeds == facts.may_see(db, user.id, id)
+  claim if succeeds {
+    every entry in result { facts.entry(db, id, entry.id)?.news == entry.news }
+  }
+
+  claim if succeeds {
+    every entry_id: Text {
+      if facts.entry(db, id, entry_id) is not none {
+        any entry in result { entry.id == entry_id }
+      }
+    }
+  }
+
   access.journal(db, user, id).reversed().map(((entry_id, saved)) => Entry {
     id: entry_id,
     at: saved.at,

@@ -9,6 +9,7 @@ import ../share/sizing { Gauge, Measurements }
 import ./access
 import ./changes { Version }
 import ./commission { Commission }
+import ./facts
 import ./state { State }
 
 // A design as the order form has it.
@@ -42,6 +43,11 @@ export mutation place(user: User, edit db: State, edit tx: Tx, order: Order) -> 
 pub data Changeable { order: Order, pattern: Pattern, gauge: Gauge?, is_approved: Bool }
 
 export query to_change(user: User, db: State, id: Text) -> Changeable {
+  claim if succeeds { facts.is_customer(db, user.id, id) }
+  claim if succeeds {
+    facts.commission(db, id)?.design.measurements == result.order.measurements
+  }
+
   saved = access.as_customer(db, user, id)
   saved.check_planning()
   Changeable {

@@ -6,6 +6,7 @@ import ../share/sizing { Fit, Gauge }
 import ./access { Opened }
 import ./account
 import ./changes { Version }
+import ./facts
 import ./state { State }
 
 pub type Party = access.Party
@@ -28,6 +29,32 @@ pub data Sweater {
   version: Version,
 }
 
+// It's the user's to see, and has what's saved under its id. Its sizes are all of those for that
+// commission's own measurements, gauge and pattern.
+spec fn Sweater.is_true_for(self, db: State, user_id: Str) -> Bool {
+  saved = facts.commission(db, @id) else return false
+  has_own_sizes = if saved.gauge is some(gauge) {
+    @sizes == sizing.offered(saved.design.measurements, gauge, saved.design.pattern.chart.repeat)
+  } else {
+    @sizes.is_empty()
+  }
+
+  has_own_sizes
+    and (@design, @gauge, @approved) == (saved.design, saved.gauge, saved.approved)
+    and @version == Version { id: @id, revision: saved.revision }
+    and match @party {
+      :customer => saved.customer_id == user_id
+      :knitter => saved.knitter_id == user_id
+    }
+}
+
+// Whatever works them out, nobody is sent a size whose yoke wouldn't close.
+spec fn Sweater.has_whole_repeats(self) -> Bool {
+  every fit in @sizes {
+    fit.repeats >= 1 and fit.stitches == fit.repeats * @design.pattern.chart.repeat
+  }
+}
+
 fn shown(db: State, opened: Opened) -> Sweater {
   saved = opened.commission
   Sweater {
@@ -48,9 +75,22 @@ fn shown(db: State, opened: Opened) -> Sweater {
   }
 }
 
-export query one(user: User, db: State, id: Text) -> Sweater { shown(db, access.one(db, user, id)) }
+export query one(user: User, db: State, id: Text) -> Sweater {
+  claim succeeds == facts.may_see(db, user.id, id)
+  claim if succeeds { result.id == id and result.is_true_for(db, user.id) }
+  claim if succeeds { result.has_whole_repeats() }
+
+  shown(db, access.one(db, user, id))
+}
 
 // The newest order comes first.
 export query mine(user: User, db: State) -> List<Sweater> {
+  claim succeeds and every sweater in result { sweater.is_true_for(db, user.id) }
+  claim succeeds and every id: Text {
+    if facts.is_listed_for(db, user.id, id) {
+      any sweater in result { sweater.id == id }
+    }
+  }
+
   access.all(db, user).map(opened => shown(db, opened)).sorted_by(it => it.id[..]).reversed()
 }
