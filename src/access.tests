@@ -3,6 +3,7 @@ import server/access_test { Customer }
 import server/request_search
 import server/scenarios { TestClient, anonymous }
 import server/two_worlds
+import ../share/progress { Stage }
 import ../share/sizing { Measurements }
 import ./account { joined, signed_in }
 import ./cast { Cast }
@@ -31,12 +32,20 @@ test "no request breaks a rule" (seed: request_search.Seed) with scenarios {
 }
 
 // This plays a scene twice, changing only the secret, and fails if any route then sends an outsider
-// something different. Una was the knitter before Sif.
+// something different. Una was the knitter before Sif, and Vala knits Ann's other sweater.
 test "only the customer and the knitter can tell what the measurements are" with scenarios {
   set_time_limit(5m)
   two_worlds.run(play, worlds => {
     (scene, (una, una_id)) = (cast.ordered(), invited("Una", :knitter))
-    outsiders = [una, invited("Kata", :coordinator).0, copy scene.admin, joined("Bo"), anonymous()]
+    vala = knitter_of_another(scene)
+    outsiders = [
+      una,
+      vala,
+      invited("Kata", :coordinator).0,
+      copy scene.admin,
+      joined("Bo"),
+      anonymous(),
+    ]
     scene.give_to(una_id)
     scene.give_to(scene.sif_id)
     scene.set_gauge(18)
@@ -47,17 +56,69 @@ test "only the customer and the knitter can tell what the measurements are" with
       () => measure_and_approve(scene, Measurements { chest: 120, looseness: 12.5 }),
     )
 
-    regauge = Server.knitting.set_gauge(scene.id, Edit.of(some(18), some(19)))
-    for outsider in outsiders {
-      _ = outsider.post_call(regauge)
-      _ = outsider.post_call(Server.patterns.add(plaid().chart, "Plaid", ""))
-    }
+    try_other_writes(outsiders, scene.id)
   })
 }
 
+// The test can't make up these requests by itself.
+fn try_other_writes(outsiders: [TestClient], id: Str) {
+  for outsider in outsiders {
+    _ = outsider.post_call(Server.knitting.set_gauge(id, Edit.of(some(18), some(19))))
+    _ = outsider.post_call(Server.patterns.add(plaid().chart, "Plaid", ""))
+  }
+}
+
+// Sif has three of Ann's sweaters: one on the needles, one finished and one canceled.
+test "nobody else can tell once the knitting has started, or it's over" with scenarios {
+  set_time_limit(5m)
+  two_worlds.run(play, worlds => {
+    first = cast.gauged()
+    outsiders = [knitter_of_another(first), copy first.admin]
+    (second, third) =
+      (first.another("Jón", first.sif, first.sif_id), first.another("Eva", first.sif, first.sif_id))
+    for scene in [copy second, copy third] {
+      scene.give_to(scene.sif_id)
+      scene.set_gauge(18)
+    }
+
+    _ = worlds.secretly_either(
+      owner: first.sif,
+      outsiders: outsiders,
+      () => carry_on(first, second, third, Measurements { chest: 80, looseness: 5 }),
+      () => carry_on(first, second, third, Measurements { chest: 120, looseness: 12.5 }),
+    )
+
+    try_other_writes(outsiders, first.id)
+  })
+}
+
+fn carry_on(
+  started: Cast,
+  finished: Cast,
+  canceled: Cast,
+  measurements: Measurements,
+) -> scenarios.Reply {
+  for scene in [copy started, copy finished, copy canceled] {
+    expect measure_and_approve(scene, measurements).status() == 200
+  }
+
+  started.move_on()
+  for _ in Stage.all { finished.move_on() }
+  canceled.ann.send(Server.orders.cancel(canceled.seen()))
+  started.sif.post_call(Server.journal.write(started.id, "It's to go round {measurements.chest}."))
+}
+
+fn knitter_of_another(scene: Cast) -> TestClient {
+  (vala, vala_id) = invited("Vala", :knitter)
+  other = scene.another("Mom", vala, vala_id)
+  other.give_to(vala_id)
+  other.set_gauge(18)
+  vala
+}
+
 fn measure_and_approve(scene: Cast, measurements: Measurements) -> scenarios.Reply {
-  order = Order { ..usual_order(), measurements }
-  _ = scene.ann.send(Server.orders.change(scene.id, Edit.of(usual_order(), order)))
+  was = scene.ann.send(Server.orders.to_change(scene.id)).order
+  _ = scene.ann.send(Server.orders.change(scene.id, Edit.of(was, Order { ..was, measurements })))
   scene.ann.send(Server.journal.write(scene.id, "His chest is {measurements.chest} now."))
   scene.ann.post_call(Server.orders.approve(scene.seen(), scene.sweater().sizes[0].repeats))
 }
