@@ -14,6 +14,10 @@ import ./reset_screens
 import ./sweater_screen
 import ./welcome { Welcome }
 
+// No screen puts anything of its own on the device, such as a draft or a copy of a sweater. This
+// doesn't cover the typing that Stet keeps by itself, which `data-never-store` turns off.
+claim never uses Storage
+
 // The page's settings, which an ordinary app leaves as they are.
 const config = site.Config {}
 

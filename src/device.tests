@@ -1,0 +1,96 @@
+// A page keeps what's typed on the device, where the next person could read it. A measurement, a
+// size or a message mustn't be kept.
+import test_tabs { BrowserTab, TabStorageArea }
+import server/scenarios { wait }
+import ./cast { assigned, gauged, ordered }
+import ./main { play }
+
+with scenarios, test_tabs
+
+// All that the page has stored, once it has had every chance to, and the address in its history.
+fn left_on_device(tab: BrowserTab) -> Text {
+  wait(5s)
+  tab.hide()
+  var left = tab.address()
+  for area in TabStorageArea.all {
+    for key in tab.stored_keys(area) { left.add(" {key} {tab.stored(area, key) else ""}") }
+  }
+
+  tab.show()
+  left
+}
+
+fn is_any_kept(tab: BrowserTab, secrets: [Str]) -> Bool {
+  left = left_on_device(tab)
+  secrets.any(secret => left.contains(secret))
+}
+
+test "an order's measurements stay off the device, while they're typed, sent and shown" {
+  play(() => {
+    scene = gauged()
+    (address, button): (Text, Str) =
+      each(("/order", "Place the order"), ("/sweaters/{scene.id}/change", "Save changes"))
+    tab = scene.ann.open_tab(address)
+    tab.type("Who is it for?", "Grandpa")
+    tab.type("Chest, in cm", "123.4")
+    tab.type("Looseness, in cm", "17,3")
+
+    // The last three are the wish, and its sizes at Sif's gauge.
+    secrets: [Str] = ["123.4", "17,3", "17.3", "140.7", "137.8", "142.2"]
+
+    // The name is kept, which shows that this looks in the right places.
+    expect is_any_kept(tab, ["Grandpa"]) and not is_any_kept(tab, secrets)
+
+    tab.set_network(:offline)
+    tab.click(button)
+    expect not is_any_kept(tab, secrets)
+
+    tab.set_network(:ok)
+    wait(30s)
+    expect tab.is_visible("123.4 cm") and not is_any_kept(tab, secrets)
+  })
+}
+
+test "a message stays off the device, while it's typed, sent and shown" {
+  play(() => {
+    scene = assigned()
+    (writer, field) = each((copy scene.ann, "Write to Sif"), (copy scene.sif, "Write to Ann"))
+    tab = scene.tab_of(writer)
+    tab.type(field, "His waist is 88.")
+    expect not is_any_kept(tab, ["waist"])
+
+    tab.set_network(:offline)
+    tab.click("Send")
+    expect not is_any_kept(tab, ["waist"])
+
+    tab.set_network(:ok)
+    wait(30s)
+    expect tab.is_visible("His waist is 88.") and not is_any_kept(tab, ["waist"])
+  })
+}
+
+test "a gauge, and the sizes that it comes to, stay off the knitter's device" {
+  play(() => {
+    scene = assigned()
+    tab = scene.tab_of(scene.sif)
+    tab.type("Stitches across 10 cm", "17.5")
+    expect tab.is_visible("Ann would be offered 100.6 or 105.1 cm.")
+    expect not is_any_kept(tab, ["17.5", "100.6", "105.1"])
+  })
+}
+
+test "a tab that's opened later isn't shown what was typed in one that was closed" {
+  play(() => {
+    scene = ordered()
+    (address, field): (Text, Str) =
+      each(("/order", "Chest, in cm"), ("/sweaters/{scene.id}", "Write to your knitter"))
+    first = scene.ann.open_tab(address, browser: "library")
+    first.type(field, "123.4")
+    wait(5s)
+    first.close()
+
+    second = scene.ann.open_tab(address, browser: "library")
+    expect second.value(field) == "" and not second.screen().contains("123.4")
+    expect not is_any_kept(second, ["123.4"])
+  })
+}
