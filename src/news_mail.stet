@@ -61,8 +61,9 @@ table for_knitter(news: News) -> Literal? {
   else                 => none
 }
 
-// Nobody is told of what they did themselves.
-fn post(edit tx: Tx, recipient_id: Str, subject: Str, commission_id: Text?) {
+// Nobody is told of what they did themselves. A Literal is written in the source, so the subject
+// can't have a measurement in it.
+fn post(edit tx: Tx, recipient_id: Str, subject: Literal, commission_id: Text?) {
   if recipient_id == tx.user_id { return }
   Letters {}.add(edit tx, recipient_id, Letter { recipient_id, subject, commission_id })
 }

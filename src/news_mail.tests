@@ -1,8 +1,12 @@
+import calls { Edit }
 import server/scenarios { checkpoint, last_as_reply, wait }
-import ./cast { approved, assigned, ordered }
+import ../share/sizing { Measurements }
+import ./cast { approved, assigned, ordered, started }
+import ./desk
 import ./journal
+import ./knitting
 import ./main { play }
-import ./orders
+import ./orders { Order, usual_order }
 import ./people { invited }
 
 with scenarios
@@ -39,6 +43,120 @@ test "a canceled approval is mailed, and so is a knitter who loses the commissio
     expect mail_after(() => scene.set_gauge(19)) == (["Your sweater will need a new approval."], [])
     expect mail_after(() => scene.give_to(una_id))
       == (["Your sweater has a knitter."], ["A commission has been taken off your list."])
+  })
+}
+
+test "a knitter is mailed when the order is changed, whether or not that cancels its approval" {
+  play(() => {
+    scene = approved()
+    changed = each(
+      Order { ..usual_order(), pattern_id: "lauf" },
+      Order { ..usual_order(), measurements: Measurements { chest: 99, looseness: 8 } },
+      Order { ..usual_order(), colorway: :moss },
+      usual_order("Mom"),
+    )
+
+    change = Server.orders.change(scene.id, Edit.of(usual_order(), changed))
+    expect mail_after(() => { _ = scene.ann.send(change) })
+      == ([], ["Your customer has changed an order."])
+  })
+}
+
+test "a knitter is mailed when the size changes, its approval is taken back, or it's canceled" {
+  play(() => {
+    scene = approved()
+    expect mail_after(() => scene.ann.send(Server.orders.approve(scene.seen(), 23)))
+      == ([], ["A size is approved, so you can cast on."])
+    expect mail_after(() => scene.ann.send(Server.orders.take_back_approval(scene.seen())))
+      == ([], ["Your customer has taken back an approval."])
+    expect mail_after(() => scene.ann.send(Server.orders.cancel(scene.seen())))
+      == ([], ["Your customer has canceled a commission."])
+  })
+}
+
+test "a customer is mailed when they lose their knitter, or their order is declined" {
+  play(() => {
+    (scene, finding) = (assigned(), "We're finding you another knitter.")
+    expect mail_after(() => scene.sif.send(Server.knitting.hand_back(scene.seen())))
+      == ([Text(finding)], [])
+    scene.give_to(scene.sif_id)
+    expect mail_after(() => scene.give_to(none))
+      == ([Text(finding)], ["A commission has been taken off your list."])
+    expect mail_after(() => scene.admin.send(Server.desk.decline(scene.assignment())))
+      == (["We can't take your order."], [])
+  })
+}
+
+test "a customer is mailed at each stage" {
+  play(() => {
+    scene = started()
+    for _ in 0..3 {
+      expect mail_after(() => scene.move_on()) == (["Your sweater has reached its next stage."], [])
+    }
+
+    expect mail_after(() => scene.move_on()) == (["Your sweater is finished."], [])
+  })
+}
+
+test "a step that changes nothing isn't mailed, and nor is a knitter who's disabled" {
+  play(() => {
+    scene = approved()
+    expect mail_after(() => scene.set_gauge(18)) == ([], [])
+    scene.admin.send(Server.people.set_disabled(scene.sif_id, true))
+    expect mail_after(() => scene.ann.send(Server.orders.cancel(scene.seen()))) == ([], [])
+  })
+}
+
+test "a mail waits for a relay that's down, even through a crash" {
+  play(() => {
+    scene = approved()
+    wait(1m)
+    scenarios.set_peer("smtp", :down)
+    scene.ann.send(Server.orders.cancel(scene.seen()))
+    wait(1m)
+    scenarios.kill()
+    since = checkpoint()
+    scenarios.set_peer("smtp", :ok)
+    scenarios.start([])
+    wait(1h)
+    expect first_lines(since, "sif") == ["Your customer has canceled a commission."]
+  })
+}
+
+test "no measurement, size or message reaches a mail or the log" {
+  play(() => {
+    (scene, since) = (assigned(), checkpoint())
+    order = Order { ..usual_order(), measurements: Measurements { chest: 123.4, looseness: 17.3 } }
+    _ = scene.ann.send(Server.orders.change(scene.id, Edit.of(usual_order(), order)))
+    scene.set_gauge(18)
+    scene.ann.send(Server.orders.approve(scene.seen(), 32))
+    scene.ann.send(Server.journal.write(scene.id, "His waist is wide."))
+    scene.sif.send(Server.journal.write(scene.id, "And his wrists?"))
+    for _ in 0..5 { scene.move_on() }
+    wait(1m)
+
+    expect scene.sweater().sizes.map(fit => fit.around) == [137.8, 142.2]
+    expect since.places_reached("Your sweater is finished") == [:mail("ann@example.com")]
+    for secret in ["123.4", "17.3", "140.7", "137.8", "142.2", "waist", "wrists"] {
+      expect since.places_reached(secret) == []
+    }
+  })
+}
+
+test "an answer is mailed at once, and so is a message about another sweater" {
+  play(() => {
+    scene = assigned()
+    other = scene.another("Mom", scene.sif, scene.sif_id)
+    other.give_to(scene.sif_id)
+    to_sif: (List<Text>, List<Text>) = ([], ["Your customer has written to you."])
+    expect mail_after(() => scene.ann.send(Server.journal.write(scene.id, "Hello"))) == to_sif
+    expect mail_after(() => scene.ann.send(Server.journal.write(other.id, "Hello"))) == to_sif
+    expect mail_after(() => scene.sif.send(Server.journal.write(scene.id, "Hello")))
+      == (["Your knitter has written to you."], [])
+
+    // A step of her own isn't a message, so what she writes next doesn't follow one.
+    other.set_gauge(18)
+    expect mail_after(() => scene.sif.send(Server.journal.write(other.id, "It's 18."))).0.size == 1
   })
 }
 
