@@ -19,6 +19,8 @@ pub fn check_seen(seen: Seen<Version>, saved: Commission) {
 
 // A step that changed nothing isn't saved, so it doesn't put anyone's screen out of date.
 pub fn save(edit db: State, edit tx: Tx, id: Str, was: Commission, now: Commission) {
+  claim if succeeds and now != was { report(id: id, was: was, now: now) called }
+
   if now == was { return }
   revised = Commission { ..now, changed_at: tx.now, revision: was.revision + 1 }
   db.commissions.put(id, Private(was.customer_id, revised))
@@ -27,12 +29,39 @@ pub fn save(edit db: State, edit tx: Tx, id: Str, was: Commission, now: Commissi
 
 // Writes what happened in the journal, and mails it.
 fn report(edit journal: Journal, edit tx: Tx, id: Str, was: Commission, now: Commission) {
+  // A knitter doesn't go on working from an order that has changed, or that's no longer hers.
+  claim if succeeds and now.knitter_id is some(knitter_id) and is_news_to_knitter(was, now) {
+    news_mail.post(recipient_id: knitter_id) called
+  }
+
+  claim if succeeds and was.knitter_id is some(last) and now.knitter_id != last {
+    news_mail.post(recipient_id: last) called
+  }
+
+  claim if succeeds and is_news_to_customer(was, now) {
+    news_mail.post(recipient_id: now.customer_id) called
+  }
+
   all_news = news_between(was, now)
   for news in all_news { record(edit journal, edit tx, id, now, news) }
   news_mail.tell(edit tx, id, now, all_news)
   if was.knitter_id != now.knitter_id and was.knitter_id is some(last) {
     news_mail.tell_last_knitter(edit tx, last)
   }
+}
+
+// An approval that has lapsed went with a new design, a new knitter or her own new gauge.
+spec fn is_news_to_knitter(was: Commission, now: Commission) -> Bool {
+  now.design != was.design
+    or now.knitter_id != was.knitter_id
+    or (now.approved != was.approved and (now.approved is not none or now.lapse is none))
+    or (now.phase is :canceled and was.phase is not :canceled)
+}
+
+spec fn is_news_to_customer(was: Commission, now: Commission) -> Bool {
+  now.knitter_id != was.knitter_id
+    or (now.gauge != was.gauge and now.gauge is not none)
+    or now.phase != was.phase
 }
 
 pub fn record(edit journal: Journal, edit tx: Tx, id: Str, commission: Commission, news: News) {

@@ -64,6 +64,8 @@ table for_knitter(news: News) -> Literal? {
 // Nobody is told of what they did themselves. A Literal is written in the source, so the subject
 // can't have a measurement in it.
 fn post(edit tx: Tx, recipient_id: Str, subject: Literal, commission_id: Text?) {
+  claim if recipient_id != old tx.user_id { jobs.Queue.add(owner: recipient_id) called }
+
   if recipient_id == tx.user_id { return }
   Letters {}.add(edit tx, recipient_id, Letter { recipient_id, subject, commission_id })
 }
