@@ -4,6 +4,7 @@ import server/backend { Tx }
 import server/private_rows { Private }
 import ../share/news { News }
 import ./commission { Commission }
+import ./facts
 import ./news_mail
 import ./state { Journal, JournalEntry, State }
 
@@ -20,6 +21,19 @@ pub fn check_seen(seen: Seen<Version>, saved: Commission) {
 // A step that changed nothing isn't saved, so it doesn't put anyone's screen out of date.
 pub fn save(edit db: State, edit tx: Tx, id: Str, was: Commission, now: Commission) {
   claim if succeeds and now != was { report(id: id, was: was, now: now) called }
+
+  // The rules' proofs go by these, and don't finish if they have to look inside `report`.
+  claim if succeeds and now == was { identical(db, old db) }
+  claim if succeeds and now != was {
+    db.commissions.row(id) is some(stored)
+      and stored.owner == was.customer_id
+      and facts.inside(stored)
+        == Commission { ..now, changed_at: old tx.now, revision: was.revision + 1 }
+  }
+
+  claim db.commissions.differs_only_at(old db.commissions, id)
+  claim identical(db.names, old db.names) and identical(db.patterns, old db.patterns)
+  claim tx.user_id == old tx.user_id and tx.role == old tx.role
 
   if now == was { return }
   revised = Commission { ..now, changed_at: tx.now, revision: was.revision + 1 }

@@ -15,6 +15,9 @@ pub fn approves_only_whats_offered(was: Commission, now: Commission) -> Bool {
     or sizing.offered(now.design.measurements, gauge, now.design.pattern.chart.repeat).has(fit)
 }
 
+// So someone who names the revision that's saved has seen all that's saved.
+pub fn has_new_revision(was: Commission, now: Commission) -> Bool { now.revision > was.revision }
+
 pub fn cancels_stale_approval(was: Commission, now: Commission) -> Bool {
   now.approved is none or has_same_terms(was, now)
 }

@@ -4,6 +4,7 @@ import server/backend { Tx, User }
 import ../share/sizing { Gauge }
 import ./access
 import ./changes { Version }
+import ./facts
 import ./state { State }
 
 // The form begins from none until she has entered one.
@@ -14,6 +15,10 @@ export mutation set_gauge(
   id: Text,
   change: Edit<Gauge?>,
 ) -> Gauge? {
+  claim if succeeds {
+    result is not none and facts.commission(db, id)?.gauge == result
+  }
+
   was = access.as_knitter(db, user, id)
   was.check_planning()
   gauge = change.over(was.gauge) else fail calls.invalid("Enter your gauge.")
@@ -30,6 +35,13 @@ export mutation hand_back(user: User, edit db: State, edit tx: Tx, seen: Seen<Ve
 
 // Starts the knitting, or takes it to its next stage.
 export mutation move_on(user: User, edit db: State, edit tx: Tx, seen: Seen<Version>) {
+  // She can move on just when it's ready, and never casts on a size that she hasn't seen.
+  claim succeeds
+    == (facts.commission(old db, seen.value.id) is some(before)
+      and before.knitter_id == user.id
+      and before.revision == seen.value.revision
+      and before.status() is :approved | :knitting)
+
   was = access.as_knitter(db, user, seen.value.id)
   now = was.moved_on()
   changes.check_seen(seen, was)

@@ -29,8 +29,19 @@ fn offered_pattern(db: State, id: Str) -> Pattern {
   fail calls.invalid("That pattern is no longer offered. Choose another.")
 }
 
+// What's saved is what was entered. The pattern is left out, since it's looked up in the book.
+spec fn has_order(db: State, id: Str, order: Order) -> Bool {
+  design = facts.commission(db, id)?.design else return false
+  (design.measurements, design.colorway, design.wearer)
+    == (order.measurements, order.colorway, order.wearer)
+}
+
 // Returns the new commission's id.
 export mutation place(user: User, edit db: State, edit tx: Tx, order: Order) -> Text {
+  claim if succeeds {
+    facts.is_customer(db, user.id, result) and has_order(db, result, order)
+  }
+
   design = order.design(offered_pattern(db, order.pattern_id))
   commission = Commission { customer_id: user.id, design, ordered_at: tx.now, changed_at: tx.now }
   id = tx.new_id()
@@ -65,6 +76,8 @@ export mutation change(
   id: Text,
   edited: Edit<Order>,
 ) -> Order {
+  claim if succeeds { has_order(db, id, result) }
+
   was = access.as_customer(db, user, id)
   was.check_planning()
   order = edited.over(Order(was.design))
@@ -86,6 +99,28 @@ export mutation approve(
   seen: Seen<Version>,
   repeats: Int,
 ) {
+  spec id = seen.value.id
+  spec revision = seen.value.revision
+  spec before = facts.commission(old db, id)
+
+  // They get the size that they chose, from the commission as they saw it.
+  claim if succeeds { before?.revision == revision }
+  claim if succeeds {
+    facts.commission(db, id)?.approved is some(fit)
+      and fit.repeats == repeats
+      and before is some(saw)
+      and saw.sizes().has(fit)
+  }
+
+  // The rules would all hold if every approval were refused.
+  claim if facts.is_customer(old db, user.id, id)
+      and before is some(saw)
+      and saw.phase is :planning
+      and saw.revision == revision
+      and (any fit in saw.sizes() { fit.repeats == repeats }) {
+    succeeds
+  }
+
   was = to_decide_on(db, user, seen)
   changes.save(edit db, edit tx, seen.value.id, was, was.with_approval(repeats))
 }

@@ -135,6 +135,10 @@ fn check_steps(before: Commissions, after: Commissions, edit tx: saved_state.Tx)
   drops_gauge = all_edits(before, after, commission_rules.drops_last_knitters_gauge)
   kept_drops_gauge = tx.keeps_rule("a new knitter starts with no gauge", drops_gauge)
   proved require kept_drops_gauge
+
+  is_revised = all_edits(before, after, commission_rules.has_new_revision)
+  kept_is_revised = tx.keeps_rule("each change to a commission is a new revision", is_revised)
+  proved require kept_is_revised
 }
 
 // Who can change each part of a commission.

@@ -56,9 +56,14 @@ fn entry_by(author_id: Str) -> Private<JournalEntry> {
 // ## Commissions
 // Ann is the customer, Sif is the knitter, and Kata is a coordinator.
 
-// Returns the name of the rule that stops `user_id` from turning one commission into the other.
+// Returns the name of the rule that stops `user_id` from turning one commission into the other,
+// as its next revision.
 fn rule_against(user_id: Str, was: Commission?, now: Commission?) -> Text {
-  (before, after) = (state_with(was), state_with(now))
+  revised = now.map(it => Commission { ..it, revision: it.revision + 1 })
+  rule_between(user_id, state_with(was), state_with(revised))
+}
+
+fn rule_between(user_id: Str, before: State, after: State) -> Text {
   role = if user_id == "kata" { Role.coordinator.rank() } else { 0 }
   var tx = saved_state.fake_tx(user_id, Moment.epoch(), role)
   saved_state.run_rules(before, after, edit tx)
@@ -86,6 +91,17 @@ test "a commission is ordered in one's own name, and stays in it" {
   expect rule_against("ann", ordered(), none).contains("own name")
   expect rule_against("ann", ordered(), Commission { ..ordered(), customer_id: "bo" })
     .contains("own name")
+}
+
+test "a commission's row is its customer's, so that it's on their list" {
+  var misfiled = State {}
+  misfiled.commissions.put("1", Private("bo", ordered()))
+  expect rule_between("ann", State {}, misfiled).contains("own name")
+}
+
+test "each change to a commission is a new revision" {
+  unrevised = Commission { ..recolored(ordered()), revision: each(0, 1) }
+  expect rule_between("ann", state_with(ordered()), state_with(unrevised)).contains("new revision")
 }
 
 test "only a size that's on offer can be approved" {
