@@ -31,6 +31,7 @@ pub fn save(edit db: State, edit tx: Tx, id: Str, was: Commission, now: Commissi
         == Commission { ..now, changed_at: old tx.now, revision: was.revision + 1 }
   }
 
+  claim only_adds_news(old db.journal, db.journal, id, now.customer_id, old tx.user_id)
   claim db.commissions.differs_only_at(old db.commissions, id)
   claim identical(db.names, old db.names) and identical(db.patterns, old db.patterns)
   claim tx.user_id == old tx.user_id and tx.role == old tx.role
@@ -56,11 +57,34 @@ fn report(edit journal: Journal, edit tx: Tx, id: Str, was: Commission, now: Com
     news_mail.post(recipient_id: now.customer_id) called
   }
 
+  claim only_adds_news(old journal, journal, id, now.customer_id, old tx.user_id)
+
   all_news = news_between(was, now)
-  for news in all_news { record(edit journal, edit tx, id, now, news) }
+  for news in all_news {
+    invariant only_adds_news(old journal, journal, id, now.customer_id, old tx.user_id)
+    invariant tx.user_id == old tx.user_id
+
+    record(edit journal, edit tx, id, now, news)
+  }
+
   news_mail.tell(edit tx, id, now, all_news)
   if was.knitter_id != now.knitter_id and was.knitter_id is some(last) {
     news_mail.tell_last_knitter(edit tx, last)
+  }
+}
+
+// What's added is private to the commission's customer, and isn't a message.
+spec fn only_adds_news(
+  before: Journal,
+  after: Journal,
+  id: Str,
+  customer_id: Str,
+  author_id: Str,
+) -> Bool {
+  facts.only_adds(before, after, id, author_id) and every key: (Text, Text) {
+    if before.row(key) is none and after.row(key) is some(added) {
+      added.owner == customer_id and facts.inside(added).news is not :message(_)
+    }
   }
 }
 
@@ -85,6 +109,8 @@ pub fn record(edit journal: Journal, edit tx: Tx, id: Str, commission: Commissio
 
 // A cause comes before what it did to the approval.
 fn news_between(was: Commission, now: Commission) -> List<News> {
+  claim every news in result { news is not :message(_) }
+
   var found = List<News>()
   if now.design != was.design { found.push(:redesigned) }
   if now.knitter_id != was.knitter_id {

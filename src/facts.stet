@@ -2,7 +2,7 @@
 // it doesn't call access.stet, so that a slip there can't hide in both.
 import server/private_rows { Private }
 import ./commission { Commission }
-import ./state { JournalEntry, State }
+import ./state { Journal, JournalEntry, State }
 
 pub spec fn inside<T: Copy>(stored: Private<T>) -> T {
   stored.read(private_rows.read_as(stored.owner)) else never
@@ -29,4 +29,15 @@ pub spec fn may_see(db: State, user_id: Str, id: Str) -> Bool {
 // A customer's are found by their rows' owner, which `State.rules` keeps equal to the customer.
 pub spec fn is_listed_for(db: State, user_id: Str, id: Str) -> Bool {
   may_see(db, user_id, id) and db.commissions.row(id)?.owner == commission(db, id)?.customer_id
+}
+
+// No entry has changed or gone, and any new one is by this author, in this commission's journal.
+pub spec fn only_adds(before: Journal, after: Journal, id: Str, author_id: Str) -> Bool {
+  every key: (Text, Text) {
+    identical(after.row(key), before.row(key))
+      or (before.row(key) is none
+        and key.0 == id
+        and after.row(key) is some(added)
+        and inside(added).author_id == author_id)
+  }
 }

@@ -38,6 +38,15 @@ export query entries(user: User, db: State, id: Text) -> List<Entry> {
 
 // A message changes nothing about the sweater, so one can be written at any stage.
 export mutation write(user: User, edit db: State, edit tx: Tx, id: Text, text: Message) {
+  claim succeeds == facts.may_see(old db, user.id, id)
+
+  // It goes in this commission's journal, and in no other that the writer has.
+  claim if succeeds {
+    any entry_id: Text { facts.entry(db, id, entry_id)?.news == :message(text) }
+  }
+
+  claim facts.only_adds(old db.journal, db.journal, id, old tx.user_id)
+
   commission = access.one(db, user, id).commission
 
   // One mail is enough for a run of messages.

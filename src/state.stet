@@ -91,7 +91,7 @@ pub State is saved_state.Stored {
     check_customers(before.commissions, commissions, edit tx)
     check_steps(before.commissions, commissions, edit tx)
     check_parts(before.commissions, commissions, edit tx)
-    check_journal(before.journal, journal, edit tx)
+    check_journal(before.journal, journal, commissions, edit tx)
   }
 }
 
@@ -172,12 +172,32 @@ fn check_parts(before: Commissions, after: Commissions, edit tx: saved_state.Tx)
   proved require kept_by_staff
 }
 
-fn check_journal(before: Journal, after: Journal, edit tx: saved_state.Tx) {
+fn check_journal(
+  before: Journal,
+  after: Journal,
+  commissions: Commissions,
+  edit tx: saved_state.Tx,
+) {
   only_grows = after.all_changes(before, (_, old_row, new_row) => {
     old_row is none and new_row is some(added) and opened(added).author_id == tx.user_id
   })
 
-  tx.guard_rule("the journal is only added to, and in one's own name", only_grows)
+  kept_only_grows = tx.keeps_rule("the journal is only added to, and in one's own name", only_grows)
+  proved require kept_only_grows
+
+  // Whoever has the commission can read its journal, so an entry in the wrong one is a leak.
+  is_in_place = after.all_changes(before, ((id, _), _, new_row) => {
+    added = new_row else return true
+    commission = opened(commissions.get(id) else return false)
+    is_party = commission.customer_id == tx.user_id or commission.knitter_id == tx.user_id
+    added.owner == commission.customer_id and (is_party or opened(added).news is not :message(_))
+  })
+
+  kept_is_in_place = tx.keeps_rule(
+    "an entry is its commission's, and only its two people write messages",
+    is_in_place,
+  )
+  proved require kept_is_in_place
 }
 
 // Tests each commission that was there before a change, and has been edited.

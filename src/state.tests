@@ -5,10 +5,10 @@ import ../share/sizing { Fit }
 import ./commission { approved, gauged, ordered }
 import ./patterns { plaid }
 
-// Returns whether the rules let `user_id` make this edit, starting from a State with one pattern
-// and one entry by Sif.
+// Returns whether the rules let `user_id` make this edit, starting from a State with one pattern,
+// and one commission of Ann's that has an entry by Sif, its knitter.
 fn is_allowed(user_id: Str, role: Int = 0, make_edit: fn(edit State)) -> Bool {
-  var before = State {}
+  var before = state_with(gauged())
   before.patterns.insert("plaid", PatternRow { pattern: plaid() })
   before.journal.insert(("1", "1"), entry_by("sif"))
   var after = copy before, tx = saved_state.fake_tx(user_id, Moment.epoch(), role)
@@ -47,6 +47,21 @@ test "the journal is only added to, and in one's own name" {
   expect not is_allowed("sif", current => current.journal.put(("1", "2"), entry_by("ann")))
   expect not is_allowed("ann", current => current.journal.put(("1", "1"), entry_by("ann")))
   expect not is_allowed("sif", current => current.journal.remove(("1", "1")))
+}
+
+test "an entry is its commission's, and only its two people write messages" {
+  (writer, stranger) = (each("ann", "sif"), each("una", "kata"))
+  expect is_allowed(writer, current => current.journal.put(("1", "2"), entry_by(writer)))
+  expect not is_allowed(writer, current => current.journal.put(("2", "1"), entry_by(writer)))
+  expect not is_allowed(
+    stranger,
+    Role.admin.rank(),
+    current => current.journal.put(("1", "2"), entry_by(stranger)),
+  )
+
+  news = JournalEntry { at: Moment.epoch(), author_id: "kata", news: :assigned("sif") }
+  expect is_allowed("kata", current => current.journal.put(("1", "2"), Private("ann", news)))
+  expect not is_allowed("kata", current => current.journal.put(("1", "2"), Private("bo", news)))
 }
 
 fn entry_by(author_id: Str) -> Private<JournalEntry> {
