@@ -130,6 +130,8 @@ pub data Summary {
 }
 
 pub fn summarize(_staff: Staff, id: Str, stored: Private<Commission>) -> Summary {
+  claim result == summary_of(id, facts.inside(stored))
+
   summary_of(id, stored.read(private_rows.read_as(stored.owner)) else never)
 }
 
@@ -168,14 +170,16 @@ pub fn summaries(db: State, staff: Staff) -> List<Summary> {
 
 pub type Decision = assign(knitter_id: Text?) | decline
 
+pub fn Decision.applied_to(self, was: Commission) -> Commission {
+  match self {
+    :assign(knitter_id) => was.with_knitter(knitter_id)
+    :decline => was.declined()
+  }
+}
+
 // This saves the change itself, so that its caller doesn't see inside the commission.
 pub fn decide(edit db: State, edit tx: Tx, _staff: Staff, id: Str, decision: Decision) {
   stored = db.commissions.get(id) else fail calls.not_found()
   was = stored.read(private_rows.read_as(stored.owner)) else never
-  now = match decision {
-    :assign(knitter_id) => was.with_knitter(knitter_id)
-    :decline => was.declined()
-  }
-
-  changes.save(edit db, edit tx, id, was, now)
+  changes.save(edit db, edit tx, id, was, decision.applied_to(was))
 }

@@ -6,7 +6,8 @@ import server/members { Member }
 import ../share/progress { Stage, Status }
 import ./access { Summary }
 import ./account
-import ./roles
+import ./facts
+import ./roles { Role }
 import ./state { database, State }
 
 // What a coordinator saw when they chose a knitter.
@@ -83,6 +84,17 @@ export mutation assign(
   seen: Seen<Assignment>,
   knitter_id: Text?,
 ) {
+  // Its knitter sees the measurements, so staff can't give it to themselves or to a customer.
+  claim if succeeds and knitter_id is some(chosen) {
+    (old tx.members).get(chosen) is some(member)
+      and Role.knitter.rank() <= member.role < Role.coordinator.rank()
+      and not member.disabled
+  }
+
+  claim if succeeds {
+    facts.commission(db, seen.value.id) is some(now) and now.knitter_id == knitter_id
+  }
+
   id = seen.value.id
   seen.check_unchanged(assignment_of(access.summary(db, staff, id)))
   if knitter_id is some(chosen)

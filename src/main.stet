@@ -15,6 +15,7 @@ import server/saved_state
 import ./access
 import ./patterns
 import ./people
+import ./privacy
 import ./routes
 import ./state { database }
 
@@ -26,6 +27,9 @@ claim never uses private_rows.read_as except [
   access.decide,
   state.State.rules,
 ]
+
+// An index is the only other way in.
+claim never uses private_rows.Private.read_for_index except [state.CommissionIndexes.add_keys]
 
 fn main() {
   system.private_file_modes()  // so that this machine's other users can't read what it saves
