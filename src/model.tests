@@ -1,0 +1,224 @@
+// Runs generated steps on the server and on a plain model of NOTES.md, and compares what each
+// person can do, sees and is mailed. Ann has two sweaters, so that one can't leak into the other.
+// The model calls none of the server's code, so keep it that way.
+import calls { Edit }
+import server/scenarios { TestClient, checkpoint, wait }
+import ../share/sizing { Cm, Gauge, Measurements }
+import ./cast { Cast }
+import ./desk
+import ./journal
+import ./knitting
+import ./main { play }
+import ./orders { Order, usual_order }
+import ./people { invited }
+import ./sweaters
+
+type Person = ann | sif | una | admin
+
+type Act =
+  | give_to_sif
+  | give_to_una
+  | unassign
+  | decline
+  | loose_gauge
+  | tight_gauge
+  | hand_back
+  | move_on
+  | remeasure
+  | repattern
+  | recolor
+  | approve_smaller
+  | approve_larger
+  | take_back
+  | cancel
+  | write
+
+// With no act, it's whatever brings the sweater nearer. With no person, it's whoever's part that
+// is.
+data Step { is_second: Bool, act: Act?, by: Person? }
+type Steps = List<Step> where it.size <= 20
+
+// `approved` is a number of stitches, and `stages` counts those that have been reached.
+data Plan {
+  knitter: Person? = none,
+  gauge: Int? = none,
+  chest: Int = 96,
+  repeat: Int = 8,
+  is_green: Bool = false,
+  approved: Int? = none,
+  stages: Int = 0,
+  is_canceled: Bool = false,
+  messages: List<Text> = [],
+}
+
+// In stitches. The looseness is always 8 cm.
+fn Plan.sizes(self) -> List<Int> {
+  gauge = @gauge else return []
+  var stitches = 0
+  while stitches * 10 < (@chest + 8) * gauge { stitches += @repeat }
+  if stitches * 10 == (@chest + 8) * gauge { [stitches] } else { [stitches - @repeat, stitches] }
+}
+
+fn Plan.is_seen_by(self, person: Person) -> Bool { person is :ann or @knitter == person }
+
+fn Plan.next_act(self) -> Act {
+  if @knitter is none { return :give_to_sif }
+  if @gauge is none { return :loose_gauge }
+  if @approved is none { :approve_larger } else { :move_on }
+}
+
+fn Plan.whose_part(self, act: Act) -> Person? {
+  match act {
+    :give_to_sif | :give_to_una | :unassign | :decline => :admin
+    :loose_gauge | :tight_gauge | :hand_back | :move_on => @knitter
+    else => :ann
+  }
+}
+
+// Returns none if it's refused.
+fn Plan.after(self, act: Act, by: Person, text: Str) -> Plan? {
+  may = if act is :write { @is_seen_by(by) } else { @whose_part(act) == by }
+  is_fixed = @is_canceled or (@stages > 0 and act is not :move_on)
+  if not may or (is_fixed and act is not :write) { return none }
+
+  var plan = copy self
+  match act {
+    :give_to_sif => plan.knitter = :sif
+    :give_to_una => plan.knitter = :una
+    :unassign | :hand_back => plan.knitter = none
+    :decline if @knitter is not none => return none
+    :decline | :cancel => plan.is_canceled = true
+    :loose_gauge => plan.gauge = 18
+    :tight_gauge => plan.gauge = 20
+    :move_on if @approved is none or @stages == 5 => return none
+    :move_on => plan.stages += 1
+    :remeasure => plan.chest += 3
+    :repattern => plan.repeat = if @repeat == 8 { 10 } else { 8 }
+    :recolor => plan.is_green = not @is_green
+    :approve_smaller => plan.approved = try @sizes().first()
+    :approve_larger => plan.approved = try @sizes().last()
+    :take_back => plan.approved = none
+    :write => plan.messages.push(Text(text))
+  }
+
+  if plan.knitter != @knitter { plan.gauge = none }
+  if (plan.knitter, plan.gauge, plan.chest, plan.repeat) != (@knitter, @gauge, @chest, @repeat) {
+    plan.approved = none
+  }
+
+  plan
+}
+
+fn Plan.order(self) -> Order {
+  Order {
+    ..usual_order(),
+    pattern_id: if @repeat == 8 { "fjoll" } else { "lauf" },
+    colorway: if @is_green { :moss } else { :ash },
+    measurements: Measurements { chest: Cm.units(@chest * 10), looseness: 8 },
+  }
+}
+
+// Sends the act from a screen that's up to date, and returns whether it was accepted.
+fn is_accepted(
+  person: TestClient,
+  scene: Cast,
+  una_id: Str,
+  act: Act,
+  plan: Plan,
+  text: Str,
+) -> Bool {
+  (id, seen, gauge) = (copy scene.id, scene.seen(), scene.sweater().gauge)
+  (smaller, larger) = (plan.sizes().first() else 0, plan.sizes().last() else 0)
+  wanted = (Plan { ..plan, stages: 0, is_canceled: false }.after(act, :ann, text) else plan).order()
+  reply = match act {
+    :give_to_sif => person.post_call(Server.desk.assign(scene.assignment(), scene.sif_id))
+    :give_to_una => person.post_call(Server.desk.assign(scene.assignment(), Text(una_id)))
+    :unassign => person.post_call(Server.desk.assign(scene.assignment(), none))
+    :decline => person.post_call(Server.desk.decline(scene.assignment()))
+    :loose_gauge => person.post_call(Server.knitting.set_gauge(id, Edit.of(gauge, some(18))))
+    :tight_gauge => person.post_call(Server.knitting.set_gauge(id, Edit.of(gauge, some(20))))
+    :hand_back => person.post_call(Server.knitting.hand_back(seen))
+    :move_on => person.post_call(Server.knitting.move_on(seen))
+    :remeasure | :repattern | :recolor =>
+      person.post_call(Server.orders.change(id, Edit.of(plan.order(), wanted)))
+    :approve_smaller => person.post_call(Server.orders.approve(seen, smaller / plan.repeat))
+    :approve_larger => person.post_call(Server.orders.approve(seen, larger / plan.repeat))
+    :take_back => person.post_call(Server.orders.take_back_approval(seen))
+    :cancel => person.post_call(Server.orders.cancel(seen))
+    :write => person.post_call(Server.journal.write(id, text))
+  }
+
+  expect reply.status() < 500
+  reply.status() == 200
+}
+
+fn check_view(person: TestClient, id: Str, plan: Plan) {
+  sweater = person.send(Server.sweaters.one(id))
+  expect sweater.design.measurements == plan.order().measurements
+  expect sweater.sizes.map(fit => fit.stitches) == plan.sizes()
+  expect sweater.approved?.stitches == plan.approved
+  expect (sweater.stage.map(stage => Int(stage) + 1) else 0) == plan.stages
+  expect (sweater.status is :canceled) == plan.is_canceled
+
+  written = person.send(Server.journal.entries(id)).reversed().filter_map(entry => {
+    if entry.news is :message(text) { some(Text(text)) } else { none }
+  })
+
+  expect written == plan.messages
+}
+
+fn check_steps(steps: [Step]) {
+  (first, (una, una_id)) = (cast.ordered(), invited("Una", :knitter))
+  scenes = [copy first, first.another("Dad", first.sif, first.sif_id)]
+  clients = [copy first.ann, copy first.sif, una, copy first.admin]
+  var plans = [Plan {}, Plan {}]
+  for number, step in steps {
+    which = if step.is_second { 1 } else { 0 }
+    (was, text) = (copy plans[which], "Message {number}")
+    act = step.act else was.next_act()
+    by = step.by else was.whose_part(act) else :sif
+
+    since = checkpoint()
+    expected = was.after(act, by, text)
+    expect is_accepted(clients[Int(by)], scenes[which], una_id, act, was, text)
+      == (expected is not none)
+    now = expected else copy was
+    plans[which] = now
+    wait(61m)  // so that no message follows on from the last
+
+    for person in Person.all {
+      is_told = now != was and person != by and (was.is_seen_by(person) or now.is_seen_by(person))
+      expect since.outgoing_calls("MAIL {person.name}@example.com").size
+        == if is_told { 1 } else { 0 }
+
+      client = clients[Int(person)]
+      listed = client.send(Server.sweaters.mine())
+      expect listed.size == plans.count(plan => plan.is_seen_by(person))
+      for i, scene in scenes {
+        if plans[i].is_seen_by(person) {
+          check_view(client, scene.id, plans[i])
+        } else {
+          expect client.send(Server.sweaters.one(scene.id)) fails e and e.kind is :not_found
+          expect client.send(Server.journal.entries(scene.id)) fails e and e.kind is :not_found
+        }
+      }
+    }
+  }
+}
+
+test "the server agrees with a plain model" (steps: Steps) with scenarios {
+  set_time_limit(5m)
+  play(() => check_steps(steps))
+}
+
+// Generated steps seldom get far, so everyone tries each act at each point of a sweater's way.
+test "each act is accepted just when the model says, from an order to a finished sweater"
+    with scenarios {
+  set_time_limit(5m)
+  (headway, act) = (each(0, 1, 2, 3, 4, 8), each(Act.all))
+  play(() => {
+    var steps = List.filled(headway, Step { is_second: false, act: none, by: none })
+    for by in Person.all.reversed() { steps.push(Step { is_second: false, act, by }) }
+    check_steps(steps)
+  })
+}
