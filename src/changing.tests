@@ -70,6 +70,32 @@ test "a change from a screen that's out of date doesn't undo a newer one" {
   })
 }
 
+test "nobody cancels, hands back or takes back from a screen that's out of date" {
+  play(() => {
+    scene = approved()
+    larger = scene.seen()
+    scene.ann.send(Server.orders.approve(larger, 23))
+    (person, call) = each(
+      (copy scene.ann, Server.orders.cancel(larger)),
+      (copy scene.ann, Server.orders.take_back_approval(larger)),
+      (copy scene.sif, Server.knitting.hand_back(larger)),
+    )
+
+    expect person.send(call) fails e and e.code == "changed_elsewhere"
+    expect scene.sweater().status is :approved
+  })
+}
+
+test "a gauge from a screen that's out of date doesn't undo a newer one" {
+  play(() => {
+    scene = gauged()
+    scene.set_gauge(19)
+    late = Server.knitting.set_gauge(scene.id, Edit.of(some(18), some(17)))
+    expect scene.sif.send(late) fails e and e.code == "changed_elsewhere"
+    expect scene.sweater().gauge == 19
+  })
+}
+
 test "a customer cancels, once they've said that they're sure" {
   play(() => {
     scene = approved()

@@ -1,5 +1,5 @@
 import test_tabs { css }
-import server/scenarios { becomes_true }
+import server/scenarios { anonymous, becomes_true }
 import ./account { joined }
 import ./cast { assigned, ordered, started }
 import ./main { play }
@@ -89,6 +89,40 @@ test "the desk points out a commission whose knitter has left" with test_tabs {
     expect not scene.admin.open_tab("/desk").is_visible("Has left")
     scene.admin.send(Server.people.set_disabled(scene.sif_id, true))
     expect scene.admin.open_tab("/desk").is_visible("Has left")
+  })
+}
+
+test "a knitter who is given another role keeps what she has, and gets no more" with test_tabs {
+  play(() => {
+    scene = assigned()
+    scene.admin.send(Server.people.set_role(scene.sif_id, each(Role.customer, :coordinator)))
+    expect scene.admin.open_tab("/desk").is_visible("Has left")
+    scene.set_gauge(18)
+    expect scene.tab_of(scene.sif).is_visible("96 cm")
+
+    expect scene.admin.send(Server.desk.overview()).knitters.is_empty()
+    expect scene.another("Mom", scene.sif, scene.sif_id).give_to(scene.sif_id) fails e
+      and e.message.contains("isn't one of the association's knitters")
+  })
+}
+
+test "a disabled knitter can't get back to the measurements" {
+  play(() => {
+    scene = assigned()
+    scene.admin.send(Server.people.set_disabled(scene.sif_id, true))
+    expect scene.sif.send(Server.sweaters.one(scene.id)) fails e and e.kind is :signed_out
+    expect anonymous().send(Server.account.sign_in("sif@example.com", "a-password")) fails _
+  })
+}
+
+test "a knitter gets no commission until she has accepted her invitation" {
+  play(() => {
+    scene = ordered()
+    scene.admin.send(Server.people.invite("Una", "una@example.com", :knitter))
+    una = copy (scene.admin.send(Server.people.list()).first_where(it => it.is_invited)
+      else panic("not listed"))
+    expect scene.give_to(una.id) fails e
+      and e.message.contains("isn't one of the association's knitters")
   })
 }
 

@@ -61,6 +61,29 @@ test "an admin can disable another, even the first, but not themselves" with sce
   })
 }
 
+test "a coordinator can't make a member a knitter, or rename them, by inviting them"
+    with scenarios {
+  play(() => {
+    ((ann, _), (bo, bo_id)) = (invited("ann", :coordinator), invited("bo"))
+    expect ann.send(Server.people.set_role(bo_id, :knitter)) fails e and e.kind is :forbidden
+    expect ann.send(Server.people.invite("Una", "bo@example.com", :knitter)) fails _
+    expect bo.send(Server.account.my_name()) == "bo" and not bo.send(Server.account.is_knitter())
+  })
+}
+
+test "a withdrawn invitation's link doesn't work, and a member can't be withdrawn" with scenarios {
+  play(() => {
+    ((bo, bo_id), admin, since) = (invited("bo"), signed_in("admin"), checkpoint())
+    admin.send(Server.people.invite("Sif", "sif@example.com", :knitter))
+    code = mailed_code("sif", since)
+    admin.send(Server.people.withdraw(id_of(admin, "sif")))
+    expect anonymous().send(Server.reset.set_password(code, "a-password")) fails _
+
+    expect admin.send(Server.people.withdraw(bo_id)) fails _
+    expect bo.send(Server.account.my_name()) == "bo"
+  })
+}
+
 test "a coordinator can invite a knitter, who can't see the list of people" with scenarios {
   play(() => {
     ((ann, _), since) = (invited("ann", :coordinator), checkpoint())

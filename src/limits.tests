@@ -1,0 +1,46 @@
+// The proofs cover whatever the types allow, so they wouldn't notice a limit that had moved.
+import calls { Edit }
+import server/scenarios { Call }
+import ../share/chart { Repeat }
+import ./cast { assigned }
+import ./knitting
+import ./main { play }
+import ./orders { usual_order }
+
+// Sends a call with one of its numbers replaced, as no page would.
+fn is_taken(call: Call, number: Str, other: Str) -> Bool {
+  expect call.body.contains(number)
+  status = Call { ..call, body: call.body.replace(number, other) }.send().status()
+  expect status == 200 or status == 400
+  status == 200
+}
+
+test "the server takes a chest from 40 to 200 cm, and a looseness from 0 to 40 cm" with scenarios {
+  play(() => {
+    ann = assigned().ann
+    for (number, edges) in [
+      ("96.0", ["39.9", "40", "200", "200.1"]),
+      ("8.0", ["-0.1", "0", "40", "40.1"]),
+    ] {
+      taken =
+        edges.map(edge => is_taken(ann.new_call(Server.orders.place(usual_order())), number, edge))
+      expect taken == [false, true, true, false]
+    }
+  })
+}
+
+test "the server takes a gauge from 8 to 40 stitches, to one decimal place" with scenarios {
+  play(() => {
+    scene = assigned()
+    call = scene.sif.new_call(Server.knitting.set_gauge(scene.id, Edit.of(none, some(18))))
+    (gauge, is_valid) =
+      each(("7.9", false), ("8", true), ("40", true), ("40.1", false), ("17.55", false))
+    expect is_taken(call, "18.0", gauge) == is_valid
+    expect (scene.sweater().gauge is not none) == is_valid
+  })
+}
+
+test "a repeat is from 2 to 24 stitches" {
+  expect [1, 2, 24, 25].map(stitches => Repeat.of(stitches) is not none)
+    == [false, true, true, false]
+}
