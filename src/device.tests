@@ -94,3 +94,19 @@ test "a tab that's opened later isn't shown what was typed in one that was close
     expect not is_any_kept(second, ["123.4"])
   })
 }
+
+test "Back doesn't bring a sweater's measurements back after a sign-out" {
+  play(() => {
+    scene = gauged()
+    tab = scene.tab_of(scene.ann)
+    expect tab.is_visible("96 cm") and tab.is_visible("106.7 cm")
+    tab.click("Patterns")
+    tab.click("Sign out")
+    for _ in 0..2 {
+      if tab.address() != "/sweaters/{scene.id}" { tab.back() }
+    }
+
+    expect tab.address() == "/sweaters/{scene.id}" and tab.is_visible("Sign in")
+    expect not tab.is_visible("96 cm") and not is_any_kept(tab, ["96.0", "102.2", "106.7"])
+  })
+}
