@@ -19,6 +19,8 @@ export mutation set_gauge(
     result is not none and facts.commission(db, id)?.gauge == result
   }
 
+  claim if succeeds { Edit<Gauge?>.over(change, _, _) returned result }
+
   was = access.as_knitter(db, user, id)
   was.check_planning()
   gauge = change.over(was.gauge) else fail calls.invalid("Enter your gauge.")

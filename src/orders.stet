@@ -77,6 +77,7 @@ export mutation change(
   edited: Edit<Order>,
 ) -> Order {
   claim if succeeds { has_order(db, id, result) }
+  claim if succeeds { Edit<Order>.over(edited, _, _) returned result }
 
   was = access.as_customer(db, user, id)
   was.check_planning()
