@@ -9,23 +9,29 @@ A commission portal for an Icelandic sweater association. A yoke's pattern has t
 Those need Node 22.15 or later, and one test needs Chromium. Sign in as the admin, and invite a knitter under People. Then create an account in another browser, and order a sweater. `stet run` prints each mail, with its code or link. The server also starts with no settings, but then has no admin.
 
 ## What's proved, and what's tested
-| Rule | How it's held |
-|-|-|
-| Every offered size is a whole number of repeats | Proved of the function that works sizes out, for every chest, looseness, gauge and repeat that can be entered. So is that they're the nearest below and above the wish, are right to half a millimeter, and aren't both smaller than the chest. That a screen shows them, and their differences, is tested |
-| Only an offered size can be approved, and only by the customer | Proved for every mutation. That it's refused from a screen that's out of date is tested |
-| A change of gauge, pattern, measurements or knitter cancels the approval | Proved for every mutation |
-| Nothing can be changed once knitting starts | Proved for every mutation, of the order, the knitter, the gauge and the size. So is that only the knitter starts it, from an approval that's already there, and that it moves forward one stage at a time |
-| Only staff choose a knitter, and only she enters the gauge | Proved for every mutation. That staff can only choose a working knitter is tested |
-| Measurements are seen only by the customer and the assigned knitter | It's proved that only four functions and the rules can look inside a saved commission or journal, that the one which hands out a commission does so only to those two people, and that the coordinators' summary doesn't depend on a measurement. That nothing else gives one away is tested, by comparing what outsiders are sent for two different sets of measurements |
-| The journal is only added to | Checked on every change |
+| Rule | What's proved | Where that stops, and tests take over |
+|-|-|-|
+| Every offered size is a whole number of repeats | For every chest, looseness, gauge and repeat that can be entered. So is that they're the nearest below and above the wish, are right to half a millimeter, and aren't both smaller than the chest | The limits on what can be entered, and that a screen shows the sizes and their differences |
+| The sizes are my own | A sweater is sent with all of the sizes for its own saved measurements, gauge and pattern, and no others. Those measurements and that gauge are saved as the form sent them | That the pattern is the one that was chosen from the book, and the sizes that a form shows before it's saved |
+| Only an offered size can be approved, only by the customer, and only as they saw it | For every mutation, a new approval is the customer's and is on offer, and each change is a new revision. Approving is refused for any other revision. For the saved one, any offered size is accepted and saved, until knitting starts or the commission is canceled | That the page sends the revision that it showed, and that other decisions from an old screen are refused |
+| A change of gauge, pattern, measurements or knitter cancels the approval | For every mutation | That a change of colors or wearer doesn't |
+| Nothing can be changed once knitting starts | For every mutation, of the order, the knitter, the gauge and the size. So is that only the knitter starts it, from an approval that's already there, and that it moves forward one stage at a time. She can do so whenever it's ready, for the revision that's saved | The stage that a screen shows |
+| Only staff choose a knitter, and only she enters the gauge | For every mutation. The desk only assigns someone who has the knitter's role and isn't disabled | That she has accepted her invitation, and who may give out roles |
+| A commission and its journal are seen by its customer and its assigned knitter | Those two, and nobody else, are sent the saved commission, have it on their list, and can read and write its journal. A journal is sent with all of its own entries, and none from another sweater, even the same customer's | The order of each list, and the names in it |
+| Nobody else can tell what the measurements are | Only four functions, the rules and the knitters' index can look inside a saved commission or journal. A stranger who asks for a sweater, its order or its journal is refused in the same words, whatever is saved. The coordinators' summary doesn't depend on a measurement, and nor does the step that assigns or declines refuse by one | That no other reply gives one away. Tests compare what outsiders are sent for two sets of measurements, before, during and after the knitting. The outsiders include staff and the knitter of that customer's other sweater |
+| The journal is only added to | For every mutation. Each entry is in its writer's name, and only the commission's two people write messages. A message goes in the journal that it was sent to | Which entries each step writes |
+| Each step is mailed | Unless it's their own step, the function that saves one queues a mail to the customer for a change of knitter, a new gauge, a stage or a decline. It queues one to the knitter when she gets or loses the commission, its order changes, or it's approved or canceled. The function that queues it only takes a fixed sentence | That each step is saved by that function, and the mail for a message or for an approval that's taken back. Also each mail's words, that it's sent, even after a crash, and that no measurement, size or message is in a mail or the log |
+| A measurement, a size or a message isn't kept on the device | The compiler checks that no screen uses the device's storage | That the typing which Stet keeps by itself leaves them out. That's tested for each field that there is today, so a new field needs its own test |
 
-Nothing about the page or the mail is proved. Their tests play scenes with several people, lost replies, races and crashes. The proofs take Stet's store on trust.
+src/model.tests also compares the server with a plain model of NOTES.md, for what each of four people can do, sees and is mailed. Other tests play scenes with lost replies, races and crashes. Beyond the last row, nothing about the page is proved, and nor is sign-in.
+
+The proofs take Stet's store and its queue of jobs on trust, and say nothing of a call that panics. A rule that's proved for every mutation is also checked on each change, and none skips its proof. Those rules are about changes, so they don't cover rows that another release saved.
 
 Whoever can read the server's disk can read the measurements. Staff could also invite a second account of their own as a knitter and assign it, though the customer would be mailed and the journal would say who did it. Admins can demote or disable each other.
 
 ## Finding your way
 - share/ is used by both sides. Start with share/sizing.stet.
-- src/ is the server. commission.stet has the steps from an order to a sweater, state.stet and commission_rules.stet have what's saved and how it may change, and access.stet says who may see what.
+- src/ is the server. commission.stet has the steps from an order to a sweater, state.stet and commission_rules.stet have what's saved and how it may change, and access.stet says who may see what. facts.stet and privacy.stet are only for the proofs.
 - site/ is the page, which starts in site/src/app.stet.
 - The .tests files are the tests, and src/cast.tests sets the scene for most of them.
 
