@@ -69,6 +69,15 @@ test "a message stays off the device, while it's typed, sent and shown" {
   })
 }
 
+// Otherwise the browser writes it in its own files, to restore the tab, and a sign-out leaves
+// those.
+test "the browser is told not to remember a message" {
+  play(() => {
+    scene = assigned()
+    expect scene.tab_of(scene.ann).attribute("Write to Sif", "autocomplete") == "off"
+  })
+}
+
 test "a gauge, and the sizes that it comes to, stay off the knitter's device" {
   play(() => {
     scene = assigned()
