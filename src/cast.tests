@@ -3,6 +3,7 @@ import calls { Edit, Seen }
 import test_tabs { BrowserTab }
 import server/scenarios { TestClient }
 import ../share/design { Wearer }
+import ../share/progress { Stage }
 import ../share/sizing { Gauge }
 import ./account { joined, signed_in }
 import ./changes { Version }
@@ -48,6 +49,18 @@ pub fn approved() -> Cast {
 pub fn started() -> Cast {
   cast = approved()
   cast.move_on()
+  cast
+}
+
+pub fn finished() -> Cast {
+  cast = approved()
+  for _ in Stage.all { cast.move_on() }
+  cast
+}
+
+pub fn canceled() -> Cast {
+  cast = approved()
+  cast.ann.send(Server.orders.cancel(cast.seen()))
   cast
 }
 

@@ -1,8 +1,9 @@
 // A page keeps what's typed on the device, where the next person could read it. A measurement, a
 // size or a message mustn't be kept.
-import test_tabs { BrowserTab, TabStorageArea }
+import test_tabs { BrowserTab, TabStorageArea, css }
 import server/scenarios { wait }
-import ./cast { assigned, gauged, ordered }
+import ../share/progress { Status }
+import ./cast { approved, assigned, canceled, finished, gauged, ordered, started }
 import ./main { play }
 
 with scenarios, test_tabs
@@ -23,6 +24,36 @@ fn left_on_device(tab: BrowserTab) -> Text {
 fn is_any_kept(tab: BrowserTab, secrets: [Str]) -> Bool {
   left = left_on_device(tab)
   secrets.any(secret => left.contains(secret))
+}
+
+// This finds the fields by itself, so it covers one that's added later. `data-never-store` keeps a
+// field out of the page's storage, and `autocomplete` keeps it out of the browser's own files.
+test "nothing that's typed about a sweater is kept, at any status, but who it's for" {
+  play(() => {
+    scene = match each(Status.all) {
+      :needs_knitter => ordered()
+      :needs_gauge => assigned()
+      :needs_approval => gauged()
+      :approved => approved()
+      :knitting => started()
+      :finished => finished()
+      :canceled => canceled()
+    }
+
+    for person in [copy scene.ann, copy scene.sif] {
+      for address in ["/", "/order", "/sweaters/{scene.id}", "/sweaters/{scene.id}/change"] {
+        tab = person.open_tab(address)
+        fields = tab.count(css("textarea, input:not([type=radio])"))
+        wearers = tab.count(css("label", text: "Who is it for?"))
+        expect tab.count(css("textarea[autocomplete=off], input[autocomplete=off]")) == fields
+        expect tab.count(
+          css(
+            "input[data-never-store], textarea[data-never-store], [data-never-store] input, [data-never-store] textarea"
+          )
+        ) == fields - wearers
+      }
+    }
+  })
 }
 
 test "an order's measurements stay off the device, while they're typed, sent and shown" {
