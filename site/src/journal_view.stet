@@ -27,6 +27,7 @@ pub view Journal(sweater: Sweater, entries: List<Entry>) {
           name="text"
           aria-label="Write to {@other}"
           placeholder="Write to {@other}…"
+          autocomplete="off"
           required
         ></textarea>
       </div>
