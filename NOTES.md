@@ -36,6 +36,7 @@
 - Sizes are worked out exactly, and shown to the nearest millimeter.
 - A chest is from 40 to 200 cm, a looseness from 0 to 40 cm, and a gauge from 8 to 40 stitches, each to one decimal place, written with a point or a comma. A repeat is from 2 to 24 stitches.
 - A change of colors, or of who it's for, leaves the approval alone. A change of pattern keeps the gauge, until the knitter enters another.
+- A measurement, a gauge or a message that's half entered can't come back after a reload, so the page asks before it's left.
 - The stages are body, sleeves, yoke, washing and finished.
 - Nobody knits their own commission.
 - A gauge belongs to one knitter and one commission. A new knitter enters her own.

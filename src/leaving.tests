@@ -42,3 +42,39 @@ test "each field that isn't kept asks before it's lost, and only if something ha
     }
   })
 }
+
+test "a link asks once, however many forms have typing, and not once they're saved" {
+  play(() => {
+    scene = assigned()
+    tab = scene.tab_of(scene.sif)
+    tab.type("Stitches across 10 cm", "18")
+    tab.type("Write to Ann", "It's 18.")
+    tab.click("Patterns")  // A test's tab says no.
+    expect tab.address() == "/sweaters/{scene.id}" and tab.value("Write to Ann") == "It's 18."
+
+    tab.click("Save gauge")
+    tab.click("Send")
+    tab.click("Patterns")
+    expect tab.address() == "/patterns"
+    expect tab.browser_messages() == ["Leave without saving what you've entered?"]
+  })
+}
+
+test "an order that's placed, changed or left as it was isn't asked about" {
+  play(() => {
+    tab = assigned().ann.open_tab("/order")
+    tab.type("Who is it for?", "Mom")
+    tab.type("Chest, in cm", "88")
+    tab.click("Classic")
+    tab.click("Place the order")
+    for button in ["Save changes", "Leave it as it was"] {
+      tab.click("Change the order")
+      tab.type("Chest, in cm", if button == "Save changes" { "89" } else { "90" })
+      tab.click(button)
+      expect tab.is_visible("89 cm")
+    }
+
+    tab.click("Patterns")
+    expect tab.address() == "/patterns" and tab.browser_messages().is_empty()
+  })
+}

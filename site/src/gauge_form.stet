@@ -19,6 +19,7 @@ pub view GaugeForm(sweater: Sweater) {
         "Knit a swatch of {sweater.design.pattern.name} in the round, and wash it. When it's dry, count the stitches across 10 cm."
       </p>
       <form
+        id="gauge"
         edits={edit @draft}
         key={sweater.id}
         on.submit={

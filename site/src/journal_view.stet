@@ -16,6 +16,7 @@ pub view Journal(sweater: Sweater, entries: List<Entry>) {
   <section class="card stack">
     <h2>"Journal"</h2>
     <form
+      id="message"
       data-never-store=""
       on.submit={
         await Server.journal.write(sweater.id, form)

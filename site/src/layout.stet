@@ -1,5 +1,6 @@
 // What the screens share.
 import avatar { Avatar }
+import form_state
 import icons { Icon }
 import router
 import widgets/dialog
@@ -88,4 +89,15 @@ pub view DecimalField(label: Str, on.retype: Text, ...input) {
     required
     ...
   />
+}
+
+// What isn't kept on the device can't be brought back after a reload, so its screen draws this.
+pub view AskBeforeLeaving(form_ids: List<Text>) {
+  live has_typing = form_ids.any(id => form_state.is_dirty(id))
+
+  task guard {
+    run while @has_typing
+
+    await router.ask_before_leaving("Leave without saving what you've entered?")
+  }
 }

@@ -4,7 +4,7 @@ import router
 import ../../share/colorway { Colorway }
 import ../../src/orders { Order }
 import ../../src/patterns
-import ./layout { Shell }
+import ./layout { AskBeforeLeaving, Shell }
 import ./order_fields { OrderFields }
 
 // The pattern book links here with a pattern and colors already chosen.
@@ -24,7 +24,9 @@ view NewOrder(pattern: Text = "", colors: Colorway = :ash) at "/order" in Shell 
         <p>"Nothing is knitted until you've approved a size."</p>
       </hgroup>
     </header>
+    <AskBeforeLeaving form_ids={["order"]}/>
     <form
+      id="order"
       edits={edit @draft}
       key={1}
       on.submit={
@@ -58,7 +60,9 @@ view ChangeOrder(id: Text) at "/sweaters/{id}/change" in Shell {
         <p>"You can change anything until the knitting starts."</p>
       </hgroup>
     </header>
+    <AskBeforeLeaving form_ids={["order"]}/>
     <form
+      id="order"
       edits={edit @draft}
       key={id}
       on.submit={

@@ -5,7 +5,7 @@ import ../../src/journal
 import ../../src/sweaters { Sweater }
 import ./gauge_form { GaugeForm }
 import ./journal_view { Journal }
-import ./layout { Shell }
+import ./layout { AskBeforeLeaving, Shell }
 import ./needles { AboutStage, FixedSize, MoveOn }
 import ./planning_buttons { PlanningButtons }
 import ./sizes { LapseNotice, Sizes }
@@ -20,6 +20,7 @@ view SweaterScreen(id: Text) at "/sweaters/{id}" in Shell {
   live entries = await Server.journal.entries(id)
 
   <title>{standing.title_of(@sweater)}</title>
+  <AskBeforeLeaving form_ids={["gauge", "message"]}/>
   <main class="flow">
     <header>
       <hgroup>
