@@ -7,7 +7,8 @@ import ./journal
 import ./knitting
 import ./main { play }
 import ./orders { Order, usual_order }
-import ./people { invited }
+import ./people { id_of, invited }
+import ./sweaters
 
 with scenarios
 
@@ -104,6 +105,23 @@ test "a step that changes nothing isn't mailed, and nor is a knitter who's disab
     expect mail_after(() => scene.set_gauge(18)) == ([], [])
     scene.admin.send(Server.people.set_disabled(scene.sif_id, true))
     expect mail_after(() => scene.ann.send(Server.orders.cancel(scene.seen()))) == ([], [])
+  })
+}
+
+test "a coordinator can't hide a new knitter from the customer by disabling them meanwhile" {
+  play(() => {
+    (scene, (kata, _), (second, second_id)) =
+      (ordered(), invited("Kata", :coordinator), invited("Una", :knitter))
+    ann_id = id_of(kata, "ann")
+    (to_ann, _) = mail_after(() => {
+      kata.send(Server.people.set_disabled(ann_id, true))
+      kata.send(Server.desk.assign(scene.assignment(), second_id))
+      expect second.send(Server.sweaters.one(scene.id)).design.measurements.chest == 96
+      wait(1m)
+      kata.send(Server.people.set_disabled(ann_id, false))
+    })
+
+    expect to_ann == ["Your sweater has a knitter."]
   })
 }
 
