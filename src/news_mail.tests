@@ -1,7 +1,7 @@
 import calls { Edit }
 import server/scenarios { checkpoint, last_as_reply, wait }
 import ../share/sizing { Measurements }
-import ./cast { approved, assigned, ordered, started }
+import ./cast { approved, assigned, gauged, ordered, started }
 import ./desk
 import ./journal
 import ./knitting
@@ -122,6 +122,28 @@ test "a coordinator can't hide a new knitter from the customer by disabling them
     })
 
     expect to_ann == ["Your sweater has a knitter."]
+  })
+}
+
+type Disabling = not_at_all | beforehand | while_mail_waits
+
+// Staff choose who sees the measurements, so nothing that they do may keep it from the customer.
+test "whenever someone new can see the measurements, the customer gets a mail about the knitter" {
+  play(() => {
+    (scene, (_, una_id)) =
+      (each(ordered(), assigned(), gauged(), approved()), invited("Una", :knitter))
+    disable = Server.people.set_disabled(id_of(scene.admin, "ann"), true)
+    disabling = each(Disabling.all)
+    (to_ann, _) = mail_after(() => {
+      if disabling is :beforehand { scene.admin.send(disable) }
+      if disabling is :while_mail_waits { scenarios.set_peer("smtp", :down) }
+      scene.give_to(una_id)
+      if disabling is :while_mail_waits { scene.admin.send(disable) }
+      scenarios.set_peer("smtp", :ok)
+      wait(1h)
+    })
+
+    expect to_ann.size == 1 and to_ann[0].contains("knitter")
   })
 }
 
