@@ -18,6 +18,7 @@
 
 **Privacy**
 - My measurements are seen only by me and by the knitter who is assigned to me now. That goes for the sizes too, which would give them away, and for what we write to each other.
+- Whenever someone else gives my sweater to a knitter, I'm mailed, even if staff have disabled my account.
 - A knitter who has one of my sweaters sees nothing of my others.
 - No measurement, size or message is kept on the device, where the next person could read it.
 
@@ -42,6 +43,6 @@
 - A gauge belongs to one knitter and one commission. A new knitter enters her own.
 - A pattern's chart never changes. A retired pattern can't be chosen, but commissions that have it keep it.
 - Each commission has a journal of what has happened and what its two people have written. They can write at any stage, and a new knitter can read all of it.
-- The customer and the knitter are mailed about each step that someone else takes. A mail has no measurement, size or message in it. Messages that follow one another within an hour make one mail. Someone who is disabled isn't mailed.
+- The customer and the knitter are mailed about each step that someone else takes. A mail has no measurement, size or message in it. Messages that follow one another within an hour make one mail. Someone who is disabled isn't mailed, except that a customer always hears of a new knitter.
 - A knitter who is given another role keeps the commissions that she has, and gets no more. One who is disabled can't sign in. The desk points out both.
 - A new server starts with six patterns. No two on offer have the same name.

@@ -57,6 +57,11 @@ fn report(edit journal: Journal, edit tx: Tx, id: Str, was: Commission, now: Com
     news_mail.post(recipient_id: now.customer_id) called
   }
 
+  // Nobody is given the measurements behind their customer's back.
+  claim if succeeds and now.knitter_id is not none and now.knitter_id != was.knitter_id {
+    news_mail.post(recipient_id: now.customer_id, even_if_disabled: true) called
+  }
+
   claim only_adds_news(old journal, journal, id, now.customer_id, old tx.user_id)
 
   all_news = news_between(was, now)

@@ -12,7 +12,13 @@ import ./mail_settings { Mailer }
 import ./state { database }
 
 // With no commission, the link is to the first screen.
-data Letter { recipient_id: Text, subject: Text, commission_id: Text? }
+data Letter {
+  recipient_id: Text,
+  subject: Text,
+  commission_id: Text?,
+  even_if_disabled: Bool = false,
+}
+
 Letter is Json { is_saved = true }
 
 data Letters {}
@@ -25,7 +31,9 @@ Letters is jobs.Queue {
 // Each person gets at most one mail for a change, about the last thing in it that concerns them.
 pub fn tell(edit tx: Tx, id: Str, commission: Commission, news: [News]) {
   if news.filter_map(for_customer).last() is some(subject) {
-    post(edit tx, commission.customer_id, subject, Text(id))
+    // A new knitter sees the measurements. Staff choose her, and can also disable the customer.
+    has_new_knitter = news.any(it => it is :assigned(_))
+    post(edit tx, commission.customer_id, subject, Text(id), even_if_disabled: has_new_knitter)
   }
 
   if commission.knitter_id is some(knitter_id)
@@ -39,16 +47,17 @@ pub fn tell_last_knitter(edit tx: Tx, knitter_id: Str) {
 }
 
 table for_customer(news: News) -> Literal? {
-  :assigned(_)         => "Your sweater has a knitter"
-  :unassigned          => "We're finding you another knitter"
-  :gauged(_)           => "Your sizes are ready"
-  :approval_lapsed(_)  => "Your sweater will need a new approval"
-  :moved_on(:body)     => "The knitting has started"
-  :moved_on(:finished) => "Your sweater is finished"
-  :moved_on(_)         => "Your sweater has reached its next stage"
-  :canceled            => "We can't take your order"
-  :message(_)          => "Your knitter has written to you"
-  else                 => none
+  :assigned(_)               => "Your sweater has a knitter"
+  :unassigned                => "We're finding you another knitter"
+  :gauged(_)                 => "Your sizes are ready"
+  :approval_lapsed(:knitter) => "Your knitter has changed, so your sweater will need a new approval"
+  :approval_lapsed(_)        => "Your sweater will need a new approval"
+  :moved_on(:body)           => "The knitting has started"
+  :moved_on(:finished)       => "Your sweater is finished"
+  :moved_on(_)               => "Your sweater has reached its next stage"
+  :canceled                  => "We can't take your order"
+  :message(_)                => "Your knitter has written to you"
+  else                       => none
 }
 
 table for_knitter(news: News) -> Literal? {
@@ -63,11 +72,22 @@ table for_knitter(news: News) -> Literal? {
 
 // Nobody is told of what they did themselves. A Literal is written in the source, so the subject
 // can't have a measurement in it.
-fn post(edit tx: Tx, recipient_id: Str, subject: Literal, commission_id: Text?) {
+fn post(
+  edit tx: Tx,
+  recipient_id: Str,
+  subject: Literal,
+  commission_id: Text?,
+  even_if_disabled: Bool = false,
+) {
   claim if recipient_id != old tx.user_id { jobs.Queue.add(owner: recipient_id) called }
 
   if recipient_id == tx.user_id { return }
-  Letters {}.add(edit tx, recipient_id, Letter { recipient_id, subject, commission_id })
+  Letters {}.add(edit tx, recipient_id, Letter {
+    recipient_id,
+    subject,
+    commission_id,
+    even_if_disabled,
+  })
 }
 
 // Sends them until the server stops. account_mail logs what's wrong with the settings.
@@ -79,7 +99,7 @@ pub fn send_all() {
 fn send(mailer: Mailer, site_url: Href, job: jobs.Job<Letter>) {
   letter = job.value
   member = database.members().get(letter.recipient_id) else return
-  if member.disabled { return }
+  if member.disabled and not letter.even_if_disabled { return }
   address =
     smtp.Address.parse_international(member.name) else fail jobs.give_up(error.other("bad address"))
   link: Href = if letter.commission_id is some(id) { "{site_url}/sweaters/{id}" } else { site_url }
