@@ -1,10 +1,16 @@
 // Anyone can join, and nothing is ever deleted, so there's a limit to what one account adds in a
 // day.
-import server/scenarios
+import calls { Edit }
+import server/scenarios { checkpoint, wait }
+import ../share/sizing { Gauge }
 import ./account { joined, signed_in }
+import ./cast { Cast, gauged }
 import ./desk
+import ./journal
+import ./knitting
 import ./main { play }
-import ./orders { usual_order }
+import ./orders { Order, usual_order }
+import ./sweaters
 
 with scenarios
 
@@ -13,5 +19,66 @@ test "a stranger can't bury the desk in orders" {
     bo = joined("Bo")
     for _ in 0..100 { _ = bo.post_call(Server.orders.place(usual_order())) }
     expect signed_in("admin").send(Server.desk.count_waiting()) == 50
+  })
+}
+
+// Every act that a customer or a knitter can repeat, and how often one person may in a day.
+table Act    | kind: Str | daily: Int {
+  order      | "order"   | 50
+  write      | "message" | 200
+  write_back | "message" | 200
+  recolor    | "step"    | 300
+  waver      | "step"    | 300
+  regauge    | "step"    | 300
+}
+
+fn Act.is_knitters(self) -> Bool { self is :write_back | :regauge }
+
+// Returns whether it was accepted.
+fn Act.try_in(self, scene: Cast) -> Bool {
+  sweater = scene.sweater()
+  reply = match self {
+    :order => scene.ann.post_call(Server.orders.place(usual_order()))
+    :write => scene.ann.post_call(Server.journal.write(scene.id, "Hello"))
+    :write_back => scene.sif.post_call(Server.journal.write(scene.id, "Hello"))
+    :recolor => {
+      was = Order { ..usual_order(), colorway: sweater.design.colorway }
+      now = Order { ..was, colorway: if was.colorway is :ash { :moss } else { :ash } }
+      scene.ann.post_call(Server.orders.change(scene.id, Edit.of(was, now)))
+    }
+    :waver if sweater.approved is none =>
+      scene.ann.post_call(Server.orders.approve(scene.seen(), sweater.sizes[0].repeats))
+    :waver => scene.ann.post_call(Server.orders.take_back_approval(scene.seen()))
+    :regauge => {
+      gauge: Gauge = if sweater.gauge == 18 { 19 } else { 18 }
+      scene.sif.post_call(Server.knitting.set_gauge(scene.id, Edit.of(sweater.gauge, some(gauge))))
+    }
+  }
+
+  expect reply.status() < 500
+  reply.status() == 200
+}
+
+test "each act stops at its daily limit, which holds up nobody else, no other kind and no other day" {
+  set_time_limit(5m)
+  play(() => {
+    (scene, act) = (gauged(), each(Act.all))
+    wait(24h)
+    for _ in 0..act.daily { expect act.try_in(scene) }
+
+    wait(1h)
+    (since, entries) = (checkpoint(), scene.ann.send(Server.journal.entries(scene.id)))
+    expect not act.try_in(scene)
+    wait(1m)
+    expect since.outgoing_calls("MAIL").is_empty()
+    expect scene.ann.send(Server.journal.entries(scene.id)) == entries
+
+    for other in Act.all {
+      is_used_up = other.kind == act.kind and other.is_knitters() == act.is_knitters()
+      expect other.try_in(scene) == not is_used_up
+    }
+
+    wait(24h)
+    expect act.try_in(scene)
   })
 }
