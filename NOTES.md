@@ -45,4 +45,5 @@
 - Each commission has a journal of what has happened and what its two people have written. They can write at any stage, and a new knitter can read all of it.
 - The customer and the knitter are mailed about each step that someone else takes. A mail has no measurement, size or message in it. Messages that follow one another within an hour make one mail. Someone who is disabled isn't mailed, except that a customer always hears of a new knitter.
 - A knitter who is given another role keeps the commissions that she has, and gets no more. One who is disabled can't sign in. The desk points out both.
+- In a day, which ends at midnight in Iceland, a customer or a knitter can place 50 orders, write 200 messages and make 300 other changes. Staff have no limit, and a restart begins the count again.
 - A new server starts with six patterns. No two on offer have the same name.

@@ -25,13 +25,15 @@ Those need Node 22.15 or later, and one test needs Chromium. Sign in as the admi
 
 src/model.tests also compares the server with a plain model of NOTES.md, for what each of four people can do, sees and is mailed. Other tests play scenes with lost replies, races and crashes. Beyond the last row, nothing about the page is proved, and nor is sign-in.
 
+One account can only add so much in a day, as NOTES.md says. That's checked on every change and tested, but not proved. The store refuses the change after its mutation has run, so wherever the table says that something is accepted or can be done, that's within the day's limit.
+
 The proofs take Stet's store and its queue of jobs on trust, and say nothing of a call that panics. A rule that's proved for every mutation is also checked on each change, and none skips its proof. Those rules are about changes, so they don't cover rows that another release saved.
 
 Whoever can read the server's disk can read the measurements. Staff could also invite a second account of their own as a knitter and assign it, though the customer would be mailed and the journal would say who did it. Admins can demote or disable each other.
 
 ## Finding your way
 - share/ is used by both sides. Start with share/sizing.stet.
-- src/ is the server. commission.stet has the steps from an order to a sweater, state.stet and commission_rules.stet have what's saved and how it may change, and access.stet says who may see what. facts.stet and privacy.stet are only for the proofs.
+- src/ is the server. commission.stet has the steps from an order to a sweater, state.stet and commission_rules.stet have what's saved and how it may change, access.stet says who may see what, and allowance.stet has the daily limits. facts.stet and privacy.stet are only for the proofs.
 - site/ is the page, which starts in site/src/app.stet.
 - The .tests files are the tests, and src/cast.tests sets the scene for most of them.
 

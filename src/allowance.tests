@@ -1,10 +1,12 @@
 // Anyone can join, and nothing is ever deleted, so there's a limit to what one account adds in a
 // day.
 import calls { Edit }
+import tasks
+import test_tabs
 import server/scenarios { checkpoint, wait }
 import ../share/sizing { Gauge }
 import ./account { joined, signed_in }
-import ./cast { Cast, gauged }
+import ./cast { Cast, gauged, ordered }
 import ./desk
 import ./journal
 import ./knitting
@@ -80,5 +82,41 @@ test "each act stops at its daily limit, which holds up nobody else, no other ki
 
     wait(24h)
     expect act.try_in(scene)
+  })
+}
+
+test "of orders that race for the day's last one, just one is placed" {
+  play(() => {
+    bo = joined("Bo")
+    for _ in 0..49 { _ = bo.send(Server.orders.place(usual_order())) }
+    simulate(only: [], () => {
+      replies = tasks.map_index(3, _ => bo.post_call(Server.orders.place(usual_order())))
+      expect replies.count(reply => reply.status() == 200) == 1
+      expect bo.send(Server.sweaters.mine()).size == 50
+    })
+  })
+}
+
+test "someone who is over a limit is told why, and keeps what they typed" with test_tabs {
+  play(() => {
+    scene = gauged()
+    for _ in 0..200 { scene.ann.send(Server.journal.write(scene.id, "Hello")) }
+    tab = scene.tab_of(scene.ann)
+    tab.type("Write to Sif", "One more")
+    tab.click("Send")
+    expect tab.is_visible("You can write 200 messages in a day. Send this one tomorrow.")
+    expect tab.value("Write to Sif") == "One more"
+  })
+}
+
+test "staff have no limit" {
+  play(() => {
+    scene = ordered()
+    for _ in 0..151 {
+      scene.give_to(scene.sif_id)
+      scene.give_to(none)
+    }
+
+    expect scene.ann.send(Server.journal.entries(scene.id)).size == 303
   })
 }

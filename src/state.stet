@@ -6,6 +6,7 @@ import server/saved_state
 import server/store
 import ../share/news { News }
 import ../share/pattern { Pattern }
+import ./allowance { Tallies }
 import ./commission { Commission }
 import ./commission_rules
 import ./roles { Role }
@@ -42,6 +43,7 @@ pub type State {
   pub patterns: store.Table<Text, PatternRow> = store.Table(),  // by id
   pub commissions: Commissions = store.Table(),                 // by id
   pub journal: Journal = store.Table(),
+  pub tallies: Tallies = store.Table(),
 }
 
 pub State is store.Tables
@@ -64,10 +66,14 @@ pub State is saved_state.Stored {
   keeps_jobs = true
   staff_role = Role.coordinator.rank()  // The lowest rank for an export that takes `Staff`.
 
+  fn add_to_change(before: State, edit after: State, edit tx: saved_state.Tx) {
+    allowance.count(before, edit after, tx)
+  }
+
   // This runs after every change, whichever mutation, job or sign-up made it. If a rule is broken,
   // nothing is saved.
   fn rules(before: State, after: State, edit tx: saved_state.Tx) {
-    State { names, patterns, commissions, journal } = after
+    State { names, patterns, commissions, journal, tallies } = after
     (user_id, is_staff) = (copy tx.user_id, tx.role >= Role.coordinator.rank())
 
     only_own_name = names.all_changes(before.names, (member_id, _, _) => member_id == user_id)
@@ -92,6 +98,7 @@ pub State is saved_state.Stored {
     check_steps(before.commissions, commissions, edit tx)
     check_parts(before.commissions, commissions, edit tx)
     check_journal(before.journal, journal, commissions, edit tx)
+    allowance.check(tallies, edit tx)
   }
 }
 
