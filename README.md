@@ -12,7 +12,7 @@ Those need Node 22.15 or later, and one test needs Chromium. Sign in as the admi
 | Rule | What's proved | Where that stops, and tests take over |
 |-|-|-|
 | Every offered size is a whole number of repeats | For every chest, looseness, gauge and repeat that can be entered. So is that they're the nearest below and above the wish, are right to half a millimeter, and aren't both smaller than the chest | The limits on what can be entered, and that a screen shows the sizes and their differences |
-| The sizes are my own | A sweater is sent with all of the sizes for its own saved measurements, gauge and pattern, and no others. Those measurements and that gauge are saved as the form sent them | That the pattern is the one that was chosen from the book, and the sizes that a form shows before it's saved |
+| The sizes are my own | A sweater is sent with all of the sizes for its own saved measurements, gauge and pattern, and no others. Those measurements and that gauge are saved as the form sent them, and a newly chosen pattern is the one that the book has on offer | The sizes that a form shows before it's saved |
 | Only an offered size can be approved, only by the customer, and only as they saw it | For every mutation, a new approval is the customer's and is on offer, and each change is a new revision. Approving is refused for any other revision. For the saved one, any offered size is accepted and saved, until knitting starts or the commission is canceled | That the page sends the revision that it showed, and that other decisions from an old screen are refused |
 | A change of gauge, pattern, measurements or knitter cancels the approval | For every mutation | That a change of colors or wearer doesn't |
 | Nothing can be changed once knitting starts | For every mutation, of the order, the knitter, the gauge and the size. So is that only the knitter starts it, from an approval that's already there, and that it moves forward one stage at a time. She can do so whenever it's ready, for the revision that's saved | The stage that a screen shows |

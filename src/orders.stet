@@ -29,11 +29,18 @@ fn offered_pattern(db: State, id: Str) -> Pattern {
   fail calls.invalid("That pattern is no longer offered. Choose another.")
 }
 
-// What's saved is what was entered. The pattern is left out, since it's looked up in the book.
+// What's saved is what was entered.
 spec fn has_order(db: State, id: Str, order: Order) -> Bool {
   design = facts.commission(db, id)?.design else return false
   (design.measurements, design.colorway, design.wearer)
     == (order.measurements, order.colorway, order.wearer)
+}
+
+// Its pattern is the one that the book has on offer under this id.
+spec fn has_pattern_from_book(db: State, id: Str, pattern_id: Str) -> Bool {
+  db.patterns.row(pattern_id) is some(row)
+    and not row.is_retired
+    and facts.commission(db, id)?.design.pattern == row.pattern
 }
 
 // Returns the new commission's id.
@@ -41,6 +48,8 @@ export mutation place(user: User, edit db: State, edit tx: Tx, order: Order) -> 
   claim if succeeds {
     facts.is_customer(db, user.id, result) and has_order(db, result, order)
   }
+
+  claim if succeeds { has_pattern_from_book(db, result, order.pattern_id) }
 
   design = order.design(offered_pattern(db, order.pattern_id))
   commission = Commission { customer_id: user.id, design, ordered_at: tx.now, changed_at: tx.now }
@@ -78,6 +87,16 @@ export mutation change(
 ) -> Order {
   claim if succeeds { has_order(db, id, result) }
   claim if succeeds { Edit<Order>.over(edited, _, _) returned result }
+
+  // It keeps its own pattern, which may have been retired, unless they chose another.
+  spec last = facts.commission(old db, id)?.design.pattern
+  claim if succeeds {
+    if last?.id == result.pattern_id {
+      facts.commission(db, id)?.design.pattern == last
+    } else {
+      has_pattern_from_book(db, id, result.pattern_id)
+    }
+  }
 
   was = access.as_customer(db, user, id)
   was.check_planning()
