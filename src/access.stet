@@ -2,12 +2,14 @@
 // don't test the user themselves.
 import calls
 import server/backend { Staff, Tx, User }
+import server/members { Member }
 import server/private_rows { Private }
 import ../share/colorway { Colorway }
 import ../share/progress { Stage, Status }
 import ./changes
 import ./commission { Commission }
 import ./facts
+import ./roles { Role }
 import ./state { JournalEntry, State }
 
 // ## Customers and knitters
@@ -177,8 +179,25 @@ pub fn Decision.applied_to(self, was: Commission) -> Commission {
   }
 }
 
+pub fn can_take_work(member: Member) -> Bool {
+  roles.with_rank(member.role) is :knitter and not member.disabled and not member.invited
+}
+
 // This saves the change itself, so that its caller doesn't see inside the commission.
 pub fn decide(edit db: State, edit tx: Tx, _staff: Staff, id: Str, decision: Decision) {
+  // This is staff's only way to change someone's commission, so it covers any that's added later.
+  claim if succeeds and decision is :assign(some(chosen)) {
+    (old tx.members).get(chosen) is some(member)
+      and Role.knitter.rank() <= member.role < Role.coordinator.rank()
+      and not member.disabled
+      and not member.invited
+  }
+
+  if decision is :assign(some(chosen))
+      and not (tx.members.get(chosen) is some(member) and can_take_work(member)) {
+    fail calls.invalid("That person isn't one of the association's knitters now.")
+  }
+
   stored = db.commissions.get(id) else fail calls.not_found()
   was = stored.read(private_rows.read_as(stored.owner)) else never
   changes.save(edit db, edit tx, id, was, decision.applied_to(was))

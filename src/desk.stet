@@ -2,7 +2,6 @@
 import calls { Seen }
 import fields
 import server/backend { Staff, Tx }
-import server/members { Member }
 import ../share/progress { Stage, Status }
 import ./access { Summary }
 import ./account
@@ -37,7 +36,7 @@ pub data Desk { lines: List<Line>, knitters: List<Knitter> }
 export query overview(staff: Staff) -> Desk {
   db = database.state()
   summaries = access.summaries(db, staff)
-  knitters = database.members().list().items.filter(can_take_work).map(member => Knitter {
+  knitters = database.members().list().items.filter(access.can_take_work).map(member => Knitter {
     id: member.id,
     name: account.name_of(db, member.id),
     workload: summaries.count(it => it.knitter_id == member.id and not it.status.is_over()),
@@ -51,10 +50,6 @@ export query overview(staff: Staff) -> Desk {
 
 export query count_waiting(staff: Staff, db: State) -> Int {
   access.summaries(db, staff).count(summary => summary.status is :needs_knitter)
-}
-
-fn can_take_work(member: Member) -> Bool {
-  roles.with_rank(member.role) is :knitter and not member.disabled and not member.invited
 }
 
 fn line_for(db: State, summary: Summary, knitters: [Knitter]) -> Line {
@@ -97,11 +92,6 @@ export mutation assign(
 
   id = seen.value.id
   seen.check_unchanged(assignment_of(access.summary(db, staff, id)))
-  if knitter_id is some(chosen)
-      and not (tx.members.get(chosen) is some(member) and can_take_work(member)) {
-    fail calls.invalid("That person isn't one of the association's knitters now.")
-  }
-
   access.decide(edit db, edit tx, staff, id, :assign(knitter_id))
 }
 
