@@ -2,8 +2,11 @@
 
 ## Open questions
 1. **Which round has to take whole repeats?** The brief gives only a chest measurement, so sizes are counted round the chest: a size is a whole number of repeats, at the knitter's gauge. Sleeves and length are for the customer and the knitter to agree. She keeps the yoke whole by adding whole repeats for the sleeves.
-2. **What if a knitter can't finish?** "Nothing can be changed once knitting starts" is taken at its word, so a started sweater can't be canceled or given to someone else, whose gauge would differ. It stays at its stage, and the customer orders again.
+2. **What if a knitter can't finish?** "Nothing can be changed once knitting starts" is taken at its word, so a started sweater can't be canceled or given to someone else, whose gauge would differ. It stays at its stage, and the customer orders again. If she has been disabled, only the desk says so, and the customer still reads that she's knitting it.
 3. **May a customer approve a size that's smaller than their chest?** With little looseness, the nearest size below can be. It's offered, as the brief asks, with a warning.
+4. **Should one coordinator be able to reach anyone's measurements?** Today a coordinator can invite a second account of their own as a knitter, under any name, and assign it any sweater that hasn't been started. The customer is mailed, but by then it can be read. The alternative is to hide the measurements and the journal until the customer accepts the knitter, or to let only admins invite knitters. Two knitters with the same name also look alike on the desk.
+5. **Should a knitter keep the measurements once a sweater is canceled or finished?** Today she does, even if she's given another role, and only disabling her ends it. The alternative is to end her access after a time, or when the customer asks.
+6. **Are the daily limits right, and should joining stay open?** The brief has no limits, so those below leave room for a choir of 50. Someone with many email addresses can still place 50 orders from each, and staff can only decline them one at a time. The alternative is to invite customers too (share/joining.stet).
 
 ## Rules that must always hold
 **Sizes**
