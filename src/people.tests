@@ -1,6 +1,8 @@
-import test_tabs { open_tab }
-import server/scenarios { TestClient, anonymous, checkpoint }
+import test_tabs { css, open_tab }
+import server/scenarios { TestClient, anonymous, checkpoint, wait }
 import ./account { mailed_code, signed_in }
+import ./cast { approved }
+import ./desk
 import ./main { play }
 import ./people
 import ./reset
@@ -91,5 +93,47 @@ test "a coordinator can invite a knitter, who can't see the list of people" with
     anonymous().send(Server.reset.set_password(mailed_code("sif", since), "a-password"))
     expect ann.send(Server.people.list()).count(person => person.role is :knitter) == 1
     expect signed_in("sif").send(Server.people.list()) fails e and e.kind is :forbidden
+  })
+}
+
+test "a coordinator can't make her own second address a knitter" with scenarios {
+  play(() => {
+    (scene, (kata, _)) = (approved(), invited("Kata", :coordinator))
+    check_cant_invite_knitter(kata, "kata2")
+
+    since = checkpoint()
+    kata.send(Server.people.invite("Kata", "kata2@example.com", :customer))
+    code = mailed_code("kata2", since)
+    check_cant_invite_knitter(kata, "kata2")
+
+    anonymous().send(Server.reset.set_password(code, "a-password"))
+    expect kata.send(Server.desk.assign(scene.assignment(), id_of(kata, "kata2"))) fails e
+      and e.message.contains("isn't one of the association's knitters")
+  })
+}
+
+// It's refused, and nothing is saved or mailed.
+fn check_cant_invite_knitter(staff: TestClient, name: Str) {
+  wait(1m)
+  (before, since) = (staff.send(Server.people.list()), checkpoint())
+  expect staff.send(Server.people.invite("Sif", "{name}@example.com", :knitter)) fails e
+    and e.kind is :forbidden
+  wait(1m)
+  expect since.outgoing_calls("MAIL").is_empty() and staff.send(Server.people.list()) == before
+}
+
+test "only an admin's form offers the knitter's role" with scenarios, test_tabs {
+  play(() => {
+    (office, desk) =
+      (signed_in("admin").open_tab("/people"), invited("Kata", :coordinator).0.open_tab("/people"))
+    office.click("Invite someone")
+    expect office.count(css("dialog option")) == 4 and office.value("Their role") == "knitter"
+
+    desk.click("Invite someone")
+    expect desk.count(css("dialog option")) == 1 and desk.value("Their role") == "customer"
+    desk.type("Their name", "Bo")
+    desk.type("Their email", "bo@example.com")
+    desk.click("Invite")
+    expect desk.is_visible("bo@example.com")
   })
 }
