@@ -94,12 +94,23 @@ pub State is saved_state.Stored {
     kept_patterns_stay = tx.keeps_rule("a pattern is never redrawn or removed", patterns_stay)
     proved require kept_patterns_stay
 
+    check_roles(edit tx)
     check_customers(before.commissions, commissions, edit tx)
     check_steps(before.commissions, commissions, edit tx)
     check_parts(before.commissions, commissions, edit tx)
     check_journal(before.journal, journal, commissions, edit tx)
     allowance.check(tallies, edit tx)
   }
+}
+
+// A knitter can be given anyone's measurements, so a coordinator mustn't be able to make one. This
+// is only a guard, since a proof doesn't know that a change begins with no new roles.
+fn check_roles(edit tx: saved_state.Tx) {
+  makes_knitter = tx.members.new_roles().any(given => roles.with_rank(given.role) is :knitter)
+  tx.guard_rule(
+    "only an admin can make someone a knitter",
+    not makes_knitter or tx.role >= Role.admin.rank(),
+  )
 }
 
 fn check_customers(before: Commissions, after: Commissions, edit tx: saved_state.Tx) {

@@ -23,6 +23,15 @@ test "only staff can set someone else's name" {
   expect is_allowed("bo", Role.coordinator.rank(), current => current.names.put("ann", "Ann"))
 }
 
+test "only an admin can make someone a knitter" {
+  giver = each(Role.all)
+  var tx = saved_state.fake_tx("kata", Moment.epoch(), giver.rank())
+  added = members.add_account(edit tx, "sif@example.com", members.no_password(), database)
+  members.set_role(edit tx, added.id, Role.knitter.rank(), members.allowed_by_app(), database)
+  saved_state.run_rules(State {}, State {}, edit tx)
+  expect (tx.broken_rule is none) == (giver is :admin)
+}
+
 test "once there are patterns, only staff can add or retire one" {
   (added, retired) =
     (PatternRow { pattern: plaid() }, PatternRow { pattern: plaid(), is_retired: true })
