@@ -4,9 +4,8 @@
 1. **Which round has to take whole repeats?** The brief gives only a chest measurement, so sizes are counted round the chest: a size is a whole number of repeats, at the knitter's gauge. Sleeves and length are for the customer and the knitter to agree. She keeps the yoke whole by adding whole repeats for the sleeves.
 2. **What if a knitter can't finish?** "Nothing can be changed once knitting starts" is taken at its word, so a started sweater can't be canceled or given to someone else, whose gauge would differ. It stays at its stage, and the customer orders again. If she has been disabled, only the desk says so, and the customer still reads that she's knitting it.
 3. **May a customer approve a size that's smaller than their chest?** With little looseness, the nearest size below can be. It's offered, as the brief asks, with a warning.
-4. **Should one coordinator be able to reach anyone's measurements?** Today a coordinator can invite a second account of their own as a knitter, under any name, and assign it any sweater that hasn't been started. The customer is mailed, but by then it can be read. The alternative is to hide the measurements and the journal until the customer accepts the knitter, or to let only admins invite knitters. Two knitters with the same name also look alike on the desk.
-5. **Should a knitter keep the measurements once a sweater is canceled or finished?** Today she does, even if she's given another role, and only disabling her ends it. The alternative is to end her access after a time, or when the customer asks.
-6. **Are the daily limits right, and should joining stay open?** The brief has no limits, so those below leave room for a choir of 50. Someone with many email addresses can still place 50 orders from each, and staff can only decline them one at a time. The alternative is to invite customers too (share/joining.stet).
+4. **Should a knitter keep the measurements once a sweater is canceled or finished?** Today she does, even if she's given another role, and only disabling her ends it. The alternative is to end her access after a time, or when the customer asks.
+5. **Are the daily limits right, and should joining stay open?** The brief has no limits, so those below leave room for a choir of 50. Someone with many email addresses can still place 50 orders from each, and staff can only decline them one at a time. The alternative is to invite customers too (share/joining.stet).
 
 ## Rules that must always hold
 **Sizes**
@@ -21,6 +20,7 @@
 
 **Privacy**
 - My measurements are seen only by me and by the knitter who is assigned to me now. That goes for the sizes too, which would give them away, and for what we write to each other.
+- Nobody becomes a knitter unless an admin makes her one.
 - Whenever someone else gives my sweater to a knitter, I'm mailed, even if staff have disabled my account.
 - A knitter who has one of my sweaters sees nothing of my others.
 - No measurement, size or message is kept on the device, where the next person could read it.
@@ -32,8 +32,8 @@
 | A visitor | The welcome screen | Joins, as a customer |
 | A customer, which is anyone with an account | The patterns, and all of their own commissions | Orders a sweater. Until knitting starts, changes or cancels it, and approves a size or takes that back. Writes to their knitter |
 | A knitter | All of each commission that's assigned to her | Enters her gauge, or hands the commission back, until knitting starts. Starts it and moves it on. Writes to her customer |
-| A coordinator | Every commission's customer, pattern, colors, knitter, status and dates, and everyone's name and email address | Assigns knitters, declines an order that has none, adds and retires patterns, and invites or disables customers and knitters |
-| An admin | The same as a coordinator | The same, and gives out roles |
+| A coordinator | Every commission's customer, pattern, colors, knitter, status and dates, and everyone's name and email address | Assigns knitters, declines an order that has none, adds and retires patterns, invites customers, and disables or enables customers and knitters |
+| An admin | The same as a coordinator | The same, invites knitters and staff, and gives out roles |
 
 ## Other rules
 - If a wish is exactly a whole number of repeats, that one size is offered.
@@ -43,6 +43,7 @@
 - A measurement, a gauge or a message that's half entered can't come back after a reload, so the page asks before it's left.
 - The stages are body, sleeves, yoke, washing and finished.
 - Nobody knits their own commission.
+- Only an admin can send a knitter's invitation again, or turn it into a customer's. A coordinator can withdraw it.
 - A gauge belongs to one knitter and one commission. A new knitter enters her own.
 - A pattern's chart never changes. A retired pattern can't be chosen, but commissions that have it keep it.
 - Each commission has a journal of what has happened and what its two people have written. They can write at any stage, and a new knitter can read all of it.

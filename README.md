@@ -16,7 +16,7 @@ Those need Node 22.15 or later, and one test needs Chromium. Sign in as the admi
 | Only an offered size can be approved, only by the customer, and only as they saw it | For every mutation, a new approval is the customer's and is on offer, and each change is a new revision. Approving is refused for any other revision. For the saved one, any offered size is accepted and saved, until knitting starts or the commission is canceled | That the page sends the revision that it showed, and that other decisions from an old screen are refused |
 | A change of gauge, pattern, measurements or knitter cancels the approval | For every mutation | That a change of colors or wearer doesn't |
 | Nothing can be changed once knitting starts | For every mutation, of the order, the knitter, the gauge and the size. So is that only the knitter starts it, from an approval that's already there, and that it moves forward one stage at a time. She can do so whenever it's ready, for the revision that's saved | The stage that a screen shows |
-| Only staff choose a knitter, and only she enters the gauge | For every mutation. The one function through which staff change other people's commissions only assigns someone who has the knitter's role, has accepted her invitation and isn't disabled | Who may give out roles |
+| Only staff choose a knitter, and only she enters the gauge | For every mutation. The one function through which staff change other people's commissions only assigns someone who has the knitter's role, has accepted her invitation and isn't disabled | Who may give out roles. That only an admin makes someone a knitter is checked on every change, but not proved |
 | A commission and its journal are seen by its customer and its assigned knitter | Those two, and nobody else, are sent the saved commission, have it on their list, and can read and write its journal. A journal is sent with all of its own entries, and none from another sweater, even the same customer's | The order of each list, and the names in it |
 | Nobody else can tell what the measurements are | Only four functions, the rules and the knitters' index, with whatever they call, can look inside a saved commission or journal. A stranger who asks for a sweater, its order or its journal is refused in the same words, whatever is saved. The coordinators' summary doesn't depend on a measurement, and nor does the step that assigns or declines refuse by one | That no other reply gives one away. Tests compare what outsiders are sent for two sets of measurements, before, during and after the knitting. The outsiders include staff and the knitter of that customer's other sweater |
 | The journal is only added to | For every mutation. Each entry is in its writer's name, and only the commission's two people write messages. A message goes in the journal that it was sent to | Which entries each step writes |
@@ -29,7 +29,7 @@ One account can only add so much in a day, as NOTES.md says. That's checked on e
 
 The proofs take Stet's store and its queue of jobs on trust, and say nothing of a call that panics. A rule that's proved for every mutation is also checked on each change, and none skips its proof. Those rules are about changes, so they don't cover rows that another release saved.
 
-Whoever can read the server's disk can read the measurements. Staff could also invite a second account of their own as a knitter and assign it (NOTES.md, question 4). The customer would be mailed, even if they'd been disabled, and the journal would say who did it. Admins can demote or disable each other.
+Whoever can read the server's disk can read the measurements. **Admins are trusted.** One could invite a second account of their own as a knitter, assign it, and read the measurements. The customer would be mailed, even if they'd been disabled, and the journal would say who did it. A coordinator can't make a knitter, but the knitters and invitations from when they could have stayed, so an admin should look those over under People. Admins can demote or disable each other.
 
 ## Finding your way
 - share/ is used by both sides. Start with share/sizing.stet.

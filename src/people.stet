@@ -4,6 +4,7 @@
 //
 // Nothing here sets a password or an address, since whoever can do that can sign in as anyone, and
 // read what's private to them. People choose their own passwords, by a link that's mailed to them.
+import calls
 import fields
 import server/backend { After, Staff, Tx }
 import server/members
@@ -64,8 +65,14 @@ data Invitation { name: UserName, email: Text, role: Role }
 
 Invitation is backend.Change {
   fn save(self, staff: Staff, edit db: State, edit tx: Tx) {
-    if @role.rank() >= Role.coordinator.rank() { roles.check_at_least(staff.role, :admin) }
+    if @role is not :customer { roles.check_at_least(staff.role, :admin) }
     member = password_reset.invite(edit tx, @email, members.as_staff(staff), database)
+
+    // This replaces an open invitation's role, and a coordinator couldn't give a knitter's back.
+    if roles.with_rank(member.role) is :knitter and staff.role < Role.admin.rank() {
+      fail calls.forbidden("They're invited as a knitter, so only an admin can invite them again.")
+    }
+
     members.set_role(edit tx, member.id, @role.rank(), members.as_staff(staff), database)
     db.names.put(member.id, @name)
   }

@@ -86,11 +86,16 @@ test "a withdrawn invitation's link doesn't work, and a member can't be withdraw
   })
 }
 
-test "a coordinator can invite a knitter, who can't see the list of people" with scenarios {
+test "an admin invites a knitter, who can't see the list of people" with scenarios {
   play(() => {
     ((ann, _), since) = (invited("ann", :coordinator), checkpoint())
-    ann.send(Server.people.invite("Sif", "sif@example.com", :knitter))
-    anonymous().send(Server.reset.set_password(mailed_code("sif", since), "a-password"))
+    signed_in("admin").send(Server.people.invite("Sif", "sif@example.com", :knitter))
+    code = mailed_code("sif", since)
+
+    // A coordinator's invitation doesn't replace it.
+    expect ann.send(Server.people.invite("Sif", "sif@example.com", each(Role.all))) fails e
+      and e.kind is :forbidden
+    anonymous().send(Server.reset.set_password(code, "a-password"))
     expect ann.send(Server.people.list()).count(person => person.role is :knitter) == 1
     expect signed_in("sif").send(Server.people.list()) fails e and e.kind is :forbidden
   })

@@ -35,7 +35,7 @@ pub view AssignDialog(line: Line, knitters: List<Knitter>, on.close) {
         </p>
       }
       if @others.is_empty() {
-        <p class="empty">"There's no knitter to give it to. Invite one under People."</p>
+        <p class="empty">"There's no knitter to give it to. An admin can invite one under People."</p>
       }
       <ul class="list">
         for knitter in @others {

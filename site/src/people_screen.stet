@@ -26,7 +26,7 @@ view PeopleScreen() at "/people" in Shell {
     <header>
       <hgroup>
         <h1>"People"</h1>
-        <p>"Customers join by themselves. Knitters and coordinators are invited."</p>
+        <p>"Customers join by themselves. An admin invites knitters and coordinators."</p>
       </hgroup>
       <button class="primary" on.click={@is_inviting = true}>"Invite someone"</button>
     </header>
@@ -73,7 +73,7 @@ view PersonMenu(person: Person, is_admin: Bool) {
 }
 
 view InviteDialog(is_admin: Bool, on.close) {
-  live roles = Role.all.filter(role => is_admin or role is :customer | :knitter)
+  live roles = Role.all.filter(role => is_admin or role is :customer)
 
   <dialog.Dialog aria-label="Invite someone" on.close={on.close()}>
     <h2>"Invite someone"</h2>
@@ -88,7 +88,7 @@ view InviteDialog(is_admin: Bool, on.close) {
       <Field label="Their email" name="email" type="email" required autocomplete="off"/>
       <label>
         "Their role"
-        <select name="role" value="knitter">
+        <select name="role" value={if is_admin { "knitter" } else { "customer" }}>
           for role in @roles key role { <option value={role}>{role.name}</option> }
         </select>
       </label>
