@@ -27,8 +27,9 @@ pub data Line {
 
 pub Line is fields.Fields
 
-// `workload` counts her commissions that aren't over.
-pub data Knitter { key id: Text, name: Text, workload: Int }
+// Two can have the same name, but not the same address. `workload` counts her commissions that
+// aren't over.
+pub data Knitter { key id: Text, name: Text, email: Text, workload: Int }
 
 pub data Desk { lines: List<Line>, knitters: List<Knitter> }
 
@@ -39,6 +40,7 @@ export query overview(staff: Staff) -> Desk {
   knitters = database.members().list().items.filter(access.can_take_work).map(member => Knitter {
     id: member.id,
     name: account.name_of(db, member.id),
+    email: member.name,
     workload: summaries.count(it => it.knitter_id == member.id and not it.status.is_over()),
   })
 

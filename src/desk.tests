@@ -1,11 +1,12 @@
 import test_tabs { css }
-import server/scenarios { anonymous, becomes_true }
-import ./account { joined }
+import server/scenarios { anonymous, becomes_true, checkpoint }
+import ./account { joined, mailed_code, signed_in }
 import ./cast { assigned, ordered, started }
 import ./main { play }
 import ./orders { usual_order }
 import ./people { invited }
 import ./sweaters
+import ./reset
 
 with scenarios
 
@@ -20,13 +21,33 @@ test "a coordinator gives a commission to a knitter, who then sees its measureme
     expect desk.texts(css("tbody .badge")) == ["Needs a knitter", "Needs a gauge"]
 
     desk.click("Assign Bo's Fjöll")
-    expect desk.texts(css("dialog li small")) == ["0 commissions in hand", "1 commission in hand"]
-    desk.click("Choose Una")
+    expect desk.texts(css("dialog li small"))
+      == ["una@example.com", "0 commissions in hand", "sif@example.com", "1 commission in hand"]
+    desk.click("Choose Una, una@example.com")
     expect desk.texts(css(".stats dd")) == ["0", "2", "0", "0"]
     expect becomes_true(15s, () => needles.is_visible("Your turn"))
     needles.click("Bo's Fjöll for Dad")
     expect needles.is_visible("96 cm")
     expect scene.sif.send(Server.sweaters.mine()).size == 1
+  })
+}
+
+test "a coordinator can tell two knitters with one name apart" with test_tabs {
+  play(() => {
+    (scene, since) = (ordered(), checkpoint())
+    scene.admin.send(Server.people.invite("Sif", "sif2@example.com", :knitter))
+    anonymous().send(Server.reset.set_password(mailed_code("sif2", since), "a-password"))
+
+    desk = invited("Kata", :coordinator).0.open_tab("/desk")
+    desk.click("Assign Ann's Fjöll")
+    expect desk.texts(css("dialog .email")) == ["sif@example.com", "sif2@example.com"]
+    desk.click("Choose Sif, sif2@example.com")
+    expect signed_in("sif2").send(Server.sweaters.mine()).size == 1
+    expect scene.sif.send(Server.sweaters.mine()).is_empty()
+
+    desk.click("Reassign Ann's Fjöll")
+    expect desk.has_text(css("dialog .alert"), "Sif (sif2@example.com) has it now.")
+    expect desk.texts(css("dialog .email")) == ["sif@example.com"]
   })
 }
 

@@ -30,8 +30,10 @@ pub view AssignDialog(line: Line, knitters: List<Knitter>, on.close) {
     <div class="stack">
       <h2>"Who will knit {line.customer}'s {line.pattern}?"</h2>
       if line.knitter is some(current) {
+        email = knitters.first_where(knitter => knitter.id == line.assignment.knitter_id)?.email
+        who = if email is some(address) { "{current} ({address})" } else { current }
         <p class="alert warning">
-          "{current} has it now. If it's taken from her, her gauge and any approval are canceled."
+          "{who} has it now. If it's taken from her, her gauge and any approval are canceled."
         </p>
       }
       if @others.is_empty() {
@@ -43,9 +45,10 @@ pub view AssignDialog(line: Line, knitters: List<Knitter>, on.close) {
             <Avatar name={knitter.name}/>
             <div>
               {knitter.name}
+              <small class="email">{knitter.email}</small>
               <small>"{knitter.workload.with_noun("commission", "commissions")} in hand"</small>
             </div>
-            <button aria-label="Choose {knitter.name}" on.click={await choose(knitter.id)}>
+            <button aria-label="Choose {knitter.name}, {knitter.email}" on.click={await choose(knitter.id)}>
               "Choose"
             </button>
           </li>
