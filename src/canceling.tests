@@ -1,0 +1,83 @@
+// Canceling takes a commission's measurements, sizes and journal back from its knitter.
+import test_tabs { css }
+import server/scenarios { becomes_true, checkpoint, kill, last_as_reply, start, wait }
+import ./cast { approved, canceled, finished }
+import ./journal
+import ./main { play }
+import ./orders
+
+with scenarios, test_tabs
+
+// Ann's chest, her two sizes, their stitches and her message, as a reply would have them.
+const secrets: [Str] = ["96.0", "102.2", "106.7", ":184", ":192", "my father"]
+
+test "a knitter is sent nothing private about a canceled commission, even after a restart" {
+  play(() => {
+    scene = approved()
+    scene.ann.send(Server.journal.write(scene.id, "It's for my father"))
+    scene.ann.send(Server.orders.cancel(scene.seen()))
+    if each(false, true) {
+      kill()
+      start([])
+    }
+
+    sif = scene.sif.open_tab("/")
+    expect sif.texts(css("li h2")) == ["Ann's Fjöll for Dad"]
+    expect sif.texts(css("li .badge")) == ["Canceled"]
+    for screen in ["", "/change"] { sif.visit("/sweaters/{scene.id}{screen}") }
+    for secret in secrets { expect not sif.received_text().contains(secret) }
+
+    ann = scene.tab_of(scene.ann)
+    for secret in secrets { expect ann.received_text().contains(secret) }
+    for text in ["96 cm", "You approved 106.7 cm.", "It's for my father"] {
+      expect ann.is_visible(text)
+    }
+  })
+}
+
+test "the mail about a canceled commission leads its knitter to her list" {
+  play(() => {
+    scene = approved()
+    wait(1m)
+    since = checkpoint()
+    scene.ann.send(Server.orders.cancel(scene.seen()))
+    wait(1m)
+    expect last_as_reply(since.outgoing_calls("MAIL sif@example.com")).body.lines()
+      == ["Your customer has canceled a commission.", "", "https://app.example"]
+  })
+}
+
+test "a knitter's screen that's open loses the measurements, and says why" {
+  play(() => {
+    scene = approved()
+    tab = scene.tab_of(scene.sif)
+    expect tab.is_visible("96 cm")
+    scene.ann.send(Server.orders.cancel(scene.seen()))
+    expect becomes_true(15s, () => tab.is_visible("This commission has been canceled."))
+    expect not tab.screen().contains(" cm")
+    tab.click("Go to your sweaters")
+    expect tab.is_visible("Ann canceled this commission.") and tab.count(css("li a")) == 0
+  })
+}
+
+test "a canceled commission takes no message from either of them, and has no form for one" {
+  play(() => {
+    scene = canceled()
+    for person in [copy scene.ann, copy scene.sif] {
+      expect person.send(Server.journal.write(scene.id, "Hello")) fails e
+        and e.message == "This commission has been canceled."
+      expect scene.tab_of(person).count(css("textarea")) == 0
+    }
+  })
+}
+
+test "a finished sweater stays with its knitter" {
+  play(() => {
+    scene = finished()
+    tab = scene.tab_of(scene.sif)
+    expect tab.is_visible("96 cm") and tab.is_visible("Ann approved 106.7 cm.")
+    tab.type("Write to Ann", "Bring it back if it wears through.")
+    tab.click("Send")
+    expect scene.tab_of(scene.ann).is_visible("Bring it back if it wears through.")
+  })
+}
