@@ -37,7 +37,9 @@ pub view AssignDialog(line: Line, knitters: List<Knitter>, on.close) {
         </p>
       }
       if @others.is_empty() {
-        <p class="empty">"There's no knitter to give it to. An admin can invite one under People."</p>
+        <p class="empty">
+          "There's no knitter to give it to. An admin can invite one under People."
+        </p>
       }
       <ul class="list">
         for knitter in @others {
@@ -48,7 +50,10 @@ pub view AssignDialog(line: Line, knitters: List<Knitter>, on.close) {
               <small class="email">{knitter.email}</small>
               <small>"{knitter.workload.with_noun("commission", "commissions")} in hand"</small>
             </div>
-            <button aria-label="Choose {knitter.name}, {knitter.email}" on.click={await choose(knitter.id)}>
+            <button
+              aria-label="Choose {knitter.name}, {knitter.email}"
+              on.click={await choose(knitter.id)}
+            >
               "Choose"
             </button>
           </li>

@@ -77,6 +77,7 @@ view InviteDialog(is_admin: Bool, on.close) {
 
   <dialog.Dialog aria-label="Invite someone" on.close={on.close()}>
     <h2>"Invite someone"</h2>
+    // allow(unchecked-edit): the role is only a suggestion, and isn't anyone's saved one.
     <form
       on.submit={
         await Server.people.invite(form)
