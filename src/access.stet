@@ -23,7 +23,7 @@ pub data Opened { id: Text, commission: Commission, party: Party }
 pub spec fn Opened.is_saved_for(self, db: State, user_id: Str) -> Bool {
   facts.commission(db, @id) == @commission and match @party {
     :customer => @commission.customer_id == user_id
-    :knitter => @commission.knitter_id == user_id
+    :knitter => @commission.knitter_id == user_id and @commission.phase is not :canceled
   }
 }
 

@@ -108,6 +108,28 @@ fn carry_on(
   started.sif.post_call(Server.journal.write(started.id, "It's to go round {measurements.chest}."))
 }
 
+// Sif still knits Ann's other sweater.
+test "once it's canceled, its own knitter can't tell either" with scenarios {
+  set_time_limit(5m)
+  two_worlds.run(play, worlds => {
+    scene = cast.gauged()
+    scene.another("Mom", scene.sif, scene.sif_id).give_to(scene.sif_id)
+    _ = worlds.secretly_either(
+      owner: scene.ann,
+      outsiders: [copy scene.sif],
+      () => measure_and_cancel(scene, Measurements { chest: 80, looseness: 5 }),
+      () => measure_and_cancel(scene, Measurements { chest: 120, looseness: 12.5 }),
+    )
+
+    try_other_writes([copy scene.sif], scene.id)
+  })
+}
+
+fn measure_and_cancel(scene: Cast, measurements: Measurements) -> scenarios.Reply {
+  expect measure_and_approve(scene, measurements).status() == 200
+  scene.ann.post_call(Server.orders.cancel(scene.seen()))
+}
+
 fn knitter_of_another(scene: Cast) -> TestClient {
   (vala, vala_id) = invited("Vala", :knitter)
   other = scene.another("Mom", vala, vala_id)

@@ -22,13 +22,22 @@ pub spec fn is_knitter(db: State, user_id: Str, id: Str) -> Bool {
   commission(db, id) is some(found) and found.knitter_id == user_id
 }
 
-pub spec fn may_see(db: State, user_id: Str, id: Str) -> Bool {
+pub spec fn is_canceled(db: State, id: Str) -> Bool {
+  commission(db, id) is some(found) and found.phase is :canceled
+}
+
+pub spec fn is_party(db: State, user_id: Str, id: Str) -> Bool {
   is_customer(db, user_id, id) or is_knitter(db, user_id, id)
+}
+
+// They may see its measurements, its sizes and its journal.
+pub spec fn may_see(db: State, user_id: Str, id: Str) -> Bool {
+  is_customer(db, user_id, id) or (is_knitter(db, user_id, id) and not is_canceled(db, id))
 }
 
 // A customer's are found by their rows' owner, which `State.rules` keeps equal to the customer.
 pub spec fn is_listed_for(db: State, user_id: Str, id: Str) -> Bool {
-  may_see(db, user_id, id) and db.commissions.row(id)?.owner == commission(db, id)?.customer_id
+  is_party(db, user_id, id) and db.commissions.row(id)?.owner == commission(db, id)?.customer_id
 }
 
 // No entry has changed or gone, and any new one is by this author, in this commission's journal.

@@ -38,7 +38,7 @@ export query entries(user: User, db: State, id: Text) -> List<Entry> {
 
 // A message changes nothing about the sweater, so one can be written at any stage.
 export mutation write(user: User, edit db: State, edit tx: Tx, id: Text, text: Message) {
-  claim succeeds == facts.may_see(old db, user.id, id)
+  claim succeeds == (facts.may_see(old db, user.id, id) and not facts.is_canceled(old db, id))
 
   // It goes in this commission's journal, and in no other that the writer has.
   claim if succeeds {

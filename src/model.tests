@@ -59,7 +59,11 @@ fn Plan.sizes(self) -> List<Int> {
   if stitches * 10 == (@chest + 8) * gauge { [stitches] } else { [stitches - @repeat, stitches] }
 }
 
-fn Plan.is_seen_by(self, person: Person) -> Bool { person is :ann or @knitter == person }
+fn Plan.is_listed_for(self, person: Person) -> Bool { person is :ann or @knitter == person }
+
+fn Plan.is_seen_by(self, person: Person) -> Bool {
+  person is :ann or (@knitter == person and not @is_canceled)
+}
 
 fn Plan.next_act(self) -> Act {
   if @knitter is none { return :give_to_sif }
@@ -78,8 +82,8 @@ fn Plan.whose_part(self, act: Act) -> Person? {
 // Returns none if it's refused.
 fn Plan.after(self, act: Act, by: Person, text: Str) -> Plan? {
   may = if act is :write { @is_seen_by(by) } else { @whose_part(act) == by }
-  is_fixed = @is_canceled or (@stages > 0 and act is not :move_on)
-  if not may or (is_fixed and act is not :write) { return none }
+  is_fixed = @is_canceled or (@stages > 0 and act is not :move_on | :write)
+  if not may or is_fixed { return none }
 
   var plan = copy self
   match act {
@@ -167,6 +171,15 @@ fn check_view(person: TestClient, id: Str, plan: Plan) {
   expect written == plan.messages
 }
 
+// A stranger isn't even told that there's such a commission.
+fn is_refusal(error: calls.CallError, is_listed: Bool) -> Bool {
+  if is_listed {
+    error.message == "This commission has been canceled."
+  } else {
+    error.kind is :not_found
+  }
+}
+
 fn check_steps(steps: [Step]) {
   (first, (una, una_id)) = (cast.ordered(), invited("Una", :knitter))
   scenes = [copy first, first.another("Dad", first.sif, first.sif_id)]
@@ -193,13 +206,14 @@ fn check_steps(steps: [Step]) {
 
       client = clients[Int(person)]
       listed = client.send(Server.sweaters.mine())
-      expect listed.size == plans.count(plan => plan.is_seen_by(person))
+      expect listed.size == plans.count(plan => plan.is_listed_for(person))
       for i, scene in scenes {
         if plans[i].is_seen_by(person) {
           check_view(client, scene.id, plans[i])
         } else {
-          expect client.send(Server.sweaters.one(scene.id)) fails e and e.kind is :not_found
-          expect client.send(Server.journal.entries(scene.id)) fails e and e.kind is :not_found
+          is_listed = plans[i].is_listed_for(person)
+          expect client.send(Server.sweaters.one(scene.id)) fails e and is_refusal(e, is_listed)
+          expect client.send(Server.journal.entries(scene.id)) fails e and is_refusal(e, is_listed)
         }
       }
     }
@@ -219,6 +233,17 @@ test "each act is accepted just when the model says, from an order to a finished
   play(() => {
     var steps = List.filled(headway, Step { is_second: false, act: none, by: none })
     for by in Person.all.reversed() { steps.push(Step { is_second: false, act, by }) }
+    check_steps(steps)
+  })
+}
+
+test "each act is refused once it's canceled" with scenarios {
+  set_time_limit(5m)
+  act = each(Act.all)
+  play(() => {
+    var steps = List.filled(3, Step { is_second: false, act: none, by: none })
+    steps.push(Step { is_second: false, act: :cancel, by: none })
+    for by in Person.all { steps.push(Step { is_second: false, act, by }) }
     check_steps(steps)
   })
 }

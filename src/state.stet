@@ -216,6 +216,14 @@ fn check_journal(
     is_in_place,
   )
   proved require kept_is_in_place
+
+  is_open = after.all_changes(before, ((id, _), _, new_row) => {
+    (some(added), some(stored)) = (new_row, commissions.get(id)) else return true
+    opened(added).news is not :message(_) or opened(stored).phase is not :canceled
+  })
+
+  kept_is_open = tx.keeps_rule("a canceled commission takes no messages", is_open)
+  proved require kept_is_open
 }
 
 // Tests each commission that was there before a change, and has been edited.

@@ -73,6 +73,13 @@ test "an entry is its commission's, and only its two people write messages" {
   expect not is_allowed("kata", current => current.journal.put(("1", "2"), Private("bo", news)))
 }
 
+test "a canceled commission takes no messages" {
+  (writer, before) = (each("ann", "sif"), state_with(approved().canceled()))
+  var after = copy before
+  after.journal.put(("1", "2"), entry_by(writer))
+  expect rule_between(writer, before, after).contains("takes no messages")
+}
+
 fn entry_by(author_id: Str) -> Private<JournalEntry> {
   Private("ann", JournalEntry { at: Moment.epoch(), author_id, news: :message("Hello") })
 }

@@ -44,7 +44,7 @@ spec fn Sweater.is_true_for(self, db: State, user_id: Str) -> Bool {
     and @version == Version { id: @id, revision: saved.revision }
     and match @party {
       :customer => saved.customer_id == user_id
-      :knitter => saved.knitter_id == user_id
+      :knitter => saved.knitter_id == user_id and saved.phase is not :canceled
     }
 }
 
