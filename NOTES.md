@@ -4,8 +4,7 @@
 1. **Which round has to take whole repeats?** The brief gives only a chest measurement, so sizes are counted round the chest: a size is a whole number of repeats, at the knitter's gauge. Sleeves and length are for the customer and the knitter to agree. She keeps the yoke whole by adding whole repeats for the sleeves.
 2. **What if a knitter can't finish?** "Nothing can be changed once knitting starts" is taken at its word, so a started sweater can't be canceled or given to someone else, whose gauge would differ. It stays at its stage, and the customer orders again. If she has been disabled, only the desk says so, and the customer still reads that she's knitting it.
 3. **May a customer approve a size that's smaller than their chest?** With little looseness, the nearest size below can be. It's offered, as the brief asks, with a warning.
-4. **Should a knitter keep the measurements once a sweater is canceled or finished?** Today she does, even if she's given another role, and only disabling her ends it. The alternative is to end her access after a time, or when the customer asks.
-5. **Are the daily limits right, and should joining stay open?** The brief has no limits, so those below leave room for a choir of 50. Someone with many email addresses can still place 50 orders from each, and staff can only decline them one at a time. The alternative is to invite customers too (share/joining.stet).
+4. **Are the daily limits right, and should joining stay open?** The brief has no limits, so those below leave room for a choir of 50. Someone with many email addresses can still place 50 orders from each, and staff can only decline them one at a time. The alternative is to invite customers too (share/joining.stet).
 
 ## Rules that must always hold
 **Sizes**
@@ -20,6 +19,7 @@
 
 **Privacy**
 - My measurements are seen only by me and by the knitter who is assigned to me now. That goes for the sizes too, which would give them away, and for what we write to each other.
+- Once my commission is canceled, I alone see its measurements, sizes and messages.
 - Nobody becomes a knitter unless an admin makes her one.
 - Whenever someone else gives my sweater to a knitter, I'm mailed, even if staff have disabled my account.
 - A knitter who has one of my sweaters sees nothing of my others.
@@ -31,7 +31,7 @@
 |-|-|-|
 | A visitor | The welcome screen | Joins, as a customer |
 | A customer, which is anyone with an account | The patterns, and all of their own commissions | Orders a sweater. Until knitting starts, changes or cancels it, and approves a size or takes that back. Writes to their knitter |
-| A knitter | All of each commission that's assigned to her | Enters her gauge, or hands the commission back, until knitting starts. Starts it and moves it on. Writes to her customer |
+| A knitter | All of each commission that's assigned to her, unless it's canceled | Enters her gauge, or hands the commission back, until knitting starts. Starts it and moves it on. Writes to her customer |
 | A coordinator | Every commission's customer, pattern, colors, knitter, status and dates, and everyone's name and email address | Assigns knitters, declines an order that has none, adds and retires patterns, invites customers, and disables or enables customers and knitters |
 | An admin | The same as a coordinator | The same, invites knitters and staff, and gives out roles |
 
@@ -46,7 +46,8 @@
 - Only an admin can send a knitter's invitation again, or turn it into a customer's. A coordinator can withdraw it.
 - A gauge belongs to one knitter and one commission. A new knitter enters her own.
 - A pattern's chart never changes. A retired pattern can't be chosen, but commissions that have it keep it.
-- Each commission has a journal of what has happened and what its two people have written. They can write at any stage, and a new knitter can read all of it.
+- Each commission has a journal of what has happened and what its two people have written. They can write at any stage, unless it's canceled, and a new knitter can read all of it.
+- A canceled commission stays on its knitter's list, with only its customer, who it was for, its pattern and its colors. The mail about it leads to that list. A finished one stays with her whole, for repairs.
 - The customer and the knitter are mailed about each step that someone else takes. A mail has no measurement, size or message in it. Messages that follow one another within an hour make one mail. Someone who is disabled isn't mailed, except that a customer always hears of a new knitter.
 - A knitter who is given another role keeps the commissions that she has, and gets no more. One who is disabled can't sign in. The desk points out both.
 - In a day, which ends at midnight in Iceland, a customer or a knitter can place 50 orders, write 200 messages and make 300 other changes. Staff have no limit, and a restart begins the count again.

@@ -17,7 +17,8 @@ Those need Node 22.15 or later, and one test needs Chromium. Sign in as the admi
 | A change of gauge, pattern, measurements or knitter cancels the approval | For every mutation | That a change of colors or wearer doesn't |
 | Nothing can be changed once knitting starts | For every mutation, of the order, the knitter, the gauge and the size. So is that only the knitter starts it, from an approval that's already there, and that it moves forward one stage at a time. She can do so whenever it's ready, for the revision that's saved | The stage that a screen shows |
 | Only staff choose a knitter, and only she enters the gauge | For every mutation. The one function through which staff change other people's commissions only assigns someone who has the knitter's role, has accepted her invitation and isn't disabled | Who may give out roles. That only an admin makes someone a knitter is checked on every change, but not proved |
-| A commission and its journal are seen by its customer and its assigned knitter | Those two, and nobody else, are sent the saved commission, have it on their list, and can read and write its journal. A journal is sent with all of its own entries, and none from another sweater, even the same customer's | The order of each list, and the names in it |
+| A commission and its journal are seen by its customer and its assigned knitter | Until it's canceled, those two, and nobody else, are sent the saved commission, have it on their list, and can read and write its journal. A journal is sent with all of its own entries, and none from another sweater, even the same customer's | The order of each list, and the names in it |
+| Once it's canceled, only its customer sees its measurements, sizes and messages | The customer is still sent all of it. Its knitter is refused the sweater, its order and its journal, in words that don't depend on them. Her list still has it, with only its customer's name, who it was for, its pattern and its colors. No mutation adds a message to it | That no other reply gives one away, which a test checks by comparing all that she's sent for two sets of measurements. That an open screen loses them, and where her mail leads |
 | Nobody else can tell what the measurements are | Only four functions, the rules and the knitters' index, with whatever they call, can look inside a saved commission or journal. A stranger who asks for a sweater, its order or its journal is refused in the same words, whatever is saved. The coordinators' summary doesn't depend on a measurement, and nor does the step that assigns or declines refuse by one | That no other reply gives one away. Tests compare what outsiders are sent for two sets of measurements, before, during and after the knitting. The outsiders include staff and the knitter of that customer's other sweater |
 | The journal is only added to | For every mutation. Each entry is in its writer's name, and only the commission's two people write messages. A message goes in the journal that it was sent to | Which entries each step writes |
 | Each step is mailed | Unless it's their own step, the function that saves one queues a mail to the customer for a change of knitter, a new gauge, a stage or a decline. It queues one to the knitter when she gets or loses the commission, its order changes, or it's approved or canceled. The customer's mail about a new knitter is marked to go even if they're disabled. The function that queues it only takes a fixed sentence | That each step is saved by that function, that the queued letter has that person and that mark in it, and the mail for a message or for an approval that's taken back. Also each mail's words, that it's sent, even after a crash, and that no measurement, size or message is in a mail or the log |

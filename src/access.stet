@@ -5,6 +5,8 @@ import server/backend { Staff, Tx, User }
 import server/members { Member }
 import server/private_rows { Private }
 import ../share/colorway { Colorway }
+import ../share/design { Design, Wearer }
+import ../share/pattern { Pattern }
 import ../share/progress { Stage, Status }
 import ./changes
 import ./commission { Commission }
@@ -14,7 +16,7 @@ import ./state { JournalEntry, State }
 
 // ## Customers and knitters
 
-// The two people who may see all of a commission.
+// The two people who may see all of a commission. Once it's canceled, only its customer may.
 pub type Party = customer | knitter
 
 pub data Opened { id: Text, commission: Commission, party: Party }
@@ -27,12 +29,43 @@ pub spec fn Opened.is_saved_for(self, db: State, user_id: Str) -> Bool {
   }
 }
 
+// All that its knitter still sees of a canceled commission, so that she knows which work to drop.
+pub data Remnant {
+  id: Text,
+  customer_id: Text,
+  wearer: Wearer,
+  pattern: Pattern,
+  colorway: Colorway,
+}
+
+pub spec fn Remnant.is_saved_for(self, db: State, user_id: Str) -> Bool {
+  facts.commission(db, @id) is some(saved)
+    and saved.knitter_id == user_id
+    and saved.phase is :canceled
+    and (@customer_id, @wearer, @pattern, @colorway)
+      == (saved.customer_id, saved.design.wearer, saved.design.pattern, saved.design.colorway)
+}
+
+// How much of a commission someone may see.
+pub type Sight = whole(Opened) | remnant(Remnant)
+
+pub table Sight.id(self) -> Text {
+  :whole(opened)    => opened.id
+  :remnant(remnant) => remnant.id
+}
+
 // Returns none unless the user is its customer or its knitter. No role makes a difference.
-pub fn open(user: User, id: Str, stored: Private<Commission>) -> Opened? {
+pub fn open(user: User, id: Str, stored: Private<Commission>) -> Sight? {
   spec kept = facts.inside(stored)
   claim (result is not none) == (kept.customer_id == user.id or kept.knitter_id == user.id)
-  claim if result is some(opened) { opened.id == id and opened.commission == kept }
-  claim if result is some(opened) {
+  claim (result is some(:remnant(_))) == (kept.knitter_id == user.id and kept.phase is :canceled)
+  claim if result is some(:remnant(remnant)) {
+    Design { wearer, pattern, colorway, .. } = kept.design
+    remnant == Remnant { id, customer_id: kept.customer_id, wearer, pattern, colorway }
+  }
+
+  claim if result is some(:whole(opened)) { opened.id == id and opened.commission == kept }
+  claim if result is some(:whole(opened)) {
     match opened.party {
       :customer => opened.commission.customer_id == user.id
       :knitter => opened.commission.knitter_id == user.id
@@ -40,9 +73,14 @@ pub fn open(user: User, id: Str, stored: Private<Commission>) -> Opened? {
   }
 
   commission = try stored.read(private_rows.read_as(stored.owner))
-  if commission.customer_id == user.id { return Opened { id, commission, party: :customer } }
-  if commission.knitter_id == user.id { return Opened { id, commission, party: :knitter } }
-  none
+  if commission.customer_id == user.id {
+    return :whole(Opened { id, commission, party: :customer })
+  }
+
+  if commission.knitter_id != user.id { return none }
+  if commission.phase is not :canceled { return :whole(Opened { id, commission, party: :knitter }) }
+  Design { wearer, pattern, colorway, .. } = commission.design
+  :remnant(Remnant { id, customer_id: commission.customer_id, wearer, pattern, colorway })
 }
 
 // A stranger is told the same whether or not it exists.
@@ -50,7 +88,9 @@ pub fn one(db: State, user: User, id: Str) -> Opened {
   claim succeeds == facts.may_see(db, user.id, id)
   claim if succeeds { result.id == id and result.is_saved_for(db, user.id) }
 
-  if db.commissions.get(id) is some(stored) and open(user, id, stored) is some(opened) {
+  if db.commissions.get(id) is some(stored) and open(user, id, stored) is some(sight) {
+    // This isn't `invalid`, after which a screen that's open would go on showing what it had.
+    :whole(opened) = sight else fail calls.forbidden("This commission has been canceled.")
     return opened
   }
 
@@ -67,7 +107,7 @@ pub fn as_customer(db: State, user: User, id: Str) -> Commission {
 }
 
 pub fn as_knitter(db: State, user: User, id: Str) -> Commission {
-  claim succeeds == facts.is_knitter(db, user.id, id)
+  claim succeeds == (facts.is_knitter(db, user.id, id) and not facts.is_canceled(db, id))
   claim if succeeds { facts.commission(db, id) == result }
 
   opened = one(db, user, id)
@@ -76,11 +116,17 @@ pub fn as_knitter(db: State, user: User, id: Str) -> Commission {
 }
 
 // Those that the user has ordered, and those that they knit.
-pub fn all(db: State, user: User) -> List<Opened> {
-  claim every opened in result { opened.is_saved_for(db, user.id) }
+pub fn all(db: State, user: User) -> List<Sight> {
+  claim every sight in result {
+    match sight {
+      :whole(opened) => opened.is_saved_for(db, user.id)
+      :remnant(remnant) => remnant.is_saved_for(db, user.id)
+    }
+  }
+
   claim every id: Text {
     if facts.is_listed_for(db, user.id, id) {
-      any opened in result { opened.id == id }
+      any sight in result { sight.id() == id }
     }
   }
 

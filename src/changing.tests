@@ -105,7 +105,7 @@ test "a customer cancels, once they've said that they're sure" {
     expect scene.sweater().status is :approved
     tab.click("Cancel the commission")
     tab.click("Cancel it")
-    expect scene.tab_of(scene.sif).is_visible("Ann canceled this commission.")
+    expect scene.sif.open_tab("/").is_visible("Ann canceled this commission.")
     expect scene.set_gauge(19) fails e and e.message == "This commission has been canceled."
   })
 }

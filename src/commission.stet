@@ -119,7 +119,7 @@ pub fn Commission.check_planning(self) {
   }
 }
 
-fn was_canceled() -> calls.CallError { calls.invalid("This commission has been canceled.") }
+pub fn was_canceled() -> calls.CallError { calls.invalid("This commission has been canceled.") }
 
 // ## Knitting
 

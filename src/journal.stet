@@ -4,6 +4,7 @@ import ../share/news { Message, News }
 import ./access
 import ./account
 import ./changes
+import ./commission { was_canceled }
 import ./facts
 import ./news_mail
 import ./state { State }
@@ -36,7 +37,7 @@ export query entries(user: User, db: State, id: Text) -> List<Entry> {
   })
 }
 
-// A message changes nothing about the sweater, so one can be written at any stage.
+// A message changes nothing about the sweater, so one can be written at any stage of the knitting.
 export mutation write(user: User, edit db: State, edit tx: Tx, id: Text, text: Message) {
   claim succeeds == (facts.may_see(old db, user.id, id) and not facts.is_canceled(old db, id))
 
@@ -48,6 +49,7 @@ export mutation write(user: User, edit db: State, edit tx: Tx, id: Text, text: M
   claim facts.only_adds(old db.journal, db.journal, id, old tx.user_id)
 
   commission = access.one(db, user, id).commission
+  if commission.phase is :canceled { fail was_canceled() }
 
   // One mail is enough for a run of messages.
   is_follow_up = access.journal(db, user, id).last() is some((_, last))

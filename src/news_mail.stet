@@ -38,7 +38,8 @@ pub fn tell(edit tx: Tx, id: Str, commission: Commission, news: [News]) {
 
   if commission.knitter_id is some(knitter_id)
       and news.filter_map(for_knitter).last() is some(subject) {
-    post(edit tx, knitter_id, subject, Text(id))
+    // She can't open a canceled commission, but it's on her list.
+    post(edit tx, knitter_id, subject, if commission.phase is :canceled { none } else { Text(id) })
   }
 }
 

@@ -67,7 +67,7 @@ test "a customer orders from the pattern book" with scenarios, test_tabs {
     expect tab.texts(css(".wish")) == ["You're wishing for 106.5 cm round the chest."]
     tab.click("Place the order")
 
-    sweater = copy ann.send(Server.sweaters.mine())[0]
+    sweater = sweater_of(ann, ann.send(Server.sweaters.mine())[0].id)
     expect tab.address() == "/sweaters/{sweater.id}"
     expect sweater.design.pattern.name == "Tígull" and sweater.design.colorway is :moss
     expect sweater.design.measurements == Measurements { chest: 96.5, looseness: 10 }

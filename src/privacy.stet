@@ -38,10 +38,28 @@ pub fn stranger_learns_nothing(
   in_first = refusal(() => ask(first, user, id, query))
   in_second = refusal(() => ask(second, user, id, query))
   proof_only(
-    facts.may_see(first, user.id, id)
-      or facts.may_see(second, user.id, id)
+    facts.is_party(first, user.id, id)
+      or facts.is_party(second, user.id, id)
       or (in_first is not none and identical(in_first, in_second))
   )
+}
+
+// A canceled commission's knitter is also refused in the same words, whatever else is saved.
+pub fn knitter_of_canceled_learns_nothing(
+  first: State,
+  second: State,
+  user: User,
+  id: Text,
+  query: Query,
+) -> ProofOnly<Bool> fails nothing {
+  claim result
+
+  in_first = refusal(() => ask(first, user, id, query))
+  in_second = refusal(() => ask(second, user, id, query))
+  spec is_hers = facts.is_knitter(first, user.id, id) and facts.is_knitter(second, user.id, id)
+  spec applies = is_hers and facts.is_canceled(first, id) and facts.is_canceled(second, id)
+  prove if applies { in_first is not none and identical(in_first, in_second) } by { cases query }
+  proof_only(not applies or (in_first is not none and identical(in_first, in_second)))
 }
 
 // Whether staff can assign or decline a commission, and why not, only depends on its people and its

@@ -1,9 +1,11 @@
 // What a customer and their knitter see of a commission.
 import server/backend { User }
-import ../share/design { Design }
+import ../share/colorway { Colorway }
+import ../share/design { Design, Wearer }
+import ../share/pattern { Pattern }
 import ../share/progress { Lapse, Stage, Status }
 import ../share/sizing { Fit, Gauge }
-import ./access { Opened }
+import ./access { Opened, Sight }
 import ./account
 import ./changes { Version }
 import ./facts
@@ -83,14 +85,56 @@ export query one(user: User, db: State, id: Text) -> Sweater {
   shown(db, access.one(db, user, id))
 }
 
+// What a knitter's list has for a commission that was canceled.
+pub data Dropped { id: Text, customer: Text, wearer: Wearer, pattern: Pattern, colorway: Colorway }
+
+// It was the user's to knit, and has nothing but these parts of its own order.
+spec fn Dropped.is_true_for(self, db: State, user_id: Str) -> Bool {
+  facts.commission(db, @id) is some(saved)
+    and saved.knitter_id == user_id
+    and saved.phase is :canceled
+    and self == Dropped {
+      id: @id,
+      customer: db.names.row(saved.customer_id) else "",
+      wearer: saved.design.wearer,
+      pattern: saved.design.pattern,
+      colorway: saved.design.colorway,
+    }
+}
+
+pub type Item = sweater(Sweater) | dropped(Dropped)
+
+pub data Listed { key id: Text, item: Item }
+
+fn listed(db: State, sight: Sight) -> Listed {
+  item: Item = match sight {
+    :whole(opened) => :sweater(shown(db, opened))
+    :remnant(remnant) => :dropped(Dropped {
+      id: remnant.id,
+      customer: account.name_of(db, remnant.customer_id),
+      wearer: remnant.wearer,
+      pattern: remnant.pattern,
+      colorway: remnant.colorway,
+    })
+  }
+
+  Listed { id: sight.id(), item }
+}
+
 // The newest order comes first.
-export query mine(user: User, db: State) -> List<Sweater> {
-  claim succeeds and every sweater in result { sweater.is_true_for(db, user.id) }
-  claim succeeds and every id: Text {
-    if facts.is_listed_for(db, user.id, id) {
-      any sweater in result { sweater.id == id }
+export query mine(user: User, db: State) -> List<Listed> {
+  claim succeeds and every row in result {
+    match row.item {
+      :sweater(sweater) => sweater.id == row.id and sweater.is_true_for(db, user.id)
+      :dropped(dropped) => dropped.id == row.id and dropped.is_true_for(db, user.id)
     }
   }
 
-  access.all(db, user).map(opened => shown(db, opened)).sorted_by(it => it.id[..]).reversed()
+  claim succeeds and every id: Text {
+    if facts.is_listed_for(db, user.id, id) {
+      any row in result { row.id == id }
+    }
+  }
+
+  access.all(db, user).map(sight => listed(db, sight)).sorted_by(it => it.id[..]).reversed()
 }

@@ -1,6 +1,6 @@
 // The first screen has the sweaters that someone is knitting, and those that they've ordered.
 import ../../src/account
-import ../../src/sweaters { Sweater }
+import ../../src/sweaters { Dropped, Listed, Sweater }
 import ./layout { Shell }
 import ./standing { StatusBadge }
 import ./sweater_drawing { SweaterDrawing }
@@ -8,8 +8,8 @@ import ./sweater_drawing { SweaterDrawing }
 view Home() at "/" in Shell {
   live everything = await Server.sweaters.mine()
   live is_knitter = await Server.account.is_knitter()
-  live to_knit = @everything.filter(sweater => sweater.party is :knitter)
-  live ordered = @everything.filter(sweater => sweater.party is :customer)
+  live to_knit = @everything.filter(row => not is_ordered(row))
+  live ordered = @everything.filter(is_ordered)
   live has_needles = @is_knitter or not @to_knit.is_empty()
 
   <title>"Sweaters"</title>
@@ -19,7 +19,7 @@ view Home() at "/" in Shell {
       if @to_knit.is_empty() {
         <p class="empty">"When a coordinator gives you a commission, it will be here."</p>
       }
-      <Gallery sweaters={@to_knit}/>
+      <Gallery rows={@to_knit}/>
     }
     if not @has_needles or not @ordered.is_empty() {
       <header>
@@ -31,19 +31,28 @@ view Home() at "/" in Shell {
           "You haven't ordered one yet. All that you need is a tape measure and a pattern that you like."
         </p>
       }
-      <Gallery sweaters={@ordered}/>
+      <Gallery rows={@ordered}/>
     }
   </main>
 }
 
-// Those that are waiting for this person come first, and those that are over come last.
-view Gallery(sweaters: List<Sweater>) {
-  live in_order =
-    sweaters.sorted_by(it => (not standing.is_turn_of(it.party, it.status), it.status.is_over()))
+fn is_ordered(row: Listed) -> Bool { row.item is :sweater(sweater) and sweater.party is :customer }
 
-  if not sweaters.is_empty() {
+// Those that are waiting for this person come first, and those that are over come last.
+fn place_of(row: Listed) -> (Bool, Bool) {
+  :sweater(sweater) = row.item else return (true, true)
+  (not standing.is_turn_of(sweater.party, sweater.status), sweater.status.is_over())
+}
+
+view Gallery(rows: List<Listed>) {
+  if not rows.is_empty() {
     <ul class="gallery">
-      for sweater in @in_order { <SweaterCard sweater={sweater}/> }
+      for row in rows.sorted_by(place_of) {
+        match row.item {
+          :sweater(sweater) => <SweaterCard sweater={sweater}/>
+          :dropped(dropped) => <DroppedCard dropped={dropped}/>
+        }
+      }
     </ul>
   }
 }
@@ -68,6 +77,20 @@ view SweaterCard(sweater: Sweater) {
           <span class="status primary end">"Your turn"</span>
         }
       </div>
+    </div>
+  </li>
+}
+
+// It has no link, since there's no more for her to see.
+view DroppedCard(dropped: Dropped) {
+  <li class="card illustrated canceled">
+    <div class="picture">
+      <SweaterDrawing chart={dropped.pattern.chart} colorway={dropped.colorway}/>
+    </div>
+    <div class="caption">
+      <h2>"{dropped.customer}'s {dropped.pattern.name} for {dropped.wearer}"</h2>
+      <p class="muted">"{dropped.customer} canceled this commission."</p>
+      <div class="row"><StatusBadge status={:canceled} stage={none}/></div>
     </div>
   </li>
 }

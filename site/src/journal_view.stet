@@ -7,37 +7,41 @@ import ../../src/sweaters { Sweater }
 import ./wording { cm }
 
 pub view Journal(sweater: Sweater, entries: List<Entry>) {
+  <section class="card stack">
+    <h2>"Journal"</h2>
+    if sweater.status is not :canceled { <MessageForm sweater={sweater}/> }
+    <ol class="journal">
+      for entry in entries { <JournalEntry entry={entry}/> }
+    </ol>
+  </section>
+}
+
+view MessageForm(sweater: Sweater) {
   live other = if sweater.party is :knitter {
     sweater.customer
   } else {
     sweater.knitter else "your knitter"
   }
 
-  <section class="card stack">
-    <h2>"Journal"</h2>
-    <form
-      id="message"
-      data-never-store=""
-      on.submit={
-        await Server.journal.write(sweater.id, form)
-        form.reset()
-      }
-    >
-      <div>
-        <textarea
-          name="text"
-          aria-label="Write to {@other}"
-          placeholder="Write to {@other}…"
-          autocomplete="off"
-          required
-        ></textarea>
-      </div>
-      <button>"Send"</button>
-    </form>
-    <ol class="journal">
-      for entry in entries { <JournalEntry entry={entry}/> }
-    </ol>
-  </section>
+  <form
+    id="message"
+    data-never-store=""
+    on.submit={
+      await Server.journal.write(sweater.id, form)
+      form.reset()
+    }
+  >
+    <div>
+      <textarea
+        name="text"
+        aria-label="Write to {@other}"
+        placeholder="Write to {@other}…"
+        autocomplete="off"
+        required
+      ></textarea>
+    </div>
+    <button>"Send"</button>
+  </form>
 }
 
 view JournalEntry(entry: Entry) {

@@ -37,7 +37,7 @@ fn for_knitter(sweater: Sweater) -> Text {
     :approved => "The size is approved, so you can cast on."
     :knitting => "You're {work_at(sweater.stage)}."
     :finished => "You've finished this sweater."
-    :canceled => "{sweater.customer} canceled this commission."
+    :canceled => "This commission was canceled."
   }
 }
 

@@ -111,7 +111,11 @@ view Particulars(sweater: Sweater) {
       </dl>
       <small class="muted with-icon">
         <Icon name={icons.lock}/>
-        "Only its customer and knitter see this."
+        if sweater.status is :canceled {
+          "Only you see this."
+        } else {
+          "Only its customer and knitter see this."
+        }
       </small>
       if sweater.status.is_planning() { <PlanningButtons sweater={sweater}/> }
     </div>
