@@ -1,13 +1,16 @@
 // While its knitter is disabled, a commission has nobody working on it, and its customer is told.
 import test_tabs { css }
 import server/scenarios { TestClient, becomes_true, checkpoint, last_as_reply, wait }
+import ../share/progress { Status }
 import ./account { signed_in }
-import ./cast { Cast, approved, finished, started }
+import ./cast { Cast, approved, finished, ordered, started }
 import ./desk
 import ./journal
 import ./main { play }
 import ./orders
 import ./people { invited }
+import ./roles { Role }
+import ./sweaters
 
 with scenarios, test_tabs
 
@@ -83,5 +86,71 @@ test "a customer whose sweater is finished isn't told anything" {
     scene = finished()
     expect disable_sif(scene, invited("Kata", :coordinator).0).is_empty()
     expect scene.tab_of(scene.ann).is_visible("Your sweater is finished.")
+  })
+}
+
+// Ann orders another sweater, which Sif takes as far as this.
+fn another_at(first: Cast, status: Status) -> Cast {
+  scene = first.another(status.name, first.sif, first.sif_id)
+  while scene.sweater().status != status {
+    match scene.sweater().status {
+      :needs_knitter => scene.give_to(scene.sif_id)
+      :needs_gauge => scene.set_gauge(18)
+      :needs_approval => scene.ann.send(Server.orders.approve(scene.seen(), 24))
+      _ if status is :canceled => scene.ann.send(Server.orders.cancel(scene.seen()))
+      else => scene.move_on()
+    }
+  }
+
+  scene
+}
+
+// What Ann is told of a sweater at this status, while Sif is disabled.
+table notice_at(status: Status) -> Str? {
+  :needs_gauge or :needs_approval or :approved => finding
+  :knitting                                    => stopped
+  :needs_knitter or :finished or :canceled     => none
+}
+
+// Ann has a sweater at each status, and one more that's Una's.
+test "at every status, a customer is told just while their knitter is disabled, and nothing changes" {
+  set_time_limit(5m)
+  play(() => {
+    (unas, (_, una_id)) = (ordered(), invited("Una", :knitter))
+    unas.give_to(una_id)
+    scenes = Status.all.map(status => another_at(unas, status))
+    (admin, ann) = (copy unas.admin, copy unas.ann)
+    sweaters = ann.send(Server.sweaters.mine())
+    journals = scenes.map(scene => ann.send(Server.journal.entries(scene.id)))
+    tab = ann.open_tab("/")
+    usual = tab.screen()
+
+    wait(1m)
+    var since = checkpoint(), was_disabled = false
+    admin.send(Server.people.set_role(unas.sif_id, each(Role.all)))
+    for is_disabled in [false, true, true, false, true] {
+      admin.send(Server.people.set_disabled(unas.sif_id, is_disabled))
+      wait(1m)
+      mails = since.outgoing_calls("MAIL").map(call => copy last_as_reply([copy call]).body)
+      is_news = is_disabled and not was_disabled
+      expect mails.size == (if is_news { 4 } else { 0 })
+      expect since.outgoing_calls("MAIL ann@example.com").size == mails.size
+      expect (tab.screen() == usual) == not is_disabled
+      expect tab.count(css("li p", showing: "no longer")) == (if is_disabled { 4 } else { 0 })
+
+      for i, scene in scenes {
+        notice = if is_disabled { notice_at(Status.all[i]) } else { none }
+        expect mails.any(mail => mail.contains(scene.id)) == (is_news and notice is not none)
+        screen = scene.tab_of(ann)
+        expect screen.screen().contains("no longer") == (notice is not none)
+        if notice is some(text) { expect screen.is_visible(text) }
+        expect screen.is_visible("Order again") == (notice == stopped)
+        screen.close()
+      }
+
+      expect ann.send(Server.sweaters.mine()) == sweaters
+      expect scenes.map(scene => ann.send(Server.journal.entries(scene.id))) == journals
+      (since, was_disabled) = (checkpoint(), is_disabled)
+    }
   })
 }
