@@ -2,7 +2,7 @@
 
 ## Open questions
 1. **Which round has to take whole repeats?** The brief gives only a chest measurement, so sizes are counted round the chest: a size is a whole number of repeats, at the knitter's gauge. Sleeves and length are for the customer and the knitter to agree. She keeps the yoke whole by adding whole repeats for the sleeves.
-2. **What if a knitter can't finish?** "Nothing can be changed once knitting starts" is taken at its word, so a started sweater can't be canceled or given to someone else, whose gauge would differ. It stays at its stage, and the customer orders again. If she has been disabled, only the desk says so, and the customer still reads that she's knitting it.
+2. **What if a knitter can't finish?** "Nothing can be changed once knitting starts" is taken at its word, so a started sweater can't be canceled or given to someone else, whose gauge would differ. It stays at its stage, and the customer orders again.
 3. **May a customer approve a size that's smaller than their chest?** With little looseness, the nearest size below can be. It's offered, as the brief asks, with a warning.
 4. **Are the daily limits right, and should joining stay open?** The brief has no limits, so those below leave room for a choir of 50. Someone with many email addresses can still place 50 orders from each, and staff can only decline them one at a time. The alternative is to invite customers too (share/joining.stet).
 
@@ -16,6 +16,7 @@
 - A change of gauge or pattern cancels my approval. So does a change of measurements or of knitter.
 - Nobody but me can approve my size, and knitting never starts without my approval.
 - Nothing can be changed once knitting starts. The sweater only moves forward, one stage at a time.
+- Disabling or enabling my knitter never changes my order, her gauge, my approval or the stage.
 
 **Privacy**
 - My measurements are seen only by me and by the knitter who is assigned to me now. That goes for the sizes too, which would give them away, and for what we write to each other.
@@ -50,5 +51,7 @@
 - A canceled commission stays on its knitter's list, with only its customer, who it was for, its pattern and its colors. The mail about it leads to that list. A finished one stays with her whole, for repairs.
 - The customer and the knitter are mailed about each step that someone else takes. A mail has no measurement, size or message in it. Messages that follow one another within an hour make one mail. Someone who is disabled isn't mailed, except that a customer always hears of a new knitter.
 - A knitter who is given another role keeps the commissions that she has, and gets no more. One who is disabled can't sign in. The desk points out both.
+- While a knitter is disabled, whatever her role, each of her commissions that isn't finished or canceled tells its customer that she's no longer working on it, in their list and on its screen. One that hasn't been started says that another knitter will be found, and can still be changed, approved or canceled. One that has says that it's stopped, and links to a new order in the same pattern and colors.
+- Disabling a knitter mails her customers, once for each such commission. Nobody is mailed if she was already disabled, or when she's enabled or given another role.
 - In a day, which ends at midnight in Iceland, a customer or a knitter can place 50 orders, write 200 messages and make 300 other changes. Staff have no limit, and a restart begins the count again.
 - A new server starts with six patterns. No two on offer have the same name.

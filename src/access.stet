@@ -216,6 +216,12 @@ pub fn summaries(db: State, staff: Staff) -> List<Summary> {
   db.commissions.all().map(row => summarize(staff, row.key(), row.value()))
 }
 
+pub fn summaries_for_knitter(db: State, staff: Staff, knitter_id: Str) -> List<Summary> {
+  db.commissions
+    .all_with_key(it => it.knitter, knitter_id)
+    .map(row => summarize(staff, row.key(), row.value()))
+}
+
 pub type Decision = assign(knitter_id: Text?) | decline
 
 pub fn Decision.applied_to(self, was: Commission) -> Commission {

@@ -47,6 +47,10 @@ pub fn tell_last_knitter(edit tx: Tx, knitter_id: Str) {
   post(edit tx, knitter_id, "A commission has been taken off your list", none)
 }
 
+pub fn tell_knitter_has_left(edit tx: Tx, customer_id: Str, id: Str) {
+  post(edit tx, customer_id, "Your knitter is no longer working on your sweater", Text(id))
+}
+
 table for_customer(news: News) -> Literal? {
   :assigned(_)               => "Your sweater has a knitter"
   :unassigned                => "We're finding you another knitter"

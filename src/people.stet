@@ -9,9 +9,11 @@ import fields
 import server/backend { After, Staff, Tx }
 import server/members
 import server/password_reset
+import ./access
 import ./account
 import ./account { UserName }
 import ./account_mail
+import ./news_mail
 import ./roles
 import ./roles { Role }
 import ./state { database, State }
@@ -101,8 +103,18 @@ export mutation set_disabled(
   claim identical(db, old db)
 
   if is_disabled {
+    was_disabled = tx.members.get(id)?.disabled == true
     members.disable(edit tx, id, members.as_staff(staff), database)
+    if not was_disabled { tell_customers(db, edit tx, staff, id) }
   } else {
     members.enable(edit tx, id, members.as_staff(staff), database)
+  }
+}
+
+// This doesn't go by their role, since a knitter who's given another keeps her commissions.
+fn tell_customers(db: State, edit tx: Tx, staff: Staff, knitter_id: Str) {
+  for summary in access.summaries_for_knitter(db, staff, knitter_id) {
+    if summary.status.is_over() { continue }
+    news_mail.tell_knitter_has_left(edit tx, summary.customer_id, summary.id)
   }
 }

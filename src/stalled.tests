@@ -1,4 +1,5 @@
 // While its knitter is disabled, a commission has nobody working on it, and its customer is told.
+import tasks
 import test_tabs { css }
 import server/scenarios { TestClient, becomes_true, checkpoint, last_as_reply, wait }
 import ../share/progress { Status }
@@ -8,7 +9,7 @@ import ./desk
 import ./journal
 import ./main { play }
 import ./orders
-import ./people { invited }
+import ./people { id_of, invited }
 import ./roles { Role }
 import ./sweaters
 
@@ -151,6 +152,37 @@ test "at every status, a customer is told just while their knitter is disabled, 
       expect ann.send(Server.sweaters.mine()) == sweaters
       expect scenes.map(scene => ann.send(Server.journal.entries(scene.id))) == journals
       (since, was_disabled) = (checkpoint(), is_disabled)
+    }
+  })
+}
+
+test "of two who disable a knitter at the same time, only one causes a mail" {
+  play(() => {
+    (scene, (kata, _)) = (started(), invited("Kata", :coordinator))
+    wait(1m)
+    since = checkpoint()
+    simulate(only: [], () => {
+      staff = [copy kata, copy scene.admin]
+      replies =
+        tasks.map_index(2, i => staff[i].post_call(Server.people.set_disabled(scene.sif_id, true)))
+      expect replies.all(reply => reply.status() == 200)
+      wait(1m)
+      expect since.outgoing_calls("MAIL ann@example.com").size == 1
+    })
+  })
+}
+
+test "a customer who is disabled, or who disables their own knitter, isn't mailed" {
+  play(() => {
+    scene = started()
+    ann_id = id_of(scene.admin, "ann")
+    if each(false, true) {
+      scene.admin.send(Server.people.set_disabled(ann_id, true))
+      expect disable_sif(scene, scene.admin).is_empty()
+    } else {
+      scene.admin.send(Server.people.set_role(ann_id, :coordinator))
+      expect disable_sif(scene, scene.ann).is_empty()
+      expect scene.tab_of(scene.ann).is_visible(stopped)
     }
   })
 }

@@ -1,5 +1,6 @@
 // What a customer and their knitter see of a commission.
 import server/backend { User }
+import server/members { Members }
 import ../share/colorway { Colorway }
 import ../share/design { Design, Wearer }
 import ../share/pattern { Pattern }
@@ -9,7 +10,7 @@ import ./access { Opened, Sight }
 import ./account
 import ./changes { Version }
 import ./facts
-import ./state { State }
+import ./state { database, State }
 
 pub type Party = access.Party
 
@@ -137,4 +138,38 @@ export query mine(user: User, db: State) -> List<Listed> {
   }
 
   access.all(db, user).map(sight => listed(db, sight)).sorted_by(it => it.id[..]).reversed()
+}
+
+// The user's sweaters that aren't over, and whose knitter is disabled. It's a query of its own
+// because one that takes `db` can't read the accounts. The page may get it a moment after the
+// sweaters, so it has their versions, and can't be taken for news of the next knitter.
+export query stalled(user: User) -> List<Version> {
+  stalled_in(database.state(), database.members(), user)
+}
+
+fn stalled_in(db: State, accounts: Members, user: User) -> List<Version> {
+  claim every version in result {
+    facts.may_see(db, user.id, version.id) and is_stalled(db, accounts, version)
+  }
+
+  claim every version: Version {
+    if facts.is_listed_for(db, user.id, version.id) and is_stalled(db, accounts, version) {
+      result.has(version)
+    }
+  }
+
+  access.all(db, user).filter_map(sight => {
+    :whole(Opened { id, commission, .. }) = sight else return none
+    knitter = try accounts.get(try commission.knitter_id)
+    if not knitter.disabled or commission.status().is_over() { return none }
+    some(Version { id, revision: commission.revision })
+  })
+}
+
+spec fn is_stalled(db: State, accounts: Members, version: Version) -> Bool {
+  facts.commission(db, version.id) is some(saved)
+    and saved.revision == version.revision
+    and saved.phase is not :canceled | :started(:finished)
+    and saved.knitter_id is some(knitter_id)
+    and accounts.get(knitter_id)?.disabled == true
 }

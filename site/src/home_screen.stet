@@ -1,12 +1,14 @@
 // The first screen has the sweaters that someone is knitting, and those that they've ordered.
 import ../../src/account
+import ../../src/changes { Version }
 import ../../src/sweaters { Dropped, Listed, Sweater }
 import ./layout { Shell }
-import ./standing { StatusBadge }
+import ./standing { OrderAgain, StatusBadge, SweaterBadge }
 import ./sweater_drawing { SweaterDrawing }
 
 view Home() at "/" in Shell {
   live everything = await Server.sweaters.mine()
+  live stalled = await Server.sweaters.stalled()
   live is_knitter = await Server.account.is_knitter()
   live to_knit = @everything.filter(row => not is_ordered(row))
   live ordered = @everything.filter(is_ordered)
@@ -19,7 +21,7 @@ view Home() at "/" in Shell {
       if @to_knit.is_empty() {
         <p class="empty">"When a coordinator gives you a commission, it will be here."</p>
       }
-      <Gallery rows={@to_knit}/>
+      <Gallery rows={@to_knit} stalled={[]}/>
     }
     if not @has_needles or not @ordered.is_empty() {
       <header>
@@ -31,7 +33,7 @@ view Home() at "/" in Shell {
           "You haven't ordered one yet. All that you need is a tape measure and a pattern that you like."
         </p>
       }
-      <Gallery rows={@ordered}/>
+      <Gallery rows={@ordered} stalled={@stalled}/>
     }
   </main>
 }
@@ -44,12 +46,15 @@ fn place_of(row: Listed) -> (Bool, Bool) {
   (not standing.is_turn_of(sweater.party, sweater.status), sweater.status.is_over())
 }
 
-view Gallery(rows: List<Listed>) {
+view Gallery(rows: List<Listed>, stalled: List<Version>) {
   if not rows.is_empty() {
     <ul class="gallery">
       for row in rows.sorted_by(place_of) {
         match row.item {
-          :sweater(sweater) => <SweaterCard sweater={sweater}/>
+          :sweater(sweater) => <SweaterCard
+            sweater={sweater}
+            is_stalled={stalled.has(sweater.version)}
+          />
           :dropped(dropped) => <DroppedCard dropped={dropped}/>
         }
       }
@@ -57,7 +62,7 @@ view Gallery(rows: List<Listed>) {
   }
 }
 
-view SweaterCard(sweater: Sweater) {
+view SweaterCard(sweater: Sweater, is_stalled: Bool) {
   live design = sweater.design
 
   <li class="card illustrated" class.canceled={sweater.status is :canceled}>
@@ -70,10 +75,14 @@ view SweaterCard(sweater: Sweater) {
     </div>
     <div class="caption">
       <h2><a href="/sweaters/{sweater.id}">{standing.title_of(sweater)}</a></h2>
-      <p class="muted">{standing.whats_next(sweater)}</p>
+      <p class="muted">{standing.whats_next(sweater, is_stalled)}</p>
       <div class="row">
-        <StatusBadge status={sweater.status} stage={sweater.stage}/>
-        if standing.is_turn_of(sweater.party, sweater.status) {
+        <SweaterBadge sweater={sweater} is_stalled={is_stalled}/>
+        if is_stalled {
+          if sweater.status is :knitting {
+            <div class="again end"><OrderAgain design={@design}/></div>
+          }
+        } else if standing.is_turn_of(sweater.party, sweater.status) {
           <span class="status primary end">"Your turn"</span>
         }
       </div>

@@ -1,4 +1,5 @@
 // Where a commission stands, in words for the person who is looking at it.
+import ../../share/design { Design }
 import ../../share/progress { Stage, Status }
 import ../../src/sweaters { Party, Sweater }
 
@@ -13,8 +14,19 @@ pub table is_turn_of(party: Party, status: Status) -> Bool {
   _         | _                         => false
 }
 
-pub fn whats_next(sweater: Sweater) -> Text {
+// A sweater is stalled while its knitter is disabled, which only its customer can be here to see.
+pub fn whats_next(sweater: Sweater, is_stalled: Bool) -> Text {
+  if is_stalled { return while_stalled(sweater) }
   if sweater.party is :knitter { for_knitter(sweater) } else { for_customer(sweater) }
+}
+
+fn while_stalled(sweater: Sweater) -> Text {
+  gone = "{sweater.knitter else "Your knitter"} is no longer working on it"
+  if sweater.status.is_planning() {
+    "{gone}. We'll find you another knitter."
+  } else {
+    "{gone}, so the knitting has stopped."
+  }
 }
 
 fn for_customer(sweater: Sweater) -> Text {
@@ -46,6 +58,23 @@ table work_at(stage: Stage?) -> Str {
   some(:sleeves) => "knitting the sleeves"
   some(:yoke)    => "knitting the yoke"
   else           => "washing it and drying it to shape"
+}
+
+pub view SweaterBadge(sweater: Sweater, is_stalled: Bool) {
+  if not is_stalled {
+    <StatusBadge status={sweater.status} stage={sweater.stage}/>
+  } else if sweater.status.is_planning() {
+    <StatusBadge status={:needs_knitter} stage={none}/>
+  } else {
+    <span class="badge danger">"Stopped"</span>
+  }
+}
+
+// The form begins from the same pattern and colors.
+pub view OrderAgain(design: Design) {
+  <a class="button end" href="/order?pattern={design.pattern.id}&colors={design.colorway.name}">
+    "Order again"
+  </a>
 }
 
 pub view StatusBadge(status: Status, stage: Stage?) {

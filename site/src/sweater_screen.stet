@@ -9,7 +9,7 @@ import ./layout { AskBeforeLeaving, Shell }
 import ./needles { AboutStage, FixedSize, MoveOn }
 import ./planning_buttons { PlanningButtons }
 import ./sizes { LapseNotice, Sizes }
-import ./standing { StatusBadge }
+import ./standing { OrderAgain, SweaterBadge }
 import ./sweater_drawing { SweaterDrawing }
 import ./tracker { Tracker }
 import ./wording { cm }
@@ -18,6 +18,8 @@ import ../../share/sizing { Fit }
 view SweaterScreen(id: Text) at "/sweaters/{id}" in Shell {
   live sweater = await Server.sweaters.one(id)
   live entries = await Server.journal.entries(id)
+  live stalled = await Server.sweaters.stalled()
+  live is_stalled = @stalled.has(@sweater.version)
 
   <title>{standing.title_of(@sweater)}</title>
   <AskBeforeLeaving form_ids={["gauge", "message"]}/>
@@ -25,9 +27,9 @@ view SweaterScreen(id: Text) at "/sweaters/{id}" in Shell {
     <header>
       <hgroup>
         <h1>{standing.title_of(@sweater)}</h1>
-        <p role="status">{standing.whats_next(@sweater)}</p>
+        <p role="status">{standing.whats_next(@sweater, @is_stalled)}</p>
       </hgroup>
-      <StatusBadge status={@sweater.status} stage={@sweater.stage}/>
+      <SweaterBadge sweater={@sweater} is_stalled={@is_stalled}/>
     </header>
     if @sweater.status is not :canceled {
       <Tracker status={@sweater.status} stage={@sweater.stage}/>
@@ -35,7 +37,7 @@ view SweaterScreen(id: Text) at "/sweaters/{id}" in Shell {
     <div class="with-aside">
       <div class="stack">
         if @sweater.approved is some(fit) and @sweater.status is not :canceled {
-          <Knitting sweater={@sweater} fit={fit}/>
+          <Knitting sweater={@sweater} fit={fit} is_stalled={@is_stalled}/>
         }
         if @sweater.status is :canceled {
           <p class="alert">"This sweater won't be knitted."</p>
@@ -48,14 +50,25 @@ view SweaterScreen(id: Text) at "/sweaters/{id}" in Shell {
   </main>
 }
 
-view Knitting(sweater: Sweater, fit: Fit) {
+view Knitting(sweater: Sweater, fit: Fit, is_stalled: Bool) {
   if sweater.party is :knitter and sweater.status is not :finished {
     <MoveOn sweater={sweater} fit={fit}/>
   }
   if sweater.stage is some(stage) {
-    if sweater.party is :customer { <AboutStage stage={stage}/> }
+    if is_stalled {
+      <Stopped sweater={sweater}/>
+    } else if sweater.party is :customer {
+      <AboutStage stage={stage}/>
+    }
     <FixedSize sweater={sweater} fit={fit}/>
   }
+}
+
+view Stopped(sweater: Sweater) {
+  <section class="card row">
+    <p>"Another knitter can't take it over, since her gauge would differ."</p>
+    <OrderAgain design={sweater.design}/>
+  </section>
 }
 
 view Planning(sweater: Sweater) {
