@@ -1,7 +1,7 @@
 import test_tabs { css }
 import server/scenarios { becomes_true, wait }
 import ./account { joined }
-import ./cast { approved, assigned }
+import ./cast { approved, assigned, gauged }
 import ./main { play }
 import ./orders { usual_order }
 import ./people { invited }
@@ -36,6 +36,18 @@ test "the journal tells a commission's story, newest first" {
       "You placed the order.",
     ]
     expect tab.texts(css(".journal time"))[..2] == ["now", "3 days ago"]
+  })
+}
+
+test "with no mouse, a customer reads the date and the time of day of their approval" {
+  play(() => {
+    scene = gauged()
+    wait(30h + 25m)
+    scene.ann.send(Server.orders.approve(scene.seen(), 24))
+    wait(72h)
+    approval = copy scene.tab_of(scene.ann).texts(css(".journal li"))[0]
+    expect approval.contains("You approved 106.7 cm.")
+    expect approval.contains("Mar 2, 2027") and approval.contains("3:25")
   })
 }
 
