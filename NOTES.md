@@ -48,6 +48,7 @@
 - A gauge belongs to one knitter and one commission. A new knitter enters her own.
 - A pattern's chart never changes. A retired pattern can't be chosen, but commissions that have it keep it.
 - Each commission has a journal of what has happened and what its two people have written. They can write at any stage, unless it's canceled, and a new knitter can read all of it.
+- A time in the journal or on the desk says how long ago it was, and its date and time of day in the reader's own zone.
 - A canceled commission stays on its knitter's list, with only its customer, who it was for, its pattern and its colors. The mail about it leads to that list. A finished one stays with her whole, for repairs.
 - The customer and the knitter are mailed about each step that someone else takes. A mail has no measurement, size or message in it. Messages that follow one another within an hour make one mail. Someone who is disabled isn't mailed, except that a customer always hears of a new knitter.
 - A knitter who is given another role keeps the commissions that she has, and gets no more. One who is disabled can't sign in. The desk points out both.

@@ -1,11 +1,11 @@
 // The coordinators' list of every commission.
 import extra/data_table { DataTable, FilterOption }
-import widgets/relative_time { RelativeTime }
 import ../../share/progress { Status }
 import ../../src/desk { Line }
 import ./assign_dialog { AssignDialog }
 import ./layout { Shell }
 import ./standing { StatusBadge }
+import ./when { When }
 
 const status_field = "assignment.status"
 
@@ -69,8 +69,8 @@ view Cell(line: Line, field: Str, on.assign) {
       {line.knitter else "–"}
       if line.has_lost_knitter { <span class="badge danger">"Has left"</span> }
     </span>
-    "ordered_at" => <RelativeTime at={line.ordered_at} is_past={true}/>
-    "changed_at" => <RelativeTime at={line.changed_at} is_past={true}/>
+    "ordered_at" => <When at={line.ordered_at}/>
+    "changed_at" => <When at={line.changed_at}/>
     "actions" => if line.assignment.status.is_planning() {
       verb = if line.knitter is none { "Assign" } else { "Reassign" }
       <button

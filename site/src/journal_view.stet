@@ -1,9 +1,9 @@
 // A commission's journal, and the form for writing in it.
 import avatar { Avatar }
-import widgets/relative_time { RelativeTime }
 import ../../share/progress { Stage }
 import ../../src/journal { Entry }
 import ../../src/sweaters { Sweater }
+import ./when { When }
 import ./wording { cm }
 
 pub view Journal(sweater: Sweater, entries: List<Entry>) {
@@ -56,7 +56,7 @@ view JournalEntry(entry: Entry) {
       <span class="dot"></span>
       <p class="said">{sentence(entry)}</p>
     }
-    <small class="muted"><RelativeTime at={entry.at} is_past={true}/></small>
+    <small class="muted"><When at={entry.at}/></small>
   </li>
 }
 
