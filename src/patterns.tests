@@ -109,3 +109,16 @@ test "only staff can add or retire a pattern" with scenarios, test_tabs {
     }
   })
 }
+
+test "a zero-width space or a soft hyphen doesn't make a name different" with scenarios {
+  play(() => {
+    (kata, _) = invited("Kata", :coordinator)
+    for name in ["Al\u{200b}da", "Alda\u{ad}"] {
+      expect kata.send(Server.patterns.add(plaid().chart, name, "")) fails e
+        and e.message == "Another pattern on offer has that name."
+    }
+
+    kata.send(Server.patterns.add(plaid().chart, "Alda 2", ""))
+    expect kata.send(Server.patterns.on_offer()).size == 7
+  })
+}
