@@ -122,3 +122,69 @@ test "a zero-width space or a soft hyphen doesn't make a name different" with sc
     expect kata.send(Server.patterns.on_offer()).size == 7
   })
 }
+
+fn is_free(name: Str, on_offer: PatternName) -> Bool {
+  var db = State {}
+  db.patterns.put("1", PatternRow { pattern: Pattern { ..plaid(), name: on_offer } })
+  check_name_is_free(db, name) catch _ { return false }
+  true
+}
+
+// Unicode's own lists, and the empty cell of Braille and the placeholder for an object.
+fn unseen_characters() -> List<Char> {
+  var found: List<Char> = ['\u{2800}', '\u{fffc}']
+  for property in ["Default_Ignorable_Code_Point", "Cc", "Cf", "White_Space"] {
+    for range in (unicode.property_ranges(property) else panic("no {property}")).chunks(2) {
+      for code in range[0]..=range[1] { found.push(Char.of(code) else panic("not a character")) }
+    }
+  }
+
+  found
+}
+
+// A space that's inside a word does show, and a page draws a run of them as one.
+test "no character that doesn't show makes a name different, whichever name has it" {
+  set_time_limit(2m)
+  for unseen in unseen_characters() {
+    var alike: List<Text> = [
+      "{unseen}Fjöll 2",
+      "Fjöll{unseen} 2",
+      "Fjöll {unseen} 2",
+      "Fjöll 2{unseen}{unseen}",
+    ]
+    if unseen.is_space() or unseen == '\u{2800}' {
+      alike.push("Fjöll{unseen}2")
+    } else {
+      alike += ["Fj{unseen}öll 2", "Fjo{unseen}\u{308}ll 2"]
+    }
+
+    for name in alike {
+      expect not is_free(name, on_offer: "Fjöll 2") and not is_free("Fjöll 2", on_offer: name)
+    }
+  }
+}
+
+test "a character that shows does make a name different" (added: Char) {
+  if unicode.is_word_char(added) and not unicode.is_default_ignorable(added) {
+    expect is_free("Al{added}da", on_offer: "Alda")
+  }
+
+  expect is_free(each("Al da", "Álda", "Al-da", "Alda 2"), on_offer: "Alda")
+}
+
+test "a retired pattern isn't offered again beside one that looks the same" with scenarios {
+  play(() => {
+    admin = signed_in("admin")
+    admin.send(Server.patterns.set_retired("alda", true))
+    admin.send(Server.patterns.add(plaid().chart, "Al\u{200b}da", ""))
+    expect admin.send(Server.patterns.set_retired("alda", false)) fails e
+      and e.message == "Another pattern on offer has that name."
+  })
+}
+
+test "a name with nothing that shows is as blank as no name" with scenarios {
+  play(() => {
+    adding = Server.patterns.add(plaid().chart, each("\u{ad}", "\u{200e} \u{3164}"), "")
+    expect signed_in("admin").send(adding) fails e and e.message.starts_with("Enter a name")
+  })
+}
