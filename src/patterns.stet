@@ -41,6 +41,10 @@ export mutation add(
   description: Description,
 ) {
   if chart.stitches.all(yarn => yarn is :main) { fail calls.invalid("Paint some stitches first.") }
+  if key_of(name).is_empty() {
+    fail calls.invalid("Enter a name that can be seen.", field: "name")
+  }
+
   check_name_is_free(db, name)
   id = tx.new_id()
   db.patterns.insert(id, PatternRow { pattern: Pattern { id, name, description, chart } })
@@ -54,8 +58,32 @@ export mutation set_retired(_staff: Staff, edit db: State, id: Text, is_retired:
 
 // A retired pattern's name is free, so that a corrected copy can have it.
 fn check_name_is_free(db: State, name: Str) {
-  if listed(db, is_retired: false)
-      .any(other => unicode.name_key(other.name) == unicode.name_key(name)) {
+  key = key_of(name)
+  if listed(db, is_retired: false).any(other => key_of(other.name) == key) {
     fail calls.invalid("Another pattern on offer has that name.", field: "name")
   }
+}
+
+// Names have the same key if they differ only in case, or in characters that don't show. A page
+// draws a run of spaces as one.
+fn key_of(name: Str) -> Text {
+  var shown = ""
+  for character in name.chars {
+    if character.is_space() or character == empty_braille_cell {
+      shown.push(' ')
+    } else if not is_invisible(character) {
+      shown.push_char(character)
+    }
+  }
+
+  unicode.name_key(unicode.words(shown).join(" "))
+}
+
+const empty_braille_cell = '\u{2800}'
+const object_placeholder = '\u{fffc}'
+
+fn is_invisible(character: Char) -> Bool {
+  unicode.is_default_ignorable(character)
+    or unicode.category(character) is :control | :format
+    or character == object_placeholder
 }
