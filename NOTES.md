@@ -1,10 +1,7 @@
 # Notes
 
 ## Open questions
-1. **Which round has to take whole repeats?** The brief gives only a chest measurement, so sizes are counted round the chest: a size is a whole number of repeats, at the knitter's gauge. Sleeves and length are for the customer and the knitter to agree. She keeps the yoke whole by adding whole repeats for the sleeves.
-2. **What if a knitter can't finish?** "Nothing can be changed once knitting starts" is taken at its word, so a started sweater can't be canceled or given to someone else, whose gauge would differ. It stays at its stage, and the customer orders again.
-3. **May a customer approve a size that's smaller than their chest?** With little looseness, the nearest size below can be. It's offered, as the brief asks, with a warning.
-4. **Are the daily limits right, and should joining stay open?** The brief has no limits, so those below leave room for a choir of 50. Someone with many email addresses can still place 50 orders from each, and staff can only decline them one at a time. The alternative is to invite customers too (share/joining.stet).
+None.
 
 ## Rules that must always hold
 **Sizes**
@@ -37,12 +34,15 @@
 | An admin | The same as a coordinator | The same, invites knitters and staff, and gives out roles |
 
 ## Other rules
+- Sizes are counted round the chest. Sleeves and length are for the customer and the knitter to agree, and she keeps the yoke whole by adding whole repeats for the sleeves.
+- A size that's smaller than the chest is offered, with a warning.
 - If a wish is exactly a whole number of repeats, that one size is offered.
 - Sizes are worked out exactly, and shown to the nearest millimeter.
 - A chest is from 40 to 200 cm, a looseness from 0 to 40 cm, and a gauge from 8 to 40 stitches, each to one decimal place, written with a point or a comma. A repeat is from 2 to 24 stitches.
 - A change of colors, or of who it's for, leaves the approval alone. A change of pattern keeps the gauge, until the knitter enters another.
 - A measurement, a gauge or a message that's half entered can't come back after a reload, so the page asks before it's left.
 - The stages are body, sleeves, yoke, washing and finished.
+- A started sweater can't be canceled or given to another knitter, even if its own can't finish. It stays at its stage, and the customer orders again.
 - Nobody knits their own commission.
 - Only an admin can send a knitter's invitation again, or turn it into a customer's. A coordinator can withdraw it.
 - A gauge belongs to one knitter and one commission. A new knitter enters her own.
@@ -54,5 +54,6 @@
 - A knitter who is given another role keeps the commissions that she has, and gets no more. One who is disabled can't sign in. The desk points out both.
 - While a knitter is disabled, whatever her role, each of her commissions that isn't finished or canceled tells its customer that she's no longer working on it, in their list and on its screen. One that hasn't been started says that another knitter will be found, and can still be changed, approved or canceled. One that has says that it's stopped, and links to a new order in the same pattern and colors.
 - Disabling a knitter mails her customers, once for each such commission. Nobody is mailed if she was already disabled, or when she's enabled or given another role.
+- Anyone may join, as a customer.
 - In a day, which ends at midnight in Iceland, a customer or a knitter can place 50 orders, write 200 messages and make 300 other changes. Staff have no limit, and a restart begins the count again.
 - A new server starts with six patterns. No two on offer have the same name. Case, extra spaces and characters that don't show make no difference to a name, so one with nothing that shows is blank.

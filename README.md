@@ -1,6 +1,6 @@
 # A Yoke That Fits
 
-A commission portal for an Icelandic sweater association. A yoke's pattern has to repeat a whole number of times, so a sweater can only be knitted in certain sizes, and they depend on whose hands knit it. A customer orders, a coordinator assigns a knitter, and the knitter enters her gauge. The customer then approves the nearest size below their wish or the nearest above it, and follows the knitting stage by stage. NOTES.md has the rules, and the open questions.
+A commission portal for an Icelandic sweater association. A yoke's pattern has to repeat a whole number of times, so a sweater can only be knitted in certain sizes, and they depend on whose hands knit it. A customer orders, a coordinator assigns a knitter, and the knitter enters her gauge. The customer then approves the nearest size below their wish or the nearest above it, and follows the knitting stage by stage. NOTES.md has the rules.
 
     ADMIN_EMAIL=you@example.com ADMIN_PASSWORD=… stet run --watch    # serves http://127.0.0.1:8081
     stet test                                                        # checks the code and runs its tests
@@ -25,7 +25,7 @@ Those need Node 22.15 or later, and one test needs Chromium. Sign in as the admi
 | A customer is told when their knitter has been disabled | The list of stalled sweaters has just those of the customer's that aren't finished or canceled, and whose knitter is disabled. Disabling or enabling someone changes no commission or journal | That the screens get that list and show it, and the mail |
 | A measurement, a size or a message isn't kept on the device | The compiler checks that no screen uses the device's storage | That the typing which Stet keeps by itself leaves them out, and that the browser is told not to remember them. A test checks every text field on the screens about a sweater, so only a new screen has to be added to it |
 
-src/model.tests also compares the server with a plain model of NOTES.md, for what each of four people can do, sees and is mailed. Other tests play scenes with lost replies, races and crashes. Beyond the last row, nothing about the page is proved, and nor is sign-in.
+src/model.tests also compares the server with a plain model of NOTES.md, for what each of four people can do, sees and is mailed. Other tests play scenes with lost replies, races and crashes. Beyond the last row, nothing about the page is proved, and nor are sign-in and the check of a pattern's name.
 
 One account can only add so much in a day, as NOTES.md says. That's checked on every change and tested, but not proved. The store refuses the change after its mutation has run, so wherever the table says that something is accepted or can be done, that's within the day's limit.
 
@@ -39,7 +39,7 @@ Whoever can read the server's disk can read the measurements. **Admins are trust
 - site/ is the page, which starts in site/src/app.stet.
 - The .tests files are the tests, and src/cast.tests sets the scene for most of them.
 
-The page uses Stet's look, data table, dialogs, menus, toasts, icons, avatars, relative times and undo. It leaves out the combobox for choosing a knitter, since a coordinator compares all their workloads and doesn't search by name. The yokes, charts and tape measure are drawn by hand, as no part draws such things.
+The page uses Stet's look, data table, dialogs, menus, toasts, icons, avatars, relative times and undo. It leaves out the combobox for choosing a knitter, since a coordinator compares all their workloads and doesn't search by name. It leaves out tooltips for exact times, which are written out so that a phone shows them too. The yokes, charts and tape measure are drawn by hand, as no part draws such things.
 
 ## Putting it online
 Stet's pages are experimental. Run `stet accept` after any change to the saved types.
