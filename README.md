@@ -22,7 +22,7 @@ Those need Node 22.15 or later, and one test needs Chromium. Sign in as the admi
 | Nobody else can tell what the measurements are | Only four functions, the rules and the knitters' index, with whatever they call, can look inside a saved commission or journal. A stranger who asks for a sweater, its order or its journal is refused in the same words, whatever is saved. The coordinators' summary doesn't depend on a measurement, and nor does the step that assigns or declines refuse by one | That no other reply gives one away. Tests compare what outsiders are sent for two sets of measurements, before, during and after the knitting. The outsiders include staff and the knitter of that customer's other sweater |
 | The journal is only added to | For every mutation. Each entry is in its writer's name, and only the commission's two people write messages. A message goes in the journal that it was sent to | Which entries each step writes |
 | Each step is mailed | Unless it's their own step, the function that saves one queues a mail to the customer for a change of knitter, a new gauge, a stage or a decline. It queues one to the knitter when she gets or loses the commission, its order changes, or it's approved or canceled. The customer's mail about a new knitter is marked to go even if they're disabled. The function that queues it only takes a fixed sentence | That each step is saved by that function, that the queued letter has that person and that mark in it, and the mail for a message or for an approval that's taken back. Also each mail's words, that it's sent, even after a crash, and that no measurement, size or message is in a mail or the log |
-| A customer is told when their knitter has been disabled | The list of stalled sweaters has just those of the customer's that aren't finished or canceled, and whose knitter is disabled. Disabling or enabling someone changes no commission or journal | That the screens get that list and show it, and the mail |
+| A customer is told when their knitter has been disabled | The function that picks the sweaters to say so for picks just those of the customer's that aren't finished or canceled, and whose knitter is disabled. Disabling or enabling someone changes no commission or journal | That it's given the saved accounts, what the screens then show, and the mail |
 | A measurement, a size or a message isn't kept on the device | The compiler checks that no screen uses the device's storage | That the typing which Stet keeps by itself leaves them out, and that the browser is told not to remember them. A test checks every text field on the screens about a sweater, so only a new screen has to be added to it |
 
 src/model.tests also compares the server with a plain model of NOTES.md, for what each of four people can do, sees and is mailed. Other tests play scenes with lost replies, races and crashes. Beyond the last row, nothing about the page is proved, and nor are sign-in and the check of a pattern's name.
@@ -31,7 +31,7 @@ One account can only add so much in a day, as NOTES.md says. That's checked on e
 
 The proofs take Stet's store and its queue of jobs on trust, and say nothing of a call that panics. A rule that's proved for every mutation is also checked on each change, and none skips its proof. Those rules are about changes, so they don't cover rows that another release saved.
 
-Whoever can read the server's disk can read the measurements. **Admins are trusted.** One could invite a second account of their own as a knitter, assign it, and read the measurements. The customer would be mailed, even if they'd been disabled, and the journal would say who did it. A coordinator can't make a knitter, but the knitters and invitations from when they could have stayed, so an admin should look those over under People. Admins can demote or disable each other.
+Whoever can read the server's disk can read the measurements. **Admins are trusted.** One could invite a second account of their own as a knitter, assign it, and read the measurements. The customer would be mailed, even if they'd been disabled, and the journal would say who did it. A coordinator can't make a knitter. Any knitter or invitation that one made in an earlier release still stands, so an admin should look them over under People. Make a doubtful one a customer as well as disabling her, since a coordinator can enable her again. Admins can demote or disable each other.
 
 ## Finding your way
 - share/ is used by both sides. Start with share/sizing.stet.
