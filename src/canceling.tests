@@ -71,6 +71,19 @@ test "a canceled commission takes no message from either of them, and has no for
   })
 }
 
+test "a half-written message that went with its form doesn't hold up a link" {
+  play(() => {
+    scene = approved()
+    tab = scene.tab_of(scene.ann)
+    tab.type("Write to Sif", "On second thoughts")
+    tab.click("Cancel the commission")
+    tab.click("Cancel it")
+    expect tab.is_visible("Only you see this.")
+    tab.click("Patterns")
+    expect tab.address() == "/patterns"
+  })
+}
+
 test "a finished sweater stays with its knitter" {
   play(() => {
     scene = finished()

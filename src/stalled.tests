@@ -42,6 +42,8 @@ test "a customer is told that the knitting has stopped, until their knitter is b
       expect tab.attribute("Order again", "href") == "/order?pattern=fjoll&colors=ash"
     }
 
+    expect kata.send(Server.sweaters.stalled()).is_empty()
+
     why = "Knitting has started, so nothing can be changed now."
     expect scene.ann.send(Server.orders.cancel(scene.seen())) fails e and e.message == why
     expect kata.send(Server.desk.assign(scene.assignment(), una_id)) fails e and e.message == why
