@@ -7,21 +7,24 @@ None.
 **Sizes**
 - Every size that I'm offered uses a whole number of pattern repeats.
 - I'm offered the nearest such size below my wish and the nearest above it, at my own knitter's gauge. My wish is my chest plus the looseness that I want.
+- Every plan's yoke is a whole number of repeats, and its sleeve is never narrower than my arm.
 - I can only approve a size that's on offer, and only as I saw it.
 
 **Approval**
-- A change of gauge or pattern cancels my approval. So does a change of measurements or of knitter.
+- A change of gauge or pattern cancels my approval. So does a change of knitter, or adding, changing or removing a measurement, even if no stitch count changes.
+- Approving a size approves its plan, and my knitter knits from exactly the plan that I approved.
 - Nobody but me can approve my size, and knitting never starts without my approval.
 - Nothing can be changed once knitting starts. The sweater only moves forward, one stage at a time.
 - Disabling or enabling my knitter never changes my order, her gauge, my approval or the stage.
 
 **Privacy**
 - My measurements are seen only by me and by the knitter who is assigned to me now. That goes for the sizes too, which would give them away, and for what we write to each other.
-- Once my commission is canceled, I alone see its measurements, sizes and messages.
+- Nobody learns my upper arm, wrist, lengths or plan who can't see my chest measurement.
+- Once my commission is canceled, I alone see its measurements, sizes, plans and messages.
 - Nobody becomes a knitter unless an admin makes her one.
 - Whenever someone else gives my sweater to a knitter, I'm mailed, even if staff have disabled my account.
 - A knitter who has one of my sweaters sees nothing of my others.
-- No measurement, size or message is kept on the device, where the next person could read it.
+- No measurement, size, plan or message is kept on the device, where the next person could read it.
 
 **Who may do what**
 
@@ -34,10 +37,19 @@ None.
 | An admin | The same as a coordinator | The same, invites knitters and staff, and gives out roles |
 
 ## Other rules
-- Sizes are counted round the chest. Sleeves and length are for the customer and the knitter to agree, and she keeps the yoke whole by adding whole repeats for the sleeves.
+- Sizes are counted round the chest.
+- An order may also give an upper arm (12 to 80 cm round), a wrist (8 to 35), a sleeve length (10 to 90) and a body length (10 to 110), each entered like the chest. Both lengths end at the underarm. It gives all four or none, and emptying all four fields removes them.
+- With those four, each size has a plan, at the knitter's gauge:
+  - The usual underarm is 8% of the body's stitches, to the nearest stitch. A plan's is that or a stitch either side of it, but never 0.
+  - The yoke is the body plus two sleeves, less four underarms.
+  - The sleeve has the fewest stitches that make the yoke whole repeats, are as wide as the upper arm plus half the looseness, and are twice the underarm's. If several underarms would do, it's the usual one, or else the smaller.
+  - The cuff is the fewest stitches that reach round the wrist plus 4 cm and leave an even number to increase, or the sleeve's if that's fewer.
+  - Increases come in pairs, spaced by the sleeve length over one more than the number of pairs. With none, the sleeve is straight.
+- With each size, the customer sees its sleeve's width, how much wider than the arm that is, both lengths and the yoke's repeats, which the ring draws. The knitter sees the whole plan, and the sleeve's width and the yoke's repeats for a gauge that she hasn't saved. Her screen begins with the part of the plan that she's knitting, or the body until she casts on.
+- Without those four there's no plan. The ring then says that it counts the chest, and both are told that sleeves and length are for them to agree.
 - A size that's smaller than the chest is offered, with a warning.
 - If a wish is exactly a whole number of repeats, that one size is offered.
-- Sizes are worked out exactly, and shown to the nearest millimeter.
+- Sizes and plans are worked out exactly, and shown to the nearest millimeter, a half going up.
 - A chest is from 40 to 200 cm, a looseness from 0 to 40 cm, and a gauge from 8 to 40 stitches, each to one decimal place, written with a point or a comma. A repeat is from 2 to 24 stitches.
 - A change of colors, or of who it's for, leaves the approval alone. A change of pattern keeps the gauge, until the knitter enters another.
 - A measurement, a gauge or a message that's half entered can't come back after a reload, so the page asks before it's left.
@@ -50,8 +62,9 @@ None.
 - Each commission has a journal of what has happened and what its two people have written. They can write at any stage, unless it's canceled, and a new knitter can read all of it.
 - A time in the journal or on the desk says how long ago it was, and its date and time of day in the reader's own zone.
 - A canceled commission stays on its knitter's list, with only its customer, who it was for, its pattern and its colors. The mail about it leads to that list. A finished one stays with her whole, for repairs.
-- The customer and the knitter are mailed about each step that someone else takes. A mail has no measurement, size or message in it. Messages that follow one another within an hour make one mail. Someone who is disabled isn't mailed, except that a customer always hears of a new knitter.
+- The customer and the knitter are mailed about each step that someone else takes. A mail has no measurement, size, stitch count or message in it. Messages that follow one another within an hour make one mail. Someone who is disabled isn't mailed, except that a customer always hears of a new knitter.
 - A knitter who is given another role keeps the commissions that she has, and gets no more. One who is disabled can't sign in. The desk points out both.
+- To staff, a commission that's still being planned needs a knitter while its own is disabled, and isn't counted as being planned. That goes for the desk's totals, its rows, its filter and the number beside its link.
 - While a knitter is disabled, whatever her role, each of her commissions that isn't finished or canceled tells its customer that she's no longer working on it, in their list and on its screen. One that hasn't been started says that another knitter will be found, and can still be changed, approved or canceled. One that has says that it's stopped, and links to a new order in the same pattern and colors.
 - Disabling a knitter mails her customers, once for each such commission. Nobody is mailed if she was already disabled, or when she's enabled or given another role.
 - Anyone may join, as a customer.
