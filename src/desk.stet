@@ -2,6 +2,7 @@
 import calls { Seen }
 import fields
 import server/backend { Staff, Tx }
+import server/members { Members }
 import ../share/progress { Stage, Status }
 import ./access { Summary }
 import ./account
@@ -12,9 +13,11 @@ import ./state { database, State }
 // What a coordinator saw when they chose a knitter.
 pub data Assignment { key id: Text, knitter_id: Text?, status: Status }
 
+// `status` is the one that staff count it under, and `assignment` has the one that's saved.
 // `has_lost_knitter` says that it isn't over, and its knitter is disabled or has another role now.
 pub data Line {
   assignment: Assignment,
+  status: Status,
   customer: Text,
   pattern: Text,
   colors: Text,
@@ -35,9 +38,9 @@ pub data Desk { lines: List<Line>, knitters: List<Knitter> }
 
 // The knitter with the least to do comes first.
 export query overview(staff: Staff) -> Desk {
-  db = database.state()
+  (db, accounts) = (database.state(), database.members())
   summaries = access.summaries(db, staff)
-  knitters = database.members().list().items.filter(access.can_take_work).map(member => Knitter {
+  knitters = accounts.list().items.filter(access.can_take_work).map(member => Knitter {
     id: member.id,
     name: account.name_of(db, member.id),
     email: member.name,
@@ -45,19 +48,30 @@ export query overview(staff: Staff) -> Desk {
   })
 
   Desk {
-    lines: summaries.map(summary => line_for(db, summary, knitters)),
+    lines: summaries.map(summary => line_for(db, accounts, summary, knitters)),
     knitters: knitters.sorted_by(knitter => (knitter.workload, knitter.name[..])),
   }
 }
 
-export query count_waiting(staff: Staff, db: State) -> Int {
-  access.summaries(db, staff).count(summary => summary.status is :needs_knitter)
+// It doesn't take `db`, since a query that does can't read the accounts.
+export query count_waiting(staff: Staff) -> Int {
+  accounts = database.members()
+  access.summaries(database.state(), staff)
+    .count(summary => status_at_desk(accounts, summary) is :needs_knitter)
 }
 
-fn line_for(db: State, summary: Summary, knitters: [Knitter]) -> Line {
+// Until it's started, one whose knitter is disabled needs another. One whose knitter only has
+// another role doesn't, since she can still knit it.
+fn status_at_desk(accounts: Members, summary: Summary) -> Status {
+  is_stalled = summary.knitter_id is some(id) and accounts.get(id)?.disabled == true
+  if is_stalled and summary.status.is_planning() { :needs_knitter } else { summary.status }
+}
+
+fn line_for(db: State, accounts: Members, summary: Summary, knitters: [Knitter]) -> Line {
   is_gone = summary.knitter_id is some(id) and not knitters.any(knitter => knitter.id == id)
   Line {
     assignment: assignment_of(summary),
+    status: status_at_desk(accounts, summary),
     customer: account.name_of(db, summary.customer_id),
     pattern: summary.pattern,
     colors: summary.colorway.label,

@@ -1,7 +1,7 @@
-import test_tabs { css }
+import test_tabs { BrowserTab, css }
 import server/scenarios { anonymous, becomes_true, checkpoint }
 import ./account { joined, mailed_code, signed_in }
-import ./cast { assigned, ordered, started }
+import ./cast { approved, assigned, ordered, started }
 import ./main { play }
 import ./orders { usual_order }
 import ./people { invited }
@@ -182,5 +182,56 @@ test "the desk counts a sweater until it's finished, in its totals and its knitt
     tab.reload()
     expect tab.texts(css(".stats dd")) == ["0", "0", "0", "1"]
     expect scene.admin.send(Server.desk.overview()).knitters[0].workload == 0
+  })
+}
+
+// The desk's four totals, and the number beside its link.
+fn counts_on(tab: BrowserTab) -> (List<Text>, List<Text>) {
+  (tab.texts(css(".stats dd")), tab.texts(css(".waiting")))
+}
+
+test "one that's being planned needs a knitter while its own is disabled, wherever they're counted"
+    with test_tabs {
+  play(() => {
+    (first, (kata, _)) = (started(), invited("Kata", :coordinator))
+    second = first.another("Mom", first.sif, first.sif_id)
+    second.give_to(second.sif_id)
+    headway = each(0..3)
+    if headway >= 1 { second.set_gauge(18) }
+    if headway >= 2 { second.ann.send(Server.orders.approve(second.seen(), 24)) }
+    tab = kata.open_tab("/desk")
+
+    kata.send(Server.people.set_disabled(first.sif_id, true))
+    expect becomes_true(15s, () => counts_on(tab) == (["1", "0", "1", "0"], ["1"]))
+    expect tab.texts(css("tbody .badge")) == ["Needs a knitter", "Has left", "Body", "Has left"]
+    tab.click("Filter by Status")
+    for count in ["Needs a knitter1", "Needs a gauge0", "Needs approval0", "Ready to knit0"] {
+      expect tab.screen().contains(count)
+    }
+
+    kata.send(Server.people.set_disabled(first.sif_id, false))
+    expect becomes_true(15s, () => counts_on(tab) == (["0", "1", "1", "0"], []))
+  })
+}
+
+test "one whose knitter is disabled can be given to another from the desk" with test_tabs {
+  play(() => {
+    (scene, _) = (approved(), invited("Una", :knitter))
+    scene.admin.send(Server.people.set_disabled(scene.sif_id, true))
+    tab = scene.admin.open_tab("/desk")
+    tab.click("Reassign Ann's Fjöll")
+    tab.click("Choose Una, una@example.com")
+    expect counts_on(tab) == (["0", "1", "0", "0"], [])
+  })
+}
+
+test "a canceled one doesn't need a knitter, and nor does one whose knitter has another role"
+    with test_tabs {
+  play(() => {
+    (scene, (una, una_id)) = (cast.canceled(), invited("Una", :knitter))
+    scene.another("Mom", una, una_id).give_to(una_id)
+    scene.admin.send(Server.people.set_disabled(scene.sif_id, true))
+    scene.admin.send(Server.people.set_role(una_id, :customer))
+    expect counts_on(scene.admin.open_tab("/desk")) == (["0", "1", "0", "0"], [])
   })
 }

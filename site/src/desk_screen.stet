@@ -7,15 +7,13 @@ import ./layout { Shell }
 import ./standing { StatusBadge }
 import ./when { When }
 
-const status_field = "assignment.status"
-
 view DeskScreen() at "/desk" in Shell {
   live overview = await Server.desk.overview()
   live statuses = Status.all.map(status => FilterOption { value: status.name, label: status.label })
   live columns = [
     data_table.column("customer", "Customer"),
     data_table.column("pattern", "Sweater", also_shows: ["colors"]),
-    data_table.column(status_field, "Status", options: @statuses),
+    data_table.column("status", "Status", options: @statuses),
     data_table.column("knitter", "Knitter", filter: true),
     data_table.column("ordered_at", "Ordered"),
     data_table.column("changed_at", "Last change", cell_class: "wide-only"),
@@ -25,7 +23,7 @@ view DeskScreen() at "/desk" in Shell {
     @overview.lines,
     line => line.assignment.id,
     @columns,
-    default_sort: "{status_field},ordered_at",
+    default_sort: "status,ordered_at",
   )
   var assigning: Text? = none
 
@@ -37,7 +35,7 @@ view DeskScreen() at "/desk" in Shell {
         <p>"Every commission is here. Measurements stay between a customer and their knitter."</p>
       </hgroup>
     </header>
-    <Totals statuses={@overview.lines.map(line => line.assignment.status)}/>
+    <Totals statuses={@overview.lines.map(line => line.status)}/>
     <DataTable table={@table} label="Commissions" empty="Nobody has ordered a sweater yet.">
       view cell(line, field) {
         <Cell line={line} field={field} on.assign={@assigning = line.assignment.id}/>
@@ -82,6 +80,6 @@ view Cell(line: Line, field: Str, on.assign) {
         {verb}
       </button>
     }
-    else => <StatusBadge status={line.assignment.status} stage={line.stage}/>
+    else => <StatusBadge status={line.status} stage={line.stage}/>
   }
 }
