@@ -40,7 +40,13 @@ pub spec fn is_plan_for(
 }
 
 // `both_arms` is twice the upper arm, plus the looseness.
-spec fn has_best_sleeve(plan: Plan, body: Int, both_arms: Int, gauge: Gauge, repeat: Repeat) -> Bool {
+spec fn has_best_sleeve(
+  plan: Plan,
+  body: Int,
+  both_arms: Int,
+  gauge: Gauge,
+  repeat: Repeat,
+) -> Bool {
   usual = (body * 8 + 50) / 100
   would_do(plan.sleeve, plan.underarm, body, both_arms, gauge, repeat)
     and usual - 1 <= plan.underarm <= usual + 1

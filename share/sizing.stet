@@ -59,7 +59,10 @@ pub fn offered(measurements: Measurements, gauge: Gauge, repeat: Repeat) -> List
   // These count thousandths of a stitch, so that nothing is rounded.
   (wished, one_repeat) = (measurements.wish().units * gauge.units, repeat * 1_000)
   repeats = wished / one_repeat
-  if repeats * one_repeat == wished { return [fit_of(repeats, measurements, gauge, repeat, :exact)] }
+  if repeats * one_repeat == wished {
+    return [fit_of(repeats, measurements, gauge, repeat, :exact)]
+  }
+
   [
     fit_of(repeats, measurements, gauge, repeat, :below),
     fit_of(repeats + 1, measurements, gauge, repeat, :above),

@@ -3,13 +3,14 @@ import calls { Edit, Seen }
 import test_tabs { BrowserTab }
 import server/scenarios { TestClient }
 import ../share/design { Wearer }
+import ../share/plan { anns_tailoring }
 import ../share/progress { Stage }
-import ../share/sizing { Gauge }
+import ../share/sizing { Gauge, Tailoring }
 import ./account { joined, signed_in }
 import ./changes { Version }
 import ./desk { Assignment }
 import ./knitting
-import ./orders { usual_order }
+import ./orders { Order, usual_order }
 import ./people { invited }
 import ./sweaters { Sweater }
 
@@ -62,6 +63,34 @@ pub fn canceled() -> Cast {
   cast = approved()
   cast.ann.send(Server.orders.cancel(cast.seen()))
   cast
+}
+
+// Ann has given her four measurements too, so both sizes have a plan.
+pub fn planned() -> Cast {
+  cast = gauged()
+  cast.tailor(anns_tailoring)
+  cast
+}
+
+pub fn plan_approved() -> Cast {
+  cast = planned()
+  cast.ann.send(Server.orders.approve(cast.seen(), 24))
+  cast
+}
+
+// Ann adds, changes or removes her four measurements.
+pub fn Cast.tailor(self, tailoring: Tailoring?) {
+  design = @sweater().design
+  was = Order {
+    wearer: design.wearer,
+    pattern_id: design.pattern.id,
+    colorway: design.colorway,
+    measurements: design.measurements,
+  }
+
+  var now = copy was
+  now.measurements.tailoring = tailoring
+  _ = @ann.send(Server.orders.change(@id, Edit.of(was, now)))
 }
 
 // Ann orders another sweater. In that one's cast, `knitter` has Sif's part, once it's given to her.

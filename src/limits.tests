@@ -5,7 +5,8 @@ import ../share/chart { Repeat }
 import ./cast { assigned }
 import ./knitting
 import ./main { play }
-import ./orders { usual_order }
+import ./orders { tailored_order, usual_order }
+import ./sweaters
 
 // Sends a call with one of its numbers replaced, as no page would.
 fn is_taken(call: Call, number: Str, other: Str) -> Bool {
@@ -26,6 +27,36 @@ test "the server takes a chest from 40 to 200 cm, and a looseness from 0 to 40 c
         edges.map(edge => is_taken(ann.new_call(Server.orders.place(usual_order())), number, edge))
       expect taken == [false, true, true, false]
     }
+  })
+}
+
+test "the server takes each of the four measurements within its limits, to one decimal place"
+    with scenarios {
+  play(() => {
+    ann = assigned().ann
+    for (number, edges) in [
+      ("32.0", ["11.9", "12", "80", "80.1", "32.25"]),
+      ("17.0", ["7.9", "8", "35", "35.1", "17.25"]),
+      ("48.0", ["9.9", "10", "90", "90.1", "48.25"]),
+      ("42.0", ["9.9", "10", "110", "110.1", "42.25"]),
+    ] {
+      taken = edges.map(
+        edge => is_taken(ann.new_call(Server.orders.place(tailored_order())), number, edge)
+      )
+      expect taken == [false, true, true, false, false]
+    }
+  })
+}
+
+test "the server refuses an order that has three of the four, and names the other" with scenarios {
+  play(() => {
+    ann = assigned().ann
+    call = ann.new_call(Server.orders.place(tailored_order()))
+    wrist = `"wrist":17.0,`
+    expect call.body.contains(wrist)
+    reply = Call { ..call, body: call.body.replace(wrist, each("", `"wrist":null,`)) }.send()
+    expect reply.status() == 400 and reply.body.contains("wrist")
+    expect ann.send(Server.sweaters.mine()).size == 1
   })
 }
 

@@ -1,5 +1,6 @@
 import test_tabs { css }
 import server/scenarios { TestClient, anonymous, kill, start }
+import ../share/plan { anns_measurements }
 import ./account { joined, signed_in }
 import ./main { play }
 import ./people { invited }
@@ -10,6 +11,9 @@ pub fn usual_order(wearer: Wearer = "Dad") -> Order {
   measurements = Measurements { chest: 96, looseness: 8 }
   Order { wearer, pattern_id: "fjoll", colorway: :ash, measurements }
 }
+
+// The same, with an upper arm of 32, a wrist of 17, and lengths of 48 and 42.
+pub fn tailored_order() -> Order { Order { ..usual_order(), measurements: anns_measurements } }
 
 pub fn sweater_of(person: TestClient, id: Str) -> Sweater { person.send(Server.sweaters.one(id)) }
 

@@ -79,14 +79,14 @@ pub view Field(label: Str, ...input) {<div><label>{label} <input .../></label></
 
 // A field for a measurement. Icelanders write 96,5, and their phones' keypads have no point, so a
 // comma is taken for one. It isn't kept on the device, where the next person could read it.
-pub view DecimalField(label: Str, on.retype: Text, ...input) {
+pub view DecimalField(label: Str, is_required: Bool = true, on.retype: Text, ...input) {
   <Field
     label={label}
     on.input={if value.has(',') { on.retype(value.replace(",", ".")) }}
     inputmode="decimal"
     autocomplete="off"
     data-never-store=""
-    required
+    required={is_required}
     ...
   />
 }

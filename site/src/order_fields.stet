@@ -3,7 +3,7 @@ import editing { Draft }
 import icons { Icon }
 import ../../share/colorway { Colorway }
 import ../../share/pattern { Pattern }
-import ../../share/sizing { Gauge, Looseness, Measurements }
+import ../../share/sizing { Gauge, Looseness, Measurements, Tailoring }
 import ../../src/orders { Order }
 import ./colorway_picker { ColorwayPicker }
 import ./layout { DecimalField, Field }
@@ -41,6 +41,7 @@ pub view OrderFields(
           required
         />
         <MeasurementFields measurements={edit @order.measurements}/>
+        <TailoringFields tailoring={edit @order.measurements.tailoring}/>
         <p class="muted with-icon">
           <Icon name={icons.lock}/>
           "Only you and your knitter will see these."
@@ -72,7 +73,7 @@ pub view OrderFields(
       }
       <div class="caption">
         <h2>"{@chosen?.name else "A sweater"} in {@colorway.label.lower_ascii()}"</h2>
-        if @order.measurements.value() is some(wanted) {
+        if round_the_chest(@order.measurements) is some(wanted) {
           <p class="wish">
             "You're wishing for " <strong>{cm(wanted.wish())}</strong> " round the chest."
           </p>
@@ -81,6 +82,11 @@ pub view OrderFields(
       </div>
     </aside>
   </div>
+}
+
+// The wish and its sizes stay in sight while the other four measurements are half entered.
+fn round_the_chest(draft: Draft<Measurements>) -> Measurements? {
+  Measurements { chest: try draft.chest.value(), looseness: try draft.looseness.value() }
 }
 
 view PatternChoice(edit order: Draft<Order>, pattern: Pattern, colorway: Colorway, gauge: Gauge?) {
@@ -99,7 +105,7 @@ view PatternChoice(edit order: Draft<Order>, pattern: Pattern, colorway: Colorwa
     />
     <strong>{pattern.name}</strong>
     <small>"{pattern.chart.repeat}-stitch repeat"</small>
-    if gauge is some(known) and @order.measurements.value() is some(wanted) {
+    if gauge is some(known) and round_the_chest(@order.measurements) is some(wanted) {
       <span class="nearest">
         {wording.either(sizing.offered(wanted, known, pattern.chart.repeat))}
       </span>
@@ -138,4 +144,63 @@ view MeasurementFields(edit measurements: Draft<Measurements>) {
       </div>
     </div>
   </div>
+}
+
+// They're given while any of them has something in it, so emptying all four removes them.
+view TailoringFields(edit tailoring: Draft<Tailoring?>) {
+  <div class="stack" on.input={@tailoring.switch(has_typing(@tailoring))}>
+    <hgroup>
+      <h3>"Sleeves and length"</h3>
+      <p>
+        "Give all four, and each size comes with a plan for the whole sweater. Or leave all four empty, and agree them with your knitter."
+      </p>
+    </hgroup>
+    <div class="columns">
+      <div class="stack">
+        <DecimalField
+          label="Upper arm, in cm"
+          is_required={false}
+          value={edit @tailoring.upper_arm}
+          on.retype={editing.enter(edit @tailoring.upper_arm, value)}
+        />
+        <small class="muted">"Measure round the fullest part, with the arm hanging loose."</small>
+      </div>
+      <div class="stack">
+        <DecimalField
+          label="Wrist, in cm"
+          is_required={false}
+          value={edit @tailoring.wrist}
+          on.retype={editing.enter(edit @tailoring.wrist, value)}
+        />
+        <small class="muted">"Measure round the wrist bone."</small>
+      </div>
+    </div>
+    <div class="columns">
+      <div class="stack">
+        <DecimalField
+          label="Sleeve length, in cm"
+          is_required={false}
+          value={edit @tailoring.sleeve_length}
+          on.retype={editing.enter(edit @tailoring.sleeve_length, value)}
+        />
+        <small class="muted">"Measure from where the cuff should end, up to the underarm."</small>
+      </div>
+      <div class="stack">
+        <DecimalField
+          label="Body length, in cm"
+          is_required={false}
+          value={edit @tailoring.body_length}
+          on.retype={editing.enter(edit @tailoring.body_length, value)}
+        />
+        <small class="muted">"Measure from where the hem should be, up to the underarm."</small>
+      </div>
+    </div>
+  </div>
+}
+
+fn has_typing(draft: Draft<Tailoring?>) -> Bool {
+  [
+    draft.upper_arm.text(), draft.wrist.text(), draft.sleeve_length.text(),
+    draft.body_length.text(),
+  ].any(text => not text.is_blank())
 }

@@ -116,6 +116,12 @@ view Particulars(sweater: Sweater) {
         <Fact name="Chest">{cm(@design.measurements.chest)}</Fact>
         <Fact name="Looseness">{cm(@design.measurements.looseness)}</Fact>
         <Fact name="Wish">{cm(@design.measurements.wish())}</Fact>
+        if @design.measurements.tailoring is some(tailoring) {
+          <Fact name="Upper arm">{cm(tailoring.upper_arm)}</Fact>
+          <Fact name="Wrist">{cm(tailoring.wrist)}</Fact>
+          <Fact name="Sleeve length">{cm(tailoring.sleeve_length)}</Fact>
+          <Fact name="Body length">{cm(tailoring.body_length)}</Fact>
+        }
         <Fact name="Knitter">{sweater.knitter else "None yet"}</Fact>
         if sweater.gauge is some(gauge) { <Fact name="Gauge">{wording.gauge(gauge)}</Fact> }
         <Fact name="Ordered">
