@@ -18,10 +18,11 @@
 .difference { font-weight: 600 }
 
 /* The number of repeats sits in the neck. */
-.yoke { display: grid; place-items: center; width: 11rem; margin-bottom: 0.5rem }
+.yoke { display: grid; place-items: center; width: 11rem }
 .yoke > :global(*) { grid-area: 1 / 1 }
 .yoke :global(svg) { width: 100%; height: auto }
 .yoke span { font-weight: 600 }
+.size .counted { margin-bottom: 0.5rem }
 
 /* The two sizes stay side by side on a phone, to be compared. */
 @media (max-width: 40rem) {

@@ -6,6 +6,7 @@ import ../../share/progress { Lapse }
 import ../../share/sizing { Fit }
 import ../../src/orders
 import ../../src/sweaters { Sweater }
+import ./plan_view { PlanInBrief }
 import ./tape { Tape }
 import ./wording { cm }
 import ./yoke { YokeRing }
@@ -56,22 +57,40 @@ fn explanation(sweater: Sweater) -> Text {
 pub view SizeFacts(design: Design, fit: Fit) {
   live chart = design.pattern.chart
   live room = fit.room(design.measurements)
+  live repeats = fit.plan?.yoke_repeats else fit.repeats
 
   <div class="size">
     <div class="yoke">
-      <YokeRing chart={@chart} colorway={design.colorway} repeats={fit.repeats}/>
-      <span aria-hidden="true">"×{fit.repeats}"</span>
+      <YokeRing
+        chart={@chart}
+        colorway={design.colorway}
+        repeats={@repeats}
+        counts_chest={fit.plan is none}
+      />
+      <span aria-hidden="true">"×{@repeats}"</span>
     </div>
+    <p class="counted muted">
+      if fit.plan is none {
+        "Counted round the chest"
+      } else {
+        "{@repeats.with_noun("repeat", "repeats")} round the yoke"
+      }
+    </p>
     <strong class="around">{cm(fit.around)}</strong>
     <p class="difference">{wording.difference(fit, design.measurements)}</p>
     <p class="count muted">
-      "{fit.repeats.with_noun("repeat", "repeats")} of {@chart.repeat}, or {fit.stitches} stitches"
+      if fit.plan is none {
+        "{fit.repeats.with_noun("repeat", "repeats")} of {@chart.repeat}, or {fit.stitches} stitches"
+      } else {
+        "{fit.stitches} stitches round the chest"
+      }
     </p>
     if @room < 0 {
       <p class="room warning">"{cm(@room.abs())} smaller than the chest, so it will be tight"</p>
     } else {
       <p class="room muted">"{cm(@room)} looser than the chest"</p>
     }
+    if fit.plan is some(plan) { <PlanInBrief design={design} plan={plan}/> }
   </div>
 }
 

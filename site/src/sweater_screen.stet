@@ -7,6 +7,7 @@ import ./gauge_form { GaugeForm }
 import ./journal_view { Journal }
 import ./layout { AskBeforeLeaving, Shell }
 import ./needles { AboutStage, FixedSize, MoveOn }
+import ./plan_view { LeftToAgree }
 import ./planning_buttons { PlanningButtons }
 import ./sizes { LapseNotice, Sizes }
 import ./standing { OrderAgain, SweaterBadge }
@@ -60,6 +61,7 @@ view Knitting(sweater: Sweater, fit: Fit, is_stalled: Bool) {
     } else if sweater.party is :customer {
       <AboutStage stage={stage}/>
     }
+    <LeftToAgree design={sweater.design}/>
     <FixedSize sweater={sweater} fit={fit}/>
   }
 }
@@ -73,6 +75,7 @@ view Stopped(sweater: Sweater) {
 
 view Planning(sweater: Sweater) {
   if sweater.lapse is some(lapse) { <LapseNotice lapse={lapse}/> }
+  <LeftToAgree design={sweater.design}/>
   if sweater.party is :knitter { <GaugeForm sweater={sweater}/> }
   if not sweater.sizes.is_empty() {
     <Sizes sweater={sweater}/>

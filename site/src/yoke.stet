@@ -5,8 +5,14 @@ import ../../share/colorway { Colorway }
 import ./wedge { Wedge }
 
 // The yoke as it's seen from above, with exactly this many repeats round it.
-pub view YokeRing(chart: Chart, colorway: Colorway, repeats: Int) {
-  <svg class="ring" viewBox="-106 -106 212 212" role="img" aria-label="A yoke of {repeats} repeats">
+pub view YokeRing(chart: Chart, colorway: Colorway, repeats: Int, counts_chest: Bool = false) {
+  live label = if counts_chest {
+    "{repeats} repeats round the chest"
+  } else {
+    "A yoke of {repeats} repeats"
+  }
+
+  <svg class="ring" viewBox="-106 -106 212 212" role="img" aria-label={@label}>
     <circle r="70" fill="none" stroke={colorway.main} stroke-width="70"/>
     <Fan
       chart={chart}
