@@ -1,7 +1,9 @@
 // What a customer and their knitter see of a plan.
 import test_tabs { BrowserTab, css }
 import server/scenarios
-import ./cast { approved, assigned, gauged, planned, started }
+import ../share/plan { anns_tailoring }
+import ../share/sizing { Tailoring }
+import ./cast { approved, assigned, gauged, plan_approved, planned, started }
 import ./main { play }
 
 with scenarios, test_tabs
@@ -68,5 +70,101 @@ test "with no plan, both are told that sleeves and length are for them to agree"
     for person in [copy scene.ann, copy scene.sif] {
       expect scene.tab_of(person).is_visible(left_to_agree)
     }
+  })
+}
+
+// ## The knitter
+
+const body: List<Text> = ["192 stitches for 42 cm", "Set aside 15 stitches at each underarm"]
+
+const sleeves: List<Text> = [
+  "A cuff of 38 stitches",
+  "14 pairs of increases, 3.2 cm apart",
+  "66 stitches at the top, 36.7 cm round",
+  "48 cm to the underarm",
+  "Set aside 15 stitches at the underarm",
+]
+
+const yoke: List<Text> = ["192 + 2 × 66 − 4 × 15 = 264 stitches", "33 repeats"]
+
+test "a knitter sees each size's whole plan" {
+  play(() => {
+    scene = planned()
+    tab = scene.tab_of(scene.sif)
+    expect tab.texts(css(".sizes > li:last-child li")) == body + sleeves + yoke
+    smaller = tab.texts(css(".sizes > li:first-child li"))
+    expect smaller[0] == "184 stitches for 42 cm"
+    expect smaller[7..] == ["184 + 2 × 66 − 4 × 15 = 256 stitches", "32 repeats"]
+    expect rings(tab) == [32, 33] and not tab.is_visible(left_to_agree)
+  })
+}
+
+test "at each stage, what she needs comes first, and the whole plan is below" {
+  play(() => {
+    scene = plan_approved()
+    tab = scene.tab_of(scene.sif)
+    first_card = ".with-aside > .stack > :first-child"
+    expect tab.texts(css("{first_card} li")) == body
+    for (button, lines) in [
+      ("Start knitting", body),
+      ("Move on to the sleeves", sleeves),
+      ("Move on to the yoke", yoke),
+      ("Move on to washing", []),
+    ] {
+      tab.click(button)
+      tab.click("Yes")
+      expect tab.texts(css("{first_card} li")) == lines
+      expect tab.texts(css(".whole-plan li")) == body + sleeves + yoke
+    }
+
+    expect tab.is_visible("192 stitches round the chest, for 106.7 cm")
+  })
+}
+
+test "on a phone, she reads each stage's part without scrolling" {
+  play(() => {
+    scene = plan_approved()
+    for _ in 0..3 {
+      scene.move_on()
+      tab = scene.tab_of(scene.sif)
+      tab.resize(360, 740)
+      card = tab.bounding_box(css(".now .instructions"))
+      expect card.y + card.height < 660.0 and not tab.overflows_horizontally(css("html"))
+    }
+  })
+}
+
+test "a sleeve with no increases is said to be straight, and one pair has no gap" {
+  play(() => {
+    scene = gauged()
+    (wrist, line) = each<(sizing.Wrist, Str)>(
+      (35, "No increases: the sleeve is straight"),
+      (31, "1 pair of increases, after 24 cm"),
+    )
+
+    scene.tailor(Tailoring { ..anns_tailoring, wrist })
+    expect scene.tab_of(scene.sif).texts(css(".sizes > li:last-child li"))[3] == line
+  })
+}
+
+test "she sees the sleeve and the yoke for a gauge that she hasn't saved" {
+  play(() => {
+    scene = plan_approved()
+    tab = scene.tab_of(scene.sif)
+    tab.type("Stitches across 10 cm", "20")
+    expect tab.texts(css("form .alert")) == [
+      "Ann would be offered 104 cm. At 104 cm, the sleeve is 36 cm round and the yoke has 36 repeats. Saving this cancels their approval.",
+    ]
+
+    // What she'd knit from is still what was approved.
+    expect tab.texts(css(".now li")) == body
+
+    scene.set_gauge(19)
+    again = scene.tab_of(scene.sif)
+    again.type("Stitches across 10 cm", "18")
+    expect again.has_text(
+      css("form .alert"),
+      "At 102.2 cm, the sleeve is 36.7 cm round and the yoke has 32 repeats. At 106.7 cm, the sleeve is 36.7 cm round and the yoke has 33 repeats.",
+    )
   })
 }

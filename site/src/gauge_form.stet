@@ -6,7 +6,7 @@ import ../../src/knitting
 import ../../src/sweaters { Sweater }
 import ./chart_drawing { ChartDrawing }
 import ./layout { DecimalField }
-import ./wording
+import ./wording { cm }
 
 pub view GaugeForm(sweater: Sweater) {
   var draft = Draft.of(sweater.gauge)
@@ -48,6 +48,11 @@ view Outcome(sweater: Sweater, gauge: Gauge) {
 
   <p class="alert" class.warning={sweater.approved is not none}>
     "{sweater.customer} would be offered {wording.either(@sizes)}."
+    for fit in @sizes {
+      if fit.plan is some(plan) {
+        " At {cm(fit.around)}, the sleeve is {cm(plan.sleeve_around)} round and the yoke has {plan.yoke_repeats.with_noun("repeat", "repeats")}."
+      }
+    }
     if sweater.approved is not none { " Saving this cancels their approval." }
   </p>
 }

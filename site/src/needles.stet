@@ -7,12 +7,16 @@ import ../../share/sizing { Fit }
 import ../../src/knitting
 import ../../src/sweaters { Sweater }
 import ./chart_drawing { ChartDrawing }
+import ./plan_view { Instructions }
 import ./sizes { SizeFacts }
 import ./wording
 
 pub view MoveOn(sweater: Sweater, fit: Fit) {
   live decision = calls.deciding_on(sweater.version)
   live step = step_after(sweater.stage)
+  live lines = fit.plan.map(
+    plan => plan_view.instructions(sweater.stage else :body, fit.stitches, plan)
+  ) else []
 
   // This asks first, since no step can be undone.
   fn move_on() {
@@ -30,7 +34,11 @@ pub view MoveOn(sweater: Sweater, fit: Fit) {
   <section class="card row now">
     <div>
       <h2>{sweater.stage?.label else "Ready to cast on"}</h2>
-      <p class="muted">"{fit.stitches} stitches round the chest, for {wording.cm(fit.around)}"</p>
+      if @lines.is_empty() {
+        <p class="muted">"{fit.stitches} stitches round the chest, for {wording.cm(fit.around)}"</p>
+      } else {
+        <Instructions lines={@lines}/>
+      }
     </div>
     <button class="primary end" on.click={await move_on()}>{@step}</button>
   </section>
@@ -64,7 +72,7 @@ pub view FixedSize(sweater: Sweater, fit: Fit) {
   <section class="card stack">
     <h2>"The approved size"</h2>
     <div class="side-by-side">
-      <SizeFacts design={sweater.design} fit={fit}/>
+      <SizeFacts design={sweater.design} fit={fit} party={sweater.party}/>
       if sweater.party is :knitter {
         <ChartDrawing chart={sweater.design.pattern.chart} colorway={sweater.design.colorway}/>
       }

@@ -24,9 +24,10 @@
 .yoke span { font-weight: 600 }
 .size .counted { margin-bottom: 0.5rem }
 
-/* The two sizes stay side by side on a phone, to be compared. */
+/* The two sizes stay side by side on a phone, to be compared, unless each has its whole plan. */
 @media (max-width: 40rem) {
   .sizes { grid-template-columns: repeat(auto-fit, minmax(8rem, 1fr)); gap: 0.5rem }
+  .sizes.with-whole-plans { grid-template-columns: 1fr }
   .sizes > li { padding: 0.75rem 0.375rem; font-size: 0.875rem }
   .sizes .yoke { width: 7rem }
   .sizes .around { font-size: 1.5rem }

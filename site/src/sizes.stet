@@ -5,8 +5,8 @@ import ../../share/design { Design }
 import ../../share/progress { Lapse }
 import ../../share/sizing { Fit }
 import ../../src/orders
-import ../../src/sweaters { Sweater }
-import ./plan_view { PlanInBrief }
+import ../../src/sweaters { Party, Sweater }
+import ./plan_view { PlanInBrief, WholePlan }
 import ./tape { Tape }
 import ./wording { cm }
 import ./yoke { YokeRing }
@@ -21,10 +21,15 @@ pub view Sizes(sweater: Sweater) {
     </h2>
     <p class="muted">{explanation(sweater)}</p>
     <Tape measurements={sweater.design.measurements} sizes={sweater.sizes}/>
-    <ul class="sizes">
+    <ul
+      class="sizes"
+      class.with-whole-plans={
+        not @is_customer and sweater.design.measurements.tailoring is not none
+      }
+    >
       for fit in sweater.sizes {
         <li class.chosen={fit == sweater.approved}>
-          <SizeFacts design={sweater.design} fit={fit}/>
+          <SizeFacts design={sweater.design} fit={fit} party={sweater.party}/>
           if fit == sweater.approved {
             <p class="with-icon success approved"><Icon name={icons.circle_check}/>"Approved"</p>
           } else if @is_customer {
@@ -54,7 +59,7 @@ fn explanation(sweater: Sweater) -> Text {
   "At {wording.gauge(gauge)}, one repeat of {pattern.name} is about {cm(sizing.width_of(pattern.chart.repeat, gauge))} wide. The yoke only closes on a whole number of them."
 }
 
-pub view SizeFacts(design: Design, fit: Fit) {
+pub view SizeFacts(design: Design, fit: Fit, party: Party) {
   live chart = design.pattern.chart
   live room = fit.room(design.measurements)
   live repeats = fit.plan?.yoke_repeats else fit.repeats
@@ -90,7 +95,12 @@ pub view SizeFacts(design: Design, fit: Fit) {
     } else {
       <p class="room muted">"{cm(@room)} looser than the chest"</p>
     }
-    if fit.plan is some(plan) { <PlanInBrief design={design} plan={plan}/> }
+    if fit.plan is some(plan) {
+      match party {
+        :customer => <PlanInBrief design={design} plan={plan}/>
+        :knitter => <WholePlan body={fit.stitches} plan={plan}/>
+      }
+    }
   </div>
 }
 
