@@ -3,7 +3,7 @@
 // The model calls none of the server's code, so keep it that way.
 import calls { Edit }
 import server/scenarios { TestClient, checkpoint, wait }
-import ../share/sizing { Cm, Gauge, Measurements }
+import ../share/sizing { Cm, Gauge, Measurements, Tailoring }
 import ./cast { Cast }
 import ./desk
 import ./journal
@@ -25,6 +25,8 @@ type Act =
   | hand_back
   | move_on
   | remeasure
+  | lengthen
+  | give_chest_only
   | repattern
   | recolor
   | approve_smaller
@@ -38,11 +40,13 @@ type Act =
 data Step { is_second: Bool, act: Act?, by: Person? }
 type Steps = List<Step> where it.size <= 20
 
-// `approved` is a number of stitches, and `stages` counts those that have been reached.
+// `approved` is a number of stitches, and `stages` counts those that have been reached. With a
+// `body_length`, Ann has given all four measurements.
 data Plan {
   knitter: Person? = none,
   gauge: Int? = none,
   chest: Int = 96,
+  body_length: Int? = none,
   repeat: Int = 8,
   is_green: Bool = false,
   approved: Int? = none,
@@ -57,6 +61,23 @@ fn Plan.sizes(self) -> List<Int> {
   var stitches = 0
   while stitches * 10 < (@chest + 8) * gauge { stitches += @repeat }
   if stitches * 10 == (@chest + 8) * gauge { [stitches] } else { [stitches - @repeat, stitches] }
+}
+
+// The yoke's stitches, for a body of this many. The upper arm is always 32 cm.
+fn Plan.yoke(self, body: Int) -> Int? {
+  (gauge, _) = (try @gauge, try @body_length)
+  var usual = 0
+  while usual * 100 + 50 <= body * 8 { usual += 1 }
+  for sleeve in 1..1_000 {
+    for underarm in [usual, usual - 1, usual + 1] {
+      yoke = body + 2 * sleeve - 4 * underarm
+      if sleeve * 10 >= (32 + 4) * gauge and sleeve >= 2 * underarm and yoke % @repeat == 0 {
+        return yoke
+      }
+    }
+  }
+
+  panic("no sleeve would do")
 }
 
 fn Plan.is_listed_for(self, person: Person) -> Bool { person is :ann or @knitter == person }
@@ -97,6 +118,8 @@ fn Plan.after(self, act: Act, by: Person, text: Str) -> Plan? {
     :move_on if @approved is none or @stages == 5 => return none
     :move_on => plan.stages += 1
     :remeasure => plan.chest += 3
+    :lengthen => plan.body_length = (@body_length else 41) + 1
+    :give_chest_only => plan.body_length = none
     :repattern => plan.repeat = if @repeat == 8 { 10 } else { 8 }
     :recolor => plan.is_green = not @is_green
     :approve_smaller => plan.approved = try @sizes().first()
@@ -106,7 +129,8 @@ fn Plan.after(self, act: Act, by: Person, text: Str) -> Plan? {
   }
 
   if plan.knitter != @knitter { plan.gauge = none }
-  if (plan.knitter, plan.gauge, plan.chest, plan.repeat) != (@knitter, @gauge, @chest, @repeat) {
+  if (plan.knitter, plan.gauge, plan.chest, plan.body_length, plan.repeat)
+      != (@knitter, @gauge, @chest, @body_length, @repeat) {
     plan.approved = none
   }
 
@@ -114,11 +138,18 @@ fn Plan.after(self, act: Act, by: Person, text: Str) -> Plan? {
 }
 
 fn Plan.order(self) -> Order {
+  tailoring = @body_length.map(length => Tailoring {
+    upper_arm: 32,
+    wrist: 17,
+    sleeve_length: 48,
+    body_length: Cm.units(length * 10),
+  })
+
   Order {
     ..usual_order(),
     pattern_id: if @repeat == 8 { "fjoll" } else { "lauf" },
     colorway: if @is_green { :moss } else { :ash },
-    measurements: Measurements { chest: Cm.units(@chest * 10), looseness: 8 },
+    measurements: Measurements { chest: Cm.units(@chest * 10), looseness: 8, tailoring },
   }
 }
 
@@ -143,7 +174,7 @@ fn is_accepted(
     :tight_gauge => person.post_call(Server.knitting.set_gauge(id, Edit.of(gauge, some(20))))
     :hand_back => person.post_call(Server.knitting.hand_back(seen))
     :move_on => person.post_call(Server.knitting.move_on(seen))
-    :remeasure | :repattern | :recolor =>
+    :remeasure | :lengthen | :give_chest_only | :repattern | :recolor =>
       person.post_call(Server.orders.change(id, Edit.of(plan.order(), wanted)))
     :approve_smaller => person.post_call(Server.orders.approve(seen, smaller / plan.repeat))
     :approve_larger => person.post_call(Server.orders.approve(seen, larger / plan.repeat))
@@ -160,7 +191,13 @@ fn check_view(person: TestClient, id: Str, plan: Plan) {
   sweater = person.send(Server.sweaters.one(id))
   expect sweater.design.measurements == plan.order().measurements
   expect sweater.sizes.map(fit => fit.stitches) == plan.sizes()
+  expect sweater.sizes.map(fit => fit.plan?.yoke) == plan.sizes().map(body => plan.yoke(body))
   expect sweater.approved?.stitches == plan.approved
+  if sweater.approved is some(fit) {
+    expect fit.plan?.yoke == plan.yoke(fit.stitches)
+    expect fit.plan?.body_length == plan.body_length.map(length => Cm.units(length * 10))
+  }
+
   expect (sweater.stage.map(stage => Int(stage) + 1) else 0) == plan.stages
   expect (sweater.status is :canceled) == plan.is_canceled
 
@@ -244,6 +281,18 @@ test "each act is refused once it's canceled" with scenarios {
     var steps = List.filled(3, Step { is_second: false, act: none, by: none })
     steps.push(Step { is_second: false, act: :cancel, by: none })
     for by in Person.all { steps.push(Step { is_second: false, act, by }) }
+    check_steps(steps)
+  })
+}
+
+test "each act is accepted just when the model says, once a plan is approved or being knitted"
+    with scenarios {
+  set_time_limit(5m)
+  (headway, act) = (each(3, 4), each(Act.all))
+  play(() => {
+    var steps = List.filled(headway, Step { is_second: false, act: none, by: none })
+    steps.insert(0, Step { is_second: false, act: :lengthen, by: none })
+    steps.push(Step { is_second: false, act, by: none })
     check_steps(steps)
   })
 }

@@ -13,7 +13,7 @@ import ./sweaters
 with scenarios
 
 // Returns the first line of each mail that a step causes, to Ann and to Sif.
-fn mail_after(step: fn()) -> (List<Text>, List<Text>) {
+pub fn mail_after(step: fn()) -> (List<Text>, List<Text>) {
   wait(1m)
   since = checkpoint()
   step()

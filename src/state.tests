@@ -1,5 +1,7 @@
 // These tests break each rule in `State.rules` on purpose. The mutations never do, so nothing else
 // would notice if a rule were weakened or removed.
+import ../share/design { Design }
+import ../share/plan { Plan, anns_measurements }
 import ../share/progress { Stage }
 import ../share/sizing { Fit }
 import ./commission { approved, gauged, ordered }
@@ -155,6 +157,27 @@ test "a change of gauge, pattern, measurements or knitter cancels the approval" 
   )
 
   expect rule_against("ann", approved(), still_approved).contains("cancels the approval")
+}
+
+fn tailored() -> Commission {
+  gauged().with_design(Design { ..gauged().design, measurements: anns_measurements })
+}
+
+test "a size can only be approved with its own plan, which then stays as it was" {
+  with_plan = tailored().with_approval(24)
+  expect rule_against("ann", tailored(), with_plan) == "none"
+
+  var fit = copy (with_plan.approved else panic("it's approved"))
+  fit.plan = each(none, fit.plan.map(plan => Plan { ..plan, body_length: 43 }))
+  made_up = Commission { ..with_plan, approved: fit }
+  expect rule_against("ann", each(tailored(), copy with_plan), made_up).contains("on offer")
+  expect rule_against("sif", with_plan.moved_on(), made_up.moved_on()) != "none"
+}
+
+test "adding or removing the four measurements cancels the approval" {
+  (without, with_plan) = (approved(), tailored().with_approval(24))
+  expect rule_against("ann", without, with_plan).contains("cancels the approval")
+  expect rule_against("ann", with_plan, without).contains("cancels the approval")
 }
 
 test "nothing can be changed once knitting starts" {

@@ -1,12 +1,16 @@
-// Giving the four measurements that a plan needs.
+// Giving the four measurements that a plan needs, and what that does to an approval.
+import calls { Edit }
+import tasks
 import test_tabs { BrowserTab, css }
-import server/scenarios { TestClient }
+import server/scenarios { TestClient, becomes_true, kill, start }
 import ../share/plan { anns_tailoring }
 import ../share/sizing { Tailoring }
 import ./account { joined }
 import ./cast { approved, gauged, plan_approved }
+import ./knitting
 import ./main { play }
-import ./orders { sweater_of }
+import ./news_mail { mail_after }
+import ./orders { Order, sweater_of, tailored_order, usual_order }
 import ./sweaters
 
 with scenarios, test_tabs
@@ -132,5 +136,109 @@ test "emptying them and entering the same again, or the other way round, changes
     expect tab.count(css(".alert")) == 0
     tab.click("Save changes")
     expect tab.address() == "/sweaters/{scene.id}" and scene.sweater() == before
+  })
+}
+
+// ## Approval
+
+const longer = Tailoring { ..anns_tailoring, body_length: 43 }
+
+test "new colors leave an approved plan alone" {
+  play(() => {
+    scene = plan_approved()
+    (before, tab) = (scene.sweater(), scene.ann.open_tab("/sweaters/{scene.id}/change"))
+    tab.click("Lava black")
+    tab.click("Save changes")
+    expect tab.is_visible("Lava black") and scene.sweater().approved == before.approved
+  })
+}
+
+test "a new body length needs a new approval, and the knitter then knits to it" {
+  play(() => {
+    scene = plan_approved()
+    showing_42 = scene.seen()
+    expect mail_after(() => scene.tailor(longer)) == ([], ["Your customer has changed an order."])
+    expect scene.move_on() fails e and e.message == "The customer hasn't approved a size."
+    expect scene.ann.send(Server.orders.approve(showing_42, 24)) fails e
+      and e.code == "changed_elsewhere"
+
+    scene.ann.send(Server.orders.approve(scene.seen(), 24))
+    expect scene.sif.send(Server.knitting.move_on(showing_42)) fails e
+      and e.code == "changed_elsewhere"
+    scene.move_on()
+    expect scene.tab_of(scene.sif).texts(css(".now li"))[0] == "192 stitches for 43 cm"
+  })
+}
+
+test "an approval that a new body length overtakes is refused, though no stitch count changes" {
+  play(() => {
+    scene = cast.planned()
+    tab = scene.tab_of(scene.ann)
+    tab.set_network(:late_request(2s))
+    tab.click("Approve 106.7 cm")
+    scene.tailor(longer)
+    expect becomes_true(10s, () => tab.has_text(css("body"), "has changed since you saw it"))
+    expect scene.sweater().approved is none
+  })
+}
+
+test "none of the four can be added, changed or removed once knitting starts, even after a restart" {
+  play(() => {
+    had_them = each(true, false)
+    scene = if had_them { plan_approved() } else { approved() }
+    scene.move_on()
+    before = scene.sweater()
+    kill()
+    start([])
+    for other in [
+      if had_them { none } else { some(anns_tailoring) },
+      Tailoring { ..anns_tailoring, upper_arm: 33 },
+      Tailoring { ..anns_tailoring, wrist: 18 },
+      Tailoring { ..anns_tailoring, sleeve_length: 49 },
+      longer,
+    ] {
+      expect scene.tailor(other) fails e
+        and e.message == "Knitting has started, so nothing can be changed now."
+    }
+
+    expect scene.sweater() == before
+  })
+}
+
+test "of a start and a new body length at the same time, exactly one is saved" {
+  play(() => {
+    scene = plan_approved()
+    simulate(only: [], () => {
+      var lengthened = tailored_order()
+      lengthened.measurements.tailoring = longer
+      change = Server.orders.change(scene.id, Edit.of(tailored_order(), lengthened))
+      cast_on = Server.knitting.move_on(scene.seen())
+      replies = tasks.map_index(2, i => if i == 0 {
+        scene.ann.post_call(change)
+      } else {
+        scene.sif.post_call(cast_on)
+      })
+
+      expect replies.count(reply => reply.status() == 200) == 1
+      sweater = scene.sweater()
+      outcome =
+        (sweater.status, sweater.design.measurements.tailoring, sweater.approved?.plan?.body_length)
+      expect outcome == (:knitting, anns_tailoring, 42)
+        or outcome == (:needs_approval, longer, none)
+    })
+  })
+}
+
+test "a form that was open follows when they're added or removed in another tab" {
+  play(() => {
+    had_them = each(true, false)
+    scene = if had_them { plan_approved() } else { approved() }
+    tab = scene.ann.open_tab("/sweaters/{scene.id}/change")
+    wanted = if had_them { none } else { some(anns_tailoring) }
+    scene.tailor(wanted)
+    expect becomes_true(15s, () => tab.value("Wrist, in cm") == if had_them { "" } else { "17.0" })
+    tab.click("Lava black")
+    tab.click("Save changes")
+    expect tab.is_visible("Lava black") and only_tailoring(scene.ann) == wanted
   })
 }
