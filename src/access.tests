@@ -3,8 +3,9 @@ import server/access_test { Customer }
 import server/request_search
 import server/scenarios { TestClient, anonymous }
 import server/two_worlds
+import ../share/plan { anns_measurements, anns_tailoring }
 import ../share/progress { Stage }
-import ../share/sizing { Measurements }
+import ../share/sizing { Measurements, Tailoring }
 import ./account { joined, signed_in }
 import ./cast { Cast }
 import ./journal
@@ -130,6 +131,59 @@ fn measure_and_cancel(scene: Cast, measurements: Measurements) -> scenarios.Repl
   scene.ann.post_call(Server.orders.cancel(scene.seen()))
 }
 
+// The chest is the same in both worlds. In the second, the upper arm is 41 cm and not 32, or else
+// none of the four was given.
+fn arms_in_two_worlds() -> (Measurements, Measurements) {
+  first = Measurements { chest: 80, looseness: 5, tailoring: anns_tailoring }
+  tailoring = each(some(Tailoring { ..anns_tailoring, upper_arm: 41 }), none)
+  (copy first, Measurements { ..first, tailoring })
+}
+
+test "staff and other knitters can't tell what the upper arm is, or whether there's a plan"
+    with scenarios {
+  set_time_limit(5m)
+  (slim, other) = arms_in_two_worlds()
+  two_worlds.run(play, worlds => {
+    scene = cast.gauged()
+    outsiders = [invited("Kata", :coordinator).0, invited("Una", :knitter).0]
+    started = scene.another("Jón", scene.sif, scene.sif_id)
+    started.give_to(scene.sif_id)
+    started.set_gauge(18)
+    _ = worlds.secretly_either(
+      owner: scene.sif,
+      outsiders: outsiders,
+      () => approve_and_start(scene, started, slim),
+      () => approve_and_start(scene, started, other),
+    )
+
+    try_other_writes(outsiders, scene.id)
+  })
+}
+
+fn approve_and_start(approved: Cast, started: Cast, measurements: Measurements) -> scenarios.Reply {
+  for scene in [copy approved, copy started] {
+    expect measure_and_approve(scene, measurements).status() == 200
+  }
+
+  started.sif.post_call(Server.knitting.move_on(started.seen()))
+}
+
+test "once it's canceled, its own knitter can't tell what the plan was" with scenarios {
+  set_time_limit(5m)
+  (slim, other) = arms_in_two_worlds()
+  two_worlds.run(play, worlds => {
+    scene = cast.gauged()
+    _ = worlds.secretly_either(
+      owner: scene.ann,
+      outsiders: [copy scene.sif],
+      () => measure_and_cancel(scene, slim),
+      () => measure_and_cancel(scene, other),
+    )
+
+    try_other_writes([copy scene.sif], scene.id)
+  })
+}
+
 fn knitter_of_another(scene: Cast) -> TestClient {
   (vala, vala_id) = invited("Vala", :knitter)
   other = scene.another("Mom", vala, vala_id)
@@ -176,11 +230,15 @@ fn set_up_users(name: Str) -> Customer {
   )
 
   for steps in 0..=5 {
-    id = user.send(Server.orders.place(usual_order(name)))
+    var order = usual_order(name)
+    if steps % 2 == 1 { order.measurements = anns_measurements }
+    id = user.send(Server.orders.place(order))
     scene = Cast { ann: copy user, sif: copy knitter, sif_id: knitter_id, admin: copy admin, id }
-    _ = user.send(
-      Server.orders.change(id, Edit.of(usual_order(name), usual_order("{name} {steps}")))
-    )
+    _ = user.send(Server.orders.change(id, Edit.of(order, Order {
+      ..order,
+      wearer: "{name} {steps}",
+    })))
+
     if steps >= 1 { scene.give_to(knitter_id) }
     if steps >= 2 { scene.set_gauge(18) }
     if steps >= 3 { user.send(Server.orders.approve(scene.seen(), 24)) }

@@ -35,6 +35,22 @@ test "a knitter is sent nothing private about a canceled commission, even after 
   })
 }
 
+test "a knitter's screen that's open loses the plan, and she isn't sent it again" {
+  play(() => {
+    scene = cast.plan_approved()
+    open = scene.sif.open_tab("/sweaters/{scene.id}", browser: "phone")
+    expect open.is_visible("192 stitches for 42 cm")
+    scene.ann.send(Server.orders.cancel(scene.seen()))
+    expect becomes_true(15s, () => not open.screen().contains("stitches"))
+
+    (sif, ann) = (scene.sif.open_tab("/"), scene.tab_of(scene.ann))
+    for screen in ["", "/change"] { sif.visit("/sweaters/{scene.id}{screen}") }
+    for secret in ["32.0", "17.0", "48.0", "42.0", "36.7", ":264"] {
+      expect ann.received_text().contains(secret) and not sif.received_text().contains(secret)
+    }
+  })
+}
+
 test "the mail about a canceled commission leads its knitter to her list" {
   play(() => {
     scene = approved()

@@ -82,6 +82,35 @@ test "an order's measurements stay off the device, while they're typed, sent and
   })
 }
 
+test "the four measurements and the plan stay off both devices, while they're typed, sent and shown" {
+  play(() => {
+    scene = gauged()
+    (address, button): (Text, Str) =
+      each(("/order", "Place the order"), ("/sweaters/{scene.id}/change", "Save changes"))
+    tab = scene.ann.open_tab(address)
+    tab.type("Who is it for?", "Grandpa")
+    tab.type("Chest, in cm", "96")
+    tab.type("Looseness, in cm", "8")
+    tab.type("Upper arm, in cm", "32,1")
+    tab.type("Wrist, in cm", "17.2")
+    tab.type("Sleeve length, in cm", "48.3")
+    tab.type("Body length, in cm", "42.4")
+
+    // The last is the sleeve's width at Sif's gauge.
+    secrets: [Str] = ["32,1", "32.1", "17.2", "48.3", "42.4", "36.7"]
+    expect is_any_kept(tab, ["Grandpa"]) and not is_any_kept(tab, secrets)
+
+    tab.set_network(:offline)
+    tab.click(button)
+    expect not is_any_kept(tab, secrets)
+
+    tab.set_network(:ok)
+    wait(30s)
+    expect tab.is_visible("32.1 cm") and not is_any_kept(tab, secrets)
+    expect not is_any_kept(scene.tab_of(scene.sif), secrets)
+  })
+}
+
 test "a message stays off the device, while it's typed, sent and shown" {
   play(() => {
     scene = assigned()

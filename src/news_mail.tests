@@ -1,6 +1,6 @@
 import calls { Edit }
 import server/scenarios { checkpoint, last_as_reply, wait }
-import ../share/sizing { Measurements }
+import ../share/sizing { Measurements, Tailoring }
 import ./cast { approved, assigned, gauged, ordered, started }
 import ./desk
 import ./journal
@@ -179,6 +179,26 @@ test "no measurement, size or message reaches a mail or the log" {
     expect since.places_reached("Your sweater is finished") == [:mail("ann@example.com")]
     for secret in ["123.4", "17.3", "140.7", "137.8", "142.2", "waist", "wrists"] {
       expect since.places_reached(secret) == []
+    }
+  })
+}
+
+test "none of the four measurements reaches a mail or the log, and no mail has any number" {
+  play(() => {
+    (scene, since) = (gauged(), checkpoint())
+    scene.tailor(Tailoring { upper_arm: 32.1, wrist: 17.2, sleeve_length: 48.3, body_length: 42.4 })
+    scene.ann.send(Server.orders.approve(scene.seen(), 24))
+    for _ in 0..5 { scene.move_on() }
+    wait(1m)
+
+    for secret in ["32.1", "17.2", "48.3", "42.4", "36.7"] {
+      expect since.places_reached(secret) == []
+    }
+
+    mails = since.outgoing_calls("MAIL").map(call => copy last_as_reply([copy call]).body)
+    expect mails.size >= 7
+    for mail in mails {
+      expect not mail.replace(scene.id, "").bytes.any(sign => sign.is_digit())
     }
   })
 }
