@@ -28,8 +28,8 @@ pub fn Plan.new(
   gauge: Gauge,
   repeat: Repeat,
 ) -> Plan {
-  // The largest size that's offered is within a repeat of 240 cm at 40 stitches.
-  require repeat <= body <= 984 and body % repeat == 0 and body >= 7
+  // Sizes are within a repeat of a wish, which is from 32 to 960 stitches.
+  require 17 <= body <= 984 and body % repeat == 0
   claim never panics
   claim plan_rules.is_plan_for(result, body, tailoring, looseness, gauge, repeat)
   claim plan_rules.closes_and_fits(result, body, tailoring, gauge, repeat)
@@ -37,15 +37,11 @@ pub fn Plan.new(
   // Both sides are doubled, so that half the looseness isn't rounded.
   narrowest = ((2 * tailoring.upper_arm.units + looseness.units) * gauge.units).ceil_div(2_000)
   usual = (body * 8 + 50) / 100
-  var underarm = usual
-  for other in [usual - 1, usual + 1] {
-    if other > 0
-        and sleeve_for(other, narrowest, repeat) < sleeve_for(underarm, narrowest, repeat) {
-      underarm = other
-    }
-  }
 
-  sleeve = sleeve_for(underarm, narrowest, repeat)
+  // These are in order of preference, since `min_by` takes the first of those that tie.
+  underarms = [usual, max(usual - 1, 1), usual + 1]
+  underarm = underarms.min_by(it => sleeve_for(body, it, narrowest, repeat)) else never
+  sleeve = sleeve_for(body, underarm, narrowest, repeat)
   tightest = ((tailoring.wrist + cuff_looseness).units * gauge.units).ceil_div(1_000)
   pairs = max(sleeve - tightest, 0) / 2
   yoke = body + 2 * sleeve - 4 * underarm
@@ -63,9 +59,21 @@ pub fn Plan.new(
   }
 }
 
-// The fewest stitches that close the yoke. The body is whole repeats already, and each sleeve adds
-// what it has over two underarms. So that can be half repeats, if a repeat can be halved.
-fn sleeve_for(underarm: Int, narrowest: Int, repeat: Repeat) -> Int {
+// The fewest stitches that close the yoke, with this underarm.
+fn sleeve_for(body: Int, underarm: Int, narrowest: Int, repeat: Repeat) -> Int {
+  require 0 <= body <= 1_000
+    and 0 <= underarm <= 100
+    and 0 <= narrowest <= 400
+    and body % repeat == 0
+  claim never panics
+  claim max(narrowest, 2 * underarm) <= result < max(narrowest, 2 * underarm) + repeat
+  claim (body + 2 * result - 4 * underarm) % repeat == 0
+  claim every fewer in max(narrowest, 2 * underarm)..result {
+    (body + 2 * fewer - 4 * underarm) % repeat != 0
+  }
+
+  // The body is whole repeats already, and each sleeve adds what it has over two underarms. So that
+  // can be half repeats, if a repeat can be halved.
   step = if repeat % 2 == 0 { repeat / 2 } else { Int(repeat) }
   2 * underarm + max(narrowest - 2 * underarm, 0).ceil_div(step) * step
 }

@@ -29,6 +29,20 @@ fn has_same_terms(was: Commission, now: Commission) -> Bool {
     and now.knitter_id == was.knitter_id
 }
 
+// Between them, the rules keep an approved size, with its plan, among those that are now on offer.
+// So nobody knits a plan that was made for other measurements, another gauge or another pattern.
+pub proof fn approval_stays_on_offer(was: Commission, now: Commission) {
+  require has_approval_on_offer(was)
+  require approves_only_whats_offered(was, now) and cancels_stale_approval(was, now)
+  claim has_approval_on_offer(now)
+}
+
+spec fn has_approval_on_offer(saved: Commission) -> Bool {
+  fit = saved.approved else return true
+  gauge = saved.gauge else return false
+  sizing.offered(saved.design.measurements, gauge, saved.design.pattern.chart.repeat).has(fit)
+}
+
 // This covers the change that starts the knitting too.
 pub fn is_fixed_once_started(was: Commission, now: Commission) -> Bool {
   if was.phase is :planning and now.phase is not :started(_) { return true }

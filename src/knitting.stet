@@ -44,6 +44,12 @@ export mutation move_on(user: User, edit db: State, edit tx: Tx, seen: Seen<Vers
       and before.revision == seen.value.revision
       and before.status() is :approved | :knitting)
 
+  // Each stage is knitted from the size and the plan that were approved.
+  claim if succeeds {
+    facts.commission(db, seen.value.id)?.approved is some(fit)
+      and facts.commission(old db, seen.value.id)?.approved == fit
+  }
+
   was = access.as_knitter(db, user, seen.value.id)
   now = was.moved_on()
   changes.check_seen(seen, was)

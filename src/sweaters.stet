@@ -4,6 +4,7 @@ import server/members { Members }
 import ../share/colorway { Colorway }
 import ../share/design { Design, Wearer }
 import ../share/pattern { Pattern }
+import ../share/plan_rules
 import ../share/progress { Lapse, Stage, Status }
 import ../share/sizing { Fit, Gauge }
 import ./access { Opened, Sight }
@@ -58,6 +59,22 @@ spec fn Sweater.has_whole_repeats(self) -> Bool {
   }
 }
 
+// Once the four measurements are given, each size has a plan whose yoke closes, and whose sleeve is
+// no narrower than the arm.
+spec fn Sweater.has_sound_plans(self) -> Bool {
+  every fit in @sizes {
+    if @design.measurements.tailoring is some(tailoring) {
+      fit.plan is some(plan)
+        and @gauge is some(gauge)
+        and plan_rules.closes_and_fits(
+          plan, fit.stitches, tailoring, gauge, @design.pattern.chart.repeat,
+        )
+    } else {
+      fit.plan is none
+    }
+  }
+}
+
 fn shown(db: State, opened: Opened) -> Sweater {
   saved = opened.commission
   Sweater {
@@ -81,7 +98,7 @@ fn shown(db: State, opened: Opened) -> Sweater {
 export query one(user: User, db: State, id: Text) -> Sweater {
   claim succeeds == facts.may_see(db, user.id, id)
   claim if succeeds { result.id == id and result.is_true_for(db, user.id) }
-  claim if succeeds { result.has_whole_repeats() }
+  claim if succeeds { result.has_whole_repeats() and result.has_sound_plans() }
 
   shown(db, access.one(db, user, id))
 }
