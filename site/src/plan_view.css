@@ -7,3 +7,5 @@
 
 .instructions { margin: 0; padding-inline-start: 1.1em; font-variant-numeric: tabular-nums }
 .instructions li { margin: 0 }
+
+.alert { max-width: none }
