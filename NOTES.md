@@ -1,7 +1,7 @@
 # Notes
 
 ## Open questions
-None.
+- Should measurements that can't belong together be refused, or warned of? Each is only checked against its own limits. So a wrist that's wider than the upper arm can get a cuff that's narrower than the wrist, and a short, wide sleeve can get increases 0.1 cm apart, which is less than a round. Today the plan is shown as the rules give it.
 
 ## Rules that must always hold
 **Sizes**
