@@ -1,7 +1,7 @@
 # Notes
 
 ## Open questions
-- Should measurements that can't belong together be refused, or warned of? Each is only checked against its own limits. So a wrist that's wider than the upper arm can get a cuff that's narrower than the wrist, and a short, wide sleeve can get increases 0.1 cm apart, which is less than a round. Today the plan is shown as the rules give it.
+- Should a shared gauge pass over a sweater whose size is already approved? The ticket says that it replaces any gauge, so today it cancels that approval, as entering it there would. Her form first says how many it will cancel.
 
 ## Rules that must always hold
 **Sizes**
@@ -9,6 +9,10 @@
 - I'm offered the nearest such size below my wish and the nearest above it, at my own knitter's gauge. My wish is my chest plus the looseness that I want.
 - Every plan's yoke is a whole number of repeats, and its sleeve is never narrower than my arm.
 - I can only approve a size that's on offer, and only as I saw it.
+- Each sweater's sizes come from its own measurements, even when its gauge was entered on another.
+
+**Gauge**
+- My gauge only goes to commissions that are assigned to me, in the pattern that I swatched.
 
 **Approval**
 - A change of gauge or pattern cancels my approval. So does a change of knitter, or adding, changing or removing a measurement, even if no stitch count changes.
@@ -39,6 +43,7 @@
 ## Other rules
 - Sizes are counted round the chest.
 - An order may also give an upper arm (12 to 80 cm round), a wrist (8 to 35), a sleeve length (10 to 90) and a body length (10 to 110), each entered like the chest. Both lengths end at the underarm. It gives all four or none, and emptying all four fields removes them.
+- While an order is placed or changed, a wrist that's wider than the upper arm gets a warning beside it, which doesn't stop the order. Equal ones get none, and nor do closely spaced increases.
 - With those four, each size has a plan, at the knitter's gauge:
   - The usual underarm is 8% of the body's stitches, to the nearest stitch. A plan's is that or a stitch either side of it, but never 0.
   - The yoke is the body plus two sleeves, less four underarms.
@@ -57,7 +62,13 @@
 - A started sweater can't be canceled or given to another knitter, even if its own can't finish. It stays at its stage, and the customer orders again.
 - Nobody knits their own commission.
 - Only an admin can send a knitter's invitation again, or turn it into a customer's. A coordinator can withdraw it.
-- A gauge belongs to one knitter and one commission. A new knitter enters her own.
+- A gauge belongs to one knitter. A commission that she's given begins with none.
+- A knitter can tick a box to share the gauge that she saves with her other sweaters in that pattern:
+  - Those are the ones that she hasn't started, and that aren't canceled, whatever their customers or colors. The box is only there if she has one. The pattern is that very one, even if it's retired, and not another with its name or repeat.
+  - Each takes it as if she had entered it there, so it loses any approval, and her form warns of that. One that already has that gauge is left alone. The others take it even if this sweater had it already.
+  - She's told how many others took it, even if none did. It's one change toward her daily limit.
+  - If it's refused for this sweater, none takes it. It's refused if this sweater's pattern or gauge has changed since she saw it.
+  - The box is unticked at first, after each save, and when the customer changes the pattern.
 - A pattern's chart never changes. A retired pattern can't be chosen, but commissions that have it keep it.
 - Each commission has a journal of what has happened and what its two people have written. They can write at any stage, unless it's canceled, and a new knitter can read all of it.
 - A time in the journal or on the desk says how long ago it was, and its date and time of day in the reader's own zone.
