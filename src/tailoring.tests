@@ -139,6 +139,57 @@ test "emptying them and entering the same again, or the other way round, changes
   })
 }
 
+// ## Swapped figures
+
+const swap_warning = "This is wider than the upper arm. Have the two been swapped?"
+
+fn warnings_beside_wrist(tab: BrowserTab) -> List<Text> {
+  tab.texts(css(".columns:nth-of-type(1) > .stack:last-child > .warning"))
+}
+
+test "a wrist that's wider than the upper arm is warned of, and can still be saved" {
+  play(() => {
+    (scene, is_new) = (gauged(), each(true, false))
+    tab = if is_new {
+      order_form(scene.ann, ["", "", "", ""])
+    } else {
+      scene.ann.open_tab("/sweaters/{scene.id}/change")
+    }
+
+    for (upper_arm, wrist) in [("32", "17"), ("20", "20")] {
+      type_all(tab, [upper_arm, wrist, "48", "42"])
+      expect tab.count(css(".warning")) == 0
+    }
+
+    type_all(tab, ["17", "32", "48", "42"])
+    expect warnings_beside_wrist(tab) == [swap_warning]
+    tab.click(if is_new { "Place the order" } else { "Save changes" })
+    expect only_tailoring(scene.ann) == Tailoring { ..anns_tailoring, upper_arm: 17, wrist: 32 }
+
+    tab.click("Change the order")
+    expect warnings_beside_wrist(tab) == [swap_warning]
+  })
+}
+
+test "the warning goes by those two figures alone, to the millimeter" {
+  play(() => {
+    tab = joined("ann").open_tab("/order")
+    for (texts, is_warned) in [
+      (["20", "20,1", "", ""], true),
+      (["20,1", "20", "", ""], false),
+      (["20", "20.0", "", ""], false),
+      (["17", " 38 ", "", ""], true),
+      (["32", "9", "", ""], false),
+      (["", "32", "", ""], false),
+      (["17", "wide", "", ""], false),
+      (["80", "8", "10", "42"], false),  // Its increases would be very close together.
+    ] {
+      type_all(tab, texts)
+      expect tab.texts(css(".warning")) == if is_warned { [Text(swap_warning)] } else { [] }
+    }
+  })
+}
+
 // ## Approval
 
 const longer = Tailoring { ..anns_tailoring, body_length: 43 }

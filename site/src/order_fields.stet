@@ -3,7 +3,7 @@ import editing { Draft }
 import icons { Icon }
 import ../../share/colorway { Colorway }
 import ../../share/pattern { Pattern }
-import ../../share/sizing { Gauge, Looseness, Measurements, Tailoring }
+import ../../share/sizing { Cm, Gauge, Looseness, Measurements, Tailoring }
 import ../../src/orders { Order }
 import ./colorway_picker { ColorwayPicker }
 import ./layout { DecimalField, Field }
@@ -172,6 +172,11 @@ view TailoringFields(edit tailoring: Draft<Tailoring?>) {
           value={edit @tailoring.wrist}
           on.retype={editing.enter(edit @tailoring.wrist, value)}
         />
+        if is_wrist_wider(@tailoring) {
+          <p class="alert warning" role="status">
+            "This is wider than the upper arm. Have the two been swapped?"
+          </p>
+        }
         <small class="muted">"Measure round the wrist bone."</small>
       </div>
     </div>
@@ -203,4 +208,11 @@ fn has_typing(draft: Draft<Tailoring?>) -> Bool {
     draft.upper_arm.text(), draft.wrist.text(), draft.sleeve_length.text(),
     draft.body_length.text(),
   ].any(text => not text.is_blank())
+}
+
+// This goes by what's typed, since a swap can also put a figure outside its field's limits.
+fn is_wrist_wider(draft: Draft<Tailoring?>) -> Bool {
+  Cm.read(draft.wrist.text().trim()) is some(wrist)
+    and Cm.read(draft.upper_arm.text().trim()) is some(upper_arm)
+    and wrist > upper_arm
 }
