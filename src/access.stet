@@ -139,6 +139,16 @@ pub fn all(db: State, user: User) -> List<Sight> {
   ids.filter_map(id => open(user, id, try db.commissions.get(id)))
 }
 
+// Those in one pattern that the user is to knit, and whose gauge can still be changed.
+pub fn to_gauge(db: State, user: User, pattern_id: Str) -> List<Opened> {
+  all(db, user).filter_map(sight => {
+    :whole(opened) = sight else return none
+    Commission { design, phase, .. } = opened.commission
+    if opened.party is not :knitter or phase is not :planning { return none }
+    if design.pattern.id == pattern_id { some(copy opened) } else { none }
+  })
+}
+
 // Each entry with its id, from the oldest on.
 pub fn journal(db: State, user: User, id: Str) -> List<(Text, JournalEntry)> {
   claim if succeeds { one(db, user, id) returned _ }

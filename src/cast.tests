@@ -9,7 +9,7 @@ import ../share/sizing { Gauge, Tailoring }
 import ./account { joined, signed_in }
 import ./changes { Version }
 import ./desk { Assignment }
-import ./knitting
+import ./knitting { Swatched }
 import ./orders { Order, usual_order }
 import ./people { invited }
 import ./sweaters { Sweater }
@@ -103,6 +103,16 @@ pub fn Cast.move_on(self) { @sif.send(Server.knitting.move_on(@seen())) }
 
 pub fn Cast.set_gauge(self, gauge: Gauge) {
   _ = @sif.send(Server.knitting.set_gauge(@id, Edit.of(@sweater().gauge, some(gauge))))
+}
+
+// Returns how many of her other sweaters took it.
+pub fn Cast.share_gauge(self, gauge: Gauge) -> Int {
+  @sif.send(Server.knitting.share_gauge(@swatched(), gauge))
+}
+
+pub fn Cast.swatched(self) -> Seen<Swatched> {
+  Sweater { id, design, gauge, .. } = @sweater()
+  Seen.of(Swatched { id, pattern_id: design.pattern.id, gauge })
 }
 
 pub fn Cast.seen(self) -> Seen<Version> { Seen.of(@sweater().version) }

@@ -28,6 +28,36 @@ export mutation set_gauge(
   gauge
 }
 
+// The sweater that she's entering a gauge on, as her form showed it. Its customer can change the
+// pattern at any time, and her swatch is only of the one that she saw.
+pub data Swatched { key id: Text, pattern_id: Text, gauge: Gauge? }
+
+// Saves her gauge on this sweater, and on her others in its pattern. Returns how many of those
+// others took it.
+export mutation share_gauge(
+  user: User,
+  edit db: State,
+  edit tx: Tx,
+  seen: Seen<Swatched>,
+  entered: Gauge?,
+) -> Int {
+  Swatched { id, pattern_id, .. } = seen.value
+  was = access.as_knitter(db, user, id)
+  was.check_planning()
+  seen.check_unchanged(
+    Swatched { id, pattern_id: was.design.pattern.id, gauge: was.gauge },
+    message: "This sweater's pattern or gauge has changed. Look at it again before you save.",
+  )
+
+  gauge = entered else fail calls.invalid("Enter your gauge.")
+  takers = access.to_gauge(db, user, pattern_id).filter(it => it.commission.gauge != gauge)
+  for taker in takers {
+    changes.save(edit db, edit tx, taker.id, taker.commission, taker.commission.with_gauge(gauge))
+  }
+
+  takers.count(it => it.id != id)
+}
+
 export mutation hand_back(user: User, edit db: State, edit tx: Tx, seen: Seen<Version>) {
   was = access.as_knitter(db, user, seen.value.id)
   was.check_planning()

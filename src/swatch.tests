@@ -1,0 +1,289 @@
+// One swatch serves all of a knitter's sweaters in its pattern.
+import calls { Edit, Seen }
+import tasks
+import server/scenarios { TestClient, checkpoint, wait }
+import ../share/news { News }
+import ../share/sizing { Cm, Gauge, Measurements }
+import ./account { joined }
+import ./cast { Cast, assigned }
+import ./journal
+import ./knitting { Swatched }
+import ./main { play }
+import ./orders { Order, tailored_order, usual_order }
+import ./patterns
+import ./people { invited }
+
+with scenarios
+
+// Sif knits all three, in Fjöll, and none has a gauge yet.
+data Family { dad: Cast, mum: Cast, bo: Cast }
+
+fn Family.new() -> Family {
+  dad = assigned()
+  mums = Order {
+    ..usual_order("Mum"),
+    colorway: :moss,
+    measurements: Measurements { chest: 88, looseness: 6 },
+  }
+
+  bos = Order { ..usual_order("Bo"), measurements: Measurements { chest: 110, looseness: 10 } }
+  Family { mum: given(dad, dad.ann, mums), bo: given(dad, joined("Bo"), bos), dad }
+}
+
+fn Family.all(self) -> List<Cast> { [copy @dad, copy @mum, copy @bo] }
+fn Family.gauges(self) -> List<Gauge?> { @all().map(scene => scene.sweater().gauge) }
+
+// The customer orders it, and has Ann's part in its cast. It's given to this scene's knitter.
+fn given(scene: Cast, customer: TestClient, order: Order) -> Cast {
+  added = Cast { ..scene, ann: customer, id: customer.send(Server.orders.place(order)) }
+  added.give_to(added.sif_id)
+  added
+}
+
+fn in_pattern(pattern_id: Str) -> Order { Order { ..usual_order(), pattern_id } }
+
+fn change_pattern(scene: Cast, pattern_id: Str) {
+  was = scene.ann.send(Server.orders.to_change(scene.id)).order
+  _ = scene.ann.send(Server.orders.change(scene.id, Edit.of(was, Order { ..was, pattern_id })))
+}
+
+fn approve(scene: Cast) {
+  scene.ann.send(Server.orders.approve(scene.seen(), scene.sweater().sizes[0].repeats))
+}
+
+fn sizes(scene: Cast) -> List<(Int, Cm)> {
+  scene.sweater().sizes.map(fit => (fit.stitches, fit.around))
+}
+
+// The gauges that its journal has, from the oldest on.
+fn gauge_entries(scene: Cast) -> List<Gauge> {
+  scene.ann.send(Server.journal.entries(scene.id)).reversed().filter_map(entry => {
+    if entry.news is :gauged(gauge) { some(gauge) } else { none }
+  })
+}
+
+// How many mails a step causes to Ann and to Bo. Sif gets none.
+fn mails_after(step: fn()) -> (Int, Int) {
+  wait(1m)
+  since = checkpoint()
+  step()
+  wait(1m)
+  expect since.outgoing_calls("MAIL sif@example.com").is_empty()
+  (
+    since.outgoing_calls("MAIL ann@example.com").size,
+    since.outgoing_calls("MAIL bo@example.com").size,
+  )
+}
+
+fn check_sizes_at_18(family: Family) {
+  expect sizes(family.dad) == [(184, 102.2), (192, 106.7)]
+  expect sizes(family.mum) == [(168, 93.3), (176, 97.8)]
+  expect sizes(family.bo) == [(216, 120)]
+  for scene in family.all() { expect gauge_entries(scene) == [18] }
+}
+
+test "each sweater gets its own sizes, its own entry and its own mail" {
+  play(() => {
+    family = Family()
+    expect mails_after(() => { expect family.dad.share_gauge(18) == 2 }) == (2, 1)
+    check_sizes_at_18(family)
+  })
+}
+
+test "a gauge can be shared after it's saved, and sharing it again does nothing" {
+  play(() => {
+    family = Family()
+    family.dad.set_gauge(18)
+    expect family.gauges() == [18, none, none]
+    expect mails_after(() => { expect family.dad.share_gauge(18) == 2 }) == (1, 1)
+    expect mails_after(() => { expect family.dad.share_gauge(18) == 0 }) == (0, 0)
+    check_sizes_at_18(family)
+  })
+}
+
+test "it replaces another gauge, and leaves alone a sweater that has the same" {
+  play(() => {
+    family = Family()
+    family.mum.set_gauge(17)
+    family.bo.set_gauge(20)
+    bos = family.bo.sweater()
+    expect mails_after(() => { expect family.dad.share_gauge(20) == 1 }) == (2, 0)
+    expect sizes(family.dad) == [(208, 104)] and sizes(family.mum) == [(184, 92), (192, 96)]
+    expect family.all().map(gauge_entries) == [[20], [17, 20], [20]]
+    expect family.bo.sweater() == bos
+  })
+}
+
+test "it doesn't reach another pattern, a sweater that she ordered, or one that she's given later" {
+  play(() => {
+    (family, (una, una_id)) = (Family(), invited("Una", :knitter))
+    dad = family.dad
+    alda = given(dad, dad.ann, in_pattern("alda"))
+    her_own = given(Cast { ..dad, sif: una, sif_id: una_id }, dad.sif, usual_order("Sif"))
+    later = dad.another("Eva", dad.sif, dad.sif_id)
+    expect dad.share_gauge(18) == 2
+    later.give_to(dad.sif_id)
+    check_sizes_at_18(family)
+    for scene in [alda, her_own, later] { expect scene.sweater().gauge is none }
+  })
+}
+
+test "a retired pattern is still itself, and a new one with its name and repeat isn't" {
+  play(() => {
+    family = Family()
+    dad = family.dad
+    fjoll = dad.sweater().design.pattern
+    dad.admin.send(Server.patterns.set_retired(fjoll.id, true))
+    dad.admin.send(Server.patterns.add(fjoll.chart, fjoll.name, fjoll.description))
+    twins = dad.ann.send(Server.patterns.on_offer()).filter(it => it.name == fjoll.name)
+    newer = given(dad, dad.ann, in_pattern(twins[0].id))
+
+    expect mails_after(() => { expect dad.share_gauge(18) == 2 }) == (2, 1)
+    check_sizes_at_18(family)
+    expect newer.sweater().gauge is none
+  })
+}
+
+test "it cancels the approval of each sweater whose gauge it changes, and of no other" {
+  play(() => {
+    family = Family()
+    family.mum.set_gauge(17)
+    family.bo.set_gauge(18)
+    for scene in [copy family.mum, copy family.bo] { approve(scene) }
+    expect family.dad.share_gauge(18) == 1
+    mums = family.mum.sweater()
+    expect (mums.status, mums.lapse) == (:needs_approval, :gauge)
+    expect family.bo.sweater().status is :approved
+  })
+}
+
+test "it passes over a sweater that's started, finished, canceled or no longer hers" {
+  play(() => {
+    family = Family()
+    mum = family.mum
+    mum.set_gauge(17)
+    approve(mum)
+    (fate, refusal): (Str, Str) = each(
+      ("started", "Knitting has started"),
+      ("finished", "Knitting has started"),
+      ("canceled", "This commission has been canceled."),
+      ("handed back", "You have no such commission."),
+      ("reassigned", "You have no such commission."),
+    )
+
+    match fate {
+      "started" => mum.move_on()
+      "finished" => for _ in 0..5 { mum.move_on() }
+      "canceled" => mum.ann.send(Server.orders.cancel(mum.seen()))
+      "handed back" => mum.sif.send(Server.knitting.hand_back(mum.seen()))
+      else => mum.give_to(invited("Una", :knitter).1)
+    }
+
+    before = mum.sweater()
+    expect mum.share_gauge(18) fails e and e.message.starts_with(refusal)
+    expect family.dad.sweater().gauge is none
+    expect mails_after(() => { expect family.dad.share_gauge(18) == 1 }) == (1, 1)
+    expect mum.sweater() == before and family.bo.sweater().gauge == 18
+  })
+}
+
+test "a sweater that takes it gets a plan for its own arm" {
+  play(() => {
+    dad = assigned()
+    tailored = given(dad, dad.ann, tailored_order())
+    expect dad.share_gauge(18) == 1
+    expect tailored.sweater().sizes.map(fit => fit.plan?.yoke) == [256, 264]
+    expect dad.sweater().sizes.all(fit => fit.plan is none)
+  })
+}
+
+test "if it's refused for this sweater, none takes it" {
+  play(() => {
+    family = Family()
+    dad = family.dad
+    call = dad.sif.new_call(Server.knitting.share_gauge(dad.swatched(), 18))
+    expect scenarios.Call { ..call, body: call.body.replace("18.0", "40.1") }.send().status() == 400
+    expect dad.sif.send(Server.knitting.share_gauge(dad.swatched(), none)) fails e
+      and e.message == "Enter your gauge."
+
+    sharing = Server.knitting.share_gauge(dad.swatched(), 18)
+    expect dad.ann.send(sharing) fails e and e.message == "Only its knitter can do that."
+    for other in [copy family.bo.ann, invited("Una", :knitter).0, copy dad.admin] {
+      expect other.send(sharing) fails e and e.kind is :not_found
+    }
+
+    expect family.gauges() == [none, none, none]
+    dad.set_gauge(19)
+    expect dad.sif.send(sharing) fails e and e.code == "changed_elsewhere"
+    expect family.gauges() == [19, none, none]
+  })
+}
+
+test "a swatch of Fjöll never goes to her Aldas, even if this sweater becomes one as she saves" {
+  play(() => {
+    family = Family()
+    dad = family.dad
+    alda = given(dad, dad.ann, in_pattern("alda"))
+    simulate(only: [], () => {
+      sharing = Server.knitting.share_gauge(dad.swatched(), 18)
+      change = Server.orders.change(dad.id, Edit.of(usual_order(), in_pattern("alda")))
+      replies = tasks.map_index(2, i => if i == 0 {
+        dad.ann.post_call(change)
+      } else {
+        dad.sif.post_call(sharing)
+      })
+
+      expect replies[0].status() == 200 and alda.sweater().gauge is none
+      expect family.gauges()
+        == if replies[1].status() == 200 { [18, 18, 18] } else { [none, none, none] }
+    })
+  })
+}
+
+test "of a shared gauge and another sweater's start at the same time, that sweater gets just one" {
+  play(() => {
+    family = Family()
+    (dad, mum) = (family.dad, family.mum)
+    mum.set_gauge(17)
+    approve(mum)
+    simulate(only: [], () => {
+      sharing = Server.knitting.share_gauge(dad.swatched(), 18)
+      cast_on = Server.knitting.move_on(mum.seen())
+      _ = tasks.map_index(2, i => if i == 0 {
+        dad.sif.post_call(sharing)
+      } else {
+        dad.sif.post_call(cast_on)
+      })
+
+      outcome = (mum.sweater().status, family.gauges())
+      expect outcome == (:knitting, [18, 17, 18]) or outcome == (:needs_approval, [18, 18, 18])
+    })
+  })
+}
+
+test "all of them take it or none does, and only once, if the server crashes or its disk fails" {
+  play(() => {
+    family = Family()
+    same_call = family.dad.sif.with_header("idempotency-key", "swatch")
+    sharing = Server.knitting.share_gauge(family.dad.swatched(), 18)
+    _ = simulate(() => same_call.post_call(sharing))
+    expect family.gauges() == [18, 18, 18] or family.gauges() == [none, none, none]
+    expect same_call.send(sharing) == 2
+    check_sizes_at_18(family)
+  })
+}
+
+test "it's one change toward her daily limit, and past that none takes it" {
+  set_time_limit(2m)
+  play(() => {
+    family = Family()
+    for i in 0..298 {
+      family.dad.set_gauge(if i % 2 == 0 { 21 } else { 22 })
+    }
+
+    expect family.dad.share_gauge(18) == 2 and family.dad.share_gauge(19) == 2
+    expect family.dad.share_gauge(20) fails e
+      and e.message == "You can make 300 changes in a day. Try again tomorrow."
+    expect family.gauges() == [19, 19, 19]
+  })
+}
