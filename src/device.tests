@@ -40,6 +40,8 @@ test "nothing that's typed about a sweater is kept, at any status, but who it's 
       :canceled => canceled()
     }
 
+    // With another to knit, Sif's gauge form has its checkbox too.
+    scene.another("Mum", scene.sif, scene.sif_id).give_to(scene.sif_id)
     for person in [copy scene.ann, copy scene.sif] {
       for address in ["/", "/order", "/sweaters/{scene.id}", "/sweaters/{scene.id}/change"] {
         tab = person.open_tab(address)

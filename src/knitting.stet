@@ -28,6 +28,17 @@ export mutation set_gauge(
   gauge
 }
 
+// A sweater that a shared gauge would go to.
+pub data Gaugeable { key id: Text, gauge: Gauge?, is_approved: Bool }
+
+export query to_gauge(user: User, db: State, pattern_id: Text) -> List<Gaugeable> {
+  access.to_gauge(db, user, pattern_id).map(it => Gaugeable {
+    id: it.id,
+    gauge: it.commission.gauge,
+    is_approved: it.commission.approved is not none,
+  })
+}
+
 // The sweater that she's entering a gauge on, as her form showed it. Its customer can change the
 // pattern at any time, and her swatch is only of the one that she saw.
 pub data Swatched { key id: Text, pattern_id: Text, gauge: Gauge? }

@@ -1,7 +1,8 @@
 // One swatch serves all of a knitter's sweaters in its pattern.
 import calls { Edit, Seen }
 import tasks
-import server/scenarios { TestClient, checkpoint, wait }
+import test_tabs { BrowserTab, css }
+import server/scenarios { TestClient, becomes_true, checkpoint, wait }
 import ../share/news { News }
 import ../share/sizing { Cm, Gauge, Measurements }
 import ./account { joined }
@@ -285,5 +286,167 @@ test "it's one change toward her daily limit, and past that none takes it" {
     expect family.dad.share_gauge(20) fails e
       and e.message == "You can make 300 changes in a day. Try again tomorrow."
     expect family.gauges() == [19, 19, 19]
+  })
+}
+
+// ## Her form
+
+const field = "Stitches across 10 cm"
+const box = "Use it for my other Fjöll sweaters too"
+
+fn has_box(tab: BrowserTab) -> Bool { tab.count(css("#gauge [type=checkbox]")) > 0 }
+
+fn filled_in(scene: Cast, gauge: Str) -> BrowserTab {
+  tab = scene.tab_of(scene.sif)
+  tab.type(field, gauge)
+  tab.click(box)
+  tab
+}
+
+test "she ticks the box, and is told how many other sweaters took her gauge" with test_tabs {
+  play(() => {
+    family = Family()
+    tab = filled_in(family.dad, "18")
+    tab.set_network(each(:ok, :lost_request(1), :lost_reply(1)))
+    tab.click("Save gauge")
+    expect becomes_true(
+      30s,
+      () => tab.is_visible("Your gauge is saved. 2 other sweaters took it too."),
+    )
+    expect tab.texts(css(".around")) == ["102.2 cm", "106.7 cm"] and tab.value(field) == "18.0"
+    check_sizes_at_18(family)
+
+    tab.click("Patterns")
+    expect tab.address() == "/patterns" and tab.browser_messages().is_empty()
+  })
+}
+
+test "the box is unticked at first and after a save, and works on a gauge that's already saved"
+    with test_tabs {
+  play(() => {
+    family = Family()
+    tab = family.dad.tab_of(family.dad.sif)
+    tab.type(field, "18")
+    tab.click("Save gauge")
+    expect tab.is_visible("Your gauge is saved.") and family.gauges() == [18, none, none]
+    for told in ["2 other sweaters took it too.", "No other sweater took it."] {
+      expect not tab.is_checked(box)
+      tab.click(box)
+      tab.click("Save gauge")
+      expect tab.is_visible("Your gauge is saved. {told}")
+      check_sizes_at_18(family)
+    }
+
+    tab.type(field, "19")
+    for _ in 0..2 { tab.click(box) }
+    tab.click("Save gauge")
+    expect family.gauges() == [19, 18, 18]
+  })
+}
+
+test "she's warned of the other approvals that it would cancel" with test_tabs {
+  play(() => {
+    family = Family()
+    family.mum.set_gauge(17)
+    family.bo.set_gauge(20)
+    tab = filled_in(family.dad, "18")
+    warnings = css("#gauge .warning")
+    expect tab.count(warnings) == 0
+
+    for scene in [copy family.mum, copy family.bo] { approve(scene) }
+    both = "Saving this cancels the approval of 2 other sweaters."
+    expect becomes_true(15s, () => tab.texts(warnings) == [Text(both)])
+    tab.click(box)
+    expect tab.count(warnings) == 0
+
+    tab.click(box)
+    tab.type(field, "20")
+    expect tab.texts(warnings) == ["Saving this cancels the approval of 1 other sweater."]
+    tab.click("Save gauge")
+    expect tab.is_visible("Your gauge is saved. 1 other sweater took it too.")
+  })
+}
+
+test "the box is only there while another of her sweaters could take the gauge" with test_tabs {
+  play(() => {
+    (dad, (una, una_id)) = (assigned(), invited("Una", :knitter))
+    alda = given(dad, dad.ann, in_pattern("alda"))
+    her_own = given(Cast { ..dad, sif: una, sif_id: una_id }, dad.sif, usual_order("Sif"))
+    tab = dad.tab_of(dad.sif)
+    expect tab.is_visible(field) and not has_box(tab)
+
+    mum = given(dad, dad.ann, usual_order("Mum"))
+    expect becomes_true(15s, () => has_box(tab))
+    for scene in [alda, her_own] {
+      other = scene.tab_of(scene.sif)
+      expect other.is_visible(field) and not has_box(other)
+    }
+
+    mum.set_gauge(18)
+    approve(mum)
+    if each(true, false) { mum.move_on() } else { mum.ann.send(Server.orders.cancel(mum.seen())) }
+    expect becomes_true(15s, () => not has_box(tab))
+  })
+}
+
+test "a gauge that's refused stays in her form with its tick, and none takes it" with test_tabs {
+  play(() => {
+    family = Family()
+    typed = each("40.1", "")
+    tab = filled_in(family.dad, typed)
+    tab.click("Save gauge")
+    expect tab.attribute(field, "aria-invalid") == "true"
+    expect tab.value(field) == typed and tab.is_checked(box)
+    expect family.gauges() == [none, none, none]
+  })
+}
+
+test "a tick for Fjöll doesn't become one for Alda when the customer changes the pattern"
+    with test_tabs {
+  play(() => {
+    family = Family()
+    alda = given(family.dad, family.dad.ann, in_pattern("alda"))
+    tab = filled_in(family.dad, "18")
+    is_overtaken = each(true, false)
+    if is_overtaken {
+      tab.set_network(:late_request(2s))
+      tab.click("Save gauge")
+    }
+
+    change_pattern(family.dad, "alda")
+    wait(15s)
+    tab.set_network(:ok)
+    expect tab.has_text(css("body"), "pattern or gauge has changed") == is_overtaken
+    expect family.gauges() == [none, none, none]
+    expect not tab.is_checked("Use it for my other Alda sweaters too")
+    tab.click("Save gauge")
+    expect family.gauges() == [18, none, none] and alda.sweater().gauge is none
+  })
+}
+
+test "a gauge that she has shared from another tab comes into this one's form" with test_tabs {
+  play(() => {
+    family = Family()
+    tab = family.mum.tab_of(family.mum.sif)
+    expect family.dad.share_gauge(18) == 2
+    expect becomes_true(15s, () => tab.value(field) == "18.0")
+    tab.type(field, "19")
+    tab.click(box)
+    tab.click("Save gauge")
+    expect family.gauges() == [19, 19, 19]
+  })
+}
+
+test "she's asked first if another tab has saved a gauge while she was typing" with test_tabs {
+  play(() => {
+    family = Family()
+    tab = filled_in(family.dad, "18")
+    family.dad.set_gauge(19)
+    wait(15s)
+    tab.click("Save gauge")
+    expect family.gauges() == [19, none, none]
+    tab.click("Keep mine")
+    tab.click("Save gauge")
+    expect family.gauges() == [18, 18, 18]
   })
 }

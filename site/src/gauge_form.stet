@@ -1,8 +1,10 @@
 // Where a knitter enters her gauge, and sees what it would offer her customer.
+import calls { Edit, Seen }
 import editing { Draft }
+import form_state
 import widgets/toasts
 import ../../share/sizing { Gauge }
-import ../../src/knitting
+import ../../src/knitting { Gaugeable, Swatched }
 import ../../src/sweaters { Sweater }
 import ./chart_drawing { ChartDrawing }
 import ./layout { DecimalField }
@@ -11,6 +13,13 @@ import ./wording { cm }
 pub view GaugeForm(sweater: Sweater) {
   var draft = Draft.of(sweater.gauge)
   live typed: Gauge? = @draft.value() else none
+  live pattern = sweater.design.pattern
+  live alike = Server.knitting.to_gauge(@pattern.id)
+  live others = (@alike else []).filter(it => it.id != sweater.id)
+
+  // A tick is for one pattern, so it doesn't carry over if the customer chooses another.
+  var ticked_pattern_id: Text? = none
+  live is_sharing = @ticked_pattern_id == @pattern.id and not @others.is_empty()
 
   <section class="card gauge">
     <div class="stack">
@@ -23,8 +32,16 @@ pub view GaugeForm(sweater: Sweater) {
         edits={edit @draft}
         key={sweater.id}
         on.submit={
-          await Server.knitting.set_gauge(sweater.id, form)
-          toasts.show("Your gauge is saved.", kind: :success)
+          if @is_sharing {
+            count = await share(sweater, form)
+            form.reset()
+            toasts.show("Your gauge is saved. {how_many_took_it(count)}", kind: :success)
+          } else {
+            await Server.knitting.set_gauge(sweater.id, form)
+            toasts.show("Your gauge is saved.", kind: :success)
+          }
+
+          @ticked_pattern_id = none
         }
       >
         <DecimalField
@@ -35,11 +52,31 @@ pub view GaugeForm(sweater: Sweater) {
         if @typed is some(gauge) and gauge != sweater.gauge {
           <Outcome sweater={sweater} gauge={gauge}/>
         }
+        if not @others.is_empty() {
+          <label>
+            <input
+              type="checkbox"
+              autocomplete="off"
+              data-never-store=""
+              checked={@is_sharing}
+              on.change={@ticked_pattern_id = if checked { copy @pattern.id } else { none }}
+            />
+            "Use it for my other {@pattern.name} sweaters too"
+          </label>
+        }
+        if @is_sharing and @typed is some(gauge) { <LostApprovals others={@others} gauge={gauge}/> }
         <button class.primary={sweater.gauge is none}>"Save gauge"</button>
       </form>
     </div>
     <ChartDrawing chart={sweater.design.pattern.chart} colorway={sweater.design.colorway}/>
   </section>
+}
+
+// A mutation that takes an Edit can't return a count. This takes one all the same, so that the form
+// asks about a gauge that was saved while she was typing, as it does with no tick.
+fn share(sweater: Sweater, change: Edit<Gauge?>) -> Int {
+  shown = Swatched { id: sweater.id, pattern_id: sweater.design.pattern.id, gauge: sweater.gauge }
+  await Server.knitting.share_gauge(Seen.of(shown), form_state.typed(change))
 }
 
 view Outcome(sweater: Sweater, gauge: Gauge) {
@@ -56,3 +93,19 @@ view Outcome(sweater: Sweater, gauge: Gauge) {
     if sweater.approved is not none { " Saving this cancels their approval." }
   </p>
 }
+
+view LostApprovals(others: List<Gaugeable>, gauge: Gauge) {
+  live count = others.count(it => it.is_approved and it.gauge != gauge)
+
+  if @count > 0 {
+    <p class="alert warning">
+      "Saving this cancels the approval of {other_sweaters(@count)}."
+    </p>
+  }
+}
+
+fn how_many_took_it(count: Int) -> Text {
+  if count == 0 { "No other sweater took it." } else { "{other_sweaters(count)} took it too." }
+}
+
+fn other_sweaters(count: Int) -> Text { count.with_noun("other sweater", "other sweaters") }
