@@ -1,4 +1,4 @@
-import calls { Edit }
+import calls { Edit, Seen }
 import server/access_test { Customer }
 import server/request_search
 import server/scenarios { TestClient, anonymous }
@@ -9,7 +9,7 @@ import ../share/sizing { Measurements, Tailoring }
 import ./account { joined, signed_in }
 import ./cast { Cast }
 import ./journal
-import ./knitting
+import ./knitting { Swatched }
 import ./main { play }
 import ./orders { Order, usual_order }
 import ./patterns { plaid }
@@ -63,8 +63,11 @@ test "only the customer and the knitter can tell what the measurements are" with
 
 // The test can't make up these requests by itself.
 fn try_other_writes(outsiders: [TestClient], id: Str) {
+  swatched = Seen.of(Swatched { id, pattern_id: "fjoll", gauge: 18 })
   for outsider in outsiders {
     _ = outsider.post_call(Server.knitting.set_gauge(id, Edit.of(some(18), some(19))))
+    _ = outsider.post_call(Server.knitting.share_gauge(swatched, 19))
+    _ = outsider.post_call(Server.knitting.to_gauge("fjoll"))
     _ = outsider.post_call(Server.patterns.add(plaid().chart, "Plaid", ""))
   }
 }
@@ -232,6 +235,7 @@ fn set_up_users(name: Str) -> Customer {
   for steps in 0..=5 {
     var order = usual_order(name)
     if steps % 2 == 1 { order.measurements = anns_measurements }
+    if steps == 1 { order.pattern_id = "alda" }  // so that the shared gauge leaves it with none
     id = user.send(Server.orders.place(order))
     scene = Cast { ann: copy user, sif: copy knitter, sif_id: knitter_id, admin: copy admin, id }
     _ = user.send(Server.orders.change(id, Edit.of(order, Order {
@@ -240,7 +244,11 @@ fn set_up_users(name: Str) -> Customer {
     })))
 
     if steps >= 1 { scene.give_to(knitter_id) }
-    if steps >= 2 { scene.set_gauge(18) }
+    if steps >= 2 {
+      scene.set_gauge(if steps == 3 { 17 } else { 18 })
+    }
+
+    if steps == 3 { _ = scene.share_gauge(18) }
     if steps >= 3 { user.send(Server.orders.approve(scene.seen(), 24)) }
     if steps == 4 { scene.move_on() }
     if steps == 5 {

@@ -22,6 +22,7 @@ type Act =
   | decline
   | loose_gauge
   | tight_gauge
+  | share_gauge
   | hand_back
   | move_on
   | remeasure
@@ -95,7 +96,7 @@ fn Plan.next_act(self) -> Act {
 fn Plan.whose_part(self, act: Act) -> Person? {
   match act {
     :give_to_sif | :give_to_una | :unassign | :decline => :admin
-    :loose_gauge | :tight_gauge | :hand_back | :move_on => @knitter
+    :loose_gauge | :tight_gauge | :share_gauge | :hand_back | :move_on => @knitter
     else => :ann
   }
 }
@@ -113,7 +114,7 @@ fn Plan.after(self, act: Act, by: Person, text: Str) -> Plan? {
     :unassign | :hand_back => plan.knitter = none
     :decline if @knitter is not none => return none
     :decline | :cancel => plan.is_canceled = true
-    :loose_gauge => plan.gauge = 18
+    :loose_gauge | :share_gauge => plan.gauge = 18
     :tight_gauge => plan.gauge = 20
     :move_on if @approved is none or @stages == 5 => return none
     :move_on => plan.stages += 1
@@ -172,6 +173,7 @@ fn is_accepted(
     :decline => person.post_call(Server.desk.decline(scene.assignment()))
     :loose_gauge => person.post_call(Server.knitting.set_gauge(id, Edit.of(gauge, some(18))))
     :tight_gauge => person.post_call(Server.knitting.set_gauge(id, Edit.of(gauge, some(20))))
+    :share_gauge => person.post_call(Server.knitting.share_gauge(scene.swatched(), 18))
     :hand_back => person.post_call(Server.knitting.hand_back(seen))
     :move_on => person.post_call(Server.knitting.move_on(seen))
     :remeasure | :lengthen | :give_chest_only | :repattern | :recolor =>
@@ -224,7 +226,7 @@ fn check_steps(steps: [Step]) {
   var plans = [Plan {}, Plan {}]
   for number, step in steps {
     which = if step.is_second { 1 } else { 0 }
-    (was, text) = (copy plans[which], "Message {number}")
+    (before, was, text) = (copy plans, copy plans[which], "Message {number}")
     act = step.act else was.next_act()
     by = step.by else was.whose_part(act) else :sif
 
@@ -232,14 +234,23 @@ fn check_steps(steps: [Step]) {
     expected = was.after(act, by, text)
     expect is_accepted(clients[Int(by)], scenes[which], una_id, act, was, text)
       == (expected is not none)
-    now = expected else copy was
-    plans[which] = now
+    plans[which] = expected else copy was
+
+    // A shared gauge goes to the other sweater as if she had entered it there.
+    other = copy plans[1 - which]
+    if act is :share_gauge and expected is not none and other.repeat == was.repeat {
+      plans[1 - which] = other.after(:loose_gauge, by, text) else other
+    }
+
     wait(61m)  // so that no message follows on from the last
 
     for person in Person.all {
-      is_told = now != was and person != by and (was.is_seen_by(person) or now.is_seen_by(person))
-      expect since.outgoing_calls("MAIL {person.name}@example.com").size
-        == if is_told { 1 } else { 0 }
+      told_of = [0, 1].count(i => {
+        is_theirs = before[i].is_seen_by(person) or plans[i].is_seen_by(person)
+        plans[i] != before[i] and person != by and is_theirs
+      })
+
+      expect since.outgoing_calls("MAIL {person.name}@example.com").size == told_of
 
       client = clients[Int(person)]
       listed = client.send(Server.sweaters.mine())
@@ -293,6 +304,20 @@ test "each act is accepted just when the model says, once a plan is approved or 
     var steps = List.filled(headway, Step { is_second: false, act: none, by: none })
     steps.insert(0, Step { is_second: false, act: :lengthen, by: none })
     steps.push(Step { is_second: false, act, by: none })
+    check_steps(steps)
+  })
+}
+
+test "a gauge is shared just when the model says, whatever has become of the other sweater"
+    with scenarios {
+  set_time_limit(5m)
+  (headway, act) = (each(1, 3, 4), each(Act.all))
+  play(() => {
+    var steps = List.filled(headway, Step { is_second: true, act: none, by: none })
+    if headway > 1 { steps[1].act = :tight_gauge }
+    steps.push(Step { is_second: true, act, by: none })
+    steps.push(Step { is_second: false, act: :give_to_sif, by: none })
+    steps.push(Step { is_second: false, act: :share_gauge, by: none })
     check_steps(steps)
   })
 }
