@@ -141,6 +141,16 @@ pub fn all(db: State, user: User) -> List<Sight> {
 
 // Those in one pattern that the user is to knit, and whose gauge can still be changed.
 pub fn to_gauge(db: State, user: User, pattern_id: Str) -> List<Opened> {
+  claim every opened in result {
+    opened.is_saved_for(db, user.id) and facts.can_take_gauge(db, user.id, opened.id, pattern_id)
+  }
+
+  claim every id: Text {
+    if facts.is_listed_for(db, user.id, id) and facts.can_take_gauge(db, user.id, id, pattern_id) {
+      any opened in result { opened.id == id }
+    }
+  }
+
   all(db, user).filter_map(sight => {
     :whole(opened) = sight else return none
     Commission { design, phase, .. } = opened.commission

@@ -40,6 +40,14 @@ pub spec fn is_listed_for(db: State, user_id: Str, id: Str) -> Bool {
   is_party(db, user_id, id) and db.commissions.row(id)?.owner == commission(db, id)?.customer_id
 }
 
+// It's hers to knit in this pattern, and is neither started nor canceled.
+pub spec fn can_take_gauge(db: State, user_id: Str, id: Str, pattern_id: Str) -> Bool {
+  commission(db, id) is some(found)
+    and found.knitter_id == user_id
+    and found.design.pattern.id == pattern_id
+    and found.phase is :planning
+}
+
 // No entry has changed or gone, and any new one is by this author, in this commission's journal.
 pub spec fn only_adds(before: Journal, after: Journal, id: Str, author_id: Str) -> Bool {
   every key: (Text, Text) {

@@ -32,6 +32,8 @@ export mutation set_gauge(
 pub data Gaugeable { key id: Text, gauge: Gauge?, is_approved: Bool }
 
 export query to_gauge(user: User, db: State, pattern_id: Text) -> List<Gaugeable> {
+  claim succeeds and every row in result { facts.can_take_gauge(db, user.id, row.id, pattern_id) }
+
   access.to_gauge(db, user, pattern_id).map(it => Gaugeable {
     id: it.id,
     gauge: it.commission.gauge,
@@ -52,6 +54,39 @@ export mutation share_gauge(
   seen: Seen<Swatched>,
   entered: Gauge?,
 ) -> Int {
+  spec swatched = seen.value
+
+  // It's accepted just for a sweater of hers that's as she saw it, and can still take a gauge.
+  claim succeeds
+    == (facts.can_take_gauge(old db, user.id, swatched.id, swatched.pattern_id)
+      and facts.commission(old db, swatched.id)?.gauge == swatched.gauge
+      and entered is not none)
+
+  claim if succeeds {
+    every id: Text {
+      if facts.is_listed_for(old db, user.id, id)
+          and facts.can_take_gauge(old db, user.id, id, swatched.pattern_id) {
+        facts.commission(db, id)?.gauge == entered
+      }
+    }
+  }
+
+  // Nothing else is touched: not another knitter's, another pattern's, or one that had this gauge.
+  claim if succeeds {
+    every id: Text {
+      identical(db.commissions.row(id), (old db).commissions.row(id))
+        or (facts.can_take_gauge(old db, user.id, id, swatched.pattern_id)
+          and facts.commission(old db, id)?.gauge != entered)
+    }
+  }
+
+  // No sweater is given another's measurements.
+  claim if succeeds {
+    every id: Text {
+      facts.commission(db, id)?.design == facts.commission(old db, id)?.design
+    }
+  }
+
   Swatched { id, pattern_id, .. } = seen.value
   was = access.as_knitter(db, user, id)
   was.check_planning()
@@ -62,7 +97,16 @@ export mutation share_gauge(
 
   gauge = entered else fail calls.invalid("Enter your gauge.")
   takers = access.to_gauge(db, user, pattern_id).filter(it => it.commission.gauge != gauge)
-  for taker in takers {
+  for done, taker in takers {
+    // Each that should take it has done so, or is still to come.
+    invariant every other: Text {
+      if facts.is_listed_for(old db, user.id, other)
+          and facts.can_take_gauge(old db, user.id, other, pattern_id) {
+        facts.commission(db, other)?.gauge == gauge
+          or any i in done..takers.size { takers[i].id == other }
+      }
+    }
+
     changes.save(edit db, edit tx, taker.id, taker.commission, taker.commission.with_gauge(gauge))
   }
 

@@ -3,7 +3,6 @@ import calls { Edit, Seen }
 import tasks
 import test_tabs { BrowserTab, css }
 import server/scenarios { TestClient, becomes_true, checkpoint, wait }
-import ../share/news { News }
 import ../share/sizing { Cm, Gauge, Measurements }
 import ./account { joined }
 import ./cast { Cast, assigned }

@@ -76,6 +76,8 @@ pub view GaugeForm(sweater: Sweater) {
 // asks about a gauge that was saved while she was typing, as it does with no tick.
 fn share(sweater: Sweater, change: Edit<Gauge?>) -> Int {
   shown = Swatched { id: sweater.id, pattern_id: sweater.design.pattern.id, gauge: sweater.gauge }
+
+  // allow(unchecked-edit): the form asks about a new gauge, and a new pattern unticks the box.
   await Server.knitting.share_gauge(Seen.of(shown), form_state.typed(change))
 }
 
@@ -98,9 +100,7 @@ view LostApprovals(others: List<Gaugeable>, gauge: Gauge) {
   live count = others.count(it => it.is_approved and it.gauge != gauge)
 
   if @count > 0 {
-    <p class="alert warning">
-      "Saving this cancels the approval of {other_sweaters(@count)}."
-    </p>
+    <p class="alert warning">"Saving this cancels the approval of {other_sweaters(@count)}."</p>
   }
 }
 
