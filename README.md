@@ -1,6 +1,6 @@
 # A Yoke That Fits
 
-A commission portal for an Icelandic sweater association. A yoke's pattern has to repeat a whole number of times, so a sweater can only be knitted in certain sizes, and they depend on whose hands knit it. A customer orders, a coordinator assigns a knitter, and the knitter enters her gauge. The customer then approves the nearest size below their wish or the nearest above it, and follows the knitting stage by stage. If they also give an upper arm, a wrist and two lengths, each size comes with a plan for the body, the sleeves and the yoke that joins them. NOTES.md has the rules.
+A commission portal for an Icelandic sweater association. A yoke's pattern has to repeat a whole number of times, so a sweater can only be knitted in certain sizes, and they depend on whose hands knit it. A customer orders, a coordinator assigns a knitter, and the knitter enters her gauge, for that sweater or for all that she has yet to start in its pattern. The customer then approves the nearest size below their wish or the nearest above it, and follows the knitting stage by stage. If they also give an upper arm, a wrist and two lengths, each size comes with a plan for the body, the sleeves and the yoke that joins them. NOTES.md has the rules.
 
     ADMIN_EMAIL=you@example.com ADMIN_PASSWORD=… stet run --watch    # serves http://127.0.0.1:8081
     stet test                                                        # checks the code and runs its tests
@@ -12,9 +12,10 @@ Those need Node 22.15 or later, and two tests need Chromium. `stet test --script
 | Rule | What's proved | Where that stops, and tests take over |
 |-|-|-|
 | Every offered size is a whole number of repeats | For every chest, looseness, gauge and repeat that can be entered. So is that they're the nearest below and above the wish, are right to half a millimeter, and aren't both smaller than the chest | The limits on what can be entered, and that a screen shows the sizes and their differences |
-| Every plan's yoke is a whole number of repeats, and its sleeve is never narrower than the arm | For every measurement, gauge and repeat that can be entered, and for each size that's sent to a sweater's screen. A size has a plan just when the four measurements are given. Its underarm, sleeve, cuff, increases and lengths are the ones that NOTES.md asks for, rounded as it says | The limits on the four, that it's all four or none, that they leave the chest's sizes as they were, and the words, figures and ring that a screen shows |
+| Every plan's yoke is a whole number of repeats, and its sleeve is never narrower than the arm | For every measurement, gauge and repeat that can be entered, and for each size that's sent to a sweater's screen. A size has a plan just when the four measurements are given. Its underarm, sleeve, cuff, increases and lengths are the ones that NOTES.md asks for, rounded as it says | The limits on the four, that it's all four or none, that they leave the chest's sizes as they were, the warning about a wrist that's wider than the upper arm, and the words, figures and ring that a screen shows |
 | The knitter knits from the plan that was approved | A plan is part of its size, so all that's said below of a size goes for its plan. It's saved with the approval, no stage changes it, and she's sent the saved one. A change can't leave an approved plan that isn't the one for the saved measurements, gauge and pattern | That her screen shows that plan, and the right part of it at each stage |
 | The sizes are my own | A sweater is sent with all of the sizes for its own saved measurements, gauge and pattern, and no others. Those measurements and that gauge are saved as the form sent them, and a newly chosen pattern is the one that the book has on offer | The sizes that a form shows before it's saved |
+| My gauge only goes to my own commissions, in the pattern that I swatched | A shared gauge goes to all of hers in the pattern that her form sent, unless they're started or canceled. No other commission is touched, nor one that already has that gauge. No order is changed, so each one's sizes are still for its own measurements. It's accepted just when she has entered a gauge, and this sweater is one of those and still has the gauge that her form last showed as saved | That the form sends the pattern that she ticked, when it shows the box, its warning about approvals, and the count that she's told. Each one's entry and mail, that a refusal or a crash saves none, and that it's one change toward her limit |
 | Only an offered size can be approved, only by the customer, and only as they saw it | For every mutation, a new approval is the customer's and is on offer, and each change is a new revision. Approving is refused for any other revision. For the saved one, any offered size is accepted and saved, until knitting starts or the commission is canceled | That the page sends the revision that it showed, and that other decisions from an old screen are refused |
 | A change of gauge, pattern, measurements or knitter cancels the approval | For every mutation, including one that adds or removes the four measurements | That a change of colors or wearer doesn't |
 | Nothing can be changed once knitting starts | For every mutation, of the order, the knitter, the gauge and the size. So is that only the knitter starts it, from an approval that's already there, and that it moves forward one stage at a time. She can do so whenever it's ready, for the revision that's saved | The stage that a screen shows |
