@@ -9,32 +9,36 @@ A commission portal for an Icelandic sweater association. A yoke's pattern has t
 Those need Node 22.15 or later, and two tests need Chromium. `stet test --scripts` also needs Python 3. Sign in as the admin, and invite a knitter under People. Then create an account in another browser, and order a sweater. `stet run` prints each mail, with its code or link. The server also starts with no settings, but then has no admin.
 
 ## What's proved, and what's tested
-| Rule | What's proved | Where that stops, and tests take over |
+The proofs are about the server. Apart from the last row, **what a screen shows and what a form sends are only tested.** So are sign-in, the limits on what can be entered, the desk's counts and the check of a pattern's name. Where the table says "every change" or "no change", that covers all of the server's code, including any that's added later.
+
+| Rule | What's proved | What's only tested |
 |-|-|-|
-| Every offered size is a whole number of repeats | For every chest, looseness, gauge and repeat that can be entered. So is that they're the nearest below and above the wish, are right to half a millimeter, and aren't both smaller than the chest | The limits on what can be entered, and that a screen shows the sizes and their differences |
-| Every plan's yoke is a whole number of repeats, and its sleeve is never narrower than the arm | For every measurement, gauge and repeat that can be entered, and for each size that's sent to a sweater's screen. A size has a plan just when the four measurements are given. Its underarm, sleeve, cuff, increases and lengths are the ones that NOTES.md asks for, rounded as it says | The limits on the four, that it's all four or none, that they leave the chest's sizes as they were, the warning about a wrist that's wider than the upper arm, and the words, figures and ring that a screen shows |
-| The knitter knits from the plan that was approved | A plan is part of its size, so all that's said below of a size goes for its plan. It's saved with the approval, no stage changes it, and she's sent the saved one. A change can't leave an approved plan that isn't the one for the saved measurements, gauge and pattern | That her screen shows that plan, and the right part of it at each stage |
-| The sizes are my own | A sweater is sent with all of the sizes for its own saved measurements, gauge and pattern, and no others. Those measurements and that gauge are saved as the form sent them, and a newly chosen pattern is the one that the book has on offer | The sizes that a form shows before it's saved |
-| My gauge only goes to my own commissions, in the pattern that I swatched | A shared gauge goes to all of hers in the pattern that her form sent, unless they're started or canceled. No other commission is touched, nor one that already has that gauge. No order is changed, so each one's sizes are still for its own measurements. It's accepted just when she has entered a gauge, and this sweater is one of those and still has the gauge that her form last showed as saved | That the form sends the pattern that she ticked, when it shows the box, its warning about approvals, and the count that she's told. Each one's entry and mail, that a refusal or a crash saves none, and that it's one change toward her limit |
-| Only an offered size can be approved, only by the customer, and only as they saw it | For every mutation, a new approval is the customer's and is on offer, and each change is a new revision. Approving is refused for any other revision. For the saved one, any offered size is accepted and saved, until knitting starts or the commission is canceled | That the page sends the revision that it showed, and that other decisions from an old screen are refused |
-| A change of gauge, pattern, measurements or knitter cancels the approval | For every mutation, including one that adds or removes the four measurements | That a change of colors or wearer doesn't |
-| Nothing can be changed once knitting starts | For every mutation, of the order, the knitter, the gauge and the size. So is that only the knitter starts it, from an approval that's already there, and that it moves forward one stage at a time. She can do so whenever it's ready, for the revision that's saved | The stage that a screen shows |
-| Only staff choose a knitter, and only she enters the gauge | For every mutation. The one function through which staff change other people's commissions only assigns someone who has the knitter's role, has accepted her invitation and isn't disabled | Who may give out roles. That only an admin makes someone a knitter is checked on every change, but not proved |
-| A commission and its journal are seen by its customer and its assigned knitter | Until it's canceled, those two, and nobody else, are sent the saved commission, have it on their list, and can read and write its journal. A journal is sent with all of its own entries, and none from another sweater, even the same customer's | The order of each list, and the names in it |
-| Once it's canceled, only its customer sees its measurements, sizes and messages | The customer is still sent all of it. Its knitter is refused the sweater, its order and its journal, in words that don't depend on them. Her list still has it, with only its customer's name, who it was for, its pattern and its colors. No mutation adds a message to it | That no other reply gives one away, which a test checks by comparing all that she's sent for two sets of measurements. That an open screen loses them, and where her mail leads |
-| Nobody else can tell what the measurements are | Only four functions, the rules and the knitters' index, with whatever they call, can look inside a saved commission or journal. A stranger who asks for a sweater, its order or its journal is refused in the same words, whatever is saved. The coordinators' summary doesn't depend on a measurement, and nor does the step that assigns or declines refuse by one | That no other reply gives one away. Tests compare what outsiders are sent for two sets of measurements, before, during and after the knitting. The outsiders include staff and the knitter of that customer's other sweater. They also compare two upper arms, and a plan with none |
-| The journal is only added to | For every mutation. Each entry is in its writer's name, and only the commission's two people write messages. A message goes in the journal that it was sent to | Which entries each step writes |
-| Each step is mailed | Unless it's their own step, the function that saves one queues a mail to the customer for a change of knitter, a new gauge, a stage or a decline. It queues one to the knitter when she gets or loses the commission, its order changes, or it's approved or canceled. The customer's mail about a new knitter is marked to go even if they're disabled. The function that queues it only takes a fixed sentence | That each step is saved by that function, that the queued letter has that person and that mark in it, and the mail for a message or for an approval that's taken back. Also each mail's words, that it's sent, even after a crash, and that no measurement, size or message is in a mail or the log |
-| A customer is told when their knitter has been disabled | The function that picks the sweaters to say so for picks just those of the customer's that aren't finished or canceled, and whose knitter is disabled. Disabling or enabling someone changes no commission or journal | That it's given the saved accounts, what the screens then show, and the mail |
-| A measurement, a size or a message isn't kept on the device | The compiler checks that no screen uses the device's storage | That the typing which Stet keeps by itself leaves them out, and that the browser is told not to remember them. A test checks every text field on the screens about a sweater, so only a new screen has to be added to it |
+| Every offered size is a whole number of repeats | This holds for every chest, looseness, gauge and repeat that can be entered. The sizes are the nearest below and above the wish, are right to half a millimeter, and aren't both smaller than the chest | Each size's difference from the wish |
+| Every plan's yoke is a whole number of repeats, and its sleeve is never narrower than the upper arm | This holds for all that can be entered. A size has a plan just when the four measurements are given, and each figure in it is the one that NOTES.md asks for. That doesn't promise a cuff that fits the wrist, since a cuff is never wider than its sleeve | That an order has all four or none, and that they leave the chest's sizes as they were |
+| The sizes are my own | A sweater is sent with all of the sizes for its own saved measurements, gauge and pattern, and no others. The measurements and the gauge are saved as the form sent them, and a newly chosen pattern is one that's on offer | |
+| My gauge only goes to my own commissions, in the pattern that I swatched | **The pattern is only checked when she ticks the box.** Her gauge then goes to all of hers in that pattern that aren't started or canceled. It touches no other commission, nor one that already has that gauge, and it changes no order. A gauge that she enters is accepted just when this sweater is still hers, isn't started or canceled, and has the pattern and the gauge that she saw. An unticked save goes to this sweater whatever its pattern is by then, and a gauge stays if the customer changes the pattern later | The count that she's told, each sweater's entry and mail, and that a refusal or a crash saves none |
+| Only I can approve my size, only if it's on offer, and only as I saw it | For every change, a new approval is the customer's and is on offer. Approving is refused if the commission has changed since the version that the page sent. Otherwise any offered size is accepted and saved, until knitting starts or the commission is canceled | That other decisions from an old screen are refused |
+| The knitter knits from the plan that I approved | The plan is saved with the approval, no stage changes it, and she's sent the saved one. No change leaves an approved size or plan that was made for other measurements, another gauge or another pattern | |
+| A change of gauge, pattern, measurements or knitter cancels the approval | This holds for every change, including one that adds or removes the four measurements | That a change of colors or wearer doesn't |
+| Nothing can be changed once knitting starts | From then on, no change alters the order, the knitter, the gauge or the size. Only the knitter starts, and only with an approval. The sweater then moves forward one stage at a time. She can move it on whenever it's ready, if it hasn't changed since she saw it | That the status and the stage that are sent to a screen are the saved ones |
+| Only staff choose a knitter, and only she enters the gauge | This holds for every change. The desk only assigns someone who has the knitter's role, has accepted her invitation and isn't disabled | Who may give out roles. That only an admin makes someone a knitter is also checked on every change |
+| A commission and its journal are seen by its customer and its assigned knitter | Until it's canceled, those two and nobody else can open it, have it on their list, and can read and write its journal. A journal is sent with all of its own entries, and none from another sweater | The order of each list, and the names and times in it |
+| Once it's canceled, only its customer sees its measurements, sizes and messages | The customer is still sent all of it. Its knitter is refused the sweater, its order and its journal, in words that give nothing away. Her list only has its customer's name, who it was for, its pattern and its colors. No change adds a message to it | That nothing else she's sent gives them away, as in the next row |
+| Nobody else can tell what my measurements are | A stranger who asks for a sweater, its order or its journal is refused in the same words, whatever is saved. No measurement affects the coordinators' summary, or whether they can assign or decline. Only the code that src/main.stet lists, and what that calls, can look inside a saved commission or journal | That no other reply gives one away. Tests compare what staff, other knitters and strangers are sent for two sets of measurements, before, during and after the knitting |
+| The journal is only added to | This holds for every change. Each entry is in its writer's name, and only the commission's two people write messages. A message goes in the journal that it was sent to | Which entries each step writes |
+| I'm mailed about each step that someone else takes | **Only that the function which saves a step asks for a mail,** with a fixed sentence. It asks for one to the customer for a change of knitter, a new gauge, a stage or a decline, and for a new knitter even if the customer is disabled. It asks for one to the knitter when she gets or loses the commission, its order changes, or it's approved or canceled | That each step uses that function, and that the mail then goes to the right person with the right words, even if they're a disabled customer or the server crashes. The mail for a message, or for an approval that's taken back. That no measurement, size or message is in a mail or the log |
+| I'm told when my knitter has been disabled | The function that picks the sweaters to say so for picks just those of mine whose knitter is disabled, and that aren't finished or canceled. Disabling or enabling someone changes no commission or journal | That the function is given the saved accounts, and the mail |
+| No measurement, size or message is kept on the device | No screen's own code uses the device's storage | That the typing which Stet keeps by itself leaves them out, and that the browser is told not to remember them. A test checks every text field on the screens about a sweater, so only a new screen has to be added to it |
 
-src/model.tests also compares the server with a plain model of NOTES.md, for what each of four people can do, sees and is mailed. Other tests play scenes with lost replies, races and crashes. Beyond the last row, nothing about the page is proved, and nor are sign-in, the desk's counts and the check of a pattern's name. test/before_plans.py starts the built server on commissions that were saved before there were plans.
+src/model.tests also compares the server with a plain model of NOTES.md, for what each of four people can do, sees and is mailed. Other tests play scenes with lost replies, races and crashes. test/before_plans.py starts the built server on commissions that were saved before there were plans.
 
-One account can only add so much in a day, as NOTES.md says. That's checked on every change and tested, but not proved. The store refuses the change after its mutation has run, so wherever the table says that something is accepted or can be done, that's within the day's limit.
+One account can only add so much in a day, as NOTES.md says. That's checked on every change and tested, but not proved. Wherever the table says that something is accepted or can be done, that's within the day's limit.
 
-The proofs take Stet's store and its queue of jobs on trust, and say nothing of a call that panics. A rule that's proved for every mutation is also checked on each change, and none skips its proof. Those rules are about changes, so they don't cover rows that another release saved.
+The proofs take Stet's store and its queue of jobs on trust, and say nothing of a call that panics. A rule that's proved for every change is also checked as each one is saved. Those rules don't cover rows that another release saved.
 
-Whoever can read the server's disk can read the measurements. **Admins are trusted.** One could invite a second account of their own as a knitter, assign it, and read the measurements. The customer would be mailed, even if they'd been disabled, and the journal would say who did it. A coordinator can't make a knitter. Any knitter or invitation that one made in an earlier release still stands, so an admin should look them over under People. Make a doubtful one a customer as well as disabling her, since a coordinator can enable her again. Admins can demote or disable each other.
+Whoever can read the server's disk can read the measurements. **Admins are trusted.** One could invite a second account of their own as a knitter, assign it, and read the measurements. The customer would be mailed, even if they'd been disabled, and the journal would say who did it. Admins can demote or disable each other.
+
+A coordinator can't make a knitter, but any knitter or invitation that one made in an earlier release still stands, so an admin should look them over under People. Make a doubtful one a customer, so that she gets no more commissions. Then disable her, and reassign those that she hasn't started. **A coordinator can still enable her again,** and she would then see the measurements of those that she has started or finished.
 
 ## Finding your way
 - share/ is used by both sides. Start with share/sizing.stet, and then plan.stet. plan_rules.stet is only for the proofs.
