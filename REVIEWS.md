@@ -26,3 +26,32 @@ I saw each of these. The notes or the ticket allow them, but they could hurt som
 4. **"Order again" picks another pattern if the first is retired.** From a stopped Fjöll, the form opens on Snjór and doesn't say why, even if a corrected Fjöll is on offer. Filling in the measurements and pressing the button orders a Snjór.
 5. **A shared gauge can cancel an approval that she wasn't warned of.** If Mum's is approved while Sif's ticked save is on its way, her form has shown no warning, and the approval is canceled. This bears on the open question in NOTES.md.
 6. **A run of messages can go on for hours with one mail.** Ten messages, each 50 minutes after the last, made one mail in seven and a half hours.
+
+## 2027-01-09, at cb9e0ae
+A second look at the same code, where the first didn't go. Two small bugs, and again no leak, lost data, panic or wrong size.
+
+**What I tried**
+- Mail, through a relay on the same machine: odd and Icelandic addresses, a relay that defers everyone or one mailbox, and a start with a setting missing. In a scene, outages of days.
+- Accounts: joining, invitations, resets and changes of password, in Chromium and by direct calls; a coordinator acting on a knitter's invitation; and two admins removing each other at once.
+- The page, in Chromium: the desk's search and sorting, the pattern designer, reloads and links with a form half filled in, typing during a slow send, a session that ends under a dialog, scripts turned off, three time zones, and the longest names and the most extreme sizes. I searched a closed browser's files for measurements and messages, and found none.
+- 5,000 commissions, 2,000 people and a journal of 1,000 full messages. The desk, People and that journal each opened in under 2 seconds.
+- I didn't try README.md's backup, since `stet deploy docker` doesn't run on this machine.
+
+### Bugs, worst first
+**1. An admin whose address has an Icelandic letter can't sign in from Chromium.**
+- Input: start a new server with `ADMIN_EMAIL=stjori@prjónafélag.is` and a password. Type just those two in the sign-in form.
+- Right answer: the admin is signed in. README.md says that those settings add an admin, the server took the address, and a direct call with the same address and password does sign in.
+- What it did: it said "Those details don't match an account." "Forgot your password?" then said that a link was on its way if the address had an account, and no mail was sent. With `stjóri@example.is`, the server also adds the admin, but neither form can be sent at all. Restarting with a plain address adds an admin who can sign in. I had no other browser to try.
+
+**2. The desk's search doesn't find a sweater by the status that its row shows, while it's being knitted.**
+- Input: Sif has moved Ann's sweater on to the sleeves, so its Status on the desk reads "Sleeves". Type `Sleeves` in Search.
+- Right answer: that row. A search for "Needs a knitter", "Ready to knit" or "Finished" finds the rows that say so.
+- What it did: it showed no rows, as if no sweater were at that stage. `Body`, `Yoke` and `Washing` do the same, and so does `Has left` for a row with that badge. `Being knitted`, which no row shows, does find it.
+
+### For the owner to decide
+An owner could fairly want each of these, but they could hurt someone.
+1. **A knitter's newest mail can tell her to cast on a size that's no longer approved.** Ann approved, and the relay deferred that mail once. She took the approval back 20 seconds later, and that mail went at once. Nearly five minutes after it, Sif got "A size is approved, so you can cast on", with the later date. Her screen was right. Should a mail that has been overtaken be dropped?
+2. **A disabled customer's sweater is still knitted.** After Ann was disabled, the desk still said "Ready to knit", and Sif's screen said "you can cast on". Sif wrote to her and started it, with no word that Ann can't sign in to read or cancel anything. Should the desk and the knitter be told, as a customer is about a knitter?
+3. **Mail is dropped after a long outage.** In a scene, Ann's sweater was given to Sif while the relay was down. After an outage of 48 hours both were mailed, but after 80 neither ever was. README.md only proves that a mail is asked for, but NOTES.md promises this one without a limit. Should it be tried for longer, or the limit be stated?
+4. **The desk can't tell two customers with one name apart.** Two accounts called Ann each ordered an ash gray Fjöll. Their rows and their dialogs were the same, with no address, and declining an order can't be undone.
+5. **A slip on People can't be fully undone.** Disable and "Make admin" each act on one click, with no question. Disabling a knitter at once mails her customers, and the screen of a started sweater then offers "Order again". Enabling her mails nobody, so a customer could order a second sweater while the first goes on.
