@@ -1,7 +1,7 @@
 # Notes
 
 ## Open questions
-- Should a shared gauge pass over a sweater whose size is already approved? The ticket says that it replaces any gauge, so today it cancels that approval, as entering it there would. Her form first says how many it will cancel.
+None.
 
 ## Rules that must always hold
 **Sizes**
@@ -26,7 +26,7 @@
 - Nobody learns my upper arm, wrist, lengths or plan who can't see my chest measurement.
 - Once my commission is canceled, I alone see its measurements, sizes, plans and messages.
 - Nobody becomes a knitter unless an admin makes her one.
-- Whenever someone else gives my sweater to a knitter, I'm mailed, even if staff have disabled my account.
+- Whenever someone else gives my sweater to a knitter, I'm mailed, even if staff have disabled my account. Like any mail, that's tried for three days.
 - A knitter who has one of my sweaters sees nothing of my others.
 - No measurement, size, plan or message is kept on the device, where the next person could read it.
 
@@ -65,7 +65,7 @@
 - A gauge belongs to one knitter. A commission that she's given begins with none.
 - A knitter can tick a box to share the gauge that she saves with her other sweaters in that pattern:
   - Those are the ones that she hasn't started, and that aren't canceled, whatever their customers or colors. The box is only there if she has one. The pattern is that very one, even if it's retired, and not another with its name or repeat.
-  - Each takes it as if she had entered it there, so it loses any approval, and her form warns of that. One that already has that gauge is left alone. The others take it even if this sweater had it already.
+  - Each takes it as if she had entered it there, even if its size is approved. So it loses any approval, and her form warns of that. One that already has that gauge is left alone. The others take it even if this sweater had it already.
   - She's told how many others took it, even if none did. It's one change toward her daily limit.
   - If it's refused for this sweater, none takes it. It's refused if this sweater's pattern or gauge has changed since she saw it.
   - The box is unticked at first, after each save, and when the customer changes the pattern.
@@ -74,6 +74,7 @@
 - A time in the journal or on the desk says how long ago it was, and its date and time of day in the reader's own zone.
 - A canceled commission stays on its knitter's list, with only its customer, who it was for, its pattern and its colors. The mail about it leads to that list. A finished one stays with her whole, for repairs.
 - The customer and the knitter are mailed about each step that someone else takes. A mail has no measurement, size, stitch count or message in it. Messages that follow one another within an hour make one mail. Someone who is disabled isn't mailed, except that a customer always hears of a new knitter.
+- A mail is tried for three days, and then given up. One that's delayed can arrive after a later one, so it's the sweater's screen that says how things stand.
 - A knitter who is given another role keeps the commissions that she has, and gets no more. One who is disabled can't sign in. The desk points out both.
 - To staff, a commission that's still being planned needs a knitter while its own is disabled, and isn't counted as being planned. That goes for the desk's totals, its rows, its filter and the number beside its link.
 - While a knitter is disabled, whatever her role, each of her commissions that isn't finished or canceled tells its customer that she's no longer working on it, in their list and on its screen. One that hasn't been started says that another knitter will be found, and can still be changed, approved or canceled. One that has says that it's stopped, and links to a new order in the same pattern and colors.
