@@ -93,6 +93,11 @@ pub fn Cast.tailor(self, tailoring: Tailoring?) {
   _ = @ann.send(Server.orders.change(@id, Edit.of(was, now)))
 }
 
+pub fn Cast.change_pattern(self, pattern_id: Str) {
+  was = @ann.send(Server.orders.to_change(@id)).order
+  _ = @ann.send(Server.orders.change(@id, Edit.of(was, Order { ..was, pattern_id })))
+}
+
 // Ann orders another sweater. In that one's cast, `knitter` has Sif's part, once it's given to her.
 pub fn Cast.another(self, wearer: Wearer, knitter: TestClient, knitter_id: Str) -> Cast {
   id = @ann.send(Server.orders.place(usual_order(wearer)))

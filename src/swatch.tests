@@ -42,11 +42,6 @@ fn given(scene: Cast, customer: TestClient, order: Order) -> Cast {
 
 fn in_pattern(pattern_id: Str) -> Order { Order { ..usual_order(), pattern_id } }
 
-fn change_pattern(scene: Cast, pattern_id: Str) {
-  was = scene.ann.send(Server.orders.to_change(scene.id)).order
-  _ = scene.ann.send(Server.orders.change(scene.id, Edit.of(was, Order { ..was, pattern_id })))
-}
-
 fn approve(scene: Cast) {
   scene.ann.send(Server.orders.approve(scene.seen(), scene.sweater().sizes[0].repeats))
 }
@@ -412,7 +407,7 @@ test "a tick for Fjöll doesn't become one for Alda when the customer changes th
       tab.click("Save gauge")
     }
 
-    change_pattern(family.dad, "alda")
+    family.dad.change_pattern("alda")
     wait(15s)
     tab.set_network(:ok)
     expect tab.has_text(css("body"), "pattern or gauge has changed") == is_overtaken

@@ -1,0 +1,107 @@
+// A gauge stays with the pattern that was swatched.
+import test_tabs { css }
+import server/scenarios { becomes_true, wait }
+import ../share/sizing { Cm }
+import ./cast { Cast, approved, assigned, gauged }
+import ./knitting
+import ./main { play }
+import ./news_mail { mail_after }
+import ./orders
+
+with scenarios, test_tabs
+
+const field = "Stitches across 10 cm"
+
+fn sizes(scene: Cast) -> List<(Int, Cm)> {
+  scene.sweater().sizes.map(fit => (fit.stitches, fit.around))
+}
+
+test "a new pattern needs a new gauge, and nothing is approved or knitted until it has one" {
+  play(() => {
+    scene = approved()
+    (ann, sif) = (scene.ann.open_tab("/sweaters/{scene.id}/change"), scene.tab_of(scene.sif))
+    ann.click("Alda")
+    expect mail_after(() => ann.click("Save changes"))
+      == ([], ["Your customer has changed an order."])
+    sweater = scene.sweater()
+    expect (sweater.knitter, sweater.gauge, sweater.approved) == ("Sif", none, none)
+
+    for tab in [ann, sif, scene.admin.open_tab("/desk")] {
+      expect tab.is_visible(css(".badge", text: "Needs a gauge")) and tab.count(css(".around")) == 0
+    }
+
+    expect sif.has_text(css(".gauge"), "Knit a swatch of Alda") and sif.value(field) == ""
+    expect scene.ann.send(Server.orders.approve(scene.seen(), 31)) fails e
+      and e.message == "That size isn't on offer."
+    expect scene.move_on() fails e and e.message == "The customer hasn't approved a size."
+
+    sif.type(field, "20")
+    sif.click("Save gauge")
+    expect sizes(scene) == [(204, 102), (210, 105)]
+  })
+}
+
+test "other changes to the order keep the gauge, and changing the pattern back doesn't restore it" {
+  play(() => {
+    scene = gauged()
+    tab = scene.tab_of(scene.ann)
+    tab.click("Change the order")
+    tab.click("Moss green")
+    tab.click("Save changes")
+    tab.click("Change the order")
+    tab.type("Chest, in cm", "88")
+    tab.type("Looseness, in cm", "6")
+    tab.click("Save changes")
+    expect sizes(scene) == [(168, 93.3), (176, 97.8)]
+
+    for pattern_id in ["alda", "fjoll"] {
+      scene.change_pattern(pattern_id)
+      expect scene.sweater().gauge is none and sizes(scene).is_empty()
+    }
+
+    scene.set_gauge(18)
+    expect sizes(scene) == [(168, 93.3), (176, 97.8)]
+  })
+}
+
+test "a new pattern empties what she has typed, and says why" {
+  play(() => {
+    scene = assigned()
+    if each(false, true) { scene.set_gauge(17) }
+    tab = scene.tab_of(scene.sif)
+    tab.type(field, "18")
+    expect tab.texts(css(".gauge [role=status]")).is_empty()
+
+    (to_ann, _) = mail_after(() => {
+      scene.change_pattern("alda")
+      expect becomes_true(15s, () => tab.has_text(css(".gauge"), "Knit a swatch of Alda"))
+      expect tab.value(field) == ""
+      expect tab.has_text(css(".gauge [role=status]"), "The pattern has changed to Alda")
+      wait(1s)
+      tab.click("Save gauge")
+    })
+
+    expect scene.sweater().gauge is none and to_ann.is_empty()
+    tab.type(field, "20")
+    tab.click("Save gauge")
+    expect scene.sweater().gauge == 20 and tab.texts(css(".gauge [role=status]")).is_empty()
+  })
+}
+
+test "a gauge that's on its way when the pattern changes is refused, and she's told why" {
+  play(() => {
+    scene = assigned()
+    if each(false, true) { scene.set_gauge(17) }
+    tab = scene.tab_of(scene.sif)
+    tab.type(field, "18")
+    (to_ann, _) = mail_after(() => {
+      tab.set_network(each(:late_request(2s), :lost_request(1)))
+      tab.click("Save gauge")
+      scene.change_pattern("alda")
+    })
+
+    expect scene.sweater().gauge is none and to_ann.is_empty()
+    expect tab.has_text(css("body"), "pattern has changed, so your gauge wasn't saved")
+    expect tab.value(field) == "" and not tab.is_visible("Your gauge is saved.")
+  })
+}
