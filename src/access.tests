@@ -65,7 +65,7 @@ test "only the customer and the knitter can tell what the measurements are" with
 fn try_other_writes(outsiders: [TestClient], id: Str) {
   swatched = Seen.of(Swatched { id, pattern_id: "fjoll", gauge: 18 })
   for outsider in outsiders {
-    _ = outsider.post_call(Server.knitting.set_gauge(id, Edit.of(some(18), some(19))))
+    _ = outsider.post_call(Server.knitting.set_gauge(id, "fjoll", Edit.of(some(18), some(19))))
     _ = outsider.post_call(Server.knitting.share_gauge(swatched, 19))
     _ = outsider.post_call(Server.knitting.to_gauge("fjoll"))
     _ = outsider.post_call(Server.patterns.add(plaid().chart, "Plaid", ""))

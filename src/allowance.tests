@@ -53,7 +53,9 @@ fn Act.try_in(self, scene: Cast) -> Bool {
     :waver => scene.ann.post_call(Server.orders.take_back_approval(scene.seen()))
     :regauge => {
       gauge: Gauge = if sweater.gauge == 18 { 19 } else { 18 }
-      scene.sif.post_call(Server.knitting.set_gauge(scene.id, Edit.of(sweater.gauge, some(gauge))))
+      scene.sif.post_call(
+        Server.knitting.set_gauge(scene.id, "fjoll", Edit.of(sweater.gauge, some(gauge)))
+      )
     }
   }
 

@@ -135,7 +135,7 @@ test "an approval and a new gauge at the same time never leave an approval stand
     scene = gauged()
     simulate(only: [], () => {
       approval = Server.orders.approve(scene.seen(), 24)
-      regauge = Server.knitting.set_gauge(scene.id, Edit.of(some(18), some(19)))
+      regauge = Server.knitting.set_gauge(scene.id, "fjoll", Edit.of(some(18), some(19)))
       _ = tasks.map_index(2, i => if i == 0 {
         scene.ann.post_call(approval)
       } else {
@@ -150,7 +150,7 @@ test "an approval and a new gauge at the same time never leave an approval stand
 test "only the customer approves, and only the knitter enters a gauge" {
   play(() => {
     scene = approved()
-    regauge = Server.knitting.set_gauge(scene.id, Edit.of(some(18), some(19)))
+    regauge = Server.knitting.set_gauge(scene.id, "fjoll", Edit.of(some(18), some(19)))
     expect scene.ann.send(regauge) fails e and e.message == "Only its knitter can do that."
     for call in [
       Server.orders.approve(scene.seen(), 23),

@@ -107,7 +107,9 @@ pub fn Cast.another(self, wearer: Wearer, knitter: TestClient, knitter_id: Str) 
 pub fn Cast.move_on(self) { @sif.send(Server.knitting.move_on(@seen())) }
 
 pub fn Cast.set_gauge(self, gauge: Gauge) {
-  _ = @sif.send(Server.knitting.set_gauge(@id, Edit.of(@sweater().gauge, some(gauge))))
+  shown = @sweater()
+  change = Edit.of(shown.gauge, some(gauge))
+  _ = @sif.send(Server.knitting.set_gauge(@id, shown.design.pattern.id, change))
 }
 
 // Returns how many of her other sweaters took it.

@@ -90,7 +90,7 @@ test "a gauge from a screen that's out of date doesn't undo a newer one" {
   play(() => {
     scene = gauged()
     scene.set_gauge(19)
-    late = Server.knitting.set_gauge(scene.id, Edit.of(some(18), some(17)))
+    late = Server.knitting.set_gauge(scene.id, "fjoll", Edit.of(some(18), some(17)))
     expect scene.sif.send(late) fails e and e.code == "changed_elsewhere"
     expect scene.sweater().gauge == 19
   })

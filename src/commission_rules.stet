@@ -75,9 +75,16 @@ pub fn only_declines(was: Commission, now: Commission) -> Bool {
     and now.design == was.design
 }
 
-// A gauge may go when its knitter does.
+// A gauge may go when its knitter or its pattern does.
 pub fn leaves_knitters_part(was: Commission, now: Commission) -> Bool {
-  now.stage() == was.stage() and (now.gauge == was.gauge or now.knitter_id != was.knitter_id)
+  now.stage() == was.stage()
+    and (now.gauge == was.gauge
+      or now.knitter_id != was.knitter_id
+      or (now.gauge is none and now.design.pattern != was.design.pattern))
+}
+
+pub fn drops_last_patterns_gauge(was: Commission, now: Commission) -> Bool {
+  now.design.pattern == was.design.pattern or now.gauge is none
 }
 
 pub fn drops_last_knitters_gauge(was: Commission, now: Commission) -> Bool {

@@ -7,14 +7,23 @@ import ./changes { Version }
 import ./facts
 import ./state { State }
 
-// The form begins from none until she has entered one.
+// The form begins from none until she has entered one. `pattern_id` is the pattern that it showed,
+// and so the one that she swatched.
 export mutation set_gauge(
   user: User,
   edit db: State,
   edit tx: Tx,
   id: Text,
+  pattern_id: Text,
   change: Edit<Gauge?>,
 ) -> Gauge? {
+  // It only goes to this sweater, and only while that's hers and in the pattern that she swatched.
+  claim if succeeds {
+    facts.can_take_gauge(old db, user.id, id, pattern_id)
+      and facts.commission(db, id)?.design.pattern.id == pattern_id
+      and db.commissions.differs_only_at(old db.commissions, id)
+  }
+
   claim if succeeds {
     result is not none and facts.commission(db, id)?.gauge == result
   }

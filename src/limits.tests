@@ -63,7 +63,7 @@ test "the server refuses an order that has three of the four, and names the othe
 test "the server takes a gauge from 8 to 40 stitches, to one decimal place" with scenarios {
   play(() => {
     scene = assigned()
-    call = scene.sif.new_call(Server.knitting.set_gauge(scene.id, Edit.of(none, some(18))))
+    call = scene.sif.new_call(Server.knitting.set_gauge(scene.id, "fjoll", Edit.of(none, some(18))))
     (gauge, is_valid) =
       each(("7.9", false), ("8", true), ("40", true), ("40.1", false), ("17.55", false))
     expect is_taken(call, "18.0", gauge) == is_valid

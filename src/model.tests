@@ -1,13 +1,13 @@
 // Runs generated steps on the server and on a plain model of NOTES.md, and compares what each
 // person can do, sees and is mailed. Ann has two sweaters, so that one can't leak into the other.
 // The model calls none of the server's code, so keep it that way.
-import calls { Edit }
+import calls { Edit, Seen }
 import server/scenarios { TestClient, checkpoint, wait }
 import ../share/sizing { Cm, Gauge, Measurements, Tailoring }
 import ./cast { Cast }
 import ./desk
 import ./journal
-import ./knitting
+import ./knitting { Swatched }
 import ./main { play }
 import ./orders { Order, usual_order }
 import ./people { invited }
@@ -23,6 +23,8 @@ type Act =
   | loose_gauge
   | tight_gauge
   | share_gauge
+  | gauge_other_pattern
+  | share_other_pattern
   | hand_back
   | move_on
   | remeasure
@@ -97,6 +99,7 @@ fn Plan.whose_part(self, act: Act) -> Person? {
   match act {
     :give_to_sif | :give_to_una | :unassign | :decline => :admin
     :loose_gauge | :tight_gauge | :share_gauge | :hand_back | :move_on => @knitter
+    :gauge_other_pattern | :share_other_pattern => @knitter
     else => :ann
   }
 }
@@ -116,6 +119,7 @@ fn Plan.after(self, act: Act, by: Person, text: Str) -> Plan? {
     :decline | :cancel => plan.is_canceled = true
     :loose_gauge | :share_gauge => plan.gauge = 18
     :tight_gauge => plan.gauge = 20
+    :gauge_other_pattern | :share_other_pattern => return none
     :move_on if @approved is none or @stages == 5 => return none
     :move_on => plan.stages += 1
     :remeasure => plan.chest += 3
@@ -129,7 +133,7 @@ fn Plan.after(self, act: Act, by: Person, text: Str) -> Plan? {
     :write => plan.messages.push(Text(text))
   }
 
-  if plan.knitter != @knitter { plan.gauge = none }
+  if (plan.knitter, plan.repeat) != (@knitter, @repeat) { plan.gauge = none }
   if (plan.knitter, plan.gauge, plan.chest, plan.body_length, plan.repeat)
       != (@knitter, @gauge, @chest, @body_length, @repeat) {
     plan.approved = none
@@ -154,7 +158,8 @@ fn Plan.order(self) -> Order {
   }
 }
 
-// Sends the act from a screen that's up to date, and returns whether it was accepted.
+// Sends the act, and returns whether it was accepted. It's from a screen that's up to date, unless
+// it's a gauge for the pattern that the sweater doesn't have.
 fn is_accepted(
   person: TestClient,
   scene: Cast,
@@ -166,14 +171,19 @@ fn is_accepted(
   (id, seen, gauge) = (copy scene.id, scene.seen(), scene.sweater().gauge)
   (smaller, larger) = (plan.sizes().first() else 0, plan.sizes().last() else 0)
   wanted = (Plan { ..plan, stages: 0, is_canceled: false }.after(act, :ann, text) else plan).order()
+  (own, other): (Text, Text) = if plan.repeat == 8 { ("fjoll", "lauf") } else { ("lauf", "fjoll") }
+  (loose, tight) = (Edit<Gauge?>.of(gauge, 18), Edit<Gauge?>.of(gauge, 20))
+  stale = Seen.of(Swatched { id, pattern_id: other, gauge })
   reply = match act {
     :give_to_sif => person.post_call(Server.desk.assign(scene.assignment(), scene.sif_id))
     :give_to_una => person.post_call(Server.desk.assign(scene.assignment(), Text(una_id)))
     :unassign => person.post_call(Server.desk.assign(scene.assignment(), none))
     :decline => person.post_call(Server.desk.decline(scene.assignment()))
-    :loose_gauge => person.post_call(Server.knitting.set_gauge(id, Edit.of(gauge, some(18))))
-    :tight_gauge => person.post_call(Server.knitting.set_gauge(id, Edit.of(gauge, some(20))))
+    :loose_gauge => person.post_call(Server.knitting.set_gauge(id, own, loose))
+    :tight_gauge => person.post_call(Server.knitting.set_gauge(id, own, tight))
     :share_gauge => person.post_call(Server.knitting.share_gauge(scene.swatched(), 18))
+    :gauge_other_pattern => person.post_call(Server.knitting.set_gauge(id, other, loose))
+    :share_other_pattern => person.post_call(Server.knitting.share_gauge(stale, 18))
     :hand_back => person.post_call(Server.knitting.hand_back(seen))
     :move_on => person.post_call(Server.knitting.move_on(seen))
     :remeasure | :lengthen | :give_chest_only | :repattern | :recolor =>

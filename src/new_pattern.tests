@@ -1,4 +1,6 @@
 // A gauge stays with the pattern that was swatched.
+import calls { Edit }
+import tasks
 import test_tabs { css }
 import server/scenarios { becomes_true, wait }
 import ../share/sizing { Cm }
@@ -6,7 +8,7 @@ import ./cast { Cast, approved, assigned, gauged }
 import ./knitting
 import ./main { play }
 import ./news_mail { mail_after }
-import ./orders
+import ./orders { Order, usual_order }
 
 with scenarios, test_tabs
 
@@ -103,5 +105,23 @@ test "a gauge that's on its way when the pattern changes is refused, and she's t
     expect scene.sweater().gauge is none and to_ann.is_empty()
     expect tab.has_text(css("body"), "pattern has changed, so your gauge wasn't saved")
     expect tab.value(field) == "" and not tab.is_visible("Your gauge is saved.")
+  })
+}
+
+test "a gauge and a new pattern at the same time never leave the new pattern with that gauge" {
+  play(() => {
+    scene = assigned()
+    simulate(only: [], () => {
+      in_alda = Order { ..usual_order(), pattern_id: "alda" }
+      change = Server.orders.change(scene.id, Edit.of(usual_order(), in_alda))
+      gauging = Server.knitting.set_gauge(scene.id, "fjoll", Edit.of(none, some(18)))
+      _ = tasks.map_index(2, i => if i == 0 {
+        scene.ann.post_call(change)
+      } else {
+        scene.sif.post_call(gauging)
+      })
+
+      expect scene.sweater().design.pattern.name == "Alda" and scene.sweater().gauge is none
+    })
   })
 }

@@ -98,6 +98,16 @@ export mutation change(
     }
   }
 
+  // The gauge stays just if the pattern does. The knitter stays, and no other sweater is touched.
+  claim if succeeds {
+    facts.commission(old db, id) is some(before)
+      and facts.commission(db, id) is some(after)
+      and after.knitter_id == before.knitter_id
+      and after.gauge == if after.design.pattern == last { before.gauge } else { none }
+  }
+
+  claim if succeeds { db.commissions.differs_only_at(old db.commissions, id) }
+
   was = access.as_customer(db, user, id)
   was.check_planning()
   order = edited.over(Order(was.design))

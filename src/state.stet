@@ -154,6 +154,10 @@ fn check_steps(before: Commissions, after: Commissions, edit tx: saved_state.Tx)
   kept_drops_gauge = tx.keeps_rule("a new knitter starts with no gauge", drops_gauge)
   proved require kept_drops_gauge
 
+  needs_swatch = all_edits(before, after, commission_rules.drops_last_patterns_gauge)
+  kept_needs_swatch = tx.keeps_rule("a new pattern starts with no gauge", needs_swatch)
+  proved require kept_needs_swatch
+
   is_revised = all_edits(before, after, commission_rules.has_new_revision)
   kept_is_revised = tx.keeps_rule("each change to a commission is a new revision", is_revised)
   proved require kept_is_revised

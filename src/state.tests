@@ -201,6 +201,16 @@ test "a new knitter starts with no gauge" {
   expect rule_against("kata", gauged(), passed_on).contains("no gauge")
 }
 
+test "a new pattern starts with no gauge, and a customer can take one away in no other way" {
+  var repatterned = gauged()
+  repatterned.design.pattern.id = "another"
+  repatterned.gauge = each(18, 20)
+  expect rule_against(each("ann", "sif"), gauged(), repatterned).contains("new pattern")
+  expect rule_against("ann", gauged(), Commission { ..repatterned, gauge: none }) == "none"
+  expect rule_against("ann", gauged(), Commission { ..recolored(gauged()), gauge: none })
+    .contains("only its knitter")
+}
+
 test "only its customer can change or approve a commission, or cancel one that has a knitter" {
   changed =
     each(recolored(approved()), approved().with_approval(23), gauged(), approved().canceled())

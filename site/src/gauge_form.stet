@@ -37,7 +37,7 @@ pub view GaugeForm(sweater: Sweater) {
             form.reset()
             toasts.show("Your gauge is saved. {how_many_took_it(count)}", kind: :success)
           } else {
-            await Server.knitting.set_gauge(sweater.id, form)
+            await Server.knitting.set_gauge(sweater.id, @pattern.id, form)
             toasts.show("Your gauge is saved.", kind: :success)
           }
 
