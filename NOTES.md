@@ -12,6 +12,8 @@ None.
 - Each sweater's sizes come from its own measurements, even when its gauge was entered on another.
 
 **Gauge**
+- My sizes come from a gauge that my knitter entered for the pattern that I now have, unless they were saved by a release that kept the gauge through a change of pattern.
+- A change of pattern touches no other sweater's gauge or approval.
 - My gauge only goes to commissions that are assigned to me, in the pattern that I swatched.
 
 **Approval**
@@ -56,7 +58,9 @@ None.
 - If a wish is exactly a whole number of repeats, that one size is offered.
 - Sizes and plans are worked out exactly, and shown to the nearest millimeter, a half going up.
 - A chest is from 40 to 200 cm, a looseness from 0 to 40 cm, and a gauge from 8 to 40 stitches, each to one decimal place, written with a point or a comma. A repeat is from 2 to 24 stitches.
-- A change of colors, or of who it's for, leaves the approval alone. A change of pattern keeps the gauge, until the knitter enters another.
+- A change of colors, or of who it's for, leaves the approval alone.
+- A change of pattern removes the gauge, and changing back doesn't restore it. The knitter stays, and is asked for a swatch of the new pattern. Other changes to the order keep the gauge.
+- A gauge is refused, ticked or not, if the sweater no longer has the pattern that her form showed. When her open form learns of a new pattern, it empties the field and says why.
 - A measurement, a gauge or a message that's half entered can't come back after a reload, so the page asks before it's left.
 - The stages are body, sleeves, yoke, washing and finished.
 - A started sweater can't be canceled or given to another knitter, even if its own can't finish. It stays at its stage, and the customer orders again.
@@ -67,7 +71,7 @@ None.
   - Those are the ones that she hasn't started, and that aren't canceled, whatever their customers or colors. The box is only there if she has one. The pattern is that very one, even if it's retired, and not another with its name or repeat.
   - Each takes it as if she had entered it there, even if its size is approved. So it loses any approval, and her form warns of that. One that already has that gauge is left alone. The others take it even if this sweater had it already.
   - She's told how many others took it, even if none did. It's one change toward her daily limit.
-  - If it's refused for this sweater, none takes it. It's refused if this sweater's pattern or gauge has changed since she saw it.
+  - If it's refused for this sweater, none takes it. It's also refused if this sweater's gauge has changed since she saw it.
   - The box is unticked at first, after each save, and when the customer changes the pattern.
 - A pattern's chart never changes. A retired pattern can't be chosen, but commissions that have it keep it.
 - Each commission has a journal of what has happened and what its two people have written. They can write at any stage, unless it's canceled, and a new knitter can read all of it.

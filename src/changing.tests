@@ -1,7 +1,7 @@
 // Changing a commission before the knitting starts, or calling it off.
 import calls { Edit }
 import test_tabs { css }
-import server/scenarios
+import server/scenarios { becomes_true }
 import ../share/sizing { Measurements }
 import ./cast { approved, gauged }
 import ./knitting
@@ -37,7 +37,9 @@ test "a new pattern cancels the approval, after a warning" {
     expect tab.has_text(css(".alert"), "Saving this cancels your approval")
     tab.click("Save changes")
     expect tab.is_visible("The approval was canceled, because the pattern changed.")
-    expect tab.texts(css(".around")) == ["100 cm", "105.6 cm"] and scene.sweater().approved is none
+    expect tab.count(css(".around")) == 0 and scene.sweater().approved is none
+    scene.set_gauge(18)
+    expect becomes_true(15s, () => tab.texts(css(".around")) == ["100 cm", "105.6 cm"])
   })
 }
 

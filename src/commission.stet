@@ -51,10 +51,14 @@ pub fn Commission.status(self) -> Status {
 
 // ## Planning
 
-// A different wearer or colorway leaves the size as it was, and so its approval too.
+// A gauge only holds for the pattern that was swatched. A different wearer or colorway leaves the
+// size as it was, and so its approval too.
 pub fn Commission.with_design(self, design: Design) -> Commission {
   @check_planning()
-  if design.pattern != @design.pattern { return Commission { ..@unapproved(:pattern), design } }
+  if design.pattern != @design.pattern {
+    return Commission { ..@unapproved(:pattern), design, gauge: none }
+  }
+
   if design.measurements != @design.measurements {
     return Commission { ..@unapproved(:measurements), design }
   }

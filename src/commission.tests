@@ -45,11 +45,12 @@ test "a new gauge cancels the approval, even if the same size is still on offer"
   expect changed.with_approval(24).lapse is none
 }
 
-test "a new pattern cancels the approval, even if its repeat is as wide" {
+test "a new pattern cancels the approval and removes the gauge, even if its repeat is as wide" {
   var design = approved().design
   design.pattern.id = "another"
   changed = approved().with_design(design)
-  expect changed.approved is none and changed.lapse == :pattern and changed.gauge == 18
+  expect changed.approved is none and changed.lapse == :pattern
+  expect changed.gauge is none and changed.knitter_id == "sif"
 }
 
 test "new measurements cancel the approval, even if they add up to the same wish" {

@@ -32,6 +32,10 @@ export mutation set_gauge(
 
   was = access.as_knitter(db, user, id)
   was.check_planning()
+  if was.design.pattern.id != pattern_id {
+    fail calls.invalid("This sweater's pattern has changed, so your gauge wasn't saved.")
+  }
+
   gauge = change.over(was.gauge) else fail calls.invalid("Enter your gauge.")
   changes.save(edit db, edit tx, id, was, was.with_gauge(gauge))
   gauge

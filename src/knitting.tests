@@ -120,7 +120,7 @@ test "of a start and a change of pattern at the same time, exactly one is saved"
 
       expect replies.count(reply => reply.status() == 200) == 1
       outcome = (scene.sweater().status, scene.sweater().design.pattern.name)
-      expect outcome == (:knitting, "Fjöll") or outcome == (:needs_approval, "Lauf")
+      expect outcome == (:knitting, "Fjöll") or outcome == (:needs_gauge, "Lauf")
     })
   })
 }

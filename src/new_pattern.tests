@@ -77,7 +77,7 @@ test "a new pattern empties what she has typed, and says why" {
     (to_ann, _) = mail_after(() => {
       scene.change_pattern("alda")
       expect becomes_true(15s, () => tab.has_text(css(".gauge"), "Knit a swatch of Alda"))
-      expect tab.value(field) == ""
+      expect tab.value(field) == "" and not tab.has_text(css("body"), "You had typed")
       expect tab.has_text(css(".gauge [role=status]"), "The pattern has changed to Alda")
       wait(1s)
       tab.click("Save gauge")
@@ -123,5 +123,20 @@ test "a gauge and a new pattern at the same time never leave the new pattern wit
 
       expect scene.sweater().design.pattern.name == "Alda" and scene.sweater().gauge is none
     })
+  })
+}
+
+test "she's told too if the pattern changes just after her save, before its reply has come" {
+  play(() => {
+    scene = assigned()
+    tab = scene.tab_of(scene.sif)
+    tab.type(field, "18")
+    tab.set_network(:lost_reply(1))
+    tab.click("Save gauge")
+    expect scene.sweater().gauge == 18
+    scene.change_pattern("alda")
+    wait(15s)
+    expect scene.sweater().gauge is none and tab.value(field) == ""
+    expect tab.has_text(css(".gauge [role=status]"), "The pattern has changed to Alda")
   })
 }

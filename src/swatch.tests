@@ -230,7 +230,7 @@ test "a swatch of Fjöll never goes to her Aldas, even if this sweater becomes o
 
       expect replies[0].status() == 200 and alda.sweater().gauge is none
       expect family.gauges()
-        == if replies[1].status() == 200 { [18, 18, 18] } else { [none, none, none] }
+        == if replies[1].status() == 200 { [none, 18, 18] } else { [none, none, none] }
     })
   })
 }
@@ -412,9 +412,10 @@ test "a tick for Fjöll doesn't become one for Alda when the customer changes th
     tab.set_network(:ok)
     expect tab.has_text(css("body"), "pattern or gauge has changed") == is_overtaken
     expect family.gauges() == [none, none, none]
-    expect not tab.is_checked("Use it for my other Alda sweaters too")
+    expect not tab.is_checked("Use it for my other Alda sweaters too") and tab.value(field) == ""
+    tab.type(field, "20")
     tab.click("Save gauge")
-    expect family.gauges() == [18, none, none] and alda.sweater().gauge is none
+    expect family.gauges() == [20, none, none] and alda.sweater().gauge is none
   })
 }
 

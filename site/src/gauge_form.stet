@@ -21,23 +21,42 @@ pub view GaugeForm(sweater: Sweater) {
   var ticked_pattern_id: Text? = none
   live is_sharing = @ticked_pattern_id == @pattern.id and not @others.is_empty()
 
+  // The pattern that what's in the form was entered for.
+  var swatched_id = copy sweater.design.pattern.id
+  var has_new_pattern = false
+
+  // A new key starts the form over. It's emptied first, or the page would quote the old gauge back.
+  task start_over {
+    run while @pattern.id != @swatched_id
+
+    @has_new_pattern = true
+    @draft = Draft.of(sweater.gauge)
+    await next_draw()
+    @swatched_id = @pattern.id
+  }
+
   <section class="card gauge">
     <div class="stack">
       <h2>"Your gauge"</h2>
       <p class="muted">
         "Knit a swatch of {sweater.design.pattern.name} in the round, and wash it. When it's dry, count the stitches across 10 cm."
       </p>
+      if @has_new_pattern and sweater.gauge is none {
+        <p class="alert warning" role="status">
+          "The pattern has changed to {@pattern.name}, and a gauge doesn't carry over to another pattern."
+        </p>
+      }
       <form
         id="gauge"
         edits={edit @draft}
-        key={sweater.id}
+        key={(sweater.id, @swatched_id)}
         on.submit={
           if @is_sharing {
             count = await share(sweater, form)
             form.reset()
             toasts.show("Your gauge is saved. {how_many_took_it(count)}", kind: :success)
           } else {
-            await Server.knitting.set_gauge(sweater.id, @pattern.id, form)
+            await Server.knitting.set_gauge(sweater.id, @swatched_id, form)
             toasts.show("Your gauge is saved.", kind: :success)
           }
 

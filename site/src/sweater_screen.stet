@@ -43,7 +43,7 @@ view SweaterScreen(id: Text) at "/sweaters/{id}" in Shell {
         if @sweater.status is :canceled {
           <p class="alert">"This sweater won't be knitted."</p>
         }
-        if @sweater.status.is_planning() { <Planning sweater={@sweater}/> }
+        if @sweater.status.is_planning() { <Planning key={id} sweater={@sweater}/> }
       </div>
       <Particulars sweater={@sweater}/>
       <div class="under"><Journal sweater={@sweater} entries={@entries}/></div>
