@@ -60,6 +60,7 @@ None.
 - A chest is from 40 to 200 cm, a looseness from 0 to 40 cm, and a gauge from 8 to 40 stitches, each to one decimal place, written with a point or a comma. A repeat is from 2 to 24 stitches.
 - A change of colors, or of who it's for, leaves the approval alone.
 - A change of pattern removes the gauge, and changing back doesn't restore it. The knitter stays, and is asked for a swatch of the new pattern. Other changes to the order keep the gauge.
+- If there's a gauge, the order form warns that a new pattern needs a new swatch, and calls the sizes under the other patterns estimates.
 - A gauge is refused, ticked or not, if the sweater no longer has the pattern that her form showed. When her open form learns of a new pattern, it empties the field and says why.
 - A measurement, a gauge or a message that's half entered can't come back after a reload, so the page asks before it's left.
 - The stages are body, sleeves, yoke, washing and finished.

@@ -140,3 +140,38 @@ test "she's told too if the pattern changes just after her save, before its repl
     expect tab.has_text(css(".gauge [role=status]"), "The pattern has changed to Alda")
   })
 }
+
+// ## The customer's form
+
+const swatch_warning =
+  "Sif will have to swatch again for a new pattern, and you'll have no sizes until she has."
+
+test "the customer is warned that a new pattern needs a new swatch, just if there's a gauge" {
+  play(() => {
+    lapse_warning = "Saving this cancels your approval, and you'll choose a size again."
+    (scene, warnings) = each<(Cast, List<Text>)>(
+      (assigned(), []),
+      (gauged(), [swatch_warning]),
+      (approved(), [swatch_warning, lapse_warning]),
+    )
+
+    tab = scene.ann.open_tab("/sweaters/{scene.id}/change")
+    tab.click("Alda")
+    expect tab.texts(css(".warning")) == warnings
+    tab.click("Fjöll")
+    tab.type("Chest, in cm", "97")
+    expect not tab.is_visible(swatch_warning)
+  })
+}
+
+test "the sizes under each pattern but the swatched one are called estimates, whichever is chosen" {
+  play(() => {
+    scene = gauged()
+    tab = scene.ann.open_tab("/sweaters/{scene.id}/change")
+    tab.click(each("Fjöll", "Alda"))
+    expect tab.count(css(".nearest")) == 6
+    expect tab.texts(css(".pattern:has(.estimate) strong"))
+      == ["Snjór", "Alda", "Lauf", "Tígull", "Áttablaðarós"]
+    expect tab.texts(css(".estimate")) == List.filled(5, Text("Estimate"))
+  })
+}

@@ -7,6 +7,7 @@ import ../share/design { Design, Wearer }
 import ../share/pattern { Pattern }
 import ../share/sizing { Gauge, Measurements }
 import ./access
+import ./account
 import ./changes { Version }
 import ./commission { Commission }
 import ./facts
@@ -60,7 +61,13 @@ export mutation place(user: User, edit db: State, edit tx: Tx, order: Order) -> 
 }
 
 // What the form for changing an order needs. `pattern` may have been retired since it was chosen.
-pub data Changeable { order: Order, pattern: Pattern, gauge: Gauge?, is_approved: Bool }
+pub data Changeable {
+  order: Order,
+  pattern: Pattern,
+  knitter: Text?,
+  gauge: Gauge?,
+  is_approved: Bool,
+}
 
 export query to_change(user: User, db: State, id: Text) -> Changeable {
   claim if succeeds { facts.is_customer(db, user.id, id) }
@@ -73,6 +80,7 @@ export query to_change(user: User, db: State, id: Text) -> Changeable {
   Changeable {
     order: Order(saved.design),
     pattern: saved.design.pattern,
+    knitter: saved.knitter_id.map(knitter_id => account.name_of(db, knitter_id)),
     gauge: saved.gauge,
     is_approved: saved.approved is not none,
   }

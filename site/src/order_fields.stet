@@ -17,12 +17,15 @@ table Ease | label: Str | looseness: Looseness {
   roomy    | "Roomy"    | 18
 }
 
-// `children` go under the picture, and end with the form's buttons. Once there's a gauge, each
-// pattern shows the sizes that it would offer.
+// The knitter's gauge, and the pattern that it's for.
+pub data Swatch { pattern_id: Text, gauge: Gauge }
+
+// `children` go under the picture, and end with the form's buttons. Once there's a swatch, each
+// pattern shows the sizes that it comes to at that gauge.
 pub view OrderFields(
   edit order: Draft<Order>,
   book: List<Pattern>,
-  gauge: Gauge? = none,
+  swatch: Swatch? = none,
   children: view(),
 ) {
   live colorway = @order.colorway.value() else Colorway.ash
@@ -49,9 +52,9 @@ pub view OrderFields(
       </section>
       <section class="card stack">
         <h2>"Pattern and colors"</h2>
-        if gauge is not none {
+        if swatch is not none {
           <p class="muted">
-            "Under each pattern are the sizes that it comes to at your knitter's gauge."
+            "Under each pattern are the sizes that it comes to at your knitter's gauge. For the patterns that she hasn't swatched they're estimates, since her gauge may differ."
           </p>
         }
         <div class="patterns" role="radiogroup" aria-label="Pattern">
@@ -60,7 +63,7 @@ pub view OrderFields(
               order={edit @order}
               pattern={pattern}
               colorway={@colorway}
-              gauge={gauge}
+              swatch={swatch}
             />
           }
         </div>
@@ -89,7 +92,12 @@ fn round_the_chest(draft: Draft<Measurements>) -> Measurements? {
   Measurements { chest: try draft.chest.value(), looseness: try draft.looseness.value() }
 }
 
-view PatternChoice(edit order: Draft<Order>, pattern: Pattern, colorway: Colorway, gauge: Gauge?) {
+view PatternChoice(
+  edit order: Draft<Order>,
+  pattern: Pattern,
+  colorway: Colorway,
+  swatch: Swatch?,
+) {
   <label class="pattern">
     <input
       type="radio"
@@ -105,10 +113,11 @@ view PatternChoice(edit order: Draft<Order>, pattern: Pattern, colorway: Colorwa
     />
     <strong>{pattern.name}</strong>
     <small>"{pattern.chart.repeat}-stitch repeat"</small>
-    if gauge is some(known) and round_the_chest(@order.measurements) is some(wanted) {
+    if swatch is some(known) and round_the_chest(@order.measurements) is some(wanted) {
       <span class="nearest">
-        {wording.either(sizing.offered(wanted, known, pattern.chart.repeat))}
+        {wording.either(sizing.offered(wanted, known.gauge, pattern.chart.repeat))}
       </span>
+      if pattern.id != known.pattern_id { <small class="estimate">"Estimate"</small> }
     }
   </label>
 }
