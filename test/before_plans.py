@@ -1,33 +1,16 @@
 #!/usr/bin/env python3
 # Starts the built server on data that was saved by the last release with no plans. In it, Ann has
 # two sweaters that are approved at 192 stitches, and Sif has started Mom's.
-import json, os, pathlib, subprocess, tarfile, time, urllib.error, urllib.request
-
-URL = os.environ["URL"]
-
-
-class Person:
-    def __init__(self, name):
-        self.cookie = ""
-        self.call("account/sign_in", email=f"{name}@example.com", password="a-password")
-
-    def call(self, export, **arguments):
-        headers = {"content-type": "application/json", "origin": URL, "cookie": self.cookie}
-        request = urllib.request.Request(f"{URL}/_calls/{export}", json.dumps(arguments).encode(), headers)
-        with urllib.request.urlopen(request, timeout=30) as reply:
-            self.cookie = (reply.headers["set-cookie"] or self.cookie).split(";")[0]
-            return json.loads(reply.read() or "null")
-
-    def sweater(self, id):
-        return self.call("sweaters/one", id=id)
-
-    def remeasure(self, id, wearer, measurements):
-        was = dict(wearer=wearer, pattern_id="fjoll", colorway="ash", measurements=CHEST_ONLY)
-        self.call("orders/change", id=id, edited=dict(was=was, now=dict(was, measurements=measurements)))
-
+import json, urllib.error
+from support.old_data import Person, server_on
 
 CHEST_ONLY = dict(chest=96, looseness=8)
 TAILORED = dict(CHEST_ONLY, tailoring=dict(upper_arm=32, wrist=17, sleeve_length=48, body_length=42))
+
+
+def remeasure(customer, id, wearer, measurements):
+    was = dict(wearer=wearer, pattern_id="fjoll", colorway="ash", measurements=CHEST_ONLY)
+    customer.call("orders/change", id=id, edited=dict(was=was, now=dict(was, measurements=measurements)))
 
 
 def check_old_commissions(ann, sif):
@@ -43,14 +26,14 @@ def check_old_commissions(ann, sif):
             news = [entry["news"] for entry in person.call("journal/entries", id=id)]
             assert len(news) == entries and news[-4:-2] == planning and news[-1] == "ordered"
 
-    ann.remeasure(dads, "Dad", TAILORED)
+    remeasure(ann, dads, "Dad", TAILORED)
     sweater = ann.sweater(dads)
     assert (sweater["status"], sweater["lapse"]) == ("needs_approval", "measurements")
     plans = [fit["plan"] for fit in sweater["sizes"]]
     assert [(it["underarm"], it["sleeve"], it["yoke"]) for it in plans] == [(15, 66, 256), (15, 66, 264)]
 
     try:
-        ann.remeasure(moms, "Mom", TAILORED)
+        remeasure(ann, moms, "Mom", TAILORED)
         raise AssertionError("a started sweater was changed")
     except urllib.error.HTTPError as refusal:
         assert json.load(refusal)["message"] == "Knitting has started, so nothing can be changed now."
@@ -60,23 +43,5 @@ def check_old_commissions(ann, sif):
     assert ann.sweater(moms)["status"] == "finished"
 
 
-def wait_for_server():
-    for _ in range(300):
-        try:
-            return urllib.request.urlopen(f"{URL}/healthz", timeout=5).close()
-        except OSError:
-            time.sleep(0.1)
-    raise AssertionError("the server didn't start")
-
-
-os.mkdir("data", 0o700)
-with tarfile.open(pathlib.Path(__file__).parent / "saved" / "before_plans.tar.gz") as saved:
-    saved.extractall("data")
-
-server = subprocess.Popen([os.environ["PROGRAM"]], env=dict(os.environ, DATA="data", SMTP="log"))
-try:
-    wait_for_server()
+with server_on("before_plans.tar.gz"):
     check_old_commissions(Person("ann"), Person("sif"))
-finally:
-    server.terminate()
-    server.wait()
