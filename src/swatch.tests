@@ -419,6 +419,28 @@ test "a tick for Fjöll doesn't become one for Alda when the customer changes th
   })
 }
 
+test "a tick that went with a change of pattern doesn't come back with the pattern" with test_tabs {
+  play(() => {
+    family = Family()
+    (dad, mum) = (family.dad, family.mum)
+    if each(false, true) { _ = given(dad, dad.ann, in_pattern("alda")) }
+    mum.set_gauge(17)
+    approve(mum)
+    tab = filled_in(dad, "18")
+    for (pattern_id, name) in [("alda", "Alda"), ("fjoll", "Fjöll")] {
+      dad.change_pattern(pattern_id)
+      expect becomes_true(15s, () => tab.is_visible("Ann's {name} for Dad"))
+      wait(1s)
+    }
+
+    expect not tab.is_checked(box)
+    tab.type(field, "18")
+    tab.click("Save gauge")
+    expect sizes(dad) == [(184, 102.2), (192, 106.7)]
+    expect family.gauges() == [18, 17, none] and mum.sweater().status is :approved
+  })
+}
+
 test "a gauge that she has shared from another tab comes into this one's form" with test_tabs {
   play(() => {
     family = Family()
