@@ -15,6 +15,7 @@ None.
 - My sizes come from a gauge that my knitter entered for the pattern that I now have, unless they were saved by a release that kept the gauge through a change of pattern.
 - A change of pattern touches no other sweater's gauge or approval.
 - My gauge only goes to commissions that are assigned to me, in the pattern that I swatched.
+- My gauge only goes to my other sweaters when I've ticked the box for that save.
 
 **Approval**
 - A change of gauge or pattern cancels my approval. So does a change of knitter, or adding, changing or removing a measurement, even if no stitch count changes.
@@ -73,7 +74,7 @@ None.
   - Each takes it as if she had entered it there, even if its size is approved. So it loses any approval, and her form warns of that. One that already has that gauge is left alone. The others take it even if this sweater had it already.
   - She's told how many others took it, even if none did. It's one change toward her daily limit.
   - If it's refused for this sweater, none takes it. It's also refused if this sweater's gauge has changed since she saw it.
-  - The box is unticked at first, after each save, and when the customer changes the pattern.
+  - The box is unticked whenever she comes to the screen, even by Back. Its tick goes after each save, when her form learns of a new pattern, and whenever the box does. Once a tick has gone, only she can put it back.
 - A pattern's chart never changes. A retired pattern can't be chosen, but commissions that have it keep it.
 - Each commission has a journal of what has happened and what its two people have written. They can write at any stage, unless it's canceled, and a new knitter can read all of it.
 - A time in the journal or on the desk says how long ago it was, and its date and time of day in the reader's own zone.

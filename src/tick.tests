@@ -2,7 +2,7 @@
 import test_tabs { css }
 import server/scenarios { wait }
 import ../share/sizing { Gauge }
-import ./cast { assigned }
+import ./cast { Cast, assigned }
 import ./main { play }
 
 with scenarios, test_tabs
@@ -11,7 +11,15 @@ with scenarios, test_tabs
 type Event = click_box | save | repattern_dads | repattern_mums | repattern_both | reassign_mums
 type Events = List<Event> where it.size <= 10
 
+const field = "Stitches across 10 cm"
 const box = css("#gauge [type=checkbox]")
+
+fn two_sweaters() -> (Cast, Cast) {
+  dad = assigned()
+  mum = dad.another("Mum", dad.sif, dad.sif_id)
+  mum.give_to(mum.sif_id)
+  (dad, mum)
+}
 
 fn other_pattern(pattern_id: Str) -> Text {
   if pattern_id == "fjoll" { "alda" } else { "fjoll" }
@@ -20,9 +28,7 @@ fn other_pattern(pattern_id: Str) -> Text {
 // The box is ticked just if she has ticked it since the last save, and it has been there for the
 // same pattern ever since. Mum's takes a gauge just if it is.
 fn check_ticks(events: [Event]) {
-  dad = assigned()
-  mum = dad.another("Mum", dad.sif, dad.sif_id)
-  mum.give_to(mum.sif_id)
+  (dad, mum) = two_sweaters()
   tab = dad.tab_of(dad.sif)
   var dads: Text = "fjoll", mums: Text = "fjoll", has_mums = true, is_ticked = false
   for number, event in events {
@@ -34,7 +40,7 @@ fn check_ticks(events: [Event]) {
 
     if event is :save {
       (before, gauge) = (mum.sweater().gauge, Gauge.units(170 + number))
-      tab.type("Stitches across 10 cm", gauge.text())
+      tab.type(field, gauge.text())
       tab.click("Save gauge")
       expect dad.sweater().gauge == gauge
       expect mum.sweater().gauge == if is_ticked { gauge } else { before }
@@ -72,4 +78,46 @@ test "no two events bring a tick back" {
   set_time_limit(2m)
   (first, second) = (each(Event.all), each(Event.all))
   play(() => check_ticks([:click_box, first, second, :save]))
+}
+
+// Stet's pages put back what was entered in a form that was left, as soon as its field is drawn.
+test "a tick that she left behind isn't put back after Back" {
+  play(() => {
+    (dad, mum) = two_sweaters()
+    tab = dad.tab_of(dad.sif)
+    tab.click(box)
+    tab.click("Patterns")
+    changed = each(copy dad, copy mum)
+    changed.change_pattern(each("alda", "fjoll"))
+    wait(5s)
+    tab.back()
+    wait(5s)
+    changed.change_pattern("fjoll")
+    wait(5s)
+    expect not tab.is_checked(box)
+
+    tab.type(field, "18")
+    tab.click("Save gauge")
+    expect (dad.sweater().gauge, mum.sweater().gauge) == (18, none)
+  })
+}
+
+test "she can tick and untick it by its label, or with the keyboard" {
+  play(() => {
+    (dad, mum) = two_sweaters()
+    (tab, has_mouse) = (dad.tab_of(dad.sif), each(true, false))
+    for is_ticked in [true, false, true] {
+      if has_mouse {
+        tab.click(css("label:has([type=checkbox])"))
+      } else {
+        tab.press_in(box, "space")
+      }
+
+      expect tab.is_checked(box) == is_ticked
+    }
+
+    tab.type(field, "18")
+    tab.click("Save gauge")
+    expect mum.sweater().gauge == 18
+  })
 }

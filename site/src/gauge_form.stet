@@ -16,10 +16,7 @@ pub view GaugeForm(sweater: Sweater) {
   live pattern = sweater.design.pattern
   live alike = Server.knitting.to_gauge(@pattern.id)
   live others = (@alike else []).filter(it => it.id != sweater.id)
-
-  // A tick is for one pattern, so it doesn't carry over if the customer chooses another.
-  var ticked_pattern_id: Text? = none
-  live is_sharing = @ticked_pattern_id == @pattern.id and not @others.is_empty()
+  var is_sharing = false
 
   // The pattern that what's in the form was entered for.
   var swatched_id = copy sweater.design.pattern.id
@@ -30,9 +27,17 @@ pub view GaugeForm(sweater: Sweater) {
     run while @pattern.id != @swatched_id
 
     @has_new_pattern = true
+    @is_sharing = false
     @draft = Draft.of(sweater.gauge)
     await next_draw()
     @swatched_id = @pattern.id
+  }
+
+  // The tick goes with the box, and doesn't come back with it.
+  task untick {
+    run while @others.is_empty()
+
+    @is_sharing = false
   }
 
   <section class="card gauge">
@@ -52,7 +57,7 @@ pub view GaugeForm(sweater: Sweater) {
         key={(sweater.id, @swatched_id)}
         on.submit={
           if @is_sharing {
-            count = await share(sweater, form)
+            count = await share(sweater, @swatched_id, form)
             form.reset()
             toasts.show("Your gauge is saved. {how_many_took_it(count)}", kind: :success)
           } else {
@@ -60,7 +65,7 @@ pub view GaugeForm(sweater: Sweater) {
             toasts.show("Your gauge is saved.", kind: :success)
           }
 
-          @ticked_pattern_id = none
+          @is_sharing = false
         }
       >
         <DecimalField
@@ -72,13 +77,14 @@ pub view GaugeForm(sweater: Sweater) {
           <Outcome sweater={sweater} gauge={gauge}/>
         }
         if not @others.is_empty() {
+          // This goes by clicks. After Back, the page would put an old tick back by `on.change`.
           <label>
             <input
               type="checkbox"
               autocomplete="off"
               data-never-store=""
               checked={@is_sharing}
-              on.change={@ticked_pattern_id = if checked { copy @pattern.id } else { none }}
+              on.click={@is_sharing = checked}
             />
             "Use it for my other {@pattern.name} sweaters too"
           </label>
@@ -93,10 +99,10 @@ pub view GaugeForm(sweater: Sweater) {
 
 // A mutation that takes an Edit can't return a count. This takes one all the same, so that the form
 // asks about a gauge that was saved while she was typing, as it does with no tick.
-fn share(sweater: Sweater, change: Edit<Gauge?>) -> Int {
-  shown = Swatched { id: sweater.id, pattern_id: sweater.design.pattern.id, gauge: sweater.gauge }
+fn share(sweater: Sweater, pattern_id: Str, change: Edit<Gauge?>) -> Int {
+  shown = Swatched { id: sweater.id, pattern_id, gauge: sweater.gauge }
 
-  // allow(unchecked-edit): the form asks about a new gauge, and a new pattern unticks the box.
+  // allow(unchecked-edit): the form asks about a new gauge, and a new pattern is refused.
   await Server.knitting.share_gauge(Seen.of(shown), form_state.typed(change))
 }
 
