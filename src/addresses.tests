@@ -1,20 +1,17 @@
 // Signing in and getting a reset link from the page, with an address that isn't plain ASCII.
 import test_tabs { BrowserTab, css, open_tab }
 import server/scenarios { anonymous, checkpoint, last_as_reply, wait }
-import ./account
-import ./main { play_with_admin }
+import ./account { signed_in }
+import ./main { play, play_with_admin }
 import ./reset
+import ./people
 
 with scenarios, test_tabs
 
 const mismatch = "Those details don't match an account."
 
-// Only a real browser rewrites or refuses an address. Asking about layout moves a test to one.
-fn open_in_chromium(address: Str, browser: Str) -> BrowserTab {
-  tab = open_tab(address, browser: browser)
-  expect not tab.overflows_horizontally(css("html"))
-  tab
-}
+// Asking about layout moves a test from the simulated browser to Chromium.
+fn move_to_chromium() { expect not open_tab("/").overflows_horizontally(css("html")) }
 
 fn sign_in(tab: BrowserTab, typed: Str, password: Str) {
   tab.type("Email", typed)
@@ -32,34 +29,104 @@ fn codes_after(step: fn()) -> List<Text> {
 }
 
 fn ask_for_links(typed: Str) -> List<Text> {
-  tab = open_in_chromium("/forgot-password", "forgetful")
+  tab = open_tab("/forgot-password", browser: "forgetful")
   tab.type("Email", typed)
-  codes_after(() => tab.click("Send a link"))
+  codes = codes_after(() => tab.click("Send a link"))
+  tab.close()
+  codes
 }
 
-// The only account was saved under one address, and its owner types the other.
+// The account was saved under one address, and its owner types the other.
 fn check_way_in(saved: Str, typed: Str) {
-  play_with_admin(saved, () => {
-    tab = open_in_chromium("/", "owner")
-    sign_in(tab, typed, "a-wrong-one")
-    expect tab.is_visible(mismatch)
-    sign_in(tab, typed, "a-password")
-    expect tab.is_visible("Sign out")
+  tab = open_tab("/", browser: "owner")
+  sign_in(tab, typed, "a-wrong-one")
+  expect tab.is_visible(mismatch)
+  sign_in(tab, typed, "a-password")
+  expect tab.is_visible("Sign out")
 
-    codes = ask_for_links(typed)
-    expect codes.size == 1
-    anonymous().send(Server.reset.set_password(codes[0], "another-password"))
-    anonymous().send(Server.account.sign_in(saved, "another-password"))
+  codes = ask_for_links(typed)
+  expect codes.size == 1
+  anonymous().send(Server.reset.set_password(codes[0], "another-password"))
+  anonymous().send(Server.account.sign_in(saved, "another-password"))
+}
+
+test "an Icelandic address signs in and gets a reset link, even if its domain was saved in ASCII" {
+  set_time_limit(2m)
+  (saved, typed) = each(
+    ("stjori@prjónafélag.is", "stjori@prjónafélag.is"),
+    ("stjóri@example.is", "stjóri@example.is"),
+    ("una@xn--prjnaflag-g4a0i.is", "una@prjónafélag.is"),
+  )
+
+  play_with_admin(saved, () => {
+    move_to_chromium()
+    check_way_in(saved, typed)
   })
 }
 
-test "an admin with an Icelandic address can sign in, and get a reset link" {
-  set_time_limit(2m)
-  address = each("stjori@prjónafélag.is", "stjóri@example.is")
-  check_way_in(address, address)
+// Each is a way in which a browser's email field might rewrite a domain, or refuse it.
+const domains: [Str] = [
+  "example.is",
+  "prjónafélag.is",
+  "PRJÓNAFÉLAG.IS",
+  "xn--prjnaflag-g4a0i.is",
+  "prjo\u{301}nafe\u{301}lag.is",
+  "þæð.öx.is",
+  "straße.de",
+  "λόγος.gr",
+  "☃.ws",
+  "ｅxample.is",
+]
+
+test "whatever address an account was given, typing it signs in and gets a reset link" {
+  set_time_limit(5m)
+  address = "{each("stjori", "Stjóri")}@{domains[each(0..domains.size)]}"
+  play_with_admin(address, () => check_way_in(address, address))
 }
 
-test "so can someone whose domain was saved in ASCII, by typing it in Icelandic" {
+// The invitation's field is the browser's own, so this has Chromium say how each is saved.
+test "whatever Chromium made of an address, typing the same again signs in and gets a reset link" {
+  set_time_limit(5m)
+  pasted: [Str] = [
+    "prjónafélag。is",
+    "prjóna\u{ad}félag.is",
+    "prjóna\u{200d}félag.is ",
+    "STRAẞE.de",
+  ]
+  play(() => {
+    move_to_chromium()
+    (office, tab) = (signed_in("admin").open_tab("/people"), open_tab("/", browser: "una"))
+    for number, domain in domains + pasted {
+      typed = "una{number}@{domain}"
+      office.click("Invite someone")
+      office.type("Their name", "Una")
+      office.type("Their email", typed)
+      codes = codes_after(() => office.click("Invite"))
+      anonymous().send(Server.reset.set_password(codes[0], "a-password"))
+
+      sign_in(tab, typed, "a-password")
+      tab.click("Sign out")
+      expect ask_for_links(typed).size == 1
+    }
+  })
+}
+
+// An admin who couldn't sign in may have joined, which saved the same address in ASCII.
+test "if each spelling has an account, the password says which, and each gets a reset link" {
   set_time_limit(2m)
-  check_way_in("una@xn--prjnaflag-g4a0i.is", "una@prjónafélag.is")
+  (typed, in_ascii) = ("stjori@prjónafélag.is", "stjori@xn--prjnaflag-g4a0i.is")
+  (password, name) = each(("a-password", "Admin"), ("twins-password", "Twin"))
+  play_with_admin(typed, () => {
+    admin =
+      anonymous().with_login(anonymous().post_call(Server.account.sign_in(typed, "a-password")))
+    codes = codes_after(() => admin.send(Server.people.invite("Twin", in_ascii, :customer)))
+    anonymous().send(Server.reset.set_password(codes[0], "twins-password"))
+
+    tab = open_tab("/", browser: "owner")
+    sign_in(tab, typed, "a-wrong-one")
+    expect tab.is_visible(mismatch)
+    sign_in(tab, typed, password)
+    expect tab.has_text(css(".account-link"), name)
+    expect ask_for_links(typed).size == 2
+  })
 }
