@@ -86,5 +86,6 @@ None.
 - While a knitter is disabled, whatever her role, each of her commissions that isn't finished or canceled tells its customer that she's no longer working on it, in their list and on its screen. One that hasn't been started says that another knitter will be found, and can still be changed, approved or canceled. One that has says that it's stopped, and links to a new order in the same pattern and colors.
 - Disabling a knitter mails her customers, once for each such commission. Nobody is mailed if she was already disabled, or when she's enabled or given another role.
 - Anyone may join, as a customer.
+- Every account can sign in and get a reset link from the page, with its address typed as it was given. If its domain was saved in ASCII, as Chromium saves prjónafélag.is as xn--prjnaflag-g4a0i.is, either spelling works. If each spelling has an account, the password says which one signs in, and each gets a reset link. If their passwords are the same too, it's the one that's spelled as typed.
 - In a day, which ends at midnight in Iceland, a customer or a knitter can place 50 orders, write 200 messages and make 300 other changes. Staff have no limit, and a restart begins the count again.
 - A new server starts with six patterns. No two on offer have the same name. Case, extra spaces and characters that don't show make no difference to a name, so one with nothing that shows is blank.

@@ -3,6 +3,7 @@ import calls
 import server/backend { Password, Session, User }
 import ../share/joining { anyone_may_join }
 import ./account_mail
+import ./addresses
 import ./roles { Role }
 import ./state { database, State }
 
@@ -39,7 +40,10 @@ export mutation join(
 export mutation sign_in(edit session: Session, email: Text, password: Password) by anyone {
   safe to repeat
 
-  backend.sign_in(edit session, email, password, database)
+  (address, twin) = addresses.spellings(database.members(), email)
+  backend.sign_in(edit session, address, password, database) catch refusal {
+    backend.sign_in(edit session, twin else fail refusal, password, database)
+  }
 }
 
 export mutation change_password(

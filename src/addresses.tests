@@ -130,3 +130,24 @@ test "if each spelling has an account, the password says which, and each gets a 
     expect ask_for_links(typed).size == 2
   })
 }
+
+test "a disabled account doesn't shut out the one with the other spelling, or get in through it" {
+  (typed, in_ascii) = ("una@prjónafélag.is", "una@xn--prjnaflag-g4a0i.is")
+  play(() => {
+    admin = signed_in("admin")
+    for address in [typed, in_ascii] {
+      codes = codes_after(() => admin.send(Server.people.invite(address, address, :customer)))
+      anonymous().send(Server.reset.set_password(codes[0], "a-password"))
+    }
+
+    signing_in = Server.account.sign_in(typed, "a-password")
+    for address in [typed, in_ascii] {
+      una = anonymous().with_login(anonymous().post_call(signing_in))
+      expect una.send(Server.account.my_name()) == address
+      listed = admin.send(Server.people.list()).filter(it => it.email == address)
+      admin.send(Server.people.set_disabled(listed[0].id, true))
+    }
+
+    expect anonymous().send(signing_in) fails e and e.message == "That account has been disabled."
+  })
+}

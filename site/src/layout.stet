@@ -77,6 +77,21 @@ fn current_if(section: Str) -> Literal? {
 // the div.
 pub view Field(label: Str, ...input) {<div><label>{label} <input .../></label></div>}
 
+// A field for the address of an account that's already there. It isn't `type="email"`, since a
+// browser then rewrites or refuses some addresses that an account can have.
+pub view AddressField(...input) {
+  <Field
+    label="Email"
+    name="email"
+    inputmode="email"
+    autocapitalize="none"
+    autocorrect="off"
+    spellcheck="false"
+    required
+    ...
+  />
+}
+
 // A field for a measurement. Icelanders write 96,5, and their phones' keypads have no point, so a
 // comma is taken for one. It isn't kept on the device, where the next person could read it.
 pub view DecimalField(label: Str, is_required: Bool = true, on.retype: Text, ...input) {
