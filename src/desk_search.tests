@@ -1,11 +1,12 @@
 // The desk's search finds a row by what it shows.
 import test_tabs { BrowserTab, css }
 import server/scenarios { wait }
+import ../share/colorway { Colorway }
 import ./account { joined }
-import ./cast { started }
+import ./cast { Cast, started }
 import ./main { play }
 import ./orders { Order, usual_order }
-import ./people
+import ./people { invited }
 
 with scenarios, test_tabs
 
@@ -31,5 +32,60 @@ test "a row is found by its stage, its sweater and a knitter who has left" {
 
     expect found_by(desk, "Needs a knitter") == ["Bo"] and found_by(desk, "Washing").is_empty()
     expect desk.texts(css(".stats dd")) == ["1", "0", "1", "0"]
+  })
+}
+
+// There's a row at each status and stage, each with a customer of its own, and in every colorway.
+fn full_desk(has_knitter_left: Bool) -> BrowserTab {
+  (first, (una, una_id)) = (cast.canceled(), invited("Una", :knitter))
+  for steps, name in ["Bo", "Dis", "Eva", "Geir", "Hlin", "Ivar", "Jon", "Kara", "Lif"] {
+    customer = joined(name)
+    order = Order { ..usual_order(), colorway: Colorway.all[steps % Colorway.all.size] }
+    id = customer.send(Server.orders.place(order))
+    scene = Cast { ..first, ann: customer, sif: una, sif_id: una_id, id }
+    if steps >= 1 { scene.give_to(una_id) }
+    if steps >= 2 { scene.set_gauge(18) }
+    if steps >= 3 { scene.ann.send(Server.orders.approve(scene.seen(), 24)) }
+    for _ in 3..steps { scene.move_on() }
+  }
+
+  first.admin.send(Server.people.set_disabled(una_id, has_knitter_left))
+  first.admin.open_tab("/desk")
+}
+
+fn column(desk: BrowserTab, number: Int) -> List<Text> {
+  desk.texts(css("tbody tr > :nth-child({number})"))
+}
+
+// This reads the words off the screen, so it covers any that a cell is given later.
+test "whatever a row shows under Customer, Sweater, Status or Knitter finds it" {
+  set_time_limit(2m)
+  play(() => {
+    desk = full_desk(each(false, true))
+    columns = [1, 2, 3, 4].map(number => column(desk, number))
+    expect columns.all(cells => cells.size == 10)
+    for cells in columns {
+      for row, shown in cells { expect found_by(desk, shown).has(columns[0][row]) }
+    }
+  })
+}
+
+test "a stage only finds its own row, and the rows still sort and filter by their status" {
+  play(() => {
+    desk = full_desk(false)
+    expect column(desk, 3) == [
+      "Needs a knitter", "Needs a gauge", "Needs approval", "Ready to knit",
+      "Body", "Sleeves", "Yoke", "Washing", "Finished", "Canceled",
+    ]
+    expect ["Body", "Sleeves", "Yoke", "Washing", "Finished"].map(stage => found_by(desk, stage))
+      == [["Hlin"], ["Ivar"], ["Jon"], ["Kara"], ["Lif"]]
+    expect found_by(desk, "Being knitted") == ["Hlin", "Ivar", "Jon", "Kara"]
+    expect found_by(desk, "Has left").is_empty() and found_by(desk, "").size == 10
+
+    desk.click("Filter by Status")
+    expect desk.screen().contains("Being knitted4")
+    desk.press("escape")
+    desk.click("Filter by Knitter")
+    expect desk.screen().contains("Sif1") and desk.screen().contains("Una8")
   })
 }
