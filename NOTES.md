@@ -82,6 +82,7 @@ None.
 - The customer and the knitter are mailed about each step that someone else takes. A mail has no measurement, size, stitch count or message in it. Messages that follow one another within an hour make one mail. Someone who is disabled isn't mailed, except that a customer always hears of a new knitter.
 - A mail is tried for three days, and then given up. One that's delayed can arrive after a later one, so it's the sweater's screen that says how things stand.
 - A knitter who is given another role keeps the commissions that she has, and gets no more. One who is disabled can't sign in. The desk points out both.
+- The desk's search finds a row by whatever it shows under Customer, Sweater, Status or Knitter. It also finds one by its dates, and by "Being knitted" at any stage before it's finished.
 - To staff, a commission that's still being planned needs a knitter while its own is disabled, and isn't counted as being planned. That goes for the desk's totals, its rows, its filter and the number beside its link.
 - While a knitter is disabled, whatever her role, each of her commissions that isn't finished or canceled tells its customer that she's no longer working on it, in their list and on its screen. One that hasn't been started says that another knitter will be found, and can still be changed, approved or canceled. One that has says that it's stopped, and links to a new order in the same pattern and colors.
 - Disabling a knitter mails her customers, once for each such commission. Nobody is mailed if she was already disabled, or when she's enabled or given another role.

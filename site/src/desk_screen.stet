@@ -1,4 +1,5 @@
 // The coordinators' list of every commission.
+import fields
 import extra/data_table { DataTable, FilterOption }
 import ../../share/progress { Status }
 import ../../src/desk { Line }
@@ -7,23 +8,39 @@ import ./layout { Shell }
 import ./standing { StatusBadge }
 import ./when { When }
 
+// The table only searches a row's fields, so the words that its cells draw are fields too.
+data Row { line: Line, sweater: Text, badge: Text, knitter: Text, warning: Text? }
+
+Row is fields.Fields
+
+fn Row.new(line: Line) -> Row {
+  Row {
+    line,
+    sweater: "{line.pattern}, {line.colors.lower_ascii()}",
+    badge: standing.badge_text(line.status, line.stage),
+    knitter: line.knitter else "–",
+    warning: if line.has_lost_knitter { "Has left" } else { none },
+  }
+}
+
 view DeskScreen() at "/desk" in Shell {
   live overview = await Server.desk.overview()
   live statuses = Status.all.map(status => FilterOption { value: status.name, label: status.label })
   live columns = [
-    data_table.column("customer", "Customer"),
-    data_table.column("pattern", "Sweater", also_shows: ["colors"]),
-    data_table.column("status", "Status", options: @statuses),
-    data_table.column("knitter", "Knitter", filter: true),
-    data_table.column("ordered_at", "Ordered"),
-    data_table.column("changed_at", "Last change", cell_class: "wide-only"),
+    data_table.column("line.customer", "Customer"),
+    data_table.column("line.pattern", "Sweater", also_shows: ["sweater"]),
+    data_table.column("line.status", "Status", options: @statuses, also_shows: ["badge"]),
+    data_table.column("line.knitter", "Knitter", filter: true, also_shows: ["knitter", "warning"]),
+    data_table.column("line.ordered_at", "Ordered"),
+    data_table.column("line.changed_at", "Last change", cell_class: "wide-only"),
     data_table.actions_column("Choose a knitter", width: 112),
   ]
+  live rows = @overview.lines.map(line => Row(line))
   live table = data_table.table(
-    @overview.lines,
-    line => line.assignment.id,
+    @rows,
+    row => row.line.assignment.id,
     @columns,
-    default_sort: "status,ordered_at",
+    default_sort: "line.status,line.ordered_at",
   )
   var assigning: Text? = none
 
@@ -37,8 +54,8 @@ view DeskScreen() at "/desk" in Shell {
     </header>
     <Totals statuses={@overview.lines.map(line => line.status)}/>
     <DataTable table={@table} label="Commissions" empty="Nobody has ordered a sweater yet.">
-      view cell(line, field) {
-        <Cell line={line} field={field} on.assign={@assigning = line.assignment.id}/>
+      view cell(row, field) {
+        <Cell row={row} field={field} on.assign={@assigning = row.line.assignment.id}/>
       }
     </DataTable>
     for line in @overview.lines if line.assignment.id == @assigning key line.assignment.id {
@@ -59,16 +76,18 @@ view Totals(statuses: List<Status>) {
   </dl>
 }
 
-view Cell(line: Line, field: Str, on.assign) {
+view Cell(row: Row, field: Str, on.assign) {
+  line = row.line
+
   match field {
-    "customer" => "{line.customer}"
-    "pattern" => "{line.pattern}, {line.colors.lower_ascii()}"
-    "knitter" => <span class="row">
-      {line.knitter else "–"}
-      if line.has_lost_knitter { <span class="badge danger">"Has left"</span> }
+    "line.customer" => "{line.customer}"
+    "line.pattern" => "{row.sweater}"
+    "line.knitter" => <span class="row">
+      {row.knitter}
+      if row.warning is some(warning) { <span class="badge danger">{warning}</span> }
     </span>
-    "ordered_at" => <When at={line.ordered_at}/>
-    "changed_at" => <When at={line.changed_at}/>
+    "line.ordered_at" => <When at={line.ordered_at}/>
+    "line.changed_at" => <When at={line.changed_at}/>
     "actions" => if line.assignment.status.is_planning() {
       verb = if line.knitter is none { "Assign" } else { "Reassign" }
       <button

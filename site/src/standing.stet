@@ -78,9 +78,11 @@ pub view OrderAgain(design: Design) {
 }
 
 pub view StatusBadge(status: Status, stage: Stage?) {
-  <span class="badge {tone_of(status)}">
-    if status is :knitting and stage is some(current) { {current.label} } else { {status.label} }
-  </span>
+  <span class="badge {tone_of(status)}">{badge_text(status, stage)}</span>
+}
+
+pub fn badge_text(status: Status, stage: Stage?) -> Text {
+  if status is :knitting and stage is some(current) { current.label } else { status.label }
 }
 
 table tone_of(status: Status) -> Literal {
