@@ -190,6 +190,33 @@ test "the warning goes by those two figures alone, to the millimeter" {
   })
 }
 
+test "a figure that's pasted, or is in other digits, gets the warning and can still be saved" {
+  play(() => {
+    (scene, is_new) = (gauged(), each(true, false))
+    tab = if is_new {
+      order_form(scene.ann, ["", "", "", ""])
+    } else {
+      scene.ann.open_tab("/sweaters/{scene.id}/change")
+    }
+
+    type_all(tab, ["３２", "17", "48", "42"])
+    expect warnings_beside_wrist(tab).is_empty()
+
+    (upper_arm, wrist) = each(
+      ("17", "32\u{a0}"),
+      ("17", "３２"),
+      ("17", "٣٢"),
+      ("17", "\u{200e}32"),
+      ("17\u{a0}", "32"),
+    )
+
+    type_all(tab, [upper_arm, wrist, "48", "42"])
+    expect warnings_beside_wrist(tab) == [swap_warning]
+    tab.click(if is_new { "Place the order" } else { "Save changes" })
+    expect only_tailoring(scene.ann) == Tailoring { ..anns_tailoring, upper_arm: 17, wrist: 32 }
+  })
+}
+
 // ## Approval
 
 const longer = Tailoring { ..anns_tailoring, body_length: 43 }
