@@ -217,6 +217,61 @@ test "a figure that's pasted, or is in other digits, gets the warning and can st
   })
 }
 
+// Ways to write a figure of two digits. The order takes some of them, and refuses others.
+fn spellings(figure: Int) -> List<Text> {
+  zeros = [0xff10, 0x660, 0x6f0, 0x966, 0xe50, 0x1d7ce]
+  var all = zeros.map(zero => [figure / 10, figure % 10].map(n => "{Char(zero + n)}").join(""))
+  for extra in [
+    " ", "\u{a0}", "\u{202f}", "\u{3000}", "\u{feff}", "\u{200e}", "\u{200f}", "\u{61c}",
+    "\u{200b}", "\u{ad}", "\u{2066}", "+", "0", ".", ",0", "．0", "٫0", "，0", ".00", "cm",
+  ] {
+    all.extend(["{extra}{figure}", "{figure}{extra}", "{figure / 10}{extra}{figure % 10}"])
+  }
+
+  all
+}
+
+// The order itself says how each is read, so this doesn't depend on which spellings it takes.
+test "however either figure is written, the order is warned of just if it's saved with the swap" {
+  set_time_limit(5m)
+  play(() => {
+    (scene, field) = (gauged(), each(0, 1))
+    (upper_arm, wrist) = each((17, 32), (32, 17))
+    tab = scene.ann.open_tab("/sweaters/{scene.id}/change")
+    var taken = 0
+    for spelling in spellings([upper_arm, wrist][field]) {
+      var texts: List<Text> = ["{upper_arm}", "{wrist}", "48", "42"]
+      texts[field] = spelling
+      type_all(tab, texts)
+      is_warned = not warnings_beside_wrist(tab).is_empty()
+      tab.click("Save changes")
+      if tab.address() != "/sweaters/{scene.id}" { continue }
+
+      saved = only_tailoring(scene.ann) else panic("all four were given")
+      expect is_warned == (saved.wrist > saved.upper_arm)
+      taken += 1
+      tab.click("Change the order")
+    }
+
+    expect taken >= 25
+  })
+}
+
+// A swap can put either figure past its field's limit, and the warning then says why it's refused.
+test "a figure past its limit is warned of in just the spellings that one within it is" {
+  set_time_limit(5m)
+  play(() => {
+    tab = order_form(joined("ann"), ["17", "32", "48", "42"])
+    (field, within, past) = each(("Wrist, in cm", 32, 38), ("Upper arm, in cm", 17, 11))
+    for i, spelling in spellings(within) {
+      tab.type(field, spelling)
+      expected = warnings_beside_wrist(tab)
+      tab.type(field, spellings(past)[i])
+      expect (spelling, warnings_beside_wrist(tab)) == (spelling, expected)
+    }
+  })
+}
+
 // ## Approval
 
 const longer = Tailoring { ..anns_tailoring, body_length: 43 }
