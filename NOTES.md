@@ -46,7 +46,7 @@ None.
 ## Other rules
 - Sizes are counted round the chest.
 - An order may also give an upper arm (12 to 80 cm round), a wrist (8 to 35), a sleeve length (10 to 90) and a body length (10 to 110), each entered like the chest. Both lengths end at the underarm. It gives all four or none, and emptying all four fields removes them.
-- While an order is placed or changed, a wrist that's wider than the upper arm gets a warning beside it, which doesn't stop the order. Equal ones get none, and nor do closely spaced increases.
+- While an order is placed or changed, a wrist that's wider than the upper arm gets a warning beside it, which doesn't stop the order. It reads both figures as the order does, even if they're pasted or in other digits. Equal ones get none, and nor do closely spaced increases.
 - With those four, each size has a plan, at the knitter's gauge:
   - The usual underarm is 8% of the body's stitches, to the nearest stitch. A plan's is that or a stitch either side of it, but never 0.
   - The yoke is the body plus two sleeves, less four underarms.

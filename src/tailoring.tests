@@ -182,6 +182,7 @@ test "the warning goes by those two figures alone, to the millimeter" {
       (["32", "9", "", ""], false),
       (["", "32", "", ""], false),
       (["17", "wide", "", ""], false),
+      (["17", "32.50", "", ""], false),  // The order doesn't read a second decimal place.
       (["80", "8", "10", "42"], false),  // Its increases would be very close together.
     ] {
       type_all(tab, texts)

@@ -1,6 +1,7 @@
 // The fields of an order, with a picture of the sweater that they describe.
 import editing { Draft }
 import icons { Icon }
+import unicode
 import ../../share/colorway { Colorway }
 import ../../share/pattern { Pattern }
 import ../../share/sizing { Cm, Gauge, Looseness, Measurements, Tailoring }
@@ -219,9 +220,32 @@ fn has_typing(draft: Draft<Tailoring?>) -> Bool {
   ].any(text => not text.is_blank())
 }
 
-// This goes by what's typed, since a swap can also put a figure outside its field's limits.
+// Whatever the order would save is what's compared.
 fn is_wrist_wider(draft: Draft<Tailoring?>) -> Bool {
-  Cm.read(draft.wrist.text().trim()) is some(wrist)
-    and Cm.read(draft.upper_arm.text().trim()) is some(upper_arm)
-    and wrist > upper_arm
+  wrist: Cm = draft.wrist.value() else refused_figure(draft.wrist.text()) else return false
+  upper_arm: Cm =
+    draft.upper_arm.value() else refused_figure(draft.upper_arm.text()) else return false
+  wrist > upper_arm
+}
+
+// A swap can also put a figure outside its field's limits, and a draft then only gives its text.
+// This respells that as a field does, and reads it with no limits.
+fn refused_figure(text: Str) -> Cm? {
+  var plain = ""
+  for c in text.chars {
+    match c {
+      '\u{200e}' | '\u{200f}' | '\u{61c}' => {}  // marks of direction
+      '\u{feff}' => plain.add(" ")
+      '．' | '٫' => plain.add(".")
+      else => if unicode.digit_value(c) is some(digit) {
+        plain.add("{digit}")
+      } else {
+        plain.push_char(c)
+      }
+    }
+  }
+
+  var unlimited = Draft<Cm>.blank()
+  editing.enter(edit unlimited, unicode.trim(plain))
+  unlimited.value()
 }
