@@ -1,7 +1,7 @@
 # Notes
 
 ## Open questions
-None.
+- Should someone be able to join, or be invited, with an Icelandic letter before the @, as in stjóri@example.is? Such an account can sign in, but Chromium doesn't send those two forms with such an address, and mail to it needs a relay that offers SMTPUTF8.
 
 ## Rules that must always hold
 **Sizes**

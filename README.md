@@ -6,17 +6,18 @@ A commission portal for an Icelandic sweater association. A yoke's pattern has t
     stet test                                                        # checks the code and runs its tests
     stet prove                                                       # proves its claims
 
-Those need Node 22.15 or later, and two tests need Chromium. `stet test --scripts` also needs Python 3. Sign in as the admin, and invite a knitter under People. Then create an account in another browser, and order a sweater. `stet run` prints each mail, with its code or link. The server also starts with no settings, but then has no admin.
+Those need Node 22.15 or later, and four tests need Chromium. `stet test --scripts` also needs Python 3. Sign in as the admin, and invite a knitter under People. Then create an account in another browser, and order a sweater. `stet run` prints each mail, with its code or link. The server also starts with no settings, but then has no admin.
 
 ## What's proved, and what's tested
-The proofs are about the server. Apart from the last row, **what a screen shows and what a form sends are only tested.** So are sign-in, the limits on what can be entered, the desk's counts and the check of a pattern's name. Where the table says "every change" or "no change", that covers all of the server's code, including any that's added later.
+The proofs are about the server. Apart from the last row, **what a screen shows and what a form sends are only tested.** So are sign-in, the limits on what can be entered, the desk's counts and its search, and the check of a pattern's name. Where the table says "every change" or "no change", that covers all of the server's code, including any that's added later.
 
 | Rule | What's proved | What's only tested |
 |-|-|-|
 | Every offered size is a whole number of repeats | This holds for every chest, looseness, gauge and repeat that can be entered. The sizes are the nearest below and above the wish, are right to half a millimeter, and aren't both smaller than the chest | Each size's difference from the wish |
 | Every plan's yoke is a whole number of repeats, and its sleeve is never narrower than the upper arm | This holds for all that can be entered. A size has a plan just when the four measurements are given, and each figure in it is the one that NOTES.md asks for. That doesn't promise a cuff that fits the wrist, since a cuff is never wider than its sleeve | That an order has all four or none, and that they leave the chest's sizes as they were |
 | The sizes are my own | A sweater is sent with all of the sizes for its own saved measurements, gauge and pattern, and no others. The measurements and the gauge are saved as the form sent them, and a newly chosen pattern is one that's on offer | |
-| My gauge only goes to my own commissions, in the pattern that I swatched | **The pattern is only checked when she ticks the box.** Her gauge then goes to all of hers in that pattern that aren't started or canceled. It touches no other commission, nor one that already has that gauge, and it changes no order. A gauge that she enters is accepted just when this sweater is still hers, isn't started or canceled, and has the pattern and the gauge that she saw. An unticked save goes to this sweater whatever its pattern is by then, and a gauge stays if the customer changes the pattern later | The count that she's told, each sweater's entry and mail, and that a refusal or a crash saves none |
+| My sizes come from a gauge that was entered for the pattern that I now have | Every change of pattern leaves the sweater with no gauge. Changing an order keeps its knitter, keeps its gauge if the pattern stays, and touches no other sweater. A gauge is only saved, ticked or not, if the sweater has the pattern that her form named. **A gauge that an earlier release kept through a change of pattern still stands** | That her form names the pattern that it showed, and is emptied by a new one. The customer's warning, and the estimates |
+| My gauge only goes to my own commissions, in the pattern that I swatched | An unticked save only goes to this sweater, and only while it's hers. A ticked one goes to all of hers in that pattern that aren't started or canceled. It touches no other commission, nor one that already has that gauge, and it changes no order. It's accepted just when this sweater is still hers, isn't started or canceled, and has the pattern and the gauge that she saw | That the box is only ticked when she has ticked it for that save, and that a good unticked save is accepted. The count that she's told, each sweater's entry and mail, and that a refusal or a crash saves none |
 | Only I can approve my size, only if it's on offer, and only as I saw it | For every change, a new approval is the customer's and is on offer. Approving is refused if the commission has changed since the version that the page sent. Otherwise any offered size is accepted and saved, until knitting starts or the commission is canceled | That other decisions from an old screen are refused |
 | The knitter knits from the plan that I approved | The plan is saved with the approval, no stage changes it, and she's sent the saved one. No change leaves an approved size or plan that was made for other measurements, another gauge or another pattern | |
 | A change of gauge, pattern, measurements or knitter cancels the approval | This holds for every change, including one that adds or removes the four measurements | That a change of colors or wearer doesn't |
@@ -30,7 +31,7 @@ The proofs are about the server. Apart from the last row, **what a screen shows 
 | I'm told when my knitter has been disabled | The function that picks the sweaters to say so for picks just those of mine whose knitter is disabled, and that aren't finished or canceled. Disabling or enabling someone changes no commission or journal | That the function is given the saved accounts, and the mail |
 | No measurement, size or message is kept on the device | No screen's own code uses the device's storage | That the typing which Stet keeps by itself leaves them out, and that the browser is told not to remember them. A test checks every text field on the screens about a sweater, so only a new screen has to be added to it |
 
-src/model.tests also compares the server with a plain model of NOTES.md, for what each of four people can do, sees and is mailed. Other tests play scenes with lost replies, races and crashes. test/before_plans.py starts the built server on commissions that were saved before there were plans.
+src/model.tests also compares the server with a plain model of NOTES.md, for what each of four people can do, sees and is mailed. Other tests play scenes with lost replies, races and crashes. test/before_plans.py starts the built server on commissions that were saved before there were plans, and test/before_swatches.py on one whose gauge outlasted its pattern.
 
 One account can only add so much in a day, as NOTES.md says. That's checked on every change and tested, but not proved. Wherever the table says that something is accepted or can be done, that's within the day's limit.
 
@@ -42,7 +43,7 @@ A coordinator can't make a knitter, but any knitter or invitation that one made 
 
 ## Finding your way
 - share/ is used by both sides. Start with share/sizing.stet, and then plan.stet. plan_rules.stet is only for the proofs.
-- src/ is the server. commission.stet has the steps from an order to a sweater, state.stet and commission_rules.stet have what's saved and how it may change, access.stet says who may see what, and allowance.stet has the daily limits. facts.stet and privacy.stet are only for the proofs.
+- src/ is the server. commission.stet has the steps from an order to a sweater, state.stet and commission_rules.stet have what's saved and how it may change, access.stet says who may see what, allowance.stet has the daily limits, and addresses.stet finds the account for an address that's typed. facts.stet and privacy.stet are only for the proofs.
 - site/ is the page, which starts in site/src/app.stet.
 - The .tests files are the tests, and src/cast.tests sets the scene for most of them.
 
@@ -55,5 +56,5 @@ For a hosting service, run `stet release --verify --target x86_64-linux-gnu` and
 - HOST=0.0.0.0 serves other machines, and PORT is 8080 by default. HOSTS lists the names that people call it by, separated by commas, such as notes.example.com or a router's nas.lan or nas.fritz.box. The server refuses any other, apart from an address or a local name such as localhost.
 - STET_BEHIND_PROXY=https says that a proxy in front of it handles TLS. With no proxy, as on a local network, set it to `none`. Passwords and cookies then travel unencrypted.
 - DATA is the folder that it saves in, which has to be on a disk that lasts. After the first start, set DATA_THERE=1, so that it won't start empty if that disk is missing. Back it up with `out/backup --from FOLDER --to NEW_FOLDER`, and never with cp.
-- ADMIN_EMAIL and ADMIN_PASSWORD add an admin. Use an address that's yours, since its mail can reset the password. If no admin can sign in, a new address adds another.
+- ADMIN_EMAIL and ADMIN_PASSWORD add an admin. Use an address that's yours, since its mail can reset the password. If no admin can sign in, a new address adds another. It may have Icelandic letters, but mail to one that has them before its @ needs a relay that offers SMTPUTF8.
 - SMTP is the mail relay's HOST:PORT, and SMTP_LOGIN is user:password@HOST if it needs a login. MAIL_FROM is the sender's address, and SITE_URL is where a mail's links lead. A mail is tried for three days and then given up, and one that's delayed can arrive after a later one.
