@@ -1,4 +1,5 @@
 // Signing in and getting a reset link from the page, with an address that isn't plain ASCII.
+import smtp
 import test_tabs { BrowserTab, css, open_tab }
 import server/scenarios { anonymous, checkpoint, last_as_reply, wait }
 import ./account { signed_in }
@@ -150,4 +151,14 @@ test "a disabled account doesn't shut out the one with the other spelling, or ge
 
     expect anonymous().send(signing_in) fails e and e.message == "That account has been disabled."
   })
+}
+
+test "a domain is spelled in ASCII just as the smtp library does it, wherever their standards agree" (
+  choices: List<u8>,
+) {
+  letters: [Str] = ["a", "z", "7", "á", "ð", "þ", "æ", "ö", "λ", "ж", "毛", "糸", "𠮷"]
+  label = choices[..min(choices.size, 12)].map(n => letters[Int(n) % letters.size]).join("")
+  address = "una@a{label}.{label}ö.is"
+  expect with_ascii_domain(address)
+    == smtp.Address.parse_international(address)?.with_ascii_domain().as_str()
 }
