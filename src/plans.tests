@@ -46,6 +46,8 @@ test "each size shows its own sleeve" {
     tab = scene.ann.open_tab("/sweaters/{scene.id}/change")
     tab.click("Áttablaðarós")
     tab.click("Save changes")
+    scene.set_gauge(18)
+    tab.reload()
     expect tab.texts(css(".brief p", showing: "round"))
       == ["Sleeves 36.7 cm round", "Sleeves 37.8 cm round"]
     expect tab.texts(css(".brief p", showing: "wider"))
