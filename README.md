@@ -37,9 +37,21 @@ One account can only add so much in a day, as NOTES.md says. That's checked on e
 
 The proofs take Stet's store and its queue of jobs on trust, and say nothing of a call that panics. A rule that's proved for every change is also checked as each one is saved. Those rules don't cover rows that another release saved.
 
-Whoever can read the server's disk can read the measurements. **Admins are trusted.** One could invite a second account of their own as a knitter, assign it, and read the measurements. The customer would be mailed, even if they'd been disabled, and the journal would say who did it. Admins can demote or disable each other.
+## Warnings and limits
+**Admins are trusted.** One could invite a second account of their own as a knitter, assign it, and read the measurements. The customer would be mailed, even if they'd been disabled, and the journal would say who did it. Admins can demote or disable each other. Whoever can read the server's disk can read the measurements too.
 
 A coordinator can't make a knitter, but any knitter or invitation that one made in an earlier release still stands, so an admin should look them over under People. Make a doubtful one a customer, so that she gets no more commissions. Then disable her, and reassign those that she hasn't started. **A coordinator can still enable her again,** and she would then see the measurements of those that she has started or finished.
+
+**A gauge that an earlier release kept through a change of pattern still stands,** and nothing marks those sweaters.
+
+**Mail has two limits.** A mail is tried for three days, and then given up. One that's delayed can arrive after a later one, so it's the sweater's screen that says how things stand.
+
+There are smaller limits too:
+- "Order again" opens on another pattern if the first is retired, and doesn't say why.
+- Nobody tells a knitter that her customer is disabled, so she may go on knitting for someone who can't sign in.
+- Two customers with one name look alike on the desk, and declining an order can't be undone.
+- Chromium won't send the forms for joining and inviting if the address has an Icelandic letter before the @, as stjóri@example.is does. An account that already has such an address can sign in.
+- A plan's cuff is never wider than its sleeve, so it can be too tight for a wrist that's wider than the upper arm. Only the order form warns of such a wrist.
 
 ## Finding your way
 - share/ is used by both sides. Start with share/sizing.stet, and then plan.stet. plan_rules.stet is only for the proofs.
@@ -57,4 +69,4 @@ For a hosting service, run `stet release --verify --target x86_64-linux-gnu` and
 - STET_BEHIND_PROXY=https says that a proxy in front of it handles TLS. With no proxy, as on a local network, set it to `none`. Passwords and cookies then travel unencrypted.
 - DATA is the folder that it saves in, which has to be on a disk that lasts. After the first start, set DATA_THERE=1, so that it won't start empty if that disk is missing. Back it up with `out/backup --from FOLDER --to NEW_FOLDER`, and never with cp.
 - ADMIN_EMAIL and ADMIN_PASSWORD add an admin. Use an address that's yours, since its mail can reset the password. If no admin can sign in, a new address adds another. It may have Icelandic letters, but mail to one that has them before its @ needs a relay that offers SMTPUTF8.
-- SMTP is the mail relay's HOST:PORT, and SMTP_LOGIN is user:password@HOST if it needs a login. MAIL_FROM is the sender's address, and SITE_URL is where a mail's links lead. A mail is tried for three days and then given up, and one that's delayed can arrive after a later one.
+- SMTP is the mail relay's HOST:PORT, and SMTP_LOGIN is user:password@HOST if it needs a login. MAIL_FROM is the sender's address, and SITE_URL is where a mail's links lead.
