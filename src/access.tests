@@ -48,10 +48,10 @@ test "only the customer and the knitter can tell what the measurements are" with
       anonymous(),
     ]
     scene.give_to(una_id)
-    scene.give_to(scene.sif_id)
+    scene.give_to(scene.knitter_id)
     scene.set_gauge(18)
     _ = worlds.secretly_either(
-      owner: scene.sif,
+      owner: scene.knitter,
       outsiders: outsiders,
       () => measure_and_approve(scene, Measurements { chest: 80, looseness: 5 }),
       () => measure_and_approve(scene, Measurements { chest: 120, looseness: 12.5 }),
@@ -78,15 +78,17 @@ test "nobody else can tell once the knitting has started, or it's over" with sce
   two_worlds.run(play, worlds => {
     first = cast.gauged()
     outsiders = [knitter_of_another(first), copy first.admin]
-    (second, third) =
-      (first.another("Jón", first.sif, first.sif_id), first.another("Eva", first.sif, first.sif_id))
+    (second, third) = (
+      first.another("Jón", first.knitter, first.knitter_id),
+      first.another("Eva", first.knitter, first.knitter_id),
+    )
     for scene in [copy second, copy third] {
-      scene.give_to(scene.sif_id)
+      scene.give_to(scene.knitter_id)
       scene.set_gauge(18)
     }
 
     _ = worlds.secretly_either(
-      owner: first.sif,
+      owner: first.knitter,
       outsiders: outsiders,
       () => carry_on(first, second, third, Measurements { chest: 80, looseness: 5 }),
       () => carry_on(first, second, third, Measurements { chest: 120, looseness: 12.5 }),
@@ -108,8 +110,10 @@ fn carry_on(
 
   started.move_on()
   for _ in Stage.all { finished.move_on() }
-  canceled.ann.send(Server.orders.cancel(canceled.seen()))
-  started.sif.post_call(Server.journal.write(started.id, "It's to go round {measurements.chest}."))
+  canceled.customer.send(Server.orders.cancel(canceled.seen()))
+  started.knitter.post_call(
+    Server.journal.write(started.id, "It's to go round {measurements.chest}.")
+  )
 }
 
 // Sif still knits Ann's other sweater.
@@ -117,21 +121,21 @@ test "once it's canceled, its own knitter can't tell either" with scenarios {
   set_time_limit(5m)
   two_worlds.run(play, worlds => {
     scene = cast.gauged()
-    scene.another("Mom", scene.sif, scene.sif_id).give_to(scene.sif_id)
+    scene.another("Mom", scene.knitter, scene.knitter_id).give_to(scene.knitter_id)
     _ = worlds.secretly_either(
-      owner: scene.ann,
-      outsiders: [copy scene.sif],
+      owner: scene.customer,
+      outsiders: [copy scene.knitter],
       () => measure_and_cancel(scene, Measurements { chest: 80, looseness: 5 }),
       () => measure_and_cancel(scene, Measurements { chest: 120, looseness: 12.5 }),
     )
 
-    try_other_writes([copy scene.sif], scene.id)
+    try_other_writes([copy scene.knitter], scene.id)
   })
 }
 
 fn measure_and_cancel(scene: Cast, measurements: Measurements) -> scenarios.Reply {
   expect measure_and_approve(scene, measurements).status() == 200
-  scene.ann.post_call(Server.orders.cancel(scene.seen()))
+  scene.customer.post_call(Server.orders.cancel(scene.seen()))
 }
 
 // The chest is the same in both worlds. In the second, the upper arm is 41 cm and not 32, or else
@@ -149,11 +153,11 @@ test "staff and other knitters can't tell what the upper arm is, or whether ther
   two_worlds.run(play, worlds => {
     scene = cast.gauged()
     outsiders = [invited("Kata", :coordinator).0, invited("Una", :knitter).0]
-    started = scene.another("Jón", scene.sif, scene.sif_id)
-    started.give_to(scene.sif_id)
+    started = scene.another("Jón", scene.knitter, scene.knitter_id)
+    started.give_to(scene.knitter_id)
     started.set_gauge(18)
     _ = worlds.secretly_either(
-      owner: scene.sif,
+      owner: scene.knitter,
       outsiders: outsiders,
       () => approve_and_start(scene, started, slim),
       () => approve_and_start(scene, started, other),
@@ -168,7 +172,7 @@ fn approve_and_start(approved: Cast, started: Cast, measurements: Measurements) 
     expect measure_and_approve(scene, measurements).status() == 200
   }
 
-  started.sif.post_call(Server.knitting.move_on(started.seen()))
+  started.knitter.post_call(Server.knitting.move_on(started.seen()))
 }
 
 test "once it's canceled, its own knitter can't tell what the plan was" with scenarios {
@@ -177,13 +181,13 @@ test "once it's canceled, its own knitter can't tell what the plan was" with sce
   two_worlds.run(play, worlds => {
     scene = cast.gauged()
     _ = worlds.secretly_either(
-      owner: scene.ann,
-      outsiders: [copy scene.sif],
+      owner: scene.customer,
+      outsiders: [copy scene.knitter],
       () => measure_and_cancel(scene, slim),
       () => measure_and_cancel(scene, other),
     )
 
-    try_other_writes([copy scene.sif], scene.id)
+    try_other_writes([copy scene.knitter], scene.id)
   })
 }
 
@@ -196,10 +200,14 @@ fn knitter_of_another(scene: Cast) -> TestClient {
 }
 
 fn measure_and_approve(scene: Cast, measurements: Measurements) -> scenarios.Reply {
-  was = scene.ann.send(Server.orders.to_change(scene.id)).order
-  _ = scene.ann.send(Server.orders.change(scene.id, Edit.of(was, Order { ..was, measurements })))
-  scene.ann.send(Server.journal.write(scene.id, "His chest is {measurements.chest} now."))
-  scene.ann.post_call(Server.orders.approve(scene.seen(), scene.sweater().sizes[0].repeats))
+  was = scene.customer.send(Server.orders.to_change(scene.id)).order
+  _ = scene.customer.send(Server.orders.change(scene.id, Edit.of(was, Order {
+    ..was,
+    measurements,
+  })))
+
+  scene.customer.send(Server.journal.write(scene.id, "His chest is {measurements.chest} now."))
+  scene.customer.post_call(Server.orders.approve(scene.seen(), scene.sweater().sizes[0].repeats))
 }
 
 test "only staff can tell what a member's email address is" with scenarios {
@@ -237,7 +245,7 @@ fn set_up_users(name: Str) -> Customer {
     if steps % 2 == 1 { order.measurements = anns_measurements }
     if steps == 1 { order.pattern_id = "alda" }  // so that the shared gauge leaves it with none
     id = user.send(Server.orders.place(order))
-    scene = Cast { ann: copy user, sif: copy knitter, sif_id: knitter_id, admin: copy admin, id }
+    scene = Cast { customer: copy user, knitter: copy knitter, knitter_id, admin: copy admin, id }
     _ = user.send(Server.orders.change(id, Edit.of(order, Order {
       ..order,
       wearer: "{name} {steps}",

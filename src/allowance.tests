@@ -40,20 +40,20 @@ fn Act.is_knitters(self) -> Bool { self is :write_back | :regauge }
 fn Act.try_in(self, scene: Cast) -> Bool {
   sweater = scene.sweater()
   reply = match self {
-    :order => scene.ann.post_call(Server.orders.place(usual_order()))
-    :write => scene.ann.post_call(Server.journal.write(scene.id, "Hello"))
-    :write_back => scene.sif.post_call(Server.journal.write(scene.id, "Hello"))
+    :order => scene.customer.post_call(Server.orders.place(usual_order()))
+    :write => scene.customer.post_call(Server.journal.write(scene.id, "Hello"))
+    :write_back => scene.knitter.post_call(Server.journal.write(scene.id, "Hello"))
     :recolor => {
       was = Order { ..usual_order(), colorway: sweater.design.colorway }
       now = Order { ..was, colorway: if was.colorway is :ash { :moss } else { :ash } }
-      scene.ann.post_call(Server.orders.change(scene.id, Edit.of(was, now)))
+      scene.customer.post_call(Server.orders.change(scene.id, Edit.of(was, now)))
     }
     :waver if sweater.approved is none =>
-      scene.ann.post_call(Server.orders.approve(scene.seen(), sweater.sizes[0].repeats))
-    :waver => scene.ann.post_call(Server.orders.take_back_approval(scene.seen()))
+      scene.customer.post_call(Server.orders.approve(scene.seen(), sweater.sizes[0].repeats))
+    :waver => scene.customer.post_call(Server.orders.take_back_approval(scene.seen()))
     :regauge => {
       gauge: Gauge = if sweater.gauge == 18 { 19 } else { 18 }
-      scene.sif.post_call(
+      scene.knitter.post_call(
         Server.knitting.set_gauge(scene.id, "fjoll", Edit.of(sweater.gauge, some(gauge)))
       )
     }
@@ -71,11 +71,11 @@ test "each act stops at its daily limit, which holds up nobody else, no other ki
     for _ in 0..act.daily { expect act.try_in(scene) }
 
     wait(1h)
-    (since, entries) = (checkpoint(), scene.ann.send(Server.journal.entries(scene.id)))
+    (since, entries) = (checkpoint(), scene.customer.send(Server.journal.entries(scene.id)))
     expect not act.try_in(scene)
     wait(1m)
     expect since.outgoing_calls("MAIL").is_empty()
-    expect scene.ann.send(Server.journal.entries(scene.id)) == entries
+    expect scene.customer.send(Server.journal.entries(scene.id)) == entries
 
     for other in Act.all {
       is_used_up = other.kind == act.kind and other.is_knitters() == act.is_knitters()
@@ -102,8 +102,8 @@ test "of orders that race for the day's last one, just one is placed" {
 test "someone who is over a limit is told why, and keeps what they typed" with test_tabs {
   play(() => {
     scene = gauged()
-    for _ in 0..200 { scene.ann.send(Server.journal.write(scene.id, "Hello")) }
-    tab = scene.tab_of(scene.ann)
+    for _ in 0..200 { scene.customer.send(Server.journal.write(scene.id, "Hello")) }
+    tab = scene.tab_of(scene.customer)
     tab.type("Write to Sif", "One more")
     tab.click("Send")
     expect tab.is_visible("You can write 200 messages in a day. Send this one tomorrow.")
@@ -115,10 +115,10 @@ test "staff have no limit" {
   play(() => {
     scene = ordered()
     for _ in 0..151 {
-      scene.give_to(scene.sif_id)
+      scene.give_to(scene.knitter_id)
       scene.give_to(none)
     }
 
-    expect scene.ann.send(Server.journal.entries(scene.id)).size == 303
+    expect scene.customer.send(Server.journal.entries(scene.id)).size == 303
   })
 }

@@ -15,7 +15,7 @@ with scenarios, test_tabs
 test "a knitter enters her gauge, and her customer approves one of the sizes" {
   play(() => {
     scene = assigned()
-    (sif, ann) = (scene.tab_of(scene.sif), scene.tab_of(scene.ann))
+    (sif, ann) = (scene.tab_of(scene.knitter), scene.tab_of(scene.customer))
     expect ann.is_visible("Your sizes will be here") and not ann.is_visible("Save gauge")
     sif.type("Stitches across 10 cm", "17,5")
     expect sif.is_visible("Ann would be offered 100.6 or 105.1 cm.")
@@ -42,7 +42,7 @@ test "a knitter enters her gauge, and her customer approves one of the sizes" {
 test "each size's yoke is drawn with its own repeats, and the tape is to scale" {
   play(() => {
     scene = gauged()
-    tab = scene.tab_of(scene.ann)
+    tab = scene.tab_of(scene.customer)
     expect tab.count(css(".sizes > li:first-child use")) == 23
     expect tab.count(css(".sizes > li:last-child use")) == 24
 
@@ -66,7 +66,7 @@ test "an exact fit is offered alone" {
   play(() => {
     scene = assigned()
     scene.set_gauge(20)
-    tab = scene.tab_of(scene.ann)
+    tab = scene.tab_of(scene.customer)
     expect tab.texts(css(".around")) == ["104 cm"]
       and tab.texts(css(".difference")) == ["Exactly the wish"]
   })
@@ -76,7 +76,7 @@ test "a size that's smaller than the chest comes with a warning" {
   play(() => {
     scene = assigned()
     scene.set_gauge(8.4)
-    expect scene.tab_of(scene.ann).texts(css(".room"))
+    expect scene.tab_of(scene.customer).texts(css(".room"))
       == ["0.8 cm smaller than the chest, so it will be tight", "8.8 cm looser than the chest"]
   })
 }
@@ -84,7 +84,7 @@ test "a size that's smaller than the chest comes with a warning" {
 test "a customer can approve the other size, or take their approval back" {
   play(() => {
     scene = approved()
-    tab = scene.tab_of(scene.ann)
+    tab = scene.tab_of(scene.customer)
     tab.click("Approve 102.2 cm")
     expect scene.sweater().approved?.repeats == 23
     tab.click("Take back my approval")
@@ -95,14 +95,14 @@ test "a customer can approve the other size, or take their approval back" {
 test "a new gauge cancels the approval, and both are told so" {
   play(() => {
     scene = approved()
-    sif = scene.tab_of(scene.sif)
+    sif = scene.tab_of(scene.knitter)
     sif.click("Save gauge")
     expect scene.sweater().status is :approved
 
     sif.type("Stitches across 10 cm", "19")
     expect sif.has_text(css("form .alert"), "Saving this cancels their approval.")
     sif.click("Save gauge")
-    ann = scene.tab_of(scene.ann)
+    ann = scene.tab_of(scene.customer)
     expect ann.is_visible("The approval was canceled, because the gauge changed.")
     expect ann.texts(css(".around")) == ["101.1 cm", "105.3 cm"] and ann.count(css(".chosen")) == 0
   })
@@ -113,7 +113,7 @@ test "a new knitter cancels the approval, and brings no gauge" {
     scene = approved()
     scene.give_to(invited("Una", :knitter).1)
     expect scene.sweater().status is :needs_gauge and scene.sweater().sizes.is_empty()
-    expect scene.tab_of(scene.ann)
+    expect scene.tab_of(scene.customer)
       .is_visible("The approval was canceled, because the knitter changed.")
   })
 }
@@ -121,7 +121,7 @@ test "a new knitter cancels the approval, and brings no gauge" {
 test "an approval that a new gauge overtakes is refused, though 24 repeats are still on offer" {
   play(() => {
     scene = gauged()
-    tab = scene.tab_of(scene.ann)
+    tab = scene.tab_of(scene.customer)
     tab.set_network(:late_request(2s))
     tab.click("Approve 106.7 cm")
     scene.set_gauge(19)
@@ -137,9 +137,9 @@ test "an approval and a new gauge at the same time never leave an approval stand
       approval = Server.orders.approve(scene.seen(), 24)
       regauge = Server.knitting.set_gauge(scene.id, "fjoll", Edit.of(some(18), some(19)))
       _ = tasks.map_index(2, i => if i == 0 {
-        scene.ann.post_call(approval)
+        scene.customer.post_call(approval)
       } else {
-        scene.sif.post_call(regauge)
+        scene.knitter.post_call(regauge)
       })
 
       expect scene.sweater().gauge == 19 and scene.sweater().approved is none
@@ -151,12 +151,12 @@ test "only the customer approves, and only the knitter enters a gauge" {
   play(() => {
     scene = approved()
     regauge = Server.knitting.set_gauge(scene.id, "fjoll", Edit.of(some(18), some(19)))
-    expect scene.ann.send(regauge) fails e and e.message == "Only its knitter can do that."
+    expect scene.customer.send(regauge) fails e and e.message == "Only its knitter can do that."
     for call in [
       Server.orders.approve(scene.seen(), 23),
       Server.orders.take_back_approval(scene.seen()),
     ] {
-      expect scene.sif.send(call) fails e and e.message == "Only its customer can do that."
+      expect scene.knitter.send(call) fails e and e.message == "Only its customer can do that."
       expect scene.admin.send(call) fails e and e.kind is :not_found
     }
 
@@ -164,6 +164,7 @@ test "only the customer approves, and only the knitter enters a gauge" {
       expect other.send(regauge) fails e and e.kind is :not_found
     }
 
-    expect scene.ann.send(Server.orders.approve(scene.seen(), 25)) fails e and e.kind is :invalid
+    expect scene.customer.send(Server.orders.approve(scene.seen(), 25)) fails e
+      and e.kind is :invalid
   })
 }

@@ -14,20 +14,20 @@ const secrets: [Str] = ["96.0", "102.2", "106.7", ":184", ":192", "my father"]
 test "a knitter is sent nothing private about a canceled commission, even after a restart" {
   play(() => {
     scene = approved()
-    scene.ann.send(Server.journal.write(scene.id, "It's for my father"))
-    scene.ann.send(Server.orders.cancel(scene.seen()))
+    scene.customer.send(Server.journal.write(scene.id, "It's for my father"))
+    scene.customer.send(Server.orders.cancel(scene.seen()))
     if each(false, true) {
       kill()
       start([])
     }
 
-    sif = scene.sif.open_tab("/")
+    sif = scene.knitter.open_tab("/")
     expect sif.texts(css("li h2")) == ["Ann's Fjöll for Dad"]
     expect sif.texts(css("li .badge")) == ["Canceled"]
     for screen in ["", "/change"] { sif.visit("/sweaters/{scene.id}{screen}") }
     for secret in secrets { expect not sif.received_text().contains(secret) }
 
-    ann = scene.tab_of(scene.ann)
+    ann = scene.tab_of(scene.customer)
     for secret in secrets { expect ann.received_text().contains(secret) }
     for text in ["96 cm", "You approved 106.7 cm.", "It's for my father"] {
       expect ann.is_visible(text)
@@ -38,12 +38,12 @@ test "a knitter is sent nothing private about a canceled commission, even after 
 test "a knitter's screen that's open loses the plan, and she isn't sent it again" {
   play(() => {
     scene = cast.plan_approved()
-    open = scene.sif.open_tab("/sweaters/{scene.id}", browser: "phone")
+    open = scene.knitter.open_tab("/sweaters/{scene.id}", browser: "phone")
     expect open.is_visible("192 stitches for 42 cm")
-    scene.ann.send(Server.orders.cancel(scene.seen()))
+    scene.customer.send(Server.orders.cancel(scene.seen()))
     expect becomes_true(15s, () => not open.screen().contains("stitches"))
 
-    (sif, ann) = (scene.sif.open_tab("/"), scene.tab_of(scene.ann))
+    (sif, ann) = (scene.knitter.open_tab("/"), scene.tab_of(scene.customer))
     for screen in ["", "/change"] { sif.visit("/sweaters/{scene.id}{screen}") }
     for secret in ["32.0", "17.0", "48.0", "42.0", "36.7", ":264"] {
       expect ann.received_text().contains(secret) and not sif.received_text().contains(secret)
@@ -56,7 +56,7 @@ test "the mail about a canceled commission leads its knitter to her list" {
     scene = approved()
     wait(1m)
     since = checkpoint()
-    scene.ann.send(Server.orders.cancel(scene.seen()))
+    scene.customer.send(Server.orders.cancel(scene.seen()))
     wait(1m)
     expect last_as_reply(since.outgoing_calls("MAIL sif@example.com")).body.lines()
       == ["Your customer has canceled a commission.", "", "https://app.example"]
@@ -66,9 +66,9 @@ test "the mail about a canceled commission leads its knitter to her list" {
 test "a knitter's screen that's open loses the measurements, and says why" {
   play(() => {
     scene = approved()
-    tab = scene.tab_of(scene.sif)
+    tab = scene.tab_of(scene.knitter)
     expect tab.is_visible("96 cm")
-    scene.ann.send(Server.orders.cancel(scene.seen()))
+    scene.customer.send(Server.orders.cancel(scene.seen()))
     expect becomes_true(15s, () => tab.is_visible("This commission has been canceled."))
     expect not tab.screen().contains(" cm")
     tab.click("Go to your sweaters")
@@ -79,7 +79,7 @@ test "a knitter's screen that's open loses the measurements, and says why" {
 test "a canceled commission takes no message from either of them, and has no form for one" {
   play(() => {
     scene = canceled()
-    for person in [copy scene.ann, copy scene.sif] {
+    for person in [copy scene.customer, copy scene.knitter] {
       expect person.send(Server.journal.write(scene.id, "Hello")) fails e
         and e.message == "This commission has been canceled."
       expect scene.tab_of(person).count(css("textarea")) == 0
@@ -90,7 +90,7 @@ test "a canceled commission takes no message from either of them, and has no for
 test "a half-written message that went with its form doesn't hold up a link" {
   play(() => {
     scene = approved()
-    tab = scene.tab_of(scene.ann)
+    tab = scene.tab_of(scene.customer)
     tab.type("Write to Sif", "On second thoughts")
     tab.click("Cancel the commission")
     tab.click("Cancel it")
@@ -103,10 +103,10 @@ test "a half-written message that went with its form doesn't hold up a link" {
 test "a finished sweater stays with its knitter" {
   play(() => {
     scene = finished()
-    tab = scene.tab_of(scene.sif)
+    tab = scene.tab_of(scene.knitter)
     expect tab.is_visible("96 cm") and tab.is_visible("Ann approved 106.7 cm.")
     tab.type("Write to Ann", "Bring it back if it wears through.")
     tab.click("Send")
-    expect scene.tab_of(scene.ann).is_visible("Bring it back if it wears through.")
+    expect scene.tab_of(scene.customer).is_visible("Bring it back if it wears through.")
   })
 }

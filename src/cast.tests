@@ -14,15 +14,22 @@ import ./orders { Order, usual_order }
 import ./people { invited }
 import ./sweaters { Sweater }
 
-// Ann is the customer, and Sif is a knitter.
-pub data Cast { ann: TestClient, sif: TestClient, sif_id: Text, admin: TestClient, id: Text }
+// `knitter` is the one who has the commission, or is to be given it.
+pub data Cast {
+  customer: TestClient,
+  knitter: TestClient,
+  knitter_id: Text,
+  admin: TestClient,
+  id: Text,
+}
 
+// Ann is the customer, and Sif is the knitter.
 pub fn ordered() -> Cast {
   (ann, (sif, sif_id)) = (joined("Ann"), invited("Sif", :knitter))
   Cast {
-    ann,
-    sif,
-    sif_id,
+    customer: copy ann,
+    knitter: sif,
+    knitter_id: sif_id,
     admin: signed_in("admin"),
     id: ann.send(Server.orders.place(usual_order())),
   }
@@ -30,7 +37,7 @@ pub fn ordered() -> Cast {
 
 pub fn assigned() -> Cast {
   cast = ordered()
-  cast.give_to(cast.sif_id)
+  cast.give_to(cast.knitter_id)
   cast
 }
 
@@ -43,7 +50,7 @@ pub fn gauged() -> Cast {
 
 pub fn approved() -> Cast {
   cast = gauged()
-  cast.ann.send(Server.orders.approve(cast.seen(), 24))
+  cast.customer.send(Server.orders.approve(cast.seen(), 24))
   cast
 }
 
@@ -61,7 +68,7 @@ pub fn finished() -> Cast {
 
 pub fn canceled() -> Cast {
   cast = approved()
-  cast.ann.send(Server.orders.cancel(cast.seen()))
+  cast.customer.send(Server.orders.cancel(cast.seen()))
   cast
 }
 
@@ -74,11 +81,11 @@ pub fn planned() -> Cast {
 
 pub fn plan_approved() -> Cast {
   cast = planned()
-  cast.ann.send(Server.orders.approve(cast.seen(), 24))
+  cast.customer.send(Server.orders.approve(cast.seen(), 24))
   cast
 }
 
-// Ann adds, changes or removes her four measurements.
+// The customer adds, changes or removes the four measurements.
 pub fn Cast.tailor(self, tailoring: Tailoring?) {
   design = @sweater().design
   was = Order {
@@ -90,31 +97,31 @@ pub fn Cast.tailor(self, tailoring: Tailoring?) {
 
   var now = copy was
   now.measurements.tailoring = tailoring
-  _ = @ann.send(Server.orders.change(@id, Edit.of(was, now)))
+  _ = @customer.send(Server.orders.change(@id, Edit.of(was, now)))
 }
 
 pub fn Cast.change_pattern(self, pattern_id: Str) {
-  was = @ann.send(Server.orders.to_change(@id)).order
-  _ = @ann.send(Server.orders.change(@id, Edit.of(was, Order { ..was, pattern_id })))
+  was = @customer.send(Server.orders.to_change(@id)).order
+  _ = @customer.send(Server.orders.change(@id, Edit.of(was, Order { ..was, pattern_id })))
 }
 
-// Ann orders another sweater. In that one's cast, `knitter` has Sif's part, once it's given to her.
+// The customer orders another sweater, for `knitter` to be given.
 pub fn Cast.another(self, wearer: Wearer, knitter: TestClient, knitter_id: Str) -> Cast {
-  id = @ann.send(Server.orders.place(usual_order(wearer)))
-  Cast { ..self, sif: knitter, sif_id: knitter_id, id }
+  id = @customer.send(Server.orders.place(usual_order(wearer)))
+  Cast { ..self, knitter, knitter_id, id }
 }
 
-pub fn Cast.move_on(self) { @sif.send(Server.knitting.move_on(@seen())) }
+pub fn Cast.move_on(self) { @knitter.send(Server.knitting.move_on(@seen())) }
 
 pub fn Cast.set_gauge(self, gauge: Gauge) {
   shown = @sweater()
   change = Edit.of(shown.gauge, some(gauge))
-  _ = @sif.send(Server.knitting.set_gauge(@id, shown.design.pattern.id, change))
+  _ = @knitter.send(Server.knitting.set_gauge(@id, shown.design.pattern.id, change))
 }
 
 // Returns how many of her other sweaters took it.
 pub fn Cast.share_gauge(self, gauge: Gauge) -> Int {
-  @sif.send(Server.knitting.share_gauge(@swatched(), gauge))
+  @knitter.send(Server.knitting.share_gauge(@swatched(), gauge))
 }
 
 pub fn Cast.swatched(self) -> Seen<Swatched> {
@@ -135,6 +142,6 @@ pub fn Cast.assignment(self) -> Seen<Assignment> {
   )
 }
 
-pub fn Cast.sweater(self) -> Sweater { @ann.send(Server.sweaters.one(@id)) }
+pub fn Cast.sweater(self) -> Sweater { @customer.send(Server.sweaters.one(@id)) }
 
 pub fn Cast.tab_of(self, person: TestClient) -> BrowserTab { person.open_tab("/sweaters/{@id}") }

@@ -14,7 +14,7 @@ with scenarios, test_tabs
 test "a customer sees how near each pattern comes at their knitter's gauge" {
   play(() => {
     scene = gauged()
-    tab = scene.tab_of(scene.ann)
+    tab = scene.tab_of(scene.customer)
     tab.click("Change the order")
 
     // The wish is 187.2 stitches, and the repeats are 4, 6, 8, 10, 12 and 16.
@@ -30,7 +30,7 @@ test "a customer sees how near each pattern comes at their knitter's gauge" {
 test "a new pattern cancels the approval, after a warning" {
   play(() => {
     scene = approved()
-    tab = scene.tab_of(scene.ann)
+    tab = scene.tab_of(scene.customer)
     tab.click("Change the order")
     expect tab.count(css(".alert")) == 0
     tab.click("Lauf")
@@ -46,7 +46,7 @@ test "a new pattern cancels the approval, after a warning" {
 test "new measurements cancel the approval, but new colors don't" {
   play(() => {
     scene = approved()
-    tab = scene.tab_of(scene.ann)
+    tab = scene.tab_of(scene.customer)
     tab.click("Change the order")
     tab.click("Lava black")
     expect tab.count(css(".alert")) == 0
@@ -65,9 +65,9 @@ test "a change from a screen that's out of date doesn't undo a newer one" {
   play(() => {
     scene = gauged()
     wider = Order { ..usual_order(), measurements: Measurements { chest: 99, looseness: 8 } }
-    _ = scene.ann.send(Server.orders.change(scene.id, Edit.of(usual_order(), wider)))
+    _ = scene.customer.send(Server.orders.change(scene.id, Edit.of(usual_order(), wider)))
     late = Server.orders.change(scene.id, Edit.of(usual_order(), usual_order("Mom")))
-    expect scene.ann.send(late) fails e and e.code == "changed_elsewhere"
+    expect scene.customer.send(late) fails e and e.code == "changed_elsewhere"
     expect scene.sweater().design.measurements.chest == 99
   })
 }
@@ -76,11 +76,11 @@ test "nobody cancels, hands back or takes back from a screen that's out of date"
   play(() => {
     scene = approved()
     larger = scene.seen()
-    scene.ann.send(Server.orders.approve(larger, 23))
+    scene.customer.send(Server.orders.approve(larger, 23))
     (person, call) = each(
-      (copy scene.ann, Server.orders.cancel(larger)),
-      (copy scene.ann, Server.orders.take_back_approval(larger)),
-      (copy scene.sif, Server.knitting.hand_back(larger)),
+      (copy scene.customer, Server.orders.cancel(larger)),
+      (copy scene.customer, Server.orders.take_back_approval(larger)),
+      (copy scene.knitter, Server.knitting.hand_back(larger)),
     )
 
     expect person.send(call) fails e and e.code == "changed_elsewhere"
@@ -93,7 +93,7 @@ test "a gauge from a screen that's out of date doesn't undo a newer one" {
     scene = gauged()
     scene.set_gauge(19)
     late = Server.knitting.set_gauge(scene.id, "fjoll", Edit.of(some(18), some(17)))
-    expect scene.sif.send(late) fails e and e.code == "changed_elsewhere"
+    expect scene.knitter.send(late) fails e and e.code == "changed_elsewhere"
     expect scene.sweater().gauge == 19
   })
 }
@@ -101,13 +101,13 @@ test "a gauge from a screen that's out of date doesn't undo a newer one" {
 test "a customer cancels, once they've said that they're sure" {
   play(() => {
     scene = approved()
-    tab = scene.tab_of(scene.ann)
+    tab = scene.tab_of(scene.customer)
     tab.click("Cancel the commission")
     tab.click("Keep it")
     expect scene.sweater().status is :approved
     tab.click("Cancel the commission")
     tab.click("Cancel it")
-    expect scene.sif.open_tab("/").is_visible("Ann canceled this commission.")
+    expect scene.knitter.open_tab("/").is_visible("Ann canceled this commission.")
     expect scene.set_gauge(19) fails e and e.message == "This commission has been canceled."
   })
 }
@@ -115,10 +115,10 @@ test "a customer cancels, once they've said that they're sure" {
 test "a knitter hands a commission back, and its measurements with it" {
   play(() => {
     scene = approved()
-    tab = scene.tab_of(scene.sif)
+    tab = scene.tab_of(scene.knitter)
     tab.click("Hand it back")
     tab.click("Yes, hand it back")
-    expect tab.address() == "/" and scene.sif.send(Server.sweaters.one(scene.id)) fails _
+    expect tab.address() == "/" and scene.knitter.send(Server.sweaters.one(scene.id)) fails _
     expect scene.sweater().status is :needs_knitter and scene.sweater().approved is none
   })
 }
@@ -127,16 +127,17 @@ test "neither can do the other's part" {
   play(() => {
     scene = approved()
     change = Server.orders.change(scene.id, Edit.of(usual_order(), usual_order("Sif")))
-    expect scene.sif.send(change) fails e and e.kind is :forbidden
-    expect scene.sif.send(Server.orders.cancel(scene.seen())) fails e and e.kind is :forbidden
-    expect scene.ann.send(Server.knitting.hand_back(scene.seen())) fails e and e.kind is :forbidden
+    expect scene.knitter.send(change) fails e and e.kind is :forbidden
+    expect scene.knitter.send(Server.orders.cancel(scene.seen())) fails e and e.kind is :forbidden
+    expect scene.customer.send(Server.knitting.hand_back(scene.seen())) fails e
+      and e.kind is :forbidden
   })
 }
 
 test "a form that was open when the knitting started says why it can't be saved" {
   play(() => {
     scene = approved()
-    tab = scene.ann.open_tab("/sweaters/{scene.id}/change")
+    tab = scene.customer.open_tab("/sweaters/{scene.id}/change")
     tab.click("Lauf")
     scene.move_on()
     tab.click("Save changes")

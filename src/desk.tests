@@ -28,7 +28,7 @@ test "a coordinator gives a commission to a knitter, who then sees its measureme
     expect becomes_true(15s, () => needles.is_visible("Your turn"))
     needles.click("Bo's Fjöll for Dad")
     expect needles.is_visible("96 cm")
-    expect scene.sif.send(Server.sweaters.mine()).size == 1
+    expect scene.knitter.send(Server.sweaters.mine()).size == 1
   })
 }
 
@@ -43,7 +43,7 @@ test "a coordinator can tell two knitters with one name apart" with test_tabs {
     expect desk.texts(css("dialog .email")) == ["sif@example.com", "sif2@example.com"]
     desk.click("Choose Sif, sif2@example.com")
     expect signed_in("sif2").send(Server.sweaters.mine()).size == 1
-    expect scene.sif.send(Server.sweaters.mine()).is_empty()
+    expect scene.knitter.send(Server.sweaters.mine()).is_empty()
 
     desk.click("Reassign Ann's Fjöll")
     expect desk.has_text(css("dialog .alert"), "Sif (sif2@example.com) has it now.")
@@ -54,11 +54,11 @@ test "a coordinator can tell two knitters with one name apart" with test_tabs {
 test "a knitter loses sight of a commission that's taken from her" with test_tabs {
   play(() => {
     scene = assigned()
-    tab = scene.tab_of(scene.sif)
+    tab = scene.tab_of(scene.knitter)
     expect tab.is_visible("96 cm")
     scene.give_to(each(some(invited("Una", :knitter).1), none))
-    expect scene.sif.send(Server.sweaters.one(scene.id)) fails e and e.kind is :not_found
-    expect scene.sif.send(Server.sweaters.mine()).is_empty()
+    expect scene.knitter.send(Server.sweaters.one(scene.id)) fails e and e.kind is :not_found
+    expect scene.knitter.send(Server.sweaters.mine()).is_empty()
     expect becomes_true(15s, () => not tab.is_visible("96 cm"))
   })
 }
@@ -66,9 +66,9 @@ test "a knitter loses sight of a commission that's taken from her" with test_tab
 test "only staff can see the desk or choose a knitter" {
   play(() => {
     scene = ordered()
-    for person in [copy scene.ann, copy scene.sif] {
+    for person in [copy scene.customer, copy scene.knitter] {
       expect person.send(Server.desk.overview()) fails e and e.kind is :forbidden
-      expect person.send(Server.desk.assign(scene.assignment(), scene.sif_id)) fails e
+      expect person.send(Server.desk.assign(scene.assignment(), scene.knitter_id)) fails e
         and e.kind is :forbidden
     }
   })
@@ -77,8 +77,8 @@ test "only staff can see the desk or choose a knitter" {
 test "a commission only goes to a working knitter, so a coordinator can't take it themselves" {
   play(() => {
     scene = ordered()
-    scene.admin.send(Server.people.set_disabled(scene.sif_id, true))
-    for id in [invited("Kata", :coordinator).1, invited("Bo").1, copy scene.sif_id, "nobody"] {
+    scene.admin.send(Server.people.set_disabled(scene.knitter_id, true))
+    for id in [invited("Kata", :coordinator).1, invited("Bo").1, copy scene.knitter_id, "nobody"] {
       expect scene.give_to(id) fails e
         and e.message.contains("isn't one of the association's knitters")
     }
@@ -88,8 +88,8 @@ test "a commission only goes to a working knitter, so a coordinator can't take i
 test "a knitter isn't given her own order" {
   play(() => {
     var scene = ordered()
-    scene.id = scene.sif.send(Server.orders.place(usual_order()))
-    expect scene.give_to(scene.sif_id) fails e and e.message.contains("their own")
+    scene.id = scene.knitter.send(Server.orders.place(usual_order()))
+    expect scene.give_to(scene.knitter_id) fails e and e.message.contains("their own")
   })
 }
 
@@ -97,7 +97,7 @@ test "of two coordinators who saw it unassigned, the second is refused" {
   play(() => {
     scene = ordered()
     (unassigned, (_, una_id)) = (scene.assignment(), invited("Una", :knitter))
-    scene.give_to(scene.sif_id)
+    scene.give_to(scene.knitter_id)
     expect scene.admin.send(Server.desk.assign(unassigned, una_id)) fails e
       and e.code == "changed_elsewhere"
     expect scene.sweater().knitter == "Sif"
@@ -108,7 +108,7 @@ test "the desk points out a commission whose knitter has left" with test_tabs {
   play(() => {
     scene = assigned()
     expect not scene.admin.open_tab("/desk").is_visible("Has left")
-    scene.admin.send(Server.people.set_disabled(scene.sif_id, true))
+    scene.admin.send(Server.people.set_disabled(scene.knitter_id, true))
     expect scene.admin.open_tab("/desk").is_visible("Has left")
   })
 }
@@ -116,13 +116,13 @@ test "the desk points out a commission whose knitter has left" with test_tabs {
 test "a knitter who is given another role keeps what she has, and gets no more" with test_tabs {
   play(() => {
     scene = assigned()
-    scene.admin.send(Server.people.set_role(scene.sif_id, each(Role.customer, :coordinator)))
+    scene.admin.send(Server.people.set_role(scene.knitter_id, each(Role.customer, :coordinator)))
     expect scene.admin.open_tab("/desk").is_visible("Has left")
     scene.set_gauge(18)
-    expect scene.tab_of(scene.sif).is_visible("96 cm")
+    expect scene.tab_of(scene.knitter).is_visible("96 cm")
 
     expect scene.admin.send(Server.desk.overview()).knitters.is_empty()
-    expect scene.another("Mom", scene.sif, scene.sif_id).give_to(scene.sif_id) fails e
+    expect scene.another("Mom", scene.knitter, scene.knitter_id).give_to(scene.knitter_id) fails e
       and e.message.contains("isn't one of the association's knitters")
   })
 }
@@ -130,8 +130,8 @@ test "a knitter who is given another role keeps what she has, and gets no more" 
 test "a disabled knitter can't get back to the measurements" {
   play(() => {
     scene = assigned()
-    scene.admin.send(Server.people.set_disabled(scene.sif_id, true))
-    expect scene.sif.send(Server.sweaters.one(scene.id)) fails e and e.kind is :signed_out
+    scene.admin.send(Server.people.set_disabled(scene.knitter_id, true))
+    expect scene.knitter.send(Server.sweaters.one(scene.id)) fails e and e.kind is :signed_out
     expect anonymous().send(Server.account.sign_in("sif@example.com", "a-password")) fails _
   })
 }
@@ -156,7 +156,7 @@ test "a coordinator is shown that an order is waiting, and declines it" with tes
     tab.click("Decline the order")
     tab.click("Decline it")
     expect tab.count(css(".waiting")) == 0 and tab.texts(css("tbody .badge")) == ["Canceled"]
-    expect scene.tab_of(scene.ann).is_visible("Admin canceled the commission.")
+    expect scene.tab_of(scene.customer).is_visible("Admin canceled the commission.")
   })
 }
 
@@ -165,7 +165,7 @@ test "an order that has a knitter can't be declined" {
     scene = assigned()
     declining = Server.desk.decline(scene.assignment())
     expect scene.admin.send(declining) fails e and e.message.contains("It has a knitter")
-    expect scene.sif.send(declining) fails e and e.kind is :forbidden
+    expect scene.knitter.send(declining) fails e and e.kind is :forbidden
   })
 }
 
@@ -194,14 +194,17 @@ test "one that's being planned needs a knitter while its own is disabled, wherev
     with test_tabs {
   play(() => {
     (first, (kata, _)) = (started(), invited("Kata", :coordinator))
-    second = first.another("Mom", first.sif, first.sif_id)
-    second.give_to(second.sif_id)
+    second = first.another("Mom", first.knitter, first.knitter_id)
+    second.give_to(second.knitter_id)
     headway = each(0..3)
     if headway >= 1 { second.set_gauge(18) }
-    if headway >= 2 { second.ann.send(Server.orders.approve(second.seen(), 24)) }
+    if headway >= 2 {
+      second.customer.send(Server.orders.approve(second.seen(), 24))
+    }
+
     tab = kata.open_tab("/desk")
 
-    kata.send(Server.people.set_disabled(first.sif_id, true))
+    kata.send(Server.people.set_disabled(first.knitter_id, true))
     expect becomes_true(15s, () => counts_on(tab) == (["1", "0", "1", "0"], ["1"]))
     expect tab.texts(css("tbody .badge")) == ["Needs a knitter", "Has left", "Body", "Has left"]
     tab.click("Filter by Status")
@@ -209,7 +212,7 @@ test "one that's being planned needs a knitter while its own is disabled, wherev
       expect tab.screen().contains(count)
     }
 
-    kata.send(Server.people.set_disabled(first.sif_id, false))
+    kata.send(Server.people.set_disabled(first.knitter_id, false))
     expect becomes_true(15s, () => counts_on(tab) == (["0", "1", "1", "0"], []))
   })
 }
@@ -217,7 +220,7 @@ test "one that's being planned needs a knitter while its own is disabled, wherev
 test "one whose knitter is disabled can be given to another from the desk" with test_tabs {
   play(() => {
     (scene, _) = (approved(), invited("Una", :knitter))
-    scene.admin.send(Server.people.set_disabled(scene.sif_id, true))
+    scene.admin.send(Server.people.set_disabled(scene.knitter_id, true))
     tab = scene.admin.open_tab("/desk")
     tab.click("Reassign Ann's Fjöll")
     tab.click("Choose Una, una@example.com")
@@ -230,7 +233,7 @@ test "a canceled one doesn't need a knitter, and nor does one whose knitter has 
   play(() => {
     (scene, (una, una_id)) = (cast.canceled(), invited("Una", :knitter))
     scene.another("Mom", una, una_id).give_to(una_id)
-    scene.admin.send(Server.people.set_disabled(scene.sif_id, true))
+    scene.admin.send(Server.people.set_disabled(scene.knitter_id, true))
     scene.admin.send(Server.people.set_role(una_id, :customer))
     expect counts_on(scene.admin.open_tab("/desk")) == (["0", "1", "0", "0"], [])
   })

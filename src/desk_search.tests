@@ -21,7 +21,7 @@ test "a row is found by its stage, its sweater and a knitter who has left" {
   play(() => {
     scene = started()
     scene.move_on()
-    scene.admin.send(Server.people.set_disabled(scene.sif_id, true))
+    scene.admin.send(Server.people.set_disabled(scene.knitter_id, true))
     in_moss = Order { ..usual_order(), pattern_id: "alda", colorway: :moss }
     _ = joined("Bo").send(Server.orders.place(in_moss))
 
@@ -42,10 +42,10 @@ fn full_desk(has_knitter_left: Bool) -> BrowserTab {
     customer = joined(name)
     order = Order { ..usual_order(), colorway: Colorway.all[steps % Colorway.all.size] }
     id = customer.send(Server.orders.place(order))
-    scene = Cast { ..first, ann: customer, sif: una, sif_id: una_id, id }
+    scene = Cast { ..first, customer, knitter: una, knitter_id: una_id, id }
     if steps >= 1 { scene.give_to(una_id) }
     if steps >= 2 { scene.set_gauge(18) }
-    if steps >= 3 { scene.ann.send(Server.orders.approve(scene.seen(), 24)) }
+    if steps >= 3 { scene.customer.send(Server.orders.approve(scene.seen(), 24)) }
     for _ in 3..steps { scene.move_on() }
   }
 

@@ -41,8 +41,8 @@ test "nothing that's typed about a sweater is kept, at any status, but who it's 
     }
 
     // With another to knit, Sif's gauge form has its checkbox too.
-    scene.another("Mum", scene.sif, scene.sif_id).give_to(scene.sif_id)
-    for person in [copy scene.ann, copy scene.sif] {
+    scene.another("Mum", scene.knitter, scene.knitter_id).give_to(scene.knitter_id)
+    for person in [copy scene.customer, copy scene.knitter] {
       for address in ["/", "/order", "/sweaters/{scene.id}", "/sweaters/{scene.id}/change"] {
         tab = person.open_tab(address)
         fields = tab.count(css("textarea, input:not([type=radio])"))
@@ -63,7 +63,7 @@ test "an order's measurements stay off the device, while they're typed, sent and
     scene = gauged()
     (address, button): (Text, Str) =
       each(("/order", "Place the order"), ("/sweaters/{scene.id}/change", "Save changes"))
-    tab = scene.ann.open_tab(address)
+    tab = scene.customer.open_tab(address)
     tab.type("Who is it for?", "Grandpa")
     tab.type("Chest, in cm", "123.4")
     tab.type("Looseness, in cm", "17,3")
@@ -89,7 +89,7 @@ test "the four measurements and the plan stay off both devices, while they're ty
     scene = gauged()
     (address, button): (Text, Str) =
       each(("/order", "Place the order"), ("/sweaters/{scene.id}/change", "Save changes"))
-    tab = scene.ann.open_tab(address)
+    tab = scene.customer.open_tab(address)
     tab.type("Who is it for?", "Grandpa")
     tab.type("Chest, in cm", "96")
     tab.type("Looseness, in cm", "8")
@@ -109,14 +109,15 @@ test "the four measurements and the plan stay off both devices, while they're ty
     tab.set_network(:ok)
     wait(30s)
     expect tab.is_visible("32.1 cm") and not is_any_kept(tab, secrets)
-    expect not is_any_kept(scene.tab_of(scene.sif), secrets)
+    expect not is_any_kept(scene.tab_of(scene.knitter), secrets)
   })
 }
 
 test "a message stays off the device, while it's typed, sent and shown" {
   play(() => {
     scene = assigned()
-    (writer, field) = each((copy scene.ann, "Write to Sif"), (copy scene.sif, "Write to Ann"))
+    (writer, field) =
+      each((copy scene.customer, "Write to Sif"), (copy scene.knitter, "Write to Ann"))
     tab = scene.tab_of(writer)
     tab.type(field, "His waist is 88.")
     expect not is_any_kept(tab, ["waist"])
@@ -136,14 +137,14 @@ test "a message stays off the device, while it's typed, sent and shown" {
 test "the browser is told not to remember a message" {
   play(() => {
     scene = assigned()
-    expect scene.tab_of(scene.ann).attribute("Write to Sif", "autocomplete") == "off"
+    expect scene.tab_of(scene.customer).attribute("Write to Sif", "autocomplete") == "off"
   })
 }
 
 test "a gauge, and the sizes that it comes to, stay off the knitter's device" {
   play(() => {
     scene = assigned()
-    tab = scene.tab_of(scene.sif)
+    tab = scene.tab_of(scene.knitter)
     tab.type("Stitches across 10 cm", "17.5")
     expect tab.is_visible("Ann would be offered 100.6 or 105.1 cm.")
     expect not is_any_kept(tab, ["17.5", "100.6", "105.1"])
@@ -155,12 +156,12 @@ test "a tab that's opened later isn't shown what was typed in one that was close
     scene = ordered()
     (address, field): (Text, Str) =
       each(("/order", "Chest, in cm"), ("/sweaters/{scene.id}", "Write to your knitter"))
-    first = scene.ann.open_tab(address, browser: "library")
+    first = scene.customer.open_tab(address, browser: "library")
     first.type(field, "123.4")
     wait(5s)
     first.close()
 
-    second = scene.ann.open_tab(address, browser: "library")
+    second = scene.customer.open_tab(address, browser: "library")
     expect second.value(field) == "" and not second.screen().contains("123.4")
     expect not is_any_kept(second, ["123.4"])
   })
@@ -169,7 +170,7 @@ test "a tab that's opened later isn't shown what was typed in one that was close
 test "Back doesn't bring a sweater's measurements back after a sign-out" {
   play(() => {
     scene = gauged()
-    tab = scene.tab_of(scene.ann)
+    tab = scene.tab_of(scene.customer)
     expect tab.is_visible("96 cm") and tab.is_visible("106.7 cm")
     tab.click("Patterns")
     tab.click("Sign out")

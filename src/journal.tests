@@ -14,14 +14,14 @@ test "the journal tells a commission's story, newest first" {
     scene = approved()
     scene.set_gauge(19)
     scene.set_gauge(19)
-    scene.ann.send(Server.orders.approve(scene.seen(), 25))
-    scene.ann.send(Server.orders.take_back_approval(scene.seen()))
-    scene.ann.send(Server.orders.approve(scene.seen(), 24))
+    scene.customer.send(Server.orders.approve(scene.seen(), 25))
+    scene.customer.send(Server.orders.take_back_approval(scene.seen()))
+    scene.customer.send(Server.orders.approve(scene.seen(), 24))
     scene.move_on()
     wait(72h)
     scene.move_on()
 
-    tab = scene.tab_of(scene.ann)
+    tab = scene.tab_of(scene.customer)
     expect tab.texts(css(".said")) == [
       "Sif began the sleeves.",
       "Sif cast on the body.",
@@ -43,9 +43,9 @@ test "with no mouse, a customer reads the date and the time of day of their appr
   play(() => {
     scene = gauged()
     wait(30h + 25m)
-    scene.ann.send(Server.orders.approve(scene.seen(), 24))
+    scene.customer.send(Server.orders.approve(scene.seen(), 24))
     wait(72h)
-    approval = copy scene.tab_of(scene.ann).texts(css(".journal li"))[0]
+    approval = copy scene.tab_of(scene.customer).texts(css(".journal li"))[0]
     expect approval.contains("You approved 106.7 cm.")
     expect approval.contains("Mar 2, 2027") and approval.contains("3:25")
   })
@@ -54,7 +54,8 @@ test "with no mouse, a customer reads the date and the time of day of their appr
 test "a customer and their knitter write to each other, which leaves the approval alone" {
   play(() => {
     scene = approved()
-    (ann, sif, before) = (scene.tab_of(scene.ann), scene.tab_of(scene.sif), scene.sweater())
+    (ann, sif, before) =
+      (scene.tab_of(scene.customer), scene.tab_of(scene.knitter), scene.sweater())
     ann.type("Write to Sif", "His arms are long.")
     ann.click("Send")
     expect ann.value("Write to Sif") == ""
@@ -71,10 +72,10 @@ test "a customer and their knitter write to each other, which leaves the approva
 test "the journal goes to a new knitter, and nobody else can read it or write in it" {
   play(() => {
     (scene, (una, una_id)) = (assigned(), invited("Una", :knitter))
-    scene.ann.send(Server.journal.write(scene.id, "His waist is 88."))
+    scene.customer.send(Server.journal.write(scene.id, "His waist is 88."))
     scene.give_to(una_id)
     expect scene.tab_of(una).is_visible("His waist is 88.")
-    for other in [copy scene.sif, copy scene.admin, joined("Bo")] {
+    for other in [copy scene.knitter, copy scene.admin, joined("Bo")] {
       expect other.send(Server.journal.entries(scene.id)) fails e and e.kind is :not_found
       expect other.send(Server.journal.write(scene.id, "Hello")) fails e and e.kind is :not_found
     }
@@ -86,17 +87,17 @@ test "a knitter reads only the journal of the sweater that's hers, though its cu
     (for_dad, (una, una_id)) = (assigned(), invited("Una", :knitter))
     for_mom = for_dad.another("Mom", una, una_id)
     for_mom.give_to(una_id)
-    for_dad.ann.send(Server.journal.write(for_dad.id, "His chest is 96."))
-    for_mom.ann.send(Server.journal.write(for_mom.id, "Her chest is 88."))
+    for_dad.customer.send(Server.journal.write(for_dad.id, "His chest is 96."))
+    for_mom.customer.send(Server.journal.write(for_mom.id, "Her chest is 88."))
 
     for (scene, text) in [(copy for_dad, "His chest is 96."), (copy for_mom, "Her chest is 88.")] {
-      for person in [copy scene.ann, copy scene.sif] {
+      for person in [copy scene.customer, copy scene.knitter] {
         news = person.send(Server.journal.entries(scene.id)).map(entry => copy entry.news)
-        expect news == [:message(text), :assigned(scene.sif_id), :ordered]
+        expect news == [:message(text), :assigned(scene.knitter_id), :ordered]
       }
     }
 
-    expect for_dad.sif.send(Server.journal.entries(for_mom.id)) fails e and e.kind is :not_found
+    expect for_dad.knitter.send(Server.journal.entries(for_mom.id)) fails e and e.kind is :not_found
     expect una.send(Server.sweaters.mine()).map(sweater => copy sweater.id) == [copy for_mom.id]
   })
 }

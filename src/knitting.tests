@@ -11,7 +11,7 @@ with scenarios, test_tabs
 test "a customer follows the knitting stage by stage" {
   play(() => {
     scene = approved()
-    (sif, ann) = (scene.tab_of(scene.sif), scene.tab_of(scene.ann))
+    (sif, ann) = (scene.tab_of(scene.knitter), scene.tab_of(scene.customer))
     expect sif.is_visible("192 stitches round the chest, for 106.7 cm")
     expect not ann.is_visible("Start knitting")
 
@@ -41,7 +41,7 @@ test "a customer follows the knitting stage by stage" {
 test "the knitter still has her gauge, and the chart in the customer's colors" {
   play(() => {
     scene = started()
-    tab = scene.tab_of(scene.sif)
+    tab = scene.tab_of(scene.knitter)
     expect tab.is_visible("18 stitches to 10 cm")
     expect tab.count(css(".chart rect")) == 8 * 26 and tab.texts(css(".chart text"))[0] == "26"
 
@@ -54,10 +54,11 @@ test "the knitter still has her gauge, and the chart in the customer's colors" {
 test "only the knitter starts, and only with an approval" {
   play(() => {
     scene = gauged()
-    expect not scene.tab_of(scene.sif).is_visible("Start knitting")
+    expect not scene.tab_of(scene.knitter).is_visible("Start knitting")
     expect scene.move_on() fails e and e.message == "The customer hasn't approved a size."
-    scene.ann.send(Server.orders.approve(scene.seen(), 24))
-    expect scene.ann.send(Server.knitting.move_on(scene.seen())) fails e and e.kind is :forbidden
+    scene.customer.send(Server.orders.approve(scene.seen(), 24))
+    expect scene.customer.send(Server.knitting.move_on(scene.seen())) fails e
+      and e.kind is :forbidden
     expect scene.admin.send(Server.knitting.move_on(scene.seen())) fails e and e.kind is :not_found
   })
 }
@@ -75,20 +76,20 @@ test "nothing can be changed once knitting starts, even after a restart" {
       colorway: :moss,
     }))
 
-    expect scene.ann.send(recolor) fails e and e.message == why
-    expect scene.ann.send(Server.orders.approve(scene.seen(), 23)) fails e and e.message == why
-    expect scene.ann.send(Server.orders.take_back_approval(scene.seen())) fails e
+    expect scene.customer.send(recolor) fails e and e.message == why
+    expect scene.customer.send(Server.orders.approve(scene.seen(), 23)) fails e and e.message == why
+    expect scene.customer.send(Server.orders.take_back_approval(scene.seen())) fails e
       and e.message == why
-    expect scene.ann.send(Server.orders.cancel(scene.seen())) fails e and e.message == why
+    expect scene.customer.send(Server.orders.cancel(scene.seen())) fails e and e.message == why
     expect scene.set_gauge(19) fails e and e.message == why
-    expect scene.sif.send(Server.knitting.hand_back(scene.seen())) fails e and e.message == why
+    expect scene.knitter.send(Server.knitting.hand_back(scene.seen())) fails e and e.message == why
     expect scene.give_to(una_id) fails e and e.message == why
     expect scene.sweater() == before
 
-    expect not scene.tab_of(scene.ann).is_visible("Change the order")
-    expect not scene.tab_of(scene.sif).is_visible("Save gauge")
+    expect not scene.tab_of(scene.customer).is_visible("Change the order")
+    expect not scene.tab_of(scene.knitter).is_visible("Save gauge")
     expect not scene.admin.open_tab("/desk").is_visible("Reassign Ann's Fjöll")
-    expect scene.ann.open_tab("/sweaters/{scene.id}/change").is_visible(why)
+    expect scene.customer.open_tab("/sweaters/{scene.id}/change").is_visible(why)
   })
 }
 
@@ -96,8 +97,9 @@ test "a knitter doesn't start on a size that she hasn't seen" {
   play(() => {
     scene = approved()
     larger = scene.seen()
-    scene.ann.send(Server.orders.approve(larger, 23))
-    expect scene.sif.send(Server.knitting.move_on(larger)) fails e and e.code == "changed_elsewhere"
+    scene.customer.send(Server.orders.approve(larger, 23))
+    expect scene.knitter.send(Server.knitting.move_on(larger)) fails e
+      and e.code == "changed_elsewhere"
     expect scene.sweater().status is :approved
   })
 }
@@ -113,9 +115,9 @@ test "of a start and a change of pattern at the same time, exactly one is saved"
 
       cast_on = Server.knitting.move_on(scene.seen())
       replies = tasks.map_index(2, i => if i == 0 {
-        scene.ann.post_call(change)
+        scene.customer.post_call(change)
       } else {
-        scene.sif.post_call(cast_on)
+        scene.knitter.post_call(cast_on)
       })
 
       expect replies.count(reply => reply.status() == 200) == 1
@@ -128,7 +130,7 @@ test "of a start and a change of pattern at the same time, exactly one is saved"
 test "one press moves it one stage, whatever the network does" {
   play(() => {
     scene = started()
-    tab = scene.tab_of(scene.sif)
+    tab = scene.tab_of(scene.knitter)
     tab.click("Move on to the sleeves")
     tab.set_network(each(:lost_request(1), :lost_reply(1), :repeat(5s)))
     tab.click("Yes")
@@ -140,7 +142,7 @@ test "one press moves it one stage, whatever the network does" {
 test "a start is saved once, even if the server crashes or its disk fails" {
   play(() => {
     scene = approved()
-    same_call = scene.sif.with_header("idempotency-key", "cast-on")
+    same_call = scene.knitter.with_header("idempotency-key", "cast-on")
     cast_on = Server.knitting.move_on(scene.seen())
     _ = simulate(() => same_call.post_call(cast_on))
     same_call.send(cast_on)

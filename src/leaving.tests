@@ -10,7 +10,7 @@ with scenarios, test_tabs
 test "a reload doesn't throw away a half-written message without asking" {
   play(() => {
     scene = assigned()
-    tab = scene.tab_of(scene.ann)
+    tab = scene.tab_of(scene.customer)
     tab.type("Write to Sif", "His arms are long, so")
     tab.reload()
     expect tab.browser_messages() == ["Leave site?"]
@@ -22,10 +22,10 @@ test "each field that isn't kept asks before it's lost, and only if something ha
   play(() => {
     scene = assigned()
     (person, address): (TestClient, Text) = each(
-      (copy scene.ann, "/order"),
-      (copy scene.ann, "/sweaters/{scene.id}/change"),
-      (copy scene.ann, "/sweaters/{scene.id}"),
-      (copy scene.sif, "/sweaters/{scene.id}"),
+      (copy scene.customer, "/order"),
+      (copy scene.customer, "/sweaters/{scene.id}/change"),
+      (copy scene.customer, "/sweaters/{scene.id}"),
+      (copy scene.knitter, "/sweaters/{scene.id}"),
     )
 
     tab = person.open_tab(address)
@@ -46,7 +46,7 @@ test "each field that isn't kept asks before it's lost, and only if something ha
 test "a link asks once, however many forms have typing, and not once they're saved" {
   play(() => {
     scene = assigned()
-    tab = scene.tab_of(scene.sif)
+    tab = scene.tab_of(scene.knitter)
     tab.type("Stitches across 10 cm", "18")
     tab.type("Write to Ann", "It's 18.")
     tab.click("Patterns")  // A test's tab says no.
@@ -62,7 +62,7 @@ test "a link asks once, however many forms have typing, and not once they're sav
 
 test "an order that's placed, changed or left as it was isn't asked about" {
   play(() => {
-    tab = assigned().ann.open_tab("/order")
+    tab = assigned().customer.open_tab("/order")
     tab.type("Who is it for?", "Mom")
     tab.type("Chest, in cm", "88")
     tab.click("Classic")

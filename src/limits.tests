@@ -18,7 +18,7 @@ fn is_taken(call: Call, number: Str, other: Str) -> Bool {
 
 test "the server takes a chest from 40 to 200 cm, and a looseness from 0 to 40 cm" with scenarios {
   play(() => {
-    ann = assigned().ann
+    ann = assigned().customer
     for (number, edges) in [
       ("96.0", ["39.9", "40", "200", "200.1"]),
       ("8.0", ["-0.1", "0", "40", "40.1"]),
@@ -33,7 +33,7 @@ test "the server takes a chest from 40 to 200 cm, and a looseness from 0 to 40 c
 test "the server takes each of the four measurements within its limits, to one decimal place"
     with scenarios {
   play(() => {
-    ann = assigned().ann
+    ann = assigned().customer
     for (number, edges) in [
       ("32.0", ["11.9", "12", "80", "80.1", "32.25"]),
       ("17.0", ["7.9", "8", "35", "35.1", "17.25"]),
@@ -50,7 +50,7 @@ test "the server takes each of the four measurements within its limits, to one d
 
 test "the server refuses an order that has three of the four, and names the other" with scenarios {
   play(() => {
-    ann = assigned().ann
+    ann = assigned().customer
     call = ann.new_call(Server.orders.place(tailored_order()))
     wrist = `"wrist":17.0,`
     expect call.body.contains(wrist)
@@ -63,7 +63,8 @@ test "the server refuses an order that has three of the four, and names the othe
 test "the server takes a gauge from 8 to 40 stitches, to one decimal place" with scenarios {
   play(() => {
     scene = assigned()
-    call = scene.sif.new_call(Server.knitting.set_gauge(scene.id, "fjoll", Edit.of(none, some(18))))
+    call =
+      scene.knitter.new_call(Server.knitting.set_gauge(scene.id, "fjoll", Edit.of(none, some(18))))
     (gauge, is_valid) =
       each(("7.9", false), ("8", true), ("40", true), ("40.1", false), ("17.55", false))
     expect is_taken(call, "18.0", gauge) == is_valid

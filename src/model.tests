@@ -175,7 +175,7 @@ fn is_accepted(
   (loose, tight) = (Edit<Gauge?>.of(gauge, 18), Edit<Gauge?>.of(gauge, 20))
   stale = Seen.of(Swatched { id, pattern_id: other, gauge })
   reply = match act {
-    :give_to_sif => person.post_call(Server.desk.assign(scene.assignment(), scene.sif_id))
+    :give_to_sif => person.post_call(Server.desk.assign(scene.assignment(), scene.knitter_id))
     :give_to_una => person.post_call(Server.desk.assign(scene.assignment(), Text(una_id)))
     :unassign => person.post_call(Server.desk.assign(scene.assignment(), none))
     :decline => person.post_call(Server.desk.decline(scene.assignment()))
@@ -231,8 +231,8 @@ fn is_refusal(error: calls.CallError, is_listed: Bool) -> Bool {
 
 fn check_steps(steps: [Step]) {
   (first, (una, una_id)) = (cast.ordered(), invited("Una", :knitter))
-  scenes = [copy first, first.another("Dad", first.sif, first.sif_id)]
-  clients = [copy first.ann, copy first.sif, una, copy first.admin]
+  scenes = [copy first, first.another("Dad", first.knitter, first.knitter_id)]
+  clients = [copy first.customer, copy first.knitter, una, copy first.admin]
   var plans = [Plan {}, Plan {}]
   for number, step in steps {
     which = if step.is_second { 1 } else { 0 }

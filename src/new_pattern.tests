@@ -21,7 +21,8 @@ fn sizes(scene: Cast) -> List<(Int, Cm)> {
 test "a new pattern needs a new gauge, and nothing is approved or knitted until it has one" {
   play(() => {
     scene = approved()
-    (ann, sif) = (scene.ann.open_tab("/sweaters/{scene.id}/change"), scene.tab_of(scene.sif))
+    (ann, sif) =
+      (scene.customer.open_tab("/sweaters/{scene.id}/change"), scene.tab_of(scene.knitter))
     ann.click("Alda")
     expect mail_after(() => ann.click("Save changes"))
       == ([], ["Your customer has changed an order."])
@@ -33,7 +34,7 @@ test "a new pattern needs a new gauge, and nothing is approved or knitted until 
     }
 
     expect sif.has_text(css(".gauge"), "Knit a swatch of Alda") and sif.value(field) == ""
-    expect scene.ann.send(Server.orders.approve(scene.seen(), 31)) fails e
+    expect scene.customer.send(Server.orders.approve(scene.seen(), 31)) fails e
       and e.message == "That size isn't on offer."
     expect scene.move_on() fails e and e.message == "The customer hasn't approved a size."
 
@@ -46,7 +47,7 @@ test "a new pattern needs a new gauge, and nothing is approved or knitted until 
 test "other changes to the order keep the gauge, and changing the pattern back doesn't restore it" {
   play(() => {
     scene = gauged()
-    tab = scene.tab_of(scene.ann)
+    tab = scene.tab_of(scene.customer)
     tab.click("Change the order")
     tab.click("Moss green")
     tab.click("Save changes")
@@ -70,7 +71,7 @@ test "a new pattern empties what she has typed, and says why" {
   play(() => {
     scene = assigned()
     if each(false, true) { scene.set_gauge(17) }
-    tab = scene.tab_of(scene.sif)
+    tab = scene.tab_of(scene.knitter)
     tab.type(field, "18")
     expect tab.texts(css(".gauge [role=status]")).is_empty()
 
@@ -94,7 +95,7 @@ test "a gauge that's on its way when the pattern changes is refused, and she's t
   play(() => {
     scene = assigned()
     if each(false, true) { scene.set_gauge(17) }
-    tab = scene.tab_of(scene.sif)
+    tab = scene.tab_of(scene.knitter)
     tab.type(field, "18")
     (to_ann, _) = mail_after(() => {
       tab.set_network(each(:late_request(2s), :lost_request(1)))
@@ -116,9 +117,9 @@ test "a gauge and a new pattern at the same time never leave the new pattern wit
       change = Server.orders.change(scene.id, Edit.of(usual_order(), in_alda))
       gauging = Server.knitting.set_gauge(scene.id, "fjoll", Edit.of(none, some(18)))
       _ = tasks.map_index(2, i => if i == 0 {
-        scene.ann.post_call(change)
+        scene.customer.post_call(change)
       } else {
-        scene.sif.post_call(gauging)
+        scene.knitter.post_call(gauging)
       })
 
       expect scene.sweater().design.pattern.name == "Alda" and scene.sweater().gauge is none
@@ -129,7 +130,7 @@ test "a gauge and a new pattern at the same time never leave the new pattern wit
 test "she's told too if the pattern changes just after her save, before its reply has come" {
   play(() => {
     scene = assigned()
-    tab = scene.tab_of(scene.sif)
+    tab = scene.tab_of(scene.knitter)
     tab.type(field, "18")
     tab.set_network(:lost_reply(1))
     tab.click("Save gauge")
@@ -155,7 +156,7 @@ test "the customer is warned that a new pattern needs a new swatch, just if ther
       (approved(), [swatch_warning, lapse_warning]),
     )
 
-    tab = scene.ann.open_tab("/sweaters/{scene.id}/change")
+    tab = scene.customer.open_tab("/sweaters/{scene.id}/change")
     tab.click("Alda")
     expect tab.texts(css(".warning")) == warnings
     tab.click("Fjöll")
@@ -167,7 +168,7 @@ test "the customer is warned that a new pattern needs a new swatch, just if ther
 test "the sizes under each pattern but the swatched one are called estimates, whichever is chosen" {
   play(() => {
     scene = gauged()
-    tab = scene.ann.open_tab("/sweaters/{scene.id}/change")
+    tab = scene.customer.open_tab("/sweaters/{scene.id}/change")
     tab.click(each("Fjöll", "Alda"))
     expect tab.count(css(".nearest")) == 6
     expect tab.texts(css(".pattern:has(.estimate) strong"))

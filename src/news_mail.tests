@@ -29,10 +29,10 @@ fn first_lines(since: scenarios.Checkpoint, name: Str) -> List<Text> {
 test "each step is mailed to whoever didn't take it" {
   play(() => {
     scene = ordered()
-    expect mail_after(() => scene.give_to(scene.sif_id))
+    expect mail_after(() => scene.give_to(scene.knitter_id))
       == (["Your sweater has a knitter."], ["You have a new commission."])
     expect mail_after(() => scene.set_gauge(18)) == (["Your sizes are ready."], [])
-    expect mail_after(() => scene.ann.send(Server.orders.approve(scene.seen(), 24)))
+    expect mail_after(() => scene.customer.send(Server.orders.approve(scene.seen(), 24)))
       == ([], ["A size is approved, so you can cast on."])
     expect mail_after(() => scene.move_on()) == (["The knitting has started."], [])
   })
@@ -58,7 +58,7 @@ test "a knitter is mailed when the order is changed, whether or not that cancels
     )
 
     change = Server.orders.change(scene.id, Edit.of(usual_order(), changed))
-    expect mail_after(() => { _ = scene.ann.send(change) })
+    expect mail_after(() => { _ = scene.customer.send(change) })
       == ([], ["Your customer has changed an order."])
   })
 }
@@ -66,11 +66,11 @@ test "a knitter is mailed when the order is changed, whether or not that cancels
 test "a knitter is mailed when the size changes, its approval is taken back, or it's canceled" {
   play(() => {
     scene = approved()
-    expect mail_after(() => scene.ann.send(Server.orders.approve(scene.seen(), 23)))
+    expect mail_after(() => scene.customer.send(Server.orders.approve(scene.seen(), 23)))
       == ([], ["A size is approved, so you can cast on."])
-    expect mail_after(() => scene.ann.send(Server.orders.take_back_approval(scene.seen())))
+    expect mail_after(() => scene.customer.send(Server.orders.take_back_approval(scene.seen())))
       == ([], ["Your customer has taken back an approval."])
-    expect mail_after(() => scene.ann.send(Server.orders.cancel(scene.seen())))
+    expect mail_after(() => scene.customer.send(Server.orders.cancel(scene.seen())))
       == ([], ["Your customer has canceled a commission."])
   })
 }
@@ -78,9 +78,9 @@ test "a knitter is mailed when the size changes, its approval is taken back, or 
 test "a customer is mailed when they lose their knitter, or their order is declined" {
   play(() => {
     (scene, finding) = (assigned(), "We're finding you another knitter.")
-    expect mail_after(() => scene.sif.send(Server.knitting.hand_back(scene.seen())))
+    expect mail_after(() => scene.knitter.send(Server.knitting.hand_back(scene.seen())))
       == ([Text(finding)], [])
-    scene.give_to(scene.sif_id)
+    scene.give_to(scene.knitter_id)
     expect mail_after(() => scene.give_to(none))
       == ([Text(finding)], ["A commission has been taken off your list."])
     expect mail_after(() => scene.admin.send(Server.desk.decline(scene.assignment())))
@@ -103,8 +103,8 @@ test "a step that changes nothing isn't mailed, and nor is a knitter who's disab
   play(() => {
     scene = approved()
     expect mail_after(() => scene.set_gauge(18)) == ([], [])
-    scene.admin.send(Server.people.set_disabled(scene.sif_id, true))
-    expect mail_after(() => scene.ann.send(Server.orders.cancel(scene.seen()))) == ([], [])
+    scene.admin.send(Server.people.set_disabled(scene.knitter_id, true))
+    expect mail_after(() => scene.customer.send(Server.orders.cancel(scene.seen()))) == ([], [])
   })
 }
 
@@ -152,7 +152,7 @@ test "a mail waits for a relay that's down, even through a crash" {
     scene = approved()
     wait(1m)
     scenarios.set_peer("smtp", :down)
-    scene.ann.send(Server.orders.cancel(scene.seen()))
+    scene.customer.send(Server.orders.cancel(scene.seen()))
     wait(1m)
     scenarios.kill()
     since = checkpoint()
@@ -167,11 +167,11 @@ test "no measurement, size or message reaches a mail or the log" {
   play(() => {
     (scene, since) = (assigned(), checkpoint())
     order = Order { ..usual_order(), measurements: Measurements { chest: 123.4, looseness: 17.3 } }
-    _ = scene.ann.send(Server.orders.change(scene.id, Edit.of(usual_order(), order)))
+    _ = scene.customer.send(Server.orders.change(scene.id, Edit.of(usual_order(), order)))
     scene.set_gauge(18)
-    scene.ann.send(Server.orders.approve(scene.seen(), 32))
-    scene.ann.send(Server.journal.write(scene.id, "His waist is wide."))
-    scene.sif.send(Server.journal.write(scene.id, "And his wrists?"))
+    scene.customer.send(Server.orders.approve(scene.seen(), 32))
+    scene.customer.send(Server.journal.write(scene.id, "His waist is wide."))
+    scene.knitter.send(Server.journal.write(scene.id, "And his wrists?"))
     for _ in 0..5 { scene.move_on() }
     wait(1m)
 
@@ -187,7 +187,7 @@ test "none of the four measurements reaches a mail or the log, and no mail has a
   play(() => {
     (scene, since) = (gauged(), checkpoint())
     scene.tailor(Tailoring { upper_arm: 32.1, wrist: 17.2, sleeve_length: 48.3, body_length: 42.4 })
-    scene.ann.send(Server.orders.approve(scene.seen(), 24))
+    scene.customer.send(Server.orders.approve(scene.seen(), 24))
     for _ in 0..5 { scene.move_on() }
     wait(1m)
 
@@ -206,17 +206,18 @@ test "none of the four measurements reaches a mail or the log, and no mail has a
 test "an answer is mailed at once, and so is a message about another sweater" {
   play(() => {
     scene = assigned()
-    other = scene.another("Mom", scene.sif, scene.sif_id)
-    other.give_to(scene.sif_id)
+    other = scene.another("Mom", scene.knitter, scene.knitter_id)
+    other.give_to(scene.knitter_id)
     to_sif: (List<Text>, List<Text>) = ([], ["Your customer has written to you."])
-    expect mail_after(() => scene.ann.send(Server.journal.write(scene.id, "Hello"))) == to_sif
-    expect mail_after(() => scene.ann.send(Server.journal.write(other.id, "Hello"))) == to_sif
-    expect mail_after(() => scene.sif.send(Server.journal.write(scene.id, "Hello")))
+    expect mail_after(() => scene.customer.send(Server.journal.write(scene.id, "Hello"))) == to_sif
+    expect mail_after(() => scene.customer.send(Server.journal.write(other.id, "Hello"))) == to_sif
+    expect mail_after(() => scene.knitter.send(Server.journal.write(scene.id, "Hello")))
       == (["Your knitter has written to you."], [])
 
     // A step of her own isn't a message, so what she writes next doesn't follow one.
     other.set_gauge(18)
-    expect mail_after(() => scene.sif.send(Server.journal.write(other.id, "It's 18."))).0.size == 1
+    expect mail_after(() => scene.knitter.send(Server.journal.write(other.id, "It's 18."))).0.size
+      == 1
   })
 }
 
@@ -226,7 +227,7 @@ test "a run of messages makes one mail, which has a link and none of their words
     wait(1m)
     since = checkpoint()
     for text in ["His waist is 88.", "No, 89."] {
-      scene.ann.send(Server.journal.write(scene.id, text))
+      scene.customer.send(Server.journal.write(scene.id, text))
     }
 
     wait(2h)
@@ -234,6 +235,7 @@ test "a run of messages makes one mail, which has a link and none of their words
     expect sent.size == 1
     expect last_as_reply(sent).body.lines()
       == ["Your customer has written to you.", "", "https://app.example/sweaters/{scene.id}"]
-    expect mail_after(() => scene.ann.send(Server.journal.write(scene.id, "Any news?"))).1.size == 1
+    expect mail_after(() => scene.customer.send(Server.journal.write(scene.id, "Any news?"))).1.size
+      == 1
   })
 }

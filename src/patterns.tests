@@ -87,15 +87,15 @@ test "a retired pattern can't be ordered, but a commission keeps it" with scenar
     book.click("More for Fjöll")
     book.click("Retire it")
     ordering = Server.orders.place(usual_order())
-    expect scene.ann.send(ordering) fails e and e.message.contains("no longer offered")
+    expect scene.customer.send(ordering) fails e and e.message.contains("no longer offered")
 
-    tab = scene.ann.open_tab("/sweaters/{scene.id}/change")
+    tab = scene.customer.open_tab("/sweaters/{scene.id}/change")
     tab.click("Moss green")
     tab.click("Save changes")
     expect scene.sweater().design.colorway is :moss and scene.sweater().status is :approved
 
     book.click("Offer Fjöll again")
-    _ = scene.ann.send(ordering)
+    _ = scene.customer.send(ordering)
   })
 }
 

@@ -18,7 +18,7 @@ fn rings(tab: BrowserTab) -> List<Int> {
 test "with each size, a customer sees its sleeve, both lengths and the yoke's repeats" {
   play(() => {
     scene = planned()
-    tab = scene.tab_of(scene.ann)
+    tab = scene.tab_of(scene.customer)
     expect tab.texts(css(".around")) == ["102.2 cm", "106.7 cm"]
     expect tab.texts(css(".count"))
       == ["184 stitches round the chest", "192 stitches round the chest"]
@@ -43,7 +43,7 @@ test "with each size, a customer sees its sleeve, both lengths and the yoke's re
 test "each size shows its own sleeve" {
   play(() => {
     scene = planned()
-    tab = scene.ann.open_tab("/sweaters/{scene.id}/change")
+    tab = scene.customer.open_tab("/sweaters/{scene.id}/change")
     tab.click("Áttablaðarós")
     tab.click("Save changes")
     scene.set_gauge(18)
@@ -59,7 +59,7 @@ test "each size shows its own sleeve" {
 test "with no plan, a ring says that it counts the chest" {
   play(() => {
     scene = each(approved(), started())
-    tab = scene.tab_of(each(copy scene.ann, copy scene.sif))
+    tab = scene.tab_of(each(copy scene.customer, copy scene.knitter))
     expect tab.texts(css(".counted")).last() == "Counted round the chest"
     expect tab.count(css(".ring[aria-label='24 repeats round the chest'] use")) == 24
     expect tab.count(css(".brief")) == 0
@@ -69,7 +69,7 @@ test "with no plan, a ring says that it counts the chest" {
 test "with no plan, both are told that sleeves and length are for them to agree" {
   play(() => {
     scene = each(assigned(), gauged(), approved(), started())
-    for person in [copy scene.ann, copy scene.sif] {
+    for person in [copy scene.customer, copy scene.knitter] {
       expect scene.tab_of(person).is_visible(left_to_agree)
     }
   })
@@ -92,7 +92,7 @@ const yoke: List<Text> = ["192 + 2 × 66 − 4 × 15 = 264 stitches", "33 repeat
 test "a knitter sees each size's whole plan" {
   play(() => {
     scene = planned()
-    tab = scene.tab_of(scene.sif)
+    tab = scene.tab_of(scene.knitter)
     expect tab.texts(css(".sizes > li:last-child li")) == body + sleeves + yoke
     smaller = tab.texts(css(".sizes > li:first-child li"))
     expect smaller[0] == "184 stitches for 42 cm"
@@ -104,7 +104,7 @@ test "a knitter sees each size's whole plan" {
 test "at each stage, what she needs comes first, and the whole plan is below" {
   play(() => {
     scene = plan_approved()
-    tab = scene.tab_of(scene.sif)
+    tab = scene.tab_of(scene.knitter)
     first_card = ".with-aside > .stack > :first-child"
     expect tab.texts(css("{first_card} li")) == body
     for (button, lines) in [
@@ -128,7 +128,7 @@ test "on a phone, she reads each stage's part without scrolling" {
     scene = plan_approved()
     for _ in 0..3 {
       scene.move_on()
-      tab = scene.tab_of(scene.sif)
+      tab = scene.tab_of(scene.knitter)
       tab.resize(360, 740)
       card = tab.bounding_box(css(".now .instructions"))
       expect card.y + card.height < 660.0 and not tab.overflows_horizontally(css("html"))
@@ -145,14 +145,14 @@ test "a sleeve with no increases is said to be straight, and one pair has no gap
     )
 
     scene.tailor(Tailoring { ..anns_tailoring, wrist })
-    expect scene.tab_of(scene.sif).texts(css(".sizes > li:last-child li"))[3] == line
+    expect scene.tab_of(scene.knitter).texts(css(".sizes > li:last-child li"))[3] == line
   })
 }
 
 test "she sees the sleeve and the yoke for a gauge that she hasn't saved" {
   play(() => {
     scene = plan_approved()
-    tab = scene.tab_of(scene.sif)
+    tab = scene.tab_of(scene.knitter)
     tab.type("Stitches across 10 cm", "20")
     expect tab.texts(css("form .alert")) == [
       "Ann would be offered 104 cm. At 104 cm, the sleeve is 36 cm round and the yoke has 36 repeats. Saving this cancels their approval.",
@@ -162,7 +162,7 @@ test "she sees the sleeve and the yoke for a gauge that she hasn't saved" {
     expect tab.texts(css(".now li")) == body
 
     scene.set_gauge(19)
-    again = scene.tab_of(scene.sif)
+    again = scene.tab_of(scene.knitter)
     again.type("Stitches across 10 cm", "18")
     expect again.has_text(
       css("form .alert"),

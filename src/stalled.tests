@@ -22,7 +22,10 @@ const finding = "Sif is no longer working on it. We'll find you another knitter.
 fn disable_sif(scene: Cast, staff: TestClient) -> List<Text> {
   wait(1m)
   since = checkpoint()
-  for _ in 0..2 { staff.send(Server.people.set_disabled(scene.sif_id, true)) }
+  for _ in 0..2 {
+    staff.send(Server.people.set_disabled(scene.knitter_id, true))
+  }
+
   wait(1m)
   since.outgoing_calls("MAIL ann@example.com").map(call => {
     lines = last_as_reply([copy call]).body.lines().map(line => Text(line))
@@ -35,7 +38,7 @@ test "a customer is told that the knitting has stopped, until their knitter is b
   play(() => {
     (scene, (kata, _), (_, una_id)) =
       (started(), invited("Kata", :coordinator), invited("Una", :knitter))
-    (list, screen) = (scene.ann.open_tab("/"), scene.tab_of(scene.ann))
+    (list, screen) = (scene.customer.open_tab("/"), scene.tab_of(scene.customer))
     expect disable_sif(scene, kata) == ["https://app.example/sweaters/{scene.id}"]
     for tab in [copy list, copy screen] {
       expect tab.is_visible(stopped) and not tab.screen().contains("is knitting")
@@ -45,17 +48,17 @@ test "a customer is told that the knitting has stopped, until their knitter is b
     expect kata.send(Server.sweaters.stalled()).is_empty()
 
     why = "Knitting has started, so nothing can be changed now."
-    expect scene.ann.send(Server.orders.cancel(scene.seen())) fails e and e.message == why
+    expect scene.customer.send(Server.orders.cancel(scene.seen())) fails e and e.message == why
     expect kata.send(Server.desk.assign(scene.assignment(), una_id)) fails e and e.message == why
 
-    kata.send(Server.people.set_disabled(scene.sif_id, false))
+    kata.send(Server.people.set_disabled(scene.knitter_id, false))
     for tab in [copy list, copy screen] {
       expect becomes_true(15s, () => tab.is_visible("Sif is knitting the body."))
       expect not tab.is_visible("Order again")
     }
 
     expect screen.texts(css(".around")) == ["106.7 cm"]
-    Cast { ..scene, sif: signed_in("sif") }.move_on()
+    Cast { ..scene, knitter: signed_in("sif") }.move_on()
     expect becomes_true(15s, () => screen.is_visible("Sif is knitting the sleeves."))
   })
 }
@@ -65,7 +68,7 @@ test "before it's started, a customer is told that another knitter will be found
     (scene, (kata, _), (_, una_id)) =
       (approved(), invited("Kata", :coordinator), invited("Una", :knitter))
     expect disable_sif(scene, kata).size == 1
-    tabs = [scene.ann.open_tab("/"), scene.tab_of(scene.ann)]
+    tabs = [scene.customer.open_tab("/"), scene.tab_of(scene.customer)]
     for tab in tabs {
       expect tab.is_visible(finding) and not tab.screen().contains("can cast on")
       expect not tab.is_visible("Order again")
@@ -88,19 +91,19 @@ test "a customer whose sweater is finished isn't told anything" {
   play(() => {
     scene = finished()
     expect disable_sif(scene, invited("Kata", :coordinator).0).is_empty()
-    expect scene.tab_of(scene.ann).is_visible("Your sweater is finished.")
+    expect scene.tab_of(scene.customer).is_visible("Your sweater is finished.")
   })
 }
 
 // Ann orders another sweater, which Sif takes as far as this.
 fn another_at(first: Cast, status: Status) -> Cast {
-  scene = first.another(status.name, first.sif, first.sif_id)
+  scene = first.another(status.name, first.knitter, first.knitter_id)
   while scene.sweater().status != status {
     match scene.sweater().status {
-      :needs_knitter => scene.give_to(scene.sif_id)
+      :needs_knitter => scene.give_to(scene.knitter_id)
       :needs_gauge => scene.set_gauge(18)
-      :needs_approval => scene.ann.send(Server.orders.approve(scene.seen(), 24))
-      _ if status is :canceled => scene.ann.send(Server.orders.cancel(scene.seen()))
+      :needs_approval => scene.customer.send(Server.orders.approve(scene.seen(), 24))
+      _ if status is :canceled => scene.customer.send(Server.orders.cancel(scene.seen()))
       else => scene.move_on()
     }
   }
@@ -122,7 +125,7 @@ test "at every status, a customer is told just while their knitter is disabled, 
     (unas, (_, una_id)) = (ordered(), invited("Una", :knitter))
     unas.give_to(una_id)
     scenes = Status.all.map(status => another_at(unas, status))
-    (admin, ann) = (copy unas.admin, copy unas.ann)
+    (admin, ann) = (copy unas.admin, copy unas.customer)
     sweaters = ann.send(Server.sweaters.mine())
     journals = scenes.map(scene => ann.send(Server.journal.entries(scene.id)))
     tab = ann.open_tab("/")
@@ -130,9 +133,9 @@ test "at every status, a customer is told just while their knitter is disabled, 
 
     wait(1m)
     var since = checkpoint(), was_disabled = false
-    admin.send(Server.people.set_role(unas.sif_id, each(Role.all)))
+    admin.send(Server.people.set_role(unas.knitter_id, each(Role.all)))
     for is_disabled in [false, true, true, false, true] {
-      admin.send(Server.people.set_disabled(unas.sif_id, is_disabled))
+      admin.send(Server.people.set_disabled(unas.knitter_id, is_disabled))
       wait(1m)
       mails = since.outgoing_calls("MAIL").map(call => copy last_as_reply([copy call]).body)
       is_news = is_disabled and not was_disabled
@@ -165,8 +168,10 @@ test "of two who disable a knitter at the same time, only one causes a mail" {
     since = checkpoint()
     simulate(only: [], () => {
       staff = [copy kata, copy scene.admin]
-      replies =
-        tasks.map_index(2, i => staff[i].post_call(Server.people.set_disabled(scene.sif_id, true)))
+      replies = tasks.map_index(
+        2,
+        i => staff[i].post_call(Server.people.set_disabled(scene.knitter_id, true)),
+      )
       expect replies.all(reply => reply.status() == 200)
       wait(1m)
       expect since.outgoing_calls("MAIL ann@example.com").size == 1
@@ -183,8 +188,8 @@ test "a customer who is disabled, or who disables their own knitter, isn't maile
       expect disable_sif(scene, scene.admin).is_empty()
     } else {
       scene.admin.send(Server.people.set_role(ann_id, :coordinator))
-      expect disable_sif(scene, scene.ann).is_empty()
-      expect scene.tab_of(scene.ann).is_visible(stopped)
+      expect disable_sif(scene, scene.customer).is_empty()
+      expect scene.tab_of(scene.customer).is_visible(stopped)
     }
   })
 }

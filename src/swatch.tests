@@ -27,23 +27,23 @@ fn Family.new() -> Family {
   }
 
   bos = Order { ..usual_order("Bo"), measurements: Measurements { chest: 110, looseness: 10 } }
-  Family { mum: given(dad, dad.ann, mums), bo: given(dad, joined("Bo"), bos), dad }
+  Family { mum: given(dad, dad.customer, mums), bo: given(dad, joined("Bo"), bos), dad }
 }
 
 fn Family.all(self) -> List<Cast> { [copy @dad, copy @mum, copy @bo] }
 fn Family.gauges(self) -> List<Gauge?> { @all().map(scene => scene.sweater().gauge) }
 
-// The customer orders it, and has Ann's part in its cast. It's given to this scene's knitter.
+// The customer orders it, and it's given to this scene's knitter.
 fn given(scene: Cast, customer: TestClient, order: Order) -> Cast {
-  added = Cast { ..scene, ann: customer, id: customer.send(Server.orders.place(order)) }
-  added.give_to(added.sif_id)
+  added = Cast { ..scene, customer, id: customer.send(Server.orders.place(order)) }
+  added.give_to(added.knitter_id)
   added
 }
 
 fn in_pattern(pattern_id: Str) -> Order { Order { ..usual_order(), pattern_id } }
 
 fn approve(scene: Cast) {
-  scene.ann.send(Server.orders.approve(scene.seen(), scene.sweater().sizes[0].repeats))
+  scene.customer.send(Server.orders.approve(scene.seen(), scene.sweater().sizes[0].repeats))
 }
 
 fn sizes(scene: Cast) -> List<(Int, Cm)> {
@@ -52,7 +52,7 @@ fn sizes(scene: Cast) -> List<(Int, Cm)> {
 
 // The gauges that its journal has, from the oldest on.
 fn gauge_entries(scene: Cast) -> List<Gauge> {
-  scene.ann.send(Server.journal.entries(scene.id)).reversed().filter_map(entry => {
+  scene.customer.send(Server.journal.entries(scene.id)).reversed().filter_map(entry => {
     if entry.news is :gauged(gauge) { some(gauge) } else { none }
   })
 }
@@ -113,11 +113,12 @@ test "it doesn't reach another pattern, a sweater that she ordered, or one that 
   play(() => {
     (family, (una, una_id)) = (Family(), invited("Una", :knitter))
     dad = family.dad
-    alda = given(dad, dad.ann, in_pattern("alda"))
-    her_own = given(Cast { ..dad, sif: una, sif_id: una_id }, dad.sif, usual_order("Sif"))
-    later = dad.another("Eva", dad.sif, dad.sif_id)
+    alda = given(dad, dad.customer, in_pattern("alda"))
+    her_own =
+      given(Cast { ..dad, knitter: una, knitter_id: una_id }, dad.knitter, usual_order("Sif"))
+    later = dad.another("Eva", dad.knitter, dad.knitter_id)
     expect dad.share_gauge(18) == 2
-    later.give_to(dad.sif_id)
+    later.give_to(dad.knitter_id)
     check_sizes_at_18(family)
     for scene in [alda, her_own, later] { expect scene.sweater().gauge is none }
   })
@@ -130,8 +131,8 @@ test "a retired pattern is still itself, and a new one with its name and repeat 
     fjoll = dad.sweater().design.pattern
     dad.admin.send(Server.patterns.set_retired(fjoll.id, true))
     dad.admin.send(Server.patterns.add(fjoll.chart, fjoll.name, fjoll.description))
-    twins = dad.ann.send(Server.patterns.on_offer()).filter(it => it.name == fjoll.name)
-    newer = given(dad, dad.ann, in_pattern(twins[0].id))
+    twins = dad.customer.send(Server.patterns.on_offer()).filter(it => it.name == fjoll.name)
+    newer = given(dad, dad.customer, in_pattern(twins[0].id))
 
     expect mails_after(() => { expect dad.share_gauge(18) == 2 }) == (2, 1)
     check_sizes_at_18(family)
@@ -169,8 +170,8 @@ test "it passes over a sweater that's started, finished, canceled or no longer h
     match fate {
       "started" => mum.move_on()
       "finished" => for _ in 0..5 { mum.move_on() }
-      "canceled" => mum.ann.send(Server.orders.cancel(mum.seen()))
-      "handed back" => mum.sif.send(Server.knitting.hand_back(mum.seen()))
+      "canceled" => mum.customer.send(Server.orders.cancel(mum.seen()))
+      "handed back" => mum.knitter.send(Server.knitting.hand_back(mum.seen()))
       else => mum.give_to(invited("Una", :knitter).1)
     }
 
@@ -185,7 +186,7 @@ test "it passes over a sweater that's started, finished, canceled or no longer h
 test "a sweater that takes it gets a plan for its own arm" {
   play(() => {
     dad = assigned()
-    tailored = given(dad, dad.ann, tailored_order())
+    tailored = given(dad, dad.customer, tailored_order())
     expect dad.share_gauge(18) == 1
     expect tailored.sweater().sizes.map(fit => fit.plan?.yoke) == [256, 264]
     expect dad.sweater().sizes.all(fit => fit.plan is none)
@@ -196,20 +197,20 @@ test "if it's refused for this sweater, none takes it" {
   play(() => {
     family = Family()
     dad = family.dad
-    call = dad.sif.new_call(Server.knitting.share_gauge(dad.swatched(), 18))
+    call = dad.knitter.new_call(Server.knitting.share_gauge(dad.swatched(), 18))
     expect scenarios.Call { ..call, body: call.body.replace("18.0", "40.1") }.send().status() == 400
-    expect dad.sif.send(Server.knitting.share_gauge(dad.swatched(), none)) fails e
+    expect dad.knitter.send(Server.knitting.share_gauge(dad.swatched(), none)) fails e
       and e.message == "Enter your gauge."
 
     sharing = Server.knitting.share_gauge(dad.swatched(), 18)
-    expect dad.ann.send(sharing) fails e and e.message == "Only its knitter can do that."
-    for other in [copy family.bo.ann, invited("Una", :knitter).0, copy dad.admin] {
+    expect dad.customer.send(sharing) fails e and e.message == "Only its knitter can do that."
+    for other in [copy family.bo.customer, invited("Una", :knitter).0, copy dad.admin] {
       expect other.send(sharing) fails e and e.kind is :not_found
     }
 
     expect family.gauges() == [none, none, none]
     dad.set_gauge(19)
-    expect dad.sif.send(sharing) fails e and e.code == "changed_elsewhere"
+    expect dad.knitter.send(sharing) fails e and e.code == "changed_elsewhere"
     expect family.gauges() == [19, none, none]
   })
 }
@@ -218,14 +219,14 @@ test "a swatch of Fjöll never goes to her Aldas, even if this sweater becomes o
   play(() => {
     family = Family()
     dad = family.dad
-    alda = given(dad, dad.ann, in_pattern("alda"))
+    alda = given(dad, dad.customer, in_pattern("alda"))
     simulate(only: [], () => {
       sharing = Server.knitting.share_gauge(dad.swatched(), 18)
       change = Server.orders.change(dad.id, Edit.of(usual_order(), in_pattern("alda")))
       replies = tasks.map_index(2, i => if i == 0 {
-        dad.ann.post_call(change)
+        dad.customer.post_call(change)
       } else {
-        dad.sif.post_call(sharing)
+        dad.knitter.post_call(sharing)
       })
 
       expect replies[0].status() == 200 and alda.sweater().gauge is none
@@ -245,9 +246,9 @@ test "of a shared gauge and another sweater's start at the same time, that sweat
       sharing = Server.knitting.share_gauge(dad.swatched(), 18)
       cast_on = Server.knitting.move_on(mum.seen())
       _ = tasks.map_index(2, i => if i == 0 {
-        dad.sif.post_call(sharing)
+        dad.knitter.post_call(sharing)
       } else {
-        dad.sif.post_call(cast_on)
+        dad.knitter.post_call(cast_on)
       })
 
       outcome = (mum.sweater().status, family.gauges())
@@ -259,7 +260,7 @@ test "of a shared gauge and another sweater's start at the same time, that sweat
 test "all of them take it or none does, and only once, if the server crashes or its disk fails" {
   play(() => {
     family = Family()
-    same_call = family.dad.sif.with_header("idempotency-key", "swatch")
+    same_call = family.dad.knitter.with_header("idempotency-key", "swatch")
     sharing = Server.knitting.share_gauge(family.dad.swatched(), 18)
     _ = simulate(() => same_call.post_call(sharing))
     expect family.gauges() == [18, 18, 18] or family.gauges() == [none, none, none]
@@ -291,7 +292,7 @@ const box = "Use it for my other Fjöll sweaters too"
 fn has_box(tab: BrowserTab) -> Bool { tab.count(css("#gauge [type=checkbox]")) > 0 }
 
 fn filled_in(scene: Cast, gauge: Str) -> BrowserTab {
-  tab = scene.tab_of(scene.sif)
+  tab = scene.tab_of(scene.knitter)
   tab.type(field, gauge)
   tab.click(box)
   tab
@@ -319,7 +320,7 @@ test "the box is unticked at first and after a save, and works on a gauge that's
     with test_tabs {
   play(() => {
     family = Family()
-    tab = family.dad.tab_of(family.dad.sif)
+    tab = family.dad.tab_of(family.dad.knitter)
     tab.type(field, "18")
     tab.click("Save gauge")
     expect tab.is_visible("Your gauge is saved.") and family.gauges() == [18, none, none]
@@ -364,21 +365,27 @@ test "she's warned of the other approvals that it would cancel" with test_tabs {
 test "the box is only there while another of her sweaters could take the gauge" with test_tabs {
   play(() => {
     (dad, (una, una_id)) = (assigned(), invited("Una", :knitter))
-    alda = given(dad, dad.ann, in_pattern("alda"))
-    her_own = given(Cast { ..dad, sif: una, sif_id: una_id }, dad.sif, usual_order("Sif"))
-    tab = dad.tab_of(dad.sif)
+    alda = given(dad, dad.customer, in_pattern("alda"))
+    her_own =
+      given(Cast { ..dad, knitter: una, knitter_id: una_id }, dad.knitter, usual_order("Sif"))
+    tab = dad.tab_of(dad.knitter)
     expect tab.is_visible(field) and not has_box(tab)
 
-    mum = given(dad, dad.ann, usual_order("Mum"))
+    mum = given(dad, dad.customer, usual_order("Mum"))
     expect becomes_true(15s, () => has_box(tab))
     for scene in [alda, her_own] {
-      other = scene.tab_of(scene.sif)
+      other = scene.tab_of(scene.knitter)
       expect other.is_visible(field) and not has_box(other)
     }
 
     mum.set_gauge(18)
     approve(mum)
-    if each(true, false) { mum.move_on() } else { mum.ann.send(Server.orders.cancel(mum.seen())) }
+    if each(true, false) {
+      mum.move_on()
+    } else {
+      mum.customer.send(Server.orders.cancel(mum.seen()))
+    }
+
     expect becomes_true(15s, () => not has_box(tab))
   })
 }
@@ -399,7 +406,7 @@ test "a tick for Fjöll doesn't become one for Alda when the customer changes th
     with test_tabs {
   play(() => {
     family = Family()
-    alda = given(family.dad, family.dad.ann, in_pattern("alda"))
+    alda = given(family.dad, family.dad.customer, in_pattern("alda"))
     tab = filled_in(family.dad, "18")
     is_overtaken = each(true, false)
     if is_overtaken {
@@ -423,7 +430,7 @@ test "a tick that went with a change of pattern doesn't come back with the patte
   play(() => {
     family = Family()
     (dad, mum) = (family.dad, family.mum)
-    if each(false, true) { _ = given(dad, dad.ann, in_pattern("alda")) }
+    if each(false, true) { _ = given(dad, dad.customer, in_pattern("alda")) }
     mum.set_gauge(17)
     approve(mum)
     tab = filled_in(dad, "18")
@@ -444,7 +451,7 @@ test "a tick that went with a change of pattern doesn't come back with the patte
 test "a gauge that she has shared from another tab comes into this one's form" with test_tabs {
   play(() => {
     family = Family()
-    tab = family.mum.tab_of(family.mum.sif)
+    tab = family.mum.tab_of(family.mum.knitter)
     expect family.dad.share_gauge(18) == 2
     expect becomes_true(15s, () => tab.value(field) == "18.0")
     tab.type(field, "19")

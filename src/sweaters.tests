@@ -47,14 +47,14 @@ test "what's waiting for a knitter comes first, and what's over comes last" {
   play(() => {
     var scene = cast.assigned()
     for wearer in ["Mom", "Jón"] {
-      scene.id = scene.ann.send(Server.orders.place(usual_order(wearer)))
-      scene.give_to(scene.sif_id)
+      scene.id = scene.customer.send(Server.orders.place(usual_order(wearer)))
+      scene.give_to(scene.knitter_id)
       scene.set_gauge(18)
     }
 
-    scene.ann.send(Server.orders.cancel(scene.seen()))
-    _ = scene.sif.send(Server.orders.place(usual_order("Sif")))
-    tab = scene.sif.open_tab("/")
+    scene.customer.send(Server.orders.cancel(scene.seen()))
+    _ = scene.knitter.send(Server.orders.place(usual_order("Sif")))
+    tab = scene.knitter.open_tab("/")
     expect tab.texts(css("h1")) == ["On your needles", "Your sweaters"]
     expect tab.texts(css("li h2"))
       == ["Ann's Fjöll for Dad", "Ann's Fjöll for Mom", "Ann's Fjöll for Jón", "Fjöll for Sif"]
@@ -68,7 +68,7 @@ test "a sweater's card shows how much of it has been knitted" {
   play(() => {
     scene = cast.started()
     scene.move_on()
-    tab = scene.ann.open_tab("/")
+    tab = scene.customer.open_tab("/")
     expect tab.is_visible("Sif is knitting the sleeves.")
     expect tab.count(css(".body.whole, .sleeves.on-needles, .yoke.to-come")) == 3
   })

@@ -96,7 +96,7 @@ test "an upper arm that's out of range, too exact or no number is refused at its
 test "the wish and each pattern's sizes stay in sight while the four are half entered" {
   play(() => {
     scene = gauged()
-    tab = scene.ann.open_tab("/sweaters/{scene.id}/change")
+    tab = scene.customer.open_tab("/sweaters/{scene.id}/change")
     tab.type("Wrist, in cm", "17")
     expect tab.texts(css(".wish")) == ["You're wishing for 104 cm round the chest."]
     expect tab.texts(css(".nearest"))[2] == "102.2 or 106.7 cm"
@@ -115,12 +115,12 @@ test "adding, changing or removing them cancels the approval, after a warning" {
       (plan_approved(), ["", "", "", ""], none),
     )
 
-    tab = scene.ann.open_tab("/sweaters/{scene.id}/change")
+    tab = scene.customer.open_tab("/sweaters/{scene.id}/change")
     type_all(tab, texts)
     expect tab.has_text(css(".alert"), "Saving this cancels your approval")
     tab.click("Save changes")
     expect tab.is_visible("The approval was canceled, because the measurements changed.")
-    expect only_tailoring(scene.ann) == expected and scene.sweater().approved is none
+    expect only_tailoring(scene.customer) == expected and scene.sweater().approved is none
   })
 }
 
@@ -128,7 +128,7 @@ test "emptying them and entering the same again, or the other way round, changes
   play(() => {
     had_them = each(true, false)
     scene = if had_them { plan_approved() } else { approved() }
-    (before, tab) = (scene.sweater(), scene.ann.open_tab("/sweaters/{scene.id}/change"))
+    (before, tab) = (scene.sweater(), scene.customer.open_tab("/sweaters/{scene.id}/change"))
     for is_filled in [not had_them, had_them] {
       type_all(tab, if is_filled { ["32", "17", "48", "42"] } else { ["", "", "", ""] })
     }
@@ -151,9 +151,9 @@ test "a wrist that's wider than the upper arm is warned of, and can still be sav
   play(() => {
     (scene, is_new) = (gauged(), each(true, false))
     tab = if is_new {
-      order_form(scene.ann, ["", "", "", ""])
+      order_form(scene.customer, ["", "", "", ""])
     } else {
-      scene.ann.open_tab("/sweaters/{scene.id}/change")
+      scene.customer.open_tab("/sweaters/{scene.id}/change")
     }
 
     for (upper_arm, wrist) in [("32", "17"), ("20", "20")] {
@@ -164,7 +164,8 @@ test "a wrist that's wider than the upper arm is warned of, and can still be sav
     type_all(tab, ["17", "32", "48", "42"])
     expect warnings_beside_wrist(tab) == [swap_warning]
     tab.click(if is_new { "Place the order" } else { "Save changes" })
-    expect only_tailoring(scene.ann) == Tailoring { ..anns_tailoring, upper_arm: 17, wrist: 32 }
+    expect only_tailoring(scene.customer)
+      == Tailoring { ..anns_tailoring, upper_arm: 17, wrist: 32 }
 
     tab.click("Change the order")
     expect warnings_beside_wrist(tab) == [swap_warning]
@@ -195,9 +196,9 @@ test "a figure that's pasted, or is in other digits, gets the warning and can st
   play(() => {
     (scene, is_new) = (gauged(), each(true, false))
     tab = if is_new {
-      order_form(scene.ann, ["", "", "", ""])
+      order_form(scene.customer, ["", "", "", ""])
     } else {
-      scene.ann.open_tab("/sweaters/{scene.id}/change")
+      scene.customer.open_tab("/sweaters/{scene.id}/change")
     }
 
     type_all(tab, ["３２", "17", "48", "42"])
@@ -214,7 +215,8 @@ test "a figure that's pasted, or is in other digits, gets the warning and can st
     type_all(tab, [upper_arm, wrist, "48", "42"])
     expect warnings_beside_wrist(tab) == [swap_warning]
     tab.click(if is_new { "Place the order" } else { "Save changes" })
-    expect only_tailoring(scene.ann) == Tailoring { ..anns_tailoring, upper_arm: 17, wrist: 32 }
+    expect only_tailoring(scene.customer)
+      == Tailoring { ..anns_tailoring, upper_arm: 17, wrist: 32 }
   })
 }
 
@@ -238,7 +240,7 @@ test "however either figure is written, the order is warned of just if it's save
   play(() => {
     (scene, field) = (gauged(), each(0, 1))
     (upper_arm, wrist) = each((17, 32), (32, 17))
-    tab = scene.ann.open_tab("/sweaters/{scene.id}/change")
+    tab = scene.customer.open_tab("/sweaters/{scene.id}/change")
     var taken = 0
     for spelling in spellings([upper_arm, wrist][field]) {
       var texts: List<Text> = ["{upper_arm}", "{wrist}", "48", "42"]
@@ -248,7 +250,7 @@ test "however either figure is written, the order is warned of just if it's save
       tab.click("Save changes")
       if tab.address() != "/sweaters/{scene.id}" { continue }
 
-      saved = only_tailoring(scene.ann) else panic("all four were given")
+      saved = only_tailoring(scene.customer) else panic("all four were given")
       expect is_warned == (saved.wrist > saved.upper_arm)
       taken += 1
       tab.click("Change the order")
@@ -280,7 +282,7 @@ const longer = Tailoring { ..anns_tailoring, body_length: 43 }
 test "new colors leave an approved plan alone" {
   play(() => {
     scene = plan_approved()
-    (before, tab) = (scene.sweater(), scene.ann.open_tab("/sweaters/{scene.id}/change"))
+    (before, tab) = (scene.sweater(), scene.customer.open_tab("/sweaters/{scene.id}/change"))
     tab.click("Lava black")
     tab.click("Save changes")
     expect tab.is_visible("Lava black") and scene.sweater().approved == before.approved
@@ -293,21 +295,21 @@ test "a new body length needs a new approval, and the knitter then knits to it" 
     showing_42 = scene.seen()
     expect mail_after(() => scene.tailor(longer)) == ([], ["Your customer has changed an order."])
     expect scene.move_on() fails e and e.message == "The customer hasn't approved a size."
-    expect scene.ann.send(Server.orders.approve(showing_42, 24)) fails e
+    expect scene.customer.send(Server.orders.approve(showing_42, 24)) fails e
       and e.code == "changed_elsewhere"
 
-    scene.ann.send(Server.orders.approve(scene.seen(), 24))
-    expect scene.sif.send(Server.knitting.move_on(showing_42)) fails e
+    scene.customer.send(Server.orders.approve(scene.seen(), 24))
+    expect scene.knitter.send(Server.knitting.move_on(showing_42)) fails e
       and e.code == "changed_elsewhere"
     scene.move_on()
-    expect scene.tab_of(scene.sif).texts(css(".now li"))[0] == "192 stitches for 43 cm"
+    expect scene.tab_of(scene.knitter).texts(css(".now li"))[0] == "192 stitches for 43 cm"
   })
 }
 
 test "an approval that a new body length overtakes is refused, though no stitch count changes" {
   play(() => {
     scene = cast.planned()
-    tab = scene.tab_of(scene.ann)
+    tab = scene.tab_of(scene.customer)
     tab.set_network(:late_request(2s))
     tab.click("Approve 106.7 cm")
     scene.tailor(longer)
@@ -348,9 +350,9 @@ test "of a start and a new body length at the same time, exactly one is saved" {
       change = Server.orders.change(scene.id, Edit.of(tailored_order(), lengthened))
       cast_on = Server.knitting.move_on(scene.seen())
       replies = tasks.map_index(2, i => if i == 0 {
-        scene.ann.post_call(change)
+        scene.customer.post_call(change)
       } else {
-        scene.sif.post_call(cast_on)
+        scene.knitter.post_call(cast_on)
       })
 
       expect replies.count(reply => reply.status() == 200) == 1
@@ -367,12 +369,12 @@ test "a form that was open follows when they're added or removed in another tab"
   play(() => {
     had_them = each(true, false)
     scene = if had_them { plan_approved() } else { approved() }
-    tab = scene.ann.open_tab("/sweaters/{scene.id}/change")
+    tab = scene.customer.open_tab("/sweaters/{scene.id}/change")
     wanted = if had_them { none } else { some(anns_tailoring) }
     scene.tailor(wanted)
     expect becomes_true(15s, () => tab.value("Wrist, in cm") == if had_them { "" } else { "17.0" })
     tab.click("Lava black")
     tab.click("Save changes")
-    expect tab.is_visible("Lava black") and only_tailoring(scene.ann) == wanted
+    expect tab.is_visible("Lava black") and only_tailoring(scene.customer) == wanted
   })
 }

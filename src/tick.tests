@@ -16,8 +16,8 @@ const box = css("#gauge [type=checkbox]")
 
 fn two_sweaters() -> (Cast, Cast) {
   dad = assigned()
-  mum = dad.another("Mum", dad.sif, dad.sif_id)
-  mum.give_to(mum.sif_id)
+  mum = dad.another("Mum", dad.knitter, dad.knitter_id)
+  mum.give_to(mum.knitter_id)
   (dad, mum)
 }
 
@@ -29,7 +29,7 @@ fn other_pattern(pattern_id: Str) -> Text {
 // same pattern ever since. Mum's takes a gauge just if it is.
 fn check_ticks(events: [Event]) {
   (dad, mum) = two_sweaters()
-  tab = dad.tab_of(dad.sif)
+  tab = dad.tab_of(dad.knitter)
   var dads: Text = "fjoll", mums: Text = "fjoll", has_mums = true, is_ticked = false
   for number, event in events {
     has_box = has_mums and mums == dads
@@ -58,7 +58,7 @@ fn check_ticks(events: [Event]) {
 
     if event is :reassign_mums {
       has_mums = not has_mums
-      mum.give_to(if has_mums { copy mum.sif_id } else { none })
+      mum.give_to(if has_mums { copy mum.knitter_id } else { none })
     }
 
     if event is not :click_box { is_ticked = false }
@@ -84,7 +84,7 @@ test "no two events bring a tick back" {
 test "a tick that she left behind isn't put back after Back" {
   play(() => {
     (dad, mum) = two_sweaters()
-    tab = dad.tab_of(dad.sif)
+    tab = dad.tab_of(dad.knitter)
     tab.click(box)
     tab.click("Patterns")
     changed = each(copy dad, copy mum)
@@ -105,7 +105,7 @@ test "a tick that she left behind isn't put back after Back" {
 test "she can tick and untick it by its label, or with the keyboard" {
   play(() => {
     (dad, mum) = two_sweaters()
-    (tab, has_mouse) = (dad.tab_of(dad.sif), each(true, false))
+    (tab, has_mouse) = (dad.tab_of(dad.knitter), each(true, false))
     for is_ticked in [true, false, true] {
       if has_mouse {
         tab.click(css("label:has([type=checkbox])"))

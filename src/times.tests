@@ -11,12 +11,12 @@ with scenarios, test_tabs
 test "each time on a screen has its date and its time of day in plain sight" {
   play(() => {
     scene = gauged()
-    scene.ann.send(Server.journal.write(scene.id, "Hello"))
+    scene.customer.send(Server.journal.write(scene.id, "Hello"))
     wait(72h)
     screens: List<(TestClient, Text)> = [
-      (copy scene.ann, "/"),
-      (copy scene.ann, "/sweaters/{scene.id}"),
-      (copy scene.sif, "/sweaters/{scene.id}"),
+      (copy scene.customer, "/"),
+      (copy scene.customer, "/sweaters/{scene.id}"),
+      (copy scene.knitter, "/sweaters/{scene.id}"),
       (copy scene.admin, "/desk"),
       (copy scene.admin, "/people"),
       (copy scene.admin, "/patterns"),
