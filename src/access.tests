@@ -78,15 +78,8 @@ test "nobody else can tell once the knitting has started, or it's over" with sce
   two_worlds.run(play, worlds => {
     first = cast.gauged()
     outsiders = [knitter_of_another(first), copy first.admin]
-    (second, third) = (
-      first.another("Jón", first.knitter, first.knitter_id),
-      first.another("Eva", first.knitter, first.knitter_id),
-    )
-    for scene in [copy second, copy third] {
-      scene.give_to(scene.knitter_id)
-      scene.set_gauge(18)
-    }
-
+    second = first.another(usual_order("Jón"), :needs_approval)
+    third = first.another(usual_order("Eva"), :needs_approval)
     _ = worlds.secretly_either(
       owner: first.knitter,
       outsiders: outsiders,
@@ -110,7 +103,7 @@ fn carry_on(
 
   started.move_on()
   for _ in Stage.all { finished.move_on() }
-  canceled.customer.send(Server.orders.cancel(canceled.seen()))
+  canceled.cancel()
   started.knitter.post_call(
     Server.journal.write(started.id, "It's to go round {measurements.chest}.")
   )
@@ -121,7 +114,7 @@ test "once it's canceled, its own knitter can't tell either" with scenarios {
   set_time_limit(5m)
   two_worlds.run(play, worlds => {
     scene = cast.gauged()
-    scene.another("Mom", scene.knitter, scene.knitter_id).give_to(scene.knitter_id)
+    _ = scene.another(usual_order("Mom"))
     _ = worlds.secretly_either(
       owner: scene.customer,
       outsiders: [copy scene.knitter],
@@ -153,9 +146,7 @@ test "staff and other knitters can't tell what the upper arm is, or whether ther
   two_worlds.run(play, worlds => {
     scene = cast.gauged()
     outsiders = [invited("Kata", :coordinator).0, invited("Una", :knitter).0]
-    started = scene.another("Jón", scene.knitter, scene.knitter_id)
-    started.give_to(scene.knitter_id)
-    started.set_gauge(18)
+    started = scene.another(usual_order("Jón"), :needs_approval)
     _ = worlds.secretly_either(
       owner: scene.knitter,
       outsiders: outsiders,
@@ -192,20 +183,11 @@ test "once it's canceled, its own knitter can't tell what the plan was" with sce
 }
 
 fn knitter_of_another(scene: Cast) -> TestClient {
-  (vala, vala_id) = invited("Vala", :knitter)
-  other = scene.another("Mom", vala, vala_id)
-  other.give_to(vala_id)
-  other.set_gauge(18)
-  vala
+  scene.another(usual_order("Mom"), :needs_approval, knitter: invited("Vala", :knitter)).knitter
 }
 
 fn measure_and_approve(scene: Cast, measurements: Measurements) -> scenarios.Reply {
-  was = scene.customer.send(Server.orders.to_change(scene.id)).order
-  _ = scene.customer.send(Server.orders.change(scene.id, Edit.of(was, Order {
-    ..was,
-    measurements,
-  })))
-
+  scene.change_to(Order { ..scene.order(), measurements })
   scene.customer.send(Server.journal.write(scene.id, "His chest is {measurements.chest} now."))
   scene.customer.post_call(Server.orders.approve(scene.seen(), scene.sweater().sizes[0].repeats))
 }
@@ -229,8 +211,7 @@ const only_for_admins = """
   /_calls/people/set_disabled
   """
 
-// This is called for each of two customers, on one server. Each has a knitter of their own, and a
-// commission at each status from which something can be done.
+// This is called for each of two customers, on one server. Each has a knitter of their own.
 fn set_up_users(name: Str) -> Customer {
   (user, signed_out, admin) = (joined(name), joined("old-{name}"), signed_in("admin"))
   expect signed_out.post("/_calls/sign_out", "").status() == 204
@@ -240,31 +221,7 @@ fn set_up_users(name: Str) -> Customer {
     invited("left-{name}", :coordinator),
   )
 
-  for steps in 0..=5 {
-    var order = usual_order(name)
-    if steps % 2 == 1 { order.measurements = anns_measurements }
-    if steps == 1 { order.pattern_id = "alda" }  // so that the shared gauge leaves it with none
-    id = user.send(Server.orders.place(order))
-    scene = Cast { customer: copy user, knitter: copy knitter, knitter_id, admin: copy admin, id }
-    _ = user.send(Server.orders.change(id, Edit.of(order, Order {
-      ..order,
-      wearer: "{name} {steps}",
-    })))
-
-    if steps >= 1 { scene.give_to(knitter_id) }
-    if steps >= 2 {
-      scene.set_gauge(if steps == 3 { 17 } else { 18 })
-    }
-
-    if steps == 3 { _ = scene.share_gauge(18) }
-    if steps >= 3 { user.send(Server.orders.approve(scene.seen(), 24)) }
-    if steps == 4 { scene.move_on() }
-    if steps == 5 {
-      user.send(Server.orders.take_back_approval(scene.seen()))
-      knitter.send(Server.knitting.hand_back(scene.seen()))
-    }
-  }
-
+  fill_list(Cast(usual_order(name), user, (knitter, knitter_id), admin), name)
   do_staff_work(admin, name)
 
   Customer {
@@ -278,6 +235,30 @@ fn set_up_users(name: Str) -> Customer {
     refused: [(signed_out, "/_calls/account/my_name"), (clerk, only_for_admins)],
     leavers: [(leaver, admin.new_call(Server.people.set_disabled(leaver_id, true)))],
   }
+}
+
+// Gives the customer a commission at each status from which something can be done. The searches
+// begin from the requests that this sends, so it also takes the steps that lead to no new status.
+fn fill_list(first: Cast, name: Str) {
+  plain = usual_order(name)
+  tailored = Order { ..plain, measurements: anns_measurements }
+
+  // It's in a pattern of its own, so that the shared gauge leaves it with none.
+  assigned = first.another(Order { ..tailored, pattern_id: "alda" })
+  gauged = first.another(plain, :needs_approval)
+  approved = first.another(tailored)
+  for number, scene in [copy first, assigned, gauged, copy approved] {
+    scene.change_to(Order { ..scene.order(), wearer: "{name} {number}" })
+  }
+
+  approved.set_gauge(17)
+  _ = approved.share_gauge(18)
+  approved.take_to(:approved)
+  _ = first.another(usual_order("{name} 4"), :knitting)
+
+  handed_back = first.another(Order { ..tailored, wearer: "{name} 5" }, :approved)
+  handed_back.customer.send(Server.orders.take_back_approval(handed_back.seen()))
+  handed_back.knitter.send(Server.knitting.hand_back(handed_back.seen()))
 }
 
 // The tests can't make up these requests by themselves.

@@ -164,7 +164,6 @@ test "only the customer approves, and only the knitter enters a gauge" {
       expect other.send(regauge) fails e and e.kind is :not_found
     }
 
-    expect scene.customer.send(Server.orders.approve(scene.seen(), 25)) fails e
-      and e.kind is :invalid
+    expect scene.approve(25) fails e and e.kind is :invalid
   })
 }

@@ -4,7 +4,6 @@ import server/scenarios { becomes_true, checkpoint, kill, last_as_reply, start, 
 import ./cast { approved, canceled, finished }
 import ./journal
 import ./main { play }
-import ./orders
 
 with scenarios, test_tabs
 
@@ -15,7 +14,7 @@ test "a knitter is sent nothing private about a canceled commission, even after 
   play(() => {
     scene = approved()
     scene.customer.send(Server.journal.write(scene.id, "It's for my father"))
-    scene.customer.send(Server.orders.cancel(scene.seen()))
+    scene.cancel()
     if each(false, true) {
       kill()
       start([])
@@ -40,7 +39,7 @@ test "a knitter's screen that's open loses the plan, and she isn't sent it again
     scene = cast.plan_approved()
     open = scene.knitter.open_tab("/sweaters/{scene.id}", browser: "phone")
     expect open.is_visible("192 stitches for 42 cm")
-    scene.customer.send(Server.orders.cancel(scene.seen()))
+    scene.cancel()
     expect becomes_true(15s, () => not open.screen().contains("stitches"))
 
     (sif, ann) = (scene.knitter.open_tab("/"), scene.tab_of(scene.customer))
@@ -56,7 +55,7 @@ test "the mail about a canceled commission leads its knitter to her list" {
     scene = approved()
     wait(1m)
     since = checkpoint()
-    scene.customer.send(Server.orders.cancel(scene.seen()))
+    scene.cancel()
     wait(1m)
     expect last_as_reply(since.outgoing_calls("MAIL sif@example.com")).body.lines()
       == ["Your customer has canceled a commission.", "", "https://app.example"]
@@ -68,7 +67,7 @@ test "a knitter's screen that's open loses the measurements, and says why" {
     scene = approved()
     tab = scene.tab_of(scene.knitter)
     expect tab.is_visible("96 cm")
-    scene.customer.send(Server.orders.cancel(scene.seen()))
+    scene.cancel()
     expect becomes_true(15s, () => tab.is_visible("This commission has been canceled."))
     expect not tab.screen().contains(" cm")
     tab.click("Go to your sweaters")

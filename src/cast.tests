@@ -2,10 +2,10 @@
 import calls { Edit, Seen }
 import test_tabs { BrowserTab }
 import server/scenarios { TestClient }
-import ../share/design { Wearer }
+import ../share/design { Design }
 import ../share/plan { anns_tailoring }
-import ../share/progress { Stage }
-import ../share/sizing { Gauge, Tailoring }
+import ../share/progress { Status }
+import ../share/sizing { Cm, Gauge, Tailoring }
 import ./account { joined, signed_in }
 import ./changes { Version }
 import ./desk { Assignment }
@@ -23,54 +23,34 @@ pub data Cast {
   id: Text,
 }
 
-// Ann is the customer, and Sif is the knitter.
-pub fn ordered() -> Cast {
-  (ann, (sif, sif_id)) = (joined("Ann"), invited("Sif", :knitter))
-  Cast {
-    customer: copy ann,
-    knitter: sif,
-    knitter_id: sif_id,
-    admin: signed_in("admin"),
-    id: ann.send(Server.orders.place(usual_order())),
-  }
+// The customer places the order.
+pub fn Cast.new(
+  order: Order,
+  customer: TestClient,
+  knitter: (TestClient, Text),
+  admin: TestClient,
+) -> Cast {
+  id = customer.send(Server.orders.place(order))
+  Cast { customer, knitter: knitter.0, knitter_id: knitter.1, admin, id }
 }
 
-pub fn assigned() -> Cast {
-  cast = ordered()
-  cast.give_to(cast.knitter_id)
+// ## Scenes to begin from
+// Ann has ordered Fjöll for Dad, and Sif is the knitter. At her gauge of 18, Ann's wish of 104 cm
+// is between 23 and 24 repeats.
+
+pub fn at(status: Status) -> Cast {
+  cast = Cast(usual_order(), joined("Ann"), invited("Sif", :knitter), signed_in("admin"))
+  cast.take_to(status)
   cast
 }
 
-// At 18 stitches, Ann's wish of 104 cm is between 23 and 24 repeats.
-pub fn gauged() -> Cast {
-  cast = assigned()
-  cast.set_gauge(18)
-  cast
-}
-
-pub fn approved() -> Cast {
-  cast = gauged()
-  cast.customer.send(Server.orders.approve(cast.seen(), 24))
-  cast
-}
-
-pub fn started() -> Cast {
-  cast = approved()
-  cast.move_on()
-  cast
-}
-
-pub fn finished() -> Cast {
-  cast = approved()
-  for _ in Stage.all { cast.move_on() }
-  cast
-}
-
-pub fn canceled() -> Cast {
-  cast = approved()
-  cast.customer.send(Server.orders.cancel(cast.seen()))
-  cast
-}
+pub fn ordered() -> Cast { at(:needs_knitter) }
+pub fn assigned() -> Cast { at(:needs_gauge) }
+pub fn gauged() -> Cast { at(:needs_approval) }
+pub fn approved() -> Cast { at(:approved) }
+pub fn started() -> Cast { at(:knitting) }
+pub fn finished() -> Cast { at(:finished) }
+pub fn canceled() -> Cast { at(:canceled) }
 
 // Ann has given her four measurements too, so both sizes have a plan.
 pub fn planned() -> Cast {
@@ -81,34 +61,59 @@ pub fn planned() -> Cast {
 
 pub fn plan_approved() -> Cast {
   cast = planned()
-  cast.customer.send(Server.orders.approve(cast.seen(), 24))
+  cast.take_to(:approved)
   cast
 }
 
+// A second commission, with this one's people unless others are given.
+pub fn Cast.another(
+  self,
+  order: Order,
+  status: Status = :needs_gauge,
+  customer: TestClient? = none,
+  knitter: (TestClient, Text)? = none,
+) -> Cast {
+  added = Cast(order, customer else @customer, knitter else (@knitter, @knitter_id), @admin)
+  added.take_to(status)
+  added
+}
+
+// ## Steps
+
+// Takes whichever steps are still to come. The gauge is 18 and the larger size is approved, even
+// for a commission that's then canceled.
+pub fn Cast.take_to(self, status: Status) {
+  loop {
+    sweater = @sweater()
+    if sweater.status == status { return }
+    match sweater.status {
+      :needs_knitter => @give_to(@knitter_id)
+      :needs_gauge => @set_gauge(18)
+      :needs_approval => @approve(sweater.sizes[sweater.sizes.size - 1].repeats)
+      _ if status is :canceled => @cancel()
+      else => @move_on()
+    }
+  }
+}
+
+pub fn Cast.change_to(self, order: Order) {
+  _ = @customer.send(Server.orders.change(@id, Edit.of(@order(), order)))
+}
+
+pub fn Cast.change_pattern(self, pattern_id: Str) { @change_to(Order { ..@order(), pattern_id }) }
+
 // The customer adds, changes or removes the four measurements.
 pub fn Cast.tailor(self, tailoring: Tailoring?) {
-  design = @sweater().design
-  was = Order {
-    wearer: design.wearer,
-    pattern_id: design.pattern.id,
-    colorway: design.colorway,
-    measurements: design.measurements,
-  }
-
-  var now = copy was
-  now.measurements.tailoring = tailoring
-  _ = @customer.send(Server.orders.change(@id, Edit.of(was, now)))
+  var order = @order()
+  order.measurements.tailoring = tailoring
+  @change_to(order)
 }
 
-pub fn Cast.change_pattern(self, pattern_id: Str) {
-  was = @customer.send(Server.orders.to_change(@id)).order
-  _ = @customer.send(Server.orders.change(@id, Edit.of(was, Order { ..was, pattern_id })))
-}
+pub fn Cast.approve(self, repeats: Int) { @customer.send(Server.orders.approve(@seen(), repeats)) }
+pub fn Cast.cancel(self) { @customer.send(Server.orders.cancel(@seen())) }
 
-// The customer orders another sweater, for `knitter` to be given.
-pub fn Cast.another(self, wearer: Wearer, knitter: TestClient, knitter_id: Str) -> Cast {
-  id = @customer.send(Server.orders.place(usual_order(wearer)))
-  Cast { ..self, knitter, knitter_id, id }
+pub fn Cast.give_to(self, knitter_id: Text?) {
+  @admin.send(Server.desk.assign(@assignment(), knitter_id))
 }
 
 pub fn Cast.move_on(self) { @knitter.send(Server.knitting.move_on(@seen())) }
@@ -124,6 +129,21 @@ pub fn Cast.share_gauge(self, gauge: Gauge) -> Int {
   @knitter.send(Server.knitting.share_gauge(@swatched(), gauge))
 }
 
+// ## How it stands
+
+pub fn Cast.sweater(self) -> Sweater { @customer.send(Server.sweaters.one(@id)) }
+
+// This doesn't ask `orders.to_change`, which is refused once knitting starts.
+pub fn Cast.order(self) -> Order {
+  Design { wearer, pattern, colorway, measurements } = @sweater().design
+  Order { wearer, pattern_id: pattern.id, colorway, measurements }
+}
+
+// Each size's stitches, and how far round it is.
+pub fn Cast.sizes(self) -> List<(Int, Cm)> {
+  @sweater().sizes.map(fit => (fit.stitches, fit.around))
+}
+
 pub fn Cast.swatched(self) -> Seen<Swatched> {
   Sweater { id, design, gauge, .. } = @sweater()
   Seen.of(Swatched { id, pattern_id: design.pattern.id, gauge })
@@ -131,17 +151,11 @@ pub fn Cast.swatched(self) -> Seen<Swatched> {
 
 pub fn Cast.seen(self) -> Seen<Version> { Seen.of(@sweater().version) }
 
-pub fn Cast.give_to(self, knitter_id: Text?) {
-  @admin.send(Server.desk.assign(@assignment(), knitter_id))
-}
-
 pub fn Cast.assignment(self) -> Seen<Assignment> {
   lines = @admin.send(Server.desk.overview()).lines
   Seen.of(
     (lines.first_where(line => line.assignment.id == @id) else panic("not listed")).assignment
   )
 }
-
-pub fn Cast.sweater(self) -> Sweater { @customer.send(Server.sweaters.one(@id)) }
 
 pub fn Cast.tab_of(self, person: TestClient) -> BrowserTab { person.open_tab("/sweaters/{@id}") }

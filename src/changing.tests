@@ -65,7 +65,7 @@ test "a change from a screen that's out of date doesn't undo a newer one" {
   play(() => {
     scene = gauged()
     wider = Order { ..usual_order(), measurements: Measurements { chest: 99, looseness: 8 } }
-    _ = scene.customer.send(Server.orders.change(scene.id, Edit.of(usual_order(), wider)))
+    scene.change_to(wider)
     late = Server.orders.change(scene.id, Edit.of(usual_order(), usual_order("Mom")))
     expect scene.customer.send(late) fails e and e.code == "changed_elsewhere"
     expect scene.sweater().design.measurements.chest == 99

@@ -122,7 +122,7 @@ test "a knitter who is given another role keeps what she has, and gets no more" 
     expect scene.tab_of(scene.knitter).is_visible("96 cm")
 
     expect scene.admin.send(Server.desk.overview()).knitters.is_empty()
-    expect scene.another("Mom", scene.knitter, scene.knitter_id).give_to(scene.knitter_id) fails e
+    expect scene.another(usual_order("Mom")) fails e
       and e.message.contains("isn't one of the association's knitters")
   })
 }
@@ -194,14 +194,7 @@ test "one that's being planned needs a knitter while its own is disabled, wherev
     with test_tabs {
   play(() => {
     (first, (kata, _)) = (started(), invited("Kata", :coordinator))
-    second = first.another("Mom", first.knitter, first.knitter_id)
-    second.give_to(second.knitter_id)
-    headway = each(0..3)
-    if headway >= 1 { second.set_gauge(18) }
-    if headway >= 2 {
-      second.customer.send(Server.orders.approve(second.seen(), 24))
-    }
-
+    _ = first.another(usual_order("Mom"), each(:needs_gauge, :needs_approval, :approved))
     tab = kata.open_tab("/desk")
 
     kata.send(Server.people.set_disabled(first.knitter_id, true))
@@ -231,10 +224,10 @@ test "one whose knitter is disabled can be given to another from the desk" with 
 test "a canceled one doesn't need a knitter, and nor does one whose knitter has another role"
     with test_tabs {
   play(() => {
-    (scene, (una, una_id)) = (cast.canceled(), invited("Una", :knitter))
-    scene.another("Mom", una, una_id).give_to(una_id)
+    scene = cast.canceled()
+    unas = scene.another(usual_order("Mom"), knitter: invited("Una", :knitter))
     scene.admin.send(Server.people.set_disabled(scene.knitter_id, true))
-    scene.admin.send(Server.people.set_role(una_id, :customer))
+    scene.admin.send(Server.people.set_role(unas.knitter_id, :customer))
     expect counts_on(scene.admin.open_tab("/desk")) == (["0", "1", "0", "0"], [])
   })
 }

@@ -2,8 +2,9 @@
 import test_tabs { BrowserTab, css }
 import server/scenarios { wait }
 import ../share/colorway { Colorway }
+import ../share/progress { Status }
 import ./account { joined }
-import ./cast { Cast, started }
+import ./cast { started }
 import ./main { play }
 import ./orders { Order, usual_order }
 import ./people { invited }
@@ -37,19 +38,22 @@ test "a row is found by its stage, its sweater and a knitter who has left" {
 
 // There's a row at each status and stage, each with a customer of its own, and in every colorway.
 fn full_desk(has_knitter_left: Bool) -> BrowserTab {
-  (first, (una, una_id)) = (cast.canceled(), invited("Una", :knitter))
-  for steps, name in ["Bo", "Dis", "Eva", "Geir", "Hlin", "Ivar", "Jon", "Kara", "Lif"] {
-    customer = joined(name)
-    order = Order { ..usual_order(), colorway: Colorway.all[steps % Colorway.all.size] }
-    id = customer.send(Server.orders.place(order))
-    scene = Cast { ..first, customer, knitter: una, knitter_id: una_id, id }
-    if steps >= 1 { scene.give_to(una_id) }
-    if steps >= 2 { scene.set_gauge(18) }
-    if steps >= 3 { scene.customer.send(Server.orders.approve(scene.seen(), 24)) }
-    for _ in 3..steps { scene.move_on() }
+  (first, una) = (cast.canceled(), invited("Una", :knitter))
+
+  // Each has its customer, its status, and how many stages it has gone beyond that.
+  rows: List<(Text, Status, Int)> = [
+    ("Bo", :needs_knitter, 0), ("Dis", :needs_gauge, 0), ("Eva", :needs_approval, 0),
+    ("Geir", :approved, 0), ("Hlin", :knitting, 0), ("Ivar", :knitting, 1),
+    ("Jon", :knitting, 2), ("Kara", :knitting, 3), ("Lif", :finished, 0),
+  ]
+
+  for number, (name, status, stages) in rows {
+    order = Order { ..usual_order(), colorway: Colorway.all[number % Colorway.all.size] }
+    scene = first.another(order, status, customer: joined(name), knitter: una)
+    for _ in 0..stages { scene.move_on() }
   }
 
-  first.admin.send(Server.people.set_disabled(una_id, has_knitter_left))
+  first.admin.send(Server.people.set_disabled(una.1, has_knitter_left))
   first.admin.open_tab("/desk")
 }
 

@@ -3,8 +3,9 @@
 import test_tabs { BrowserTab, TabStorageArea, css }
 import server/scenarios { wait }
 import ../share/progress { Status }
-import ./cast { approved, assigned, canceled, finished, gauged, ordered, started }
+import ./cast { assigned, gauged, ordered }
 import ./main { play }
+import ./orders { usual_order }
 
 with scenarios, test_tabs
 
@@ -30,18 +31,10 @@ fn is_any_kept(tab: BrowserTab, secrets: [Str]) -> Bool {
 // field out of the page's storage, and `autocomplete` keeps it out of the browser's own files.
 test "nothing that's typed about a sweater is kept, at any status, but who it's for" {
   play(() => {
-    scene = match each(Status.all) {
-      :needs_knitter => ordered()
-      :needs_gauge => assigned()
-      :needs_approval => gauged()
-      :approved => approved()
-      :knitting => started()
-      :finished => finished()
-      :canceled => canceled()
-    }
+    scene = cast.at(each(Status.all))
 
     // With another to knit, Sif's gauge form has its checkbox too.
-    scene.another("Mum", scene.knitter, scene.knitter_id).give_to(scene.knitter_id)
+    _ = scene.another(usual_order("Mum"))
     for person in [copy scene.customer, copy scene.knitter] {
       for address in ["/", "/order", "/sweaters/{scene.id}", "/sweaters/{scene.id}/change"] {
         tab = person.open_tab(address)

@@ -14,9 +14,9 @@ test "the journal tells a commission's story, newest first" {
     scene = approved()
     scene.set_gauge(19)
     scene.set_gauge(19)
-    scene.customer.send(Server.orders.approve(scene.seen(), 25))
+    scene.approve(25)
     scene.customer.send(Server.orders.take_back_approval(scene.seen()))
-    scene.customer.send(Server.orders.approve(scene.seen(), 24))
+    scene.approve(24)
     scene.move_on()
     wait(72h)
     scene.move_on()
@@ -43,7 +43,7 @@ test "with no mouse, a customer reads the date and the time of day of their appr
   play(() => {
     scene = gauged()
     wait(30h + 25m)
-    scene.customer.send(Server.orders.approve(scene.seen(), 24))
+    scene.approve(24)
     wait(72h)
     approval = copy scene.tab_of(scene.customer).texts(css(".journal li"))[0]
     expect approval.contains("You approved 106.7 cm.")
@@ -85,8 +85,7 @@ test "the journal goes to a new knitter, and nobody else can read it or write in
 test "a knitter reads only the journal of the sweater that's hers, though its customer has another" {
   play(() => {
     (for_dad, (una, una_id)) = (assigned(), invited("Una", :knitter))
-    for_mom = for_dad.another("Mom", una, una_id)
-    for_mom.give_to(una_id)
+    for_mom = for_dad.another(usual_order("Mom"), knitter: (una, una_id))
     for_dad.customer.send(Server.journal.write(for_dad.id, "His chest is 96."))
     for_mom.customer.send(Server.journal.write(for_mom.id, "Her chest is 88."))
 

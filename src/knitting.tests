@@ -56,7 +56,7 @@ test "only the knitter starts, and only with an approval" {
     scene = gauged()
     expect not scene.tab_of(scene.knitter).is_visible("Start knitting")
     expect scene.move_on() fails e and e.message == "The customer hasn't approved a size."
-    scene.customer.send(Server.orders.approve(scene.seen(), 24))
+    scene.approve(24)
     expect scene.customer.send(Server.knitting.move_on(scene.seen())) fails e
       and e.kind is :forbidden
     expect scene.admin.send(Server.knitting.move_on(scene.seen())) fails e and e.kind is :not_found
@@ -77,10 +77,10 @@ test "nothing can be changed once knitting starts, even after a restart" {
     }))
 
     expect scene.customer.send(recolor) fails e and e.message == why
-    expect scene.customer.send(Server.orders.approve(scene.seen(), 23)) fails e and e.message == why
+    expect scene.approve(23) fails e and e.message == why
     expect scene.customer.send(Server.orders.take_back_approval(scene.seen())) fails e
       and e.message == why
-    expect scene.customer.send(Server.orders.cancel(scene.seen())) fails e and e.message == why
+    expect scene.cancel() fails e and e.message == why
     expect scene.set_gauge(19) fails e and e.message == why
     expect scene.knitter.send(Server.knitting.hand_back(scene.seen())) fails e and e.message == why
     expect scene.give_to(una_id) fails e and e.message == why

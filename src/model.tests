@@ -231,7 +231,7 @@ fn is_refusal(error: calls.CallError, is_listed: Bool) -> Bool {
 
 fn check_steps(steps: [Step]) {
   (first, (una, una_id)) = (cast.ordered(), invited("Una", :knitter))
-  scenes = [copy first, first.another("Dad", first.knitter, first.knitter_id)]
+  scenes = [copy first, first.another(usual_order(), :needs_knitter)]
   clients = [copy first.customer, copy first.knitter, una, copy first.admin]
   var plans = [Plan {}, Plan {}]
   for number, step in steps {

@@ -3,20 +3,15 @@ import calls { Edit }
 import tasks
 import test_tabs { css }
 import server/scenarios { becomes_true, wait }
-import ../share/sizing { Cm }
 import ./cast { Cast, approved, assigned, gauged }
 import ./knitting
 import ./main { play }
 import ./news_mail { mail_after }
-import ./orders { Order, usual_order }
+import ./orders { order_in, usual_order }
 
 with scenarios, test_tabs
 
 const field = "Stitches across 10 cm"
-
-fn sizes(scene: Cast) -> List<(Int, Cm)> {
-  scene.sweater().sizes.map(fit => (fit.stitches, fit.around))
-}
 
 test "a new pattern needs a new gauge, and nothing is approved or knitted until it has one" {
   play(() => {
@@ -34,13 +29,12 @@ test "a new pattern needs a new gauge, and nothing is approved or knitted until 
     }
 
     expect sif.has_text(css(".gauge"), "Knit a swatch of Alda") and sif.value(field) == ""
-    expect scene.customer.send(Server.orders.approve(scene.seen(), 31)) fails e
-      and e.message == "That size isn't on offer."
+    expect scene.approve(31) fails e and e.message == "That size isn't on offer."
     expect scene.move_on() fails e and e.message == "The customer hasn't approved a size."
 
     sif.type(field, "20")
     sif.click("Save gauge")
-    expect sizes(scene) == [(204, 102), (210, 105)]
+    expect scene.sizes() == [(204, 102), (210, 105)]
   })
 }
 
@@ -55,15 +49,15 @@ test "other changes to the order keep the gauge, and changing the pattern back d
     tab.type("Chest, in cm", "88")
     tab.type("Looseness, in cm", "6")
     tab.click("Save changes")
-    expect sizes(scene) == [(168, 93.3), (176, 97.8)]
+    expect scene.sizes() == [(168, 93.3), (176, 97.8)]
 
     for pattern_id in ["alda", "fjoll"] {
       scene.change_pattern(pattern_id)
-      expect scene.sweater().gauge is none and sizes(scene).is_empty()
+      expect scene.sweater().gauge is none and scene.sizes().is_empty()
     }
 
     scene.set_gauge(18)
-    expect sizes(scene) == [(168, 93.3), (176, 97.8)]
+    expect scene.sizes() == [(168, 93.3), (176, 97.8)]
   })
 }
 
@@ -113,8 +107,7 @@ test "a gauge and a new pattern at the same time never leave the new pattern wit
   play(() => {
     scene = assigned()
     simulate(only: [], () => {
-      in_alda = Order { ..usual_order(), pattern_id: "alda" }
-      change = Server.orders.change(scene.id, Edit.of(usual_order(), in_alda))
+      change = Server.orders.change(scene.id, Edit.of(usual_order(), order_in("alda")))
       gauging = Server.knitting.set_gauge(scene.id, "fjoll", Edit.of(none, some(18)))
       _ = tasks.map_index(2, i => if i == 0 {
         scene.customer.post_call(change)

@@ -1,4 +1,3 @@
-import calls { Edit }
 import server/scenarios { checkpoint, last_as_reply, wait }
 import ../share/sizing { Measurements, Tailoring }
 import ./cast { approved, assigned, gauged, ordered, started }
@@ -6,7 +5,7 @@ import ./desk
 import ./journal
 import ./knitting
 import ./main { play }
-import ./orders { Order, usual_order }
+import ./orders { Order, order_in, usual_order }
 import ./people { id_of, invited }
 import ./sweaters
 
@@ -32,8 +31,7 @@ test "each step is mailed to whoever didn't take it" {
     expect mail_after(() => scene.give_to(scene.knitter_id))
       == (["Your sweater has a knitter."], ["You have a new commission."])
     expect mail_after(() => scene.set_gauge(18)) == (["Your sizes are ready."], [])
-    expect mail_after(() => scene.customer.send(Server.orders.approve(scene.seen(), 24)))
-      == ([], ["A size is approved, so you can cast on."])
+    expect mail_after(() => scene.approve(24)) == ([], ["A size is approved, so you can cast on."])
     expect mail_after(() => scene.move_on()) == (["The knitting has started."], [])
   })
 }
@@ -51,14 +49,13 @@ test "a knitter is mailed when the order is changed, whether or not that cancels
   play(() => {
     scene = approved()
     changed = each(
-      Order { ..usual_order(), pattern_id: "lauf" },
+      order_in("lauf"),
       Order { ..usual_order(), measurements: Measurements { chest: 99, looseness: 8 } },
       Order { ..usual_order(), colorway: :moss },
       usual_order("Mom"),
     )
 
-    change = Server.orders.change(scene.id, Edit.of(usual_order(), changed))
-    expect mail_after(() => { _ = scene.customer.send(change) })
+    expect mail_after(() => scene.change_to(changed))
       == ([], ["Your customer has changed an order."])
   })
 }
@@ -66,12 +63,10 @@ test "a knitter is mailed when the order is changed, whether or not that cancels
 test "a knitter is mailed when the size changes, its approval is taken back, or it's canceled" {
   play(() => {
     scene = approved()
-    expect mail_after(() => scene.customer.send(Server.orders.approve(scene.seen(), 23)))
-      == ([], ["A size is approved, so you can cast on."])
+    expect mail_after(() => scene.approve(23)) == ([], ["A size is approved, so you can cast on."])
     expect mail_after(() => scene.customer.send(Server.orders.take_back_approval(scene.seen())))
       == ([], ["Your customer has taken back an approval."])
-    expect mail_after(() => scene.customer.send(Server.orders.cancel(scene.seen())))
-      == ([], ["Your customer has canceled a commission."])
+    expect mail_after(() => scene.cancel()) == ([], ["Your customer has canceled a commission."])
   })
 }
 
@@ -104,7 +99,7 @@ test "a step that changes nothing isn't mailed, and nor is a knitter who's disab
     scene = approved()
     expect mail_after(() => scene.set_gauge(18)) == ([], [])
     scene.admin.send(Server.people.set_disabled(scene.knitter_id, true))
-    expect mail_after(() => scene.customer.send(Server.orders.cancel(scene.seen()))) == ([], [])
+    expect mail_after(() => scene.cancel()) == ([], [])
   })
 }
 
@@ -152,7 +147,7 @@ test "a mail waits for a relay that's down, even through a crash" {
     scene = approved()
     wait(1m)
     scenarios.set_peer("smtp", :down)
-    scene.customer.send(Server.orders.cancel(scene.seen()))
+    scene.cancel()
     wait(1m)
     scenarios.kill()
     since = checkpoint()
@@ -167,9 +162,9 @@ test "no measurement, size or message reaches a mail or the log" {
   play(() => {
     (scene, since) = (assigned(), checkpoint())
     order = Order { ..usual_order(), measurements: Measurements { chest: 123.4, looseness: 17.3 } }
-    _ = scene.customer.send(Server.orders.change(scene.id, Edit.of(usual_order(), order)))
+    scene.change_to(order)
     scene.set_gauge(18)
-    scene.customer.send(Server.orders.approve(scene.seen(), 32))
+    scene.approve(32)
     scene.customer.send(Server.journal.write(scene.id, "His waist is wide."))
     scene.knitter.send(Server.journal.write(scene.id, "And his wrists?"))
     for _ in 0..5 { scene.move_on() }
@@ -187,7 +182,7 @@ test "none of the four measurements reaches a mail or the log, and no mail has a
   play(() => {
     (scene, since) = (gauged(), checkpoint())
     scene.tailor(Tailoring { upper_arm: 32.1, wrist: 17.2, sleeve_length: 48.3, body_length: 42.4 })
-    scene.customer.send(Server.orders.approve(scene.seen(), 24))
+    scene.approve(24)
     for _ in 0..5 { scene.move_on() }
     wait(1m)
 
@@ -206,8 +201,7 @@ test "none of the four measurements reaches a mail or the log, and no mail has a
 test "an answer is mailed at once, and so is a message about another sweater" {
   play(() => {
     scene = assigned()
-    other = scene.another("Mom", scene.knitter, scene.knitter_id)
-    other.give_to(scene.knitter_id)
+    other = scene.another(usual_order("Mom"))
     to_sif: (List<Text>, List<Text>) = ([], ["Your customer has written to you."])
     expect mail_after(() => scene.customer.send(Server.journal.write(scene.id, "Hello"))) == to_sif
     expect mail_after(() => scene.customer.send(Server.journal.write(other.id, "Hello"))) == to_sif

@@ -12,7 +12,9 @@ pub fn usual_order(wearer: Wearer = "Dad") -> Order {
   Order { wearer, pattern_id: "fjoll", colorway: :ash, measurements }
 }
 
-// The same, with an upper arm of 32, a wrist of 17, and lengths of 48 and 42.
+pub fn order_in(pattern_id: Str) -> Order { Order { ..usual_order(), pattern_id } }
+
+// The usual order, with an upper arm of 32, a wrist of 17, and lengths of 48 and 42.
 pub fn tailored_order() -> Order { Order { ..usual_order(), measurements: anns_measurements } }
 
 pub fn sweater_of(person: TestClient, id: Str) -> Sweater { person.send(Server.sweaters.one(id)) }

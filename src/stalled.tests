@@ -8,7 +8,7 @@ import ./cast { Cast, approved, finished, ordered, started }
 import ./desk
 import ./journal
 import ./main { play }
-import ./orders
+import ./orders { usual_order }
 import ./people { id_of, invited }
 import ./roles { Role }
 import ./sweaters
@@ -48,7 +48,7 @@ test "a customer is told that the knitting has stopped, until their knitter is b
     expect kata.send(Server.sweaters.stalled()).is_empty()
 
     why = "Knitting has started, so nothing can be changed now."
-    expect scene.customer.send(Server.orders.cancel(scene.seen())) fails e and e.message == why
+    expect scene.cancel() fails e and e.message == why
     expect kata.send(Server.desk.assign(scene.assignment(), una_id)) fails e and e.message == why
 
     kata.send(Server.people.set_disabled(scene.knitter_id, false))
@@ -95,22 +95,6 @@ test "a customer whose sweater is finished isn't told anything" {
   })
 }
 
-// Ann orders another sweater, which Sif takes as far as this.
-fn another_at(first: Cast, status: Status) -> Cast {
-  scene = first.another(status.name, first.knitter, first.knitter_id)
-  while scene.sweater().status != status {
-    match scene.sweater().status {
-      :needs_knitter => scene.give_to(scene.knitter_id)
-      :needs_gauge => scene.set_gauge(18)
-      :needs_approval => scene.customer.send(Server.orders.approve(scene.seen(), 24))
-      _ if status is :canceled => scene.customer.send(Server.orders.cancel(scene.seen()))
-      else => scene.move_on()
-    }
-  }
-
-  scene
-}
-
 // What Ann is told of a sweater at this status, while Sif is disabled.
 table notice_at(status: Status) -> Str? {
   :needs_gauge or :needs_approval or :approved => finding
@@ -124,7 +108,7 @@ test "at every status, a customer is told just while their knitter is disabled, 
   play(() => {
     (unas, (_, una_id)) = (ordered(), invited("Una", :knitter))
     unas.give_to(una_id)
-    scenes = Status.all.map(status => another_at(unas, status))
+    scenes = Status.all.map(status => unas.another(usual_order(status.name), status))
     (admin, ann) = (copy unas.admin, copy unas.customer)
     sweaters = ann.send(Server.sweaters.mine())
     journals = scenes.map(scene => ann.send(Server.journal.entries(scene.id)))

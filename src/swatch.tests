@@ -3,13 +3,13 @@ import calls { Edit, Seen }
 import tasks
 import test_tabs { BrowserTab, css }
 import server/scenarios { TestClient, becomes_true, checkpoint, wait }
-import ../share/sizing { Cm, Gauge, Measurements }
+import ../share/sizing { Gauge, Measurements }
 import ./account { joined }
 import ./cast { Cast, assigned }
 import ./journal
 import ./knitting { Swatched }
 import ./main { play }
-import ./orders { Order, tailored_order, usual_order }
+import ./orders { Order, order_in, tailored_order, usual_order }
 import ./patterns
 import ./people { invited }
 
@@ -27,28 +27,11 @@ fn Family.new() -> Family {
   }
 
   bos = Order { ..usual_order("Bo"), measurements: Measurements { chest: 110, looseness: 10 } }
-  Family { mum: given(dad, dad.customer, mums), bo: given(dad, joined("Bo"), bos), dad }
+  Family { mum: dad.another(mums), bo: dad.another(bos, customer: joined("Bo")), dad }
 }
 
 fn Family.all(self) -> List<Cast> { [copy @dad, copy @mum, copy @bo] }
 fn Family.gauges(self) -> List<Gauge?> { @all().map(scene => scene.sweater().gauge) }
-
-// The customer orders it, and it's given to this scene's knitter.
-fn given(scene: Cast, customer: TestClient, order: Order) -> Cast {
-  added = Cast { ..scene, customer, id: customer.send(Server.orders.place(order)) }
-  added.give_to(added.knitter_id)
-  added
-}
-
-fn in_pattern(pattern_id: Str) -> Order { Order { ..usual_order(), pattern_id } }
-
-fn approve(scene: Cast) {
-  scene.customer.send(Server.orders.approve(scene.seen(), scene.sweater().sizes[0].repeats))
-}
-
-fn sizes(scene: Cast) -> List<(Int, Cm)> {
-  scene.sweater().sizes.map(fit => (fit.stitches, fit.around))
-}
 
 // The gauges that its journal has, from the oldest on.
 fn gauge_entries(scene: Cast) -> List<Gauge> {
@@ -71,9 +54,9 @@ fn mails_after(step: fn()) -> (Int, Int) {
 }
 
 fn check_sizes_at_18(family: Family) {
-  expect sizes(family.dad) == [(184, 102.2), (192, 106.7)]
-  expect sizes(family.mum) == [(168, 93.3), (176, 97.8)]
-  expect sizes(family.bo) == [(216, 120)]
+  expect family.dad.sizes() == [(184, 102.2), (192, 106.7)]
+  expect family.mum.sizes() == [(168, 93.3), (176, 97.8)]
+  expect family.bo.sizes() == [(216, 120)]
   for scene in family.all() { expect gauge_entries(scene) == [18] }
 }
 
@@ -103,7 +86,7 @@ test "it replaces another gauge, and leaves alone a sweater that has the same" {
     family.bo.set_gauge(20)
     bos = family.bo.sweater()
     expect mails_after(() => { expect family.dad.share_gauge(20) == 1 }) == (2, 0)
-    expect sizes(family.dad) == [(208, 104)] and sizes(family.mum) == [(184, 92), (192, 96)]
+    expect family.dad.sizes() == [(208, 104)] and family.mum.sizes() == [(184, 92), (192, 96)]
     expect family.all().map(gauge_entries) == [[20], [17, 20], [20]]
     expect family.bo.sweater() == bos
   })
@@ -111,12 +94,12 @@ test "it replaces another gauge, and leaves alone a sweater that has the same" {
 
 test "it doesn't reach another pattern, a sweater that she ordered, or one that she's given later" {
   play(() => {
-    (family, (una, una_id)) = (Family(), invited("Una", :knitter))
+    family = Family()
     dad = family.dad
-    alda = given(dad, dad.customer, in_pattern("alda"))
+    alda = dad.another(order_in("alda"))
     her_own =
-      given(Cast { ..dad, knitter: una, knitter_id: una_id }, dad.knitter, usual_order("Sif"))
-    later = dad.another("Eva", dad.knitter, dad.knitter_id)
+      dad.another(usual_order("Sif"), customer: dad.knitter, knitter: invited("Una", :knitter))
+    later = dad.another(usual_order("Eva"), :needs_knitter)
     expect dad.share_gauge(18) == 2
     later.give_to(dad.knitter_id)
     check_sizes_at_18(family)
@@ -132,7 +115,7 @@ test "a retired pattern is still itself, and a new one with its name and repeat 
     dad.admin.send(Server.patterns.set_retired(fjoll.id, true))
     dad.admin.send(Server.patterns.add(fjoll.chart, fjoll.name, fjoll.description))
     twins = dad.customer.send(Server.patterns.on_offer()).filter(it => it.name == fjoll.name)
-    newer = given(dad, dad.customer, in_pattern(twins[0].id))
+    newer = dad.another(order_in(twins[0].id))
 
     expect mails_after(() => { expect dad.share_gauge(18) == 2 }) == (2, 1)
     check_sizes_at_18(family)
@@ -145,7 +128,7 @@ test "it cancels the approval of each sweater whose gauge it changes, and of no 
     family = Family()
     family.mum.set_gauge(17)
     family.bo.set_gauge(18)
-    for scene in [copy family.mum, copy family.bo] { approve(scene) }
+    for scene in [copy family.mum, copy family.bo] { scene.take_to(:approved) }
     expect family.dad.share_gauge(18) == 1
     mums = family.mum.sweater()
     expect (mums.status, mums.lapse) == (:needs_approval, :gauge)
@@ -158,7 +141,7 @@ test "it passes over a sweater that's started, finished, canceled or no longer h
     family = Family()
     mum = family.mum
     mum.set_gauge(17)
-    approve(mum)
+    mum.take_to(:approved)
     (fate, refusal): (Str, Str) = each(
       ("started", "Knitting has started"),
       ("finished", "Knitting has started"),
@@ -170,7 +153,7 @@ test "it passes over a sweater that's started, finished, canceled or no longer h
     match fate {
       "started" => mum.move_on()
       "finished" => for _ in 0..5 { mum.move_on() }
-      "canceled" => mum.customer.send(Server.orders.cancel(mum.seen()))
+      "canceled" => mum.cancel()
       "handed back" => mum.knitter.send(Server.knitting.hand_back(mum.seen()))
       else => mum.give_to(invited("Una", :knitter).1)
     }
@@ -186,7 +169,7 @@ test "it passes over a sweater that's started, finished, canceled or no longer h
 test "a sweater that takes it gets a plan for its own arm" {
   play(() => {
     dad = assigned()
-    tailored = given(dad, dad.customer, tailored_order())
+    tailored = dad.another(tailored_order())
     expect dad.share_gauge(18) == 1
     expect tailored.sweater().sizes.map(fit => fit.plan?.yoke) == [256, 264]
     expect dad.sweater().sizes.all(fit => fit.plan is none)
@@ -219,10 +202,10 @@ test "a swatch of Fjöll never goes to her Aldas, even if this sweater becomes o
   play(() => {
     family = Family()
     dad = family.dad
-    alda = given(dad, dad.customer, in_pattern("alda"))
+    alda = dad.another(order_in("alda"))
     simulate(only: [], () => {
       sharing = Server.knitting.share_gauge(dad.swatched(), 18)
-      change = Server.orders.change(dad.id, Edit.of(usual_order(), in_pattern("alda")))
+      change = Server.orders.change(dad.id, Edit.of(usual_order(), order_in("alda")))
       replies = tasks.map_index(2, i => if i == 0 {
         dad.customer.post_call(change)
       } else {
@@ -241,7 +224,7 @@ test "of a shared gauge and another sweater's start at the same time, that sweat
     family = Family()
     (dad, mum) = (family.dad, family.mum)
     mum.set_gauge(17)
-    approve(mum)
+    mum.take_to(:approved)
     simulate(only: [], () => {
       sharing = Server.knitting.share_gauge(dad.swatched(), 18)
       cast_on = Server.knitting.move_on(mum.seen())
@@ -348,7 +331,7 @@ test "she's warned of the other approvals that it would cancel" with test_tabs {
     warnings = css("#gauge .warning")
     expect tab.count(warnings) == 0
 
-    for scene in [copy family.mum, copy family.bo] { approve(scene) }
+    for scene in [copy family.mum, copy family.bo] { scene.take_to(:approved) }
     both = "Saving this cancels the approval of 2 other sweaters."
     expect becomes_true(15s, () => tab.texts(warnings) == [Text(both)])
     tab.click(box)
@@ -364,14 +347,14 @@ test "she's warned of the other approvals that it would cancel" with test_tabs {
 
 test "the box is only there while another of her sweaters could take the gauge" with test_tabs {
   play(() => {
-    (dad, (una, una_id)) = (assigned(), invited("Una", :knitter))
-    alda = given(dad, dad.customer, in_pattern("alda"))
+    dad = assigned()
+    alda = dad.another(order_in("alda"))
     her_own =
-      given(Cast { ..dad, knitter: una, knitter_id: una_id }, dad.knitter, usual_order("Sif"))
+      dad.another(usual_order("Sif"), customer: dad.knitter, knitter: invited("Una", :knitter))
     tab = dad.tab_of(dad.knitter)
     expect tab.is_visible(field) and not has_box(tab)
 
-    mum = given(dad, dad.customer, usual_order("Mum"))
+    mum = dad.another(usual_order("Mum"))
     expect becomes_true(15s, () => has_box(tab))
     for scene in [alda, her_own] {
       other = scene.tab_of(scene.knitter)
@@ -379,12 +362,8 @@ test "the box is only there while another of her sweaters could take the gauge" 
     }
 
     mum.set_gauge(18)
-    approve(mum)
-    if each(true, false) {
-      mum.move_on()
-    } else {
-      mum.customer.send(Server.orders.cancel(mum.seen()))
-    }
+    mum.take_to(:approved)
+    if each(true, false) { mum.move_on() } else { mum.cancel() }
 
     expect becomes_true(15s, () => not has_box(tab))
   })
@@ -406,7 +385,7 @@ test "a tick for Fjöll doesn't become one for Alda when the customer changes th
     with test_tabs {
   play(() => {
     family = Family()
-    alda = given(family.dad, family.dad.customer, in_pattern("alda"))
+    alda = family.dad.another(order_in("alda"))
     tab = filled_in(family.dad, "18")
     is_overtaken = each(true, false)
     if is_overtaken {
@@ -430,9 +409,9 @@ test "a tick that went with a change of pattern doesn't come back with the patte
   play(() => {
     family = Family()
     (dad, mum) = (family.dad, family.mum)
-    if each(false, true) { _ = given(dad, dad.customer, in_pattern("alda")) }
+    if each(false, true) { _ = dad.another(order_in("alda")) }
     mum.set_gauge(17)
-    approve(mum)
+    mum.take_to(:approved)
     tab = filled_in(dad, "18")
     for (pattern_id, name) in [("alda", "Alda"), ("fjoll", "Fjöll")] {
       dad.change_pattern(pattern_id)
@@ -443,7 +422,7 @@ test "a tick that went with a change of pattern doesn't come back with the patte
     expect not tab.is_checked(box)
     tab.type(field, "18")
     tab.click("Save gauge")
-    expect sizes(dad) == [(184, 102.2), (192, 106.7)]
+    expect dad.sizes() == [(184, 102.2), (192, 106.7)]
     expect family.gauges() == [18, 17, none] and mum.sweater().status is :approved
   })
 }

@@ -45,14 +45,9 @@ test "a sweater's screen shows what was ordered, but not to a stranger" {
 
 test "what's waiting for a knitter comes first, and what's over comes last" {
   play(() => {
-    var scene = cast.assigned()
-    for wearer in ["Mom", "Jón"] {
-      scene.id = scene.customer.send(Server.orders.place(usual_order(wearer)))
-      scene.give_to(scene.knitter_id)
-      scene.set_gauge(18)
-    }
-
-    scene.customer.send(Server.orders.cancel(scene.seen()))
+    scene = cast.assigned()
+    _ = scene.another(usual_order("Mom"), :needs_approval)
+    scene.another(usual_order("Jón"), :needs_approval).cancel()
     _ = scene.knitter.send(Server.orders.place(usual_order("Sif")))
     tab = scene.knitter.open_tab("/")
     expect tab.texts(css("h1")) == ["On your needles", "Your sweaters"]

@@ -298,7 +298,7 @@ test "a new body length needs a new approval, and the knitter then knits to it" 
     expect scene.customer.send(Server.orders.approve(showing_42, 24)) fails e
       and e.code == "changed_elsewhere"
 
-    scene.customer.send(Server.orders.approve(scene.seen(), 24))
+    scene.approve(24)
     expect scene.knitter.send(Server.knitting.move_on(showing_42)) fails e
       and e.code == "changed_elsewhere"
     scene.move_on()

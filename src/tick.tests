@@ -2,8 +2,9 @@
 import test_tabs { css }
 import server/scenarios { wait }
 import ../share/sizing { Gauge }
-import ./cast { Cast, assigned }
+import ./cast { assigned }
 import ./main { play }
+import ./orders { usual_order }
 
 with scenarios, test_tabs
 
@@ -14,13 +15,6 @@ type Events = List<Event> where it.size <= 10
 const field = "Stitches across 10 cm"
 const box = css("#gauge [type=checkbox]")
 
-fn two_sweaters() -> (Cast, Cast) {
-  dad = assigned()
-  mum = dad.another("Mum", dad.knitter, dad.knitter_id)
-  mum.give_to(mum.knitter_id)
-  (dad, mum)
-}
-
 fn other_pattern(pattern_id: Str) -> Text {
   if pattern_id == "fjoll" { "alda" } else { "fjoll" }
 }
@@ -28,7 +22,8 @@ fn other_pattern(pattern_id: Str) -> Text {
 // The box is ticked just if she has ticked it since the last save, and it has been there for the
 // same pattern ever since. Mum's takes a gauge just if it is.
 fn check_ticks(events: [Event]) {
-  (dad, mum) = two_sweaters()
+  dad = assigned()
+  mum = dad.another(usual_order("Mum"))
   tab = dad.tab_of(dad.knitter)
   var dads: Text = "fjoll", mums: Text = "fjoll", has_mums = true, is_ticked = false
   for number, event in events {
@@ -83,7 +78,8 @@ test "no two events bring a tick back" {
 // Stet's pages put back what was entered in a form that was left, as soon as its field is drawn.
 test "a tick that she left behind isn't put back after Back" {
   play(() => {
-    (dad, mum) = two_sweaters()
+    dad = assigned()
+    mum = dad.another(usual_order("Mum"))
     tab = dad.tab_of(dad.knitter)
     tab.click(box)
     tab.click("Patterns")
@@ -104,7 +100,8 @@ test "a tick that she left behind isn't put back after Back" {
 
 test "she can tick and untick it by its label, or with the keyboard" {
   play(() => {
-    (dad, mum) = two_sweaters()
+    dad = assigned()
+    mum = dad.another(usual_order("Mum"))
     (tab, has_mouse) = (dad.tab_of(dad.knitter), each(true, false))
     for is_ticked in [true, false, true] {
       if has_mouse {
