@@ -1,8 +1,9 @@
 // Scenes get their users from `joined`, `signed_in` and `join_by_form`, and from people.tests.
 import test_tabs { BrowserTab, css, open_tab }
 import server/scenarios {
-  Checkpoint, Reply, TestClient, anonymous, as_user, becomes_true, checkpoint, last_as_reply,
+  Checkpoint, Reply, TestClient, anonymous, as_user, becomes_true, checkpoint,
 }
+import ./mailbag { mail_since }
 import ./main { play }
 import ./people { invited }
 
@@ -20,13 +21,10 @@ fn post_join(name: Str, code: Text?) -> Reply {
     .post_call(Server.account.join(name, "{name.lower_ascii()}@example.com", "a-password", code))
 }
 
-// Returns the code in the newest mail to them, which starts with that or with a link that ends in
-// it.
+// Returns the code in the newest mail to them, as soon as one has come.
 pub fn mailed_code(name: Str, since: Checkpoint) -> Text {
-  to_them: Text = "MAIL {name.lower_ascii()}@example.com"
-  expect becomes_true(20s, () => not since.outgoing_calls(to_them).is_empty())
-  line = copy last_as_reply(since.outgoing_calls(to_them)).body.lines()[0]
-  Text(line.cut('#').1 else line)
+  expect becomes_true(20s, () => not mail_since(since).to(name.lower_ascii()).is_empty())
+  mail_since(since).to(name.lower_ascii()).last()?.code() else never
 }
 
 // The settings in `play` add an admin, who is `signed_in("admin")`.

@@ -1,8 +1,9 @@
 // Signing in and getting a reset link from the page, with an address that isn't plain ASCII.
 import smtp
 import test_tabs { BrowserTab, css, open_tab }
-import server/scenarios { anonymous, checkpoint, last_as_reply, wait }
+import server/scenarios { anonymous }
 import ./account { signed_in }
+import ./mailbag { Mail, mail_after }
 import ./main { play, play_with_admin }
 import ./reset
 import ./people
@@ -20,21 +21,12 @@ fn sign_in(tab: BrowserTab, typed: Str, password: Str) {
   tab.click("Sign in")
 }
 
-// The codes in the mails that a step causes.
-fn codes_after(step: fn()) -> List<Text> {
-  since = checkpoint()
-  step()
-  wait(1m)
-  since.outgoing_calls("MAIL")
-    .map(mail => Text(last_as_reply([copy mail]).body.lines()[0].cut('#').1 else ""))
-}
-
-fn ask_for_links(typed: Str) -> List<Text> {
+fn ask_for_links(typed: Str) -> List<Mail> {
   tab = open_tab("/forgot-password", browser: "forgetful")
   tab.type("Email", typed)
-  codes = codes_after(() => tab.click("Send a link"))
+  sent = mail_after(() => tab.click("Send a link"))
   tab.close()
-  codes
+  sent.all
 }
 
 // The account was saved under one address, and its owner types the other.
@@ -45,9 +37,9 @@ fn check_way_in(saved: Str, typed: Str) {
   sign_in(tab, typed, "a-password")
   expect tab.is_visible("Sign out")
 
-  codes = ask_for_links(typed)
-  expect codes.size == 1
-  anonymous().send(Server.reset.set_password(codes[0], "another-password"))
+  links = ask_for_links(typed)
+  expect links.size == 1
+  anonymous().send(Server.reset.set_password(links[0].code(), "another-password"))
   anonymous().send(Server.account.sign_in(saved, "another-password"))
 }
 
@@ -102,8 +94,8 @@ test "whatever Chromium made of an address, typing the same again signs in and g
       office.click("Invite someone")
       office.type("Their name", "Una")
       office.type("Their email", typed)
-      codes = codes_after(() => office.click("Invite"))
-      anonymous().send(Server.reset.set_password(codes[0], "a-password"))
+      sent = mail_after(() => office.click("Invite"))
+      anonymous().send(Server.reset.set_password(sent.all[0].code(), "a-password"))
 
       sign_in(tab, typed, "a-password")
       tab.click("Sign out")
@@ -120,8 +112,8 @@ test "if each spelling has an account, the password says which, and each gets a 
   play_with_admin(typed, () => {
     admin =
       anonymous().with_login(anonymous().post_call(Server.account.sign_in(typed, "a-password")))
-    codes = codes_after(() => admin.send(Server.people.invite("Twin", in_ascii, :customer)))
-    anonymous().send(Server.reset.set_password(codes[0], "twins-password"))
+    sent = mail_after(() => admin.send(Server.people.invite("Twin", in_ascii, :customer)))
+    anonymous().send(Server.reset.set_password(sent.all[0].code(), "twins-password"))
 
     tab = open_tab("/", browser: "owner")
     sign_in(tab, typed, "a-wrong-one")
@@ -137,8 +129,8 @@ test "a disabled account doesn't shut out the one with the other spelling, or ge
   play(() => {
     admin = signed_in("admin")
     for address in [typed, in_ascii] {
-      codes = codes_after(() => admin.send(Server.people.invite(address, address, :customer)))
-      anonymous().send(Server.reset.set_password(codes[0], "a-password"))
+      sent = mail_after(() => admin.send(Server.people.invite(address, address, :customer)))
+      anonymous().send(Server.reset.set_password(sent.all[0].code(), "a-password"))
     }
 
     signing_in = Server.account.sign_in(typed, "a-password")

@@ -3,13 +3,14 @@
 import calls { Edit }
 import tasks
 import test_tabs
-import server/scenarios { checkpoint, wait }
+import server/scenarios { wait }
 import ../share/sizing { Gauge }
 import ./account { joined, signed_in }
 import ./cast { Cast, gauged, ordered }
 import ./desk
 import ./journal
 import ./knitting
+import ./mailbag { mail_after }
 import ./main { play }
 import ./orders { Order, usual_order }
 import ./sweaters
@@ -71,10 +72,8 @@ test "each act stops at its daily limit, which holds up nobody else, no other ki
     for _ in 0..act.daily { expect act.try_in(scene) }
 
     wait(1h)
-    (since, entries) = (checkpoint(), scene.customer.send(Server.journal.entries(scene.id)))
-    expect not act.try_in(scene)
-    wait(1m)
-    expect since.outgoing_calls("MAIL").is_empty()
+    entries = scene.customer.send(Server.journal.entries(scene.id))
+    expect mail_after(() => { expect not act.try_in(scene) }).all.is_empty()
     expect scene.customer.send(Server.journal.entries(scene.id)) == entries
 
     for other in Act.all {

@@ -1,8 +1,9 @@
 // Canceling takes a commission's measurements, sizes and journal back from its knitter.
 import test_tabs { css }
-import server/scenarios { becomes_true, checkpoint, kill, last_as_reply, start, wait }
+import server/scenarios { becomes_true, kill, start }
 import ./cast { approved, canceled, finished }
 import ./journal
+import ./mailbag { mail_after }
 import ./main { play }
 
 with scenarios, test_tabs
@@ -53,11 +54,8 @@ test "a knitter's screen that's open loses the plan, and she isn't sent it again
 test "the mail about a canceled commission leads its knitter to her list" {
   play(() => {
     scene = approved()
-    wait(1m)
-    since = checkpoint()
-    scene.cancel()
-    wait(1m)
-    expect last_as_reply(since.outgoing_calls("MAIL sif@example.com")).body.lines()
+    sent = mail_after(() => scene.cancel())
+    expect sent.to("sif")[0].body.lines()
       == ["Your customer has canceled a commission.", "", "https://app.example"]
   })
 }

@@ -8,6 +8,7 @@ import ./cast { Cast }
 import ./desk
 import ./journal
 import ./knitting { Swatched }
+import ./mailbag { mail_since }
 import ./main { play }
 import ./orders { Order, usual_order }
 import ./people { invited }
@@ -260,7 +261,7 @@ fn check_steps(steps: [Step]) {
         plans[i] != before[i] and person != by and is_theirs
       })
 
-      expect since.outgoing_calls("MAIL {person.name}@example.com").size == told_of
+      expect mail_since(since).to(person.name).size == told_of
 
       client = clients[Int(person)]
       listed = client.send(Server.sweaters.mine())

@@ -5,8 +5,8 @@ import test_tabs { css }
 import server/scenarios { becomes_true, wait }
 import ./cast { Cast, approved, assigned, gauged }
 import ./knitting
+import ./mailbag { mail_after }
 import ./main { play }
-import ./news_mail { mail_after }
 import ./orders { order_in, usual_order }
 
 with scenarios, test_tabs
@@ -19,8 +19,8 @@ test "a new pattern needs a new gauge, and nothing is approved or knitted until 
     (ann, sif) =
       (scene.customer.open_tab("/sweaters/{scene.id}/change"), scene.tab_of(scene.knitter))
     ann.click("Alda")
-    expect mail_after(() => ann.click("Save changes"))
-      == ([], ["Your customer has changed an order."])
+    expect mail_after(() => ann.click("Save changes")).news()
+      == ["sif: Your customer has changed an order."]
     sweater = scene.sweater()
     expect (sweater.knitter, sweater.gauge, sweater.approved) == ("Sif", none, none)
 
@@ -69,7 +69,7 @@ test "a new pattern empties what she has typed, and says why" {
     tab.type(field, "18")
     expect tab.texts(css(".gauge [role=status]")).is_empty()
 
-    (to_ann, _) = mail_after(() => {
+    sent = mail_after(() => {
       scene.change_pattern("alda")
       expect becomes_true(15s, () => tab.has_text(css(".gauge"), "Knit a swatch of Alda"))
       expect tab.value(field) == "" and not tab.has_text(css("body"), "You had typed")
@@ -78,7 +78,7 @@ test "a new pattern empties what she has typed, and says why" {
       tab.click("Save gauge")
     })
 
-    expect scene.sweater().gauge is none and to_ann.is_empty()
+    expect scene.sweater().gauge is none and sent.to("ann").is_empty()
     tab.type(field, "20")
     tab.click("Save gauge")
     expect scene.sweater().gauge == 20 and tab.texts(css(".gauge [role=status]")).is_empty()
@@ -91,13 +91,13 @@ test "a gauge that's on its way when the pattern changes is refused, and she's t
     if each(false, true) { scene.set_gauge(17) }
     tab = scene.tab_of(scene.knitter)
     tab.type(field, "18")
-    (to_ann, _) = mail_after(() => {
+    sent = mail_after(() => {
       tab.set_network(each(:late_request(2s), :lost_request(1)))
       tab.click("Save gauge")
       scene.change_pattern("alda")
     })
 
-    expect scene.sweater().gauge is none and to_ann.is_empty()
+    expect scene.sweater().gauge is none and sent.to("ann").is_empty()
     expect tab.has_text(css("body"), "pattern has changed, so your gauge wasn't saved")
     expect tab.value(field) == "" and not tab.is_visible("Your gauge is saved.")
   })

@@ -1,9 +1,10 @@
-import server/scenarios { checkpoint, last_as_reply, wait }
+import server/scenarios { checkpoint, wait }
 import ../share/sizing { Measurements, Tailoring }
 import ./cast { approved, assigned, gauged, ordered, started }
 import ./desk
 import ./journal
 import ./knitting
+import ./mailbag { mail_after, mail_since }
 import ./main { play }
 import ./orders { Order, order_in, usual_order }
 import ./people { id_of, invited }
@@ -11,37 +12,28 @@ import ./sweaters
 
 with scenarios
 
-// Returns the first line of each mail that a step causes, to Ann and to Sif.
-pub fn mail_after(step: fn()) -> (List<Text>, List<Text>) {
-  wait(1m)
-  since = checkpoint()
-  step()
-  wait(1m)
-  (first_lines(since, "ann"), first_lines(since, "sif"))
-}
-
-fn first_lines(since: scenarios.Checkpoint, name: Str) -> List<Text> {
-  since.outgoing_calls("MAIL {name}@example.com")
-    .map(call => Text(last_as_reply([copy call]).body.lines()[0]))
-}
-
 test "each step is mailed to whoever didn't take it" {
   play(() => {
     scene = ordered()
-    expect mail_after(() => scene.give_to(scene.knitter_id))
-      == (["Your sweater has a knitter."], ["You have a new commission."])
-    expect mail_after(() => scene.set_gauge(18)) == (["Your sizes are ready."], [])
-    expect mail_after(() => scene.approve(24)) == ([], ["A size is approved, so you can cast on."])
-    expect mail_after(() => scene.move_on()) == (["The knitting has started."], [])
+    expect mail_after(() => scene.give_to(scene.knitter_id)).news()
+      == ["ann: Your sweater has a knitter.", "sif: You have a new commission."]
+    expect mail_after(() => scene.set_gauge(18)).news() == ["ann: Your sizes are ready."]
+    expect mail_after(() => scene.approve(24)).news()
+      == ["sif: A size is approved, so you can cast on."]
+    expect mail_after(() => scene.move_on()).news() == ["ann: The knitting has started."]
   })
 }
 
 test "a canceled approval is mailed, and so is a knitter who loses the commission" {
   play(() => {
     (scene, (_, una_id)) = (approved(), invited("Una", :knitter))
-    expect mail_after(() => scene.set_gauge(19)) == (["Your sweater will need a new approval."], [])
-    expect mail_after(() => scene.give_to(una_id))
-      == (["Your sweater has a knitter."], ["A commission has been taken off your list."])
+    expect mail_after(() => scene.set_gauge(19)).news()
+      == ["ann: Your sweater will need a new approval."]
+    expect mail_after(() => scene.give_to(una_id)).news() == [
+      "ann: Your sweater has a knitter.",
+      "sif: A commission has been taken off your list.",
+      "una: You have a new commission.",
+    ]
   })
 }
 
@@ -55,31 +47,36 @@ test "a knitter is mailed when the order is changed, whether or not that cancels
       usual_order("Mom"),
     )
 
-    expect mail_after(() => scene.change_to(changed))
-      == ([], ["Your customer has changed an order."])
+    expect mail_after(() => scene.change_to(changed)).news()
+      == ["sif: Your customer has changed an order."]
   })
 }
 
 test "a knitter is mailed when the size changes, its approval is taken back, or it's canceled" {
   play(() => {
     scene = approved()
-    expect mail_after(() => scene.approve(23)) == ([], ["A size is approved, so you can cast on."])
+    expect mail_after(() => scene.approve(23)).news()
+      == ["sif: A size is approved, so you can cast on."]
     expect mail_after(() => scene.customer.send(Server.orders.take_back_approval(scene.seen())))
-      == ([], ["Your customer has taken back an approval."])
-    expect mail_after(() => scene.cancel()) == ([], ["Your customer has canceled a commission."])
+        .news()
+      == ["sif: Your customer has taken back an approval."]
+    expect mail_after(() => scene.cancel()).news()
+      == ["sif: Your customer has canceled a commission."]
   })
 }
 
 test "a customer is mailed when they lose their knitter, or their order is declined" {
   play(() => {
-    (scene, finding) = (assigned(), "We're finding you another knitter.")
-    expect mail_after(() => scene.knitter.send(Server.knitting.hand_back(scene.seen())))
-      == ([Text(finding)], [])
+    scene = assigned()
+    expect mail_after(() => scene.knitter.send(Server.knitting.hand_back(scene.seen()))).news()
+      == ["ann: We're finding you another knitter."]
     scene.give_to(scene.knitter_id)
-    expect mail_after(() => scene.give_to(none))
-      == ([Text(finding)], ["A commission has been taken off your list."])
-    expect mail_after(() => scene.admin.send(Server.desk.decline(scene.assignment())))
-      == (["We can't take your order."], [])
+    expect mail_after(() => scene.give_to(none)).news() == [
+      "ann: We're finding you another knitter.",
+      "sif: A commission has been taken off your list.",
+    ]
+    expect mail_after(() => scene.admin.send(Server.desk.decline(scene.assignment()))).news()
+      == ["ann: We can't take your order."]
   })
 }
 
@@ -87,19 +84,20 @@ test "a customer is mailed at each stage" {
   play(() => {
     scene = started()
     for _ in 0..3 {
-      expect mail_after(() => scene.move_on()) == (["Your sweater has reached its next stage."], [])
+      expect mail_after(() => scene.move_on()).news()
+        == ["ann: Your sweater has reached its next stage."]
     }
 
-    expect mail_after(() => scene.move_on()) == (["Your sweater is finished."], [])
+    expect mail_after(() => scene.move_on()).news() == ["ann: Your sweater is finished."]
   })
 }
 
 test "a step that changes nothing isn't mailed, and nor is a knitter who's disabled" {
   play(() => {
     scene = approved()
-    expect mail_after(() => scene.set_gauge(18)) == ([], [])
+    expect mail_after(() => scene.set_gauge(18)).all.is_empty()
     scene.admin.send(Server.people.set_disabled(scene.knitter_id, true))
-    expect mail_after(() => scene.cancel()) == ([], [])
+    expect mail_after(() => scene.cancel()).all.is_empty()
   })
 }
 
@@ -108,7 +106,7 @@ test "a coordinator can't hide a new knitter from the customer by disabling them
     (scene, (kata, _), (second, second_id)) =
       (ordered(), invited("Kata", :coordinator), invited("Una", :knitter))
     ann_id = id_of(kata, "ann")
-    (to_ann, _) = mail_after(() => {
+    sent = mail_after(() => {
       kata.send(Server.people.set_disabled(ann_id, true))
       kata.send(Server.desk.assign(scene.assignment(), second_id))
       expect second.send(Server.sweaters.one(scene.id)).design.measurements.chest == 96
@@ -116,7 +114,7 @@ test "a coordinator can't hide a new knitter from the customer by disabling them
       kata.send(Server.people.set_disabled(ann_id, false))
     })
 
-    expect to_ann == ["Your sweater has a knitter."]
+    expect sent.news() == ["ann: Your sweater has a knitter.", "una: You have a new commission."]
   })
 }
 
@@ -129,7 +127,7 @@ test "whenever someone new can see the measurements, the customer gets a mail ab
       (each(ordered(), assigned(), gauged(), approved()), invited("Una", :knitter))
     disable = Server.people.set_disabled(id_of(scene.admin, "ann"), true)
     disabling = each(Disabling.all)
-    (to_ann, _) = mail_after(() => {
+    sent = mail_after(() => {
       if disabling is :beforehand { scene.admin.send(disable) }
       if disabling is :while_mail_waits { scenarios.set_peer("smtp", :down) }
       scene.give_to(una_id)
@@ -138,7 +136,8 @@ test "whenever someone new can see the measurements, the customer gets a mail ab
       wait(1h)
     })
 
-    expect to_ann.size == 1 and to_ann[0].contains("knitter")
+    to_ann = sent.to("ann")
+    expect to_ann.size == 1 and to_ann[0].first_line().contains("knitter")
   })
 }
 
@@ -154,7 +153,7 @@ test "a mail waits for a relay that's down, even through a crash" {
     scenarios.set_peer("smtp", :ok)
     scenarios.start([])
     wait(1h)
-    expect first_lines(since, "sif") == ["Your customer has canceled a commission."]
+    expect mail_since(since).news() == ["sif: Your customer has canceled a commission."]
   })
 }
 
@@ -190,10 +189,10 @@ test "none of the four measurements reaches a mail or the log, and no mail has a
       expect since.places_reached(secret) == []
     }
 
-    mails = since.outgoing_calls("MAIL").map(call => copy last_as_reply([copy call]).body)
+    mails = mail_since(since).all
     expect mails.size >= 7
     for mail in mails {
-      expect not mail.replace(scene.id, "").bytes.any(sign => sign.is_digit())
+      expect not mail.body.replace(scene.id, "").bytes.any(sign => sign.is_digit())
     }
   })
 }
@@ -202,34 +201,38 @@ test "an answer is mailed at once, and so is a message about another sweater" {
   play(() => {
     scene = assigned()
     other = scene.another(usual_order("Mom"))
-    to_sif: (List<Text>, List<Text>) = ([], ["Your customer has written to you."])
-    expect mail_after(() => scene.customer.send(Server.journal.write(scene.id, "Hello"))) == to_sif
-    expect mail_after(() => scene.customer.send(Server.journal.write(other.id, "Hello"))) == to_sif
-    expect mail_after(() => scene.knitter.send(Server.journal.write(scene.id, "Hello")))
-      == (["Your knitter has written to you."], [])
+    to_sif: List<Text> = ["sif: Your customer has written to you."]
+    expect mail_after(() => scene.customer.send(Server.journal.write(scene.id, "Hello"))).news()
+      == to_sif
+    expect mail_after(() => scene.customer.send(Server.journal.write(other.id, "Hello"))).news()
+      == to_sif
+    expect mail_after(() => scene.knitter.send(Server.journal.write(scene.id, "Hello"))).news()
+      == ["ann: Your knitter has written to you."]
 
     // A step of her own isn't a message, so what she writes next doesn't follow one.
     other.set_gauge(18)
-    expect mail_after(() => scene.knitter.send(Server.journal.write(other.id, "It's 18."))).0.size
-      == 1
+    expect mail_after(() => scene.knitter.send(Server.journal.write(other.id, "It's 18.")))
+        .recipients()
+      == ["ann"]
   })
 }
 
 test "a run of messages makes one mail, which has a link and none of their words" {
   play(() => {
     scene = assigned()
-    wait(1m)
-    since = checkpoint()
-    for text in ["His waist is 88.", "No, 89."] {
-      scene.customer.send(Server.journal.write(scene.id, text))
-    }
+    sent = mail_after(() => {
+      for text in ["His waist is 88.", "No, 89."] {
+        scene.customer.send(Server.journal.write(scene.id, text))
+      }
 
-    wait(2h)
-    sent = since.outgoing_calls("MAIL sif@example.com")
-    expect sent.size == 1
-    expect last_as_reply(sent).body.lines()
+      wait(2h)
+    })
+
+    expect sent.recipients() == ["sif"]
+    expect sent.all[0].body.lines()
       == ["Your customer has written to you.", "", "https://app.example/sweaters/{scene.id}"]
-    expect mail_after(() => scene.customer.send(Server.journal.write(scene.id, "Any news?"))).1.size
-      == 1
+    expect mail_after(() => scene.customer.send(Server.journal.write(scene.id, "Any news?")))
+        .recipients()
+      == ["sif"]
   })
 }

@@ -1,8 +1,9 @@
 import test_tabs { css, open_tab }
-import server/scenarios { TestClient, anonymous, checkpoint, wait }
+import server/scenarios { TestClient, anonymous, checkpoint }
 import ./account { mailed_code, signed_in }
 import ./cast { approved }
 import ./desk
+import ./mailbag { mail_after }
 import ./main { play }
 import ./people
 import ./reset
@@ -119,12 +120,13 @@ test "a coordinator can't make her own second address a knitter" with scenarios 
 
 // It's refused, and nothing is saved or mailed.
 fn check_cant_invite_knitter(staff: TestClient, name: Str) {
-  wait(1m)
-  (before, since) = (staff.send(Server.people.list()), checkpoint())
-  expect staff.send(Server.people.invite("Sif", "{name}@example.com", :knitter)) fails e
-    and e.kind is :forbidden
-  wait(1m)
-  expect since.outgoing_calls("MAIL").is_empty() and staff.send(Server.people.list()) == before
+  before = staff.send(Server.people.list())
+  sent = mail_after(() => {
+    expect staff.send(Server.people.invite("Sif", "{name}@example.com", :knitter)) fails e
+      and e.kind is :forbidden
+  })
+
+  expect sent.all.is_empty() and staff.send(Server.people.list()) == before
 }
 
 test "only an admin's form offers the knitter's role" with scenarios, test_tabs {

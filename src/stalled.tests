@@ -1,12 +1,13 @@
 // While its knitter is disabled, a commission has nobody working on it, and its customer is told.
 import tasks
 import test_tabs { css }
-import server/scenarios { TestClient, becomes_true, checkpoint, last_as_reply, wait }
+import server/scenarios { TestClient, becomes_true, checkpoint, wait }
 import ../share/progress { Status }
 import ./account { signed_in }
 import ./cast { Cast, approved, finished, ordered, started }
 import ./desk
 import ./journal
+import ./mailbag { Mail, mail_after, mail_since }
 import ./main { play }
 import ./orders { usual_order }
 import ./people { id_of, invited }
@@ -18,20 +19,17 @@ with scenarios, test_tabs
 const stopped = "Sif is no longer working on it, so the knitting has stopped."
 const finding = "Sif is no longer working on it. We'll find you another knitter."
 
-// Returns the link in each mail that Ann gets when Sif is disabled, twice over.
-fn disable_sif(scene: Cast, staff: TestClient) -> List<Text> {
-  wait(1m)
-  since = checkpoint()
+// The second time is never news.
+fn disable_twice(scene: Cast, staff: TestClient) {
   for _ in 0..2 {
     staff.send(Server.people.set_disabled(scene.knitter_id, true))
   }
+}
 
-  wait(1m)
-  since.outgoing_calls("MAIL ann@example.com").map(call => {
-    lines = last_as_reply([copy call]).body.lines().map(line => Text(line))
-    expect lines.size == 3 and lines[0] == "Your knitter is no longer working on your sweater."
-    copy lines[2]
-  })
+// The one mail that Ann gets about this sweater.
+fn stall_mail(scene: Cast) -> Mail {
+  link = "https://app.example/sweaters/{scene.id}"
+  Mail { to: "ann", body: "Your knitter is no longer working on your sweater.\n\n{link}\n" }
 }
 
 test "a customer is told that the knitting has stopped, until their knitter is back" {
@@ -39,7 +37,7 @@ test "a customer is told that the knitting has stopped, until their knitter is b
     (scene, (kata, _), (_, una_id)) =
       (started(), invited("Kata", :coordinator), invited("Una", :knitter))
     (list, screen) = (scene.customer.open_tab("/"), scene.tab_of(scene.customer))
-    expect disable_sif(scene, kata) == ["https://app.example/sweaters/{scene.id}"]
+    expect mail_after(() => disable_twice(scene, kata)).all == [stall_mail(scene)]
     for tab in [copy list, copy screen] {
       expect tab.is_visible(stopped) and not tab.screen().contains("is knitting")
       expect tab.attribute("Order again", "href") == "/order?pattern=fjoll&colors=ash"
@@ -67,7 +65,7 @@ test "before it's started, a customer is told that another knitter will be found
   play(() => {
     (scene, (kata, _), (_, una_id)) =
       (approved(), invited("Kata", :coordinator), invited("Una", :knitter))
-    expect disable_sif(scene, kata).size == 1
+    expect mail_after(() => disable_twice(scene, kata)).all == [stall_mail(scene)]
     tabs = [scene.customer.open_tab("/"), scene.tab_of(scene.customer)]
     for tab in tabs {
       expect tab.is_visible(finding) and not tab.screen().contains("can cast on")
@@ -89,8 +87,8 @@ test "before it's started, a customer is told that another knitter will be found
 
 test "a customer whose sweater is finished isn't told anything" {
   play(() => {
-    scene = finished()
-    expect disable_sif(scene, invited("Kata", :coordinator).0).is_empty()
+    (scene, (kata, _)) = (finished(), invited("Kata", :coordinator))
+    expect mail_after(() => disable_twice(scene, kata)).all.is_empty()
     expect scene.tab_of(scene.customer).is_visible("Your sweater is finished.")
   })
 }
@@ -121,16 +119,16 @@ test "at every status, a customer is told just while their knitter is disabled, 
     for is_disabled in [false, true, true, false, true] {
       admin.send(Server.people.set_disabled(unas.knitter_id, is_disabled))
       wait(1m)
-      mails = since.outgoing_calls("MAIL").map(call => copy last_as_reply([copy call]).body)
+      mails = mail_since(since).all
       is_news = is_disabled and not was_disabled
       expect mails.size == (if is_news { 4 } else { 0 })
-      expect since.outgoing_calls("MAIL ann@example.com").size == mails.size
+      expect mails.all(mail => mail.to == "ann")
       expect (tab.screen() == usual) == not is_disabled
       expect tab.count(css("li p", showing: "no longer")) == (if is_disabled { 4 } else { 0 })
 
       for i, scene in scenes {
         notice = if is_disabled { notice_at(Status.all[i]) } else { none }
-        expect mails.any(mail => mail.contains(scene.id)) == (is_news and notice is not none)
+        expect mails.has(stall_mail(scene)) == (is_news and notice is not none)
         screen = scene.tab_of(ann)
         expect screen.screen().contains("no longer") == (notice is not none)
         if notice is some(text) { expect screen.is_visible(text) }
@@ -158,7 +156,7 @@ test "of two who disable a knitter at the same time, only one causes a mail" {
       )
       expect replies.all(reply => reply.status() == 200)
       wait(1m)
-      expect since.outgoing_calls("MAIL ann@example.com").size == 1
+      expect mail_since(since).all == [stall_mail(scene)]
     })
   })
 }
@@ -169,10 +167,10 @@ test "a customer who is disabled, or who disables their own knitter, isn't maile
     ann_id = id_of(scene.admin, "ann")
     if each(false, true) {
       scene.admin.send(Server.people.set_disabled(ann_id, true))
-      expect disable_sif(scene, scene.admin).is_empty()
+      expect mail_after(() => disable_twice(scene, scene.admin)).all.is_empty()
     } else {
       scene.admin.send(Server.people.set_role(ann_id, :coordinator))
-      expect disable_sif(scene, scene.customer).is_empty()
+      expect mail_after(() => disable_twice(scene, scene.customer)).all.is_empty()
       expect scene.tab_of(scene.customer).is_visible(stopped)
     }
   })

@@ -2,12 +2,13 @@
 import calls { Edit, Seen }
 import tasks
 import test_tabs { BrowserTab, css }
-import server/scenarios { TestClient, becomes_true, checkpoint, wait }
+import server/scenarios { TestClient, becomes_true, wait }
 import ../share/sizing { Gauge, Measurements }
 import ./account { joined }
 import ./cast { Cast, assigned }
 import ./journal
 import ./knitting { Swatched }
+import ./mailbag { mail_after }
 import ./main { play }
 import ./orders { Order, order_in, tailored_order, usual_order }
 import ./patterns
@@ -40,19 +41,6 @@ fn gauge_entries(scene: Cast) -> List<Gauge> {
   })
 }
 
-// How many mails a step causes to Ann and to Bo. Sif gets none.
-fn mails_after(step: fn()) -> (Int, Int) {
-  wait(1m)
-  since = checkpoint()
-  step()
-  wait(1m)
-  expect since.outgoing_calls("MAIL sif@example.com").is_empty()
-  (
-    since.outgoing_calls("MAIL ann@example.com").size,
-    since.outgoing_calls("MAIL bo@example.com").size,
-  )
-}
-
 fn check_sizes_at_18(family: Family) {
   expect family.dad.sizes() == [(184, 102.2), (192, 106.7)]
   expect family.mum.sizes() == [(168, 93.3), (176, 97.8)]
@@ -63,7 +51,8 @@ fn check_sizes_at_18(family: Family) {
 test "each sweater gets its own sizes, its own entry and its own mail" {
   play(() => {
     family = Family()
-    expect mails_after(() => { expect family.dad.share_gauge(18) == 2 }) == (2, 1)
+    expect mail_after(() => { expect family.dad.share_gauge(18) == 2 }).recipients()
+      == ["ann", "ann", "bo"]
     check_sizes_at_18(family)
   })
 }
@@ -73,8 +62,9 @@ test "a gauge can be shared after it's saved, and sharing it again does nothing"
     family = Family()
     family.dad.set_gauge(18)
     expect family.gauges() == [18, none, none]
-    expect mails_after(() => { expect family.dad.share_gauge(18) == 2 }) == (1, 1)
-    expect mails_after(() => { expect family.dad.share_gauge(18) == 0 }) == (0, 0)
+    expect mail_after(() => { expect family.dad.share_gauge(18) == 2 }).recipients()
+      == ["ann", "bo"]
+    expect mail_after(() => { expect family.dad.share_gauge(18) == 0 }).all.is_empty()
     check_sizes_at_18(family)
   })
 }
@@ -85,7 +75,8 @@ test "it replaces another gauge, and leaves alone a sweater that has the same" {
     family.mum.set_gauge(17)
     family.bo.set_gauge(20)
     bos = family.bo.sweater()
-    expect mails_after(() => { expect family.dad.share_gauge(20) == 1 }) == (2, 0)
+    expect mail_after(() => { expect family.dad.share_gauge(20) == 1 }).recipients()
+      == ["ann", "ann"]
     expect family.dad.sizes() == [(208, 104)] and family.mum.sizes() == [(184, 92), (192, 96)]
     expect family.all().map(gauge_entries) == [[20], [17, 20], [20]]
     expect family.bo.sweater() == bos
@@ -117,7 +108,8 @@ test "a retired pattern is still itself, and a new one with its name and repeat 
     twins = dad.customer.send(Server.patterns.on_offer()).filter(it => it.name == fjoll.name)
     newer = dad.another(order_in(twins[0].id))
 
-    expect mails_after(() => { expect dad.share_gauge(18) == 2 }) == (2, 1)
+    expect mail_after(() => { expect dad.share_gauge(18) == 2 }).recipients()
+      == ["ann", "ann", "bo"]
     check_sizes_at_18(family)
     expect newer.sweater().gauge is none
   })
@@ -161,7 +153,8 @@ test "it passes over a sweater that's started, finished, canceled or no longer h
     before = mum.sweater()
     expect mum.share_gauge(18) fails e and e.message.starts_with(refusal)
     expect family.dad.sweater().gauge is none
-    expect mails_after(() => { expect family.dad.share_gauge(18) == 1 }) == (1, 1)
+    expect mail_after(() => { expect family.dad.share_gauge(18) == 1 }).recipients()
+      == ["ann", "bo"]
     expect mum.sweater() == before and family.bo.sweater().gauge == 18
   })
 }

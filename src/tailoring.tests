@@ -8,8 +8,8 @@ import ../share/sizing { Tailoring }
 import ./account { joined }
 import ./cast { approved, gauged, plan_approved }
 import ./knitting
+import ./mailbag { mail_after }
 import ./main { play }
-import ./news_mail { mail_after }
 import ./orders { Order, sweater_of, tailored_order, usual_order }
 import ./sweaters
 
@@ -293,7 +293,8 @@ test "a new body length needs a new approval, and the knitter then knits to it" 
   play(() => {
     scene = plan_approved()
     showing_42 = scene.seen()
-    expect mail_after(() => scene.tailor(longer)) == ([], ["Your customer has changed an order."])
+    expect mail_after(() => scene.tailor(longer)).news()
+      == ["sif: Your customer has changed an order."]
     expect scene.move_on() fails e and e.message == "The customer hasn't approved a size."
     expect scene.customer.send(Server.orders.approve(showing_42, 24)) fails e
       and e.code == "changed_elsewhere"
