@@ -1,7 +1,6 @@
 // Anyone can join, and nothing is ever deleted, so there's a limit to what one account adds in a
 // day.
 import calls { Edit }
-import tasks
 import test_tabs
 import server/scenarios { wait }
 import ../share/sizing { Gauge }
@@ -11,7 +10,7 @@ import ./desk
 import ./journal
 import ./knitting
 import ./mailbag { mail_after }
-import ./main { play }
+import ./main { play, race }
 import ./orders { Order, usual_order }
 import ./sweaters
 
@@ -90,8 +89,7 @@ test "of orders that race for the day's last one, just one is placed" {
   play(() => {
     bo = joined("Bo")
     for _ in 0..49 { _ = bo.send(Server.orders.place(usual_order())) }
-    simulate(only: [], () => {
-      replies = tasks.map_index(3, _ => bo.post_call(Server.orders.place(usual_order())))
+    race(List.filled(3, bo.new_call(Server.orders.place(usual_order()))), replies => {
       expect replies.count(reply => reply.status() == 200) == 1
       expect bo.send(Server.sweaters.mine()).size == 50
     })

@@ -1,12 +1,11 @@
 // From the knitter's gauge to the customer's approval.
 import calls { Edit }
-import tasks
 import test_tabs { css }
 import server/scenarios { becomes_true }
 import ./account { joined }
 import ./cast { approved, assigned, gauged }
 import ./knitting
-import ./main { play }
+import ./main { play, race }
 import ./orders
 import ./people { invited }
 
@@ -133,15 +132,9 @@ test "an approval that a new gauge overtakes is refused, though 24 repeats are s
 test "an approval and a new gauge at the same time never leave an approval standing" {
   play(() => {
     scene = gauged()
-    simulate(only: [], () => {
-      approval = Server.orders.approve(scene.seen(), 24)
-      regauge = Server.knitting.set_gauge(scene.id, "fjoll", Edit.of(some(18), some(19)))
-      _ = tasks.map_index(2, i => if i == 0 {
-        scene.customer.post_call(approval)
-      } else {
-        scene.knitter.post_call(regauge)
-      })
-
+    approval = Server.orders.approve(scene.seen(), 24)
+    regauge = Server.knitting.set_gauge(scene.id, "fjoll", Edit.of(some(18), some(19)))
+    race([scene.customer.new_call(approval), scene.knitter.new_call(regauge)], _ => {
       expect scene.sweater().gauge == 19 and scene.sweater().approved is none
     })
   })

@@ -1,9 +1,8 @@
-import tasks
 import test_tabs { css }
 import server/scenarios { becomes_true, kill, start, wait }
 import ./cast { approved, gauged, started }
-import ./main { play }
-import ./orders { Order, usual_order }
+import ./main { play, race }
+import ./orders { Order, order_in, usual_order }
 import ./people { invited }
 
 with scenarios, test_tabs
@@ -107,19 +106,9 @@ test "a knitter doesn't start on a size that she hasn't seen" {
 test "of a start and a change of pattern at the same time, exactly one is saved" {
   play(() => {
     scene = approved()
-    simulate(only: [], () => {
-      change = Server.orders.change(scene.id, Edit.of(usual_order(), Order {
-        ..usual_order(),
-        pattern_id: "lauf",
-      }))
-
-      cast_on = Server.knitting.move_on(scene.seen())
-      replies = tasks.map_index(2, i => if i == 0 {
-        scene.customer.post_call(change)
-      } else {
-        scene.knitter.post_call(cast_on)
-      })
-
+    change = Server.orders.change(scene.id, Edit.of(usual_order(), order_in("lauf")))
+    cast_on = Server.knitting.move_on(scene.seen())
+    race([scene.customer.new_call(change), scene.knitter.new_call(cast_on)], replies => {
       expect replies.count(reply => reply.status() == 200) == 1
       outcome = (scene.sweater().status, scene.sweater().design.pattern.name)
       expect outcome == (:knitting, "Fjöll") or outcome == (:needs_gauge, "Lauf")

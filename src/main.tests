@@ -1,5 +1,6 @@
 // Scenes run the real main on a simulated network, disk and clock.
-import server/scenarios
+import tasks
+import server/scenarios { Call, Reply }
 import ./account { joined }  // so that stet eval has it
 import ./cast                // so that stet eval has it
 
@@ -16,4 +17,10 @@ pub fn play_with_admin(email: Str, scene: fn()) {
   ]
 
   scenarios.run(main, settings: settings, scene)
+}
+
+// Sends the calls at the same time. The scene is played in many orders of their tasks, and `check`
+// gets the replies from each, in the order of the calls.
+pub fn race(calls: [Call], check: fn(List<Reply>)) {
+  simulate(only: [], () => check(tasks.map_index(calls.size, i => calls[i].send())))
 }

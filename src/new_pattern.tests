@@ -1,12 +1,11 @@
 // A gauge stays with the pattern that was swatched.
 import calls { Edit }
-import tasks
 import test_tabs { css }
 import server/scenarios { becomes_true, wait }
 import ./cast { Cast, approved, assigned, gauged }
 import ./knitting
 import ./mailbag { mail_after }
-import ./main { play }
+import ./main { play, race }
 import ./orders { order_in, usual_order }
 
 with scenarios, test_tabs
@@ -106,15 +105,9 @@ test "a gauge that's on its way when the pattern changes is refused, and she's t
 test "a gauge and a new pattern at the same time never leave the new pattern with that gauge" {
   play(() => {
     scene = assigned()
-    simulate(only: [], () => {
-      change = Server.orders.change(scene.id, Edit.of(usual_order(), order_in("alda")))
-      gauging = Server.knitting.set_gauge(scene.id, "fjoll", Edit.of(none, some(18)))
-      _ = tasks.map_index(2, i => if i == 0 {
-        scene.customer.post_call(change)
-      } else {
-        scene.knitter.post_call(gauging)
-      })
-
+    change = Server.orders.change(scene.id, Edit.of(usual_order(), order_in("alda")))
+    gauging = Server.knitting.set_gauge(scene.id, "fjoll", Edit.of(none, some(18)))
+    race([scene.customer.new_call(change), scene.knitter.new_call(gauging)], _ => {
       expect scene.sweater().design.pattern.name == "Alda" and scene.sweater().gauge is none
     })
   })

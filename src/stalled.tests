@@ -1,5 +1,4 @@
 // While its knitter is disabled, a commission has nobody working on it, and its customer is told.
-import tasks
 import test_tabs { css }
 import server/scenarios { TestClient, becomes_true, checkpoint, wait }
 import ../share/progress { Status }
@@ -8,7 +7,7 @@ import ./cast { Cast, approved, finished, ordered, started }
 import ./desk
 import ./journal
 import ./mailbag { Mail, mail_after, mail_since }
-import ./main { play }
+import ./main { play, race }
 import ./orders { usual_order }
 import ./people { id_of, invited }
 import ./roles { Role }
@@ -148,12 +147,8 @@ test "of two who disable a knitter at the same time, only one causes a mail" {
     (scene, (kata, _)) = (started(), invited("Kata", :coordinator))
     wait(1m)
     since = checkpoint()
-    simulate(only: [], () => {
-      staff = [copy kata, copy scene.admin]
-      replies = tasks.map_index(
-        2,
-        i => staff[i].post_call(Server.people.set_disabled(scene.knitter_id, true)),
-      )
+    disabling = Server.people.set_disabled(scene.knitter_id, true)
+    race([kata.new_call(disabling), scene.admin.new_call(disabling)], replies => {
       expect replies.all(reply => reply.status() == 200)
       wait(1m)
       expect mail_since(since).all == [stall_mail(scene)]

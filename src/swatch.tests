@@ -1,6 +1,5 @@
 // One swatch serves all of a knitter's sweaters in its pattern.
 import calls { Edit, Seen }
-import tasks
 import test_tabs { BrowserTab, css }
 import server/scenarios { TestClient, becomes_true, wait }
 import ../share/sizing { Gauge, Measurements }
@@ -9,7 +8,7 @@ import ./cast { Cast, assigned }
 import ./journal
 import ./knitting { Swatched }
 import ./mailbag { mail_after }
-import ./main { play }
+import ./main { play, race }
 import ./orders { Order, order_in, tailored_order, usual_order }
 import ./patterns
 import ./people { invited }
@@ -196,15 +195,9 @@ test "a swatch of Fjöll never goes to her Aldas, even if this sweater becomes o
     family = Family()
     dad = family.dad
     alda = dad.another(order_in("alda"))
-    simulate(only: [], () => {
-      sharing = Server.knitting.share_gauge(dad.swatched(), 18)
-      change = Server.orders.change(dad.id, Edit.of(usual_order(), order_in("alda")))
-      replies = tasks.map_index(2, i => if i == 0 {
-        dad.customer.post_call(change)
-      } else {
-        dad.knitter.post_call(sharing)
-      })
-
+    sharing = Server.knitting.share_gauge(dad.swatched(), 18)
+    change = Server.orders.change(dad.id, Edit.of(usual_order(), order_in("alda")))
+    race([dad.customer.new_call(change), dad.knitter.new_call(sharing)], replies => {
       expect replies[0].status() == 200 and alda.sweater().gauge is none
       expect family.gauges()
         == if replies[1].status() == 200 { [none, 18, 18] } else { [none, none, none] }
@@ -218,15 +211,9 @@ test "of a shared gauge and another sweater's start at the same time, that sweat
     (dad, mum) = (family.dad, family.mum)
     mum.set_gauge(17)
     mum.take_to(:approved)
-    simulate(only: [], () => {
-      sharing = Server.knitting.share_gauge(dad.swatched(), 18)
-      cast_on = Server.knitting.move_on(mum.seen())
-      _ = tasks.map_index(2, i => if i == 0 {
-        dad.knitter.post_call(sharing)
-      } else {
-        dad.knitter.post_call(cast_on)
-      })
-
+    sharing = Server.knitting.share_gauge(dad.swatched(), 18)
+    cast_on = Server.knitting.move_on(mum.seen())
+    race([dad.knitter.new_call(sharing), dad.knitter.new_call(cast_on)], _ => {
       outcome = (mum.sweater().status, family.gauges())
       expect outcome == (:knitting, [18, 17, 18]) or outcome == (:needs_approval, [18, 18, 18])
     })

@@ -1,6 +1,5 @@
 // Giving the four measurements that a plan needs, and what that does to an approval.
 import calls { Edit }
-import tasks
 import test_tabs { BrowserTab, css }
 import server/scenarios { TestClient, becomes_true, kill, start }
 import ../share/plan { anns_tailoring }
@@ -9,7 +8,7 @@ import ./account { joined }
 import ./cast { approved, gauged, plan_approved }
 import ./knitting
 import ./mailbag { mail_after }
-import ./main { play }
+import ./main { play, race }
 import ./orders { Order, sweater_of, tailored_order, usual_order }
 import ./sweaters
 
@@ -345,17 +344,11 @@ test "none of the four can be added, changed or removed once knitting starts, ev
 test "of a start and a new body length at the same time, exactly one is saved" {
   play(() => {
     scene = plan_approved()
-    simulate(only: [], () => {
-      var lengthened = tailored_order()
-      lengthened.measurements.tailoring = longer
-      change = Server.orders.change(scene.id, Edit.of(tailored_order(), lengthened))
-      cast_on = Server.knitting.move_on(scene.seen())
-      replies = tasks.map_index(2, i => if i == 0 {
-        scene.customer.post_call(change)
-      } else {
-        scene.knitter.post_call(cast_on)
-      })
-
+    var lengthened = tailored_order()
+    lengthened.measurements.tailoring = longer
+    change = Server.orders.change(scene.id, Edit.of(tailored_order(), lengthened))
+    cast_on = Server.knitting.move_on(scene.seen())
+    race([scene.customer.new_call(change), scene.knitter.new_call(cast_on)], replies => {
       expect replies.count(reply => reply.status() == 200) == 1
       sweater = scene.sweater()
       outcome =
