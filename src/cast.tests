@@ -14,6 +14,8 @@ import ./orders { Order, usual_order }
 import ./people { invited }
 import ./sweaters { Sweater }
 
+pub const gauge_field = "Stitches across 10 cm"
+
 // `knitter` is the one who has the commission, or is to be given it.
 pub data Cast {
   customer: TestClient,

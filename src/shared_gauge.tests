@@ -1,10 +1,11 @@
-// One swatch serves all of a knitter's sweaters in its pattern.
+// One swatch serves all of a knitter's sweaters in its pattern. tick.tests has when the box for
+// that is there, and when it's ticked.
 import calls { Edit, Seen }
 import test_tabs { BrowserTab, css }
 import server/scenarios { TestClient, becomes_true, wait }
 import ../share/sizing { Gauge, Measurements }
 import ./account { joined }
-import ./cast { Cast, assigned }
+import ./cast { Cast, assigned, gauge_field }
 import ./journal
 import ./knitting { Swatched }
 import ./mailbag { mail_after }
@@ -16,9 +17,9 @@ import ./people { invited }
 with scenarios
 
 // Sif knits all three, in Fjöll, and none has a gauge yet.
-data Family { dad: Cast, mum: Cast, bo: Cast }
+pub data Family { dad: Cast, mum: Cast, bo: Cast }
 
-fn Family.new() -> Family {
+pub fn Family.new() -> Family {
   dad = assigned()
   mums = Order {
     ..usual_order("Mum"),
@@ -30,8 +31,8 @@ fn Family.new() -> Family {
   Family { mum: dad.another(mums), bo: dad.another(bos, customer: joined("Bo")), dad }
 }
 
-fn Family.all(self) -> List<Cast> { [copy @dad, copy @mum, copy @bo] }
-fn Family.gauges(self) -> List<Gauge?> { @all().map(scene => scene.sweater().gauge) }
+pub fn Family.all(self) -> List<Cast> { [copy @dad, copy @mum, copy @bo] }
+pub fn Family.gauges(self) -> List<Gauge?> { @all().map(scene => scene.sweater().gauge) }
 
 // The gauges that its journal has, from the oldest on.
 fn gauge_entries(scene: Cast) -> List<Gauge> {
@@ -40,11 +41,11 @@ fn gauge_entries(scene: Cast) -> List<Gauge> {
   })
 }
 
-fn check_sizes_at_18(family: Family) {
-  expect family.dad.sizes() == [(184, 102.2), (192, 106.7)]
-  expect family.mum.sizes() == [(168, 93.3), (176, 97.8)]
-  expect family.bo.sizes() == [(216, 120)]
-  for scene in family.all() { expect gauge_entries(scene) == [18] }
+pub fn Family.check_sizes_at_18(self) {
+  expect @dad.sizes() == [(184, 102.2), (192, 106.7)]
+  expect @mum.sizes() == [(168, 93.3), (176, 97.8)]
+  expect @bo.sizes() == [(216, 120)]
+  for scene in @all() { expect gauge_entries(scene) == [18] }
 }
 
 test "each sweater gets its own sizes, its own entry and its own mail" {
@@ -52,7 +53,7 @@ test "each sweater gets its own sizes, its own entry and its own mail" {
     family = Family()
     expect mail_after(() => { expect family.dad.share_gauge(18) == 2 }).recipients()
       == ["ann", "ann", "bo"]
-    check_sizes_at_18(family)
+    family.check_sizes_at_18()
   })
 }
 
@@ -64,7 +65,7 @@ test "a gauge can be shared after it's saved, and sharing it again does nothing"
     expect mail_after(() => { expect family.dad.share_gauge(18) == 2 }).recipients()
       == ["ann", "bo"]
     expect mail_after(() => { expect family.dad.share_gauge(18) == 0 }).all.is_empty()
-    check_sizes_at_18(family)
+    family.check_sizes_at_18()
   })
 }
 
@@ -92,7 +93,7 @@ test "it doesn't reach another pattern, a sweater that she ordered, or one that 
     later = dad.another(usual_order("Eva"), :needs_knitter)
     expect dad.share_gauge(18) == 2
     later.give_to(dad.knitter_id)
-    check_sizes_at_18(family)
+    family.check_sizes_at_18()
     for scene in [alda, her_own, later] { expect scene.sweater().gauge is none }
   })
 }
@@ -109,7 +110,7 @@ test "a retired pattern is still itself, and a new one with its name and repeat 
 
     expect mail_after(() => { expect dad.share_gauge(18) == 2 }).recipients()
       == ["ann", "ann", "bo"]
-    check_sizes_at_18(family)
+    family.check_sizes_at_18()
     expect newer.sweater().gauge is none
   })
 }
@@ -228,7 +229,7 @@ test "all of them take it or none does, and only once, if the server crashes or 
     _ = simulate(() => same_call.post_call(sharing))
     expect family.gauges() == [18, 18, 18] or family.gauges() == [none, none, none]
     expect same_call.send(sharing) == 2
-    check_sizes_at_18(family)
+    family.check_sizes_at_18()
   })
 }
 
@@ -249,14 +250,12 @@ test "it's one change toward her daily limit, and past that none takes it" {
 
 // ## Her form
 
-const field = "Stitches across 10 cm"
-const box = "Use it for my other Fjöll sweaters too"
+pub const box = "Use it for my other Fjöll sweaters too"
 
-fn has_box(tab: BrowserTab) -> Bool { tab.count(css("#gauge [type=checkbox]")) > 0 }
-
-fn filled_in(scene: Cast, gauge: Str) -> BrowserTab {
+// She has typed this gauge, and ticked the box.
+pub fn filled_in(scene: Cast, gauge: Str) -> BrowserTab {
   tab = scene.tab_of(scene.knitter)
-  tab.type(field, gauge)
+  tab.type(gauge_field, gauge)
   tab.click(box)
   tab
 }
@@ -271,34 +270,12 @@ test "she ticks the box, and is told how many other sweaters took her gauge" wit
       30s,
       () => tab.is_visible("Your gauge is saved. 2 other sweaters took it too."),
     )
-    expect tab.texts(css(".around")) == ["102.2 cm", "106.7 cm"] and tab.value(field) == "18.0"
-    check_sizes_at_18(family)
+    expect tab.texts(css(".around")) == ["102.2 cm", "106.7 cm"]
+      and tab.value(gauge_field) == "18.0"
+    family.check_sizes_at_18()
 
     tab.click("Patterns")
     expect tab.address() == "/patterns" and tab.browser_messages().is_empty()
-  })
-}
-
-test "the box is unticked at first and after a save, and works on a gauge that's already saved"
-    with test_tabs {
-  play(() => {
-    family = Family()
-    tab = family.dad.tab_of(family.dad.knitter)
-    tab.type(field, "18")
-    tab.click("Save gauge")
-    expect tab.is_visible("Your gauge is saved.") and family.gauges() == [18, none, none]
-    for told in ["2 other sweaters took it too.", "No other sweater took it."] {
-      expect not tab.is_checked(box)
-      tab.click(box)
-      tab.click("Save gauge")
-      expect tab.is_visible("Your gauge is saved. {told}")
-      check_sizes_at_18(family)
-    }
-
-    tab.type(field, "19")
-    for _ in 0..2 { tab.click(box) }
-    tab.click("Save gauge")
-    expect family.gauges() == [19, 18, 18]
   })
 }
 
@@ -318,92 +295,10 @@ test "she's warned of the other approvals that it would cancel" with test_tabs {
     expect tab.count(warnings) == 0
 
     tab.click(box)
-    tab.type(field, "20")
+    tab.type(gauge_field, "20")
     expect tab.texts(warnings) == ["Saving this cancels the approval of 1 other sweater."]
     tab.click("Save gauge")
     expect tab.is_visible("Your gauge is saved. 1 other sweater took it too.")
-  })
-}
-
-test "the box is only there while another of her sweaters could take the gauge" with test_tabs {
-  play(() => {
-    dad = assigned()
-    alda = dad.another(order_in("alda"))
-    her_own =
-      dad.another(usual_order("Sif"), customer: dad.knitter, knitter: invited("Una", :knitter))
-    tab = dad.tab_of(dad.knitter)
-    expect tab.is_visible(field) and not has_box(tab)
-
-    mum = dad.another(usual_order("Mum"))
-    expect becomes_true(15s, () => has_box(tab))
-    for scene in [alda, her_own] {
-      other = scene.tab_of(scene.knitter)
-      expect other.is_visible(field) and not has_box(other)
-    }
-
-    mum.set_gauge(18)
-    mum.take_to(:approved)
-    if each(true, false) { mum.move_on() } else { mum.cancel() }
-
-    expect becomes_true(15s, () => not has_box(tab))
-  })
-}
-
-test "a gauge that's refused stays in her form with its tick, and none takes it" with test_tabs {
-  play(() => {
-    family = Family()
-    typed = each("40.1", "")
-    tab = filled_in(family.dad, typed)
-    tab.click("Save gauge")
-    expect tab.attribute(field, "aria-invalid") == "true"
-    expect tab.value(field) == typed and tab.is_checked(box)
-    expect family.gauges() == [none, none, none]
-  })
-}
-
-test "a tick for Fjöll doesn't become one for Alda when the customer changes the pattern"
-    with test_tabs {
-  play(() => {
-    family = Family()
-    alda = family.dad.another(order_in("alda"))
-    tab = filled_in(family.dad, "18")
-    is_overtaken = each(true, false)
-    if is_overtaken {
-      tab.set_network(:late_request(2s))
-      tab.click("Save gauge")
-    }
-
-    family.dad.change_pattern("alda")
-    wait(15s)
-    tab.set_network(:ok)
-    expect tab.has_text(css("body"), "pattern or gauge has changed") == is_overtaken
-    expect family.gauges() == [none, none, none]
-    expect not tab.is_checked("Use it for my other Alda sweaters too") and tab.value(field) == ""
-    tab.type(field, "20")
-    tab.click("Save gauge")
-    expect family.gauges() == [20, none, none] and alda.sweater().gauge is none
-  })
-}
-
-test "a tick that went with a change of pattern doesn't come back with the pattern" with test_tabs {
-  play(() => {
-    family = Family()
-    (dad, mum) = (family.dad, family.mum)
-    if each(false, true) { _ = dad.another(order_in("alda")) }
-    mum.set_gauge(17)
-    mum.take_to(:approved)
-    tab = filled_in(dad, "18")
-    for (pattern_id, name) in [("alda", "Alda"), ("fjoll", "Fjöll")] {
-      dad.change_pattern(pattern_id)
-      expect becomes_true(15s, () => tab.is_visible("Ann's {name} for Dad"))
-      wait(1s)
-    }
-
-    expect not tab.is_checked(box)
-    tab.type(field, "18")
-    tab.click("Save gauge")
-    expect dad.sizes() == [(184, 102.2), (192, 106.7)]
-    expect family.gauges() == [18, 17, none] and mum.sweater().status is :approved
   })
 }
 
@@ -412,8 +307,8 @@ test "a gauge that she has shared from another tab comes into this one's form" w
     family = Family()
     tab = family.mum.tab_of(family.mum.knitter)
     expect family.dad.share_gauge(18) == 2
-    expect becomes_true(15s, () => tab.value(field) == "18.0")
-    tab.type(field, "19")
+    expect becomes_true(15s, () => tab.value(gauge_field) == "18.0")
+    tab.type(gauge_field, "19")
     tab.click(box)
     tab.click("Save gauge")
     expect family.gauges() == [19, 19, 19]
