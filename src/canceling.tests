@@ -1,4 +1,4 @@
-// Canceling takes a commission's measurements, sizes and journal back from its knitter.
+// Canceling a commission, which takes its measurements, sizes and journal back from its knitter.
 import test_tabs { css }
 import server/scenarios { becomes_true, kill, start }
 import ./cast { approved, canceled, finished }
@@ -10,6 +10,20 @@ with scenarios, test_tabs
 
 // Ann's chest, her two sizes, their stitches and her message, as a reply would have them.
 const secrets: [Str] = ["96.0", "102.2", "106.7", ":184", ":192", "my father"]
+
+test "a customer cancels, once they've said that they're sure" {
+  play(() => {
+    scene = approved()
+    tab = scene.tab_of(scene.customer)
+    tab.click("Cancel the commission")
+    tab.click("Keep it")
+    expect scene.sweater().status is :approved
+    tab.click("Cancel the commission")
+    tab.click("Cancel it")
+    expect scene.knitter.open_tab("/").is_visible("Ann canceled this commission.")
+    expect scene.set_gauge(19) fails e and e.message == "This commission has been canceled."
+  })
+}
 
 test "a knitter is sent nothing private about a canceled commission, even after a restart" {
   play(() => {

@@ -1,4 +1,4 @@
-// Changing a commission before the knitting starts, or calling it off.
+// Changing a commission before the knitting starts. A new pattern is in pattern_change.tests.
 import calls { Edit }
 import test_tabs { css }
 import server/scenarios { becomes_true }
@@ -10,38 +10,6 @@ import ./orders { Order, usual_order }
 import ./sweaters
 
 with scenarios, test_tabs
-
-test "a customer sees how near each pattern comes at their knitter's gauge" {
-  play(() => {
-    scene = gauged()
-    tab = scene.tab_of(scene.customer)
-    tab.click("Change the order")
-
-    // The wish is 187.2 stitches, and the repeats are 4, 6, 8, 10, 12 and 16.
-    expect tab.texts(css(".nearest")) == [
-      "102.2 or 104.4 cm", "103.3 or 106.7 cm", "102.2 or 106.7 cm",
-      "100 or 105.6 cm", "100 or 106.7 cm", "97.8 or 106.7 cm",
-    ]
-    tab.type("Looseness, in cm", "4")
-    expect tab.texts(css(".nearest"))[0] == "100 cm"
-  })
-}
-
-test "a new pattern cancels the approval, after a warning" {
-  play(() => {
-    scene = approved()
-    tab = scene.tab_of(scene.customer)
-    tab.click("Change the order")
-    expect tab.count(css(".alert")) == 0
-    tab.click("Lauf")
-    expect tab.has_text(css(".alert"), "Saving this cancels your approval")
-    tab.click("Save changes")
-    expect tab.is_visible("The approval was canceled, because the pattern changed.")
-    expect tab.count(css(".around")) == 0 and scene.sweater().approved is none
-    scene.set_gauge(18)
-    expect becomes_true(15s, () => tab.texts(css(".around")) == ["100 cm", "105.6 cm"])
-  })
-}
 
 test "new measurements cancel the approval, but new colors don't" {
   play(() => {
@@ -95,20 +63,6 @@ test "a gauge from a screen that's out of date doesn't undo a newer one" {
     late = Server.knitting.set_gauge(scene.id, "fjoll", Edit.of(some(18), some(17)))
     expect scene.knitter.send(late) fails e and e.code == "changed_elsewhere"
     expect scene.sweater().gauge == 19
-  })
-}
-
-test "a customer cancels, once they've said that they're sure" {
-  play(() => {
-    scene = approved()
-    tab = scene.tab_of(scene.customer)
-    tab.click("Cancel the commission")
-    tab.click("Keep it")
-    expect scene.sweater().status is :approved
-    tab.click("Cancel the commission")
-    tab.click("Cancel it")
-    expect scene.knitter.open_tab("/").is_visible("Ann canceled this commission.")
-    expect scene.set_gauge(19) fails e and e.message == "This commission has been canceled."
   })
 }
 

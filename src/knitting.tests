@@ -1,7 +1,7 @@
 import test_tabs { css }
 import server/scenarios { becomes_true, kill, start, wait }
 import ./cast { approved, gauged, started }
-import ./main { play, race }
+import ./main { play }
 import ./orders { Order, order_in, usual_order }
 import ./people { invited }
 
@@ -100,19 +100,6 @@ test "a knitter doesn't start on a size that she hasn't seen" {
     expect scene.knitter.send(Server.knitting.move_on(larger)) fails e
       and e.code == "changed_elsewhere"
     expect scene.sweater().status is :approved
-  })
-}
-
-test "of a start and a change of pattern at the same time, exactly one is saved" {
-  play(() => {
-    scene = approved()
-    change = Server.orders.change(scene.id, Edit.of(usual_order(), order_in("lauf")))
-    cast_on = Server.knitting.move_on(scene.seen())
-    race([scene.customer.new_call(change), scene.knitter.new_call(cast_on)], replies => {
-      expect replies.count(reply => reply.status() == 200) == 1
-      outcome = (scene.sweater().status, scene.sweater().design.pattern.name)
-      expect outcome == (:knitting, "Fjöll") or outcome == (:needs_gauge, "Lauf")
-    })
   })
 }
 

@@ -1,6 +1,5 @@
 // One swatch serves all of a knitter's sweaters in its pattern. tick.tests has when the box for
 // that is there, and when it's ticked.
-import calls { Edit, Seen }
 import test_tabs { BrowserTab, css }
 import server/scenarios { TestClient, becomes_true, wait }
 import ../share/sizing { Gauge, Measurements }
@@ -188,21 +187,6 @@ test "if it's refused for this sweater, none takes it" {
     dad.set_gauge(19)
     expect dad.knitter.send(sharing) fails e and e.code == "changed_elsewhere"
     expect family.gauges() == [19, none, none]
-  })
-}
-
-test "a swatch of Fjöll never goes to her Aldas, even if this sweater becomes one as she saves" {
-  play(() => {
-    family = Family()
-    dad = family.dad
-    alda = dad.another(order_in("alda"))
-    sharing = Server.knitting.share_gauge(dad.swatched(), 18)
-    change = Server.orders.change(dad.id, Edit.of(usual_order(), order_in("alda")))
-    race([dad.customer.new_call(change), dad.knitter.new_call(sharing)], replies => {
-      expect replies[0].status() == 200 and alda.sweater().gauge is none
-      expect family.gauges()
-        == if replies[1].status() == 200 { [none, 18, 18] } else { [none, none, none] }
-    })
   })
 }
 

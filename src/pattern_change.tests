@@ -1,16 +1,16 @@
-// A gauge stays with the pattern that was swatched.
+// A customer changes a sweater's pattern. A gauge stays with the pattern that was swatched, so the
+// sweater needs a new one. tick.tests has what that does to the box that shares a gauge.
 import calls { Edit }
 import test_tabs { css }
 import server/scenarios { becomes_true, wait }
-import ./cast { Cast, approved, assigned, gauged }
+import ./cast { Cast, approved, assigned, gauge_field, gauged }
 import ./knitting
 import ./mailbag { mail_after }
 import ./main { play, race }
 import ./orders { order_in, usual_order }
+import ./shared_gauge { Family }
 
 with scenarios, test_tabs
-
-const field = "Stitches across 10 cm"
 
 test "a new pattern needs a new gauge, and nothing is approved or knitted until it has one" {
   play(() => {
@@ -27,11 +27,11 @@ test "a new pattern needs a new gauge, and nothing is approved or knitted until 
       expect tab.is_visible(css(".badge", text: "Needs a gauge")) and tab.count(css(".around")) == 0
     }
 
-    expect sif.has_text(css(".gauge"), "Knit a swatch of Alda") and sif.value(field) == ""
+    expect sif.has_text(css(".gauge"), "Knit a swatch of Alda") and sif.value(gauge_field) == ""
     expect scene.approve(31) fails e and e.message == "That size isn't on offer."
     expect scene.move_on() fails e and e.message == "The customer hasn't approved a size."
 
-    sif.type(field, "20")
+    sif.type(gauge_field, "20")
     sif.click("Save gauge")
     expect scene.sizes() == [(204, 102), (210, 105)]
   })
@@ -60,25 +60,27 @@ test "other changes to the order keep the gauge, and changing the pattern back d
   })
 }
 
+// ## The knitter's form
+
 test "a new pattern empties what she has typed, and says why" {
   play(() => {
     scene = assigned()
     if each(false, true) { scene.set_gauge(17) }
     tab = scene.tab_of(scene.knitter)
-    tab.type(field, "18")
+    tab.type(gauge_field, "18")
     expect tab.texts(css(".gauge [role=status]")).is_empty()
 
     sent = mail_after(() => {
       scene.change_pattern("alda")
       expect becomes_true(15s, () => tab.has_text(css(".gauge"), "Knit a swatch of Alda"))
-      expect tab.value(field) == "" and not tab.has_text(css("body"), "You had typed")
+      expect tab.value(gauge_field) == "" and not tab.has_text(css("body"), "You had typed")
       expect tab.has_text(css(".gauge [role=status]"), "The pattern has changed to Alda")
       wait(1s)
       tab.click("Save gauge")
     })
 
     expect scene.sweater().gauge is none and sent.to("ann").is_empty()
-    tab.type(field, "20")
+    tab.type(gauge_field, "20")
     tab.click("Save gauge")
     expect scene.sweater().gauge == 20 and tab.texts(css(".gauge [role=status]")).is_empty()
   })
@@ -89,7 +91,7 @@ test "a gauge that's on its way when the pattern changes is refused, and she's t
     scene = assigned()
     if each(false, true) { scene.set_gauge(17) }
     tab = scene.tab_of(scene.knitter)
-    tab.type(field, "18")
+    tab.type(gauge_field, "18")
     sent = mail_after(() => {
       tab.set_network(each(:late_request(2s), :lost_request(1)))
       tab.click("Save gauge")
@@ -98,9 +100,26 @@ test "a gauge that's on its way when the pattern changes is refused, and she's t
 
     expect scene.sweater().gauge is none and sent.to("ann").is_empty()
     expect tab.has_text(css("body"), "pattern has changed, so your gauge wasn't saved")
-    expect tab.value(field) == "" and not tab.is_visible("Your gauge is saved.")
+    expect tab.value(gauge_field) == "" and not tab.is_visible("Your gauge is saved.")
   })
 }
+
+test "she's told too if the pattern changes just after her save, before its reply has come" {
+  play(() => {
+    scene = assigned()
+    tab = scene.tab_of(scene.knitter)
+    tab.type(gauge_field, "18")
+    tab.set_network(:lost_reply(1))
+    tab.click("Save gauge")
+    expect scene.sweater().gauge == 18
+    scene.change_pattern("alda")
+    wait(15s)
+    expect scene.sweater().gauge is none and tab.value(gauge_field) == ""
+    expect tab.has_text(css(".gauge [role=status]"), "The pattern has changed to Alda")
+  })
+}
+
+// ## Races
 
 test "a gauge and a new pattern at the same time never leave the new pattern with that gauge" {
   play(() => {
@@ -113,18 +132,31 @@ test "a gauge and a new pattern at the same time never leave the new pattern wit
   })
 }
 
-test "she's told too if the pattern changes just after her save, before its reply has come" {
+test "a swatch of Fjöll never goes to her Aldas, even if this sweater becomes one as she saves" {
   play(() => {
-    scene = assigned()
-    tab = scene.tab_of(scene.knitter)
-    tab.type(field, "18")
-    tab.set_network(:lost_reply(1))
-    tab.click("Save gauge")
-    expect scene.sweater().gauge == 18
-    scene.change_pattern("alda")
-    wait(15s)
-    expect scene.sweater().gauge is none and tab.value(field) == ""
-    expect tab.has_text(css(".gauge [role=status]"), "The pattern has changed to Alda")
+    family = Family()
+    dad = family.dad
+    alda = dad.another(order_in("alda"))
+    sharing = Server.knitting.share_gauge(dad.swatched(), 18)
+    change = Server.orders.change(dad.id, Edit.of(usual_order(), order_in("alda")))
+    race([dad.customer.new_call(change), dad.knitter.new_call(sharing)], replies => {
+      expect replies[0].status() == 200 and alda.sweater().gauge is none
+      expect family.gauges()
+        == if replies[1].status() == 200 { [none, 18, 18] } else { [none, none, none] }
+    })
+  })
+}
+
+test "of a start and a change of pattern at the same time, exactly one is saved" {
+  play(() => {
+    scene = approved()
+    change = Server.orders.change(scene.id, Edit.of(usual_order(), order_in("lauf")))
+    cast_on = Server.knitting.move_on(scene.seen())
+    race([scene.customer.new_call(change), scene.knitter.new_call(cast_on)], replies => {
+      expect replies.count(reply => reply.status() == 200) == 1
+      outcome = (scene.sweater().status, scene.sweater().design.pattern.name)
+      expect outcome == (:knitting, "Fjöll") or outcome == (:needs_gauge, "Lauf")
+    })
   })
 }
 
@@ -148,6 +180,38 @@ test "the customer is warned that a new pattern needs a new swatch, just if ther
     tab.click("Fjöll")
     tab.type("Chest, in cm", "97")
     expect not tab.is_visible(swatch_warning)
+  })
+}
+
+test "a new pattern cancels the approval, after a warning" {
+  play(() => {
+    scene = approved()
+    tab = scene.tab_of(scene.customer)
+    tab.click("Change the order")
+    expect tab.count(css(".alert")) == 0
+    tab.click("Lauf")
+    expect tab.has_text(css(".alert"), "Saving this cancels your approval")
+    tab.click("Save changes")
+    expect tab.is_visible("The approval was canceled, because the pattern changed.")
+    expect tab.count(css(".around")) == 0 and scene.sweater().approved is none
+    scene.set_gauge(18)
+    expect becomes_true(15s, () => tab.texts(css(".around")) == ["100 cm", "105.6 cm"])
+  })
+}
+
+test "a customer sees how near each pattern comes at their knitter's gauge" {
+  play(() => {
+    scene = gauged()
+    tab = scene.tab_of(scene.customer)
+    tab.click("Change the order")
+
+    // The wish is 187.2 stitches, and the repeats are 4, 6, 8, 10, 12 and 16.
+    expect tab.texts(css(".nearest")) == [
+      "102.2 or 104.4 cm", "103.3 or 106.7 cm", "102.2 or 106.7 cm",
+      "100 or 105.6 cm", "100 or 106.7 cm", "97.8 or 106.7 cm",
+    ]
+    tab.type("Looseness, in cm", "4")
+    expect tab.texts(css(".nearest"))[0] == "100 cm"
   })
 }
 
