@@ -1,13 +1,17 @@
 // From the knitter's gauge to the customer's approval.
 import calls { Edit }
 import test_tabs { css }
-import server/scenarios { becomes_true }
+import server/scenarios { becomes_true, kill, start }
+import ../share/plan { anns_tailoring }
+import ../share/sizing { Tailoring }
 import ./account { joined }
-import ./cast { approved, assigned, gauged }
+import ./cast { approved, assigned, gauged, plan_approved }
 import ./knitting
+import ./mailbag { mail_after }
 import ./main { play, race }
-import ./orders
+import ./orders { tailored_order }
 import ./people { invited }
+import ./tailoring { only_tailoring, type_all }
 
 with scenarios, test_tabs
 
@@ -158,5 +162,126 @@ test "only the customer approves, and only the knitter enters a gauge" {
     }
 
     expect scene.approve(25) fails e and e.kind is :invalid
+  })
+}
+
+// ## With a plan
+
+test "adding, changing or removing the four measurements cancels the approval, after a warning" {
+  play(() => {
+    (scene, texts, expected) = each<(cast.Cast, List<Text>, Tailoring?)>(
+      (approved(), ["32", "17", "48", "42"], some(anns_tailoring)),
+      (
+        plan_approved(),
+        ["32", "16.9", "48", "42"],
+        some(Tailoring { ..anns_tailoring, wrist: 16.9 }),
+      ),
+      (plan_approved(), ["", "", "", ""], none),
+    )
+
+    tab = scene.customer.open_tab("/sweaters/{scene.id}/change")
+    type_all(tab, texts)
+    expect tab.has_text(css(".alert"), "Saving this cancels your approval")
+    tab.click("Save changes")
+    expect tab.is_visible("The approval was canceled, because the measurements changed.")
+    expect only_tailoring(scene.customer) == expected and scene.sweater().approved is none
+  })
+}
+
+test "emptying the four and entering the same again, or the other way round, changes nothing" {
+  play(() => {
+    had_them = each(true, false)
+    scene = if had_them { plan_approved() } else { approved() }
+    (before, tab) = (scene.sweater(), scene.customer.open_tab("/sweaters/{scene.id}/change"))
+    for is_filled in [not had_them, had_them] {
+      type_all(tab, if is_filled { ["32", "17", "48", "42"] } else { ["", "", "", ""] })
+    }
+
+    expect tab.count(css(".alert")) == 0
+    tab.click("Save changes")
+    expect tab.address() == "/sweaters/{scene.id}" and scene.sweater() == before
+  })
+}
+
+const longer = Tailoring { ..anns_tailoring, body_length: 43 }
+
+test "new colors leave an approved plan alone" {
+  play(() => {
+    scene = plan_approved()
+    (before, tab) = (scene.sweater(), scene.customer.open_tab("/sweaters/{scene.id}/change"))
+    tab.click("Lava black")
+    tab.click("Save changes")
+    expect tab.is_visible("Lava black") and scene.sweater().approved == before.approved
+  })
+}
+
+test "a new body length needs a new approval, and the knitter then knits to it" {
+  play(() => {
+    scene = plan_approved()
+    showing_42 = scene.seen()
+    expect mail_after(() => scene.tailor(longer)).news()
+      == ["sif: Your customer has changed an order."]
+    expect scene.move_on() fails e and e.message == "The customer hasn't approved a size."
+    expect scene.customer.send(Server.orders.approve(showing_42, 24)) fails e
+      and e.code == "changed_elsewhere"
+
+    scene.approve(24)
+    expect scene.knitter.send(Server.knitting.move_on(showing_42)) fails e
+      and e.code == "changed_elsewhere"
+    scene.move_on()
+    expect scene.tab_of(scene.knitter).texts(css(".now li"))[0] == "192 stitches for 43 cm"
+  })
+}
+
+test "an approval that a new body length overtakes is refused, though no stitch count changes" {
+  play(() => {
+    scene = cast.planned()
+    tab = scene.tab_of(scene.customer)
+    tab.set_network(:late_request(2s))
+    tab.click("Approve 106.7 cm")
+    scene.tailor(longer)
+    expect becomes_true(10s, () => tab.has_text(css("body"), "has changed since you saw it"))
+    expect scene.sweater().approved is none
+  })
+}
+
+test "none of the four can be added, changed or removed once knitting starts, even after a restart" {
+  play(() => {
+    had_them = each(true, false)
+    scene = if had_them { plan_approved() } else { approved() }
+    scene.move_on()
+    before = scene.sweater()
+    kill()
+    start([])
+    for other in [
+      if had_them { none } else { some(anns_tailoring) },
+      Tailoring { ..anns_tailoring, upper_arm: 33 },
+      Tailoring { ..anns_tailoring, wrist: 18 },
+      Tailoring { ..anns_tailoring, sleeve_length: 49 },
+      longer,
+    ] {
+      expect scene.tailor(other) fails e
+        and e.message == "Knitting has started, so nothing can be changed now."
+    }
+
+    expect scene.sweater() == before
+  })
+}
+
+test "of a start and a new body length at the same time, exactly one is saved" {
+  play(() => {
+    scene = plan_approved()
+    var lengthened = tailored_order()
+    lengthened.measurements.tailoring = longer
+    change = Server.orders.change(scene.id, Edit.of(tailored_order(), lengthened))
+    cast_on = Server.knitting.move_on(scene.seen())
+    race([scene.customer.new_call(change), scene.knitter.new_call(cast_on)], replies => {
+      expect replies.count(reply => reply.status() == 200) == 1
+      sweater = scene.sweater()
+      outcome =
+        (sweater.status, sweater.design.measurements.tailoring, sweater.approved?.plan?.body_length)
+      expect outcome == (:knitting, anns_tailoring, 42)
+        or outcome == (:needs_approval, longer, none)
+    })
   })
 }
