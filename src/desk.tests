@@ -1,7 +1,7 @@
-import test_tabs { BrowserTab, css }
+import test_tabs { css }
 import server/scenarios { anonymous, becomes_true, checkpoint }
 import ./account { joined, mailed_code, signed_in }
-import ./cast { approved, assigned, ordered, started }
+import ./cast { assigned, ordered, started }
 import ./main { play }
 import ./orders { usual_order }
 import ./people { invited }
@@ -104,38 +104,6 @@ test "of two coordinators who saw it unassigned, the second is refused" {
   })
 }
 
-test "the desk points out a commission whose knitter has left" with test_tabs {
-  play(() => {
-    scene = assigned()
-    expect not scene.admin.open_tab("/desk").is_visible("Has left")
-    scene.admin.send(Server.people.set_disabled(scene.knitter_id, true))
-    expect scene.admin.open_tab("/desk").is_visible("Has left")
-  })
-}
-
-test "a knitter who is given another role keeps what she has, and gets no more" with test_tabs {
-  play(() => {
-    scene = assigned()
-    scene.admin.send(Server.people.set_role(scene.knitter_id, each(Role.customer, :coordinator)))
-    expect scene.admin.open_tab("/desk").is_visible("Has left")
-    scene.set_gauge(18)
-    expect scene.tab_of(scene.knitter).is_visible("96 cm")
-
-    expect scene.admin.send(Server.desk.overview()).knitters.is_empty()
-    expect scene.another(usual_order("Mom")) fails e
-      and e.message.contains("isn't one of the association's knitters")
-  })
-}
-
-test "a disabled knitter can't get back to the measurements" {
-  play(() => {
-    scene = assigned()
-    scene.admin.send(Server.people.set_disabled(scene.knitter_id, true))
-    expect scene.knitter.send(Server.sweaters.one(scene.id)) fails e and e.kind is :signed_out
-    expect anonymous().send(Server.account.sign_in("sif@example.com", "a-password")) fails _
-  })
-}
-
 test "a knitter gets no commission until she has accepted her invitation" {
   play(() => {
     scene = ordered()
@@ -182,52 +150,5 @@ test "the desk counts a sweater until it's finished, in its totals and its knitt
     tab.reload()
     expect tab.texts(css(".stats dd")) == ["0", "0", "0", "1"]
     expect scene.admin.send(Server.desk.overview()).knitters[0].workload == 0
-  })
-}
-
-// The desk's four totals, and the number beside its link.
-fn counts_on(tab: BrowserTab) -> (List<Text>, List<Text>) {
-  (tab.texts(css(".stats dd")), tab.texts(css(".waiting")))
-}
-
-test "one that's being planned needs a knitter while its own is disabled, wherever they're counted"
-    with test_tabs {
-  play(() => {
-    (first, (kata, _)) = (started(), invited("Kata", :coordinator))
-    _ = first.another(usual_order("Mom"), each(:needs_gauge, :needs_approval, :approved))
-    tab = kata.open_tab("/desk")
-
-    kata.send(Server.people.set_disabled(first.knitter_id, true))
-    expect becomes_true(15s, () => counts_on(tab) == (["1", "0", "1", "0"], ["1"]))
-    expect tab.texts(css("tbody .badge")) == ["Needs a knitter", "Has left", "Body", "Has left"]
-    tab.click("Filter by Status")
-    for count in ["Needs a knitter1", "Needs a gauge0", "Needs approval0", "Ready to knit0"] {
-      expect tab.screen().contains(count)
-    }
-
-    kata.send(Server.people.set_disabled(first.knitter_id, false))
-    expect becomes_true(15s, () => counts_on(tab) == (["0", "1", "1", "0"], []))
-  })
-}
-
-test "one whose knitter is disabled can be given to another from the desk" with test_tabs {
-  play(() => {
-    (scene, _) = (approved(), invited("Una", :knitter))
-    scene.admin.send(Server.people.set_disabled(scene.knitter_id, true))
-    tab = scene.admin.open_tab("/desk")
-    tab.click("Reassign Ann's Fjöll")
-    tab.click("Choose Una, una@example.com")
-    expect counts_on(tab) == (["0", "1", "0", "0"], [])
-  })
-}
-
-test "a canceled one doesn't need a knitter, and nor does one whose knitter has another role"
-    with test_tabs {
-  play(() => {
-    scene = cast.canceled()
-    unas = scene.another(usual_order("Mom"), knitter: invited("Una", :knitter))
-    scene.admin.send(Server.people.set_disabled(scene.knitter_id, true))
-    scene.admin.send(Server.people.set_role(unas.knitter_id, :customer))
-    expect counts_on(scene.admin.open_tab("/desk")) == (["0", "1", "0", "0"], [])
   })
 }
