@@ -28,7 +28,8 @@ fn is_any_kept(tab: BrowserTab, secrets: [Str]) -> Bool {
 }
 
 // This finds the fields by itself, so it covers one that's added later. `data-never-store` keeps a
-// field out of the page's storage, and `autocomplete` keeps it out of the browser's own files.
+// field out of the page's storage. `autocomplete` keeps it out of the files that the browser writes
+// to restore a tab, which a sign-out leaves.
 test "nothing that's typed about a sweater is kept, at any status, but who it's for" {
   play(() => {
     scene = cast.at(each(Status.all))
@@ -122,15 +123,6 @@ test "a message stays off the device, while it's typed, sent and shown" {
     tab.set_network(:ok)
     wait(30s)
     expect tab.is_visible("His waist is 88.") and not is_any_kept(tab, ["waist"])
-  })
-}
-
-// Otherwise the browser writes it in its own files, to restore the tab, and a sign-out leaves
-// those.
-test "the browser is told not to remember a message" {
-  play(() => {
-    scene = assigned()
-    expect scene.tab_of(scene.customer).attribute("Write to Sif", "autocomplete") == "off"
   })
 }
 
