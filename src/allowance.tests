@@ -2,16 +2,16 @@
 // day.
 import calls { Edit }
 import test_tabs
-import server/scenarios { wait }
+import server/scenarios { kill, start, wait }
 import ../share/sizing { Gauge }
 import ./account { joined, signed_in }
-import ./cast { Cast, gauged, ordered }
+import ./cast { Cast, assigned, gauged, ordered }
 import ./desk
 import ./journal
 import ./knitting
 import ./mailbag { mail_after }
 import ./main { play, race }
-import ./orders { Order, usual_order }
+import ./orders { Order, sweater_of, usual_order }
 import ./sweaters
 
 with scenarios
@@ -82,6 +82,29 @@ test "each act stops at its daily limit, which holds up nobody else, no other ki
 
     wait(24h)
     expect act.try_in(scene)
+  })
+}
+
+test "the count begins again at midnight in Iceland, or when the server is restarted" {
+  play(() => {
+    (ann, ordering) = (assigned().customer, Server.orders.place(usual_order()))
+    for _ in 0..49 { _ = ann.send(ordering) }
+    is_restarted = each(false, true)
+    if not is_restarted { wait(14h + 58m) }  // It's then 23:58.
+    expect ann.send(ordering) fails e
+      and e.message == "You can place 50 orders in a day. Place the rest tomorrow."
+
+    if is_restarted {
+      kill()
+      start([])
+    } else {
+      wait(3m)
+    }
+
+    ordered_at = "{sweater_of(ann, ann.send(ordering)).ordered_at}"
+    expect ordered_at.starts_with(
+      if is_restarted { "2027-03-01T09:00" } else { "2027-03-02T00:01" }
+    )
   })
 }
 

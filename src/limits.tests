@@ -1,12 +1,16 @@
 // The proofs cover whatever the types allow, so they wouldn't notice a limit that had moved.
 import calls { Edit }
+import test_tabs { BrowserTab }
 import server/scenarios { Call }
 import ../share/chart { Repeat }
-import ./cast { assigned }
+import ./cast { Cast, assigned }
+import ./journal
 import ./knitting
 import ./main { play }
 import ./orders { tailored_order, usual_order }
+import ./patterns
 import ./sweaters
+import ./tailoring { order_form }
 
 // Sends a call with one of its numbers replaced, as no page would.
 fn is_taken(call: Call, number: Str, other: Str) -> Bool {
@@ -75,4 +79,57 @@ test "the server takes a gauge from 8 to 40 stitches, to one decimal place" with
 test "a repeat is from 2 to 24 stitches" {
   expect [1, 2, 24, 25].map(stitches => Repeat.of(stitches) is not none)
     == [false, true, true, false]
+}
+
+// The letter ð takes two bytes, so this would notice a limit that counted those.
+test "each form takes a text up to its limit in characters, and says what that is"
+    with scenarios, test_tabs {
+  play(() => {
+    scene = assigned()
+    (field, limit, refusal) = each<(Text, Int, Text)>(
+      ("Who is it for?", 40, "Say who it's for, in up to 40 characters."),
+      ("Write to Sif", 2_000, "Write up to 2,000 characters."),
+      ("Name", 40, "Enter a name of up to 40 characters."),
+      ("Description", 200, "Keep the description to 200 characters."),
+    )
+
+    (tab, button) = form_with(scene, field)
+    tab.type(field, "ð".repeat(limit + 1))
+    tab.click(button)
+    expect tab.is_visible(refusal) and saved_texts(scene).all(text => not text.contains("ðð"))
+
+    tab.type(field, "ð".repeat(limit))
+    tab.click(button)
+    expect not tab.is_visible(refusal) and saved_texts(scene).has("ð".repeat(limit))
+  })
+}
+
+// Opens the form that has this field, with the rest filled in, and names its button.
+fn form_with(scene: Cast, field: Str) -> (BrowserTab, Text) {
+  if field == "Who is it for?" {
+    return (order_form(scene.customer, ["", "", "", ""]), "Place the order")
+  }
+
+  if field == "Write to Sif" { return (scene.tab_of(scene.customer), "Send") }
+  tab = scene.admin.open_tab("/patterns/new?copy_of=lauf")
+  tab.type("Name", "Dropar")
+  (tab, "Add it to the book")
+}
+
+// Who each sweater is for, the messages, and each pattern's name and description.
+fn saved_texts(scene: Cast) -> List<Text> {
+  var texts = List<Text>()
+  for row in scene.customer.send(Server.sweaters.mine()) {
+    if row.item is :sweater(sweater) { texts.push(sweater.design.wearer) }
+  }
+
+  for entry in scene.customer.send(Server.journal.entries(scene.id)) {
+    if entry.news is :message(text) { texts.push(text) }
+  }
+
+  for pattern in scene.customer.send(Server.patterns.on_offer()) {
+    texts.extend([pattern.name, pattern.description])
+  }
+
+  texts
 }

@@ -157,6 +157,24 @@ test "a mail waits for a relay that's down, even through a crash" {
   })
 }
 
+test "a mail outlasts an outage of two days, but is given up after three" {
+  play(() => {
+    scene = ordered()
+    (outage, expected) = each<(Duration, List<Text>)>(
+      (48h, ["ann: Your sweater has a knitter.", "sif: You have a new commission."]),
+      (80h, []),
+    )
+
+    scenarios.set_peer("smtp", :down)
+    scene.give_to(scene.knitter_id)
+    wait(outage)
+    since = checkpoint()
+    scenarios.set_peer("smtp", :ok)
+    wait(24h)
+    expect mail_since(since).news() == expected and scene.sweater().knitter == "Sif"
+  })
+}
+
 test "no measurement, size or message reaches a mail or the log" {
   play(() => {
     (scene, since) = (assigned(), checkpoint())
@@ -234,5 +252,25 @@ test "a run of messages makes one mail, which has a link and none of their words
     expect mail_after(() => scene.customer.send(Server.journal.write(scene.id, "Any news?")))
         .recipients()
       == ["sif"]
+  })
+}
+
+test "a run of messages lasts until an hour passes with none, however long ago it began" {
+  play(() => {
+    scene = assigned()
+    writing = Server.journal.write(scene.id, "Hello")
+    sent = mail_after(() => {
+      for pause in [0m, 50m, 50m, 50m] {
+        wait(pause)
+        scene.customer.send(writing)
+      }
+    })
+
+    expect sent.news() == ["sif: Your customer has written to you."]
+
+    // With the minute that `mail_after` waits on each side, the fifth is 61 minutes after the
+    // fourth.
+    wait(59m)
+    expect mail_after(() => scene.customer.send(writing)).news() == sent.news()
   })
 }
