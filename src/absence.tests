@@ -86,6 +86,21 @@ test "before it's started, a customer is told that another knitter will be found
   })
 }
 
+test "a customer can approve another size meanwhile, and it stands when their knitter is back" {
+  play(() => {
+    (scene, (kata, _)) = (approved(), invited("Kata", :coordinator))
+    scene.admin.send(Server.people.set_disabled(scene.knitter_id, true))
+    (tab, badge) = (scene.tab_of(scene.customer), css("main > header .badge"))
+    tab.click("Approve 102.2 cm")
+    expect tab.texts(css(".chosen .around")) == ["102.2 cm"]
+    expect tab.texts(badge) == ["Needs a knitter"]
+
+    sent = mail_after(() => kata.send(Server.people.set_disabled(scene.knitter_id, false)))
+    expect sent.all.is_empty()
+    expect tab.texts(badge) == ["Ready to knit"] and scene.sweater().approved?.stitches == 184
+  })
+}
+
 test "a customer whose sweater is finished isn't told anything" {
   play(() => {
     (scene, (kata, _)) = (finished(), invited("Kata", :coordinator))

@@ -4,7 +4,7 @@ import server/scenarios { wait }
 import ../share/colorway { Colorway }
 import ../share/progress { Status }
 import ./account { joined }
-import ./cast { started }
+import ./cast { assigned, started }
 import ./main { play }
 import ./orders { Order, usual_order }
 import ./people { invited }
@@ -33,6 +33,17 @@ test "a row is found by its stage, its sweater and a knitter who has left" {
 
     expect found_by(desk, "Needs a knitter") == ["Bo"] and found_by(desk, "Washing").is_empty()
     expect desk.texts(css(".stats dd")) == ["1", "0", "1", "0"]
+  })
+}
+
+test "a row is found by its date" {
+  play(() => {
+    scene = assigned()
+    wait(24h)
+    _ = joined("Bo").send(Server.orders.place(usual_order()))
+    desk = scene.admin.open_tab("/desk")
+    expect ["Mar 1, 2027", "Mar 2, 2027", "Mar 3, 2027"].map(date => found_by(desk, date))
+      == [["Ann"], ["Bo"], []]
   })
 }
 

@@ -37,6 +37,30 @@ test "a new pattern needs a new gauge, and nothing is approved or knitted until 
   })
 }
 
+test "a new pattern with new measurements is one change, and the pattern is what cancels the approval" {
+  play(() => {
+    scene = approved()
+    tab = scene.tab_of(scene.customer)
+    before = tab.texts(css(".said"))
+    tab.click("Change the order")
+    tab.click("Alda")
+    tab.type("Chest, in cm", "88")
+    tab.type("Looseness, in cm", "6")
+    expect tab.texts(css(".pattern:has(:checked):has(.estimate) .nearest")) == ["93.3 or 96.7 cm"]
+
+    tab.click("Save changes")
+    gained: List<Text> = [
+      "The approval was canceled, because the pattern changed.",
+      "You changed the order.",
+    ]
+    expect tab.texts(css(".said")) == gained + before
+
+    scene.set_gauge(20)
+    expect scene.sizes() == [(186, 93), (192, 96)]
+    expect becomes_true(15s, () => tab.texts(css(".around")) == ["93 cm", "96 cm"])
+  })
+}
+
 test "other changes to the order keep the gauge, and changing the pattern back doesn't restore it" {
   play(() => {
     scene = gauged()

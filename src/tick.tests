@@ -2,10 +2,10 @@
 // her open form, only the knitter ticks it.
 import test_tabs { BrowserTab, css }
 import server/scenarios { becomes_true, wait }
-import ../share/sizing { Gauge }
+import ../share/sizing { Gauge, Measurements }
 import ./cast { assigned, gauge_field }
 import ./main { play }
-import ./orders { order_in, usual_order }
+import ./orders { Order, order_in, usual_order }
 import ./people { invited }
 import ./shared_gauge { Family, box, filled_in }
 
@@ -92,6 +92,22 @@ test "a gauge that's refused stays in her form with its tick, and none takes it"
     expect tab.attribute(gauge_field, "aria-invalid") == "true"
     expect tab.value(gauge_field) == typed and tab.is_checked(box)
     expect family.gauges() == [none, none, none]
+  })
+}
+
+test "a change of colors and measurements leaves her typing and her tick" {
+  play(() => {
+    dad = assigned()
+    mum = dad.another(usual_order("Mum"))
+    tab = filled_in(dad, "18")
+    measurements = Measurements { chest: 88, looseness: 6 }
+    dad.change_to(Order { ..dad.order(), colorway: :moss, measurements })
+    expect becomes_true(15s, () => tab.is_visible("Ann would be offered 93.3 or 97.8 cm."))
+    wait(5s)
+    expect tab.value(gauge_field) == "18" and tab.is_checked(box)
+
+    tab.click("Save gauge")
+    expect (dad.sweater().gauge, mum.sweater().gauge) == (18, 18)
   })
 }
 
