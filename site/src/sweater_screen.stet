@@ -3,7 +3,7 @@ import icons { Icon }
 import locale
 import ../../src/journal
 import ../../src/sweaters { Sweater }
-import ./gauge_form { GaugeForm }
+import ./gauge_form { GaugeCard }
 import ./journal_view { Journal }
 import ./layout { AskBeforeLeaving, Shell }
 import ./needles { AboutStage, FixedSize, MoveOn }
@@ -76,7 +76,7 @@ view Stopped(sweater: Sweater) {
 view Planning(sweater: Sweater) {
   if sweater.lapse is some(lapse) { <LapseNotice lapse={lapse}/> }
   <LeftToAgree design={sweater.design}/>
-  if sweater.party is :knitter { <GaugeForm sweater={sweater}/> }
+  if sweater.party is :knitter { <GaugeCard sweater={sweater}/> }
   if not sweater.sizes.is_empty() {
     <Sizes sweater={sweater}/>
   } else if sweater.party is :customer {
