@@ -9,7 +9,7 @@ import ../share/sizing { Measurements, Tailoring }
 import ./account { joined, signed_in }
 import ./cast { Cast }
 import ./journal
-import ./knitting { Swatched }
+import ./knitting { SweaterAsShown }
 import ./main { play }
 import ./orders { Order, usual_order }
 import ./patterns { plaid }
@@ -63,10 +63,10 @@ test "only the customer and the knitter can tell what the measurements are" with
 
 // The test can't make up these requests by itself.
 fn try_other_writes(outsiders: [TestClient], id: Str) {
-  swatched = Seen.of(Swatched { id, pattern_id: "fjoll", gauge: 18 })
+  shown = Seen.of(SweaterAsShown { id, pattern_id: "fjoll", gauge: 18 })
   for outsider in outsiders {
     _ = outsider.post_call(Server.knitting.set_gauge(id, "fjoll", Edit.of(some(18), some(19))))
-    _ = outsider.post_call(Server.knitting.share_gauge(swatched, 19))
+    _ = outsider.post_call(Server.knitting.share_gauge(shown, 19))
     _ = outsider.post_call(Server.knitting.to_gauge("fjoll"))
     _ = outsider.post_call(Server.patterns.add(plaid().chart, "Plaid", ""))
   }

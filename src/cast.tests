@@ -9,7 +9,7 @@ import ../share/sizing { Cm, Gauge, Tailoring }
 import ./account { joined, signed_in }
 import ./changes { Version }
 import ./desk { Assignment }
-import ./knitting { Swatched }
+import ./knitting { SweaterAsShown }
 import ./orders { Order, usual_order }
 import ./people { invited }
 import ./sweaters { Sweater }
@@ -128,7 +128,7 @@ pub fn Cast.set_gauge(self, gauge: Gauge) {
 
 // Returns how many of her other sweaters took it.
 pub fn Cast.share_gauge(self, gauge: Gauge) -> Int {
-  @knitter.send(Server.knitting.share_gauge(@swatched(), gauge))
+  @knitter.send(Server.knitting.share_gauge(@as_shown(), gauge))
 }
 
 // ## How it stands
@@ -146,9 +146,9 @@ pub fn Cast.sizes(self) -> List<(Int, Cm)> {
   @sweater().sizes.map(fit => (fit.stitches, fit.around))
 }
 
-pub fn Cast.swatched(self) -> Seen<Swatched> {
+pub fn Cast.as_shown(self) -> Seen<SweaterAsShown> {
   Sweater { id, design, gauge, .. } = @sweater()
-  Seen.of(Swatched { id, pattern_id: design.pattern.id, gauge })
+  Seen.of(SweaterAsShown { id, pattern_id: design.pattern.id, gauge })
 }
 
 pub fn Cast.seen(self) -> Seen<Version> { Seen.of(@sweater().version) }

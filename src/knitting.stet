@@ -56,7 +56,7 @@ export query to_gauge(user: User, db: State, pattern_id: Text) -> List<Gaugeable
 
 // The sweater that she's entering a gauge on, as her form showed it. Its customer can change the
 // pattern at any time, and her swatch is only of the one that she saw.
-pub data Swatched { key id: Text, pattern_id: Text, gauge: Gauge? }
+pub data SweaterAsShown { key id: Text, pattern_id: Text, gauge: Gauge? }
 
 // Saves her gauge on this sweater, and on her others in its pattern. Returns how many of those
 // others took it.
@@ -64,21 +64,21 @@ export mutation share_gauge(
   user: User,
   edit db: State,
   edit tx: Tx,
-  seen: Seen<Swatched>,
+  seen: Seen<SweaterAsShown>,
   entered: Gauge?,
 ) -> Int {
-  spec swatched = seen.value
+  spec shown = seen.value
 
   // It's accepted just for a sweater of hers that's as she saw it, and can still take a gauge.
   claim succeeds
-    == (facts.can_take_gauge(old db, user.id, swatched.id, swatched.pattern_id)
-      and facts.commission(old db, swatched.id)?.gauge == swatched.gauge
+    == (facts.can_take_gauge(old db, user.id, shown.id, shown.pattern_id)
+      and facts.commission(old db, shown.id)?.gauge == shown.gauge
       and entered is not none)
 
   claim if succeeds {
     every id: Text {
       if facts.is_listed_for(old db, user.id, id)
-          and facts.can_take_gauge(old db, user.id, id, swatched.pattern_id) {
+          and facts.can_take_gauge(old db, user.id, id, shown.pattern_id) {
         facts.commission(db, id)?.gauge == entered
       }
     }
@@ -88,7 +88,7 @@ export mutation share_gauge(
   claim if succeeds {
     every id: Text {
       identical(db.commissions.row(id), (old db).commissions.row(id))
-        or (facts.can_take_gauge(old db, user.id, id, swatched.pattern_id)
+        or (facts.can_take_gauge(old db, user.id, id, shown.pattern_id)
           and facts.commission(old db, id)?.gauge != entered)
     }
   }
@@ -100,11 +100,11 @@ export mutation share_gauge(
     }
   }
 
-  Swatched { id, pattern_id, .. } = seen.value
+  SweaterAsShown { id, pattern_id, .. } = seen.value
   was = access.as_knitter(db, user, id)
   was.check_planning()
   seen.check_unchanged(
-    Swatched { id, pattern_id: was.design.pattern.id, gauge: was.gauge },
+    SweaterAsShown { id, pattern_id: was.design.pattern.id, gauge: was.gauge },
     message: "This sweater's pattern or gauge has changed. Look at it again before you save.",
   )
 

@@ -7,7 +7,7 @@ import ../share/sizing { Cm, Gauge, Measurements, Tailoring }
 import ./cast { Cast }
 import ./desk
 import ./journal
-import ./knitting { Swatched }
+import ./knitting { SweaterAsShown }
 import ./mailbag { mail_since }
 import ./main { play }
 import ./orders { Order, usual_order }
@@ -174,7 +174,7 @@ fn is_accepted(
   wanted = (Plan { ..plan, stages: 0, is_canceled: false }.after(act, :ann, text) else plan).order()
   (own, other): (Text, Text) = if plan.repeat == 8 { ("fjoll", "lauf") } else { ("lauf", "fjoll") }
   (loose, tight) = (Edit<Gauge?>.of(gauge, 18), Edit<Gauge?>.of(gauge, 20))
-  stale = Seen.of(Swatched { id, pattern_id: other, gauge })
+  stale = Seen.of(SweaterAsShown { id, pattern_id: other, gauge })
   reply = match act {
     :give_to_sif => person.post_call(Server.desk.assign(scene.assignment(), scene.knitter_id))
     :give_to_una => person.post_call(Server.desk.assign(scene.assignment(), Text(una_id)))
@@ -182,7 +182,7 @@ fn is_accepted(
     :decline => person.post_call(Server.desk.decline(scene.assignment()))
     :loose_gauge => person.post_call(Server.knitting.set_gauge(id, own, loose))
     :tight_gauge => person.post_call(Server.knitting.set_gauge(id, own, tight))
-    :share_gauge => person.post_call(Server.knitting.share_gauge(scene.swatched(), 18))
+    :share_gauge => person.post_call(Server.knitting.share_gauge(scene.as_shown(), 18))
     :gauge_other_pattern => person.post_call(Server.knitting.set_gauge(id, other, loose))
     :share_other_pattern => person.post_call(Server.knitting.share_gauge(stale, 18))
     :hand_back => person.post_call(Server.knitting.hand_back(seen))

@@ -161,7 +161,7 @@ test "a swatch of Fjöll never goes to her Aldas, even if this sweater becomes o
     family = Family()
     dad = family.dad
     alda = dad.another(order_in("alda"))
-    sharing = Server.knitting.share_gauge(dad.swatched(), 18)
+    sharing = Server.knitting.share_gauge(dad.as_shown(), 18)
     change = Server.orders.change(dad.id, Edit.of(usual_order(), order_in("alda")))
     race([dad.customer.new_call(change), dad.knitter.new_call(sharing)], replies => {
       expect replies[0].status() == 200 and alda.sweater().gauge is none

@@ -6,7 +6,7 @@ import ../share/sizing { Gauge, Measurements }
 import ./account { joined }
 import ./cast { Cast, assigned, gauge_field }
 import ./journal
-import ./knitting { Swatched }
+import ./knitting { SweaterAsShown }
 import ./mailbag { mail_after }
 import ./main { play, race }
 import ./orders { Order, order_in, tailored_order, usual_order }
@@ -172,12 +172,12 @@ test "if it's refused for this sweater, none takes it" {
   play(() => {
     family = Family()
     dad = family.dad
-    call = dad.knitter.new_call(Server.knitting.share_gauge(dad.swatched(), 18))
+    call = dad.knitter.new_call(Server.knitting.share_gauge(dad.as_shown(), 18))
     expect scenarios.Call { ..call, body: call.body.replace("18.0", "40.1") }.send().status() == 400
-    expect dad.knitter.send(Server.knitting.share_gauge(dad.swatched(), none)) fails e
+    expect dad.knitter.send(Server.knitting.share_gauge(dad.as_shown(), none)) fails e
       and e.message == "Enter your gauge."
 
-    sharing = Server.knitting.share_gauge(dad.swatched(), 18)
+    sharing = Server.knitting.share_gauge(dad.as_shown(), 18)
     expect dad.customer.send(sharing) fails e and e.message == "Only its knitter can do that."
     for other in [copy family.bo.customer, invited("Una", :knitter).0, copy dad.admin] {
       expect other.send(sharing) fails e and e.kind is :not_found
@@ -196,7 +196,7 @@ test "of a shared gauge and another sweater's start at the same time, that sweat
     (dad, mum) = (family.dad, family.mum)
     mum.set_gauge(17)
     mum.take_to(:approved)
-    sharing = Server.knitting.share_gauge(dad.swatched(), 18)
+    sharing = Server.knitting.share_gauge(dad.as_shown(), 18)
     cast_on = Server.knitting.move_on(mum.seen())
     race([dad.knitter.new_call(sharing), dad.knitter.new_call(cast_on)], _ => {
       outcome = (mum.sweater().status, family.gauges())
@@ -209,7 +209,7 @@ test "all of them take it or none does, and only once, if the server crashes or 
   play(() => {
     family = Family()
     same_call = family.dad.knitter.with_header("idempotency-key", "swatch")
-    sharing = Server.knitting.share_gauge(family.dad.swatched(), 18)
+    sharing = Server.knitting.share_gauge(family.dad.as_shown(), 18)
     _ = simulate(() => same_call.post_call(sharing))
     expect family.gauges() == [18, 18, 18] or family.gauges() == [none, none, none]
     expect same_call.send(sharing) == 2

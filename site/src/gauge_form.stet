@@ -4,7 +4,7 @@ import editing { Draft }
 import form_state
 import widgets/toasts
 import ../../share/sizing { Gauge }
-import ../../src/knitting { Swatched }
+import ../../src/knitting { SweaterAsShown }
 import ../../src/sweaters { Sweater }
 import ./chart_drawing { ChartDrawing }
 import ./layout { DecimalField }
@@ -100,7 +100,7 @@ fn save_for_one(sweater: Sweater, pattern_id: Str, change: Edit<Gauge?>) {
 // asks about a gauge that was saved while she was typing, as it does with no tick. The form isn't
 // told that it's saved, so it has to be reset.
 fn save_for_all(sweater: Sweater, pattern_id: Str, change: Edit<Gauge?>) {
-  shown = Swatched { id: sweater.id, pattern_id, gauge: sweater.gauge }
+  shown = SweaterAsShown { id: sweater.id, pattern_id, gauge: sweater.gauge }
 
   // allow(unchecked-edit): the form asks about a new gauge, and a new pattern is refused.
   count = await Server.knitting.share_gauge(Seen.of(shown), form_state.typed(change))

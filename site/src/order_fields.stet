@@ -19,14 +19,14 @@ table Ease | label: Str | looseness: Looseness {
 }
 
 // The knitter's gauge, and the pattern that it's for.
-pub data Swatch { pattern_id: Text, gauge: Gauge }
+pub data KnownGauge { pattern_id: Text, gauge: Gauge }
 
-// `children` go under the picture, and end with the form's buttons. Once there's a swatch, each
+// `children` go under the picture, and end with the form's buttons. Once there's a gauge, each
 // pattern shows the sizes that it comes to at that gauge.
 pub view OrderFields(
   edit order: Draft<Order>,
   book: List<Pattern>,
-  swatch: Swatch? = none,
+  known_gauge: KnownGauge? = none,
   children: view(),
 ) {
   live colorway = @order.colorway.value() else Colorway.ash
@@ -53,7 +53,7 @@ pub view OrderFields(
       </section>
       <section class="card stack">
         <h2>"Pattern and colors"</h2>
-        if swatch is not none {
+        if known_gauge is not none {
           <p class="muted">
             "Under each pattern are the sizes that it comes to at your knitter's gauge. For the patterns that she hasn't swatched they're estimates, since her gauge may differ."
           </p>
@@ -64,7 +64,7 @@ pub view OrderFields(
               order={edit @order}
               pattern={pattern}
               colorway={@colorway}
-              swatch={swatch}
+              known_gauge={known_gauge}
             />
           }
         </div>
@@ -97,7 +97,7 @@ view PatternChoice(
   edit order: Draft<Order>,
   pattern: Pattern,
   colorway: Colorway,
-  swatch: Swatch?,
+  known_gauge: KnownGauge?,
 ) {
   <label class="pattern">
     <input
@@ -114,7 +114,7 @@ view PatternChoice(
     />
     <strong>{pattern.name}</strong>
     <small>"{pattern.chart.repeat}-stitch repeat"</small>
-    if swatch is some(known) and round_the_chest(@order.measurements) is some(wanted) {
+    if known_gauge is some(known) and round_the_chest(@order.measurements) is some(wanted) {
       <span class="nearest">
         {wording.either(sizing.offered(wanted, known.gauge, pattern.chart.repeat))}
       </span>

@@ -5,7 +5,7 @@ import ../../share/colorway { Colorway }
 import ../../src/orders { Order }
 import ../../src/patterns
 import ./layout { AskBeforeLeaving, Shell }
-import ./order_fields { OrderFields, Swatch }
+import ./order_fields { OrderFields, KnownGauge }
 
 // The pattern book links here with a pattern and colors already chosen.
 view NewOrder(pattern: Text = "", colors: Colorway = :ash) at "/order" in Shell {
@@ -48,7 +48,7 @@ view ChangeOrder(id: Text) at "/sweaters/{id}/change" in Shell {
   live saved = await Server.orders.to_change(id)
   live offered = await Server.patterns.on_offer()
   live book = if @offered.has(@saved.pattern) { @offered } else { [copy @saved.pattern] + @offered }
-  live swatch = @saved.gauge.map(gauge => Swatch { pattern_id: @saved.pattern.id, gauge })
+  live known_gauge = @saved.gauge.map(gauge => KnownGauge { pattern_id: @saved.pattern.id, gauge })
   var draft = Draft.of(@saved.order)
   live changes_pattern = @draft.pattern_id.text() != @saved.order.pattern_id
   live changes_size = @changes_pattern or @draft.measurements.value() != @saved.order.measurements
@@ -71,8 +71,8 @@ view ChangeOrder(id: Text) at "/sweaters/{id}/change" in Shell {
         router.push("/sweaters/{id}")
       }
     >
-      <OrderFields order={edit @draft} book={@book} swatch={@swatch}>
-        if @swatch is not none and @changes_pattern {
+      <OrderFields order={edit @draft} book={@book} known_gauge={@known_gauge}>
+        if @known_gauge is not none and @changes_pattern {
           <p class="alert warning">
             "{@saved.knitter else "Your knitter"} will have to swatch again for a new pattern, and you'll have no sizes until she has."
           </p>
