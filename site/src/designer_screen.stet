@@ -5,7 +5,8 @@ import ../../share/colorway { Colorway }
 import ../../src/patterns
 import ./chart_editor { ChartEditor }
 import ./colorway_picker { ColorwayPicker }
-import ./layout { Field, Shell }
+import ./form_fields { Field }
+import ./layout { Shell }
 import ./sweater_drawing { SweaterDrawing }
 import ./yoke { YokeRing }
 

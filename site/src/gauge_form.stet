@@ -7,7 +7,7 @@ import ../../share/sizing { Gauge }
 import ../../src/knitting { SweaterAsShown }
 import ../../src/sweaters { Sweater }
 import ./chart_drawing { ChartDrawing }
-import ./layout { DecimalField }
+import ./form_fields { DecimalField }
 import ./sharing_box { SharingBox, sharing }
 import ./wording { cm }
 

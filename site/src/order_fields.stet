@@ -7,7 +7,7 @@ import ../../share/pattern { Pattern }
 import ../../share/sizing { Cm, Gauge, Looseness, Measurements, Tailoring }
 import ../../src/orders { Order }
 import ./colorway_picker { ColorwayPicker }
-import ./layout { DecimalField, Field }
+import ./form_fields { DecimalField, Field }
 import ./sweater_drawing { SweaterDrawing }
 import ./wording { cm }
 import ./yoke { YokeRing }

@@ -4,7 +4,8 @@ import router
 import ../../share/colorway { Colorway }
 import ../../src/orders { Order }
 import ../../src/patterns
-import ./layout { AskBeforeLeaving, Shell }
+import ./form_fields { AskBeforeLeaving }
+import ./layout { Shell }
 import ./order_fields { OrderFields, KnownGauge }
 
 // The pattern book links here with a pattern and colors already chosen.

@@ -3,9 +3,10 @@ import icons { Icon }
 import locale
 import ../../src/journal
 import ../../src/sweaters { Sweater }
+import ./form_fields { AskBeforeLeaving }
 import ./gauge_form { GaugeCard }
 import ./journal_view { Journal }
-import ./layout { AskBeforeLeaving, Shell }
+import ./layout { Shell }
 import ./needles { AboutStage, FixedSize, MoveOn }
 import ./plan_view { LeftToAgree }
 import ./planning_buttons { PlanningButtons }
