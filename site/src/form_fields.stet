@@ -21,9 +21,9 @@ pub view AddressField(...input) {
   />
 }
 
-// A field for a measurement or a gauge. Icelanders write 96,5, and their phones' keypads have no point, so a
-// comma is taken for one. It isn't kept on the device, where the next person could read it.
-// A view can't take a draft of any type, so its caller enters what `on.retype` gives it.
+// A field for a measurement or a gauge. Icelanders write 96,5, and their phones' keypads have no
+// point, so a comma is taken for one. It isn't kept on the device, where the next person could read
+// it. A view can't take a draft of any type, so its caller enters what `on.retype` gives it.
 pub view DecimalField(label: Str, is_required: Bool = true, on.retype: Text, ...input) {
   <Field
     label={label}

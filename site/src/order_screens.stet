@@ -6,7 +6,8 @@ import ../../src/orders { Order }
 import ../../src/patterns
 import ./form_fields { AskBeforeLeaving }
 import ./layout { Shell }
-import ./order_fields { OrderFields, KnownGauge }
+import ./order_fields { OrderFields }
+import ./pattern_picker { KnownGauge }
 
 // The pattern book links here with a pattern and colors already chosen.
 view NewOrder(pattern: Text = "", colors: Colorway = :ash) at "/order" in Shell {
