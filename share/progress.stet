@@ -25,5 +25,11 @@ pub table Status | label: Str {
 pub fn Status.is_planning(self) -> Bool { Int(self) <= Int(Status.approved) }
 pub fn Status.is_over(self) -> Bool { self is :finished | :canceled }
 
+// The status that a screen shows. Until it's started, a commission whose knitter is disabled needs
+// another, though she stays its knitter in what's saved.
+pub fn Status.shown(self, is_stalled: Bool) -> Status {
+  if is_stalled and @is_planning() { :needs_knitter } else { self }
+}
+
 // What changed, and so canceled an approval.
 pub type Lapse = gauge | pattern | measurements | knitter

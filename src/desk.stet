@@ -4,17 +4,19 @@ import fields
 import server/backend { Staff, Tx }
 import server/members { Members }
 import ../share/progress { Stage, Status }
+import ./absence
 import ./access { Summary }
 import ./account
 import ./facts
 import ./roles { Role }
 import ./state { database, State }
 
-// What a coordinator saw when they chose a knitter.
+// How a commission was saved when a coordinator looked at it. The page sends this back with their
+// decision, which is refused if it has changed.
 pub data Assignment { key id: Text, knitter_id: Text?, status: Status }
 
-// `status` is the one that staff count it under, and `assignment` has the one that's saved.
-// `has_lost_knitter` says that it isn't over, and its knitter is disabled or has another role now.
+// `status` is the one to show and count, and differs from the assignment's while it's stalled.
+// absence.stet says what that and `has_lost_knitter` mean.
 pub data Line {
   assignment: Assignment,
   status: Status,
@@ -48,7 +50,7 @@ export query overview(staff: Staff) -> Desk {
   })
 
   Desk {
-    lines: summaries.map(summary => line_for(db, accounts, summary, knitters)),
+    lines: summaries.map(summary => line_for(db, accounts, summary)),
     knitters: knitters.sorted_by(knitter => (knitter.workload, knitter.name[..])),
   }
 }
@@ -57,26 +59,22 @@ export query overview(staff: Staff) -> Desk {
 export query count_waiting(staff: Staff) -> Int {
   accounts = database.members()
   access.summaries(database.state(), staff)
-    .count(summary => status_at_desk(accounts, summary) is :needs_knitter)
+    .count(summary => shown_status(accounts, summary) is :needs_knitter)
 }
 
-// Until it's started, one whose knitter is disabled needs another. One whose knitter only has
-// another role doesn't, since she can still knit it.
-fn status_at_desk(accounts: Members, summary: Summary) -> Status {
-  is_stalled = summary.knitter_id is some(id) and accounts.get(id)?.disabled == true
-  if is_stalled and summary.status.is_planning() { :needs_knitter } else { summary.status }
+fn shown_status(accounts: Members, summary: Summary) -> Status {
+  summary.status.shown(absence.is_stalled(accounts, summary.knitter_id, summary.status))
 }
 
-fn line_for(db: State, accounts: Members, summary: Summary, knitters: [Knitter]) -> Line {
-  is_gone = summary.knitter_id is some(id) and not knitters.any(knitter => knitter.id == id)
+fn line_for(db: State, accounts: Members, summary: Summary) -> Line {
   Line {
     assignment: assignment_of(summary),
-    status: status_at_desk(accounts, summary),
+    status: shown_status(accounts, summary),
     customer: account.name_of(db, summary.customer_id),
     pattern: summary.pattern,
     colors: summary.colorway.label,
     knitter: summary.knitter_id.map(id => account.name_of(db, id)),
-    has_lost_knitter: is_gone and not summary.status.is_over(),
+    has_lost_knitter: absence.has_lost_knitter(accounts, summary.knitter_id, summary.status),
     stage: summary.stage,
     ordered_at: summary.ordered_at,
     changed_at: summary.changed_at,

@@ -48,7 +48,7 @@ test "a row is found by its date" {
 }
 
 // There's a row at each status and stage, each with a customer of its own, and in every colorway.
-fn full_desk(has_knitter_left: Bool) -> BrowserTab {
+fn full_desk(is_una_disabled: Bool) -> BrowserTab {
   (first, una) = (cast.canceled(), invited("Una", :knitter))
 
   // Each has its customer, its status, and how many stages it has gone beyond that.
@@ -64,7 +64,7 @@ fn full_desk(has_knitter_left: Bool) -> BrowserTab {
     for _ in 0..stages { scene.move_on() }
   }
 
-  first.admin.send(Server.people.set_disabled(una.1, has_knitter_left))
+  first.admin.send(Server.people.set_disabled(una.1, is_una_disabled))
   first.admin.open_tab("/desk")
 }
 

@@ -47,7 +47,7 @@ pub fn tell_last_knitter(edit tx: Tx, knitter_id: Str) {
   post(edit tx, knitter_id, "A commission has been taken off your list", none)
 }
 
-pub fn tell_knitter_has_left(edit tx: Tx, customer_id: Str, id: Str) {
+pub fn tell_stalled(edit tx: Tx, customer_id: Str, id: Str) {
   post(edit tx, customer_id, "Your knitter is no longer working on your sweater", Text(id))
 }
 

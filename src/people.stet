@@ -111,10 +111,11 @@ export mutation set_disabled(
   }
 }
 
-// This doesn't go by their role, since a knitter who's given another keeps her commissions.
+// Disabling her stalls each of her commissions that isn't over. This doesn't go by her role, since a
+// knitter who's given another keeps them.
 fn tell_customers(db: State, edit tx: Tx, staff: Staff, knitter_id: Str) {
   for summary in access.summaries_for_knitter(db, staff, knitter_id) {
     if summary.status.is_over() { continue }
-    news_mail.tell_knitter_has_left(edit tx, summary.customer_id, summary.id)
+    news_mail.tell_stalled(edit tx, summary.customer_id, summary.id)
   }
 }

@@ -7,6 +7,7 @@ import ../share/pattern { Pattern }
 import ../share/plan_rules
 import ../share/progress { Lapse, Stage, Status }
 import ../share/sizing { Fit, Gauge }
+import ./absence
 import ./access { Opened, Sight }
 import ./account
 import ./changes { Version }
@@ -157,7 +158,7 @@ export query mine(user: User, db: State) -> List<Listed> {
   access.all(db, user).map(sight => listed(db, sight)).sorted_by(it => it.id[..]).reversed()
 }
 
-// The user's sweaters that aren't over, and whose knitter is disabled. It's a query of its own
+// The user's sweaters that are stalled. It's a query of its own
 // because one that takes `db` can't read the accounts. The page may get it a moment after the
 // sweaters, so it has their versions, and can't be taken for news of the next knitter.
 export query stalled(user: User) -> List<Version> {
@@ -177,12 +178,12 @@ fn stalled_in(db: State, accounts: Members, user: User) -> List<Version> {
 
   access.all(db, user).filter_map(sight => {
     :whole(Opened { id, commission, .. }) = sight else return none
-    knitter = try accounts.get(try commission.knitter_id)
-    if not knitter.disabled or commission.status().is_over() { return none }
+    if not absence.is_stalled(accounts, commission.knitter_id, commission.status()) { return none }
     some(Version { id, revision: commission.revision })
   })
 }
 
+// This doesn't call absence.stet, so that a slip there can't hide in both.
 spec fn is_stalled(db: State, accounts: Members, version: Version) -> Bool {
   facts.commission(db, version.id) is some(saved)
     and saved.revision == version.revision

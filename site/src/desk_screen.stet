@@ -88,7 +88,7 @@ view Cell(row: Row, field: Str, on.assign) {
     </span>
     "line.ordered_at" => <When at={line.ordered_at}/>
     "line.changed_at" => <When at={line.changed_at}/>
-    "actions" => if line.assignment.status.is_planning() {
+    "actions" => if line.status.is_planning() {
       verb = if line.knitter is none { "Assign" } else { "Reassign" }
       <button
         class="small"

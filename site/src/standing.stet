@@ -21,11 +21,11 @@ pub fn whats_next(sweater: Sweater, is_stalled: Bool) -> Text {
 }
 
 fn while_stalled(sweater: Sweater) -> Text {
-  gone = "{sweater.knitter else "Your knitter"} is no longer working on it"
+  cause = "{sweater.knitter else "Your knitter"} is no longer working on it"
   if sweater.status.is_planning() {
-    "{gone}. We'll find you another knitter."
+    "{cause}. We'll find you another knitter."
   } else {
-    "{gone}, so the knitting has stopped."
+    "{cause}, so the knitting has stopped."
   }
 }
 
@@ -61,12 +61,10 @@ table work_at(stage: Stage?) -> Str {
 }
 
 pub view SweaterBadge(sweater: Sweater, is_stalled: Bool) {
-  if not is_stalled {
-    <StatusBadge status={sweater.status} stage={sweater.stage}/>
-  } else if sweater.status.is_planning() {
-    <StatusBadge status={:needs_knitter} stage={none}/>
-  } else {
+  if is_stalled and sweater.status is :knitting {
     <span class="badge danger">"Stopped"</span>
+  } else {
+    <StatusBadge status={sweater.status.shown(is_stalled)} stage={sweater.stage}/>
   }
 }
 
