@@ -31,7 +31,7 @@ The proofs are about the server. Apart from the last row, **what a screen shows 
 | I'm told when my knitter has been disabled | The function that picks the sweaters to say so for picks just those of mine whose knitter is disabled, and that aren't finished or canceled. Disabling or enabling someone changes no commission or journal | That the function is given the saved accounts, and the mail |
 | No measurement, size or message is kept on the device | No screen's own code uses the device's storage | That the typing which Stet keeps by itself leaves them out, and that the browser is told not to remember them. A test checks every text field on the screens about a sweater, so only a new screen has to be added to it |
 
-src/model.tests also compares the server with a plain model of NOTES.md, for what each of four people can do, sees and is mailed. Other tests play scenes with lost replies, races and crashes. test/before_plans.py starts the built server on commissions that were saved before there were plans, and test/before_swatches.py on one whose gauge outlasted its pattern.
+src/model.tests also compares the server with a plain model of NOTES.md, for what each of four people can do, sees and is mailed. Other tests play scenes with lost replies, races and crashes. test/before_plans.py starts the built server on commissions that were saved before there were plans, and test/carried_over_gauge.py on one whose gauge outlasted its pattern.
 
 One account can only add so much in a day, as NOTES.md says. That's checked on every change and tested, but not proved. Wherever the table says that something is accepted or can be done, that's within the day's limit.
 

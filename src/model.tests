@@ -44,9 +44,9 @@ type Act =
 data Step { is_second: Bool, act: Act?, by: Person? }
 type Steps = List<Step> where it.size <= 20
 
-// `approved` is a number of stitches, and `stages` counts those that have been reached. With a
-// `body_length`, Ann has given all four measurements.
-data Plan {
+// One commission. `approved` is a number of stitches, and `stages` counts those that have been
+// reached. With a `body_length`, Ann has given all four measurements.
+data Model {
   knitter: Person? = none,
   gauge: Int? = none,
   chest: Int = 96,
@@ -60,7 +60,7 @@ data Plan {
 }
 
 // In stitches. The looseness is always 8 cm.
-fn Plan.sizes(self) -> List<Int> {
+fn Model.sizes(self) -> List<Int> {
   gauge = @gauge else return []
   var stitches = 0
   while stitches * 10 < (@chest + 8) * gauge { stitches += @repeat }
@@ -68,7 +68,7 @@ fn Plan.sizes(self) -> List<Int> {
 }
 
 // The yoke's stitches, for a body of this many. The upper arm is always 32 cm.
-fn Plan.yoke(self, body: Int) -> Int? {
+fn Model.yoke(self, body: Int) -> Int? {
   (gauge, _) = (try @gauge, try @body_length)
   var usual = 0
   while usual * 100 + 50 <= body * 8 { usual += 1 }
@@ -84,19 +84,19 @@ fn Plan.yoke(self, body: Int) -> Int? {
   panic("no sleeve would do")
 }
 
-fn Plan.is_listed_for(self, person: Person) -> Bool { person is :ann or @knitter == person }
+fn Model.is_listed_for(self, person: Person) -> Bool { person is :ann or @knitter == person }
 
-fn Plan.is_seen_by(self, person: Person) -> Bool {
+fn Model.is_seen_by(self, person: Person) -> Bool {
   person is :ann or (@knitter == person and not @is_canceled)
 }
 
-fn Plan.next_act(self) -> Act {
+fn Model.next_act(self) -> Act {
   if @knitter is none { return :give_to_sif }
   if @gauge is none { return :loose_gauge }
   if @approved is none { :approve_larger } else { :move_on }
 }
 
-fn Plan.whose_part(self, act: Act) -> Person? {
+fn Model.whose_part(self, act: Act) -> Person? {
   match act {
     :give_to_sif | :give_to_una | :unassign | :decline => :admin
     :loose_gauge | :tight_gauge | :share_gauge | :hand_back | :move_on => @knitter
@@ -106,44 +106,44 @@ fn Plan.whose_part(self, act: Act) -> Person? {
 }
 
 // Returns none if it's refused.
-fn Plan.after(self, act: Act, by: Person, text: Str) -> Plan? {
+fn Model.after(self, act: Act, by: Person, text: Str) -> Model? {
   may = if act is :write { @is_seen_by(by) } else { @whose_part(act) == by }
   is_fixed = @is_canceled or (@stages > 0 and act is not :move_on | :write)
   if not may or is_fixed { return none }
 
-  var plan = copy self
+  var model = copy self
   match act {
-    :give_to_sif => plan.knitter = :sif
-    :give_to_una => plan.knitter = :una
-    :unassign | :hand_back => plan.knitter = none
+    :give_to_sif => model.knitter = :sif
+    :give_to_una => model.knitter = :una
+    :unassign | :hand_back => model.knitter = none
     :decline if @knitter is not none => return none
-    :decline | :cancel => plan.is_canceled = true
-    :loose_gauge | :share_gauge => plan.gauge = 18
-    :tight_gauge => plan.gauge = 20
+    :decline | :cancel => model.is_canceled = true
+    :loose_gauge | :share_gauge => model.gauge = 18
+    :tight_gauge => model.gauge = 20
     :gauge_other_pattern | :share_other_pattern => return none
     :move_on if @approved is none or @stages == 5 => return none
-    :move_on => plan.stages += 1
-    :remeasure => plan.chest += 3
-    :lengthen => plan.body_length = (@body_length else 41) + 1
-    :give_chest_only => plan.body_length = none
-    :repattern => plan.repeat = if @repeat == 8 { 10 } else { 8 }
-    :recolor => plan.is_green = not @is_green
-    :approve_smaller => plan.approved = try @sizes().first()
-    :approve_larger => plan.approved = try @sizes().last()
-    :take_back => plan.approved = none
-    :write => plan.messages.push(Text(text))
+    :move_on => model.stages += 1
+    :remeasure => model.chest += 3
+    :lengthen => model.body_length = (@body_length else 41) + 1
+    :give_chest_only => model.body_length = none
+    :repattern => model.repeat = if @repeat == 8 { 10 } else { 8 }
+    :recolor => model.is_green = not @is_green
+    :approve_smaller => model.approved = try @sizes().first()
+    :approve_larger => model.approved = try @sizes().last()
+    :take_back => model.approved = none
+    :write => model.messages.push(Text(text))
   }
 
-  if (plan.knitter, plan.repeat) != (@knitter, @repeat) { plan.gauge = none }
-  if (plan.knitter, plan.gauge, plan.chest, plan.body_length, plan.repeat)
+  if (model.knitter, model.repeat) != (@knitter, @repeat) { model.gauge = none }
+  if (model.knitter, model.gauge, model.chest, model.body_length, model.repeat)
       != (@knitter, @gauge, @chest, @body_length, @repeat) {
-    plan.approved = none
+    model.approved = none
   }
 
-  plan
+  model
 }
 
-fn Plan.order(self) -> Order {
+fn Model.order(self) -> Order {
   tailoring = @body_length.map(length => Tailoring {
     upper_arm: 32,
     wrist: 17,
@@ -166,13 +166,14 @@ fn is_accepted(
   scene: Cast,
   una_id: Str,
   act: Act,
-  plan: Plan,
+  model: Model,
   text: Str,
 ) -> Bool {
   (id, seen, gauge) = (copy scene.id, scene.seen(), scene.sweater().gauge)
-  (smaller, larger) = (plan.sizes().first() else 0, plan.sizes().last() else 0)
-  wanted = (Plan { ..plan, stages: 0, is_canceled: false }.after(act, :ann, text) else plan).order()
-  (own, other): (Text, Text) = if plan.repeat == 8 { ("fjoll", "lauf") } else { ("lauf", "fjoll") }
+  (smaller, larger) = (model.sizes().first() else 0, model.sizes().last() else 0)
+  wanted =
+    (Model { ..model, stages: 0, is_canceled: false }.after(act, :ann, text) else model).order()
+  (own, other): (Text, Text) = if model.repeat == 8 { ("fjoll", "lauf") } else { ("lauf", "fjoll") }
   (loose, tight) = (Edit<Gauge?>.of(gauge, 18), Edit<Gauge?>.of(gauge, 20))
   stale = Seen.of(SweaterAsShown { id, pattern_id: other, gauge })
   reply = match act {
@@ -188,9 +189,9 @@ fn is_accepted(
     :hand_back => person.post_call(Server.knitting.hand_back(seen))
     :move_on => person.post_call(Server.knitting.move_on(seen))
     :remeasure | :lengthen | :give_chest_only | :repattern | :recolor =>
-      person.post_call(Server.orders.change(id, Edit.of(plan.order(), wanted)))
-    :approve_smaller => person.post_call(Server.orders.approve(seen, smaller / plan.repeat))
-    :approve_larger => person.post_call(Server.orders.approve(seen, larger / plan.repeat))
+      person.post_call(Server.orders.change(id, Edit.of(model.order(), wanted)))
+    :approve_smaller => person.post_call(Server.orders.approve(seen, smaller / model.repeat))
+    :approve_larger => person.post_call(Server.orders.approve(seen, larger / model.repeat))
     :take_back => person.post_call(Server.orders.take_back_approval(seen))
     :cancel => person.post_call(Server.orders.cancel(seen))
     :write => person.post_call(Server.journal.write(id, text))
@@ -200,25 +201,25 @@ fn is_accepted(
   reply.status() == 200
 }
 
-fn check_view(person: TestClient, id: Str, plan: Plan) {
+fn check_view(person: TestClient, id: Str, model: Model) {
   sweater = person.send(Server.sweaters.one(id))
-  expect sweater.design.measurements == plan.order().measurements
-  expect sweater.sizes.map(fit => fit.stitches) == plan.sizes()
-  expect sweater.sizes.map(fit => fit.plan?.yoke) == plan.sizes().map(body => plan.yoke(body))
-  expect sweater.approved?.stitches == plan.approved
+  expect sweater.design.measurements == model.order().measurements
+  expect sweater.sizes.map(fit => fit.stitches) == model.sizes()
+  expect sweater.sizes.map(fit => fit.plan?.yoke) == model.sizes().map(body => model.yoke(body))
+  expect sweater.approved?.stitches == model.approved
   if sweater.approved is some(fit) {
-    expect fit.plan?.yoke == plan.yoke(fit.stitches)
-    expect fit.plan?.body_length == plan.body_length.map(length => Cm.units(length * 10))
+    expect fit.plan?.yoke == model.yoke(fit.stitches)
+    expect fit.plan?.body_length == model.body_length.map(length => Cm.units(length * 10))
   }
 
-  expect (sweater.stage.map(stage => Int(stage) + 1) else 0) == plan.stages
-  expect (sweater.status is :canceled) == plan.is_canceled
+  expect (sweater.stage.map(stage => Int(stage) + 1) else 0) == model.stages
+  expect (sweater.status is :canceled) == model.is_canceled
 
   written = person.send(Server.journal.entries(id)).reversed().filter_map(entry => {
     if entry.news is :message(text) { some(Text(text)) } else { none }
   })
 
-  expect written == plan.messages
+  expect written == model.messages
 }
 
 // A stranger isn't even told that there's such a commission.
@@ -234,10 +235,10 @@ fn check_steps(steps: [Step]) {
   (first, (una, una_id)) = (cast.ordered(), invited("Una", :knitter))
   scenes = [copy first, first.another(usual_order(), :needs_knitter)]
   clients = [copy first.customer, copy first.knitter, una, copy first.admin]
-  var plans = [Plan {}, Plan {}]
+  var models = [Model {}, Model {}]
   for number, step in steps {
     which = if step.is_second { 1 } else { 0 }
-    (before, was, text) = (copy plans, copy plans[which], "Message {number}")
+    (before, was, text) = (copy models, copy models[which], "Message {number}")
     act = step.act else was.next_act()
     by = step.by else was.whose_part(act) else :sif
 
@@ -245,32 +246,32 @@ fn check_steps(steps: [Step]) {
     expected = was.after(act, by, text)
     expect is_accepted(clients[Int(by)], scenes[which], una_id, act, was, text)
       == (expected is not none)
-    plans[which] = expected else copy was
+    models[which] = expected else copy was
 
     // A shared gauge goes to the other sweater as if she had entered it there.
-    other = copy plans[1 - which]
+    other = copy models[1 - which]
     if act is :share_gauge and expected is not none and other.repeat == was.repeat {
-      plans[1 - which] = other.after(:loose_gauge, by, text) else other
+      models[1 - which] = other.after(:loose_gauge, by, text) else other
     }
 
     wait(61m)  // so that no message follows on from the last
 
     for person in Person.all {
       told_of = [0, 1].count(i => {
-        is_theirs = before[i].is_seen_by(person) or plans[i].is_seen_by(person)
-        plans[i] != before[i] and person != by and is_theirs
+        is_theirs = before[i].is_seen_by(person) or models[i].is_seen_by(person)
+        models[i] != before[i] and person != by and is_theirs
       })
 
       expect mail_since(since).to(person.name).size == told_of
 
       client = clients[Int(person)]
       listed = client.send(Server.sweaters.mine())
-      expect listed.size == plans.count(plan => plan.is_listed_for(person))
+      expect listed.size == models.count(model => model.is_listed_for(person))
       for i, scene in scenes {
-        if plans[i].is_seen_by(person) {
-          check_view(client, scene.id, plans[i])
+        if models[i].is_seen_by(person) {
+          check_view(client, scene.id, models[i])
         } else {
-          is_listed = plans[i].is_listed_for(person)
+          is_listed = models[i].is_listed_for(person)
           expect client.send(Server.sweaters.one(scene.id)) fails e and is_refusal(e, is_listed)
           expect client.send(Server.journal.entries(scene.id)) fails e and is_refusal(e, is_listed)
         }

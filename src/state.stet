@@ -116,10 +116,10 @@ fn check_roles(edit tx: saved_state.Tx) {
 fn check_customers(before: Commissions, after: Commissions, edit tx: saved_state.Tx) {
   is_own = after.all_changes(before, (_, old_row, new_row) => {
     stored = new_row else return false
-    now = opened(stored)
+    now = contents(stored)
     stored.owner == now.customer_id
       and if old_row is some(earlier) {
-        now.customer_id == opened(earlier).customer_id
+        now.customer_id == contents(earlier).customer_id
       } else {
         commission_rules.is_fresh_order(now, tx.user_id)
       }
@@ -201,7 +201,7 @@ fn check_journal(
   edit tx: saved_state.Tx,
 ) {
   only_grows = after.all_changes(before, (_, old_row, new_row) => {
-    old_row is none and new_row is some(added) and opened(added).author_id == tx.user_id
+    old_row is none and new_row is some(added) and contents(added).author_id == tx.user_id
   })
 
   kept_only_grows = tx.keeps_rule("the journal is only added to, and in one's own name", only_grows)
@@ -210,9 +210,9 @@ fn check_journal(
   // Whoever has the commission can read its journal, so an entry in the wrong one is a leak.
   is_in_place = after.all_changes(before, ((id, _), _, new_row) => {
     added = new_row else return true
-    commission = opened(commissions.get(id) else return false)
+    commission = contents(commissions.get(id) else return false)
     is_party = commission.customer_id == tx.user_id or commission.knitter_id == tx.user_id
-    added.owner == commission.customer_id and (is_party or opened(added).news is not :message(_))
+    added.owner == commission.customer_id and (is_party or contents(added).news is not :message(_))
   })
 
   kept_is_in_place = tx.keeps_rule(
@@ -223,7 +223,7 @@ fn check_journal(
 
   is_open = after.all_changes(before, ((id, _), _, new_row) => {
     (some(added), some(stored)) = (new_row, commissions.get(id)) else return true
-    opened(added).news is not :message(_) or opened(stored).phase is not :canceled
+    contents(added).news is not :message(_) or contents(stored).phase is not :canceled
   })
 
   kept_is_open = tx.keeps_rule("a canceled commission takes no messages", is_open)
@@ -238,11 +238,11 @@ fn all_edits(
 ) -> Bool {
   after.all_changes(before, (_, old_row, new_row) => {
     (some(was), some(now)) = (old_row, new_row) else return true
-    holds(opened(was), opened(now))
+    holds(contents(was), contents(now))
   })
 }
 
 // The claim in main.stet keeps this to the rules.
-fn opened<T: Copy>(stored: Private<T>) -> T {
+fn contents<T: Copy>(stored: Private<T>) -> T {
   stored.read(private_rows.read_as(stored.owner)) else never
 }

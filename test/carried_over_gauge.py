@@ -4,7 +4,7 @@
 # 186 stitches.
 from support.old_data import Person, server_on
 
-with server_on("before_swatches.tar.gz"):
+with server_on("carried_over_gauge.tar.gz"):
     ann, sif = Person("ann"), Person("sif")
     [dads] = [row["id"] for row in ann.call("sweaters/mine")]
     approved = dict(repeats=31, stitches=186, around=103.3, side="below")
