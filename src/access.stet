@@ -8,6 +8,7 @@ import ../share/colorway { Colorway }
 import ../share/design { Design, Wearer }
 import ../share/pattern { Pattern }
 import ../share/progress { Stage, Status }
+import ./account
 import ./changes
 import ./commission { Commission }
 import ./facts
@@ -30,38 +31,39 @@ pub spec fn Opened.is_saved_for(self, db: State, user_id: Str) -> Bool {
 }
 
 // All that its knitter still sees of a canceled commission, so that she knows which work to drop.
-pub data Remnant {
-  id: Text,
-  customer_id: Text,
-  wearer: Wearer,
-  pattern: Pattern,
-  colorway: Colorway,
-}
+pub data Dropped { id: Text, customer: Text, wearer: Wearer, pattern: Pattern, colorway: Colorway }
 
-pub spec fn Remnant.is_saved_for(self, db: State, user_id: Str) -> Bool {
+// It was the user's to knit, and has nothing but these parts of its own order.
+pub spec fn Dropped.is_true_for(self, db: State, user_id: Str) -> Bool {
   facts.commission(db, @id) is some(saved)
     and saved.knitter_id == user_id
     and saved.phase is :canceled
-    and (@customer_id, @wearer, @pattern, @colorway)
-      == (saved.customer_id, saved.design.wearer, saved.design.pattern, saved.design.colorway)
+    and self == Dropped {
+      id: @id,
+      customer: db.names.row(saved.customer_id) else "",
+      wearer: saved.design.wearer,
+      pattern: saved.design.pattern,
+      colorway: saved.design.colorway,
+    }
 }
 
 // How much of a commission someone may see.
-pub type Sight = whole(Opened) | remnant(Remnant)
+pub type Sight = whole(Opened) | dropped(Dropped)
 
 pub table Sight.id(self) -> Text {
   :whole(opened)    => opened.id
-  :remnant(remnant) => remnant.id
+  :dropped(dropped) => dropped.id
 }
 
 // Returns none unless the user is its customer or its knitter. No role makes a difference.
-pub fn open(user: User, id: Str, stored: Private<Commission>) -> Sight? {
+pub fn open(db: State, user: User, id: Str, stored: Private<Commission>) -> Sight? {
   spec kept = facts.inside(stored)
   claim (result is not none) == (kept.customer_id == user.id or kept.knitter_id == user.id)
-  claim (result is some(:remnant(_))) == (kept.knitter_id == user.id and kept.phase is :canceled)
-  claim if result is some(:remnant(remnant)) {
+  claim (result is some(:dropped(_))) == (kept.knitter_id == user.id and kept.phase is :canceled)
+  claim if result is some(:dropped(dropped)) {
     Design { wearer, pattern, colorway, .. } = kept.design
-    remnant == Remnant { id, customer_id: kept.customer_id, wearer, pattern, colorway }
+    customer = db.names.row(kept.customer_id) else ""
+    dropped == Dropped { id, customer, wearer, pattern, colorway }
   }
 
   claim if result is some(:whole(opened)) { opened.id == id and opened.commission == kept }
@@ -80,7 +82,8 @@ pub fn open(user: User, id: Str, stored: Private<Commission>) -> Sight? {
   if commission.knitter_id != user.id { return none }
   if commission.phase is not :canceled { return :whole(Opened { id, commission, party: :knitter }) }
   Design { wearer, pattern, colorway, .. } = commission.design
-  :remnant(Remnant { id, customer_id: commission.customer_id, wearer, pattern, colorway })
+  customer = account.name_of(db, commission.customer_id)
+  :dropped(Dropped { id, customer, wearer, pattern, colorway })
 }
 
 // A stranger is told the same whether or not it exists.
@@ -88,7 +91,7 @@ pub fn one(db: State, user: User, id: Str) -> Opened {
   claim succeeds == facts.may_see(db, user.id, id)
   claim if succeeds { result.id == id and result.is_saved_for(db, user.id) }
 
-  if db.commissions.get(id) is some(stored) and open(user, id, stored) is some(sight) {
+  if db.commissions.get(id) is some(stored) and open(db, user, id, stored) is some(sight) {
     // This isn't `invalid`, after which a screen that's open would go on showing what it had.
     :whole(opened) = sight else fail calls.forbidden("This commission has been canceled.")
     return opened
@@ -120,7 +123,7 @@ pub fn all(db: State, user: User) -> List<Sight> {
   claim every sight in result {
     match sight {
       :whole(opened) => opened.is_saved_for(db, user.id)
-      :remnant(remnant) => remnant.is_saved_for(db, user.id)
+      :dropped(dropped) => dropped.is_true_for(db, user.id)
     }
   }
 
@@ -136,7 +139,7 @@ pub fn all(db: State, user: User) -> List<Sight> {
     if facts.is_listed_for(db, user.id, id) { ids.has(id) }
   }
 
-  ids.filter_map(id => open(user, id, try db.commissions.get(id)))
+  ids.filter_map(id => open(db, user, id, try db.commissions.get(id)))
 }
 
 // Those in one pattern that the user is to knit, and whose gauge can still be changed.

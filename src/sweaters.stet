@@ -1,9 +1,7 @@
 // What a customer and their knitter see of a commission.
 import server/backend { User }
 import server/members { Members }
-import ../share/colorway { Colorway }
-import ../share/design { Design, Wearer }
-import ../share/pattern { Pattern }
+import ../share/design { Design }
 import ../share/plan_rules
 import ../share/progress { Lapse, Stage, Status }
 import ../share/sizing { Fit, Gauge }
@@ -15,6 +13,7 @@ import ./facts
 import ./state { database, State }
 
 pub type Party = access.Party
+pub type Dropped = access.Dropped
 
 // `party` says which of the two is looking.
 pub data Sweater {
@@ -104,23 +103,6 @@ export query one(user: User, db: State, id: Text) -> Sweater {
   shown(db, access.one(db, user, id))
 }
 
-// What a knitter's list has for a commission that was canceled.
-pub data Dropped { id: Text, customer: Text, wearer: Wearer, pattern: Pattern, colorway: Colorway }
-
-// It was the user's to knit, and has nothing but these parts of its own order.
-spec fn Dropped.is_true_for(self, db: State, user_id: Str) -> Bool {
-  facts.commission(db, @id) is some(saved)
-    and saved.knitter_id == user_id
-    and saved.phase is :canceled
-    and self == Dropped {
-      id: @id,
-      customer: db.names.row(saved.customer_id) else "",
-      wearer: saved.design.wearer,
-      pattern: saved.design.pattern,
-      colorway: saved.design.colorway,
-    }
-}
-
 pub type Item = sweater(Sweater) | dropped(Dropped)
 
 pub data Listed { key id: Text, item: Item }
@@ -128,13 +110,7 @@ pub data Listed { key id: Text, item: Item }
 fn listed(db: State, sight: Sight) -> Listed {
   item: Item = match sight {
     :whole(opened) => :sweater(shown(db, opened))
-    :remnant(remnant) => :dropped(Dropped {
-      id: remnant.id,
-      customer: account.name_of(db, remnant.customer_id),
-      wearer: remnant.wearer,
-      pattern: remnant.pattern,
-      colorway: remnant.colorway,
-    })
+    :dropped(dropped) => :dropped(dropped)
   }
 
   Listed { id: sight.id(), item }
