@@ -260,7 +260,8 @@ pub fn can_take_work(member: Member) -> Bool {
 
 // This saves the change itself, so that its caller doesn't see inside the commission.
 pub fn decide(edit db: State, edit tx: Tx, _staff: Staff, id: Str, decision: Decision) {
-  // This is staff's only way to change someone's commission, so it covers any that's added later.
+  // Its knitter sees the measurements, so staff can't give it to themselves or to a customer. This
+  // is their only way to change someone's commission, so it covers any mutation that's added later.
   claim if succeeds and decision is :assign(some(chosen)) {
     (old tx.members).get(chosen) is some(member)
       and Role.knitter.rank() <= member.role < Role.coordinator.rank()

@@ -8,7 +8,6 @@ import ./absence
 import ./access { Summary }
 import ./account
 import ./facts
-import ./roles { Role }
 import ./state { database, State }
 
 // How a commission was saved when a coordinator looked at it. The page sends this back with their
@@ -93,13 +92,8 @@ export mutation assign(
   seen: Seen<Assignment>,
   knitter_id: Text?,
 ) {
-  // Its knitter sees the measurements, so staff can't give it to themselves or to a customer.
-  claim if succeeds and knitter_id is some(chosen) {
-    (old tx.members).get(chosen) is some(member)
-      and Role.knitter.rank() <= member.role < Role.coordinator.rank()
-      and not member.disabled
-  }
-
+  // `access.decide` has the claim about who can be given a commission.
+  claim if succeeds { access.decide(decision: :assign(knitter_id)) returned _ }
   claim if succeeds {
     facts.commission(db, seen.value.id) is some(now) and now.knitter_id == knitter_id
   }

@@ -111,8 +111,8 @@ export mutation set_disabled(
   }
 }
 
-// Disabling her stalls each of her commissions that isn't over. This doesn't go by her role, since a
-// knitter who's given another keeps them.
+// Disabling her stalls each of her commissions that isn't over. This doesn't go by her role, since
+// a knitter who's given another keeps them.
 fn tell_customers(db: State, edit tx: Tx, staff: Staff, knitter_id: Str) {
   for summary in access.summaries_for_knitter(db, staff, knitter_id) {
     if summary.status.is_over() { continue }

@@ -2,8 +2,8 @@
 // numbers are from RFC 3492. addresses.stet says why this isn't left to smtp, and addresses.tests
 // compares it with that and with Chromium.
 
-// The ASCII characters come first, and then for each of the others, from the lowest up, a count that
-// says which it is and where it goes. A label that's all ASCII stays as it is.
+// The ASCII characters come first, and then for each of the others, from the lowest up, a count
+// that says which it is and where it goes. A label that's all ASCII stays as it is.
 pub fn ascii_label(label: Str) -> Text {
   var codes = List<Int>(), encoded = ""
   for c in label.chars {
