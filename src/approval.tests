@@ -5,7 +5,7 @@ import server/scenarios { becomes_true, kill, start }
 import ../share/plan { anns_tailoring }
 import ../share/sizing { Tailoring }
 import ./account { joined }
-import ./cast { approved, assigned, gauged, plan_approved }
+import ./cast { approved, assigned, gauge_field, gauged, plan_approved }
 import ./knitting
 import ./mailbag { mail_after }
 import ./main { play, race }
@@ -20,9 +20,9 @@ test "a knitter enters her gauge, and her customer approves one of the sizes" {
     scene = assigned()
     (sif, ann) = (scene.tab_of(scene.knitter), scene.tab_of(scene.customer))
     expect ann.is_visible("Your sizes will be here") and not ann.is_visible("Save gauge")
-    sif.type("Stitches across 10 cm", "17,5")
+    sif.type(gauge_field, "17,5")
     expect sif.is_visible("Ann would be offered 100.6 or 105.1 cm.")
-    sif.type("Stitches across 10 cm", "18")
+    sif.type(gauge_field, "18")
     sif.click("Save gauge")
     expect not sif.is_visible("Approve 106.7 cm")
 
@@ -102,7 +102,7 @@ test "a new gauge cancels the approval, and both are told so" {
     sif.click("Save gauge")
     expect scene.sweater().status is :approved
 
-    sif.type("Stitches across 10 cm", "19")
+    sif.type(gauge_field, "19")
     expect sif.has_text(css("form .alert"), "Saving this cancels their approval.")
     sif.click("Save gauge")
     ann = scene.tab_of(scene.customer)

@@ -3,7 +3,7 @@
 import test_tabs { BrowserTab, TabStorageArea, css }
 import server/scenarios { wait }
 import ../share/progress { Status }
-import ./cast { assigned, gauged, ordered }
+import ./cast { assigned, gauge_field, gauged, ordered }
 import ./main { play }
 import ./orders { usual_order }
 
@@ -130,7 +130,7 @@ test "a gauge, and the sizes that it comes to, stay off the knitter's device" {
   play(() => {
     scene = assigned()
     tab = scene.tab_of(scene.knitter)
-    tab.type("Stitches across 10 cm", "17.5")
+    tab.type(gauge_field, "17.5")
     expect tab.is_visible("Ann would be offered 100.6 or 105.1 cm.")
     expect not is_any_kept(tab, ["17.5", "100.6", "105.1"])
   })

@@ -2,7 +2,7 @@
 // reload. The page asks first instead.
 import test_tabs { css }
 import server/scenarios { TestClient }
-import ./cast { assigned }
+import ./cast { assigned, gauge_field }
 import ./main { play }
 
 with scenarios, test_tabs
@@ -47,7 +47,7 @@ test "a link asks once, however many forms have typing, and not once they're sav
   play(() => {
     scene = assigned()
     tab = scene.tab_of(scene.knitter)
-    tab.type("Stitches across 10 cm", "18")
+    tab.type(gauge_field, "18")
     tab.type("Write to Ann", "It's 18.")
     tab.click("Patterns")  // A test's tab says no.
     expect tab.address() == "/sweaters/{scene.id}" and tab.value("Write to Ann") == "It's 18."

@@ -3,7 +3,7 @@ import test_tabs { BrowserTab, css }
 import server/scenarios
 import ../share/plan { anns_tailoring }
 import ../share/sizing { Tailoring }
-import ./cast { approved, assigned, gauged, plan_approved, planned, started }
+import ./cast { approved, assigned, gauge_field, gauged, plan_approved, planned, started }
 import ./main { play }
 
 with scenarios, test_tabs
@@ -153,7 +153,7 @@ test "she sees the sleeve and the yoke for a gauge that she hasn't saved" {
   play(() => {
     scene = plan_approved()
     tab = scene.tab_of(scene.knitter)
-    tab.type("Stitches across 10 cm", "20")
+    tab.type(gauge_field, "20")
     expect tab.texts(css("form .alert")) == [
       "Ann would be offered 104 cm. At 104 cm, the sleeve is 36 cm round and the yoke has 36 repeats. Saving this cancels their approval.",
     ]
@@ -163,7 +163,7 @@ test "she sees the sleeve and the yoke for a gauge that she hasn't saved" {
 
     scene.set_gauge(19)
     again = scene.tab_of(scene.knitter)
-    again.type("Stitches across 10 cm", "18")
+    again.type(gauge_field, "18")
     expect again.has_text(
       css("form .alert"),
       "At 102.2 cm, the sleeve is 36.7 cm round and the yoke has 32 repeats. At 106.7 cm, the sleeve is 36.7 cm round and the yoke has 33 repeats.",
